@@ -1,0 +1,22 @@
+# Notes
+
+## Open questions about the spec
+- **Which side is a value on when it equals a threshold?** It's treated as a third side. A value that
+  was below, on or above a threshold is still below, on or above it. Only a value that's above it
+  counts as an alert.
+- **Is the error limit absolute or relative?** It's absolute, in the values' own unit, and one limit
+  covers the whole ensemble.
+- **Which places are neighbors?** Places are numbered, and each is taken to be next to the one before
+  it, as along a grid's row. Another numbering makes the file larger, and changes no value.
+- **How many forecasts can there be?** The spec speaks of fifty. The format gives a forecast's number
+  and an alert count one byte each, so it holds up to 255.
+- **Can a value be missing?** No. A NaN or an infinity is refused. A finite marker such as -9999 is
+  stored like any other value, and counts as a forecast.
+
+## Rules that must always hold
+1. At every place and hour, each forecast stays on its original side of every alert threshold.
+2. The alert probability that I read is exactly the one that the original forecasts gave.
+3. No value comes back further from its original than the error limit.
+4. Each rank order has every forecast exactly once.
+5. One forecast's history is that forecast's own, so its episodes start and end when they first did.
+6. A damaged file is refused. It doesn't give me wrong numbers, or crash my program.
