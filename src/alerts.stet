@@ -1,0 +1,57 @@
+// Counts the forecasts on each side of an alert threshold, and keeps rounded values on those sides.
+//
+// A spread is in rising order, so two counts say which side each of its ranks is on. The counts are
+// stored exactly, and the decoder moves any value that rounding took across back to its own side.
+
+pub type Threshold { pub readonly value: F32, just_below: F32, just_above: F32 }
+  where just_below < value < just_above
+
+// How many of the forecasts for one place and hour are above a threshold, and how many equal it.
+pub data Tally { above: u8, on: u8 }
+
+pub fn Threshold.new(value: F32) -> Threshold {
+  require value.is_finite()
+
+  Threshold {
+    value,
+    just_below: value.nextafter(-F32.infinity()),
+    just_above: value.nextafter(F32.infinity()),
+  }
+}
+
+pub simd fn Threshold.tally(self, values: [F32]) -> Tally {
+  require values.size <= 255
+
+  claim result.above == values.count(value => value > @value)
+  claim result.on == values.count(value => value == @value)
+
+  var above: u32 = 0, on: u32 = 0
+  for value in values {
+    above += u32(value > @value)
+    on += u32(value == @value)
+  }
+
+  Tally { above: u8(above), on: u8(on) }
+}
+
+// Moves each value of a spread as little as it takes to reach the side that the tally gives its
+// rank. The original value is on that side, so this only ever brings a value closer to it. That
+// can't add error, or undo what was done for another threshold.
+pub simd fn Threshold.keep_sides(self, tally: Tally, edit spread: [F32]) {
+  require Int(tally.above) + tally.on <= spread.size <= 255
+
+  claim every rank, value in spread {
+    (value > @value) == (rank >= spread.size - tally.above)
+      and (value < @value) == (rank < spread.size - tally.above - tally.on)
+  }
+
+  first_above = i32(spread.size - tally.above)
+  first_on = first_above - tally.on
+  for rank in 0..spread.size {
+    value = spread[rank]
+    if_below = if value < @just_below { value } else { @just_below }
+    if_above = if value > @just_above { value } else { @just_above }
+    if_not_below = if i32(rank) < first_above { @value } else { if_above }
+    spread[rank] = if i32(rank) < first_on { if_below } else { if_not_below }
+  }
+}
