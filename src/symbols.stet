@@ -1,0 +1,116 @@
+// Turns numbers into symbols for the entropy coder, and works out how common each symbol is.
+//
+// A number below 16 is its own symbol. A larger one's symbol gives its width in bits, and the bits
+// below its highest are stored as they are. Each number comes with a context, which is whatever its
+// decoder will know about it beforehand, and each context has its own frequencies.
+
+import cursor { Cursor }
+import leb128
+import ./unreadable { Unreadable }
+
+pub const small_numbers = 16
+pub const context_count = 256
+const symbol_count = 44
+
+// A context's frequencies add up to this, unless it's never used.
+pub const frequency_bits = 10
+pub const total_frequency = 1 << frequency_bits
+
+// Tables leave this much room for each context's symbols, so that a token is an index into them.
+pub const row_size = 64
+pub const token_count = context_count * row_size
+
+pub type Context = Int where 0 <= it < context_count
+pub type Token = u16 where it < token_count
+
+// Numbers that are waiting to be coded.
+pub type Tokens { pub readonly tokens: List<Token> = [], pub readonly large: List<u32> = [] }
+
+pub fn Tokens.new() -> Tokens { Tokens {} }
+
+pub inline fn Tokens.add(edit self, context: Context, number: u32) {
+  if number < small_numbers {
+    @tokens.push(u16(context * row_size + number))
+  } else {
+    @tokens.push(u16(context * row_size + number.bit_width() + 11))
+    @large.push(number)
+  }
+}
+
+// Returns how many of a large number's bits are stored beside its symbol.
+pub inline fn extra_bits(symbol: Int) -> Int { symbol - 12 }
+
+// Adds to `counts` how often each token appears.
+pub fn Tokens.count_into(self, edit counts: [Int]) {
+  require counts.size == token_count
+
+  for token in @tokens { counts[token] += 1 }
+}
+
+// The frequency of each token.
+pub type Model { frequencies: List<u16> } where frequencies.size == token_count
+
+// Every token that was counted gets a frequency of at least 1, so that it can be coded.
+pub fn Model.of_counts(counts: [Int]) -> Model {
+  require counts.size == token_count
+
+  var frequencies = List.filled(token_count, u16(0))
+  for start in 0..token_count by row_size {
+    row = counts[start..start + row_size]
+    total = row.sum()
+    if total == 0 { continue }
+
+    to_share = total_frequency - row.count(count => count > 0)
+    var left = total_frequency, commonest = 0
+    for symbol, count in row {
+      if count > 0 {
+        frequencies[start + symbol] = u16(1 + count * to_share / total)
+      }
+
+      if count > row[commonest] { commonest = symbol }
+      left -= frequencies[start + symbol]
+    }
+
+    frequencies[start + commonest] += u16(left)
+  }
+
+  Model { frequencies }
+}
+
+// Returns a context's frequencies, up to the last that isn't 0.
+pub fn Model.row(self, context: Context) -> [u16] {
+  row = @frequencies[context * row_size..(context + 1) * row_size]
+  row[..(row.find_last_where(frequency => frequency > 0) else -1) + 1]
+}
+
+// Writes how many contexts are used, and then each one's number, row size and frequencies.
+pub fn Model.write(self, edit out: List<u8>) {
+  used = List.filled_by(context_count, i => i).filter(context => not @row(context).is_empty())
+  leb128.put(edit out, u64(used.size))
+  for context in used {
+    out.extend([u8(context), u8(@row(context).size)])
+    for frequency in @row(context) { leb128.put(edit out, frequency) }
+  }
+}
+
+pub fn Model.read(edit input: Cursor) -> Model {
+  var frequencies = List.filled(token_count, u16(0))
+  var previous = -1
+  for _ in 0..input.varint_size() {
+    context = Int(input.u8())
+    size = Int(input.u8())
+    if context <= previous or size > symbol_count { fail Unreadable.malformed }
+    previous = context
+
+    var total = 0
+    for symbol in 0..size {
+      frequency = u16.of(input.varint()) else fail Unreadable.malformed
+      frequencies[context * row_size + symbol] = frequency
+      total += frequency
+    }
+
+    if total != total_frequency { fail Unreadable.malformed }
+  }
+
+  Model { frequencies }
+}
