@@ -1,0 +1,180 @@
+// An entropy coder that takes one table lookup for each symbol, and can spend less than a bit on
+// one. It's tabled asymmetric numeral systems (tANS), with a table for each context.
+//
+// Two states take turns, so that one symbol's lookup needn't wait for the last one's. A stream is
+// a whole number of 32-bit words, and is read lowest bit first:
+//
+//   zeros, and then a one   padding
+//   10 bits, twice          the two states
+//   for each number         the bits that refill its state, and then its extra bits if it's large
+//
+// Both states are 0 at the end.
+
+import cursor/low_bits
+import ./symbols { Context, Model, Tokens, context_count, frequency_bits, row_size, small_numbers }
+import ./unreadable { Unreadable }
+
+const state_count = symbols.total_frequency
+const table_size = context_count * state_count
+
+type State = u16 where it < state_count
+type Width = u8 where it <= frequency_bits
+
+// Calls visit for each of a context's states, with the symbol that it stands for and a counter. A
+// symbol with frequency f has f states, scattered evenly, whose counters run from f to 2f - 1.
+inline fn each_state(frequencies: [u16], visit: fn(Int, Int, Int)) {
+  if frequencies.is_empty() { return }
+
+  // The stride is odd, so it reaches every state once.
+  stride = state_count / 2 + state_count / 8 + 3
+  var symbol_at = [u8(0); state_count], counters = [0; row_size], at = 0
+  for symbol, frequency in frequencies {
+    counters[symbol] = frequency
+    for _ in 0..frequency {
+      symbol_at[at] = u8(symbol)
+      at = (at + stride) % state_count
+    }
+  }
+
+  for state, symbol in symbol_at {
+    visit(state, symbol, counters[symbol])
+    counters[symbol] += 1
+  }
+}
+
+// Returns how many bits it takes to turn a counter back into a state.
+fn refill_width(counter: Int) -> Int { frequency_bits + 1 - u32(counter).bit_width() }
+
+// How to code one token. A state below `cutoff` gives up one bit fewer than `width`, which leaves a
+// counter, and the next state is at `states[offset + counter]`.
+data Rule { offset: i32 = 0, cutoff: u16 = 0, width: Width = 0 }
+
+pub type Encoder { rules: List<Rule>, states: List<State> }
+  where rules.size == symbols.token_count and states.size == table_size
+
+pub fn Encoder.new(model: Model) -> Encoder {
+  var rules = List.filled(symbols.token_count, Rule {})
+  var states = List<State>.filled(table_size, 0)
+  for context in 0..context_count {
+    frequencies = model.row(context)
+    var start = context * state_count
+    for symbol, frequency in frequencies {
+      if frequency == 0 { continue }
+      width = refill_width(frequency)
+      rules[context * row_size + symbol] = Rule {
+        offset: i32(start - frequency),
+        cutoff: frequency << width,
+        width: u8(width),
+      }
+
+      start += frequency
+    }
+
+    each_state(frequencies, (state, symbol, counter) => {
+      states[rules[context * row_size + symbol].offset + counter] = u16(state)
+    })
+  }
+
+  Encoder { rules, states }
+}
+
+// The decoder undoes the encoder's steps from last to first, so the stream is written from its end.
+type BackwardWriter { words: List<u32> = [], pending: u64 = 0, pending_bits: Int = 0 }
+  where 0 <= pending_bits < 32
+
+// Puts the lowest `width` bits of a number in front of all that's been written.
+inline fn BackwardWriter.put(edit self, number: u32, width: Int) {
+  require 0 <= width <= 32
+
+  @pending = (@pending <<% width) | (u64(number) & ((u64(1) << width) - 1))
+  bits = @pending_bits + width
+  @pending_bits = bits % 32
+  if bits >= 32 { @words.push(u32.wrap(@pending >> @pending_bits)) }
+}
+
+// Codes tokens, all of which the model has to have counted.
+pub fn Encoder.encode(self, tokens: Tokens) -> List<u8> {
+  var writer = BackwardWriter {}, large_left = tokens.large.size
+  var first: State = 0, second: State = 0
+  for token in reverse tokens.tokens {
+    symbol = token % row_size
+    if symbol >= small_numbers {
+      large_left -= 1
+      writer.put(tokens.large[large_left], symbols.extra_bits(symbol))
+    }
+
+    rule = @rules[token]
+    full = u32(second) + state_count
+    width = Int(rule.width) - Int(full < rule.cutoff)
+    writer.put(full, width)
+    (first, second) = (@states[Int(rule.offset) + (full >> width)], first)
+  }
+
+  writer.put(second, frequency_bits)
+  writer.put(first, frequency_bits)
+  writer.put(1, 1)
+  writer.put(0, (32 - writer.pending_bits) % 32)
+
+  var bytes = List<u8>()
+  for word in reverse writer.words { bytes.put_le32(word) }
+  bytes
+}
+
+// A state's symbol. The next state is `base` plus the next `width` bits of the stream.
+data Entry { base: State = 0, width: Width = 0, symbol: u8 = 0 }
+
+pub type Decoder { entries: List<Entry> } where entries.size == table_size
+
+pub fn Decoder.new(model: Model) -> Decoder {
+  var entries = List.filled(table_size, Entry {})
+  for context in 0..context_count {
+    each_state(model.row(context), (state, symbol, counter) => {
+      width = refill_width(counter)
+      entries[context * state_count + state] = Entry {
+        base: u16((counter << width) - state_count),
+        width: u8(width),
+        symbol: u8(symbol),
+      }
+    })
+  }
+
+  Decoder { entries }
+}
+
+// Reads a stream's numbers. Any bytes decode to some numbers, and zeros follow the last byte, so
+// that reading needs no tests. Call `check_in_bounds` before trusting what was read.
+pub type Reader { entries: [Entry], bytes: [u8], position: Size, first: State, second: State }
+  where entries.size == table_size
+
+pub fn Decoder.reader(self, bytes: [u8]) -> Reader {
+  start = low_bits.peek_at(bytes, 0).trailing_zeros() + 1
+  states = low_bits.peek_at(bytes, start)
+  Reader {
+    entries: @entries,
+    bytes,
+    position: start + 2 * frequency_bits,
+    first: u16(states % state_count),
+    second: u16((states >> frequency_bits) % state_count),
+  }
+}
+
+inline fn Reader.bits(edit self, width: Int) -> u32 {
+  require 0 <= width <= 32
+
+  bits = low_bits.peek_at(@bytes, @position) & ((u64(1) << width) - 1)
+  @position += width
+  u32(bits)
+}
+
+pub inline fn Reader.next(edit self, context: Context) -> u32 {
+  entry = @entries[context * state_count + @first]
+  (@first, @second) = (@second, u16(entry.base + @bits(entry.width)))
+  if entry.symbol < small_numbers { return entry.symbol }
+
+  width = symbols.extra_bits(entry.symbol)
+  (u32(1) << width) | @bits(width)
+}
+
+pub fn Reader.check_in_bounds(self) {
+  if @position > 8 * @bytes.size { fail Unreadable.malformed }
+}

@@ -1,0 +1,52 @@
+import random
+import ./symbols { model_of }
+
+// Codes the tokens with a model of their own, and returns the stream and its decoder.
+pub fn coded(tokens: Tokens) -> (List<u8>, Decoder) {
+  model = model_of(tokens)
+  (Encoder.new(model).encode(tokens), Decoder.new(model))
+}
+
+// Checks that the numbers read back, and returns their size in bytes.
+fn round_trip(numbers: [(Context, u32)]) -> Int {
+  var tokens = Tokens.new()
+  for (context, number) in numbers { tokens.add(context, number) }
+  (bytes, decoder) = coded(tokens)
+
+  var reader = decoder.reader(bytes)
+  for (context, number) in numbers { expect reader.next(context) == number }
+  expect reader.position == 8 * bytes.size and reader.first == 0 and reader.second == 0
+  bytes.size
+}
+
+test "numbers read back as they were written" (numbers: List<(Context, u32)>) {
+  _ = round_trip(numbers)
+}
+
+test "every width of number reads back, mixed in a few contexts" {
+  var rng = random.new(1)
+  _ = round_trip(List.filled_by(20_000, i => (i % 3, u32.wrap(rng.next()) >> rng.below(32))))
+}
+
+test "a number that never varies costs nothing" {
+  expect round_trip(List.filled(10_000, (5, u32(3)))) == 4
+}
+
+test "skewed numbers cost little more than their entropy" {
+  var rng = random.new(2)
+  numbers: List<(Context, u32)> = List.filled_by(40_000, _ => (0, u32(rng.chance(0.1))))
+
+  // One chance in ten is 0.469 bits, which makes 2,345 bytes.
+  expect round_trip(numbers) < 2_400
+}
+
+test "reading past the end is noticed" {
+  var tokens = Tokens.new()
+  for number in 0..100 { tokens.add(0, u32(number)) }
+  (bytes, decoder) = coded(tokens)
+
+  var whole = decoder.reader(bytes), cut = decoder.reader(bytes[..bytes.size - 1])
+  for _ in 0..100 { _ = (whole.next(0), cut.next(0)) }
+  expect whole.check_in_bounds() succeeds
+  expect cut.check_in_bounds() fails Unreadable.malformed
+}
