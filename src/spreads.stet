@@ -1,0 +1,101 @@
+// Codes spreads. A spread is a cell's levels in rising order, with nothing to say whose they are.
+//
+// The lowest level is stored as its change from the hour before, and each other level as its gap
+// above the one below. Spreads are smooth, so a gap's context is how wide the neighbors' gaps are
+// at and around the same rank.
+
+import ./entropy
+import ./neighbors { ForecastCount, Slots }
+import ./symbols { Tokens }
+import ./unreadable { Unreadable }
+
+const width_classes = 12
+const lowest_context = width_classes * width_classes
+
+// A kept spread has its lowest and highest levels repeated this often, so that a window of ranks
+// never runs off its ends.
+const margin = 2
+
+// The spreads that later ones are coded from. A writer and a reader keep the same one.
+pub type Coder { forecasts: ForecastCount, slots: List<i32>, contexts: List<u8> }
+
+pub fn Coder.new(hours: Size, forecasts: ForecastCount) -> Coder {
+  Coder {
+    forecasts,
+    slots: List.filled(hours * (forecasts + 2 * margin), i32(0)),
+    contexts: List.filled(forecasts - 1, u8(0)),
+  }
+}
+
+pub fn Coder.write(edit self, slots: Slots, levels: [i32], edit out: Tokens) {
+  require levels.size == @forecasts
+
+  change = levels[0] -% @predict(slots)
+  out.add(lowest_context, (u32.wrap(change) <<% 1) ^ u32.wrap(change >> 31))
+  for i, context in @contexts { out.add(context, gap(levels[i], levels[i + 1])) }
+  @keep(slots, levels)
+}
+
+// Reads the next spread into `levels`. It fails if one is further than `highest` from 0.
+pub fn Coder.read(
+  edit self,
+  slots: Slots,
+  edit input: entropy.Reader,
+  highest: i32,
+  edit levels: [i32],
+) {
+  require levels.size == @forecasts
+
+  code = input.next(lowest_context)
+  lowest = @predict(slots) +% i32.wrap((code >> 1) ^ (u32(0) -% (code & 1)))
+  levels[0] = lowest
+
+  // Gaps aren't negative, so if the last level is in range, then none of them has wrapped.
+  var level = Int(lowest)
+  for i, context in @contexts {
+    level += input.next(context)
+    levels[i + 1] = i32.wrap(level)
+  }
+
+  if lowest < -highest or level > highest { fail Unreadable.malformed }
+  @keep(slots, levels)
+}
+
+// Works out each gap's context, and returns the level that the lowest is compared with.
+fn Coder.predict(edit self, slots: Slots) -> i32 {
+  size = @forecasts + 2 * margin
+  earlier = @slots.chunk(slots.earlier, size)
+  find_contexts(earlier, @slots.chunk(slots.beside, size), edit @contexts)
+  earlier[margin]
+}
+
+simd fn find_contexts(earlier: [i32], beside: [i32], edit contexts: [u8]) {
+  require earlier.size == contexts.size + 2 * margin + 1, beside.size == earlier.size
+
+  for i in 0..contexts.size {
+    at = i + margin
+    here = capped(gap(earlier[at], earlier[at + 1])) + capped(gap(beside[at], beside[at + 1]))
+    around = gap(earlier[at - margin], earlier[at + margin + 1])
+    contexts[i] = u8.wrap(width_class(around) *% width_classes +% width_class(here))
+  }
+}
+
+fn Coder.keep(edit self, slots: Slots, levels: [i32]) {
+  edit slot = @slots.chunk(slots.own, @forecasts + 2 * margin)
+  slot[margin..margin + levels.size].copy_from(levels)
+  for i in 0..margin {
+    slot[i] = levels[0]
+    slot[margin + levels.size + i] = levels[levels.size - 1]
+  }
+}
+
+// The gap between two i32s can be too large for one, but it always fits in a u32.
+inline fn gap(lower: i32, upper: i32) -> u32 { u32.wrap(upper -% lower) }
+
+// Gaps from 2^10 up are all in the last class.
+inline fn capped(gap_size: u32) -> u32 { min(gap_size, 1 << (width_classes - 2)) }
+
+// Returns a gap's width in bits. It's read from a float's exponent, which vectors can do.
+inline fn width_class(gap_size: u32) -> u32 {
+  (F32(i32(2 * capped(gap_size) + 1)).bits() >> 23) -% 127
+}
