@@ -1,0 +1,41 @@
+// Which forecast holds each rank. The decoder can only build an order through this module, so no
+// input can make it lose a forecast or repeat one.
+
+import ./neighbors { ForecastCount, max_forecasts }
+
+// The forecasts' numbers, from the lowest rank to the highest.
+pub type RankOrder { pub readonly forecasts: List<u8> } where forecasts.size <= max_forecasts
+  claim every forecast in 0..@forecasts.size { @forecasts.count_of(u8(forecast)) == 1 }
+
+// Returns the order in which each forecast's rank is its own number.
+pub fn RankOrder.new(size: ForecastCount) -> RankOrder {
+  claim result.forecasts.size == size
+
+  var forecasts = List<u8>()
+  for next in 0..size {
+    invariant forecasts.size == next
+    invariant every forecast: u8 { forecasts.count_of(forecast) == Int(forecast < next) }
+
+    forecasts.push(u8(next))
+  }
+
+  RankOrder { forecasts }
+}
+
+// Becomes the same as another order, without allocating.
+pub fn RankOrder.copy_from(edit self, other: RankOrder) {
+  require other.forecasts.size == @forecasts.size
+
+  claim @forecasts == other.forecasts
+
+  @forecasts.copy_from(other.forecasts)
+}
+
+// Gives `rank` to the forecast that's `skip` ranks above it. Those that it passes move up by one.
+pub inline fn RankOrder.move_down(edit self, rank: Size, skip: Size) {
+  require rank + skip < @forecasts.size
+
+  claim @forecasts.size == old @forecasts.size
+
+  for at in reverse rank..rank + skip { @forecasts.swap(at, at + 1) }
+}
