@@ -1,0 +1,95 @@
+// Stores every cell's tallies so that any one can be read in constant time.
+//
+// For each place and threshold there are two rows, with a count for each hour: first the forecasts
+// above the threshold, and then those on it. A row is:
+//
+//   varint     its least count times 16, plus a width in bits from 0 to 8
+//   the rest   each count less the least, in that width, lowest bit first, padded to a whole byte
+//
+// So a row of zeros, where a threshold is never reached, takes one byte.
+
+import cursor { Cursor }
+import leb128
+import cursor/low_bits
+import ./alerts { Tally }
+import ./unreadable { Unreadable }
+
+type Width = u8 where it <= 8
+
+// Writes the rows for one place and threshold.
+pub fn write(tallies: [Tally], edit out: List<u8>) {
+  write_row(tallies, tally => tally.above, edit out)
+  write_row(tallies, tally => tally.on, edit out)
+}
+
+inline fn write_row(tallies: [Tally], count_of: fn(Tally) -> u8, edit out: List<u8>) {
+  require not tallies.is_empty()
+
+  var least = u8.max_value(), most: u8 = 0
+  for tally in tallies {
+    (least, most) = (min(least, count_of(tally)), max(most, count_of(tally)))
+  }
+
+  width = (most - least).bit_width()
+  leb128.put(edit out, u64(Int(least) * 16 + width))
+
+  var word: u64 = 0, pending = 0
+  for tally in tallies {
+    low_bits.append(edit out, edit word, edit pending, count_of(tally) - least, width)
+  }
+
+  low_bits.pad(edit out, edit word, edit pending)
+}
+
+// `start` is where the row's counts are in the file.
+data Row { start: Size, least: u8, width: Width }
+
+// An index of the rows. It doesn't hold the file's bytes, so each lookup is given them.
+pub type AlertTable { threshold_count: Size, rows: List<Row> }
+
+// `input` has to be a cursor over the whole file.
+pub fn AlertTable.read(
+  edit input: Cursor,
+  places: Size,
+  hours: Size,
+  threshold_count: Size,
+) -> AlertTable {
+  // Each row takes at least a byte.
+  if i128(places) * threshold_count * 2 > input.remaining() { fail Unreadable.malformed }
+
+  var rows = List<Row>()
+  rows.reserve(places * threshold_count * 2)
+  for _ in 0..places * threshold_count * 2 {
+    header = input.varint()
+    least = u8.of(header / 16) else fail Unreadable.malformed
+    width = Width.of(header % 16) else fail Unreadable.malformed
+    rows.push(Row { start: input.position(), least, width })
+    _ = input.bytes((hours * width).ceil_div(8))
+  }
+
+  AlertTable { threshold_count, rows }
+}
+
+// Returns a cell's tally for the threshold with the given position. It fails if the tally has more
+// forecasts than there are.
+pub inline fn AlertTable.tally(
+  self,
+  file: [u8],
+  place: Size,
+  hour: Size,
+  threshold: Size,
+  forecasts: u8,
+) -> Tally {
+  claim if succeeds { Int(result.above) + result.on <= forecasts }
+
+  at = 2 * (place * @threshold_count + threshold)
+  above = @rows[at].count(file, hour)
+  on = @rows[at + 1].count(file, hour)
+  if above + on > forecasts { fail Unreadable.malformed }
+  Tally { above: u8(above), on: u8(on) }
+}
+
+inline fn Row.count(self, file: [u8], hour: Size) -> Int {
+  bits = low_bits.peek_at(file, 8 * @start + hour * @width)
+  @least + Int(bits & ((u64(1) << @width) - 1))
+}

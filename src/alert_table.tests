@@ -1,0 +1,40 @@
+import cursor
+
+fn table_of(file: [u8], places: Size, hours: Size, threshold_count: Size) -> AlertTable {
+  var input = cursor.new(file)
+  found = AlertTable.read(edit input, places, hours, threshold_count)
+  expect input.is_at_end()
+  found
+}
+
+test "two rows, worked by hand" {
+  var file = List<u8>()
+  write([u8(5), 8, 6].map(above => Tally { above, on: 0 }), edit file)
+  expect file == [5 * 16 + 2, 0b01_11_00, 0]
+}
+
+test "every tally reads back" (counts: [[(u8, u8); 11]; 6], shift: u8) {
+  series = counts.map(hours => hours.map(((first, second)) => {
+    above = first >> (shift % 8)
+    Tally { above, on: min(second, 255 - above) }
+  }))
+
+  var file = List<u8>()
+  for tallies in series { write(tallies, edit file) }
+  found = table_of(file, 3, 11, 2)
+  for i, tallies in series {
+    for hour, tally in tallies { expect found.tally(file, i / 2, hour, i % 2, 255) == tally }
+  }
+}
+
+test "a row that can't be is refused" {
+  expect table_of([9, 0, 0, 0], 1, 1, 1) fails Unreadable.malformed
+  expect table_of([0x80, 0x20, 0], 1, 1, 1) fails Unreadable.malformed
+  expect table_of([0, 0], 1 << 56, 1, 1 << 56) fails Unreadable.malformed
+}
+
+test "a tally can't have more forecasts than there are" {
+  file: List<u8> = [3 * 16, 2 * 16]
+  expect table_of(file, 1, 1, 1).tally(file, 0, 0, 0, 5) == Tally { above: 3, on: 2 }
+  expect table_of(file, 1, 1, 1).tally(file, 0, 0, 0, 4) fails Unreadable.malformed
+}
