@@ -1,0 +1,113 @@
+import random
+
+// The plain version. It says what one value should come back as, with no sorting, ranks or coding.
+// It only covers a limit that's a power of two, and values within 2^16 steps of zero.
+fn plain_round_trip(value: F32, error_limit: F32, thresholds: [F32]) -> F32 {
+  step = 2.0 * error_limit
+  var result = (value / step).round_half_even() * step
+  for threshold in thresholds {
+    if value == threshold { result = threshold }
+    if value > threshold and result <= threshold { result = threshold.nextafter(value) }
+    if value < threshold and result >= threshold { result = threshold.nextafter(value) }
+  }
+
+  result
+}
+
+// Forecasts that drift from hour to hour, in tenths, so that some land on a threshold.
+pub fn drifting(shape: Shape, seed: Int) -> List<F32> {
+  var rng = random.new(seed), values = List<F32>()
+  var tenths = List.filled_by(shape.forecasts, _ => rng.below(700))
+  for _ in 0..shape.places * shape.hours {
+    for edit level in tenths {
+      level = (level + rng.between(-12, 12)).abs()
+      values.push(F32(level) / 10.0)
+    }
+  }
+
+  values
+}
+
+// The spec's promises about values, in its own words.
+fn expect_promises(values: [F32], decoded: [F32], error_limit: F32, thresholds: [F32]) {
+  expect decoded.size == values.size
+  for i, value in values {
+    expect (F64(decoded[i]) - F64(value)).abs() <= F64(error_limit)
+    for threshold in thresholds {
+      expect (decoded[i] > threshold) == (value > threshold)
+      expect (decoded[i] < threshold) == (value < threshold)
+    }
+  }
+}
+
+test "an archive knows its settings" {
+  shape = Shape { places: 2, hours: 3, forecasts: 4 }
+  archive = open(encode(drifting(shape, 1), shape, 0.3, [55.5, 35.4, 55.5]))
+  expect archive.shape() == shape and archive.error_limit() == 0.3
+  expect archive.thresholds() == [35.4, 55.5]
+}
+
+test "it agrees with the plain version, at the edges of a block and of a vector" {
+  (places, hours, forecasts) =
+    each((1, 1, 1), (15, 2, 2), (16, 3, 50), (17, 1, 65), (33, 4, 9), (2, 3, 255))
+  error_limit: F32 = each(0.0078125, 1.0, 8.0)
+  thresholds: List<F32> = [50.0, 20.0, 35.4, 35.5]
+  shape = Shape { places, hours, forecasts }
+  values = drifting(shape, places)
+  decoded = open(encode(values, shape, error_limit, thresholds)).decode()
+  expect decoded == values.map(value => plain_round_trip(value, error_limit, thresholds))
+  expect_promises(values, decoded, error_limit, thresholds)
+}
+
+fn finite(value: F32) -> F32 {
+  if value.is_finite() { value } else { F32.max_value() }
+}
+
+test "the promises hold for any numbers at all" (
+  first: [F32; 6],
+  rest: List<[F32; 6]>,
+  limit: F32,
+  picks: List<u8>,
+) {
+  values = ([first] + rest).flat_map(place => place.map(finite))
+  error_limit = finite(limit).abs()
+
+  // These are on a value, or as close to it as can be.
+  thresholds = picks.map(pick => {
+    value = values[pick % values.size]
+    finite([value, value.nextafter(F32.infinity()), value.nextafter(-F32.infinity())][pick / 86])
+  })
+
+  shape = Shape { places: rest.size + 1, hours: 2, forecasts: 3 }
+  decoded = open(encode(values, shape, error_limit, thresholds)).decode()
+  expect_promises(values, decoded, error_limit, thresholds)
+}
+
+test "the promises hold at the ends of F32" {
+  values: List<F32> = [
+    F32.max_value(),
+    -F32.max_value(),
+    0.0,
+    -0.0,
+    1e-45,
+    -1e-45,
+    -9999.0,
+    9.97e36,
+  ]
+  error_limit: F32 = each(0.0, 1e-45, 1.0, F32.max_value())
+  thresholds = each(List<F32>(), values, [0.0])
+  shape = Shape { places: 1, hours: each(1, 2, 8), forecasts: 1 }
+  file = encode(values, Shape { ..shape, forecasts: 8 / shape.hours }, error_limit, thresholds)
+  expect_promises(values, open(file).decode(), error_limit, thresholds)
+}
+
+test "values that don't fill the shape, or aren't finite, are refused" {
+  shape = Shape { places: 40, hours: 1, forecasts: 2 }
+  var values = drifting(shape, 1)
+  expect encode(values[1..], shape, 1.0, []) fails :wrong_value_count
+  expect encode(values, Shape { ..shape, hours: 1 << 56 }, 1.0, []) fails :wrong_value_count
+  values[70] = F32.nan()
+  expect encode(values, shape, 1.0, []) fails :not_finite(70)
+  values[33] = -F32.infinity()
+  expect encode(values, shape, 1.0, []) fails :not_finite(33)
+}
