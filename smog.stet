@@ -42,6 +42,37 @@ pub fn Archive.thresholds(self) -> List<F32> {
   @contents.header.thresholds.map(threshold => threshold.value)
 }
 
+// An archive only has alert counts for the thresholds that it was encoded with.
+pub data UnknownThreshold { threshold: F32 }
+
+UnknownThreshold is Shown {
+  fn text(self) -> Text {
+    "the ensemble wasn't encoded with the alert threshold {@threshold}"
+  }
+}
+
+// Returns how many of the original forecasts were above a threshold. This decodes nothing, and
+// takes the same time for any place and hour.
+pub fn Archive.alert_count(self, place: Size, hour: Size, threshold: F32) -> Size
+    fails UnknownThreshold | Unreadable {
+  require place < @shape().places, hour < @shape().hours
+
+  @contents.tally(place, hour, @find_threshold(threshold)).above
+}
+
+// Returns the share of the original forecasts that were above a threshold, from 0 to 1.
+pub fn Archive.alert_probability(self, place: Size, hour: Size, threshold: F32) -> F64
+    fails UnknownThreshold | Unreadable {
+  require place < @shape().places, hour < @shape().hours
+
+  F64(@alert_count(place, hour, threshold)) / F64(@shape().forecasts)
+}
+
+fn Archive.find_threshold(self, threshold: F32) -> Size {
+  @contents.header.thresholds.find_where(known => known.value == threshold)
+    else fail UnknownThreshold { threshold }
+}
+
 // Returns every value, in the order that `encode` was given them.
 pub fn Archive.decode(self) -> List<F32> fails Unreadable {
   shape = @shape()

@@ -111,3 +111,24 @@ test "values that don't fill the shape, or aren't finite, are refused" {
   values[33] = -F32.infinity()
   expect encode(values, shape, 1.0, []) fails :not_finite(33)
 }
+
+test "an alert probability is the share of forecasts that were above the threshold" {
+  shape = Shape { places: 1, hours: 1, forecasts: 4 }
+  archive = open(encode([50.01, 49.99, 50.0, 70.0], shape, 5.0, [50.0]))
+  expect archive.alert_probability(0, 0, 50.0) == 0.5
+  expect archive.alert_probability(0, 0, 49.0) fails UnknownThreshold { .. }
+}
+
+test "every alert count is the original one, however large the error limit" (seed: u16) {
+  shape = Shape { places: 18, hours: 5, forecasts: 50 }
+  values = drifting(shape, seed)
+  thresholds: List<F32> = [55.5, -1.0, 35.4, 900.0]
+  archive = open(encode(values, shape, each(0.5, 1000.0), thresholds))
+  for cell in 0..shape.places * shape.hours {
+    for threshold in thresholds {
+      above = values.chunk(cell, 50).count(value => value > threshold)
+      expect archive.alert_count(cell / 5, cell % 5, threshold) == above
+      expect archive.alert_probability(cell / 5, cell % 5, threshold) == F64(above) / 50.0
+    }
+  }
+}
