@@ -73,6 +73,69 @@ fn Archive.find_threshold(self, threshold: F32) -> Size {
     else fail UnknownThreshold { threshold }
 }
 
+// Returns one forecast's value at a place, for each hour.
+pub fn Archive.history(self, place: Size, forecast: Size) -> List<F32> fails Unreadable {
+  require place < @shape().places, forecast < @shape().forecasts
+
+  var history = List<F32>()
+  @contents.each_cell(place, (cell_place, _, spread, order) => {
+    if cell_place == place { history.push(spread[order.rank_of(forecast)]) }
+  })
+
+  history
+}
+
+// Returns one forecast's value at every place and hour, listed by place and then by hour.
+pub fn Archive.forecast(self, forecast: Size) -> List<F32> fails Unreadable {
+  require forecast < @shape().forecasts
+
+  Shape { places, hours, .. } = @shape()
+  var values = List.filled(places * hours, F32(0))
+  values.parallel_chunks(block_places * hours, (start, edit block) => {
+    @contents.each_cell((start + block.size) / hours - 1, (place, hour, spread, order) => {
+      block[place % block_places * hours + hour] = spread[order.rank_of(forecast)]
+    })
+  })
+
+  values
+}
+
+// An unbroken run of hours above a threshold.
+pub data Episode { first_hour: Size, hours: Size }
+
+// Returns one forecast's episodes at a place, earliest first. They're exactly those of the original
+// forecast, which is why the threshold has to be one of the archive's.
+pub fn Archive.episodes(self, place: Size, forecast: Size, threshold: F32) -> List<Episode>
+    fails UnknownThreshold | Unreadable {
+  require place < @shape().places, forecast < @shape().forecasts
+
+  _ = @find_threshold(threshold)
+  var episodes = List<Episode>(), run = 0
+  for hour, value in @history(place, forecast) {
+    run = if value > threshold { run + 1 } else { 0 }
+    if run == 1 { episodes.push(Episode { first_hour: hour, hours: 0 }) }
+    if run > 0 { episodes[episodes.size - 1].hours = run }
+  }
+
+  episodes
+}
+
+// One place at one hour. `spread` has its values in rising order, and `order[rank]` is the forecast
+// whose value is `spread[rank]`.
+pub data Ranking { spread: List<F32>, order: List<u8> }
+
+// Returns a place's spread and rank order for each hour.
+pub fn Archive.rankings(self, place: Size) -> List<Ranking> fails Unreadable {
+  require place < @shape().places
+
+  var rankings = List<Ranking>()
+  @contents.each_cell(place, (cell_place, _, spread, order) => {
+    if cell_place == place { rankings.push(Ranking { spread, order: order.forecasts }) }
+  })
+
+  rankings
+}
+
 // Returns every value, in the order that `encode` was given them.
 pub fn Archive.decode(self) -> List<F32> fails Unreadable {
   shape = @shape()

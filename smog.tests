@@ -132,3 +132,38 @@ test "every alert count is the original one, however large the error limit" (see
     }
   }
 }
+
+test "a history, a whole forecast and the rankings all agree with a full decode" (seed: u16) {
+  shape = Shape { places: 18, hours: 4, forecasts: 7 }
+  archive = open(encode(drifting(shape, seed), shape, 1.0, [35.4]))
+  decoded = archive.decode()
+  for forecast in 0..shape.forecasts {
+    whole = archive.forecast(forecast)
+    expect whole == decoded.chunks(shape.forecasts).map(cell => cell[forecast])
+    for place in [0, 15, 16, 17] {
+      expect archive.history(place, forecast) == whole.chunk(place, 4)
+    }
+  }
+
+  for place in 0..shape.places {
+    rankings = archive.rankings(place)
+    expect rankings.size == shape.hours
+    for hour, ranking in rankings {
+      expect ranking.order.sorted() == [0, 1, 2, 3, 4, 5, 6] and ranking.spread.is_sorted()
+      expect ranking.spread
+        == ranking.order.map(forecast => decoded[shape.index(place, hour, forecast)])
+    }
+  }
+}
+
+test "episodes are the original ones, even where the error limit is far wider than their margin" {
+  first: List<F32> = [50.1, 50.2, 50.0, 49.9, 50.1, 49.9, 50.3]
+  second: List<F32> = [49.8, 49.9, 50.1, 50.2, 50.2, 49.0, 49.0]
+  values = List.filled_by(14, i => if i % 2 == 0 { first[i / 2] } else { second[i / 2] })
+  archive = open(encode(values, Shape { places: 1, hours: 7, forecasts: 2 }, 10.0, [50.0, 80.0]))
+  expect archive.episodes(0, 0, 50.0).map(found => (found.first_hour, found.hours))
+    == [(0, 2), (4, 1), (6, 1)]
+  expect archive.episodes(0, 1, 50.0) == [Episode { first_hour: 2, hours: 3 }]
+  expect archive.episodes(0, 1, 80.0) == []
+  expect archive.episodes(0, 1, 60.0) fails UnknownThreshold { .. }
+}

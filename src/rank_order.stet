@@ -22,6 +22,15 @@ pub fn RankOrder.new(size: ForecastCount) -> RankOrder {
   RankOrder { forecasts }
 }
 
+pub fn RankOrder.rank_of(self, forecast: Size) -> Size {
+  require forecast < @forecasts.size
+
+  claim never panics
+  claim result < @forecasts.size and @forecasts[result] == forecast
+
+  @forecasts.find(u8(forecast)) else never
+}
+
 // Becomes the same as another order, without allocating.
 pub fn RankOrder.copy_from(edit self, other: RankOrder) {
   require other.forecasts.size == @forecasts.size
