@@ -1,4 +1,5 @@
 import random
+import ./src/envelope
 
 // The plain version. It says what one value should come back as, with no sorting, ranks or coding.
 // It only covers a limit that's a power of two, and values within 2^16 steps of zero.
@@ -166,4 +167,66 @@ test "episodes are the original ones, even where the error limit is far wider th
   expect archive.episodes(0, 1, 50.0) == [Episode { first_hour: 2, hours: 3 }]
   expect archive.episodes(0, 1, 80.0) == []
   expect archive.episodes(0, 1, 60.0) fails UnknownThreshold { .. }
+}
+
+// This has two blocks, tallies above and on a threshold, repairs, and gaps with extra bits.
+fn sample_file() -> List<u8> {
+  shape = Shape { places: 17, hours: 2, forecasts: 5 }
+  values = drifting(shape, 3)
+  encode(values, shape, 0.25, [values[0], 35.4])
+}
+
+fn resealed(body: [u8]) -> List<u8> {
+  var file = copy body
+  envelope.seal(edit file)
+  file
+}
+
+test "a file with any byte changed, or cut short anywhere, is refused" {
+  file = sample_file()
+  for at in 0..file.size {
+    var changed = copy file
+    changed[at] ^= u8(1) << (at % 8)
+    expect open(changed) fails
+    expect open(file[..at]) fails
+  }
+}
+
+test "a refusal says why" {
+  file = sample_file()
+  body = file[..file.size - 4]
+  expect open(copy "GRIB".bytes) fails Unreadable.not_an_ensemble
+  expect open(concat(["SMOG", [u8(2)], file[5..]])) fails Unreadable.unknown_version(2)
+  expect open(file + [0]) fails Unreadable.wrong_checksum
+  expect open(resealed(body + [0])) fails Unreadable.malformed
+  expect open(resealed(body[..body.size - 1])) fails Unreadable.malformed
+  expect open(file, max_values: 169) fails Unreadable.too_many_values
+  expect open(file, max_values: 170) succeeds
+}
+
+fn read_everything(file: List<u8>) {
+  archive = open(file, max_values: 100_000)
+  shape = archive.shape()
+  for threshold in archive.thresholds() {
+    probability = archive.alert_probability(shape.places - 1, shape.hours - 1, threshold)
+    expect probability <= 1.0
+  }
+
+  for ranking in archive.rankings(shape.places - 1) {
+    expect ranking.order.sorted() == List.filled_by(shape.forecasts, i => u8(i))
+  }
+
+  values = archive.decode()
+  expect values.size == shape.value_count()
+}
+
+test "a forged file with a good checksum is read or refused, without a panic" (
+  changes: List<(u16, u8)>,
+) {
+  file = sample_file()
+  for (at, byte) in changes {
+    var body = copy file[..file.size - 4]
+    body[at % body.size] = byte
+    read_everything(resealed(body)) catch _ {}
+  }
 }
