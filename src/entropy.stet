@@ -10,6 +10,7 @@
 //
 // Both states are 0 at the end.
 
+import hint
 import cursor/low_bits
 import ./symbols { Context, Model, Tokens, context_count, frequency_bits, row_size, small_numbers }
 import ./unreadable { Unreadable }
@@ -141,40 +142,89 @@ pub fn Decoder.new(model: Model) -> Decoder {
   Decoder { entries }
 }
 
-// Reads a stream's numbers. Any bytes decode to some numbers, and zeros follow the last byte, so
-// that reading needs no tests. Call `check_in_bounds` before trusting what was read.
-pub type Reader { entries: [Entry], bytes: [u8], position: Size, first: State, second: State }
+// The lowest `count` bits of `word` are the next in the stream, and `next` is the byte to load
+// after them. Zeros follow the last byte.
+type Bits { bytes: [u8], next: Int = 0, word: u64 = 0, count: Int = 0 }
+
+// Leaves at least 56 bits in the word.
+inline fn Bits.refill(edit self) {
+  low_bits.refill_padded(@bytes, edit @next, edit @word, edit @count)
+}
+
+inline fn Bits.unsigned(edit self, width: Int) -> u64 {
+  require 0 <= width <= @count < 64
+
+  number = @word & ((u64(1) << width) - 1)
+  @word >>= width
+  @count -= width
+  number
+}
+
+// Reads a stream's numbers. Any bytes decode to some numbers, so reading can't fail. Call
+// `check_in_bounds` before trusting what was read.
+pub type Reader { entries: [Entry], bits: Bits, first: State, second: State }
   where entries.size == table_size
 
 pub fn Decoder.reader(self, bytes: [u8]) -> Reader {
-  start = low_bits.peek_at(bytes, 0).trailing_zeros() + 1
-  states = low_bits.peek_at(bytes, start)
-  Reader {
-    entries: @entries,
-    bytes,
-    position: start + 2 * frequency_bits,
-    first: u16(states % state_count),
-    second: u16((states >> frequency_bits) % state_count),
-  }
-}
-
-inline fn Reader.bits(edit self, width: Int) -> u32 {
-  require 0 <= width <= 32
-
-  bits = low_bits.peek_at(@bytes, @position) & ((u64(1) << width) - 1)
-  @position += width
-  u32(bits)
+  var bits = Bits { bytes }
+  bits.refill()
+  _ = bits.unsigned(u32.wrap(bits.word).trailing_zeros() + 1)
+  first = u16(bits.unsigned(frequency_bits))
+  second = u16(bits.unsigned(frequency_bits))
+  Reader { entries: @entries, bits, first, second }
 }
 
 pub inline fn Reader.next(edit self, context: Context) -> u32 {
-  entry = @entries[context * state_count + @first]
-  (@first, @second) = (@second, u16(entry.base + @bits(entry.width)))
-  if entry.symbol < small_numbers { return entry.symbol }
-
-  width = symbols.extra_bits(entry.symbol)
-  (u32(1) << width) | @bits(width)
+  @bits.refill()
+  number = decode_one(@entries, edit @bits, edit @first, context)
+  swap(edit @first, edit @second)
+  number
 }
 
+// Does what a call of `next` for each context would, with a quarter as many refills. It has no
+// vector code, but `simd` also gives it x86-64's newer instructions for shifts and masks.
+pub simd fn Reader.fill(edit self, contexts: [u8], edit numbers: [u32]) {
+  require numbers.size == contexts.size
+
+  entries = @entries[..table_size]
+  var bits = @bits, first: State = @first, second: State = @second
+  for group in 0..contexts.size / 4 {
+    at = 4 * group
+    bits.refill()
+    numbers[at] = decode_one(entries, edit bits, edit first, contexts[at])
+    numbers[at + 1] = decode_one(entries, edit bits, edit second, contexts[at + 1])
+    numbers[at + 2] = decode_one(entries, edit bits, edit first, contexts[at + 2])
+    numbers[at + 3] = decode_one(entries, edit bits, edit second, contexts[at + 3])
+  }
+
+  (@bits, @first, @second) = (bits, first, second)
+  for at in contexts.size / 4 * 4..contexts.size { numbers[at] = @next(contexts[at]) }
+}
+
+// Uses at most 10 of the bits in the word, or else leaves it full.
+inline fn decode_one(
+  entries: [Entry],
+  edit bits: Bits,
+  edit state: State,
+  context: Context,
+) -> u32 {
+  require entries.size == table_size
+
+  // The base's lowest `width` bits are zeros.
+  entry = entries[context * state_count + state]
+  state = entry.base | u16(bits.unsigned(entry.width))
+  if entry.symbol < small_numbers { return entry.symbol }
+
+  hint.cold_path()
+  width = symbols.extra_bits(entry.symbol)
+  bits.refill()
+  number = u32((u64(1) << width) | bits.unsigned(width))
+  bits.refill()
+  number
+}
+
+fn Reader.position(self) -> Int { 8 * @bits.next - @bits.count }
+
 pub fn Reader.check_in_bounds(self) {
-  if @position > 8 * @bytes.size { fail Unreadable.malformed }
+  if @position() > 8 * @bits.bytes.size { fail Unreadable.malformed }
 }

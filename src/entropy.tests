@@ -15,7 +15,16 @@ fn round_trip(numbers: [(Context, u32)]) -> Int {
 
   var reader = decoder.reader(bytes)
   for (context, number) in numbers { expect reader.next(context) == number }
-  expect reader.position == 8 * bytes.size and reader.first == 0 and reader.second == 0
+  expect reader.position() == 8 * bytes.size and reader.first == 0 and reader.second == 0
+
+  // Reading them in batches gives the same, wherever a batch ends.
+  var batch_reader = decoder.reader(bytes)
+  for batch in numbers.chunks(11) {
+    var found = List.filled(batch.size, u32(0))
+    batch_reader.fill(batch.map(pair => u8(pair.0)), edit found)
+    expect found == batch.map(pair => pair.1)
+  }
+
   bytes.size
 }
 

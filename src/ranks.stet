@@ -14,7 +14,7 @@
 import ./entropy
 import ./neighbors { ForecastCount, Slots, max_forecasts }
 import ./rank_order { RankOrder }
-import ./symbols { Context, Tokens }
+import ./symbols { Tokens }
 import ./unreadable { Unreadable }
 
 const source_context = 0
@@ -25,18 +25,38 @@ type Activity = Int where 0 <= it <= 15
 
 // A byte for each rank or forecast, with room for a vector to run past the last one.
 type Row = [u8; max_forecasts + 1]
+const empty_row: Row = [0; max_forecasts + 1]
 const lanes = 64
 
-inline fn skip_context(activity: Activity, starts_tier: Bool, ends_tier: Bool) -> Context {
-  4 * activity + 2 * Int(starts_tier) + Int(ends_tier)
+// A skip's context is its cell's activity, and whether its rank starts a tier and ends one.
+const contexts_per_activity = 4
+const starts_tier: u8 = 2
+const ends_tier: u8 = 1
+
+simd fn find_contexts(spread: [F32], activity: Activity, edit contexts: [u8]) {
+  require contexts.size == spread.size, spread.size >= 2
+
+  base = u8(contexts_per_activity * activity)
+  last = spread.size - 1
+  contexts[0] = base | starts_tier | (u8(spread[0] != spread[1]) * ends_tier)
+  for rank in 1..last {
+    starts = if spread[rank - 1] != spread[rank] { starts_tier } else { 0 }
+    ends = if spread[rank] != spread[rank + 1] { ends_tier } else { 0 }
+    contexts[rank] = base | starts | ends
+  }
+
+  contexts[last] = base | (u8(spread[last - 1] != spread[last]) * starts_tier) | ends_tier
 }
 
-inline fn ends_tier(spread: [F32], rank: Size) -> Bool {
-  rank + 1 == spread.size or spread[rank] != spread[rank + 1]
+pub type Writer {
+  forecasts: ForecastCount,
+  slots: List<u8>,  // an order for each hour, end to end
+  tiers: Tiers = Tiers {},
+  earlier: Row = empty_row,  // the tier that each forecast of that neighbor's order belongs in
+  beside: Row = empty_row,
+  repair: Repair = Repair {},
+  contexts: Row = empty_row,
 }
-
-// `slots` has an order for each hour, end to end.
-pub type Writer { forecasts: ForecastCount, slots: List<u8> }
 
 pub fn Writer.new(hours: Size, forecasts: ForecastCount) -> Writer {
   Writer { forecasts, slots: List.filled_by(hours * forecasts, i => u8(i % forecasts)) }
@@ -44,98 +64,89 @@ pub fn Writer.new(hours: Size, forecasts: ForecastCount) -> Writer {
 
 // Writes an order in which each forecast decodes to the same value as `spread[ranks[forecast]]`.
 // `ranks` may give equal forecasts the same rank.
-pub fn Writer.write(edit self, slots: Slots, spread: [F32], ranks: [u8], edit out: Tokens) {
-  require spread.size == @forecasts, ranks.size == @forecasts
+pub fn Writer.write(edit self, slots: Slots, spread: [F32], ranks: Row, edit out: Tokens) {
+  require spread.size == @forecasts
 
   size = @forecasts
-  tiers = Tiers.new(spread)
-  earlier = tiers.fit(@slots.chunk(slots.earlier, size), ranks)
-  beside = tiers.fit(@slots.chunk(slots.beside, size), ranks)
-  is_beside = beside.distance < earlier.distance
+  @tiers.find(spread)
+  earlier_distance = @tiers.fit(@slots.chunk(slots.earlier, size), ranks, edit @earlier)
+  beside_distance = @tiers.fit(@slots.chunk(slots.beside, size), ranks, edit @beside)
+  is_beside = beside_distance < earlier_distance
   source = if is_beside { slots.beside } else { slots.earlier }
   out.add(source_context, u32(is_beside))
 
-  if min(earlier.distance, beside.distance) == 0 {
+  if min(earlier_distance, beside_distance) == 0 {
     out.add(activity_context, 0)
     @slots.copy_items(source * size, slots.own * size, size)
     return
   }
 
-  wanted = if is_beside { beside.wanted } else { earlier.wanted }
-  repair = tiers.repair(@slots.chunk(source, size), wanted)
-  @slots.chunk(slots.own, size).copy_from(repair.order[..size])
-
-  activity = repair.total_skips.bit_width()
+  wanted = if is_beside { @beside } else { @earlier }
+  activity = @repair.make(@tiers, @slots.chunk(source, size), wanted).bit_width()
+  @slots.chunk(slots.own, size).copy_from(@repair.order[..size])
   out.add(activity_context, u32(activity))
-  var starts_tier = true
-  for rank in 0..size {
-    is_last = ends_tier(spread, rank)
-    out.add(skip_context(activity, starts_tier, is_last), repair.skips[rank])
-    starts_tier = is_last
-  }
+  find_contexts(spread, activity, edit @contexts[..size])
+  out.add_all(@contexts[..size], @repair.skips[..size])
 }
 
 // Numbers a spread's tiers from 0, and has each one's lowest rank.
-type Tiers { of_rank: Row, first_ranks: Row }
+type Tiers { of_rank: Row = empty_row, first_ranks: Row = empty_row }
 
-// The tier that each forecast of an order belongs in, and how many tiers they're out by in all.
-type Fit { wanted: Row, distance: u32 }
+fn Tiers.find(edit self, spread: [F32]) {
+  require spread.size <= max_forecasts
 
-type Repair { order: Row, skips: Row, total_skips: u32 }
-
-inline fn Tiers.new(spread: [F32]) -> Tiers {
-  var tiers = Tiers { of_rank: [0; max_forecasts + 1], first_ranks: [0; max_forecasts + 1] }
   var tier: u8 = 0
   for rank in 1..spread.size {
     // This is written ahead, so that it needs no branch. The last write to it is the right one.
-    tiers.first_ranks[tier + 1] = u8(rank)
+    @first_ranks[tier + 1] = u8(rank)
     tier += u8(spread[rank] != spread[rank - 1])
-    tiers.of_rank[rank] = tier
+    @of_rank[rank] = tier
   }
-
-  tiers
 }
 
-inline fn Tiers.fit(self, order: [u8], ranks: [u8]) -> Fit {
-  var fit = Fit { wanted: [0; max_forecasts + 1], distance: 0 }
+// Finds the tier that each forecast of an order belongs in, and returns how many tiers they're out
+// by in all.
+fn Tiers.fit(self, order: [u8], ranks: Row, edit wanted: Row) -> Int {
+  require order.size <= max_forecasts
+
+  var distance = 0
   for rank, forecast in order {
-    wanted = @of_rank[ranks[forecast]]
-    fit.wanted[rank] = wanted
-    fit.distance += u32((Int(wanted) - @of_rank[rank]).abs())
+    tier = @of_rank[ranks[forecast]]
+    wanted[rank] = tier
+    distance += (Int(tier) - @of_rank[rank]).abs()
   }
 
-  fit
+  distance
 }
 
-// Sorts an order by tier, keeping each tier's forecasts in the order that they had.
-inline fn Tiers.repair(self, order: [u8], wanted: Row) -> Repair {
-  passed = count_passed(wanted, order.size)
-  var repair = Repair {
-    order: [0; max_forecasts + 1],
-    skips: [0; max_forecasts + 1],
-    total_skips: 0,
-  }
+type Repair { order: Row = empty_row, skips: [u32; max_forecasts + 1] = [0; max_forecasts + 1] }
 
-  var next_ranks = @first_ranks, passed_so_far: Row = [0; max_forecasts + 1]
+// Sorts an order by tier, keeping each tier's forecasts in the order that they had. Returns the sum
+// of the skips.
+fn Repair.make(edit self, tiers: Tiers, order: [u8], wanted: Row) -> u32 {
+  require order.size <= max_forecasts
+
+  passed = count_passed(wanted, order.size)
+  var next_ranks = tiers.first_ranks, passed_so_far = empty_row, total: u32 = 0
   for at, forecast in order {
     tier = wanted[at]
     rank = next_ranks[tier]
     skip = passed[at] - passed_so_far[tier]
-    repair.order[rank] = forecast
-    repair.skips[rank] = skip
-    repair.total_skips += skip
+    @order[rank] = forecast
+    @skips[rank] = skip
+    total += skip
     next_ranks[tier] = rank + 1
     passed_so_far[tier] = passed[at]
   }
 
-  repair
+  total
 }
 
 // Counts, for each position, the earlier ones that belong in a higher tier.
 simd fn count_passed(wanted: Row, size: Size) -> Row {
   require size <= max_forecasts
 
-  var passed: Row = [0; max_forecasts + 1]
+  var passed = empty_row
   for start in 0..size by lanes {
     var own = [u8(0); lanes], positions = [u8(0); lanes], counts = [u8(0); lanes]
     for k in 0..lanes { own[k] = wanted[start + k] }
@@ -153,7 +164,15 @@ simd fn count_passed(wanted: Row, size: Size) -> Row {
   passed
 }
 
-pub type Reader { pub readonly slots: List<RankOrder> }
+// The forecast that's `skip` ranks above `rank` takes that rank.
+data Move { rank: u8 = 0, skip: u8 = 0 }
+
+pub type Reader {
+  pub readonly slots: List<RankOrder>,
+  contexts: Row = empty_row,
+  skips: [u32; max_forecasts + 1] = [0; max_forecasts + 1],
+  moves: [Move; max_forecasts + 1] = [Move {}; max_forecasts + 1],
+}
 
 pub fn Reader.new(hours: Size, forecasts: ForecastCount) -> Reader {
   Reader { slots: List.filled(hours, RankOrder.new(forecasts)) }
@@ -174,14 +193,29 @@ pub fn Reader.read(edit self, slots: Slots, spread: [F32], edit input: entropy.R
   activity = Activity.of(input.next(activity_context)) else fail Unreadable.malformed
   if activity == 0 { return }
 
+  // One forecast has only one order, so it's never repaired.
+  size = spread.size
+  if size == 1 { fail Unreadable.malformed }
+  find_contexts(spread, activity, edit @contexts[..size])
+  input.fill(@contexts[..size], edit @skips[..size])
+  move_count = list_moves(@contexts[..size], @skips[..size], edit @moves)
   edit order = @slots[slots.own]
-  var starts_tier = true, passed = 0
-  for rank in 0..spread.size {
-    is_last = ends_tier(spread, rank)
-    passed += input.next(skip_context(activity, starts_tier, is_last))
-    if rank + passed >= spread.size { fail Unreadable.malformed }
-    order.move_down(rank, passed)
-    passed = if is_last { 0 } else { passed }
-    starts_tier = is_last
+  for move in @moves[..move_count] { order.move_down(move.rank, move.skip) }
+}
+
+// Lists the ranks whose forecasts aren't already in place, and returns how many there are. Which
+// they are is hard to predict, so this writes a move for every rank, and only keeps some.
+fn list_moves(contexts: [u8], skips: [u32], edit moves: [Move; max_forecasts + 1]) -> Size {
+  require skips.size == contexts.size <= max_forecasts
+
+  var count: u8 = 0, passed = 0
+  for rank, skip in skips {
+    passed += skip
+    if passed >= skips.size - rank { fail Unreadable.malformed }
+    moves[count] = Move { rank: u8(rank), skip: u8(passed) }
+    count += u8(passed > 0)
+    passed &= Int(contexts[rank] & ends_tier) - 1  // Each tier starts again from 0.
   }
+
+  count
 }

@@ -8,7 +8,8 @@ fn slots_of(cell: Size) -> Slots { Slots.new(cell / hours, cell % hours) }
 fn tokens_of(cells: [List<F32>]) -> Tokens {
   var writer = Writer.new(hours, cells[0].size), tokens = Tokens.new()
   for cell, values in cells {
-    ranks = values.map(value => u8(values.count(other => other < value)))
+    var ranks = empty_row
+    for forecast, value in values { ranks[forecast] = u8(values.count(other => other < value)) }
     writer.write(slots_of(cell), values.sorted(), ranks, edit tokens)
   }
 
@@ -78,6 +79,9 @@ test "a source, an activity or a skip that can't be is refused" {
   (source, activity, skip) = each((u32(2), u32(1), u32(1)), (0, 16, 1), (0, 1, 2))
   tokens.add(source_context, source)
   tokens.add(activity_context, activity)
-  for number in [skip, 0] { tokens.add(skip_context(1, true, true), number) }
+  for number in [skip, 0] {
+    tokens.add(contexts_per_activity + starts_tier + ends_tier, number)
+  }
+
   expect read_orders(tokens, [[1.0, 2.0]]) fails Unreadable.malformed
 }

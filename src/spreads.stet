@@ -17,13 +17,14 @@ const lowest_context = width_classes * width_classes
 const margin = 2
 
 // The spreads that later ones are coded from. A writer and a reader keep the same one.
-pub type Coder { forecasts: ForecastCount, slots: List<i32>, contexts: List<u8> }
+pub type Coder { forecasts: ForecastCount, slots: List<i32>, contexts: List<u8>, gaps: List<u32> }
 
 pub fn Coder.new(hours: Size, forecasts: ForecastCount) -> Coder {
   Coder {
     forecasts,
     slots: List.filled(hours * (forecasts + 2 * margin), i32(0)),
     contexts: List.filled(forecasts - 1, u8(0)),
+    gaps: List.filled(forecasts - 1, u32(0)),
   }
 }
 
@@ -32,7 +33,8 @@ pub fn Coder.write(edit self, slots: Slots, levels: [i32], edit out: Tokens) {
 
   change = levels[0] -% @predict(slots)
   out.add(lowest_context, (u32.wrap(change) <<% 1) ^ u32.wrap(change >> 31))
-  for i, context in @contexts { out.add(context, gap(levels[i], levels[i + 1])) }
+  find_gaps(levels, edit @gaps)
+  out.add_all(@contexts, @gaps)
   @keep(slots, levels)
 }
 
@@ -48,17 +50,32 @@ pub fn Coder.read(
 
   code = input.next(lowest_context)
   lowest = @predict(slots) +% i32.wrap((code >> 1) ^ (u32(0) -% (code & 1)))
-  levels[0] = lowest
+  input.fill(@contexts, edit @gaps)
 
   // Gaps aren't negative, so if the last level is in range, then none of them has wrapped.
+  last = add_up(lowest, @gaps, edit levels)
+  if lowest < -highest or last > highest { fail Unreadable.malformed }
+  @keep(slots, levels)
+}
+
+simd fn find_gaps(levels: [i32], edit gaps: [u32]) {
+  require levels.size == gaps.size + 1
+
+  for i in 0..gaps.size { gaps[i] = gap(levels[i], levels[i + 1]) }
+}
+
+// Turns gaps back into levels, and returns the last one as it is before it wraps.
+fn add_up(lowest: i32, gaps: [u32], edit levels: [i32]) -> Int {
+  require levels.size == gaps.size + 1
+
   var level = Int(lowest)
-  for i, context in @contexts {
-    level += input.next(context)
+  levels[0] = lowest
+  for i, gap_size in gaps {
+    level += gap_size
     levels[i + 1] = i32.wrap(level)
   }
 
-  if lowest < -highest or level > highest { fail Unreadable.malformed }
-  @keep(slots, levels)
+  level
 }
 
 // Works out each gap's context, and returns the level that the lowest is compared with.

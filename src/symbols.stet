@@ -26,7 +26,11 @@ pub type Token = u16 where it < token_count
 // Numbers that are waiting to be coded.
 pub type Tokens { pub readonly tokens: List<Token> = [], pub readonly large: List<u32> = [] }
 
-pub fn Tokens.new() -> Tokens { Tokens {} }
+pub fn Tokens.new(expected: Size = 0) -> Tokens {
+  var tokens = Tokens {}
+  tokens.tokens.reserve(expected)
+  tokens
+}
 
 pub inline fn Tokens.add(edit self, context: Context, number: u32) {
   if number < small_numbers {
@@ -34,6 +38,22 @@ pub inline fn Tokens.add(edit self, context: Context, number: u32) {
   } else {
     @tokens.push(u16(context * row_size + number.bit_width() + 11))
     @large.push(number)
+  }
+}
+
+// Does what a call of `add` for each number would. It's fastest if none of them is large.
+pub simd fn Tokens.add_all(edit self, contexts: [u8], numbers: [u32]) {
+  require numbers.size == contexts.size
+
+  var largest: u32 = 0
+  for number in numbers { largest = max(largest, number) }
+  if largest >= small_numbers {
+    for i, number in numbers { @add(contexts[i], number) }
+    return
+  }
+
+  for i, number in numbers {
+    @tokens.push(u16(contexts[i]) * row_size + u16(number % small_numbers))
   }
 }
 

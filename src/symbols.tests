@@ -42,3 +42,11 @@ test "frequencies that can't make a table are refused" {
   expect read_model([1, 7, symbol_count + 1]) fails Unreadable.malformed
   expect read_model([2, 7, 1, 0x80, 0x08, 7, 1, 0x80, 0x08]) fails Unreadable.malformed
 }
+
+test "a batch is added as its numbers would be" (numbers: List<(u8, u32)>) {
+  limit: u32 = each(16, 17, 0xffff_ffff)
+  var one_by_one = Tokens.new(), batch = Tokens.new()
+  for (context, number) in numbers { one_by_one.add(context, number % limit) }
+  batch.add_all(numbers.map(pair => pair.0), numbers.map(pair => pair.1 % limit))
+  expect batch == one_by_one
+}

@@ -81,7 +81,12 @@ fn model_of(block_count: Size, count_block: pure fn(Int, edit [Int])) -> Model {
 
 fn Block.new(header: Header, values: [F32]) -> Block {
   Shape { hours, forecasts, .. } = header.shape
-  var block = Block { alert_rows: [], spreads: Tokens.new(), ranks: Tokens.new() }
+  var block = Block {
+    alert_rows: [],
+    spreads: Tokens.new(values.size),
+    ranks: Tokens.new(values.size),
+  }
+
   var spread_coder = spreads.Coder.new(hours, forecasts)
   var rank_writer = ranks.Writer.new(hours, forecasts)
   var sorter = Sorter.new()
@@ -104,7 +109,7 @@ fn Block.new(header: Header, values: [F32]) -> Block {
         tallies[i * hours + hour] = tally
       }
 
-      rank_writer.write(slots, spread, sorter.ranks[..forecasts], edit block.ranks)
+      rank_writer.write(slots, spread, sorter.ranks, edit block.ranks)
     }
 
     for series in tallies.chunks(hours) { alert_table.write(series, edit block.alert_rows) }
