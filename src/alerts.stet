@@ -5,6 +5,9 @@
 
 pub type Threshold { pub readonly value: F32, just_below: F32, just_above: F32 }
   where just_below < value < just_above
+  claim every other: F32 {
+    (other < @value) == (other <= @just_below) and (other > @value) == (other >= @just_above)
+  }
 
 // How many of the forecasts for one place and hour are above a threshold, and how many equal it.
 pub data Tally { above: u8, on: u8 }
@@ -45,6 +48,17 @@ pub simd fn Threshold.keep_sides(self, tally: Tally, edit spread: [F32]) {
       and (value < @value) == (rank < spread.size - tally.above - tally.on)
   }
 
+  // Wherever on that side the original is, the value only moves toward it, and never past it.
+  claim every rank, value in spread {
+    every original: F32 {
+      if is_same_side(original, value, @value) and (old spread)[rank].is_finite() {
+        (old spread)[rank] <= value <= original
+          or original <= value <= (old spread)[rank]
+          or value == (old spread)[rank]
+      }
+    }
+  }
+
   first_above = i32(spread.size - tally.above)
   first_on = first_above - tally.on
   for rank in 0..spread.size {
@@ -54,4 +68,10 @@ pub simd fn Threshold.keep_sides(self, tally: Tally, edit spread: [F32]) {
     if_not_below = if i32(rank) < first_above { @value } else { if_above }
     spread[rank] = if i32(rank) < first_on { if_below } else { if_not_below }
   }
+}
+
+spec fn is_same_side(a: F32, b: F32, threshold: F32) -> Bool {
+  (a < threshold and b < threshold)
+    or (a == threshold and b == threshold)
+    or (a > threshold and b > threshold)
 }

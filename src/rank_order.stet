@@ -28,6 +28,7 @@ pub fn RankOrder.rank_of(self, forecast: Size) -> Size {
   claim never panics
   claim result < @forecasts.size and @forecasts[result] == forecast
 
+  prove @forecasts.count_of(u8(forecast)) == 1
   @forecasts.find(u8(forecast)) else never
 }
 
