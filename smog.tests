@@ -1,3 +1,4 @@
+import codec
 import random
 import ./src/envelope
 
@@ -229,4 +230,23 @@ test "a forged file with a good checksum is read or refused, without a panic" (
     body[at % body.size] = byte
     read_everything(resealed(body)) catch _ {}
   }
+}
+
+// A round trip still passes if the writer and the reader change together, but old files wouldn't
+// read. If this fails, the format has changed, and it needs a new version.
+test "the format hasn't changed" {
+  hex = [
+    "534d4f47010202030000803f0100004842050011008004000000000000000000000000000080043d020080083e",
+    "0280048004421100d5020000000000000000000000000000ab0590120080028004000000000000000000000000",
+    "0000800203000180080102800280060702ab05d50220001102010108004005f90046914a0431ea0312259860b4",
+  ]
+
+  file = codec.from_hex(hex.join("")) else panic("the sample is hex")
+  values: List<F32> = [48.2, 50.4, 90.0, 51.0, 49.7, 88.1, 50.0, 49.9, 91.0, 52.3, 47.5, 50.2]
+  expect encode(values, Shape { places: 2, hours: 2, forecasts: 3 }, 1.0, [50.0]) == file
+  expect open(file).decode() == values.map(value => plain_round_trip(value, 1.0, [50.0]))
+
+  // That file is too small to use most contexts, so this pins a larger one by its checksum.
+  shape = Shape { places: 40, hours: 6, forecasts: 50 }
+  expect encode(drifting(shape, 1), shape, 0.25, [35.4]).last_items(4) == [0xe7, 0x64, 0x78, 0xa3]
 }
