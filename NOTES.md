@@ -20,3 +20,14 @@
 4. Each rank order has every forecast exactly once.
 5. One forecast's history is that forecast's own, so its episodes start and end when they first did.
 6. A damaged file is refused. It doesn't give me wrong numbers, or crash my program.
+
+## Other rules that a user would notice
+- A value comes back as the nearest multiple of a step, which is twice the error limit or up to 1%
+  less. So a value that wasn't negative never comes back negative.
+- A value that rounding would take onto or across a threshold comes back as the nearest F32 on its
+  own side, such as 50.000004.
+- A value more than 65,536 steps from zero comes back exactly. A zero can lose its minus sign.
+- Forecasts that decode to the same value can be in any order in a rank order, whichever was higher.
+- An ensemble with no places, hours or forecasts is refused.
+- An episode that's under way at the first or last hour only counts the hours that the file has.
+- The same input gives the same bytes on any number of cores.
