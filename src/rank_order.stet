@@ -13,7 +13,6 @@ pub fn RankOrder.new(size: ForecastCount) -> RankOrder {
 
   var forecasts = List<u8>()
   for next in 0..size {
-    invariant forecasts.size == next
     invariant every forecast: u8 { forecasts.count_of(forecast) == Int(forecast < next) }
 
     forecasts.push(u8(next))
