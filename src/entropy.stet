@@ -10,7 +10,6 @@
 //
 // Both states are 0 at the end.
 
-import hint
 import cursor/low_bits
 import ./symbols { Context, Model, Tokens, context_count, frequency_bits, row_size, small_numbers }
 import ./unreadable { Unreadable }
@@ -215,7 +214,6 @@ inline fn decode_one(
   state = entry.base | u16(bits.unsigned(entry.width))
   if entry.symbol < small_numbers { return entry.symbol }
 
-  hint.cold_path()
   width = symbols.extra_bits(entry.symbol)
   bits.refill()
   number = u32((u64(1) << width) | bits.unsigned(width))
