@@ -205,6 +205,12 @@ test "a refusal says why" {
   expect open(file, max_values: 170) succeeds
 }
 
+test "a shape with more values than any list could hold is refused" {
+  var file = envelope.start()
+  Header.new(Shape { places: 1 << 40, hours: 1 << 40, forecasts: 1 }, 1.0, []).write(edit file)
+  expect open(resealed(file)) fails Unreadable.malformed
+}
+
 fn read_everything(file: List<u8>) {
   archive = open(file, max_values: 100_000)
   shape = archive.shape()

@@ -85,3 +85,10 @@ test "a source, an activity or a skip that can't be is refused" {
 
   expect read_orders(tokens, [[1.0, 2.0]]) fails Unreadable.malformed
 }
+
+test "a repair of a single forecast is refused" {
+  var tokens = Tokens.new()
+  tokens.add(source_context, 0)
+  tokens.add(activity_context, 1)
+  expect read_orders(tokens, [[1.0]]) fails Unreadable.malformed
+}
