@@ -1,0 +1,87 @@
+// Times a country's forecast run and its readers, on a map of 400 by 250 places.
+
+import random
+import smog { Archive }
+import ./country
+
+const width = 400
+const height = 250
+const thresholds: List<F32> = [9.0, 35.4, 55.4, 125.4]
+
+fn main() {
+  values = country.make_up(width, height)
+
+  first_start = Clock.monotonic()
+  var start = first_start
+  file = smog.encode(values, country.shape(width, height), error_limit: 0.5, thresholds: thresholds)
+  report("encode", edit start, "{file.size.with_commas()} bytes")
+
+  archive = smog.open(file)
+  report("open", edit start, "{archive.thresholds().size} thresholds")
+  report("probabilities", edit start, "sum {sum_of_probabilities(archive)}")
+
+  var rng = random.new(1)
+  places = List.filled_by(200, _ => rng.below(width * height))
+  report("histories", edit start, "sum {sum_of_histories(archive, places)}")
+  report("episodes", edit start, "{hours_in_episodes(archive, places)} hours")
+
+  var total = 0.0
+  for forecast in [0, 12, 25, 37, 49] { total += sample(archive.forecast(forecast)) }
+  report("forecasts", edit start, "sum {total}")
+
+  decoded = archive.decode()
+  report("decode", edit start, "sum {sample(decoded)}")
+
+  start = first_start
+  report("total", edit start, "{decoded.size.with_commas()} values")
+}
+
+fn sum_of_probabilities(archive: Archive) -> F64 {
+  shape = archive.shape()
+  var total = 0.0
+  for place in 0..shape.places {
+    for hour in 0..shape.hours {
+      for threshold in thresholds { total += archive.alert_probability(place, hour, threshold) }
+    }
+  }
+
+  total
+}
+
+fn sum_of_histories(archive: Archive, places: [Int]) -> F64 {
+  var total = 0.0
+  for place in places {
+    for forecast in 0..archive.shape().forecasts {
+      total += archive.history(place, forecast).sum(value => F64(value))
+    }
+  }
+
+  total
+}
+
+fn hours_in_episodes(archive: Archive, places: [Int]) -> Int {
+  var total = 0
+  for place in places {
+    for forecast in 0..archive.shape().forecasts {
+      for threshold in thresholds {
+        total += archive.episodes(place, forecast, threshold).sum(episode => episode.hours)
+      }
+    }
+  }
+
+  total
+}
+
+// Adds up enough of the values to tell two builds' answers apart.
+fn sample(values: [F32]) -> F64 {
+  var total = 0.0
+  for at in 0..values.size by 1_009 { total += F64(values[at]) }
+  total
+}
+
+// Prints the time since `start`, and starts the clock again.
+fn report(name: Str, edit start: MonotonicTime, result: Str) {
+  time = (1e3 * (Clock.monotonic() - start).float_seconds()).to_fixed(1)
+  Console.print("{name.pad_end(14)}{time.pad_start(8)} ms   {result}")
+  start = Clock.monotonic()
+}
