@@ -53,7 +53,7 @@ UnknownThreshold is Shown {
 
 // Returns how many of the original forecasts were above a threshold. This decodes nothing, and
 // takes the same time for any place and hour.
-pub fn Archive.alert_count(self, place: Size, hour: Size, threshold: F32) -> Size
+pub inline fn Archive.alert_count(self, place: Size, hour: Size, threshold: F32) -> Size
     fails UnknownThreshold | Unreadable {
   require place < @shape().places, hour < @shape().hours
 
@@ -61,14 +61,14 @@ pub fn Archive.alert_count(self, place: Size, hour: Size, threshold: F32) -> Siz
 }
 
 // Returns the share of the original forecasts that were above a threshold, from 0 to 1.
-pub fn Archive.alert_probability(self, place: Size, hour: Size, threshold: F32) -> F64
+pub inline fn Archive.alert_probability(self, place: Size, hour: Size, threshold: F32) -> F64
     fails UnknownThreshold | Unreadable {
   require place < @shape().places, hour < @shape().hours
 
   F64(@alert_count(place, hour, threshold)) / F64(@shape().forecasts)
 }
 
-fn Archive.find_threshold(self, threshold: F32) -> Size {
+inline fn Archive.find_threshold(self, threshold: F32) -> Size {
   @contents.header.thresholds.find_where(known => known.value == threshold)
     else fail UnknownThreshold { threshold }
 }
@@ -109,10 +109,21 @@ pub fn Archive.episodes(self, place: Size, forecast: Size, threshold: F32) -> Li
     fails UnknownThreshold | Unreadable {
   require place < @shape().places, forecast < @shape().forecasts
 
-  _ = @find_threshold(threshold)
+  // Where the forecasts all agree at every hour, the alert counts say enough.
+  Shape { hours, forecasts, .. } = @shape()
+  counts = @contents.alert_counts(place, @find_threshold(threshold))
+  if counts.all(count => count == 0 or count == forecasts) {
+    return find_runs(hours, hour => counts[hour] > 0)
+  }
+
+  history = @history(place, forecast)
+  find_runs(hours, hour => history[hour] > threshold)
+}
+
+fn find_runs(hours: Size, is_above: fn(Int) -> Bool) -> List<Episode> {
   var episodes = List<Episode>(), run = 0
-  for hour, value in @history(place, forecast) {
-    run = if value > threshold { run + 1 } else { 0 }
+  for hour in 0..hours {
+    run = if is_above(hour) { run + 1 } else { 0 }
     if run == 1 { episodes.push(Episode { first_hour: hour, hours: 0 }) }
     if run > 0 { episodes[episodes.size - 1].hours = run }
   }

@@ -170,6 +170,15 @@ test "episodes are the original ones, even where the error limit is far wider th
   expect archive.episodes(0, 1, 60.0) fails UnknownThreshold { .. }
 }
 
+test "episodes are found where the forecasts all agree" {
+  values: List<F32> = [51.0, 52.0, 50.0, 49.0, 60.0, 50.1, 70.0, 80.0]
+  archive = open(encode(values, Shape { places: 1, hours: 4, forecasts: 2 }, 10.0, [50.0, 1.0]))
+  forecast = each(0, 1)
+  expect archive.episodes(0, forecast, 50.0).map(found => (found.first_hour, found.hours))
+    == [(0, 1), (2, 2)]
+  expect archive.episodes(0, forecast, 1.0) == [Episode { first_hour: 0, hours: 4 }]
+}
+
 // This has two blocks, tallies above and on a threshold, repairs, and gaps with extra bits.
 fn sample_file() -> List<u8> {
   shape = Shape { places: 17, hours: 2, forecasts: 5 }

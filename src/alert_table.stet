@@ -43,9 +43,10 @@ inline fn write_row(tallies: [Tally], count_of: fn(Tally) -> u8, edit out: List<
 
 // `start` is where the row's counts are in the file.
 data Row { start: Size, least: u8, width: Width }
+data RowPair { above: Row, on: Row }
 
 // An index of the rows. It doesn't hold the file's bytes, so each lookup is given them.
-pub type AlertTable { threshold_count: Size, rows: List<Row> }
+pub type AlertTable { threshold_count: Size, pairs: List<RowPair> }
 
 // `input` has to be a cursor over the whole file.
 pub fn AlertTable.read(
@@ -57,17 +58,20 @@ pub fn AlertTable.read(
   // Each row takes at least a byte.
   if i128(places) * threshold_count * 2 > input.remaining() { fail Unreadable.malformed }
 
-  var rows = List<Row>()
-  rows.reserve(places * threshold_count * 2)
-  for _ in 0..places * threshold_count * 2 {
-    header = input.varint()
-    least = u8.of(header / 16) else fail Unreadable.malformed
-    width = Width.of(header % 16) else fail Unreadable.malformed
-    rows.push(Row { start: input.position(), least, width })
-    _ = input.bytes((hours * width).ceil_div(8))
-  }
+  pairs = List.filled_by(places * threshold_count, _ => {
+    RowPair { above: Row.read(edit input, hours), on: Row.read(edit input, hours) }
+  })
 
-  AlertTable { threshold_count, rows }
+  AlertTable { threshold_count, pairs }
+}
+
+inline fn Row.read(edit input: Cursor, hours: Size) -> Row {
+  header = input.varint()
+  least = u8.of(header / 16) else fail Unreadable.malformed
+  width = Width.of(header % 16) else fail Unreadable.malformed
+  start = input.position()
+  if width > 0 { _ = input.bytes((hours * width).ceil_div(8)) }
+  Row { start, least, width }
 }
 
 // Returns a cell's tally for the threshold with the given position. It fails if the tally has more
@@ -82,14 +86,16 @@ pub inline fn AlertTable.tally(
 ) -> Tally {
   claim if succeeds { Int(result.above) + result.on <= forecasts }
 
-  at = 2 * (place * @threshold_count + threshold)
-  above = @rows[at].count(file, hour)
-  on = @rows[at + 1].count(file, hour)
+  pair = @pairs[place * @threshold_count + threshold]
+  above = pair.above.count(file, hour)
+  on = pair.on.count(file, hour)
   if above + on > forecasts { fail Unreadable.malformed }
   Tally { above: u8(above), on: u8(on) }
 }
 
 inline fn Row.count(self, file: [u8], hour: Size) -> Int {
+  if @width == 0 { return @least }
+
   bits = low_bits.peek_at(file, 8 * @start + hour * @width)
   @least + Int(bits & ((u64(1) << @width) - 1))
 }

@@ -58,6 +58,11 @@ pub inline fn Contents.tally(self, place: Size, hour: Size, threshold: Size) -> 
   @alerts.tally(@file, place, hour, threshold, u8(@header.shape.forecasts))
 }
 
+// Returns how many forecasts were above a threshold at a place, for each hour.
+pub fn Contents.alert_counts(self, place: Size, threshold: Size) -> List<u8> {
+  List.filled_by(@header.shape.hours, hour => @tally(place, hour, threshold).above)
+}
+
 // Decodes the block that has `last_place`, from its start to the end of that place. It calls visit
 // with each cell's place, hour, spread and rank order.
 pub inline fn Contents.each_cell(self, last_place: Size, visit: fn(Size, Size, [F32], RankOrder)) {
