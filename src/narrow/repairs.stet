@@ -1,0 +1,123 @@
+// Repairs a neighbor's rank order so that it fits a cell, with every rank in a lane of one row.
+//
+// The repair and its skips are those of ../ranks.stet. What's new here is a rank's *passes*, which
+// is how many forecasts its own passed on the way down to it. A skip is a rank's passes less those
+// of the rank below it in its tier.
+
+import masks
+import ./rows { Row, lanes }
+
+// Each step of a repair waits for the last, so this many cells are repaired side by side.
+pub const batch_size = 4
+
+pub type Batch = [Row; batch_size]
+
+pub const empty_batch: Batch = [rows.zeros; batch_size]
+
+// Returns how often a key is lower than the one before it. The neighbor with fewer of these is
+// almost always the one that's cheaper to repair.
+pub inline fn count_descents(keys: Row) -> Int {
+  before = rows.shift_up(keys, 1)
+  masks.bitmask_x64(lane => keys[lane] < before[lane]).count_ones()
+}
+
+// Sorts each row of keys, and its order along with it, and returns the passes. Equal keys stay in
+// the order that they had. It only swaps neighbors, since an order seldom needs to change much.
+pub inline fn sort(edit keys: Batch, edit orders: Batch) -> Batch {
+  var passes = empty_batch
+
+  // Any row is sorted after as many rounds of swaps as it has lanes.
+  for _ in 0..lanes / 4 {
+    for cell in 0..batch_size {
+      swap_pairs(edit keys[cell], edit orders[cell], edit passes[cell], even_partners)
+      swap_pairs(edit keys[cell], edit orders[cell], edit passes[cell], odd_partners)
+      swap_pairs(edit keys[cell], edit orders[cell], edit passes[cell], even_partners)
+      swap_pairs(edit keys[cell], edit orders[cell], edit passes[cell], odd_partners)
+    }
+
+    var descents = rows.zeros
+    for cell in 0..batch_size {
+      before = rows.shift_up(keys[cell], 1)
+      descents = rows.of(lane => descents[lane] | before[lane].saturating_sub(keys[cell][lane]))
+    }
+
+    if masks.bitmask_x64(lane => descents[lane] != 0) == 0 { break }
+  }
+
+  passes
+}
+
+// These pair lane 0 with 1, or lane 1 with 2, and so on. A lane that's left over is its own
+// partner.
+const even_partners: Row = rows.of(lane => u8(lane ^ 1))
+const odd_partners: Row = rows.of(lane => u8((((lane + 1) ^ 1) - 1).clamp(0, lanes - 1)))
+
+inline fn swap_pairs(edit keys: Row, edit order: Row, edit passes: Row, partners: Row) {
+  is_lower = rows.of(lane => u8(rows.counting[lane] < partners[lane]))
+  other_keys = rows.pick(keys, partners)
+  other_order = rows.pick(order, partners)
+  other_passes = rows.pick(passes, partners)
+  sorted = rows.of(lane => {
+    (own, other) = (keys[lane], other_keys[lane])
+    if is_lower[lane] == 1 { min(own, other) } else { max(own, other) }
+  })
+
+  for lane in 0..lanes {
+    has_moved = sorted[lane] != keys[lane]
+    order[lane] = if has_moved { other_order[lane] } else { order[lane] }
+    passes[lane] = if has_moved { other_passes[lane] +% is_lower[lane] } else { passes[lane] }
+  }
+
+  keys = sorted
+}
+
+// In a row of tier starts, a lane has this if its rank is the lowest in its tier, and otherwise 0.
+pub const tier_start: u8 = 0x80
+
+pub inline fn skips_of(passes: Row, starts: Row) -> Row {
+  below = rows.shift_up(passes, 1)
+  rows.of(lane => if starts[lane] == 0 { passes[lane] -% below[lane] } else { passes[lane] })
+}
+
+// Adds up the skips within each tier. No passes come near `tier_start`, so a sum that has taken in
+// that bit has reached the start of its tier. Skips that no encoder wrote give arbitrary passes.
+pub inline fn passes_of(skips: Row, starts: Row) -> Row {
+  marked = rows.of(lane => skips[lane] | starts[lane])
+  sums = rows.scan(marked, (own, lower) => if own < tier_start { own +% lower } else { own })
+  rows.of(lane => sums[lane] & ~tier_start)
+}
+
+// Returns the rank that each rank's forecast had before the repair. No rank can have more passes
+// than there are lanes above it, and then the result has each lane once.
+//
+// A forecast was its passes above its rank when its turn came. Before that, it had been pushed up
+// once by each lower rank whose forecast passed it, so this undoes those, the nearest first.
+pub inline fn old_ranks(passes: Batch) -> Batch {
+  var ranks = empty_batch, reaches = empty_batch
+  for cell in 0..batch_size {
+    ranks[cell] = rows.of(lane => passes[cell][lane] +% rows.counting[lane])
+    reaches[cell] = rows.of(lane => ranks[cell][lane] +% 1)
+  }
+
+  for _ in 0..lanes / undos_per_check {
+    var sums = rows.zeros
+    for cell in 0..batch_size {
+      for _ in 0..undos_per_check {
+        reaches[cell] = rows.shift_up(reaches[cell], 1)
+        for lane in 0..lanes {
+          rank = ranks[cell][lane]
+          ranks[cell][lane] = if rank < reaches[cell][lane] { rank -% 1 } else { rank }
+        }
+      }
+
+      sums = rows.of(lane => sums[lane] +% ranks[cell][lane])
+    }
+
+    // Ranks only fall, so they're finished when they add up to what an order does.
+    if rows.sum(sums) == batch_size * lanes * (lanes - 1) / 2 { break }
+  }
+
+  ranks
+}
+
+const undos_per_check = 4

@@ -1,0 +1,56 @@
+// A row has a byte for each of a cell's forecasts or ranks, and is meant to stay in vector
+// registers. These functions are only fast when they're inlined in a `simd fn`.
+
+import masks { Lane64 }
+
+pub const lanes = 64
+
+pub type Row = [u8; lanes]
+
+pub const zeros: Row = [0; lanes]
+
+// Each lane has its own number.
+pub const counting: Row = of(lane => u8(lane))
+
+pub inline fn of(byte_at: fn(Lane64) -> u8) -> Row {
+  var row = [u8(0); lanes]
+  for lane in 0..lanes { row[lane] = byte_at(lane) }
+  row
+}
+
+pub inline fn load(bytes: [u8], at: Size) -> Row {
+  own = bytes[at..at + lanes]
+  of(lane => own[lane])
+}
+
+pub inline fn store(edit bytes: [u8], at: Size, row: Row) {
+  edit own = bytes[at..at + lanes]
+  for lane in 0..lanes { own[lane] = row[lane] }
+}
+
+// Returns the row whose lane k is `row[indexes[k]]`. The indexes have to be lanes.
+pub inline fn pick(row: Row, indexes: Row) -> Row { of(lane => row[indexes[lane] % lanes]) }
+
+// Moves each byte to a higher lane, and leaves zeros in the lowest.
+pub inline fn shift_up(row: Row, distance: Lane64) -> Row {
+  of(lane => if lane >= distance { row[(lane - distance) & (lanes - 1)] } else { 0 })
+}
+
+pub inline fn sum(row: Row) -> u32 {
+  var total: u32 = 0
+  for lane in 0..lanes { total += row[lane] }
+  total
+}
+
+// Folds each lane with all the lower ones. `join(own, lower)` has to allow any grouping, and leave
+// `own` as it is if `lower` is 0.
+pub inline fn scan(row: Row, join: fn(u8, u8) -> u8) -> Row {
+  by_fours = join_lower(join_lower(row, 1, join), 2, join)
+  by_sixteens = join_lower(join_lower(by_fours, 4, join), 8, join)
+  join_lower(join_lower(by_sixteens, 16, join), 32, join)
+}
+
+inline fn join_lower(row: Row, distance: Lane64, join: fn(u8, u8) -> u8) -> Row {
+  lower = shift_up(row, distance)
+  of(lane => join(row[lane], lower[lane]))
+}
