@@ -1,0 +1,18 @@
+type Width = Int where 0 <= it <= word_bits
+
+test "numbers read back in the opposite order, and reading further is noticed" (
+  numbers: List<(u64, Width)>,
+) {
+  var writer = Writer.new(numbers.sum(pair => Int(pair.1)))
+  for (number, width) in reverse numbers {
+    writer.put(number, width)
+    writer.flush()
+  }
+
+  bytes = writer.finish()
+  var reader = Reader.new(bytes)
+  for (number, width) in numbers { expect reader.next(width) == number % (u64(1) << width) }
+  expect reader.check_in_bounds() succeeds
+  _ = reader.next(1)
+  expect reader.check_in_bounds() fails Unreadable.malformed
+}
