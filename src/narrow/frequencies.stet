@@ -8,7 +8,7 @@ import cursor { Cursor }
 import leb128
 import ../unreadable { Unreadable }
 
-pub const context_count = 41
+pub const context_count = 38
 pub const symbol_count = 1 << 12
 
 // A context's frequencies add up to `state_count`.

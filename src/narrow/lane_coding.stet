@@ -80,12 +80,12 @@ pub fn Encoder.new(model: Model) -> Encoder {
 
 // Codes all of a stream's tokens, from the last to the first. `tokens` has to end with a spare item
 // for each lane, and is used up as scratch space. For a token that the model doesn't list, it codes
-// `stand_in(index)` instead.
+// `stand_in(index, token)` instead.
 pub inline fn Encoder.encode(
   self,
   edit tokens: [Token],
   lanes: LaneCount,
-  stand_in: fn(Int) -> Token,
+  stand_in: fn(Int, Token) -> Token,
 ) -> List<u8> {
   // Once a token is coded, its place holds the state that the one before it in its lane needs.
   var left = tokens.size - lanes, writer = bit_streams.Writer.new(tokens.size * state_bits)
@@ -114,10 +114,10 @@ inline fn Encoder.step(
   at: Int,
   lanes: LaneCount,
   edit writer: bit_streams.Writer,
-  stand_in: fn(Int) -> Token,
+  stand_in: fn(Int, Token) -> Token,
 ) {
   var rule = @rules[tokens[at]]
-  if rule.bias == 0 { rule = @rules[stand_in(at)] }
+  if rule.bias == 0 { rule = @rules[stand_in(at, tokens[at])] }
   state = tokens[at + lanes]
   width = (Int(state) + rule.bias) >> (state_bits + 1)
   writer.put(state, width)

@@ -18,7 +18,7 @@ const decoder = Decoder.new(model, (context, symbol) => {
 
 fn encoded(tokens: [Token], lanes: LaneCount) -> List<u8> {
   var scratch = tokens + List.filled(lanes, u32(0))
-  encoder.encode(edit scratch, lanes, at => tokens[at] / symbol_count * symbol_count + 99)
+  encoder.encode(edit scratch, lanes, (_, token) => token / symbol_count * symbol_count + 99)
 }
 
 fn symbols_in(slots: [Slot], lanes: LaneCount) -> List<Int> {
@@ -56,5 +56,5 @@ test "skewed symbols cost little more than their entropy" {
   skewed = Encoder.new(Model.of_counts(_ => counts))
 
   // One chance in ten is 0.469 bits, which makes 2,345 bytes.
-  expect skewed.encode(edit tokens, 10, _ => 0).size < 2_400
+  expect skewed.encode(edit tokens, 10, (_, token) => token).size < 2_400
 }

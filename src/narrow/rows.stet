@@ -1,7 +1,7 @@
 // A row has a byte for each of a cell's forecasts or ranks, and is meant to stay in vector
 // registers. These functions are only fast when they're inlined in a `simd fn`.
 
-import masks { Lane64 }
+import masks { Lane16, Lane64 }
 
 pub const lanes = 64
 
@@ -53,4 +53,20 @@ pub inline fn scan(row: Row, join: fn(u8, u8) -> u8) -> Row {
 inline fn join_lower(row: Row, distance: Lane64, join: fn(u8, u8) -> u8) -> Row {
   lower = shift_up(row, distance)
   of(lane => join(row[lane], lower[lane]))
+}
+
+// A row's bytes, four at a time and little-endian.
+pub type Words = [u32; word_lanes]
+
+pub const word_lanes = lanes / 4
+
+pub inline fn words_of(word_at: fn(Lane16) -> u32) -> Words {
+  var words = [u32(0); word_lanes]
+  for lane in 0..word_lanes { words[lane] = word_at(lane) }
+  words
+}
+
+pub inline fn load_words(bytes: [u8], at: Size) -> Words {
+  own = bytes[at..at + lanes]
+  words_of(lane => own.load_le32(4 * lane))
 }

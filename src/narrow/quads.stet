@@ -1,0 +1,264 @@
+// Turns a cell's gaps or skips into symbols, four at a time, so that decoding takes fewer lookups.
+//
+// A quad is four numbers, as the bytes of a little-endian word. Each quad that adds up to 15 or
+// less has a symbol, but a context only lists its common ones. Any other quad is coded as an
+// escape, which gives a width, and its numbers go in a second stream, each in that many bits.
+
+import masks
+import ./bit_streams
+import ./frequencies { Context, Count, Model, Symbol, context_count, state_count, symbol_count }
+import ./lane_coding { LaneCount, Meaning, Slot, Token }
+import ./rows { Words, word_lanes }
+import ../unreadable { Unreadable }
+
+pub type Quad = u32
+
+// How a place's gaps, skips or tier starts are laid out: a byte for each rank, hour after hour,
+// with each hour padded to whole quads. A lane of the entropy coder has the same quad of each hour.
+pub data Layout { hours: Size, lanes: LaneCount }
+
+pub fn Layout.new(hours: Size, forecasts: Size) -> Layout {
+  Layout { hours, lanes: forecasts.ceil_div(4) }
+}
+
+pub inline fn Layout.stride(self) -> Size { 4 * @lanes }
+
+pub inline fn Layout.quad_count(self) -> Size { @hours * @lanes }
+
+// Whole rows are loaded and stored, so a list needs this many spare quads at its end.
+pub const spare_quads = 4 * word_lanes
+
+// Quads are numbered by their sum, then by the sum of their first three numbers, and so on. These
+// say how many pairs, triples and quads add up to less than each sum.
+const largest_sum = 15
+const pairs_below = rows.words_of(sum => u32(sum * (sum + 1) / 2))
+const triples_below = rows.words_of(sum => u32(sum * (sum + 1) * (sum + 2) / 6))
+const quads_below = rows.words_of(sum => u32(sum * (sum + 1) * (sum + 2) * (sum + 3) / 24))
+
+const numbered_quads = list_quads()
+const first_escape = numbered_quads.size
+
+// This stands for a quad that's too large to have a symbol. No context lists it.
+const oversized = symbol_count - 1
+
+fn list_quads() -> List<Quad> {
+  var quads = List<Quad>()
+  for four in 0..=largest_sum {
+    for three in 0..=four {
+      for two in 0..=three {
+        for one in 0..=two {
+          quads.push(u32(one | ((two - one) << 8) | ((three - two) << 16) | ((four - three) << 24)))
+        }
+      }
+    }
+  }
+
+  quads
+}
+
+// Returns a quad's running sums, one in each byte. If it's oversized, only the top one is useful,
+// and that's more than `largest_sum`.
+inline fn running_sums(quad: Quad) -> u32 {
+  if quad & 0xf0f0_f0f0 == 0 { quad *% 0x0101_0101 } else { u32.max_value() }
+}
+
+inline fn symbol_of(sums: u32) -> u32 {
+  numbered = (sums & 15)
+    +% pairs_below[(sums >> 8) & 15]
+    +% triples_below[(sums >> 16) & 15]
+    +% quads_below[(sums >> 24) & 15]
+  if sums >> 24 <= largest_sum { numbered } else { oversized }
+}
+
+// A gap quad's context is whether it's a cell's first, its last or between, and the class of the
+// same quad's sum at the hour before.
+const class_count = 7
+const class_of_sum: Words = [0, 1, 2, 3, 4, 4, 5, 5, 5, 6, 6, 6, 6, 6, 6, 6]
+const first_hours_class = 1
+
+inline fn class_of(sums: u32) -> u32 { class_of_sum[min(sums >> 24, largest_sum)] }
+
+// Returns each lane's context for a class of 0.
+inline fn Layout.gap_families(self) -> Words {
+  last = u32(@lanes - 1)
+  rows.words_of(lane => {
+    if lane == 0 { 0 } else if u32(lane) < last { u32(class_count) } else { 2 * class_count }
+  })
+}
+
+pub fn Layout.first_gap_contexts(self) -> List<u8> {
+  @gap_families().map(family => u8(family + first_hours_class))
+}
+
+// A skip quad's context is which of its ranks end a tier. A cell's last quad has one of its own.
+const first_skip_context = 3 * class_count
+const last_skip_context = first_skip_context + 16
+
+// Finds each skip quad's context, times `state_count`.
+pub simd fn Layout.find_skip_offsets(self, starts: [u8], edit offsets: [u16]) {
+  last = u32(@lanes - 1)
+  for hour in 0..@hours {
+    // The multiplier brings each byte's top bit into the word's top four.
+    ends = rows.load_words(starts, hour * @stride() + 1)
+    contexts = rows.words_of(lane => {
+      pattern = (ends[lane] *% 0x0020_4081) >> 28
+      if u32(lane) < last { first_skip_context + pattern } else { last_skip_context }
+    })
+
+    edit own = offsets[hour * @lanes..][..word_lanes]
+    for lane in 0..word_lanes { own[lane] = u16.wrap(contexts[lane] *% state_count) }
+  }
+}
+
+pub simd fn Layout.find_gap_tokens(self, gaps: [u8], edit tokens: [Token]) {
+  families = @gap_families()
+  var classes = rows.words_of(_ => first_hours_class)
+  for hour in 0..@hours {
+    quads = rows.load_words(gaps, hour * @stride())
+    sums = rows.words_of(lane => running_sums(quads[lane]))
+    edit own = tokens[hour * @lanes..][..word_lanes]
+    for lane in 0..word_lanes {
+      own[lane] = (families[lane] +% classes[lane]) *% symbol_count +% symbol_of(sums[lane])
+    }
+
+    classes = rows.words_of(lane => class_of(sums[lane]))
+  }
+}
+
+pub simd fn Layout.find_skip_tokens(self, skips: [u8], offsets: [u16], edit tokens: [Token]) {
+  for at in 0..@quad_count() by word_lanes {
+    quads = rows.load_words(skips, 4 * at)
+    own_offsets = offsets[at..at + word_lanes]
+    edit own = tokens[at..at + word_lanes]
+    for lane in 0..word_lanes {
+      first_token = u32(own_offsets[lane]) * (symbol_count / state_count)
+      own[lane] = first_token +% symbol_of(running_sums(quads[lane]))
+    }
+  }
+}
+
+// There's an escape for each class, so that it gives the next context as its quad would have. The
+// last class has several, and those are the only ones that skips use.
+const escape_widths: [u8; 12] = [0, 1, 2, 2, 3, 4, 3, 4, 5, 6, 7, 8]
+const last_class = class_count - 1
+const narrowest_last_escape = 3
+
+// Returns the position in `escape_widths` of the escape for a quad.
+inline fn escape_for(context: Int, quad: Quad) -> Int {
+  class = class_of(running_sums(quad))
+  width = u8.wrap(quad | (quad >> 8) | (quad >> 16) | (quad >> 24)).bit_width()
+  if context < first_skip_context and class < last_class { return class }
+  last_class + max(width - narrowest_last_escape, 0)
+}
+
+// Writes the numbers of a quad whose token isn't listed, and returns the token of its escape.
+pub inline fn escape(token: Token, quad: Quad, edit escapes: bit_streams.Writer) -> Token {
+  context = Int(token) / symbol_count
+  chosen = escape_for(context, quad)
+  for byte in reverse 0..4 { escapes.put(quad >> (8 * byte), escape_widths[chosen]) }
+  escapes.flush()
+  u32(context * symbol_count + first_escape + chosen)
+}
+
+// Adds to `counts` how often each token appears. An oversized quad counts for its escape.
+pub fn count_into(tokens: [Token], numbers: [u8], edit counts: [Int]) {
+  for at, token in tokens {
+    if token % symbol_count != oversized {
+      counts[token] += 1
+    } else {
+      context = Int(token) / symbol_count
+      chosen = escape_for(context, numbers.load_le32(4 * at))
+      counts[context * symbol_count + first_escape + chosen] += 1
+    }
+  }
+}
+
+// A quad is listed in a context if it's at least this common, and there's room for it.
+const least_count = 3
+const rarest_listed = 5 * state_count
+const most_listed = state_count * 5 / 8
+
+// Returns a model that can code any quad, even in a context that wasn't counted.
+pub fn model_of(counts: [Int]) -> Model {
+  Model.of_counts(context => choose_symbols(context, counts.chunk(context, symbol_count)))
+}
+
+fn choose_symbols(context: Context, counts: [Int]) -> List<Count> {
+  var seen = List<Count>(), total = 0
+  for symbol, count in counts[..first_escape] {
+    if count > 0 { seen.push(Count { symbol, count }) }
+    total += count
+  }
+
+  seen.sort_by_int(counted => -counted.count)
+  var listed = List<Count>(), escape_counts = copy counts[first_escape..][..escape_widths.size]
+  for counted in seen {
+    is_common = counted.count >= max(least_count, total / rarest_listed)
+    if is_common and listed.size < most_listed {
+      listed.push(counted)
+    } else {
+      escape_counts[escape_for(context, numbered_quads[counted.symbol])] += counted.count
+    }
+  }
+
+  listed.sort_by_int(counted => counted.symbol)
+  for chosen in (if context < first_skip_context { 0 } else { last_class })..escape_widths.size {
+    listed.push(Count { symbol: first_escape + chosen, count: escape_counts[chosen] })
+  }
+
+  listed
+}
+
+// A symbol's value is its quad with four bits for each number, or else this plus an escape's width.
+// No quad has this byte, since its numbers would add up to 30.
+const escape_mark = 0xff00
+
+pub fn meaning_of(context: Context, symbol: Symbol) -> Meaning fails Unreadable {
+  (value, class) = if numbered_quads.get(symbol) is some(quad) {
+    (u16.wrap(quad | (quad >> 12)), Int(class_of(running_sums(quad))))
+  } else {
+    width = escape_widths.get(symbol - first_escape) else fail Unreadable.malformed
+    (u16(escape_mark) + width, min(symbol - first_escape, last_class))
+  }
+
+  next = if context < first_skip_context { context - context % class_count + class } else { 0 }
+  Meaning { value, next }
+}
+
+// Turns a place's symbols back into its numbers. The spare slots have to be zeros.
+pub simd fn Layout.unpack(
+  self,
+  slots: [Slot],
+  edit escapes: bit_streams.Reader,
+  edit numbers: [u8],
+) {
+  for start in 0..@quad_count() by spare_quads {
+    own_slots = slots[start..start + spare_quads]
+    edit own = numbers[4 * start..4 * (start + spare_quads)]
+    for part in 0..spare_quads / word_lanes {
+      for lane in 0..word_lanes {
+        value = lane_coding.value_in(own_slots[part * word_lanes + lane])
+        own.store_le32(4 * (part * word_lanes + lane), (value | (value << 12)) & 0x0f0f_0f0f)
+      }
+    }
+
+    var escaped = masks.bitmask_x64(at => lane_coding.value_in(own_slots[at]) >= escape_mark)
+    while escaped != 0 {
+      at = masks.first_set_bit(escaped)
+      escaped = masks.clear_first_set_bit(escaped)
+      own.store_le32(4 * at, read_escape(edit escapes, lane_coding.value_in(own_slots[at]) & 15))
+    }
+  }
+}
+
+inline fn read_escape(edit escapes: bit_streams.Reader, width: Int) -> Quad {
+  require 0 <= width <= 8
+
+  bits = escapes.next(4 * width)
+  var quad: u64 = 0
+  for byte in 0..4 {
+    quad |= ((bits >> (byte * width)) & ((u64(1) << width) - 1)) << (8 * byte)
+  }
+
+  u32.wrap(quad)
+}
