@@ -22,6 +22,9 @@ pub fn write(tallies: [Tally], edit out: List<u8>) {
   write_row(tallies, tally => tally.on, edit out)
 }
 
+// Writes the rows for a place where every hour has the same tally.
+pub fn write_steady(tally: Tally, edit out: List<u8>) { write([tally], edit out) }
+
 inline fn write_row(tallies: [Tally], count_of: fn(Tally) -> u8, edit out: List<u8>) {
   require not tallies.is_empty()
 
@@ -32,6 +35,7 @@ inline fn write_row(tallies: [Tally], count_of: fn(Tally) -> u8, edit out: List<
 
   width = (most - least).bit_width()
   leb128.put(edit out, u64(Int(least) * 16 + width))
+  if width == 0 { return }
 
   var word: u64 = 0, pending = 0
   for tally in tallies {
