@@ -103,3 +103,52 @@ inline fn Row.count(self, file: [u8], hour: Size) -> Int {
   bits = low_bits.peek_at(file, 8 * @start + hour * @width)
   @least + Int(bits & ((u64(1) << @width) - 1))
 }
+
+// Returns a place's count above a threshold, if it's the same at every hour and none is on it.
+pub inline fn AlertTable.steady_count(self, place: Size, threshold: Size) -> u8? {
+  RowPair { above, on } = @pairs[place * @threshold_count + threshold]
+  if above.width == 0 and on.width == 0 and on.least == 0 { above.least } else { none }
+}
+
+// Finds, for each hour at a place, the lowest rank that's on or above a threshold, and the lowest
+// that's above it. Each list needs 8 spare bytes. It fails as `tally` would.
+pub inline fn AlertTable.find_bounds(
+  self,
+  file: [u8],
+  place: Size,
+  threshold: Size,
+  forecasts: u8,
+  edit first_on: [u8],
+  edit first_above: [u8],
+) {
+  require first_on.size == first_above.size >= 8
+
+  RowPair { above, on } = @pairs[place * @threshold_count + threshold]
+  above.unpack(file, edit first_above)
+  on.unpack(file, edit first_on)
+  var most: u16 = 0
+  for hour in 0..first_on.size - 8 {
+    above_count = u16(above.least) + first_above[hour]
+    both_count = above_count + on.least + first_on[hour]
+    most = max(most, both_count)
+    first_above[hour] = forecasts -% u8.wrap(above_count)
+    first_on[hour] = forecasts -% u8.wrap(both_count)
+  }
+
+  if most > forecasts { fail Unreadable.malformed }
+}
+
+// Spreads a row's packed numbers out to a byte each, without adding its least count.
+inline fn Row.unpack(self, file: [u8], edit numbers: [u8]) {
+  width = Int(@width)
+  fours = (u64(1) << (4 * width)) - 1
+  twos = ((u64(1) << (2 * width)) - 1) * 0x1_0000_0001
+  ones = ((u64(1) << width) - 1) * 0x1_0001_0001_0001
+  for group in 0..numbers.size / 8 {
+    var word = low_bits.peek_at(file, 8 * (@start + group * width))
+    word = (word & fours) | (((word >> (4 * width)) & fours) <<% 32)
+    word = (word & twos) | (((word >> (2 * width)) & twos) <<% 16)
+    word = (word & ones) | (((word >> width) & ones) <<% 8)
+    numbers.store_le64(8 * group, word)
+  }
+}

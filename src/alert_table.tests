@@ -23,7 +23,16 @@ test "every tally reads back" (counts: [[(u8, u8); 11]; 6], shift: u8) {
   for tallies in series { write(tallies, edit file) }
   found = table_of(file, 3, 11, 2)
   for i, tallies in series {
-    for hour, tally in tallies { expect found.tally(file, i / 2, hour, i % 2, 255) == tally }
+    var first_on = [u8(0); 19], first_above = [u8(0); 19]
+    found.find_bounds(file, i / 2, i % 2, 255, edit first_on, edit first_above)
+    for hour, tally in tallies {
+      expect found.tally(file, i / 2, hour, i % 2, 255) == tally
+      expect first_above[hour] == 255 - tally.above
+      expect first_on[hour] == 255 - tally.above - tally.on
+    }
+
+    is_steady = tallies.all(tally => tally == Tally { above: tallies[0].above, on: 0 })
+    expect found.steady_count(i / 2, i % 2) == if is_steady { tallies[0].above } else { none }
   }
 }
 
@@ -37,4 +46,15 @@ test "a tally can't have more forecasts than there are" {
   file: List<u8> = [3 * 16, 2 * 16]
   expect table_of(file, 1, 1, 1).tally(file, 0, 0, 0, 5) == Tally { above: 3, on: 2 }
   expect table_of(file, 1, 1, 1).tally(file, 0, 0, 0, 4) fails Unreadable.malformed
+
+  var first_on = [u8(0); 9], first_above = [u8(0); 9]
+  found = table_of(file, 1, 1, 1)
+  expect found.find_bounds(
+    file,
+    0,
+    0,
+    4,
+    edit first_on,
+    edit first_above,
+  ) fails Unreadable.malformed
 }

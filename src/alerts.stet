@@ -3,8 +3,11 @@
 // A spread is in rising order, so two counts say which side each of its ranks is on. The counts are
 // stored exactly, and the decoder moves any value that rounding took across back to its own side.
 
-pub type Threshold { pub readonly value: F32, just_below: F32, just_above: F32 }
-  where just_below < value < just_above
+pub type Threshold {
+  pub readonly value: F32,
+  pub readonly just_below: F32,
+  pub readonly just_above: F32,
+} where just_below < value < just_above
   claim every other: F32 {
     (other < @value) == (other <= @just_below) and (other > @value) == (other >= @just_above)
   }
@@ -62,12 +65,22 @@ pub simd fn Threshold.keep_sides(self, tally: Tally, edit spread: [F32]) {
   first_above = i32(spread.size - tally.above)
   first_on = first_above - tally.on
   for rank in 0..spread.size {
-    value = spread[rank]
-    if_below = if value < @just_below { value } else { @just_below }
-    if_above = if value > @just_above { value } else { @just_above }
-    if_not_below = if i32(rank) < first_above { @value } else { if_above }
-    spread[rank] = if i32(rank) < first_on { if_below } else { if_not_below }
+    spread[rank] = @keep_side(spread[rank], i32(rank), first_on, first_above)
   }
+}
+
+// Does that for one value, given the lowest ranks that are on the threshold and above it.
+pub inline fn Threshold.keep_side(
+  self,
+  value: F32,
+  rank: i32,
+  first_on: i32,
+  first_above: i32,
+) -> F32 {
+  if_below = if value < @just_below { value } else { @just_below }
+  if_above = if value > @just_above { value } else { @just_above }
+  if_not_below = if rank < first_above { @value } else { if_above }
+  if rank < first_on { if_below } else { if_not_below }
 }
 
 spec fn is_same_side(a: F32, b: F32, threshold: F32) -> Bool {
