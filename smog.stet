@@ -9,6 +9,7 @@ pub module
 import system
 import ./src/header { Header, block_places }
 import ./src/reading { Contents }
+import ./src/sampling
 import ./src/unreadable
 import ./src/writing
 
@@ -20,7 +21,9 @@ pub type Unreadable = unreadable.Unreadable
 // in the values' own unit, and 0 keeps them exactly. The thresholds can be in any order.
 pub fn encode(values: [F32], shape: Shape, error_limit: F32, thresholds: [F32]) -> List<u8>
     fails Refused {
-  writing.write(Header.new(shape, error_limit, thresholds), values)
+  header = Header.new(shape, error_limit, thresholds)
+  if shape.value_count() != values.size { fail :wrong_value_count }
+  writing.write(header, values, sampling.choose_narrow_model(header, values))
 }
 
 // An encoded ensemble. It stays encoded, and each call decodes only as much as it needs.
@@ -77,11 +80,8 @@ inline fn Archive.find_threshold(self, threshold: F32) -> Size {
 pub fn Archive.history(self, place: Size, forecast: Size) -> List<F32> fails Unreadable {
   require place < @shape().places, forecast < @shape().forecasts
 
-  var history = List<F32>()
-  @contents.each_cell(place, (cell_place, _, spread, order) => {
-    if cell_place == place { history.push(spread[order.rank_of(forecast)]) }
-  })
-
+  var history = List.filled(@shape().hours, F32(0))
+  @contents.find_histories(place, forecast, edit history)
   history
 }
 
@@ -92,9 +92,7 @@ pub fn Archive.forecast(self, forecast: Size) -> List<F32> fails Unreadable {
   Shape { places, hours, .. } = @shape()
   var values = List.filled(places * hours, F32(0))
   values.parallel_chunks(block_places * hours, (start, edit block) => {
-    @contents.each_cell((start + block.size) / hours - 1, (place, hour, spread, order) => {
-      block[place % block_places * hours + hour] = spread[order.rank_of(forecast)]
-    })
+    @contents.find_histories(start / hours, forecast, edit block)
   })
 
   values
@@ -140,23 +138,17 @@ pub fn Archive.rankings(self, place: Size) -> List<Ranking> fails Unreadable {
   require place < @shape().places
 
   var rankings = List<Ranking>()
-  @contents.each_cell(place, (cell_place, _, spread, order) => {
-    if cell_place == place { rankings.push(Ranking { spread, order: order.forecasts }) }
-  })
-
+  @contents.each_ranking(place, (spread, order) => rankings.push(Ranking { spread, order }))
   rankings
 }
 
 // Returns every value, in the order that `encode` was given them.
 pub fn Archive.decode(self) -> List<F32> fails Unreadable {
   shape = @shape()
-  place_size = shape.hours * shape.forecasts
-  var values = List.filled(shape.places * place_size, F32(0))
-  values.parallel_chunks(block_places * place_size, (start, edit block) => {
-    @contents.each_cell((start + block.size) / place_size - 1, (place, hour, spread, order) => {
-      edit cell = block.chunk(place % block_places * shape.hours + hour, shape.forecasts)
-      for rank, forecast in order.forecasts { cell[forecast] = spread[rank] }
-    })
+  block_size = @contents.header.block_size()
+  var values = List.filled(shape.places * shape.hours * shape.forecasts, F32(0))
+  values.parallel_chunks(block_size, (start, edit block) => {
+    @contents.find_values(start / block_size, edit block)
   })
 
   values

@@ -1,6 +1,7 @@
 import codec
 import random
 import ./src/envelope
+import ./src/narrow/rows
 
 // The plain version. It says what one value should come back as, with no sorting, ranks or coding.
 // It only covers a limit that's a power of two, and values within 2^16 steps of zero.
@@ -30,6 +31,22 @@ pub fn drifting(shape: Shape, seed: Int) -> List<F32> {
   values
 }
 
+// Makes every block narrow that can be, where `encode` would only do so for a large ensemble.
+fn encode_narrow(values: [F32], shape: Shape, error_limit: F32, thresholds: [F32]) -> List<u8> {
+  header = Header.new(shape, error_limit, thresholds)
+  (model, _) = sampling.learn(header, values.chunks(header.block_size()).list())
+  writing.write(header, values, model)
+}
+
+// Runs a test once with each kind of block.
+fn encode_each_way(values: [F32], shape: Shape, error_limit: F32, thresholds: [F32]) -> List<u8> {
+  if shape.forecasts <= rows.lanes and each(false, true) {
+    encode_narrow(values, shape, error_limit, thresholds)
+  } else {
+    encode(values, shape, error_limit, thresholds)
+  }
+}
+
 // The spec's promises about values, in its own words.
 fn expect_promises(values: [F32], decoded: [F32], error_limit: F32, thresholds: [F32]) {
   expect decoded.size == values.size
@@ -51,14 +68,45 @@ test "an archive knows its settings" {
 
 test "it agrees with the plain version, at the edges of a block and of a vector" {
   (places, hours, forecasts) =
-    each((1, 1, 1), (15, 2, 2), (16, 3, 50), (17, 1, 65), (33, 4, 9), (2, 3, 255))
+    each((1, 1, 1), (15, 2, 2), (16, 3, 50), (5, 9, 64), (17, 1, 65), (33, 4, 9), (2, 3, 255))
   error_limit: F32 = each(0.0078125, 1.0, 8.0)
   thresholds: List<F32> = [50.0, 20.0, 35.4, 35.5]
   shape = Shape { places, hours, forecasts }
   values = drifting(shape, places)
-  decoded = open(encode(values, shape, error_limit, thresholds)).decode()
+  decoded = open(encode_each_way(values, shape, error_limit, thresholds)).decode()
   expect decoded == values.map(value => plain_round_trip(value, error_limit, thresholds))
   expect_promises(values, decoded, error_limit, thresholds)
+}
+
+// The general blocks' code is the plain version of the narrow ones'.
+test "narrow blocks give the very answers that general ones do" (seed: u16, picks: [u16; 3]) {
+  var rng = random.new(seed)
+  shape = Shape { places: 1 + rng.below(20), hours: 1 + rng.below(9), forecasts: 1 + rng.below(64) }
+  offset = F32(rng.below(100))
+  values = drifting(shape, seed).map(value => value - offset)
+  error_limit = F32(0.15 + rng.float() * rng.float() * 9.0)
+  thresholds = picks.map(pick => values[pick % values.size] + F32(pick % 2) / 20.0)
+  general = open(encode(values, shape, error_limit, thresholds))
+  narrow = open(encode_narrow(values, shape, error_limit, thresholds))
+  expect narrow.decode().map(value => value.bits()) == general.decode().map(value => value.bits())
+
+  (place, forecast) = (rng.below(shape.places), rng.below(shape.forecasts))
+  expect narrow.forecast(forecast) == general.forecast(forecast)
+  expect narrow.rankings(place).map(found => found.spread)
+    == general.rankings(place).map(found => found.spread)
+  for threshold in thresholds {
+    expect narrow.episodes(place, forecast, threshold)
+      == general.episodes(place, forecast, threshold)
+  }
+}
+
+test "a block that can't be narrow is general, among narrow ones" {
+  shape = Shape { places: 50, hours: 2, forecasts: 5 }
+  var values = drifting(shape, 1)
+  values[shape.index(each(0, 21, 49), 1, 3)] = -9999.0
+  archive = open(encode_narrow(values, shape, 1.0, [35.4]))
+  plain = values.map(value => plain_round_trip(value, 1.0, [35.4]))
+  expect archive.decode() == plain and archive.forecast(3) == plain.chunks(5).map(cell => cell[3])
 }
 
 fn finite(value: F32) -> F32 {
@@ -81,7 +129,7 @@ test "the promises hold for any numbers at all" (
   })
 
   shape = Shape { places: rest.size + 1, hours: 2, forecasts: 3 }
-  decoded = open(encode(values, shape, error_limit, thresholds)).decode()
+  decoded = open(encode_each_way(values, shape, error_limit, thresholds)).decode()
   expect_promises(values, decoded, error_limit, thresholds)
 }
 
@@ -99,7 +147,8 @@ test "the promises hold at the ends of F32" {
   error_limit: F32 = each(0.0, 1e-45, 1.0, F32.max_value())
   thresholds = each(List<F32>(), values, [0.0])
   shape = Shape { places: 1, hours: each(1, 2, 8), forecasts: 1 }
-  file = encode(values, Shape { ..shape, forecasts: 8 / shape.hours }, error_limit, thresholds)
+  file =
+    encode_each_way(values, Shape { ..shape, forecasts: 8 / shape.hours }, error_limit, thresholds)
   expect_promises(values, open(file).decode(), error_limit, thresholds)
 }
 
@@ -109,14 +158,14 @@ test "values that don't fill the shape, or aren't finite, are refused" {
   expect encode(values[1..], shape, 1.0, []) fails :wrong_value_count
   expect encode(values, Shape { ..shape, hours: 1 << 56 }, 1.0, []) fails :wrong_value_count
   values[70] = F32.nan()
-  expect encode(values, shape, 1.0, []) fails :not_finite(70)
+  expect encode_each_way(values, shape, 1.0, []) fails :not_finite(70)
   values[33] = -F32.infinity()
-  expect encode(values, shape, 1.0, []) fails :not_finite(33)
+  expect encode_each_way(values, shape, 1.0, []) fails :not_finite(33)
 }
 
 test "an alert probability is the share of forecasts that were above the threshold" {
   shape = Shape { places: 1, hours: 1, forecasts: 4 }
-  archive = open(encode([50.01, 49.99, 50.0, 70.0], shape, 5.0, [50.0]))
+  archive = open(encode_each_way([50.01, 49.99, 50.0, 70.0], shape, 5.0, [50.0]))
   expect archive.alert_probability(0, 0, 50.0) == 0.5
   expect archive.alert_probability(0, 0, 49.0) fails UnknownThreshold { .. }
 }
@@ -125,7 +174,7 @@ test "every alert count is the original one, however large the error limit" (see
   shape = Shape { places: 18, hours: 5, forecasts: 50 }
   values = drifting(shape, seed)
   thresholds: List<F32> = [55.5, -1.0, 35.4, 900.0]
-  archive = open(encode(values, shape, each(0.5, 1000.0), thresholds))
+  archive = open(encode_each_way(values, shape, each(0.5, 1000.0), thresholds))
   for cell in 0..shape.places * shape.hours {
     for threshold in thresholds {
       above = values.chunk(cell, 50).count(value => value > threshold)
@@ -137,7 +186,7 @@ test "every alert count is the original one, however large the error limit" (see
 
 test "a history, a whole forecast and the rankings all agree with a full decode" (seed: u16) {
   shape = Shape { places: 18, hours: 4, forecasts: 7 }
-  archive = open(encode(drifting(shape, seed), shape, 1.0, [35.4]))
+  archive = open(encode_each_way(drifting(shape, seed), shape, 1.0, [35.4]))
   decoded = archive.decode()
   for forecast in 0..shape.forecasts {
     whole = archive.forecast(forecast)
@@ -162,7 +211,8 @@ test "episodes are the original ones, even where the error limit is far wider th
   first: List<F32> = [50.1, 50.2, 50.0, 49.9, 50.1, 49.9, 50.3]
   second: List<F32> = [49.8, 49.9, 50.1, 50.2, 50.2, 49.0, 49.0]
   values = List.filled_by(14, i => if i % 2 == 0 { first[i / 2] } else { second[i / 2] })
-  archive = open(encode(values, Shape { places: 1, hours: 7, forecasts: 2 }, 10.0, [50.0, 80.0]))
+  archive =
+    open(encode_each_way(values, Shape { places: 1, hours: 7, forecasts: 2 }, 10.0, [50.0, 80.0]))
   expect archive.episodes(0, 0, 50.0).map(found => (found.first_hour, found.hours))
     == [(0, 2), (4, 1), (6, 1)]
   expect archive.episodes(0, 1, 50.0) == [Episode { first_hour: 2, hours: 3 }]
@@ -172,7 +222,8 @@ test "episodes are the original ones, even where the error limit is far wider th
 
 test "episodes are found where the forecasts all agree" {
   values: List<F32> = [51.0, 52.0, 50.0, 49.0, 60.0, 50.1, 70.0, 80.0]
-  archive = open(encode(values, Shape { places: 1, hours: 4, forecasts: 2 }, 10.0, [50.0, 1.0]))
+  archive =
+    open(encode_each_way(values, Shape { places: 1, hours: 4, forecasts: 2 }, 10.0, [50.0, 1.0]))
   forecast = each(0, 1)
   expect archive.episodes(0, forecast, 50.0).map(found => (found.first_hour, found.hours))
     == [(0, 1), (2, 2)]
@@ -183,7 +234,7 @@ test "episodes are found where the forecasts all agree" {
 fn sample_file() -> List<u8> {
   shape = Shape { places: 17, hours: 2, forecasts: 5 }
   values = drifting(shape, 3)
-  encode(values, shape, 0.25, [values[0], 35.4])
+  encode_each_way(values, shape, 0.25, [values[0], 35.4])
 }
 
 fn resealed(body: [u8]) -> List<u8> {
@@ -206,7 +257,7 @@ test "a refusal says why" {
   file = sample_file()
   body = file[..file.size - 4]
   expect open(copy "GRIB".bytes) fails Unreadable.not_an_ensemble
-  expect open(concat(["SMOG", [u8(2)], file[5..]])) fails Unreadable.unknown_version(2)
+  expect open(concat(["SMOG", [u8(3)], file[5..]])) fails Unreadable.unknown_version(3)
   expect open(file + [0]) fails Unreadable.wrong_checksum
   expect open(resealed(body + [0])) fails Unreadable.malformed
   expect open(resealed(body[..body.size - 1])) fails Unreadable.malformed
@@ -234,6 +285,7 @@ fn read_everything(file: List<u8>) {
 
   values = archive.decode()
   expect values.size == shape.value_count()
+  expect archive.forecast(0).size == shape.places * shape.hours
 }
 
 test "a forged file with a good checksum is read or refused, without a panic" (
@@ -264,4 +316,12 @@ test "the format hasn't changed" {
   // That file is too small to use most contexts, so this pins a larger one by its checksum.
   shape = Shape { places: 40, hours: 6, forecasts: 50 }
   expect encode(drifting(shape, 1), shape, 0.25, [35.4]).last_items(4) == [0xe7, 0x64, 0x78, 0xa3]
+}
+
+test "version 2 of the format hasn't changed" {
+  shape = Shape { places: 40, hours: 40, forecasts: 50 }
+  values = drifting(shape, 1)
+  file = encode(values, shape, 1.0, [35.4, 50.0])
+  expect file[4] == 2 and file.last_items(4) == [0x46, 0x61, 0xb5, 0x16]
+  expect open(file).decode() == values.map(value => plain_round_trip(value, 1.0, [35.4, 50.0]))
 }

@@ -7,6 +7,10 @@
 //   the rest   each count less the least, in that width, lowest bit first, padded to a whole byte
 //
 // So a row of zeros, where a threshold is never reached, takes one byte.
+//
+// From version 2 of the format, a pair of rows can be short. If no forecast is on the threshold and
+// the first row's width is at most 6, that row has 9 added to its width, and the second is left
+// out.
 
 import cursor { Cursor }
 import leb128
@@ -16,16 +20,25 @@ import ./unreadable { Unreadable }
 
 type Width = u8 where it <= 8
 
+const short_mark = 9
+
 // Writes the rows for one place and threshold.
 pub fn write(tallies: [Tally], edit out: List<u8>) {
-  write_row(tallies, tally => tally.above, edit out)
-  write_row(tallies, tally => tally.on, edit out)
+  write_row(tallies, tally => tally.above, 0, edit out)
+  write_row(tallies, tally => tally.on, 0, edit out)
 }
 
-// Writes the rows for a place where every hour has the same tally.
-pub fn write_steady(tally: Tally, edit out: List<u8>) { write([tally], edit out) }
+// Writes them as a short pair if they can be one. If every hour has the same tally, it's enough to
+// pass one.
+pub inline fn write_short(tallies: [Tally], edit out: List<u8>) {
+  if tallies.all(tally => tally.on == 0 and tally.above < 1 << (15 - short_mark)) {
+    write_row(tallies, tally => tally.above, short_mark, edit out)
+  } else {
+    write(tallies, edit out)
+  }
+}
 
-inline fn write_row(tallies: [Tally], count_of: fn(Tally) -> u8, edit out: List<u8>) {
+inline fn write_row(tallies: [Tally], count_of: fn(Tally) -> u8, mark: Int, edit out: List<u8>) {
   require not tallies.is_empty()
 
   var least = u8.max_value(), most: u8 = 0
@@ -34,7 +47,7 @@ inline fn write_row(tallies: [Tally], count_of: fn(Tally) -> u8, edit out: List<
   }
 
   width = (most - least).bit_width()
-  leb128.put(edit out, u64(Int(least) * 16 + width))
+  leb128.put(edit out, u64(Int(least) * 16 + width + mark))
   if width == 0 { return }
 
   var word: u64 = 0, pending = 0
@@ -49,6 +62,8 @@ inline fn write_row(tallies: [Tally], count_of: fn(Tally) -> u8, edit out: List<
 data Row { start: Size, least: u8, width: Width }
 data RowPair { above: Row, on: Row }
 
+const zeros = Row { start: 0, least: 0, width: 0 }
+
 // An index of the rows. It doesn't hold the file's bytes, so each lookup is given them.
 pub type AlertTable { threshold_count: Size, pairs: List<RowPair> }
 
@@ -58,19 +73,27 @@ pub fn AlertTable.read(
   places: Size,
   hours: Size,
   threshold_count: Size,
+  can_be_short: Bool = false,
 ) -> AlertTable {
-  // Each row takes at least a byte.
-  if i128(places) * threshold_count * 2 > input.remaining() { fail Unreadable.malformed }
+  // Each pair of rows takes at least a byte.
+  if i128(places) * threshold_count > input.remaining() { fail Unreadable.malformed }
 
   pairs = List.filled_by(places * threshold_count, _ => {
-    RowPair { above: Row.read(edit input, hours), on: Row.read(edit input, hours) }
+    header = input.varint()
+    if can_be_short and header % 16 >= short_mark {
+      RowPair { above: Row.read(edit input, header - short_mark, hours), on: zeros }
+    } else {
+      RowPair {
+        above: Row.read(edit input, header, hours),
+        on: Row.read(edit input, input.varint(), hours),
+      }
+    }
   })
 
   AlertTable { threshold_count, pairs }
 }
 
-inline fn Row.read(edit input: Cursor, hours: Size) -> Row {
-  header = input.varint()
+inline fn Row.read(edit input: Cursor, header: u64, hours: Size) -> Row {
   least = u8.of(header / 16) else fail Unreadable.malformed
   width = Width.of(header % 16) else fail Unreadable.malformed
   start = input.position()

@@ -1,8 +1,14 @@
 import cursor
 
-fn table_of(file: [u8], places: Size, hours: Size, threshold_count: Size) -> AlertTable {
+fn table_of(
+  file: [u8],
+  places: Size,
+  hours: Size,
+  threshold_count: Size,
+  can_be_short: Bool = false,
+) -> AlertTable {
   var input = cursor.new(file)
-  found = AlertTable.read(edit input, places, hours, threshold_count)
+  found = AlertTable.read(edit input, places, hours, threshold_count, can_be_short)
   expect input.is_at_end()
   found
 }
@@ -13,6 +19,14 @@ test "two rows, worked by hand" {
   expect file == [5 * 16 + 2, 0b01_11_00, 0]
 }
 
+test "a short pair has no second row, and is only read where it's allowed" {
+  var file = List<u8>()
+  write_short([u8(5), 8, 6].map(above => Tally { above, on: 0 }), edit file)
+  expect file == [5 * 16 + 2 + short_mark, 0b01_11_00]
+  expect table_of(file, 1, 3, 1, can_be_short: true).tally(file, 0, 1, 0, 9).above == 8
+  expect table_of(file, 1, 3, 1) fails Unreadable.malformed
+}
+
 test "every tally reads back" (counts: [[(u8, u8); 11]; 6], shift: u8) {
   series = counts.map(hours => hours.map(((first, second)) => {
     above = first >> (shift % 8)
@@ -20,8 +34,12 @@ test "every tally reads back" (counts: [[(u8, u8); 11]; 6], shift: u8) {
   }))
 
   var file = List<u8>()
-  for tallies in series { write(tallies, edit file) }
-  found = table_of(file, 3, 11, 2)
+  is_short = each(false, true)
+  for tallies in series {
+    if is_short { write_short(tallies, edit file) } else { write(tallies, edit file) }
+  }
+
+  found = table_of(file, 3, 11, 2, is_short)
   for i, tallies in series {
     var first_on = [u8(0); 19], first_above = [u8(0); 19]
     found.find_bounds(file, i / 2, i % 2, 255, edit first_on, edit first_above)

@@ -15,8 +15,11 @@ import ./neighbors { ForecastCount }
 import ./unreadable { Unreadable }
 
 // Blocks are coded independently, and each has every hour of this many places. More would reuse
-// more orders, but reading one place means decoding the places before it in its block.
+// more orders, but reading one place of a general block means decoding the places before it.
 pub const block_places = 16
+
+// A file gives a block's kind as its position here.
+pub type BlockKind = general | narrow
 
 // How large an ensemble is. Its values are listed by place, then by hour, and then by forecast.
 pub data Shape { places: Size, hours: Size, forecasts: Size }
@@ -75,6 +78,9 @@ pub fn Header.new(shape: Shape, error_limit: F32, thresholds: [F32]) -> Header f
 }
 
 pub fn Header.block_count(self) -> Size { @shape.places.ceil_div(block_places) }
+
+// Returns how many values a whole block has.
+pub fn Header.block_size(self) -> Int { block_places * @shape.hours * @shape.forecasts }
 
 pub fn Header.write(self, edit out: List<u8>) {
   leb128.put(edit out, u64(@shape.places))

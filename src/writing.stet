@@ -1,57 +1,104 @@
 // Encodes an ensemble. Inside its envelope, a file has:
 //
 //   the header
-//   two models       the symbols' frequencies for spreads, and then for ranks
+//   two models       for the general blocks
+//   a model          for the narrow blocks, only in version 2
 //   the alert table
-//   for each block   its stream of spreads and then its stream of ranks, each after a varint size
+//   each block       in version 2, after a byte that's 0 if it's general, and 1 if it's narrow
+//
+// General blocks can hold any ensemble, and version 1 has no others. Narrow blocks are many times
+// faster, but need a cell to fit in a row of 64 bytes.
 
-import cursor
 import parallel
-import ./alert_table
-import ./alerts { Tally }
-import ./entropy
 import ./envelope
-import ./header { Header, Refused, Shape, block_places }
-import ./neighbors { Slots }
-import ./ranks
-import ./sorting { Sorter }
-import ./spreads
-import ./symbols { Model, Tokens }
+import ./general_blocks { Draft }
+import ./header { BlockKind, Header, Refused }
+import ./narrow/chain_writing { Writer }
+import ./narrow/frequencies { Model }
+import ./narrow/lane_coding { Encoder }
 
-// A block that's ready for the entropy coder, which has to see them all before it codes any.
-type Block { alert_rows: List<u8>, spreads: Tokens, ranks: Tokens }
+// Blocks that follow each other. They're one job, so that they can share their scratch space.
+type Stretch {
+  alert_rows: List<u8> = [],
+  kinds: List<BlockKind> = [],
+  narrow_blocks: List<List<u8>> = [],
+  drafts: List<Draft> = [],
+}
 
-pub fn write(header: Header, values: [F32]) -> List<u8> fails Refused {
-  if header.shape.value_count() != values.size { fail :wrong_value_count }
+const stretch_count = 256
 
-  block_size = block_places * header.shape.hours * header.shape.forecasts
-  blocks = parallel.filled_by(header.block_count(), block => {
-    own = values.chunk_up_to(block, block_size)
-    if find_not_finite(own) is some(at) { fail Refused.not_finite(block * block_size + at) }
-    Block.new(header, own)
+// With a model, every block that can be narrow is. Without one, the file is in version 1.
+pub fn write(header: Header, values: [F32], narrow_model: Model?) -> List<u8> fails Refused {
+  require header.shape.value_count() == values.size
+
+  encoder = narrow_model.map(model => Encoder.new(model))
+  stretch_size = header.block_count().ceil_div(stretch_count)
+  var stretches = parallel.filled_by(header.block_count().ceil_div(stretch_size), stretch => {
+    first = stretch * stretch_size
+    Stretch.new(header, values, first, min(first + stretch_size, header.block_count()), encoder)
   })
 
-  spread_model =
-    model_of(blocks.size, (block, edit counts) => blocks[block].spreads.count_into(edit counts))
-  rank_model =
-    model_of(blocks.size, (block, edit counts) => blocks[block].ranks.count_into(edit counts))
-  spread_encoder = entropy.Encoder.new(spread_model)
-  rank_encoder = entropy.Encoder.new(rank_model)
-  streams = parallel.map(blocks, block => {
-    [spread_encoder.encode(block.spreads), rank_encoder.encode(block.ranks)]
-  })
+  var drafts = List<Draft>()
+  for edit stretch in stretches { drafts.append(stretch.drafts.take()) }
+  general = general_blocks.encode(drafts)
 
-  var file = envelope.start()
+  var file = envelope.start(if narrow_model is none { 1 } else { 2 })
   header.write(edit file)
-  spread_model.write(edit file)
-  rank_model.write(edit file)
-  for block in blocks { file.extend(block.alert_rows) }
-  for pair in streams {
-    for stream in pair { cursor.put_length_prefixed(edit file, stream) }
+  file.extend(general.models)
+  if narrow_model is some(model) { model.write(edit file) }
+  for stretch in stretches { file.extend(stretch.alert_rows) }
+
+  var next_general = 0
+  for stretch in stretches {
+    var next_narrow = 0
+    for kind in stretch.kinds {
+      if narrow_model is not none { file.push(u8(Int(kind))) }
+      match kind {
+        :general => {
+          file.extend(general.blocks[next_general])
+          next_general += 1
+        }
+        :narrow => {
+          file.extend(stretch.narrow_blocks[next_narrow])
+          next_narrow += 1
+        }
+      }
+    }
   }
 
   envelope.seal(edit file)
   file
+}
+
+fn Stretch.new(
+  header: Header,
+  values: [F32],
+  first: Size,
+  end: Size,
+  encoder: Encoder?,
+) -> Stretch {
+  var stretch = Stretch {}, writer = encoder.map(_ => Writer.new(header.shape))
+  for block in first..end {
+    own = values.chunk_up_to(block, header.block_size())
+    if encoder is some(narrow_encoder)
+        and edit writer is some(narrow)
+        and narrow.draft(header, own) {
+      stretch.kinds.push(:narrow)
+      stretch.alert_rows.extend(narrow.alert_rows)
+      stretch.narrow_blocks.push(narrow.encode(narrow_encoder))
+      continue
+    }
+
+    // A block with a value that isn't finite is never narrow.
+    if find_not_finite(own) is some(at) {
+      fail Refused.not_finite(block * header.block_size() + at)
+    }
+
+    stretch.kinds.push(:general)
+    stretch.drafts.push(Draft.new(header, own, edit stretch.alert_rows))
+  }
+
+  stretch
 }
 
 simd fn find_not_finite(values: [F32]) -> Size? {
@@ -60,60 +107,4 @@ simd fn find_not_finite(values: [F32]) -> Size? {
   }
 
   none
-}
-
-// Builds a model from every block's counts, which are added up in this many parts.
-const count_parts = 8
-
-fn model_of(block_count: Size, count_block: pure fn(Int, edit [Int])) -> Model {
-  Model.of_counts(
-    parallel.fold(
-      block_count,
-      count_parts,
-      List.filled(symbols.token_count, 0),
-      (edit counts, block) => count_block(block, edit counts),
-      (edit counts, take part) => {
-        for token, count in part { counts[token] += count }
-      },
-    )
-  )
-}
-
-fn Block.new(header: Header, values: [F32]) -> Block {
-  Shape { hours, forecasts, .. } = header.shape
-  var block = Block {
-    alert_rows: [],
-    spreads: Tokens.new(values.size),
-    ranks: Tokens.new(values.size),
-  }
-
-  var spread_coder = spreads.Coder.new(hours, forecasts)
-  var rank_writer = ranks.Writer.new(hours, forecasts)
-  var sorter = Sorter.new()
-  var spread = List.filled(forecasts, F32(0)), levels = List.filled(forecasts, i32(0))
-  var tallies = List.filled(header.thresholds.size * hours, Tally { above: 0, on: 0 })
-
-  for place in 0..values.size / (hours * forecasts) {
-    for hour in 0..hours {
-      slots = Slots.new(place, hour)
-      originals = values.chunk(place * hours + hour, forecasts)
-      sorter.sort(originals, edit spread)
-      header.grid.round(spread, edit levels)
-      spread_coder.write(slots, levels, edit block.spreads)
-
-      // The ranks are coded against the very spread that the decoder will have.
-      header.grid.restore(levels, edit spread)
-      for i, threshold in header.thresholds {
-        tally = threshold.tally(originals)
-        threshold.keep_sides(tally, edit spread)
-        tallies[i * hours + hour] = tally
-      }
-
-      rank_writer.write(slots, spread, sorter.ranks, edit block.ranks)
-    }
-
-    for series in tallies.chunks(hours) { alert_table.write(series, edit block.alert_rows) }
-  }
-
-  block
 }

@@ -88,7 +88,8 @@ pub inline fn Place.read(edit self, edit input: Input, read_sides: fn(edit Sides
 }
 
 simd fn Place.read_cells(edit self, edit input: Input) fails Unreadable {
-  if input.places_read == 0 { @orders.fill(rows.counting) }
+  is_first = input.places_read == 0
+  if is_first { @orders.fill(rows.counting) }
   @first_lowest = input.first_lowests[input.places_read]
   input.places_read += 1
 
@@ -103,7 +104,7 @@ simd fn Place.read_cells(edit self, edit input: Input) fails Unreadable {
   }
 
   @sides.split_tiers(layout, edit @starts)
-  layout.find_skip_offsets(@starts, edit @skip_offsets)
+  layout.find_skip_offsets(@starts, not is_first, edit @skip_offsets)
   input.symbols.read_given(@skip_offsets[..layout.quad_count()], edit @slots[..run_end])
   layout.unpack(@slots[layout.lanes..], edit input.escapes, edit @skips)
 

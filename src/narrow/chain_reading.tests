@@ -28,7 +28,7 @@ fn coded(shape: Shape, values: [F32], thresholds: [F32]) -> Coded {
 fn Coded.decoded(self) -> List<F32> {
   Shape { places, hours, forecasts } = @header.shape
   var alert_input = cursor.new(@alert_rows)
-  table = AlertTable.read(edit alert_input, places, hours, @header.thresholds.size)
+  table = AlertTable.read(edit alert_input, places, hours, @header.thresholds.size, true)
   var input = Input.new(@header, @decoder, @chain, places), place = Place.new(@header)
   var values = List.filled(places * hours * forecasts, F32(0)), history = List.filled(hours, F32(0))
   for index in 0..places {

@@ -147,7 +147,7 @@ fn Writer.add_place(edit self, chain: Size, first_lowest: i32) {
   count = @layout.quad_count()
   start = draft.numbers.size / 4
   @layout.find_gap_tokens(numbers.gaps, edit draft.tokens[start..])
-  @layout.find_skip_offsets(numbers.starts, edit @skip_offsets)
+  @layout.find_skip_offsets(numbers.starts, start > 0, edit @skip_offsets)
   @layout.find_skip_tokens(numbers.skips, @skip_offsets, edit draft.tokens[start + count..])
   draft.numbers.extend(numbers.gaps[..4 * count])
   draft.numbers.extend(numbers.skips[..4 * count])

@@ -2,13 +2,14 @@
 // the others can't be coded in it. For each context, a file has:
 //
 //   varint            how many symbols it lists
-//   for each symbol   two varints: how many symbols were left out before it, and its frequency
+//   for each symbol   a varint, which is 4 for each symbol that was left out before it, plus its
+//                     frequency if that's below 4. Otherwise another varint has the frequency
 
 import cursor { Cursor }
 import leb128
 import ../unreadable { Unreadable }
 
-pub const context_count = 38
+pub const context_count = 39
 pub const symbol_count = 1 << 12
 
 // A context's frequencies add up to `state_count`.
@@ -57,8 +58,12 @@ pub fn Model.write(self, edit out: List<u8>) {
     leb128.put(edit out, u64(shares.size))
     var next = 0
     for share in shares {
-      leb128.put(edit out, u64(share.symbol - next))
-      leb128.put(edit out, u64(share.frequency))
+      is_small = share.frequency < 4
+      leb128.put(
+        edit out,
+        u64(4 * (share.symbol - next) + if is_small { share.frequency } else { 0 }),
+      )
+      if not is_small { leb128.put(edit out, u64(share.frequency)) }
       next = share.symbol + 1
     }
   }
@@ -71,8 +76,9 @@ pub fn Model.read(edit input: Cursor) -> Model {
 fn read_shares(edit input: Cursor) -> List<Share> {
   var shares = List<Share>(), next = 0, left = state_count
   for _ in 0..input.varint_size() {
-    symbol = Symbol.of(next + input.varint_size()) else fail Unreadable.malformed
-    frequency = input.varint_size()
+    code = input.varint_size()
+    symbol = Symbol.of(next + code / 4) else fail Unreadable.malformed
+    frequency = if code % 4 > 0 { code % 4 } else { input.varint_size() }
     if not (1 <= frequency <= left) { fail Unreadable.malformed }
     shares.push(Share { symbol, frequency })
     (next, left) = (symbol + 1, left - frequency)

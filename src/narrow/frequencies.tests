@@ -28,10 +28,10 @@ test "a model reads back as it was written" (first: u16, rest: List<u16>) {
 
 test "frequencies that can't make a table are refused" {
   others = [u8(1), 0, 0x80, 0x04].repeat(context_count - 1)
-  expect read_model([1, 0xff, 0x1f, 0x80, 0x04] + others) succeeds
-  expect read_model([1, 0x80, 0x20, 0x80, 0x04] + others) fails Unreadable.malformed
+  expect read_model([1, 0xfc, 0x7f, 0x80, 0x04] + others) succeeds
+  expect read_model([1, 0x80, 0x80, 1, 0x80, 0x04] + others) fails Unreadable.malformed
   expect read_model([1, 0, 0xff, 0x03] + others) fails Unreadable.malformed
-  expect read_model([2, 0, 0x80, 0x04, 0, 1] + others) fails Unreadable.malformed
+  expect read_model([2, 0, 0x80, 0x04, 1] + others) fails Unreadable.malformed
   expect read_model([2, 0, 0x80, 0x04, 0, 0] + others) fails Unreadable.malformed
   expect read_model([0] + others) fails Unreadable.malformed
 }

@@ -62,10 +62,10 @@ pub simd fn Keyer.find(
     if least <= level <= most {
       find_sides(values, threshold.value, edit @sides[..values.size])
       split_keys(@sides, forecasts, edit place.keys, edit @tallies)
-      alert_table.write(@tallies, edit alert_rows)
+      alert_table.write_short(@tallies, edit alert_rows)
     } else {
       count = if level < least { u8(forecasts) } else { 0 }
-      alert_table.write_steady(Tally { above: count, on: 0 }, edit alert_rows)
+      alert_table.write_short([Tally { above: count, on: 0 }], edit alert_rows)
     }
   }
 

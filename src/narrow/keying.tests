@@ -26,7 +26,7 @@ test "the alert rows are the ones that counting each cell gives" (
   var plain = List<u8>()
   for value in thresholds {
     threshold = alerts.Threshold.new(value)
-    alert_table.write(values.chunks(4).map(cell => threshold.tally(cell)), edit plain)
+    alert_table.write_short(values.chunks(4).map(cell => threshold.tally(cell)), edit plain)
   }
 
   (_, alert_rows) = keyed(values, 4, thresholds) else panic("it's narrow")

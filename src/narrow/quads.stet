@@ -74,7 +74,7 @@ inline fn symbol_of(sums: u32) -> u32 {
 // same quad's sum at the hour before.
 const class_count = 7
 const class_of_sum: Words = [0, 1, 2, 3, 4, 4, 5, 5, 5, 6, 6, 6, 6, 6, 6, 6]
-const first_hours_class = 1
+const first_hours_class = 0
 
 inline fn class_of(sums: u32) -> u32 { class_of_sum[min(sums >> 24, largest_sum)] }
 
@@ -90,19 +90,26 @@ pub fn Layout.first_gap_contexts(self) -> List<u8> {
   @gap_families().map(family => u8(family + first_hours_class))
 }
 
-// A skip quad's context is which of its ranks end a tier. A cell's last quad has one of its own.
+// A skip quad's context is which of its ranks end a tier. A cell's last quad says which neighbor
+// the cell starts from, so its context is whether the place has one before it in its chain.
 const first_skip_context = 3 * class_count
 const last_skip_context = first_skip_context + 16
 
 // Finds each skip quad's context, times `state_count`.
-pub simd fn Layout.find_skip_offsets(self, starts: [u8], edit offsets: [u16]) {
+pub simd fn Layout.find_skip_offsets(
+  self,
+  starts: [u8],
+  has_place_before: Bool,
+  edit offsets: [u16],
+) {
+  last_context = last_skip_context + u32(has_place_before)
   last = u32(@lanes - 1)
   for hour in 0..@hours {
     // The multiplier brings each byte's top bit into the word's top four.
     ends = rows.load_words(starts, hour * @stride() + 1)
     contexts = rows.words_of(lane => {
       pattern = (ends[lane] *% 0x0020_4081) >> 28
-      if u32(lane) < last { first_skip_context + pattern } else { last_skip_context }
+      if u32(lane) < last { first_skip_context + pattern } else { last_context }
     })
 
     edit own = offsets[hour * @lanes..][..word_lanes]
@@ -139,9 +146,9 @@ pub simd fn Layout.find_skip_tokens(self, skips: [u8], offsets: [u16], edit toke
 
 // There's an escape for each class, so that it gives the next context as its quad would have. The
 // last class has several, and those are the only ones that skips use.
-const escape_widths: [u8; 12] = [0, 1, 2, 2, 3, 4, 3, 4, 5, 6, 7, 8]
+const escape_widths: [u8; 13] = [0, 1, 2, 2, 3, 4, 2, 3, 4, 5, 6, 7, 8]
 const last_class = class_count - 1
-const narrowest_last_escape = 3
+const narrowest_last_escape = 2
 
 // Returns the position in `escape_widths` of the escape for a quad.
 inline fn escape_for(context: Int, quad: Quad) -> Int {
@@ -175,7 +182,7 @@ pub fn count_into(tokens: [Token], numbers: [u8], edit counts: [Int]) {
 
 // A quad is listed in a context if it's at least this common, and there's room for it.
 const least_count = 3
-const rarest_listed = 5 * state_count
+const rarest_listed = 8 * state_count
 const most_listed = state_count * 5 / 8
 
 // Returns a model that can code any quad, even in a context that wasn't counted.

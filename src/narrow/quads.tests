@@ -9,7 +9,7 @@ fn round_trip(layout: Layout, gaps: [u8], skips: [u8], seen: Size) -> Size {
   count = layout.quad_count()
   numbers = padded(gaps + skips)
   var offsets = List.filled(count + spare_quads, u16(0))
-  layout.find_skip_offsets(padded(gaps.map(gap => u8(gap > 0) * 0x80)), edit offsets)
+  layout.find_skip_offsets(padded(gaps.map(gap => u8(gap > 0) * 0x80)), true, edit offsets)
   var tokens = List.filled(2 * count + spare_quads, u32(0))
   layout.find_gap_tokens(numbers, edit tokens)
   layout.find_skip_tokens(numbers[4 * count..], offsets, edit tokens[count..])
@@ -38,7 +38,7 @@ fn round_trip(layout: Layout, gaps: [u8], skips: [u8], seen: Size) -> Size {
 }
 
 test "a quad's symbol is its position in the list" {
-  expect numbered_quads.size == 3_876 and last_skip_context == context_count - 1
+  expect numbered_quads.size == 3_876 and last_skip_context == context_count - 2
   for symbol, quad in numbered_quads { expect symbol_of(running_sums(quad)) == symbol }
   for quad in [u32(0x0404_0404), 0x10, 0x8080_0000, 0x0100_00ff] {
     expect symbol_of(running_sums(quad)) == oversized

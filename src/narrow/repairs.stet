@@ -14,11 +14,12 @@ pub type Batch = [Row; batch_size]
 
 pub const empty_batch: Batch = [rows.zeros; batch_size]
 
-// Returns how often a key is lower than the one before it. The neighbor with fewer of these is
-// almost always the one that's cheaper to repair.
+// Returns how often a key is lower than one of the two before it. The neighbor with fewer of these
+// is almost always the one that's cheaper to repair.
 pub inline fn count_descents(keys: Row) -> Int {
-  before = rows.shift_up(keys, 1)
-  masks.bitmask_x64(lane => keys[lane] < before[lane]).count_ones()
+  (one_before, two_before) = (rows.shift_up(keys, 1), rows.shift_up(keys, 2))
+  masks.bitmask_x64(lane => keys[lane] < one_before[lane]).count_ones()
+    + masks.bitmask_x64(lane => keys[lane] < two_before[lane]).count_ones()
 }
 
 // Sorts each row of keys, and its order along with it, and returns the passes. Equal keys stay in

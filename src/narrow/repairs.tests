@@ -24,7 +24,7 @@ fn expect_repairs(unsorted: Batch) {
 test "a repair, worked by hand" {
   // The low tier passes over forecast 0 to take 1, and then over 2 as well to take 3.
   unsorted = rows.of(lane => [u8(9), 5, 9, 5].get(lane) else 255)
-  expect count_descents(unsorted) == 2
+  expect count_descents(unsorted) == 2 and count_descents(rows.of(lane => u8(64 - lane))) == 125
 
   var keys = [unsorted; batch_size], orders = [rows.counting; batch_size]
   passes = sort(edit keys, edit orders)[0]
