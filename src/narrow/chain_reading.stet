@@ -10,7 +10,7 @@ import ./chain_writing { chain_places }
 import ./keying
 import ./lane_coding { Decoder, Slot }
 import ./quads { Layout, spare_quads }
-import ./repairs { batch_size, tier_start }
+import ./repairs { tier_start, undo_batch_size }
 import ./rows { Row, lanes }
 import ./sides { Sides }
 
@@ -57,6 +57,7 @@ pub type Place {
   skip_offsets: List<u16>,
   starts: List<u8>,
   skips: List<u8>,
+  passes: List<Row>,
   ranks: List<u8>,
   levels: List<i32>,
 }
@@ -70,11 +71,12 @@ pub fn Place.new(header: Header) -> Place {
     forecasts: header.shape.forecasts,
     grid: header.grid,
     gaps: List.filled(4 * padded_count, u8(0)),
-    orders: List.filled(hours.round_up(batch_size), rows.zeros),
+    orders: List.filled(hours.round_up(undo_batch_size), rows.zeros),
+    passes: List.filled(hours.round_up(undo_batch_size), rows.zeros),
     slots: List.filled(layout.lanes + padded_count, u32(0)),
     skip_offsets: List.filled(padded_count, u16(0)),
     starts: List.filled(4 * padded_count, u8(0)),
-    skips: List.filled(4 * padded_count, u8(0)),
+    skips: List.filled(4 * padded_count + undo_batch_size * lanes, u8(0)),
     ranks: List.filled(hours, u8(0)),
     levels: List.filled(hours, i32(0)),
   }
@@ -110,37 +112,50 @@ simd fn Place.read_cells(edit self, edit input: Input) fails Unreadable {
 
   input.symbols.bits.check_in_bounds()
   input.escapes.check_in_bounds()
-  repair_orders(layout, @forecasts, @starts, @skips, edit @orders)
+  find_passes(layout, @forecasts, @starts, @skips, edit @passes)
+  repair_orders(layout, @forecasts, @skips, @passes, edit @orders)
 }
 
-// Turns the orders of the place before into this place's. The spare hours at the end have no skips.
+// Turns a place's skips into passes.
+simd fn find_passes(layout: Layout, forecasts: Size, starts: [u8], skips: [u8], edit passes: [Row])
+    fails Unreadable {
+  highest_rank = u8(forecasts - 1)
+  can_skip = keying.used_lanes(forecasts - 1)
+  var most = rows.zeros
+  for hour in 0..layout.hours {
+    at = hour * layout.stride()
+    sums = repairs.passes_of(rows.load(skips, at), rows.load(starts, at))
+    own = rows.of(rank => sums[rank] & can_skip[rank])
+    most = rows.of(rank => max(most[rank], own[rank]))
+    passes[hour] = own
+  }
+
+  if masks.bitmask_x64(rank => (most[rank] +% rows.counting[rank]) & can_skip[rank] > highest_rank)
+      != 0 {
+    fail :malformed
+  }
+}
+
+// Turns the orders of the place before into this place's. The spare hours at the end have no
+// passes.
 simd fn repair_orders(
   layout: Layout,
   forecasts: Size,
-  starts: [u8],
   skips: [u8],
+  passes: [Row],
   edit orders: [Row],
-) fails Unreadable {
-  highest_rank = u8(forecasts - 1)
-  can_skip = keying.used_lanes(forecasts - 1)
-  room = rows.of(rank => highest_rank.saturating_sub(rows.counting[rank]))
+) {
   var order = orders[0]
-  for first_hour in 0..layout.hours by batch_size {
-    var passes = repairs.empty_batch, sources = repairs.empty_batch, excess = rows.zeros
-    for cell in 0..batch_size {
-      at = (first_hour + cell) * layout.stride()
-      own_skips = rows.load(skips, at)
-      sums = repairs.passes_of(own_skips, rows.load(starts, at))
-      passes[cell] = rows.of(rank => sums[rank] & can_skip[rank])
-      sources[cell] = rows.pick(own_skips, rows.of(_ => highest_rank))
-      excess = rows.of(rank => excess[rank] | passes[cell][rank].saturating_sub(room[rank]))
-    }
-
-    if masks.bitmask_x64(rank => excess[rank] != 0) != 0 { fail :malformed }
-    old_ranks = repairs.old_ranks(passes)
-    edit own = orders[first_hour..first_hour + batch_size]
-    for cell in 0..batch_size {
-      start = rows.of(rank => if sources[cell][rank] != 0 { own[cell][rank] } else { order[rank] })
+  for first_hour in 0..layout.hours by undo_batch_size {
+    own_passes = passes[first_hour..first_hour + undo_batch_size]
+    var batch = [rows.zeros; undo_batch_size]
+    for cell in 0..undo_batch_size { batch[cell] = own_passes[cell] }
+    old_ranks = repairs.old_ranks(batch)
+    edit own = orders[first_hour..first_hour + undo_batch_size]
+    for cell in 0..undo_batch_size {
+      source = skips[(first_hour + cell) * layout.stride() + forecasts - 1]
+      sources = rows.of(_ => source)
+      start = rows.of(rank => if sources[rank] != 0 { own[cell][rank] } else { order[rank] })
       order = rows.pick(start, old_ranks[cell])
       own[cell] = order
     }

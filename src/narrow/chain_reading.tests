@@ -66,13 +66,13 @@ test "a chain that's cut short is refused" {
 }
 
 test "a skip past the highest rank is refused" {
-  var orders = [rows.counting; batch_size], skips = List.filled(4 * spare_quads, u8(0))
-  starts = List.filled(skips.size, tier_start)
+  var passes = [rows.zeros], skips = List.filled(lanes, u8(0))
+  starts = List.filled(lanes, tier_start)
   skips[1] = 1
-  repair_orders(Layout.new(1, 3), 3, starts, skips, edit orders)
-  expect orders[0][..3] == [0, 2, 1]
+  find_passes(Layout.new(1, 3), 3, starts, skips, edit passes)
+  expect passes[0][..3] == [0, 1, 0]
   skips[1] = 2
-  expect repair_orders(Layout.new(1, 3), 3, starts, skips, edit orders) fails Unreadable.malformed
+  expect find_passes(Layout.new(1, 3), 3, starts, skips, edit passes) fails Unreadable.malformed
 }
 
 test "a level that's out of range is refused" {

@@ -88,37 +88,51 @@ pub inline fn passes_of(skips: Row, starts: Row) -> Row {
   rows.of(lane => sums[lane] & ~tier_start)
 }
 
+// Undoing needs fewer registers than sorting, so it can have more cells side by side.
+pub const undo_batch_size = 8
+
+pub type UndoBatch = [Row; undo_batch_size]
+
 // Returns the rank that each rank's forecast had before the repair. No rank can have more passes
 // than there are lanes above it, and then the result has each lane once.
 //
 // A forecast was its passes above its rank when its turn came. Before that, it had been pushed up
 // once by each lower rank whose forecast passed it, so this undoes those, the nearest first.
-pub inline fn old_ranks(passes: Batch) -> Batch {
-  var ranks = empty_batch, reaches = empty_batch
-  for cell in 0..batch_size {
+pub inline fn old_ranks(passes: UndoBatch) -> UndoBatch {
+  var ranks = [rows.zeros; undo_batch_size], reaches = [rows.zeros; undo_batch_size]
+  for cell in 0..undo_batch_size {
     ranks[cell] = rows.of(lane => passes[cell][lane] +% rows.counting[lane])
     reaches[cell] = rows.of(lane => ranks[cell][lane] +% 1)
   }
 
-  for _ in 0..lanes / undos_per_check {
-    var sums = rows.zeros
-    for cell in 0..batch_size {
-      for _ in 0..undos_per_check {
+  for round in 1..=lanes / undos_per_round {
+    for _ in 0..undos_per_round {
+      for cell in 0..undo_batch_size {
         reaches[cell] = rows.shift_up(reaches[cell], 1)
         for lane in 0..lanes {
           rank = ranks[cell][lane]
           ranks[cell][lane] = if rank < reaches[cell][lane] { rank -% 1 } else { rank }
         }
       }
-
-      sums = rows.of(lane => sums[lane] +% ranks[cell][lane])
     }
 
-    // Ranks only fall, so they're finished when they add up to what an order does.
-    if rows.sum(sums) == batch_size * lanes * (lanes - 1) / 2 { break }
+    if round >= least_rounds and are_orders(ranks) { break }
   }
 
   ranks
 }
 
-const undos_per_check = 4
+// Checking sooner costs more than it saves, since it's hard to predict.
+const least_rounds = 4
+const undos_per_round = 4
+
+// Undoing only lowers ranks, so they're finished when they add up to what orders do.
+inline fn are_orders(ranks: UndoBatch) -> Bool {
+  var low = rows.zeros, high = rows.zeros
+  for cell in 0..undo_batch_size / 2 {
+    low = rows.of(lane => low[lane] +% ranks[cell][lane])
+    high = rows.of(lane => high[lane] +% ranks[undo_batch_size / 2 + cell][lane])
+  }
+
+  rows.sum(low) + rows.sum(high) == undo_batch_size * lanes * (lanes - 1) / 2
+}

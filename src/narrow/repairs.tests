@@ -18,7 +18,9 @@ fn expect_repairs(unsorted: Batch) {
     expect passes_of(skips_of(passes[cell], starts), starts) == passes[cell]
   }
 
-  expect old_ranks(passes) == orders
+  var undo_batch = [rows.zeros; undo_batch_size]
+  undo_batch[2..2 + batch_size].copy_from(passes)
+  expect old_ranks(undo_batch)[2..2 + batch_size] == orders[..]
 }
 
 test "a repair, worked by hand" {
@@ -49,9 +51,9 @@ test "orders that are nearly right, or all wrong, are repaired" {
   expect_repairs(keys)
 }
 
-test "any passes that stay in the row give each rank once" (numbers: Batch) {
-  var passes = empty_batch
-  for cell in 0..batch_size {
+test "any passes that stay in the row give each rank once" (numbers: UndoBatch) {
+  var passes = copy numbers
+  for cell in 0..undo_batch_size {
     passes[cell] = rows.of(lane => u8(numbers[cell][lane] % (lanes - lane)))
   }
 
