@@ -7,7 +7,7 @@
 pub module
 
 import system
-import ./src/header { Header, block_places }
+import ./src/header { Header }
 import ./src/reading { Contents }
 import ./src/sampling
 import ./src/unreadable
@@ -91,8 +91,8 @@ pub fn Archive.forecast(self, forecast: Size) -> List<F32> fails Unreadable {
 
   Shape { places, hours, .. } = @shape()
   var values = List.filled(places * hours, F32(0))
-  values.parallel_chunks(block_places * hours, (start, edit block) => {
-    @contents.find_histories(start / hours, forecast, edit block)
+  values.parallel_chunks(@contents.job_places() * hours, (start, edit part) => {
+    @contents.find_histories(start / hours, forecast, edit part)
   })
 
   values
@@ -145,10 +145,10 @@ pub fn Archive.rankings(self, place: Size) -> List<Ranking> fails Unreadable {
 // Returns every value, in the order that `encode` was given them.
 pub fn Archive.decode(self) -> List<F32> fails Unreadable {
   shape = @shape()
-  block_size = @contents.header.block_size()
-  var values = List.filled(shape.places * shape.hours * shape.forecasts, F32(0))
-  values.parallel_chunks(block_size, (start, edit block) => {
-    @contents.find_values(start / block_size, edit block)
+  place_size = shape.hours * shape.forecasts
+  var values = List.filled(shape.places * place_size, F32(0))
+  values.parallel_chunks(@contents.job_places() * place_size, (start, edit part) => {
+    @contents.find_values(start / place_size, edit part)
   })
 
   values

@@ -100,6 +100,14 @@ test "narrow blocks give the very answers that general ones do" (seed: u16, pick
   }
 }
 
+test "chains that are decoded in groups agree with the plain version, up to a short last chain" {
+  shape = Shape { places: each(32, 62, 93), hours: 9, forecasts: 14 }
+  values = drifting(shape, 1)
+  archive = open(encode_narrow(values, shape, 1.0, [35.4, 50.0]))
+  plain = values.map(value => plain_round_trip(value, 1.0, [35.4, 50.0]))
+  expect archive.decode() == plain and archive.forecast(3) == plain.chunks(14).map(cell => cell[3])
+}
+
 test "a block that can't be narrow is general, among narrow ones" {
   shape = Shape { places: 50, hours: 2, forecasts: 5 }
   var values = drifting(shape, 1)

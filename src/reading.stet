@@ -6,7 +6,7 @@ import ./alerts { Tally }
 import ./entropy
 import ./envelope
 import ./header { BlockKind, Header, Shape, block_places }
-import ./narrow/chain_reading
+import ./narrow/chain_reading { Chain }
 import ./narrow/chain_writing { chain_places }
 import ./narrow/frequencies
 import ./narrow/lane_coding
@@ -23,9 +23,6 @@ import ./unreadable { Unreadable }
 data Span { start: Size, end: Size }
 data Streams { spreads: Span, ranks: Span }
 
-// A narrow block's span has all of its chains.
-type Block = general(Streams) | narrow(Span)
-
 pub type Contents {
   file: List<u8>,
   pub readonly header: Header,
@@ -33,7 +30,8 @@ pub type Contents {
   rank_decoder: entropy.Decoder,
   narrow_decoder: lane_coding.Decoder?,
   alerts: AlertTable,
-  blocks: List<Block>,
+  general_blocks: List<Streams?>,  // with none for each narrow block
+  chains: List<Chain>,
 }
 
 pub fn Contents.read(take file: List<u8>, max_values: Size) -> Contents fails Unreadable {
@@ -62,7 +60,7 @@ fn read_parts(take file: List<u8>, max_values: Size) -> Contents {
     header.thresholds.size,
     can_be_short: version > 1,
   )
-  var blocks = List<Block>()
+  var general_blocks = List<Streams?>(), chains = List<Chain>()
   for first_place in 0..header.shape.places by block_places {
     kind = if version == 1 {
       BlockKind.general
@@ -70,21 +68,45 @@ fn read_parts(take file: List<u8>, max_values: Size) -> Contents {
       BlockKind.all.get(input.u8()) else fail Unreadable.malformed
     }
 
-    blocks.push(Block.read(edit input, kind, min(block_places, header.shape.places - first_place)))
+    match kind {
+      :general => general_blocks.push(Streams {
+        spreads: Span.read(edit input),
+        ranks: Span.read(edit input),
+      })
+      :narrow => {
+        general_blocks.push(none)
+        read_chains(
+          edit input,
+          first_place,
+          min(first_place + block_places, header.shape.places),
+          edit chains,
+        )
+      }
+    }
   }
 
   if not input.is_at_end() { fail Unreadable.malformed }
-  Contents { file, header, spread_decoder, rank_decoder, narrow_decoder, alerts, blocks }
+  Contents {
+    file,
+    header,
+    spread_decoder,
+    rank_decoder,
+    narrow_decoder,
+    alerts,
+    general_blocks,
+    chains,
+  }
 }
 
-fn Block.read(edit input: Cursor, kind: BlockKind, places: Size) -> Block {
-  match kind {
-    :general => :general(Streams { spreads: Span.read(edit input), ranks: Span.read(edit input) })
-    :narrow => {
-      start = input.position()
-      for _ in 0..places by chain_places { _ = input.length_prefixed() }
-      :narrow(Span { start, end: input.position() })
-    }
+fn read_chains(edit input: Cursor, block_start: Size, block_end: Size, edit chains: List<Chain>) {
+  for first_place in block_start..block_end by chain_places {
+    Span { start, end } = Span.read(edit input)
+    chains.push(Chain {
+      start,
+      end,
+      first_place,
+      places: min(chain_places, block_end - first_place),
+    })
   }
 }
 
@@ -102,72 +124,85 @@ pub fn Contents.alert_counts(self, place: Size, threshold: Size) -> List<u8> {
   List.filled_by(@header.shape.hours, hour => @tally(place, hour, threshold).above)
 }
 
-// Finds one forecast's history at a place, and at as many after it as there's room for. They all
-// have to be in one block.
+// Returns how many places a core should decode at a time. More share their scratch space and fill
+// groups of chains, but there have to be enough jobs to go round.
+pub fn Contents.job_places(self) -> Size {
+  block_places
+    * (@header.block_count() / 32).clamp(1, 16).round_up(if @chains.is_empty() { 1 } else { 2 })
+}
+
+// Finds one forecast's history at a place, and at as many after it as there's room for.
 pub fn Contents.find_histories(self, first_place: Size, forecast: Size, edit values: [F32])
     fails Unreadable {
   hours = @header.shape.hours
   last_place = first_place + values.size / hours - 1
-  match @blocks[first_place / block_places] {
-    :general(streams) => @each_cell(streams, last_place, (place, hour, spread, order) => {
-      if place >= first_place {
-        values[(place - first_place) * hours + hour] = spread[order.rank_of(forecast)]
-      }
-    })
-    :narrow(chains) => @each_place(chains, first_place, last_place, (place, edit decoded) => {
-      decoded.find_history(u8(forecast), edit values.chunk(place - first_place, hours))
-    })
-  }
+  @each_general_cell(first_place, last_place, (place, hour, spread, order) => {
+    values[(place - first_place) * hours + hour] = spread[order.rank_of(forecast)]
+  })
+
+  @each_narrow_place(first_place, last_place, (place, decoded) => {
+    decoded.find_history(u8(forecast), edit values.chunk(place - first_place, hours))
+  })
 }
 
-// Finds all of a block's values.
-pub fn Contents.find_values(self, block: Size, edit values: [F32]) fails Unreadable {
+// Finds all of a place's values, and those of as many after it as there's room for.
+pub fn Contents.find_values(self, first_place: Size, edit values: [F32]) fails Unreadable {
   Shape { hours, forecasts, .. } = @header.shape
-  first_place = block * block_places
   last_place = first_place + values.size / (hours * forecasts) - 1
-  match @blocks[block] {
-    :general(streams) => @each_cell(streams, last_place, (place, hour, spread, order) => {
-      edit cell = values.chunk((place - first_place) * hours + hour, forecasts)
-      for rank, forecast in order.forecasts { cell[forecast] = spread[rank] }
-    })
-    :narrow(chains) => @each_place(chains, first_place, last_place, (place, edit decoded) => {
-      decoded.find_values(edit values.chunk(place - first_place, hours * forecasts))
-    })
-  }
+  @each_general_cell(first_place, last_place, (place, hour, spread, order) => {
+    edit cell = values.chunk((place - first_place) * hours + hour, forecasts)
+    for rank, forecast in order.forecasts { cell[forecast] = spread[rank] }
+  })
+
+  @each_narrow_place(first_place, last_place, (place, decoded) => {
+    decoded.find_values(edit values.chunk(place - first_place, hours * forecasts))
+  })
 }
 
 // Calls visit with a place's spread and rank order for each hour.
 pub inline fn Contents.each_ranking(self, place: Size, visit: fn([F32], [u8])) fails Unreadable {
-  match @blocks[place / block_places] {
-    :general(streams) => @each_cell(streams, place, (cell_place, _, spread, order) => {
-      if cell_place == place { visit(spread, order.forecasts) }
-    })
-    :narrow(chains) => @each_place(chains, place, place, (_, edit decoded) => {
-      decoded.each_ranking((_, spread, order) => visit(spread, order))
-    })
-  }
+  @each_general_cell(place, place, (_, _, spread, order) => visit(spread, order.forecasts))
+  @each_narrow_place(place, place, (_, decoded) => {
+    decoded.each_ranking((_, spread, order) => visit(spread, order))
+  })
 }
 
-// Decodes as much of a narrow block as it takes to call visit with each of some places.
-inline fn Contents.each_place(
+// Calls visit with each of some places that's in a narrow block, in any order.
+inline fn Contents.each_narrow_place(
   self,
-  chains: Span,
   first_place: Size,
   last_place: Size,
-  visit: fn(Size, edit chain_reading.Place) fails Unreadable,
+  visit: fn(Size, chain_reading.Place) fails Unreadable,
 ) {
-  decoder = @narrow_decoder else panic("only a file with this model has narrow blocks")
-  var rest = cursor.new(@file[chains.start..chains.end]), decoded = chain_reading.Place.new(@header)
-  for chain_start in first_place.round_down(block_places)..=last_place by chain_places {
-    bytes = rest.length_prefixed() catch _ { panic("the chains' sizes were checked") }
-    if chain_start + chain_places <= first_place { continue }
+  decoder = @narrow_decoder else return
+  first = @chains.partition_point(chain => chain.first_place + chain.places <= first_place)
+  end = first + @chains[first..].first_items(last_place - first_place + 1)
+    .partition_point(chain => chain.first_place <= last_place)
+  if first == end { return }
 
-    places = min(chain_places, @header.shape.places - chain_start)
-    var input = chain_reading.Input.new(@header, decoder, bytes, places)
-    for place in chain_start..min(chain_start + places, last_place + 1) {
-      decoded.read(edit input, (edit sides) => sides.read(@header, @alerts, @file, place))
-      if place >= first_place { visit(place, edit decoded) }
-    }
+  source = chain_reading.Source { file: @file, header: @header, alerts: @alerts, decoder }
+  chain_reading.each_place(source, @chains[first..end], last_place, (place, decoded) => {
+    if place >= first_place { visit(place, decoded) }
+  })
+}
+
+// Calls visit with the place, hour, spread and rank order of each cell that's at one of some places
+// and in a general block.
+inline fn Contents.each_general_cell(
+  self,
+  first_place: Size,
+  last_place: Size,
+  visit: fn(Size, Size, [F32], RankOrder),
+) {
+  for block in first_place / block_places..=last_place / block_places {
+    streams = @general_blocks[block] else continue
+    @each_cell(
+      streams,
+      min(last_place, (block + 1) * block_places - 1),
+      (place, hour, spread, order) => {
+        if place >= first_place { visit(place, hour, spread, order) }
+      },
+    )
   }
 }
 

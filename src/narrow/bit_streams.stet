@@ -38,13 +38,18 @@ pub inline fn Writer.finish(take self) -> List<u8> {
   copy @buffer[@start..]
 }
 
-// Zeros follow the last byte, so reading can't fail. Call `check_in_bounds` before trusting what
-// was read.
-pub data Reader { bytes: [u8], position: Size }
+// The stream is the first `size` of `bytes`. Reading goes on into the others and then into zeros,
+// so it can't fail. Call `check_in_bounds` before trusting what was read.
+pub data Reader { bytes: [u8], size: Size, position: Size }
 
-pub fn Reader.new(bytes: [u8]) -> Reader {
-  Reader { bytes, position: u8.wrap(low_bits.peek_at(bytes, 0)).trailing_zeros() + 1 }
+pub fn Reader.new(bytes: [u8], size: Size) -> Reader {
+  require size <= bytes.size
+
+  Reader { bytes, size, position: u8.wrap(low_bits.peek_at(bytes, 0)).trailing_zeros() + 1 }
 }
+
+// Returns whether this many bytes can be loaded from anywhere in the stream.
+pub inline fn Reader.has_slack(self, slack: Size) -> Bool { @bytes.size - @size >= slack }
 
 pub inline fn Reader.peek(self) -> u64 { low_bits.peek_at(@bytes, @position) }
 
@@ -57,5 +62,5 @@ pub inline fn Reader.next(edit self, width: Int) -> u64 {
 }
 
 pub fn Reader.check_in_bounds(self) {
-  if @position > 8 * @bytes.size { fail Unreadable.malformed }
+  if @position > 8 * @size { fail Unreadable.malformed }
 }

@@ -10,7 +10,8 @@ test "numbers read back in the opposite order, and reading further is noticed" (
   }
 
   bytes = writer.finish()
-  var reader = Reader.new(bytes)
+  followed = bytes + [0xff]
+  var reader = Reader.new(followed, bytes.size)
   for (number, width) in numbers { expect reader.next(width) == number % (u64(1) << width) }
   expect reader.check_in_bounds() succeeds
   _ = reader.next(1)

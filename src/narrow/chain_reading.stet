@@ -2,49 +2,87 @@
 
 import cursor
 import masks
+import ../alert_table { AlertTable }
 import ../grid { Grid }
 import ../header { Header }
 import ../unreadable { Unreadable }
 import ./bit_streams
 import ./chain_writing { chain_places }
 import ./keying
-import ./lane_coding { Decoder, Slot }
+import ./lane_coding { Decoder, Offset, Runs, group_size }
 import ./quads { Layout, spare_quads }
 import ./repairs { tier_start, undo_batch_size }
 import ./rows { Row, lanes }
 import ./sides { Sides }
 
-// What's left to read of one chain.
-pub type Input {
-  first_lowests: [Int; chain_places],
-  escapes: bit_streams.Reader,
-  symbols: lane_coding.Reader,
-  places_read: Size = 0,
+// Where a chain is in the file, and which places it has.
+pub data Chain { start: Size, end: Size, first_place: Size, places: Size }
+
+// What chains are read from, and with.
+pub data Source { file: [u8], header: read Header, alerts: read AlertTable, decoder: read Decoder }
+
+// Decodes chains as far as `last_place`, and calls visit with each place. They're decoded in
+// groups, so the places don't come in order.
+pub inline fn each_place(
+  source: Source,
+  chains: [Chain],
+  last_place: Size,
+  visit: fn(Size, Place) fails Unreadable,
+) fails Unreadable {
+  var group = Group.new(source.header, min(chains.size, group_size))
+  for own in chains.chunks(group_size) {
+    var inputs = Inputs.new(source, own)
+    for step in 0..chain_places {
+      // Only the last chain can end early.
+      count = own.count(chain => step < chain.places and chain.first_place + step <= last_place)
+      if count == 0 { break }
+      group.read_symbols(source, own[..count], step, edit inputs)
+      for index, chain in own[..count] {
+        group.finish_place(index, step, edit inputs)
+        visit(chain.first_place + step, group.places[index])
+      }
+    }
+  }
 }
 
-pub fn Input.new(header: Header, decoder: Decoder, bytes: [u8], places: Size) -> Input
-    fails Unreadable {
-  require places <= chain_places
+// What's left to read of each chain in a group.
+type Inputs {
+  first_lowests: List<Int> = [],  // `chain_places` for each chain
+  escapes: List<bit_streams.Reader> = [],
+  symbols: List<lane_coding.Reader> = [],
+}
 
-  lane_count = Layout.new(header.shape.hours, header.shape.forecasts).lanes
-  var input = cursor.new(bytes), first_lowests = [0; chain_places]
-  escapes = {
-    for place in 0..places { first_lowests[place] = unzigzag(input.varint_size()) }
-    input.length_prefixed()
-  } catch _ {
-    fail Unreadable.malformed
+fn Inputs.new(source: Source, chains: [Chain]) -> Inputs fails Unreadable {
+  lane_count = Layout.new(source.header.shape.hours, source.header.shape.forecasts).lanes
+  var inputs = Inputs {}
+  for chain in chains {
+    var input = cursor.new(source.file[chain.start..chain.end])
+    escapes_size = {
+      for step in 0..chain_places {
+        inputs.first_lowests.push(
+          if step < chain.places { unzigzag(input.varint_size()) } else { 0 }
+        )
+      }
+
+      input.length_prefixed().size
+    } catch _ {
+      fail Unreadable.malformed
+    }
+
+    symbols_start = chain.start + input.position()
+    inputs.escapes.push(
+      bit_streams.Reader.new(source.file[symbols_start - escapes_size..], escapes_size)
+    )
+    bits = bit_streams.Reader.new(source.file[symbols_start..], chain.end - symbols_start)
+    inputs.symbols.push(lane_coding.Reader.new(bits, lane_count))
   }
 
-  Input {
-    first_lowests,
-    escapes: bit_streams.Reader.new(escapes),
-    symbols: decoder.reader(bytes[input.position()..], lane_count),
-  }
+  inputs
 }
 
 inline fn unzigzag(code: Size) -> Int { (code >> 1) ^ -(code & 1) }
 
-// The place that was read last. Its lists are all padded, and are reused for the next.
+// The place that was read last in a chain. Its lists are padded, and are reused for the next.
 pub type Place {
   layout: Layout,
   forecasts: Size,
@@ -52,68 +90,93 @@ pub type Place {
   sides: Sides = Sides.new(),
   first_lowest: Int = 0,
   gaps: List<u8>,
-  orders: List<Row>,
-  slots: List<Slot>,
-  skip_offsets: List<u16>,
   starts: List<u8>,
-  skips: List<u8>,
-  passes: List<Row>,
-  ranks: List<u8>,
-  levels: List<i32>,
+  orders: List<Row>,
 }
 
-pub fn Place.new(header: Header) -> Place {
-  hours = header.shape.hours
-  layout = Layout.new(hours, header.shape.forecasts)
-  padded_count = layout.quad_count() + spare_quads
+fn Place.new(header: Header) -> Place {
+  layout = Layout.new(header.shape.hours, header.shape.forecasts)
   Place {
     layout,
     forecasts: header.shape.forecasts,
     grid: header.grid,
-    gaps: List.filled(4 * padded_count, u8(0)),
-    orders: List.filled(hours.round_up(undo_batch_size), rows.zeros),
-    passes: List.filled(hours.round_up(undo_batch_size), rows.zeros),
-    slots: List.filled(layout.lanes + padded_count, u32(0)),
-    skip_offsets: List.filled(padded_count, u16(0)),
-    starts: List.filled(4 * padded_count, u8(0)),
-    skips: List.filled(4 * padded_count + undo_batch_size * lanes, u8(0)),
-    ranks: List.filled(hours, u8(0)),
-    levels: List.filled(hours, i32(0)),
+    gaps: List.filled(4 * layout.padded_count(), u8(0)),
+    starts: List.filled(4 * layout.padded_count(), u8(0)),
+    orders: List.filled(layout.hours.round_up(undo_batch_size), rows.zeros),
   }
 }
 
-// Moves on to a chain's next place, whose sides `read_sides` has to find.
-pub inline fn Place.read(edit self, edit input: Input, read_sides: fn(edit Sides) fails Unreadable)
-    fails Unreadable {
-  read_sides(edit @sides)
-  @read_cells(edit input)
+// A place of each of some chains, and the scratch space for reading them.
+type Group {
+  layout: Layout,
+  places: List<Place>,
+  runs: Runs,
+  gap_offsets: List<Offset>,
+  skip_offsets: List<Offset>,
+  escaped: List<Int>,
+  skips: List<u8>,
+  passes: List<Row>,
 }
 
-simd fn Place.read_cells(edit self, edit input: Input) fails Unreadable {
-  is_first = input.places_read == 0
-  if is_first { @orders.fill(rows.counting) }
-  @first_lowest = input.first_lowests[input.places_read]
-  input.places_read += 1
+fn Group.new(header: Header, chains: Size) -> Group {
+  layout = Layout.new(header.shape.hours, header.shape.forecasts)
+  Group {
+    layout,
+    places: List.filled_by(chains, _ => Place.new(header)),
+    runs: Runs.new(chains, layout.lanes, layout.quad_count(), spare_quads),
+    gap_offsets: layout.gap_offsets(),
+    skip_offsets: List<Offset>.filled(chains * layout.padded_count(), 0),
+    escaped: List.filled(layout.padded_count(), 0),
+    skips: List.filled(4 * layout.padded_count() + undo_batch_size * lanes, u8(0)),
+    passes: List.filled(layout.hours.round_up(undo_batch_size), rows.zeros),
+  }
+}
 
+// Reads the gaps of each chain's place at `step`, and leaves its skips' symbols in `runs`.
+fn Group.read_symbols(edit self, source: Source, chains: [Chain], step: Size, edit inputs: Inputs)
+    fails Unreadable {
   layout = @layout
-  run_end = layout.lanes + layout.quad_count()
-  input.symbols.read_linked(layout.first_gap_contexts(), edit @slots[..run_end])
-  layout.unpack(@slots[layout.lanes..], edit input.escapes, edit @gaps)
+  @runs.read(source.decoder, edit inputs.symbols[..chains.size], @gap_offsets, 0)
+  for index, chain in chains {
+    edit place = @places[index]
+    layout.unpack(@runs.of(index), edit inputs.escapes[index], edit @escaped, edit place.gaps)
+    place.sides.read(source.header, source.alerts, source.file, chain.first_place + step)
+    place.find_starts()
+    layout.find_skip_offsets(
+      place.starts,
+      step > 0,
+      edit @skip_offsets.chunk(index, layout.padded_count()),
+    )
+  }
 
-  for at in 0..4 * layout.quad_count() by lanes {
+  @runs.read(
+    source.decoder,
+    edit inputs.symbols[..chains.size],
+    @skip_offsets,
+    layout.padded_count(),
+  )
+}
+
+simd fn Place.find_starts(edit self) {
+  for at in 0..4 * @layout.quad_count() by lanes {
     gaps = rows.load(@gaps, at)
     rows.store(edit @starts, at, rows.of(lane => if gaps[lane] != 0 { tier_start } else { 0 }))
   }
 
-  @sides.split_tiers(layout, edit @starts)
-  layout.find_skip_offsets(@starts, not is_first, edit @skip_offsets)
-  input.symbols.read_given(@skip_offsets[..layout.quad_count()], edit @slots[..run_end])
-  layout.unpack(@slots[layout.lanes..], edit input.escapes, edit @skips)
+  @sides.split_tiers(@layout, edit @starts)
+}
 
-  input.symbols.bits.check_in_bounds()
-  input.escapes.check_in_bounds()
-  find_passes(layout, @forecasts, @starts, @skips, edit @passes)
-  repair_orders(layout, @forecasts, @skips, @passes, edit @orders)
+// Finds the rank orders of a place whose symbols have been read.
+fn Group.finish_place(edit self, index: Size, step: Size, edit inputs: Inputs) fails Unreadable {
+  @layout.unpack(@runs.of(index), edit inputs.escapes[index], edit @escaped, edit @skips)
+  inputs.symbols[index].bits.check_in_bounds()
+  inputs.escapes[index].check_in_bounds()
+
+  edit place = @places[index]
+  place.first_lowest = inputs.first_lowests[index * chain_places + step]
+  if step == 0 { place.orders.fill(rows.counting) }
+  find_passes(@layout, place.forecasts, place.starts, @skips, edit @passes)
+  repair_orders(@layout, place.forecasts, @skips, @passes, edit place.orders)
 }
 
 // Turns a place's skips into passes.
@@ -178,10 +241,10 @@ inline fn Place.each_cell(self, visit: fn(Size, i32, Row) fails Unreadable) fail
 }
 
 // Finds one forecast's value at each hour. That only needs the gaps up to its rank.
-pub simd fn Place.find_history(edit self, forecast: u8, edit values: [F32]) fails Unreadable {
+pub simd fn Place.find_history(self, forecast: u8, edit values: [F32]) fails Unreadable {
   require values.size == @layout.hours, forecast < @forecasts
 
-  var ranks = @ranks.take(), levels = @levels.take()
+  var ranks = List.filled(values.size, u8(0)), levels = List.filled(values.size, i32(0))
   @each_cell((hour, lowest, gaps) => {
     order = @orders[hour]
     rank = u8(masks.first_set_bit(masks.bitmask_x64(lane => order[lane] == forecast)))
@@ -192,9 +255,8 @@ pub simd fn Place.find_history(edit self, forecast: u8, edit values: [F32]) fail
   })
 
   grid = @grid
-  for hour, level in levels[..values.size] { values[hour] = grid.value(level) }
+  for hour, level in levels { values[hour] = grid.value(level) }
   @sides.keep_history(ranks, edit values)
-  (@ranks, @levels) = (ranks, levels)
 }
 
 // Calls visit with each hour, its spread and its rank order.

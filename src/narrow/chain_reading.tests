@@ -1,5 +1,4 @@
 import random
-import ../alert_table { AlertTable }
 import ../header { Shape }
 import ./chain_writing { Writer }
 import ./lane_coding { Encoder }
@@ -29,15 +28,16 @@ fn Coded.decoded(self) -> List<F32> {
   Shape { places, hours, forecasts } = @header.shape
   var alert_input = cursor.new(@alert_rows)
   table = AlertTable.read(edit alert_input, places, hours, @header.thresholds.size, true)
-  var input = Input.new(@header, @decoder, @chain, places), place = Place.new(@header)
+  file = @alert_rows + @chain
+  source = Source { file, header: @header, alerts: table, decoder: @decoder }
+  chain = Chain { start: @alert_rows.size, end: source.file.size, first_place: 0, places }
   var values = List.filled(places * hours * forecasts, F32(0)), history = List.filled(hours, F32(0))
-  for index in 0..places {
-    place.read(edit input, (edit sides) => sides.read(@header, table, @alert_rows, index))
+  each_place(source, [chain], places - 1, (index, place) => {
     edit own = values.chunk(index, hours * forecasts)
     place.find_values(edit own)
     place.find_history(u8(forecasts - 1), edit history)
     expect history == own.chunks(forecasts).map(cell => cell[forecasts - 1])
-  }
+  })
 
   values
 }

@@ -15,7 +15,7 @@ import leb128
 import ../header { Header, Shape, block_places }
 import ./bit_streams
 import ./keying { Keyer, Place }
-import ./lane_coding { Encoder, Token }
+import ./lane_coding { Encoder, Offset, Token }
 import ./quads { Layout, spare_quads }
 import ./repairs { Batch, batch_size, tier_start }
 import ./rows { Row }
@@ -38,7 +38,7 @@ pub type Writer {
   places: List<Place>,
   orders: List<Batch>,  // each chain's latest order for each hour
   numbers: List<Numbers>,
-  skip_offsets: List<u16>,
+  skip_offsets: List<Offset>,
 }
 
 pub fn Writer.new(shape: Shape) -> Writer {
@@ -53,7 +53,7 @@ pub fn Writer.new(shape: Shape) -> Writer {
     places: List.filled(block_places, Place.new(shape.hours)),
     orders: List.filled(shape.hours, repairs.empty_batch),
     numbers: List.filled(batch_size, Numbers { gaps: bytes, skips: bytes, starts: bytes }),
-    skip_offsets: List.filled(padded_count, u16(0)),
+    skip_offsets: List<Offset>.filled(padded_count, 0),
   }
 }
 

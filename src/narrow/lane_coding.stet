@@ -5,6 +5,7 @@
 // each symbol the bits that refill its lane's state.
 
 import ./bit_streams
+import ./rows { Words, word_lanes }
 import ./frequencies { Context, Model, Share, Symbol }
 import ./frequencies { context_count, state_bits, state_count, symbol_count }
 
@@ -17,8 +18,6 @@ pub const token_count = context_count * symbol_count
 
 const steps_per_word = bit_streams.word_bits / state_bits
 const table_size = context_count * state_count
-
-type Width = u8 where it <= state_bits
 
 // A state's symbol, and a counter. A symbol with frequency f has f states, whose counters run from
 // f to 2f - 1.
@@ -124,95 +123,201 @@ inline fn Encoder.step(
   tokens[at] = @states[rule.offset + (Int(state) >> width)]
 }
 
-// What a symbol stands for in its context. The reader gives `value` for it, and in a linked run its
-// lane's next symbol is in the context `next`.
-pub data Meaning { value: u16, next: Context = 0 }
+// What a symbol stands for in its context. The reader gives `value` for it, and adds `link` to the
+// context of the next symbol in its lane and run.
+pub data Meaning { value: u16, link: Int where 0 <= it < link_count = 0 }
 
-// A symbol that has been read, as its value in the upper half, and its lane's next table index in
-// the lower.
+const link_count = 8
+
+// A context, times `state_count`.
+pub type Offset = u16 where it <= (context_count - 1) * state_count
+
+// An entry of the decoder's table. From the top, it has 4 bits for a width, 16 for a value, 3 for a
+// link, and 9 for the lane's next state, whose lowest `width` bits come from the stream.
 pub type Slot = u32
 
-pub inline fn value_in(slot: Slot) -> u32 { slot >> 16 }
+inline fn width_in(slot: Slot) -> u32 { slot >> 28 }
 
-// The lowest `width` bits of `slot` are zeros, and are filled from the stream.
-data Entry { slot: Slot = 0, width: Width = 0 }
+pub inline fn value_in(slot: Slot) -> u32 { (slot >> 12) & 0xffff }
 
-pub type Decoder { entries: List<Entry> } where entries.size == table_size
+inline fn link_and_state_in(slot: Slot) -> u32 { slot & 0xfff }
+
+// The table has room for any u16, so that a lookup needs no guard. Most of it is never touched.
+const entry_count = 1 << 16
+
+pub type Decoder { entries: List<Slot> } where entries.size == entry_count
 
 pub fn Decoder.new<E>(model: Model, meaning_of: fn(Context, Symbol) -> Meaning fails E) -> Decoder
     fails E {
-  var entries = List.filled(table_size, Entry {})
+  var entries = List.filled(entry_count, u32(0))
   for context, shares in model.contexts {
     for state, turn in deal_states(shares) {
-      meaning = meaning_of(context, turn.symbol)
+      Meaning { value, link } = meaning_of(context, turn.symbol)
       width = refill_width(turn.counter)
-      index = (meaning.next - 1) * state_count + (turn.counter << width)
-      entries[context * state_count + state] = Entry {
-        slot: (u32(meaning.value) << 16) | u32(index),
-        width: u8(width),
-      }
+      link_and_state = (link - 1) * state_count + (turn.counter << width)
+      entries[context * state_count + state] =
+        u32((width << 28) | (Int(value) << 12) | link_and_state)
     }
   }
 
   Decoder { entries }
 }
 
-// Reads a stream. Any bytes decode to some values, so check `bits` before trusting them.
-pub type Reader {
-  entries: [Entry],
-  pub readonly bits: bit_streams.Reader,
-  lanes: LaneCount,
-  states: [u16; 16],
-} where entries.size == table_size
+// What's left of a stream. Any bytes decode to some values, so check `bits` before trusting them.
+pub type Reader { pub readonly bits: bit_streams.Reader, states: Words }
 
-pub fn Decoder.reader(self, bytes: [u8], lanes: LaneCount) -> Reader {
-  var bits = bit_streams.Reader.new(bytes), states = [u16(0); 16]
-  for lane in 0..lanes { states[lane] = u16(bits.next(state_bits)) }
-  Reader { entries: @entries, bits, lanes, states }
+pub fn Reader.new(take bits: bit_streams.Reader, lanes: LaneCount) -> Reader {
+  var states = [u32(0); word_lanes]
+  for lane in 0..lanes { states[lane] = u32(bits.next(state_bits)) }
+  Reader { bits, states }
 }
 
-// Reads a run in which each symbol gives the context of the next in its lane. The symbols go in
-// `slots`, after a spare one for each lane.
-pub simd fn Reader.read_linked(edit self, first_contexts: [u8], edit slots: [Slot]) {
-  for lane in 0..@lanes {
-    slots[lane] = u32(first_contexts[lane]) * state_count + @states[lane]
+// The next run of each of some streams, in lists that are reused for run after run.
+pub type Runs {
+  lanes: LaneCount,
+  size: Size,
+  stride: Size,
+  slots: List<Slot>,
+
+  // While a group is read, these have a row for each stream: where to look next, and what's there.
+  indexes: List<u32> = [],
+  found: List<Slot> = [],
+}
+
+// Each run has `size` symbols, and is followed by `spare` zeros, which has to be at least two rows.
+pub fn Runs.new(streams: Size, lanes: LaneCount, size: Size, spare: Size) -> Runs {
+  require spare >= 2 * word_lanes
+
+  stride = lanes + size + spare
+  Runs { lanes, size, stride, slots: List.filled(streams * stride, u32(0)) }
+}
+
+pub inline fn Runs.of(self, stream: Size) -> [Slot] { @slots.chunk(stream, @stride)[@lanes..] }
+
+// Reads a run from each stream. `offsets` has the contexts of each run's symbols, before links are
+// added. Each run's start `offset_stride` after the last's, and are followed by two spare rows.
+pub fn Runs.read(
+  edit self,
+  decoder: Decoder,
+  edit readers: [Reader],
+  offsets: [Offset],
+  offset_stride: Size,
+) {
+  if readers.size == group_size and readers.all(reader => reader.bits.has_slack(window_size)) {
+    @indexes.grow_to(group_size * word_lanes, 0)
+    @found.grow_to(group_size * word_lanes, 0)
+    @read_group(decoder.entries, edit readers, offsets, offset_stride)
+    return
   }
 
-  @read_run(edit slots, _ => 0)
+  for stream, edit reader in readers {
+    own_offsets = offsets[stream * offset_stride..][..@size]
+    reader.read_run(
+      decoder.entries,
+      own_offsets,
+      edit @slots.chunk(stream, @stride)[..@lanes + @size],
+    )
+  }
 }
 
-// Reads a run whose contexts are known beforehand, and whose meanings all leave `next` at 0. Each
-// of `offsets` is a context times `state_count`.
-pub simd fn Reader.read_given(edit self, offsets: [u16], edit slots: [Slot]) {
-  require offsets.size == slots.size - @lanes
+// Reads one symbol at a time. `slots` starts with a spare one for each lane. This has no vector
+// code, but `simd` also gives it x86-64's newer instructions for shifts and masks.
+simd fn Reader.read_run(edit self, entries: [Slot], offsets: [Offset], edit slots: [Slot]) {
+  require entries.size == entry_count, 1 <= slots.size - offsets.size <= word_lanes
 
-  for lane in 0..@lanes { slots[lane] = @states[lane] }
-  @read_run(edit slots, at => offsets[at])
-}
-
-inline fn Reader.read_run(edit self, edit slots: [Slot], offset_at: fn(Int) -> Int) {
-  entries = @entries[..table_size]
-  lanes = @lanes
-  count = slots.size - lanes
+  lanes = slots.size - offsets.size
+  slots[..lanes].copy_from(@states[..lanes])
   var bits = @bits, at = 0
-  while at + steps_per_word <= count {
+  while at + steps_per_word <= offsets.size {
     var word = bits.peek(), used = 0
     for step in 0..steps_per_word {
-      entry = entries[offset_at(at + step) + u16.wrap(slots[at + step])]
-      slots[at + step + lanes] = entry.slot | u32.wrap(word & ((u64(1) << entry.width) - 1))
-      word >>= entry.width
-      used += entry.width
+      entry = entries[offsets[at + step] + link_and_state_in(slots[at + step])]
+      width = Int(width_in(entry))
+      slots[at + step + lanes] = entry | u32.wrap(word & ((u64(1) << width) - 1))
+      word >>= width
+      used += width
     }
 
     bits.position += used
     at += steps_per_word
   }
 
-  for rest in at..count {
-    entry = entries[offset_at(rest) + u16.wrap(slots[rest])]
-    slots[rest + lanes] = entry.slot | u32(bits.next(entry.width))
+  for rest in at..offsets.size {
+    entry = entries[offsets[rest] + link_and_state_in(slots[rest])]
+    slots[rest + lanes] = entry | u32(bits.next(width_in(entry)))
   }
 
   @bits = bits
-  for lane in 0..lanes { @states[lane] = u16(slots[count + lane] % state_count) }
+  for lane in 0..lanes { @states[lane] = slots[offsets.size + lane] % state_count }
+}
+
+// A turn of all the lanes can be done in vectors, apart from its lookups. That's twice as fast, but
+// each turn waits a long time for the last, so it takes this many streams side by side.
+pub const group_size = 8
+
+const window_size = rows.lanes + 2
+
+simd fn Runs.read_group(
+  edit self,
+  entries: [Slot],
+  edit readers: [Reader],
+  offsets: [Offset],
+  offset_stride: Size,
+) {
+  require entries.size == entry_count, readers.size == group_size
+
+  (lanes, stride) = (@lanes, @stride)
+  edit indexes = @indexes[..group_size * word_lanes]
+  edit found = @found[..group_size * word_lanes]
+  edit slots = @slots[lanes..]
+  var positions = [0; group_size]
+  for stream in 0..group_size {
+    own_offsets = offsets[stream * offset_stride..][..word_lanes]
+    states = readers[stream].states
+    first = rows.words_of(lane => states[lane] +% own_offsets[lane])
+    rows.put_words(edit indexes, stream * word_lanes, first)
+    positions[stream] = readers[stream].bits.position
+  }
+
+  for at in 0..@size by lanes {
+    // The lanes that aren't used are left as zeros, which take no bits.
+    for lane in 0..lanes {
+      for stream in 0..group_size {
+        found[stream * word_lanes + lane] = entries[u16.wrap(indexes[stream * word_lanes + lane])]
+      }
+    }
+
+    for stream in 0..group_size {
+      turn = rows.words_of(lane => found[stream * word_lanes + lane])
+      widths = rows.words_of(lane => width_in(turn[lane]))
+      fresh = take_bits(readers[stream].bits.bytes, edit positions[stream], widths)
+      next_offsets = offsets[stream * offset_stride + at + lanes..][..word_lanes]
+      next =
+        rows.words_of(lane => (link_and_state_in(turn[lane]) + next_offsets[lane]) | fresh[lane])
+      rows.put_words(edit indexes, stream * word_lanes, next)
+      rows.put_words(edit slots, stream * stride + at, turn)
+    }
+  }
+
+  for stream, edit reader in readers {
+    reader.states = rows.words_of(lane => indexes[stream * word_lanes + lane] % state_count)
+    reader.bits.position = positions[stream]
+  }
+}
+
+// Reads a number of each width, of up to 15 bits.
+inline fn take_bits(bytes: [u8], edit position: Int, widths: Words) -> Words {
+  // Only a forged stream runs out of slack, and it's refused once its position is checked.
+  first_byte = min(position >> 3, bytes.size - window_size)
+  (even, odd) = (rows.load_words(bytes, first_byte), rows.load_words(bytes, first_byte + 2))
+  ends = rows.running_word_sums(widths)
+  skipped = u32(position & 7)
+  position += ends[word_lanes - 1]
+  starts = rows.words_of(lane => ends[lane] +% (skipped -% widths[lane]))
+  from_even = rows.words_of(lane => even[(starts[lane] >> 5) % word_lanes])
+  from_odd = rows.words_of(lane => odd[(starts[lane] >> 5) % word_lanes])
+  rows.words_of(lane => {
+    word = if starts[lane] & 16 == 0 { from_even[lane] } else { from_odd[lane] }
+    (word >> (starts[lane] & 15)) & ((u32(1) << (widths[lane] & 15)) -% 1)
+  })
 }

@@ -1,53 +1,70 @@
 import random
 import ./frequencies { Count }
 
-// Contexts 0 to 3 are for linked runs. Every context lists the symbols below 100, and favors the
-// low ones by an amount of its own.
-fn sample_model() -> Model {
-  Model.of_counts(context => {
-    List.filled_by(100, symbol => Count { symbol, count: 100_000 / (1 + symbol * context).pow(2) })
-  })
-}
-
-const model = sample_model()
-const encoder = Encoder.new(model)
-
-const decoder = Decoder.new(model, (context, symbol) => {
-  Meaning { value: u16(600 * symbol), next: if context < 4 { symbol % 4 } else { 0 } }
+// Every context lists the symbols below 100, and favors the low ones by an amount of its own.
+const model = Model.of_counts(context => {
+  List.filled_by(100, symbol => Count { symbol, count: 100_000 / (1 + symbol * context).pow(2) })
 })
 
-fn encoded(tokens: [Token], lanes: LaneCount) -> List<u8> {
-  var scratch = tokens + List.filled(lanes, u32(0))
-  encoder.encode(edit scratch, lanes, (_, token) => token / symbol_count * symbol_count + 99)
+const encoder = Encoder.new(model)
+
+const decoder =
+  Decoder.new(model, (_, symbol) => Meaning { value: u16(600 * symbol), link: symbol % 4 })
+
+const spare = 2 * word_lanes
+
+// Codes runs of symbols, with 99 standing in for any that are higher.
+fn encoded(runs: [List<Int>], contexts: [Int], lanes: LaneCount) -> List<u8> {
+  var tokens = List<Token>()
+  for run in runs {
+    for at, symbol in run {
+      link = if at < lanes { 0 } else { min(run[at - lanes], 99) % 4 }
+      tokens.push(u32((contexts[at] + link) * symbol_count + symbol))
+    }
+  }
+
+  tokens.grow_by(lanes, 0)
+  encoder.encode(edit tokens, lanes, (_, token) => token / symbol_count * symbol_count + 99)
 }
 
-fn symbols_in(slots: [Slot], lanes: LaneCount) -> List<Int> {
-  slots[lanes..].map(slot => Int(value_in(slot)) / 600)
-}
-
-test "a linked run and a given one read back, with a stand-in for what isn't listed" (
-  lanes: LaneCount,
-  numbers: List<u8>,
-) {
-  symbols = numbers.first_items(numbers.size / lanes * lanes).map(number => Int(number % 110))
-  coded = symbols.map(symbol => min(symbol, 99))
-  linked = List.filled_by(symbols.size, at => if at < lanes { 3 } else { coded[at - lanes] % 4 })
-  given = List.filled_by(symbols.size, at => 4 + at % (context_count - 4))
-  contexts = linked + given
-  bytes = encoded(
-    List.filled_by(
-      contexts.size,
-      at => u32(contexts[at] * symbol_count + symbols[at % symbols.size]),
-    ),
-    lanes,
+test "runs read back, from one stream or from a group side by side" (lanes: LaneCount, seed: u16) {
+  var rng = random.new(seed)
+  streams = each(1, group_size)
+  size = lanes * (1 + rng.below(5))
+  contexts = List.filled_by(size + spare, _ => rng.below(context_count - 3))
+  symbols = List.filled_by(
+    streams,
+    _ => List.filled_by(2, _ => List.filled_by(size, _ => rng.below(1 + rng.below(120)))),
   )
+  coded = symbols.map(own => encoded(own, contexts, lanes))
+  followed = coded.map(bytes => bytes + List.filled(window_size, u8(0xff)))
 
-  var reader = decoder.reader(bytes, lanes), slots = List.filled(lanes + symbols.size, u32(0))
-  reader.read_linked([3; 16], edit slots)
-  expect symbols_in(slots, lanes) == coded
-  reader.read_given(given.map(context => u16(context * state_count)), edit slots)
-  expect symbols_in(slots, lanes) == coded
-  expect reader.bits.position == 8 * bytes.size and reader.states == [0; 16]
+  var runs = Runs.new(streams, lanes, size, spare)
+  var readers = List.filled_by(streams, stream => {
+    Reader.new(bit_streams.Reader.new(followed[stream], coded[stream].size), lanes)
+  })
+
+  offsets: List<Offset> = contexts.map(context => u16(context * state_count))
+  for run in 0..2 {
+    runs.read(decoder, edit readers, offsets, 0)
+    for stream, own in symbols {
+      values = runs.of(stream).map(slot => Int(value_in(slot)))
+      expect values == own[run].map(symbol => 600 * min(symbol, 99)) + List.filled(spare, 0)
+    }
+  }
+
+  for reader in readers {
+    expect reader.bits.position == 8 * reader.bits.size
+      and reader.states[..lanes].all(state => state == 0)
+  }
+}
+
+test "a group that reads far past its streams' ends is noticed" {
+  bytes = List.filled(window_size + 2, u8(0xff))
+  var runs = Runs.new(group_size, 16, 320, spare)
+  var readers = List.filled(group_size, Reader.new(bit_streams.Reader.new(bytes, 2), 16))
+  runs.read(decoder, edit readers, List<Offset>.filled(320 + spare, 0), 0)
+  expect readers[0].bits.check_in_bounds() fails
 }
 
 test "skewed symbols cost little more than their entropy" {

@@ -7,7 +7,7 @@
 import masks
 import ./bit_streams
 import ./frequencies { Context, Count, Model, Symbol, context_count, state_count, symbol_count }
-import ./lane_coding { LaneCount, Meaning, Slot, Token }
+import ./lane_coding { LaneCount, Meaning, Offset, Slot, Token }
 import ./rows { Words, word_lanes }
 import ../unreadable { Unreadable }
 
@@ -27,6 +27,8 @@ pub inline fn Layout.quad_count(self) -> Size { @hours * @lanes }
 
 // Whole rows are loaded and stored, so a list needs this many spare quads at its end.
 pub const spare_quads = 4 * word_lanes
+
+pub inline fn Layout.padded_count(self) -> Size { @quad_count() + spare_quads }
 
 // Quads are numbered by their sum, then by the sum of their first three numbers, and so on. These
 // say how many pairs, triples and quads add up to less than each sum.
@@ -71,10 +73,9 @@ inline fn symbol_of(sums: u32) -> u32 {
 }
 
 // A gap quad's context is whether it's a cell's first, its last or between, and the class of the
-// same quad's sum at the hour before.
+// same quad's sum at the hour before, or 0 for the first hour.
 const class_count = 7
 const class_of_sum: Words = [0, 1, 2, 3, 4, 4, 5, 5, 5, 6, 6, 6, 6, 6, 6, 6]
-const first_hours_class = 0
 
 inline fn class_of(sums: u32) -> u32 { class_of_sum[min(sums >> 24, largest_sum)] }
 
@@ -86,8 +87,16 @@ inline fn Layout.gap_families(self) -> Words {
   })
 }
 
-pub fn Layout.first_gap_contexts(self) -> List<u8> {
-  @gap_families().map(family => u8(family + first_hours_class))
+// Returns each gap quad's context, before the link from the hour before adds the class.
+pub fn Layout.gap_offsets(self) -> List<Offset> {
+  var offsets = List<Offset>.filled(@quad_count() + spare_quads, 0)
+  families = @gap_families()
+  for hour in 0..@hours {
+    edit own = offsets[hour * @lanes..][..word_lanes]
+    for lane in 0..word_lanes { own[lane] = u16(families[lane] * state_count) }
+  }
+
+  offsets
 }
 
 // A skip quad's context is which of its ranks end a tier. A cell's last quad says which neighbor
@@ -100,7 +109,7 @@ pub simd fn Layout.find_skip_offsets(
   self,
   starts: [u8],
   has_place_before: Bool,
-  edit offsets: [u16],
+  edit offsets: [Offset],
 ) {
   last_context = last_skip_context + u32(has_place_before)
   last = u32(@lanes - 1)
@@ -113,13 +122,13 @@ pub simd fn Layout.find_skip_offsets(
     })
 
     edit own = offsets[hour * @lanes..][..word_lanes]
-    for lane in 0..word_lanes { own[lane] = u16.wrap(contexts[lane] *% state_count) }
+    for lane in 0..word_lanes { own[lane] = u16(contexts[lane] * state_count) }
   }
 }
 
 pub simd fn Layout.find_gap_tokens(self, gaps: [u8], edit tokens: [Token]) {
   families = @gap_families()
-  var classes = rows.words_of(_ => first_hours_class)
+  var classes = rows.words_of(_ => 0)
   for hour in 0..@hours {
     quads = rows.load_words(gaps, hour * @stride())
     sums = rows.words_of(lane => running_sums(quads[lane]))
@@ -132,7 +141,7 @@ pub simd fn Layout.find_gap_tokens(self, gaps: [u8], edit tokens: [Token]) {
   }
 }
 
-pub simd fn Layout.find_skip_tokens(self, skips: [u8], offsets: [u16], edit tokens: [Token]) {
+pub simd fn Layout.find_skip_tokens(self, skips: [u8], offsets: [Offset], edit tokens: [Token]) {
   for at in 0..@quad_count() by word_lanes {
     quads = rows.load_words(skips, 4 * at)
     own_offsets = offsets[at..at + word_lanes]
@@ -228,44 +237,61 @@ pub fn meaning_of(context: Context, symbol: Symbol) -> Meaning fails Unreadable 
     (u16(escape_mark) + width, min(symbol - first_escape, last_class))
   }
 
-  next = if context < first_skip_context { context - context % class_count + class } else { 0 }
-  Meaning { value, next }
+  Meaning { value, link: if context < first_skip_context { class } else { 0 } }
 }
 
-// Turns a place's symbols back into its numbers. The spare slots have to be zeros.
+// Turns a place's symbols back into its numbers. The spare slots have to be zeros. `escaped` is
+// scratch space, with room for each slot.
 pub simd fn Layout.unpack(
   self,
   slots: [Slot],
   edit escapes: bit_streams.Reader,
+  edit escaped: [Int],
   edit numbers: [u8],
 ) {
+  var escape_count = 0
   for start in 0..@quad_count() by spare_quads {
-    own_slots = slots[start..start + spare_quads]
-    edit own = numbers[4 * start..4 * (start + spare_quads)]
-    for part in 0..spare_quads / word_lanes {
-      for lane in 0..word_lanes {
-        value = lane_coding.value_in(own_slots[part * word_lanes + lane])
-        own.store_le32(4 * (part * word_lanes + lane), (value | (value << 12)) & 0x0f0f_0f0f)
-      }
+    own = slots[start..start + spare_quads]
+    for first in 0..spare_quads by word_lanes {
+      values = rows.words_of(lane => lane_coding.value_in(own[first + lane]))
+      quads = rows.words_of(lane => (values[lane] | (values[lane] << 12)) & 0x0f0f_0f0f)
+      rows.store_words(edit numbers, 4 * (start + first), quads)
     }
 
-    var escaped = masks.bitmask_x64(at => lane_coding.value_in(own_slots[at]) >= escape_mark)
-    while escaped != 0 {
-      at = masks.first_set_bit(escaped)
-      escaped = masks.clear_first_set_bit(escaped)
-      own.store_le32(4 * at, read_escape(edit escapes, lane_coding.value_in(own_slots[at]) & 15))
+    marks = masks.bitmask_x64(at => lane_coding.value_in(own[at]) >= escape_mark)
+    list_marks(marks, start, edit escaped[escape_count..])
+    escape_count += marks.count_ones()
+  }
+
+  var input = copy escapes
+  for at in escaped[..escape_count] {
+    numbers.store_le32(4 * at, read_escape(edit input, lane_coding.value_in(slots[at]) & 15))
+  }
+
+  escapes.position = input.position
+}
+
+// Lists the positions of a mask's bits. How many there are is hard to predict, so this writes eight
+// at a time, whether they're needed or not.
+inline fn list_marks(marks: u64, start: Int, edit positions: [Int]) {
+  var left = marks, at = 0
+  loop {
+    edit own = positions[at..at + 8]
+    for nth in 0..8 {
+      own[nth] = start + masks.first_set_bit(left)
+      left = masks.clear_first_set_bit(left)
     }
+
+    if left == 0 { return }
+    at += 8
   }
 }
 
 inline fn read_escape(edit escapes: bit_streams.Reader, width: Int) -> Quad {
   require 0 <= width <= 8
 
-  bits = escapes.next(4 * width)
-  var quad: u64 = 0
-  for byte in 0..4 {
-    quad |= ((bits >> (byte * width)) & ((u64(1) << width) - 1)) << (8 * byte)
-  }
-
-  u32.wrap(quad)
+  bits = u32.wrap(escapes.next(4 * width))
+  pairs = (bits & ((u32(1) << (2 * width)) - 1)) | ((bits >> (2 * width)) <<% 16)
+  lowest = ((u32(1) << width) - 1) * 0x1_0001
+  (pairs & lowest) | (((pairs >> width) & lowest) <<% 8)
 }

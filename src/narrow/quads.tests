@@ -8,7 +8,7 @@ fn padded(numbers: [u8]) -> List<u8> { numbers + List.filled(4 * spare_quads, u8
 fn round_trip(layout: Layout, gaps: [u8], skips: [u8], seen: Size) -> Size {
   count = layout.quad_count()
   numbers = padded(gaps + skips)
-  var offsets = List.filled(count + spare_quads, u16(0))
+  var offsets = List<Offset>.filled(layout.padded_count(), 0)
   layout.find_skip_offsets(padded(gaps.map(gap => u8(gap > 0) * 0x80)), true, edit offsets)
   var tokens = List.filled(2 * count + spare_quads, u32(0))
   layout.find_gap_tokens(numbers, edit tokens)
@@ -25,15 +25,17 @@ fn round_trip(layout: Layout, gaps: [u8], skips: [u8], seen: Size) -> Size {
 
   escape_bytes = escapes.finish()
   decoder = Decoder.new(model, meaning_of)
-  var reader = decoder.reader(stream, layout.lanes), escaped = bit_streams.Reader.new(escape_bytes)
-  var slots = List.filled(layout.lanes + count + spare_quads, u32(0))
-  var found = padded(gaps.map(_ => u8(0)))
-  reader.read_linked(layout.first_gap_contexts(), edit slots[..layout.lanes + count])
-  layout.unpack(slots[layout.lanes..], edit escaped, edit found)
-  expect found[..gaps.size] == gaps
-  reader.read_given(offsets[..count], edit slots[..layout.lanes + count])
-  layout.unpack(slots[layout.lanes..], edit escaped, edit found)
-  expect found[..skips.size] == skips
+  var readers = [lane_coding.Reader.new(bit_streams.Reader.new(stream, stream.size), layout.lanes)]
+  var escaped = bit_streams.Reader.new(escape_bytes, escape_bytes.size)
+  var runs = lane_coding.Runs.new(1, layout.lanes, count, spare_quads)
+  var scratch = List.filled(layout.padded_count(), 0)
+  var found = List.filled(4 * layout.padded_count(), u8(0))
+  for (own_offsets, expected) in [(layout.gap_offsets(), gaps), (offsets, skips)] {
+    runs.read(decoder, edit readers, own_offsets, 0)
+    layout.unpack(runs.of(0), edit escaped, edit scratch, edit found)
+    expect found[..expected.size] == expected
+  }
+
   escape_bytes.size
 }
 

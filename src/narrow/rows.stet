@@ -70,3 +70,23 @@ pub inline fn load_words(bytes: [u8], at: Size) -> Words {
   own = bytes[at..at + lanes]
   words_of(lane => own.load_le32(4 * lane))
 }
+
+pub inline fn running_word_sums(words: Words) -> Words {
+  add_lower_words(add_lower_words(add_lower_words(add_lower_words(words, 1), 2), 4), 8)
+}
+
+inline fn add_lower_words(words: Words, distance: Lane16) -> Words {
+  lower =
+    words_of(lane => if lane >= distance { words[(lane - distance) & (word_lanes - 1)] } else { 0 })
+  words_of(lane => words[lane] +% lower[lane])
+}
+
+pub inline fn store_words(edit bytes: [u8], at: Size, words: Words) {
+  edit own = bytes[at..at + lanes]
+  for lane in 0..word_lanes { own.store_le32(4 * lane, words[lane]) }
+}
+
+pub inline fn put_words(edit list: [u32], at: Size, words: Words) {
+  edit own = list[at..at + word_lanes]
+  for lane in 0..word_lanes { own[lane] = words[lane] }
+}
