@@ -73,7 +73,9 @@ fn narrow_size(header: Header, model: Model, trials: [[F32]]) -> Int {
   sizes = parallel.map(trials, block => {
     var writer = Writer.new(header.shape)
     if not writer.draft(header, block) { panic("this block was narrow before") }
-    writer.encode(encoder).size
+    var bytes = List<u8>()
+    writer.encode(encoder, edit bytes)
+    bytes.size
   })
 
   var model_bytes = List<u8>()

@@ -85,7 +85,9 @@ fn Stretch.new(
         and narrow.draft(header, own) {
       stretch.kinds.push(:narrow)
       stretch.alert_rows.extend(narrow.alert_rows)
-      stretch.narrow_blocks.push(narrow.encode(narrow_encoder))
+      var bytes = List<u8>()
+      narrow.encode(narrow_encoder, edit bytes)
+      stretch.narrow_blocks.push(bytes)
       continue
     }
 

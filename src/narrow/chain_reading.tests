@@ -13,7 +13,8 @@ fn coded(shape: Shape, values: [F32], thresholds: [F32]) -> Coded {
   expect is_narrow
   writer.count_into(edit counts)
   model = quads.model_of(counts)
-  block = writer.encode(Encoder.new(model))
+  var block = List<u8>()
+  writer.encode(Encoder.new(model), edit block)
   var input = cursor.new(block)
   Coded {
     header,

@@ -13,9 +13,8 @@
 import cursor
 import leb128
 import ../header { Header, Shape, block_places }
-import ./bit_streams
 import ./keying { Keyer, Place }
-import ./lane_coding { Encoder, Offset, Token }
+import ./lane_coding { Encoder, Offset, Rule, Token }
 import ./quads { Layout, spare_quads }
 import ./repairs { Batch, batch_size, tier_start }
 import ./rows { Row }
@@ -39,12 +38,13 @@ pub type Writer {
   orders: List<Batch>,  // each chain's latest order for each hour
   numbers: List<Numbers>,
   skip_offsets: List<Offset>,
+  rules: List<Rule>,
+  escaped: List<Int>,
 }
 
 pub fn Writer.new(shape: Shape) -> Writer {
   layout = Layout.new(shape.hours, shape.forecasts)
-  padded_count = layout.quad_count() + spare_quads
-  bytes = List.filled(4 * padded_count, u8(0))
+  bytes = List.filled(4 * layout.padded_count(), u8(0))
   tokens = List.filled(2 * chain_places * layout.quad_count() + spare_quads, u32(0))
   Writer {
     layout,
@@ -53,7 +53,9 @@ pub fn Writer.new(shape: Shape) -> Writer {
     places: List.filled(block_places, Place.new(shape.hours)),
     orders: List.filled(shape.hours, repairs.empty_batch),
     numbers: List.filled(batch_size, Numbers { gaps: bytes, skips: bytes, starts: bytes }),
-    skip_offsets: List<Offset>.filled(padded_count, 0),
+    skip_offsets: List<Offset>.filled(layout.padded_count(), 0),
+    rules: tokens,
+    escaped: List.filled(tokens.size, 0),
   }
 }
 
@@ -161,36 +163,21 @@ pub fn Writer.count_into(self, edit counts: [Int]) {
   }
 }
 
-// Returns the drafted block's chains, each after a varint size. This uses up the draft.
-pub fn Writer.encode(edit self, encoder: Encoder) -> List<u8> {
-  var block = List<u8>(), chain = List<u8>()
-  for edit draft in @drafts {
+// Appends the drafted block's chains, each after a varint size.
+pub fn Writer.encode(edit self, encoder: Encoder, edit out: List<u8>) {
+  var head = List<u8>()
+  for draft in @drafts {
     if draft.first_lowests.is_empty() { break }
 
-    chain.clear()
-    for lowest in draft.first_lowests { leb128.put(edit chain, u64(zigzag(lowest))) }
-    encode_streams(encoder, @layout, draft.numbers, edit draft.tokens, edit chain)
-    cursor.put_length_prefixed(edit block, chain)
+    tokens = draft.tokens[..draft.numbers.size / 4]
+    escapes = quads.find_rules(encoder, tokens, draft.numbers, edit @escaped, edit @rules)
+    symbols = encoder.encode(edit @rules[..tokens.size + @layout.lanes], @layout.lanes)
+
+    head.clear()
+    for lowest in draft.first_lowests { leb128.put(edit head, u64(zigzag(lowest))) }
+    cursor.put_length_prefixed(edit head, escapes)
+    leb128.put(edit out, u64(head.size + symbols.size))
+    out.extend(head)
+    out.extend(symbols)
   }
-
-  block
-}
-
-// It has no vector code, but `simd` also gives it x86-64's newer instructions for shifts and masks.
-simd fn encode_streams(
-  encoder: Encoder,
-  layout: Layout,
-  numbers: [u8],
-  edit tokens: [Token],
-  edit out: List<u8>,
-) {
-  var escapes = bit_streams.Writer.new(8 * numbers.size)
-  symbols = encoder.encode(
-    edit tokens[..numbers.size / 4 + layout.lanes],
-    layout.lanes,
-    (at, token) => { quads.escape(token, numbers.load_le32(4 * at), edit escapes) },
-  )
-
-  cursor.put_length_prefixed(edit out, escapes.finish())
-  out.extend(symbols)
 }

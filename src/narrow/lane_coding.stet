@@ -17,7 +17,6 @@ pub type Token = u32
 pub const token_count = context_count * symbol_count
 
 const steps_per_word = bit_streams.word_bits / state_bits
-const table_size = context_count * state_count
 
 // A state's symbol, and a counter. A symbol with frequency f has f states, whose counters run from
 // f to 2f - 1.
@@ -46,81 +45,76 @@ fn deal_states(shares: [Share]) -> List<Turn> {
 // Returns how many bits it takes to turn a counter back into a state.
 fn refill_width(counter: Int) -> Int { state_bits + 1 - u32(counter).bit_width() }
 
-// How to code one token. The encoder's states run from `state_count` to twice that. A state gives
-// up `(state + bias) >> (state_bits + 1)` bits, which leaves a counter, and the next state is at
-// `states[offset + counter]`. A bias of 0 marks a token that the model doesn't list.
-data Rule { bias: i16 = 0, offset: i16 = 0 }
+// How to code one token, as an offset in the upper half and a bias in the lower. The encoder's
+// states run from `state_count` to twice that. A state gives up
+// `(state + bias) / (2 * state_count)` bits, which leaves a counter, and the next state is at
+// `states[offset + counter]`.
+pub type Rule = u32
 
+pub const unlisted: Rule = 0
+
+// `states` has room for any offset and counter, so that a lookup needs no guard.
 pub type Encoder { rules: List<Rule>, states: List<u16> }
-  where rules.size == token_count and states.size == table_size
+  where rules.size == token_count and states.size == 1 << 17
 
+// Each context has to list more than one symbol, which keeps every bias above 0.
 pub fn Encoder.new(model: Model) -> Encoder {
-  var rules = List.filled(token_count, Rule {}), states = List.filled(table_size, u16(0))
+  var rules = List.filled(token_count, unlisted), states = List.filled(1 << 17, u16(0))
   for context, shares in model.contexts {
     edit own_rules = rules.chunk(context, symbol_count)
-    var start = context * state_count
+    var start = (context + 1) * state_count
     for Share { symbol, frequency } in shares {
       width = refill_width(frequency)
-      own_rules[symbol] = Rule {
-        bias: i16(width * 2 * state_count - (frequency << width)),
-        offset: i16(start - frequency),
-      }
-
+      bias = u16(width * 2 * state_count - (frequency << width))
+      own_rules[symbol] = (u32(start - frequency) << 16) | bias
       start += frequency
     }
 
     for state, turn in deal_states(shares) {
-      states[own_rules[turn.symbol].offset + turn.counter] = u16(state_count + state)
+      states[Int(own_rules[turn.symbol] >> 16) + turn.counter] = u16(state_count + state)
     }
   }
 
   Encoder { rules, states }
 }
 
-// Codes all of a stream's tokens, from the last to the first. `tokens` has to end with a spare item
-// for each lane, and is used up as scratch space. For a token that the model doesn't list, it codes
-// `stand_in(index, token)` instead.
-pub inline fn Encoder.encode(
-  self,
-  edit tokens: [Token],
-  lanes: LaneCount,
-  stand_in: fn(Int, Token) -> Token,
-) -> List<u8> {
-  // Once a token is coded, its place holds the state that the one before it in its lane needs.
-  var left = tokens.size - lanes, writer = bit_streams.Writer.new(tokens.size * state_bits)
-  tokens[left..].fill(state_count)
+pub inline fn Encoder.rule_for(self, token: Token) -> Rule { @rules[token] }
+
+// Codes a stream, from its last token's rule to its first. None can be `unlisted`. `rules` has to
+// end with a spare item for each lane, and is used up as scratch space.
+pub simd fn Encoder.encode(self, edit rules: [Rule], lanes: LaneCount) -> List<u8> {
+  // Once a rule is used, its place holds the state that the one before it in its lane needs.
+  states = @states[..1 << 17]
+  var left = rules.size - lanes, writer = bit_streams.Writer.new(rules.size * state_bits)
+  rules[left..].fill(state_count)
   while left >= steps_per_word {
-    for _ in 0..steps_per_word {
-      left -= 1
-      @step(edit tokens, left, lanes, edit writer, stand_in)
+    left -= steps_per_word
+    edit own = rules[left..left + steps_per_word + lanes]
+    for at in reverse 0..steps_per_word {
+      own[at] = encode_one(states, own[at], own[at + lanes], edit writer)
     }
 
     writer.flush()
   }
 
-  for at in reverse 0..left { @step(edit tokens, at, lanes, edit writer, stand_in) }
+  for at in reverse 0..left {
+    rules[at] = encode_one(states, rules[at], rules[at + lanes], edit writer)
+  }
+
   for lane in reverse 0..lanes {
     writer.flush()
-    writer.put(tokens[lane], state_bits)
+    writer.put(rules[lane], state_bits)
   }
 
   writer.finish()
 }
 
-inline fn Encoder.step(
-  self,
-  edit tokens: [Token],
-  at: Int,
-  lanes: LaneCount,
-  edit writer: bit_streams.Writer,
-  stand_in: fn(Int, Token) -> Token,
-) {
-  var rule = @rules[tokens[at]]
-  if rule.bias == 0 { rule = @rules[stand_in(at, tokens[at])] }
-  state = tokens[at + lanes]
-  width = (Int(state) + rule.bias) >> (state_bits + 1)
+// Returns the next state.
+inline fn encode_one(states: [u16], rule: Rule, slot: u32, edit writer: bit_streams.Writer) -> u32 {
+  state = u16.wrap(slot)
+  width = Int((rule +% state) >> (state_bits + 1)) & 15
   writer.put(state, width)
-  tokens[at] = @states[rule.offset + (Int(state) >> width)]
+  states[Int(rule >> 16) + (Int(state) >> width)]
 }
 
 // What a symbol stands for in its context. The reader gives `value` for it, and adds `link` to the

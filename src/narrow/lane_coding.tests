@@ -13,18 +13,17 @@ const decoder =
 
 const spare = 2 * word_lanes
 
-// Codes runs of symbols, with 99 standing in for any that are higher.
 fn encoded(runs: [List<Int>], contexts: [Int], lanes: LaneCount) -> List<u8> {
-  var tokens = List<Token>()
+  var rules = List<Rule>()
   for run in runs {
     for at, symbol in run {
-      link = if at < lanes { 0 } else { min(run[at - lanes], 99) % 4 }
-      tokens.push(u32((contexts[at] + link) * symbol_count + symbol))
+      link = if at < lanes { 0 } else { run[at - lanes] % 4 }
+      rules.push(encoder.rule_for(u32((contexts[at] + link) * symbol_count + symbol)))
     }
   }
 
-  tokens.grow_by(lanes, 0)
-  encoder.encode(edit tokens, lanes, (_, token) => token / symbol_count * symbol_count + 99)
+  rules.grow_by(lanes, 0)
+  encoder.encode(edit rules, lanes)
 }
 
 test "runs read back, from one stream or from a group side by side" (lanes: LaneCount, seed: u16) {
@@ -34,7 +33,7 @@ test "runs read back, from one stream or from a group side by side" (lanes: Lane
   contexts = List.filled_by(size + spare, _ => rng.below(context_count - 3))
   symbols = List.filled_by(
     streams,
-    _ => List.filled_by(2, _ => List.filled_by(size, _ => rng.below(1 + rng.below(120)))),
+    _ => List.filled_by(2, _ => List.filled_by(size, _ => rng.below(1 + rng.below(100)))),
   )
   coded = symbols.map(own => encoded(own, contexts, lanes))
   followed = coded.map(bytes => bytes + List.filled(window_size, u8(0xff)))
@@ -49,7 +48,7 @@ test "runs read back, from one stream or from a group side by side" (lanes: Lane
     runs.read(decoder, edit readers, offsets, 0)
     for stream, own in symbols {
       values = runs.of(stream).map(slot => Int(value_in(slot)))
-      expect values == own[run].map(symbol => 600 * min(symbol, 99)) + List.filled(spare, 0)
+      expect values == own[run].map(symbol => 600 * symbol) + List.filled(spare, 0)
     }
   }
 
@@ -69,9 +68,10 @@ test "a group that reads far past its streams' ends is noticed" {
 
 test "skewed symbols cost little more than their entropy" {
   counts = [Count { symbol: 0, count: 9 }, Count { symbol: 1, count: 1 }]
-  var rng = random.new(2), tokens = List.filled_by(40_010, _ => u32(rng.chance(0.1)))
   skewed = Encoder.new(Model.of_counts(_ => counts))
+  var rng = random.new(2)
+  var rules = List.filled_by(40_010, _ => skewed.rule_for(u32(rng.chance(0.1))))
 
   // One chance in ten is 0.469 bits, which makes 2,345 bytes.
-  expect skewed.encode(edit tokens, 10, (_, token) => token).size < 2_400
+  expect skewed.encode(edit rules, 10).size < 2_400
 }

@@ -7,7 +7,7 @@
 import masks
 import ./bit_streams
 import ./frequencies { Context, Count, Model, Symbol, context_count, state_count, symbol_count }
-import ./lane_coding { LaneCount, Meaning, Offset, Slot, Token }
+import ./lane_coding { Encoder, LaneCount, Meaning, Offset, Rule, Slot, Token, unlisted }
 import ./rows { Words, word_lanes }
 import ../unreadable { Unreadable }
 
@@ -163,17 +163,48 @@ const narrowest_last_escape = 2
 inline fn escape_for(context: Int, quad: Quad) -> Int {
   class = class_of(running_sums(quad))
   width = u8.wrap(quad | (quad >> 8) | (quad >> 16) | (quad >> 24)).bit_width()
-  if context < first_skip_context and class < last_class { return class }
-  last_class + max(width - narrowest_last_escape, 0)
+  by_width = last_class + max(width - narrowest_last_escape, 0)
+  if (context < first_skip_context) & (class < last_class) { class } else { by_width }
 }
 
-// Writes the numbers of a quad whose token isn't listed, and returns the token of its escape.
-pub inline fn escape(token: Token, quad: Quad, edit escapes: bit_streams.Writer) -> Token {
-  context = Int(token) / symbol_count
-  chosen = escape_for(context, quad)
-  for byte in reverse 0..4 { escapes.put(quad >> (8 * byte), escape_widths[chosen]) }
+// Finds each token's rule, or else its escape's, and returns the stream of escapes. `rules` has to
+// have spare items after the tokens', and `escaped` is scratch space of the same size.
+pub simd fn find_rules(
+  encoder: Encoder,
+  tokens: [Token],
+  numbers: [u8],
+  edit escaped: [Int],
+  edit rules: [Rule],
+) -> List<u8> {
+  edit own_rules = rules[..tokens.size]
+  for at, token in tokens { own_rules[at] = encoder.rule_for(token) }
+  rules[tokens.size..][..spare_quads].fill(~unlisted)
+
+  var escape_count = 0
+  for start in 0..tokens.size by spare_quads {
+    own = rules[start..start + spare_quads]
+    marks = masks.bitmask_x64(at => own[at] == unlisted)
+    list_marks(marks, start, edit escaped[escape_count..])
+    escape_count += marks.count_ones()
+  }
+
+  var escapes = bit_streams.Writer.new(32 * escape_count)
+  for at in reverse escaped[..escape_count] {
+    (context, quad) = (Int(tokens[at]) / symbol_count, numbers.load_le32(4 * at))
+    chosen = escape_for(context, quad)
+    rules[at] = encoder.rule_for(u32(context * symbol_count + first_escape + chosen))
+    write_escape(quad, escape_widths[chosen], edit escapes)
+  }
+
+  escapes.finish()
+}
+
+inline fn write_escape(quad: Quad, width: Int, edit escapes: bit_streams.Writer) {
+  require 0 <= width <= 8
+
+  pairs = (quad & 0xff_00ff) | (((quad >> 8) & 0xff_00ff) <<% width)
+  escapes.put((pairs & 0xffff) | ((pairs >> 16) <<% (2 * width)), 4 * width)
   escapes.flush()
-  u32(context * symbol_count + first_escape + chosen)
 }
 
 // Adds to `counts` how often each token appears. An oversized quad counts for its escape.

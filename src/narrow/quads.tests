@@ -1,5 +1,5 @@
 import random
-import ./lane_coding { Decoder, Encoder }
+import ./lane_coding { Decoder }
 
 fn padded(numbers: [u8]) -> List<u8> { numbers + List.filled(4 * spare_quads, u8(0)) }
 
@@ -17,18 +17,15 @@ fn round_trip(layout: Layout, gaps: [u8], skips: [u8], seen: Size) -> Size {
   var counts = List.filled(lane_coding.token_count, 0)
   count_into(tokens[..2 * count].first_items(seen), numbers, edit counts)
   model = model_of(counts)
-  var escapes = bit_streams.Writer.new(8 * numbers.size)
-  stream = Encoder.new(model)
-    .encode(edit tokens[..2 * count + layout.lanes], layout.lanes, (at, token) => {
-      escape(token, numbers.load_le32(4 * at), edit escapes)
-    })
+  encoder = Encoder.new(model)
+  var rules = copy tokens, scratch = List.filled(tokens.size, 0)
+  escape_bytes = find_rules(encoder, tokens[..2 * count], numbers, edit scratch, edit rules)
+  stream = encoder.encode(edit rules[..2 * count + layout.lanes], layout.lanes)
 
-  escape_bytes = escapes.finish()
   decoder = Decoder.new(model, meaning_of)
   var readers = [lane_coding.Reader.new(bit_streams.Reader.new(stream, stream.size), layout.lanes)]
   var escaped = bit_streams.Reader.new(escape_bytes, escape_bytes.size)
   var runs = lane_coding.Runs.new(1, layout.lanes, count, spare_quads)
-  var scratch = List.filled(layout.padded_count(), 0)
   var found = List.filled(4 * layout.padded_count(), u8(0))
   for (own_offsets, expected) in [(layout.gap_offsets(), gaps), (offsets, skips)] {
     runs.read(decoder, edit readers, own_offsets, 0)
