@@ -330,6 +330,6 @@ test "version 2 of the format hasn't changed" {
   shape = Shape { places: 40, hours: 40, forecasts: 50 }
   values = drifting(shape, 1)
   file = encode(values, shape, 1.0, [35.4, 50.0])
-  expect file[4] == 2 and file.last_items(4) == [0x46, 0x61, 0xb5, 0x16]
+  expect file[4] == 2 and file.last_items(4) == [0xa9, 0x97, 0xae, 0x0a]
   expect open(file).decode() == values.map(value => plain_round_trip(value, 1.0, [35.4, 50.0]))
 }

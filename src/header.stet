@@ -18,9 +18,6 @@ import ./unreadable { Unreadable }
 // more orders, but reading one place of a general block means decoding the places before it.
 pub const block_places = 16
 
-// A file gives a block's kind as its position here.
-pub type BlockKind = general | narrow
-
 // How large an ensemble is. Its values are listed by place, then by hour, and then by forecast.
 pub data Shape { places: Size, hours: Size, forecasts: Size }
 

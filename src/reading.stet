@@ -5,7 +5,7 @@ import ./alert_table { AlertTable }
 import ./alerts { Tally }
 import ./entropy
 import ./envelope
-import ./header { BlockKind, Header, Shape, block_places }
+import ./header { Header, Shape, block_places }
 import ./narrow/chain_reading { Chain }
 import ./narrow/chain_writing { chain_places }
 import ./narrow/frequencies
@@ -23,15 +23,17 @@ import ./unreadable { Unreadable }
 data Span { start: Size, end: Size }
 data Streams { spreads: Span, ranks: Span }
 
+// What only version 2 has: which blocks are narrow, and all of their chains.
+type Narrow { decoder: lane_coding.Decoder, is_narrow: List<Bool>, chains: List<Chain> }
+
 pub type Contents {
   file: List<u8>,
   pub readonly header: Header,
   spread_decoder: entropy.Decoder,
   rank_decoder: entropy.Decoder,
-  narrow_decoder: lane_coding.Decoder?,
   alerts: AlertTable,
   general_blocks: List<Streams?>,  // with none for each narrow block
-  chains: List<Chain>,
+  narrow: Narrow?,
 }
 
 pub fn Contents.read(take file: List<u8>, max_values: Size) -> Contents fails Unreadable {
@@ -44,70 +46,49 @@ fn read_parts(take file: List<u8>, max_values: Size) -> Contents {
   value_count = header.shape.value_count() else fail Unreadable.malformed
   if value_count > max_values { fail Unreadable.too_many_values }
 
+  narrow = if version == 1 { none } else { Narrow.read(edit input, header) }
   spread_decoder = entropy.Decoder.new(Model.read(edit input))
   rank_decoder = entropy.Decoder.new(Model.read(edit input))
-  narrow_decoder = if version == 1 {
-    none
-  } else {
-    if header.shape.forecasts > rows.lanes { fail Unreadable.malformed }
-    lane_coding.Decoder.new(frequencies.Model.read(edit input), quads.meaning_of)
-  }
-
-  alerts = AlertTable.read(
-    edit input,
-    header.shape.places,
-    header.shape.hours,
-    header.thresholds.size,
-    can_be_short: version > 1,
-  )
-  var general_blocks = List<Streams?>(), chains = List<Chain>()
-  for first_place in 0..header.shape.places by block_places {
-    kind = if version == 1 {
-      BlockKind.general
+  Shape { places, hours, .. } = header.shape
+  alerts =
+    AlertTable.read(edit input, places, hours, header.thresholds.size, can_be_short: version > 1)
+  var general_blocks = List<Streams?>()
+  for block in 0..header.block_count() {
+    if narrow is some(found) and found.is_narrow[block] {
+      general_blocks.push(none)
     } else {
-      BlockKind.all.get(input.u8()) else fail Unreadable.malformed
-    }
-
-    match kind {
-      :general => general_blocks.push(Streams {
-        spreads: Span.read(edit input),
-        ranks: Span.read(edit input),
-      })
-      :narrow => {
-        general_blocks.push(none)
-        read_chains(
-          edit input,
-          first_place,
-          min(first_place + block_places, header.shape.places),
-          edit chains,
-        )
-      }
+      general_blocks.push(Streams { spreads: Span.read(edit input), ranks: Span.read(edit input) })
     }
   }
 
   if not input.is_at_end() { fail Unreadable.malformed }
-  Contents {
-    file,
-    header,
-    spread_decoder,
-    rank_decoder,
-    narrow_decoder,
-    alerts,
-    general_blocks,
-    chains,
-  }
+  Contents { file, header, spread_decoder, rank_decoder, alerts, general_blocks, narrow }
 }
 
-fn read_chains(edit input: Cursor, block_start: Size, block_end: Size, edit chains: List<Chain>) {
-  for first_place in block_start..block_end by chain_places {
-    Span { start, end } = Span.read(edit input)
-    chains.push(Chain {
-      start,
-      end,
-      first_place,
-      places: min(chain_places, block_end - first_place),
-    })
+fn Narrow.read(edit input: Cursor, header: Header) -> Narrow {
+  if header.shape.forecasts > rows.lanes { fail Unreadable.malformed }
+
+  decoder = lane_coding.Decoder.new(frequencies.Model.read(edit input), quads.meaning_of)
+  var is_narrow = List<Bool>(), chains = List<Chain>()
+  for block_start in 0..header.shape.places by block_places {
+    kind = input.u8()
+    if kind > 1 { fail Unreadable.malformed }
+    is_narrow.push(kind == 1)
+    if kind == 0 { continue }
+
+    block_end = min(block_start + block_places, header.shape.places)
+    for first_place in block_start..block_end by chain_places {
+      Span { start, end } = Span.read(edit input)
+      chains.push(Chain {
+        start,
+        end,
+        first_place,
+        places: min(chain_places, block_end - first_place),
+      })
+    }
   }
+
+  Narrow { decoder, is_narrow, chains }
 }
 
 fn Span.read(edit input: Cursor) -> Span {
@@ -128,7 +109,7 @@ pub fn Contents.alert_counts(self, place: Size, threshold: Size) -> List<u8> {
 // groups of chains, but there have to be enough jobs to go round.
 pub fn Contents.job_places(self) -> Size {
   block_places
-    * (@header.block_count() / 32).clamp(1, 16).round_up(if @chains.is_empty() { 1 } else { 2 })
+    * (@header.block_count() / 32).clamp(1, 16).round_up(if @narrow is none { 1 } else { 2 })
 }
 
 // Finds one forecast's history at a place, and at as many after it as there's room for.
@@ -174,14 +155,14 @@ inline fn Contents.each_narrow_place(
   last_place: Size,
   visit: fn(Size, chain_reading.Place) fails Unreadable,
 ) {
-  decoder = @narrow_decoder else return
-  first = @chains.partition_point(chain => chain.first_place + chain.places <= first_place)
-  end = first + @chains[first..].first_items(last_place - first_place + 1)
+  Narrow { decoder, chains, .. } = @narrow else return
+  first = chains.partition_point(chain => chain.first_place + chain.places <= first_place)
+  end = first + chains[first..].first_items(last_place - first_place + 1)
     .partition_point(chain => chain.first_place <= last_place)
   if first == end { return }
 
   source = chain_reading.Source { file: @file, header: @header, alerts: @alerts, decoder }
-  chain_reading.each_place(source, @chains[first..end], last_place, (place, decoded) => {
+  chain_reading.each_place(source, chains[first..end], last_place, (place, decoded) => {
     if place >= first_place { visit(place, decoded) }
   })
 }

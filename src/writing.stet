@@ -1,10 +1,11 @@
 // Encodes an ensemble. Inside its envelope, a file has:
 //
 //   the header
+//   in version 2     the narrow blocks' model, and then a byte for each block. That's 0 for a
+//                    general block, or 1 for a narrow one, whose chains follow it
 //   two models       for the general blocks
-//   a model          for the narrow blocks, only in version 2
 //   the alert table
-//   each block       in version 2, after a byte that's 0 if it's general, and 1 if it's narrow
+//   each general block
 //
 // General blocks can hold any ensemble, and version 1 has no others. Narrow blocks are many times
 // faster, but need a cell to fit in a row of 64 bytes.
@@ -12,62 +13,63 @@
 import parallel
 import ./envelope
 import ./general_blocks { Draft }
-import ./header { BlockKind, Header, Refused }
+import ./header { Header, Refused }
 import ./narrow/chain_writing { Writer }
 import ./narrow/frequencies { Model }
 import ./narrow/lane_coding { Encoder }
 
 // Blocks that follow each other. They're one job, so that they can share their scratch space.
 type Stretch {
+  kinds_and_chains: List<u8> = [],
   alert_rows: List<u8> = [],
-  kinds: List<BlockKind> = [],
-  narrow_blocks: List<List<u8>> = [],
   drafts: List<Draft> = [],
 }
 
-const stretch_count = 256
+// Stretches are encoded in waves. Each wave is added to the file while the next is encoded, so that
+// no core waits for that, and the file is never in memory twice.
+const wave_count = 8
+const stretches_per_wave = 64
 
 // With a model, every block that can be narrow is. Without one, the file is in version 1.
 pub fn write(header: Header, values: [F32], narrow_model: Model?) -> List<u8> fails Refused {
   require header.shape.value_count() == values.size
 
-  encoder = narrow_model.map(model => Encoder.new(model))
-  stretch_size = header.block_count().ceil_div(stretch_count)
-  var stretches = parallel.filled_by(header.block_count().ceil_div(stretch_size), stretch => {
-    first = stretch * stretch_size
-    Stretch.new(header, values, first, min(first + stretch_size, header.block_count()), encoder)
-  })
-
-  var drafts = List<Draft>()
-  for edit stretch in stretches { drafts.append(stretch.drafts.take()) }
-  general = general_blocks.encode(drafts)
-
   var file = envelope.start(if narrow_model is none { 1 } else { 2 })
   header.write(edit file)
-  file.extend(general.models)
   if narrow_model is some(model) { model.write(edit file) }
-  for stretch in stretches { file.extend(stretch.alert_rows) }
 
-  var next_general = 0
-  for stretch in stretches {
-    var next_narrow = 0
-    for kind in stretch.kinds {
-      if narrow_model is not none { file.push(u8(Int(kind))) }
-      match kind {
-        :general => {
-          file.extend(general.blocks[next_general])
-          next_general += 1
-        }
-        :narrow => {
-          file.extend(stretch.narrow_blocks[next_narrow])
-          next_narrow += 1
-        }
-      }
-    }
+  encoder = narrow_model.map(model => Encoder.new(model))
+  blocks = header.block_count()
+  stretch_size = blocks.ceil_div(wave_count * stretches_per_wave)
+  var all = Stretch { kinds_and_chains: file }, wave = List<Stretch>()
+  for first in 0..blocks by stretch_size * stretches_per_wave {
+    count = min((blocks - first).ceil_div(stretch_size), stretches_per_wave)
+    var finished = wave.take()
+    (wave, _) = parallel.both_complete(
+      () => parallel.filled_by(count, nth => {
+        start = first + nth * stretch_size
+        Stretch.new(header, values, start, min(start + stretch_size, blocks), encoder)
+      }),
+      () => all.add(finished.take()),
+    )
   }
 
+  all.add(wave)
+  general = general_blocks.encode(all.drafts.take())
+  file = take all.kinds_and_chains
+  file.extend(general.models)
+  file.extend(all.alert_rows)
+  for block in general.blocks { file.extend(block) }
   envelope.seal(edit file)
   file
+}
+
+fn Stretch.add(edit self, take later: List<Stretch>) {
+  for stretch in take later {
+    @kinds_and_chains.extend(stretch.kinds_and_chains)
+    @alert_rows.extend(stretch.alert_rows)
+    @drafts.append(take stretch.drafts)
+  }
 }
 
 fn Stretch.new(
@@ -80,15 +82,14 @@ fn Stretch.new(
   var stretch = Stretch {}, writer = encoder.map(_ => Writer.new(header.shape))
   for block in first..end {
     own = values.chunk_up_to(block, header.block_size())
-    if encoder is some(narrow_encoder)
-        and edit writer is some(narrow)
-        and narrow.draft(header, own) {
-      stretch.kinds.push(:narrow)
-      stretch.alert_rows.extend(narrow.alert_rows)
-      var bytes = List<u8>()
-      narrow.encode(narrow_encoder, edit bytes)
-      stretch.narrow_blocks.push(bytes)
-      continue
+    if encoder is some(narrow_encoder) and edit writer is some(narrow) {
+      is_narrow = narrow.draft(header, own)
+      stretch.kinds_and_chains.push(u8(is_narrow))
+      if is_narrow {
+        stretch.alert_rows.extend(narrow.alert_rows)
+        narrow.encode(narrow_encoder, edit stretch.kinds_and_chains)
+        continue
+      }
     }
 
     // A block with a value that isn't finite is never narrow.
@@ -96,7 +97,6 @@ fn Stretch.new(
       fail Refused.not_finite(block * header.block_size() + at)
     }
 
-    stretch.kinds.push(:general)
     stretch.drafts.push(Draft.new(header, own, edit stretch.alert_rows))
   }
 
