@@ -16,8 +16,8 @@ const rounder = 4_503_599_627_370_496.0
 pub type Grid {
   pub readonly step: F32,
   steps_per_unit: F64,
-  edge: F32,  // where the even levels end
-  edge_level: u32,
+  pub readonly edge: F32,  // where the even levels end
+  pub readonly edge_level: u32,
   bits_above_level: u32,  // what to add to a level past the edge, to get its F32's bits
 }
 
@@ -47,6 +47,14 @@ pub inline fn Grid.value(self, level: i32) -> F32 {
   size = if distance < @edge_level { even } else { F32.from_bits(distance +% @bits_above_level) }
   if level < 0 { -size } else { size }
 }
+
+// These two are faster, but only agree with `level` and `value` between `-edge` and `edge`. Half as
+// much again is added to the rounder, so that it works on negative numbers too.
+pub inline fn Grid.even_level(self, value: F32) -> i32 {
+  i32.wrap((F64(value) * @steps_per_unit + 1.5 * rounder).bits())
+}
+
+pub inline fn Grid.even_value(self, level: i32) -> F32 { F32(level) * @step }
 
 pub fn Grid.highest_level(self) -> i32 { @level(F32.max_value()) }
 

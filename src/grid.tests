@@ -55,3 +55,15 @@ test "a list is rounded as its items are" (values: List<F32>) {
   grid.restore(levels, edit restored)
   expect restored == finite.map(value => rounded(value, 0.3))
 }
+
+test "the faster rounding agrees between the edges" (number: i32) {
+  grid = Grid.new(each(limits))
+
+  // Every 16th of these is halfway between two levels.
+  value = F32(F64(grid.step) * F64(number % (16 << 16)) / 16.0)
+  if value.abs() < grid.edge {
+    level = grid.level(value)
+    expect grid.even_level(value) == level
+    expect grid.even_value(level).bits() == grid.value(level).bits()
+  }
+}

@@ -143,9 +143,7 @@ pub fn Contents.find_values(self, first_place: Size, edit values: [F32]) fails U
 // Calls visit with a place's spread and rank order for each hour.
 pub inline fn Contents.each_ranking(self, place: Size, visit: fn([F32], [u8])) fails Unreadable {
   @each_general_cell(place, place, (_, _, spread, order) => visit(spread, order.forecasts))
-  @each_narrow_place(place, place, (_, decoded) => {
-    decoded.each_ranking((_, spread, order) => visit(spread, order))
-  })
+  @each_narrow_place(place, place, (_, decoded) => { decoded.each_ranking(visit) })
 }
 
 // Calls visit with each of some places that's in a narrow block, in any order.

@@ -22,6 +22,12 @@ simd fn check(error_limit: F32, first: u32, last: u32) {
   for i, value in values {
     is_close = (F64(restored[i]) - F64(value)).abs() <= F64(error_limit)
     if not is_close or levels[i] < levels[max(i - 1, 0)] { fail Wrong { value, error_limit } }
+
+    // Narrow blocks round another way, which has to give the same.
+    if value.abs() < grid.edge {
+      agrees = grid.even_level(value) == levels[i] and grid.even_value(levels[i]) == restored[i]
+      if not agrees { fail Wrong { value, error_limit } }
+    }
   }
 }
 

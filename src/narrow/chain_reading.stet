@@ -255,27 +255,57 @@ pub simd fn Place.find_history(self, forecast: u8, edit values: [F32]) fails Unr
   })
 
   grid = @grid
-  for hour, level in levels { values[hour] = grid.value(level) }
+  for hour, level in levels { values[hour] = grid.even_value(level) }
   @sides.keep_history(ranks, edit values)
-}
-
-// Calls visit with each hour, its spread and its rank order.
-pub inline fn Place.each_ranking(self, visit: fn(Size, [F32], [u8])) fails Unreadable {
-  grid = @grid
-  var spread = [F32(0); lanes]
-  @each_cell((hour, lowest, gaps) => {
-    heights = rows.scan(gaps, (own, lower) => own.saturating_add(lower))
-    if masks.bitmask_x64(rank => heights[rank] == keying.padding) != 0 { fail Unreadable.malformed }
-    for rank in 0..lanes { spread[rank] = grid.value(lowest +% i32(heights[rank])) }
-    @sides.keep_spread(hour, edit spread)
-    visit(hour, spread[..@forecasts], @orders[hour][..@forecasts])
-  })
 }
 
 // Finds every value, by hour and then by forecast.
 pub simd fn Place.find_values(self, edit values: [F32]) fails Unreadable {
-  @each_ranking((hour, spread, order) => {
-    edit cell = values.chunk(hour, spread.size)
-    for rank, forecast in order { cell[forecast] = spread[rank] }
+  (grid, forecasts) = (@grid, @forecasts)
+  all_ranks = invert(@orders[..@layout.hours], forecasts)
+  var highest = rows.zeros
+  @each_cell((hour, lowest, gaps) => {
+    spread = rows.scan(gaps, (own, lower) => own.saturating_add(lower))
+    highest = rows.of(rank => max(highest[rank], spread[rank]))
+    ranks = rows.load(all_ranks, hour * lanes)
+    heights = rows.pick(spread, ranks)
+    var cell = [F32(0); lanes]
+    for lane in 0..lanes { cell[lane] = grid.even_value(lowest +% i32(heights[lane])) }
+    @sides.keep_cell(hour, ranks, edit cell)
+
+    // The lanes that have no forecast are overwritten by the next hour's.
+    edit rest = values[hour * forecasts..]
+    if rest.size >= lanes {
+      for lane in 0..lanes { rest[lane] = cell[lane] }
+    } else {
+      rest[..forecasts].copy_from(cell[..forecasts])
+    }
   })
+
+  if highest[lanes - 1] == keying.padding { fail :malformed }
+}
+
+// Returns a row for each order, with each forecast's rank.
+inline fn invert(orders: [Row], forecasts: Size) -> List<u8> {
+  // A byte can reach past its own row, so this is padded to need no guards.
+  var ranks = List.filled(orders.size * lanes + 256, u8(0))
+  for hour, order in orders {
+    edit own = ranks[hour * lanes..][..256]
+    for first in 0..lanes by 4 {
+      if first >= forecasts { break }
+      for rank in first..first + 4 { own[order[rank]] = u8(rank) }
+    }
+  }
+
+  ranks
+}
+
+// Calls visit with each hour's spread and rank order.
+pub inline fn Place.each_ranking(self, visit: fn([F32], [u8])) fails Unreadable {
+  var values = List.filled(@layout.hours * @forecasts, F32(0))
+  @find_values(edit values)
+  for hour in 0..@layout.hours {
+    order = @orders[hour][..@forecasts]
+    visit(order.map(forecast => values[hour * @forecasts + forecast]), order)
+  }
 }

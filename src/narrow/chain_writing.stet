@@ -67,7 +67,15 @@ pub fn Writer.draft(edit self, header: Header, values: [F32]) -> Bool {
   @alert_rows.clear()
   for place in 0..place_count {
     own = values.chunk(place, place_size)
-    if not @keyer.find(header, own, edit @places[place], edit @alert_rows) { return false }
+    if not @keyer.find(
+      header,
+      own,
+      values[(place + 1) * place_size..],
+      edit @places[place],
+      edit @alert_rows,
+    ) {
+      return false
+    }
   }
 
   for edit draft in @drafts {

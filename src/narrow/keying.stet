@@ -13,7 +13,7 @@ import ./rows { Row, lanes, word_lanes }
 pub const padding: u8 = 255
 
 // Returns the level that's furthest from zero of those that a narrow block can have.
-pub fn outermost_level(grid: Grid) -> i32 { grid.highest_level() - padding }
+pub fn outermost_level(grid: Grid) -> i32 { i32(grid.edge_level) - padding }
 
 // One place, with an item in each list for each hour.
 pub data Place {
@@ -42,19 +42,21 @@ pub fn Keyer.new(hours: Size, forecasts: Size) -> Keyer {
 }
 
 // Fills in a place and appends its alert rows. It returns false if the place isn't narrow, because
-// a key or the change in a lowest level needs more than a byte, or a value is huge or isn't finite.
+// a key or the change in a lowest level needs more than a byte, or a value is past the even levels.
+// `upcoming` has the next place's values, which are only prefetched.
 pub simd fn Keyer.find(
   edit self,
   header: Header,
   values: [F32],
+  upcoming: [F32],
   edit place: Place,
   edit alert_rows: List<u8>,
 ) -> Bool {
   forecasts = header.shape.forecasts
-  (least, most) = round(header.grid, values, edit @levels[..values.size])
+  (least, most) = round(header.grid, values, edit @levels[..values.size]) else return false
   outermost = outermost_level(header.grid)
   if least < -outermost or most > outermost { return false }
-  if not find_heights(@levels, forecasts, edit place) { return false }
+  if not find_heights(@levels, forecasts, upcoming, edit place) { return false }
 
   for threshold in header.thresholds {
     // A higher value never has a lower level, so most thresholds are plainly out of reach.
@@ -78,19 +80,20 @@ pub simd fn Keyer.find(
   masks.bitmask_x64(lane => highest[lane] == padding) == 0
 }
 
-// Returns the lowest and highest of the levels. What isn't finite gets one that's out of range.
-inline fn round(grid: Grid, values: [F32], edit levels: [i32]) -> (i32, i32) {
+// Returns the lowest and highest of the levels, or none if a value isn't within the even ones.
+inline fn round(grid: Grid, values: [F32], edit levels: [i32]) -> (i32, i32)? {
   require levels.size == values.size
 
-  var least = i32.max_value(), most = i32.min_value()
+  var least = i32.max_value(), most = i32.min_value(), outside: u32 = 0
   for i, value in values {
-    level = grid.level(value)
+    level = grid.even_level(value)
     levels[i] = level
     least = min(least, level)
     most = max(most, level)
+    outside |= u32(not (value.abs() < grid.edge))
   }
 
-  (least, most)
+  if outside == 0 { (least, most) } else { none }
 }
 
 // Returns a row with all ones in the lanes that have a forecast, and zeros in the rest.
@@ -101,10 +104,12 @@ pub inline fn used_lanes(forecasts: Size) -> Row {
 
 // Sets each cell's lowest level, its heights, and its keys as they are before any threshold. A
 // height that's too large for a key is kept as `padding`.
-inline fn find_heights(levels: [i32], forecasts: Size, edit place: Place) -> Bool {
+inline fn find_heights(levels: [i32], forecasts: Size, upcoming: [F32], edit place: Place) -> Bool {
   used = used_lanes(forecasts)
   count = i32(forecasts)
   for hour, edit lowest in place.lowest {
+    for lane in 0..lanes by rows.word_lanes { upcoming.prefetch(hour * forecasts + lane) }
+
     own = levels[hour * forecasts..][..lanes]
     var cell = [i32(0); lanes], least = i32.max_value()
     for lane in 0..lanes {
@@ -132,7 +137,9 @@ const above: u8 = 2
 inline fn find_sides(values: [F32], threshold: F32, edit sides: [u8]) {
   require sides.size == values.size
 
-  for i, value in values { sides[i] = u8(value >= threshold) + u8(value > threshold) }
+  for i, value in values {
+    sides[i] = u8(if value > threshold { u32(above) } else if value == threshold { on } else { 0 })
+  }
 }
 
 // Raises each key by its side, which splits a level where the threshold does.

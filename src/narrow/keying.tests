@@ -5,7 +5,11 @@ fn keyed(values: [F32], forecasts: Size, thresholds: [F32]) -> (Place, List<u8>)
   hours = values.size / forecasts
   header = Header.new(Shape { places: 1, hours, forecasts }, 0.5, thresholds)
   var place = Place.new(hours), alert_rows = List<u8>(), keyer = Keyer.new(hours, forecasts)
-  if keyer.find(header, values, edit place, edit alert_rows) { (place, alert_rows) } else { none }
+  if keyer.find(header, values, [], edit place, edit alert_rows) {
+    (place, alert_rows)
+  } else {
+    none
+  }
 }
 
 test "a threshold splits its level into three keys" {
@@ -41,8 +45,19 @@ test "a place is only narrow if its keys and changes fit in a byte" {
   expect keyed([-1e37, 1e37], 2, []) is none
 }
 
-test "a place with a value that's huge or isn't finite isn't narrow" {
+test "a place with a value that's near the end of the even levels or past it isn't narrow" {
+  expect keyed([65_281.0], 1, []) is not none and keyed([-65_281.0], 1, []) is not none
   nan = F32.from_bits(0xffff_ffff)
-  value = each(F32.max_value(), -F32.max_value(), F32.infinity(), -F32.infinity(), F32.nan(), nan)
+  value = each(
+    F32(65_282),
+    -65_282.0,
+    4_294_967_296.0,
+    F32.max_value(),
+    -F32.max_value(),
+    F32.infinity(),
+    -F32.infinity(),
+    F32.nan(),
+    nan,
+  )
   expect keyed([value], 1, []) is none
 }

@@ -8,7 +8,7 @@ import ../alerts { Threshold }
 import ../header { Header }
 import ./quads { Layout }
 import ./repairs { tier_start }
-import ./rows { lanes }
+import ./rows { Row, lanes }
 
 // For each hour, the lowest rank that's on or above the threshold, and the lowest that's above it.
 type Crossing { threshold: Threshold, first_on: List<u8>, first_above: List<u8> }
@@ -81,14 +81,14 @@ pub inline fn Sides.keep_history(self, ranks: [u8], edit values: [F32]) {
   }
 }
 
-// Does the same for one hour's spread.
-pub inline fn Sides.keep_spread(self, hour: Size, edit spread: [F32; lanes]) {
-  for rank in 0..lanes { spread[rank] = @bounded(spread[rank]) }
+// Does the same for every forecast at one hour.
+pub inline fn Sides.keep_cell(self, hour: Size, ranks: Row, edit values: [F32; lanes]) {
+  for lane in 0..lanes { values[lane] = @bounded(values[lane]) }
   for crossing in @crossings[..@crossed] {
     (first_on, first_above) = (crossing.first_on[hour], crossing.first_above[hour])
     threshold = crossing.threshold
-    for rank in 0..lanes {
-      spread[rank] = threshold.keep_side(spread[rank], i32(rank), first_on, first_above)
+    for lane in 0..lanes {
+      values[lane] = threshold.keep_side(values[lane], ranks[lane], first_on, first_above)
     }
   }
 }

@@ -21,7 +21,7 @@ test "it moves values as applying every threshold in turn does" (
   for hour in 0..3 {
     var spread = [F32(0); lanes]
     spread[..5].copy_from(rounded[hour])
-    sides.keep_spread(hour, edit spread)
+    sides.keep_cell(hour, rows.counting, edit spread)
     expect spread[..5] == plain[hour]
   }
 
