@@ -18,6 +18,13 @@ import ./sides { Sides }
 // Where a chain is in the file, and which places it has.
 pub data Chain { start: Size, end: Size, first_place: Size, places: Size }
 
+// Starts loading a share of the chain's bytes. There's a share for each of its places.
+inline fn Chain.prefetch(self, file: [u8], share: Size) {
+  for at in @start + share * cache_line..@end by chain_places * cache_line { file.prefetch(at) }
+}
+
+const cache_line = 64
+
 // What chains are read from, and with.
 pub data Source { file: [u8], header: read Header, alerts: read AlertTable, decoder: read Decoder }
 
@@ -30,7 +37,8 @@ pub inline fn each_place(
   visit: fn(Size, Place) fails Unreadable,
 ) fails Unreadable {
   var group = Group.new(source.header, min(chains.size, group_size))
-  for own in chains.chunks(group_size) {
+  for first in 0..chains.size by group_size {
+    own = chains[first..].first_items(group_size)
     var inputs = Inputs.new(source, own)
     for step in 0..chain_places {
       // Only the last chain can end early.
@@ -38,6 +46,10 @@ pub inline fn each_place(
       if count == 0 { break }
       group.read_symbols(source, own[..count], step, edit inputs)
       for index, chain in own[..count] {
+        if chains.get(first + group_size + index) is some(upcoming) {
+          upcoming.prefetch(source.file, step)
+        }
+
         group.finish_place(index, step, edit inputs)
         visit(chain.first_place + step, group.places[index])
       }

@@ -180,14 +180,7 @@ pub simd fn find_rules(
   for at, token in tokens { own_rules[at] = encoder.rule_for(token) }
   rules[tokens.size..][..spare_quads].fill(~unlisted)
 
-  var escape_count = 0
-  for start in 0..tokens.size by spare_quads {
-    own = rules[start..start + spare_quads]
-    marks = masks.bitmask_x64(at => own[at] == unlisted)
-    list_marks(marks, start, edit escaped[escape_count..])
-    escape_count += marks.count_ones()
-  }
-
+  escape_count = list_where(rules, tokens.size, rule => rule == unlisted, edit escaped)
   var escapes = bit_streams.Writer.new(32 * escape_count)
   for at in reverse escaped[..escape_count] {
     (context, quad) = (Int(tokens[at]) / symbol_count, numbers.load_le32(4 * at))
@@ -280,20 +273,19 @@ pub simd fn Layout.unpack(
   edit escaped: [Int],
   edit numbers: [u8],
 ) {
-  var escape_count = 0
-  for start in 0..@quad_count() by spare_quads {
-    own = slots[start..start + spare_quads]
-    for first in 0..spare_quads by word_lanes {
-      values = rows.words_of(lane => lane_coding.value_in(own[first + lane]))
-      quads = rows.words_of(lane => (values[lane] | (values[lane] << 12)) & 0x0f0f_0f0f)
-      rows.store_words(edit numbers, 4 * (start + first), quads)
-    }
-
-    marks = masks.bitmask_x64(at => lane_coding.value_in(own[at]) >= escape_mark)
-    list_marks(marks, start, edit escaped[escape_count..])
-    escape_count += marks.count_ones()
+  for at in 0..@quad_count() by word_lanes {
+    own = slots[at..at + word_lanes]
+    values = rows.words_of(lane => lane_coding.value_in(own[lane]))
+    quads = rows.words_of(lane => (values[lane] | (values[lane] << 12)) & 0x0f0f_0f0f)
+    rows.store_words(edit numbers, 4 * at, quads)
   }
 
+  escape_count = list_where(
+    slots,
+    @quad_count(),
+    slot => lane_coding.value_in(slot) >= escape_mark,
+    edit escaped,
+  )
   var input = copy escapes
   for at in escaped[..escape_count] {
     numbers.store_le32(4 * at, read_escape(edit input, lane_coding.value_in(slots[at]) & 15))
@@ -302,21 +294,42 @@ pub simd fn Layout.unpack(
   escapes.position = input.position
 }
 
-// Lists the positions of a mask's bits. How many there are is hard to predict, so this writes eight
-// at a time, whether they're needed or not.
-inline fn list_marks(marks: u64, start: Int, edit positions: [Int]) {
-  var left = marks, at = 0
-  loop {
-    edit own = positions[at..at + 8]
-    for nth in 0..8 {
-      own[nth] = start + masks.first_set_bit(left)
-      left = masks.clear_first_set_bit(left)
+// Lists the positions of the words that pass a test, and returns how many there are. None of the
+// spare words after the first `count` may pass.
+inline fn list_where(
+  words: [u32],
+  count: Size,
+  passes: fn(u32) -> Bool,
+  edit positions: [Int],
+) -> Size {
+  var found = 0
+  for start in 0..count by spare_quads {
+    own = words[start..start + spare_quads]
+    var left: u64 = 0
+    for first in 0..spare_quads by word_lanes {
+      left |= u64(masks.bitmask_x16(lane => passes(own[first + lane]))) << first
     }
 
-    if left == 0 { return }
-    at += 8
+    // How many there are is hard to predict, so this writes several, whether they're there or not.
+    end = found + left.count_ones()
+    loop {
+      edit next = positions[found..found + listed_at_once]
+      for nth in 0..listed_at_once {
+        next[nth] = start + masks.first_set_bit(left)
+        left = masks.clear_first_set_bit(left)
+      }
+
+      found += listed_at_once
+      if found >= end { break }
+    }
+
+    found = end
   }
+
+  found
 }
+
+const listed_at_once = 6
 
 inline fn read_escape(edit escapes: bit_streams.Reader, width: Int) -> Quad {
   require 0 <= width <= 8
