@@ -74,6 +74,12 @@ pub fn Header.new(shape: Shape, error_limit: F32, thresholds: [F32]) -> Header f
   Header { shape, error_limit, grid: Grid.new(error_limit), thresholds: rising.map(Threshold.new) }
 }
 
+pub fn Header.with_hours(self, hours: Size) -> Header {
+  require hours > 0
+
+  Header { ..self, shape: Shape { ..@shape, hours } }
+}
+
 pub fn Header.block_count(self) -> Size { @shape.places.ceil_div(block_places) }
 
 // Returns how many values a whole block has.

@@ -3,7 +3,7 @@
 
 import parallel
 import ./general_blocks { Draft }
-import ./header { Header }
+import ./header { Header, Shape, block_places }
 import ./narrow/chain_writing { Writer }
 import ./narrow/frequencies { Model }
 import ./narrow/lane_coding { Encoder }
@@ -11,83 +11,115 @@ import ./narrow/quads
 import ./narrow/rows
 
 // With fewer values than this, making the tables takes longer than they save.
-const least_values = 1 << 16
+const least_values = 1 << 18
 
-const most_sampled_blocks = 64
-const sample_parts = 4
+const most_pieces = 64
+const most_piece_hours = 256
+const learning_parts = 4
 
-// One in this many sampled blocks is also coded both ways, to compare their sizes.
+// One piece in this many is also coded both ways, to compare their sizes.
 const trial_spacing = 16
 
 // Returns a model if most blocks can be narrow, and that makes them at most a quarter larger.
 pub fn choose_narrow_model(header: Header, values: [F32]) -> Model? {
   if header.shape.forecasts > rows.lanes or values.size < least_values { return none }
+  Sample.new(header, values).choose()
+}
 
-  sampled = min(most_sampled_blocks, header.block_count())
-  blocks = List.filled_by(sampled, nth => {
-    values.chunk_up_to((2 * nth + 1) * header.block_count() / (2 * sampled), header.block_size())
+// Pieces from all through an ensemble. A piece is a block, or some of a long block's hours, and
+// `header` is for blocks of that length.
+pub type Sample { values: [F32], shape: Shape, header: Header, pieces: List<Piece> }
+
+pub data Piece { first_place: Size, first_hour: Size }
+
+pub fn Sample.new(header: Header, values: [F32]) -> Sample {
+  hours = min(header.shape.hours, most_piece_hours)
+  windows = header.shape.hours / hours
+  pieces = spaced(header.block_count() * windows, most_pieces).map(index => {
+    Piece { first_place: index / windows * block_places, first_hour: index % windows * hours }
   })
 
-  (model, narrow) = learn(header, blocks)
-  if 2 * narrow.size < sampled { return none }
+  Sample { values, shape: header.shape, header: header.with_hours(hours), pieces }
+}
 
-  trial_count = narrow.size.ceil_div(trial_spacing)
-  trials = List.filled_by(
-    trial_count,
-    nth => blocks[narrow[(2 * nth + 1) * narrow.size / (2 * trial_count)]],
-  )
-  if 4 * narrow_size(header, model, trials) > 5 * general_size(header, trials) { return none }
+// Returns at most `most` of the numbers below `count`, evenly spaced.
+fn spaced(count: Size, most: Size) -> List<Int> {
+  taken = min(count, most)
+  List.filled_by(taken, nth => (2 * nth + 1) * count / (2 * taken))
+}
+
+fn Sample.values_of(self, piece: Piece) -> List<F32> {
+  size = @header.shape.hours * @shape.forecasts
+  var values = List<F32>()
+  values.reserve(block_places * size)
+  for place in piece.first_place..min(piece.first_place + block_places, @shape.places) {
+    values.extend(@values[@shape.index(place, piece.first_hour, 0)..][..size])
+  }
+
+  values
+}
+
+fn Sample.choose(self) -> Model? {
+  Learned { model, narrow } = @learn()
+  if 2 * narrow.size < @pieces.size { return none }
+
+  trials =
+    spaced(narrow.size, narrow.size.ceil_div(trial_spacing)).map(nth => @values_of(narrow[nth]))
+  if @narrow_size(model, trials) > 1.25 * @general_size(trials) { return none }
   model
 }
 
-data Counted { counts: List<Int>, narrow: List<Int> }
+// The pieces that can be narrow, and a model for them.
+pub data Learned { model: Model, narrow: List<Piece> }
 
-// Returns a model for the blocks that can be narrow, and their positions.
-pub fn learn(header: Header, blocks: [[F32]]) -> (Model, List<Int>) {
-  part_size = blocks.size.ceil_div(sample_parts)
-  var parts = parallel.filled_by(blocks.size.ceil_div(part_size), part => {
-    var writer = Writer.new(header.shape)
-    var counted = Counted { counts: List.filled(lane_coding.token_count, 0), narrow: [] }
-    for nth, block in blocks.chunk_up_to(part, part_size) {
-      if not writer.draft(header, block) { continue }
-      writer.count_into(edit counted.counts)
-      counted.narrow.push(part * part_size + nth)
+pub fn Sample.learn(self) -> Learned {
+  var parts = parallel.map(@pieces.chunks(@pieces.size.ceil_div(learning_parts)).list(), pieces => {
+    var writer = Writer.new(@header.shape), narrow = List<Piece>()
+    var counts = List.filled(lane_coding.token_count, 0)
+    for piece in pieces {
+      if not writer.draft(@header, @values_of(piece)) { continue }
+      writer.count_into(edit counts)
+      narrow.push(piece)
     }
 
-    counted
+    (counts, narrow)
   })
 
-  var total = parts.remove(0)
-  for part in parts {
-    for token, count in part.counts { total.counts[token] += count }
-    total.narrow.extend(part.narrow)
+  var (counts, narrow) = parts.remove(0)
+  for (part_counts, part_narrow) in parts {
+    for token, count in part_counts { counts[token] += count }
+    narrow.extend(part_narrow)
   }
 
-  (quads.model_of(total.counts), total.narrow)
+  Learned { model: quads.model_of(counts), narrow }
 }
 
-// These two estimate how many bytes the whole ensemble's blocks and models would take.
-
-fn narrow_size(header: Header, model: Model, trials: [[F32]]) -> Int {
+fn Sample.narrow_size(self, model: Model, trials: [List<F32>]) -> F64 {
   encoder = Encoder.new(model)
-  sizes = parallel.map(trials, block => {
-    var writer = Writer.new(header.shape)
-    if not writer.draft(header, block) { panic("this block was narrow before") }
-    var bytes = List<u8>()
+  blocks = parallel.map(trials, values => {
+    var writer = Writer.new(@header.shape), bytes = List<u8>()
+    if not writer.draft(@header, values) { panic("this piece was narrow before") }
     writer.encode(encoder, edit bytes)
-    bytes.size
+    bytes
   })
 
   var model_bytes = List<u8>()
   model.write(edit model_bytes)
-  model_bytes.size + sizes.sum() * header.block_count() / trials.size
+  @whole_size(model_bytes, blocks, trials)
 }
 
-fn general_size(header: Header, trials: [[F32]]) -> Int {
-  coded = general_blocks.encode(parallel.map(trials, block => {
+fn Sample.general_size(self, trials: [List<F32>]) -> F64 {
+  drafts = parallel.map(trials, values => {
     var alert_rows = List<u8>()
-    Draft.new(header, block, edit alert_rows)
-  }))
+    Draft.new(@header, values, edit alert_rows)
+  })
 
-  coded.models.size + coded.blocks.sum(block => block.size) * header.block_count() / trials.size
+  coded = general_blocks.encode(drafts)
+  @whole_size(coded.models, coded.blocks, trials)
+}
+
+// Estimates how many bytes the whole ensemble would take, from what the trials were coded as.
+fn Sample.whole_size(self, models: [u8], blocks: [List<u8>], trials: [List<F32>]) -> F64 {
+  scale = F64(@values.size) / F64(trials.sum(values => values.size))
+  F64(models.size) + scale * F64(blocks.sum(block => block.size))
 }

@@ -45,12 +45,13 @@ pub type Writer {
 pub fn Writer.new(shape: Shape) -> Writer {
   layout = Layout.new(shape.hours, shape.forecasts)
   bytes = List.filled(4 * layout.padded_count(), u8(0))
-  tokens = List.filled(2 * chain_places * layout.quad_count() + spare_quads, u32(0))
+  places = min(shape.places, block_places)
+  tokens = List.filled(2 * min(places, chain_places) * layout.quad_count() + spare_quads, u32(0))
   Writer {
     layout,
-    drafts: List.filled(batch_size, Draft { tokens }),
+    drafts: List.filled(places.ceil_div(chain_places), Draft { tokens }),
     keyer: Keyer.new(shape.hours, shape.forecasts),
-    places: List.filled(block_places, Place.new(shape.hours)),
+    places: List.filled(places, Place.new(shape.hours)),
     orders: List.filled(shape.hours, repairs.empty_batch),
     numbers: List.filled(batch_size, Numbers { gaps: bytes, skips: bytes, starts: bytes }),
     skip_offsets: List<Offset>.filled(layout.padded_count(), 0),
@@ -85,8 +86,14 @@ pub fn Writer.draft(edit self, header: Header, values: [F32]) -> Bool {
 
   @orders.fill([rows.counting; batch_size])
   for step in 0..min(place_count, chain_places) {
-    // A short block still has stale places here, whose results are never used.
-    rank_places(@places, step, header.shape.forecasts, @layout, edit @orders, edit @numbers)
+    rank_places(
+      @places[..place_count],
+      step,
+      header.shape.forecasts,
+      @layout,
+      edit @orders,
+      edit @numbers,
+    )
     for chain in 0..(place_count - step).ceil_div(chain_places) {
       @add_place(chain, @places[chain * chain_places + step].lowest[0])
     }
@@ -95,7 +102,8 @@ pub fn Writer.draft(edit self, header: Header, values: [F32]) -> Bool {
   true
 }
 
-// Sorts the cells of each chain's place at `step`, side by side, and finds their numbers.
+// Sorts the cells of each chain's place at `step`, side by side, and finds their numbers. A chain
+// that has no such place repeats the block's last, and its numbers aren't used.
 simd fn rank_places(
   places: [Place],
   step: Size,
@@ -106,10 +114,15 @@ simd fn rank_places(
 ) {
   used = keying.used_lanes(forecasts)
   highest_rank = u8(forecasts - 1)
+  var chosen = [0; batch_size]
+  for chain in 0..batch_size {
+    chosen[chain] = min(chain * chain_places + step, places.size - 1)
+  }
+
   for hour in 0..layout.hours {
     var keys = repairs.empty_batch, sorted = repairs.empty_batch, is_beside = [false; batch_size]
     for chain in 0..batch_size {
-      own_keys = places[chain * chain_places + step].keys[hour]
+      own_keys = places[chosen[chain]].keys[hour]
       earlier_descents =
         repairs.count_descents(rows.pick(own_keys, orders[max(hour - 1, 0)][chain]))
       beside_descents = repairs.count_descents(rows.pick(own_keys, orders[hour][chain]))
@@ -121,7 +134,7 @@ simd fn rank_places(
     passes = repairs.sort(edit keys, edit sorted)
     for chain in 0..batch_size {
       orders[hour][chain] = sorted[chain]
-      place = places[chain * chain_places + step]
+      place = places[chosen[chain]]
       change = u8(zigzag(Int(place.lowest[hour]) - place.lowest[max(hour - 1, 0)]))
       gaps = rises(rows.pick(place.heights[hour], sorted[chain]))
       key_rises = rises(keys[chain])
