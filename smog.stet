@@ -27,13 +27,20 @@ pub fn encode(values: [F32], shape: Shape, error_limit: F32, thresholds: [F32]) 
 }
 
 // An encoded ensemble. It stays encoded, and each call decodes only as much as it needs.
-pub type Archive { contents: Contents }
+pub type Archive {
+  contents: Contents,
+  probabilities: [F64; 256],  // for each count, since dividing takes longer than finding the count
+}
 
 // Checks an encoded ensemble's checksum, and finds its parts. A few bytes can stand for a huge
 // ensemble, so pass `max_values` if they're from someone you don't trust.
 pub fn open(take file: List<u8>, max_values: Size = system.default_decode_limit) -> Archive
     fails Unreadable {
-  Archive { contents: Contents.read(file, max_values) }
+  contents = Contents.read(file, max_values)
+  var probabilities = [0.0; 256]
+  forecasts = contents.header.shape.forecasts
+  for count in 0..=forecasts { probabilities[count] = F64(count) / F64(forecasts) }
+  Archive { contents, probabilities }
 }
 
 pub fn Archive.shape(self) -> Shape { @contents.header.shape }
@@ -68,7 +75,7 @@ pub inline fn Archive.alert_probability(self, place: Size, hour: Size, threshold
     fails UnknownThreshold | Unreadable {
   require place < @shape().places, hour < @shape().hours
 
-  F64(@alert_count(place, hour, threshold)) / F64(@shape().forecasts)
+  @probabilities[@alert_count(place, hour, threshold)]
 }
 
 inline fn Archive.find_threshold(self, threshold: F32) -> Size {
@@ -107,9 +114,12 @@ pub fn Archive.episodes(self, place: Size, forecast: Size, threshold: F32) -> Li
     fails UnknownThreshold | Unreadable {
   require place < @shape().places, forecast < @shape().forecasts
 
+  index = @find_threshold(threshold)
+  if @contents.is_never_reached(place, index) { return [] }
+
   // Where the forecasts all agree at every hour, the alert counts say enough.
   Shape { hours, forecasts, .. } = @shape()
-  counts = @contents.alert_counts(place, @find_threshold(threshold))
+  counts = @contents.alert_counts(place, index)
   if counts.all(count => count == 0 or count == forecasts) {
     return find_runs(hours, hour => counts[hour] > 0)
   }

@@ -100,6 +100,11 @@ pub inline fn Contents.tally(self, place: Size, hour: Size, threshold: Size) -> 
   @alerts.tally(@file, place, hour, threshold, u8(@header.shape.forecasts))
 }
 
+// Returns whether every forecast is always below a threshold at a place.
+pub fn Contents.is_never_reached(self, place: Size, threshold: Size) -> Bool {
+  @alerts.steady_count(place, threshold) == 0
+}
+
 // Returns how many forecasts were above a threshold at a place, for each hour.
 pub fn Contents.alert_counts(self, place: Size, threshold: Size) -> List<u8> {
   List.filled_by(@header.shape.hours, hour => @tally(place, hour, threshold).above)
