@@ -306,6 +306,17 @@ test "a forged file with a good checksum is read or refused, without a panic" (
   }
 }
 
+test "a forged file is also read or refused when its chains are decoded in groups" (seed: u16) {
+  shape = Shape { places: 45, hours: 9, forecasts: 14 }
+  file = encode_narrow(drifting(shape, 3), shape, 0.5, [35.4])
+  var rng = random.new(seed)
+  for _ in 0..5 {
+    var body = copy file[..file.size - 4]
+    body[rng.below(body.size)] = u8(rng.below(256))
+    read_everything(resealed(body)) catch _ {}
+  }
+}
+
 // A round trip still passes if the writer and the reader change together, but old files wouldn't
 // read. If this fails, the format has changed, and it needs a new version.
 test "the format hasn't changed" {
