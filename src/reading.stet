@@ -110,11 +110,15 @@ pub fn Contents.alert_counts(self, place: Size, threshold: Size) -> List<u8> {
   List.filled_by(@header.shape.hours, hour => @tally(place, hour, threshold).above)
 }
 
+const least_jobs = 32
+const most_job_blocks = 16
+
 // Returns how many places a core should decode at a time. More share their scratch space and fill
 // groups of chains, but there have to be enough jobs to go round.
 pub fn Contents.job_places(self) -> Size {
-  block_places
-    * (@header.block_count() / 32).clamp(1, 16).round_up(if @narrow is none { 1 } else { 2 })
+  blocks = (@header.block_count() / least_jobs).clamp(1, most_job_blocks)
+  places = blocks * block_places
+  if @narrow is none { places } else { places.round_up(lane_coding.group_size * chain_places) }
 }
 
 // Finds one forecast's history at a place, and at as many after it as there's room for.
@@ -160,12 +164,12 @@ inline fn Contents.each_narrow_place(
 ) {
   Narrow { decoder, chains, .. } = @narrow else return
   first = chains.partition_point(chain => chain.first_place + chain.places <= first_place)
-  end = first + chains[first..].first_items(last_place - first_place + 1)
-    .partition_point(chain => chain.first_place <= last_place)
-  if first == end { return }
+  nearby = chains[first..].first_items(last_place - first_place + 1)
+  own = nearby[..nearby.partition_point(chain => chain.first_place <= last_place)]
+  if own.is_empty() { return }
 
   source = chain_reading.Source { file: @file, header: @header, alerts: @alerts, decoder }
-  chain_reading.each_place(source, chains[first..end], last_place, (place, decoded) => {
+  chain_reading.each_place(source, own, last_place, (place, decoded) => {
     if place >= first_place { visit(place, decoded) }
   })
 }

@@ -7,7 +7,7 @@ import ../alert_table
 import ../alerts { Tally }
 import ../grid { Grid }
 import ../header { Header }
-import ./rows { Row, lanes, word_lanes }
+import ./rows { Row, lanes }
 
 // The lanes that have no forecast have this key, so that they stay at the end.
 pub const padding: u8 = 255

@@ -1,7 +1,7 @@
 // Repairs a neighbor's rank order so that it fits a cell, with every rank in a lane of one row.
 //
-// The repair and its skips are those of ../ranks.stet. What's new here is a rank's *passes*, which
-// is how many forecasts its own passed on the way down to it. A skip is a rank's passes less those
+// The repair and its skips are those of ../ranks.stet. This works with a rank's *passes*, which is
+// how many forecasts its own passed on the way down to it. A skip is a rank's passes less those
 // of the rank below it in its tier.
 
 import masks
