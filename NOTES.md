@@ -20,6 +20,7 @@
 4. Each rank order has every forecast exactly once.
 5. One forecast's history is that forecast's own, so its episodes start and end when they first did.
 6. A damaged file is refused. It doesn't give me wrong numbers, or crash my program.
+7. A file that an earlier version wrote still opens, and gives the same answers.
 
 ## Other rules that a user would notice
 - A value comes back as the nearest multiple of a step, which is twice the error limit or up to 1%
@@ -28,6 +29,13 @@
   own side, such as 50.000004.
 - A value more than 65,536 steps from zero comes back exactly. A zero can lose its minus sign.
 - Forecasts that decode to the same value can be in any order in a rank order, whichever was higher.
+  That order can differ between narrow and general blocks.
 - An ensemble with no places, hours or forecasts is refused.
 - An episode that's under way at the first or last hour only counts the hours that the file has.
+- A file is in version 2 if it has at most 64 forecasts and at least 262,144 values, and a sample
+  says that at least half of its blocks can be narrow, and that they'd be at most a quarter larger.
+  Any other file is in version 1.
+- In version 2, a block is narrow if the forecasts at each place and hour span fewer than 255 steps,
+  where a threshold that's among the place's values counts as up to two more. Also, the lowest can't
+  move more than about 127 steps in an hour, or any value be more than about 65,000 steps from zero.
 - The same input gives the same bytes on any number of cores.
