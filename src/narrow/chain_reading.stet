@@ -194,6 +194,8 @@ fn Group.finish_place(edit self, index: Size, step: Size, edit inputs: Inputs) f
 // Turns a place's skips into passes.
 simd fn find_passes(layout: Layout, forecasts: Size, starts: [u8], skips: [u8], edit passes: [Row])
     fails Unreadable {
+  require min(starts.size, skips.size) >= (layout.hours - 1) * layout.stride() + lanes
+
   highest_rank = u8(forecasts - 1)
   can_skip = keying.used_lanes(forecasts - 1)
   var most = rows.zeros

@@ -111,6 +111,8 @@ pub simd fn Layout.find_skip_offsets(
   has_place_before: Bool,
   edit offsets: [Offset],
 ) {
+  require starts.size >= 4 * @padded_count()
+
   last_context = last_skip_context + u32(has_place_before)
   last = u32(@lanes - 1)
   for hour in 0..@hours {
@@ -127,6 +129,8 @@ pub simd fn Layout.find_skip_offsets(
 }
 
 pub simd fn Layout.find_gap_tokens(self, gaps: [u8], edit tokens: [Token]) {
+  require gaps.size >= 4 * @padded_count()
+
   families = @gap_families()
   var classes = rows.words_of(_ => 0)
   for hour in 0..@hours {
@@ -142,6 +146,8 @@ pub simd fn Layout.find_gap_tokens(self, gaps: [u8], edit tokens: [Token]) {
 }
 
 pub simd fn Layout.find_skip_tokens(self, skips: [u8], offsets: [Offset], edit tokens: [Token]) {
+  require skips.size >= 4 * @padded_count()
+
   for at in 0..@quad_count() by word_lanes {
     quads = rows.load_words(skips, 4 * at)
     own_offsets = offsets[at..at + word_lanes]
@@ -176,6 +182,8 @@ pub simd fn find_rules(
   edit escaped: [Int],
   edit rules: [Rule],
 ) -> List<u8> {
+  require numbers.size >= 4 * tokens.size
+
   edit own_rules = rules[..tokens.size]
   for at, token in tokens { own_rules[at] = encoder.rule_for(token) }
   rules[tokens.size..][..spare_quads].fill(~unlisted)
@@ -202,6 +210,8 @@ inline fn write_escape(quad: Quad, width: Int, edit escapes: bit_streams.Writer)
 
 // Adds to `counts` how often each token appears. An oversized quad counts for its escape.
 pub fn count_into(tokens: [Token], numbers: [u8], edit counts: [Int]) {
+  require numbers.size >= 4 * tokens.size
+
   for at, token in tokens {
     if token % symbol_count != oversized {
       counts[token] += 1
