@@ -5,7 +5,7 @@ import ./src/narrow/rows
 
 // The plain version. It says what one value should come back as, with no sorting, ranks or coding.
 // It only covers a limit that's a power of two, and values within 2^16 steps of zero.
-fn plain_round_trip(value: F32, error_limit: F32, thresholds: [F32]) -> F32 {
+pub fn plain_round_trip(value: F32, error_limit: F32, thresholds: [F32]) -> F32 {
   step = 2.0 * error_limit
   var result = (value / step).round_half_even() * step
   for threshold in thresholds {
@@ -15,6 +15,17 @@ fn plain_round_trip(value: F32, error_limit: F32, thresholds: [F32]) -> F32 {
   }
 
   result
+}
+
+// The plain version of `episodes`, for one forecast's original values.
+pub fn plain_episodes(series: [F32], threshold: F32) -> List<Episode> {
+  var episodes = List<Episode>(), hour = 0
+  for run in series.chunks_by(value => value > threshold) {
+    if run[0] > threshold { episodes.push(Episode { first_hour: hour, hours: run.size }) }
+    hour += run.size
+  }
+
+  episodes
 }
 
 // Forecasts that drift from hour to hour, in tenths, so that some land on a threshold.

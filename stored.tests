@@ -1,0 +1,99 @@
+// Files that earlier encoders wrote have to open, and give the answers that they gave then. So
+// never write the files in samples/ again, or change a checksum here. For a new version, add a
+// file.
+
+import crc
+import random
+import ./smog { Archive, Shape }
+
+const version_1: [u8] = embed "samples/v1.smog"
+const all_narrow: [u8] = embed "samples/v2-narrow.smog"
+const widest_narrow: [u8] = embed "samples/v2-widest.smog"
+const narrow_and_general: [u8] = embed "samples/v2-mixed.smog"
+
+// The values that the files were made from. They move slowly at some places and quickly at others,
+// and the two outliers each need a general block.
+fn originals(shape: Shape, has_outliers: Bool) -> List<F32> {
+  var rng = random.new(shape.forecasts), values = List<F32>()
+  var tenths = List.filled_by(shape.forecasts, _ => rng.between(-100, 700))
+  for cell in 0..shape.places * shape.hours {
+    stride = [2, 12, 90][cell / shape.hours % 3]
+    for edit level in tenths {
+      level = (level + rng.between(-stride, stride)).clamp(-100, 700)
+      values.push(F32(level) / 10.0)
+    }
+  }
+
+  if has_outliers {
+    (values[values.size / 3], values[values.size - 1]) = (-9999.0, 9.97e36)
+  }
+
+  values
+}
+
+// Checks every reader against the original values.
+fn expect_answers(archive: Archive, values: [F32]) {
+  Shape { places, hours, forecasts } = archive.shape()
+  thresholds = archive.thresholds()
+  expect thresholds == [-20.0, 0.0, 35.4, 35.5, 50.0, 125.4]
+  decoded = archive.decode()
+  expect decoded
+    == values.map(value => smog.plain_round_trip(value, archive.error_limit(), thresholds))
+
+  for cell, own in values.chunks(forecasts).list() {
+    for threshold in thresholds {
+      expect archive.alert_count(cell / hours, cell % hours, threshold)
+        == own.count(value => value > threshold)
+    }
+  }
+
+  expect archive.forecast(1) == decoded.chunks(forecasts).map(cell => cell[1])
+  for place in 0..places {
+    forecast = place % forecasts
+    series = values.chunk(place, hours * forecasts).chunks(forecasts).map(cell => cell[forecast])
+    for threshold in thresholds {
+      expect archive.episodes(place, forecast, threshold) == smog.plain_episodes(series, threshold)
+    }
+  }
+}
+
+// The original values don't say how ties are ordered, so this pins that too.
+fn rankings_checksum(archive: Archive) -> u32 {
+  var bytes = List<u8>()
+  for place in 0..archive.shape().places {
+    for ranking in archive.rankings(place) {
+      bytes.extend(ranking.order)
+      for value in ranking.spread { bytes.put_le32(value.bits()) }
+    }
+  }
+
+  crc.crc32(0, bytes)
+}
+
+test "a stored file in version 1 gives the same answers" {
+  archive = smog.open(version_1)
+  expect version_1[4] == 1 and archive.error_limit() == 0.25
+  expect_answers(archive, originals(Shape { places: 18, hours: 3, forecasts: 70 }, true))
+  expect rankings_checksum(archive) == 3_018_121_747
+}
+
+test "so does one with enough narrow chains for a group, and a short last chain" {
+  archive = smog.open(all_narrow)
+  expect all_narrow[4] == 2 and archive.error_limit() == 1.0
+  expect_answers(archive, originals(Shape { places: 37, hours: 9, forecasts: 50 }, false))
+  expect rankings_checksum(archive) == 129_628_444
+}
+
+test "so does one with a forecast in every lane" {
+  archive = smog.open(widest_narrow)
+  expect widest_narrow[4] == 2 and archive.error_limit() == 0.25
+  expect_answers(archive, originals(Shape { places: 5, hours: 3, forecasts: 64 }, false))
+  expect rankings_checksum(archive) == 2_492_489_292
+}
+
+test "so does one with both kinds of block" {
+  archive = smog.open(narrow_and_general)
+  expect narrow_and_general[4] == 2 and archive.error_limit() == 0.25
+  expect_answers(archive, originals(Shape { places: 70, hours: 5, forecasts: 7 }, true))
+  expect rankings_checksum(archive) == 1_241_989_096
+}
