@@ -4,6 +4,8 @@
 // steps on each side of zero, so every level is exactly an F32 and converting it adds no error.
 // Further out, each F32 is a level of its own. So any finite value can meet any limit, even 0.
 
+part proofs/grid
+
 const even_levels: u32 = 1 << 16
 const step_mask: u32 = 0xffff_0000  // the sign, the exponent, and 7 bits after the leading one
 
@@ -19,10 +21,18 @@ pub type Grid {
   pub readonly edge: F32,  // where the even levels end
   pub readonly edge_level: u32,
   bits_above_level: u32,  // what to add to a level past the edge, to get its F32's bits
-}
+} where edge_level <= even_levels
+  claim @step.bits() & ~step_mask == 0
+  claim @step.bits() == 0 or 1e-41 <= @step <= largest_step
+  claim identical(@edge, @step * F32(even_levels))
+    and @edge.bits() == @bits_above_level + @edge_level
+  claim @edge_level == if @step > 0.0 { even_levels } else { 0 }
+  claim @steps_per_unit == if @step > 0.0 { 1.0 / F64(@step) } else { 0.0 }
 
 pub fn Grid.new(error_limit: F32) -> Grid {
   require error_limit >= 0.0
+
+  claim result.step <= 2.0 * error_limit
 
   step = F32.from_bits(min(2.0 * error_limit.abs(), largest_step).bits() & step_mask)
   edge = step * F32(even_levels)
@@ -61,11 +71,15 @@ pub fn Grid.highest_level(self) -> i32 { @level(F32.max_value()) }
 pub simd fn Grid.round(self, values: [F32], edit levels: [i32]) {
   require levels.size == values.size
 
+  claim every i, value in values { levels[i] == @level(value) }
+
   for i, value in values { levels[i] = @level(value) }
 }
 
 pub simd fn Grid.restore(self, levels: [i32], edit values: [F32]) {
   require values.size == levels.size
+
+  claim every i, level in levels { identical(values[i], @value(level)) }
 
   for i, level in levels { values[i] = @value(level) }
 }
