@@ -12,10 +12,12 @@
 // the first row's width is at most 6, that row has 9 added to its width, and the second is left
 // out.
 
+part proofs/alert_table
+
 import cursor { Cursor }
 import leb128
 import cursor/low_bits
-import ./alerts { Tally }
+import ./alerts { Counts, Tally }
 import ./unreadable { Unreadable }
 
 type Width = u8 where it <= 8
@@ -65,7 +67,25 @@ data RowPair { above: Row, on: Row }
 const zeros = Row { start: 0, least: 0, width: 0 }
 
 // An index of the rows. It doesn't hold the file's bytes, so each lookup is given them.
-pub type AlertTable { threshold_count: Size, pairs: List<RowPair> }
+pub type AlertTable {
+  pub readonly places: Size,
+  pub readonly threshold_count: Size,
+  pairs: List<RowPair>,
+} where pairs.size == places * threshold_count
+
+// What the table says for a cell and a threshold. Each reader below claims to give this.
+pub spec fn AlertTable.counts(self, file: [u8], place: Int, hour: Int, threshold: Int) -> Counts {
+  pair = @pairs.get(place * @threshold_count + threshold) else return Counts { above: 0, on: 0 }
+  pair.counts(file, hour)
+}
+
+spec fn RowPair.counts(self, file: [u8], hour: Int) -> Counts {
+  Counts { above: @above.count_at(file, hour), on: @on.count_at(file, hour) }
+}
+
+spec fn Row.count_at(self, file: [u8], hour: Int) -> Int {
+  @least + low_bits.number_at(file, 8 * @start + hour * @width, @width)
+}
 
 // `input` has to be a cursor over the whole file.
 pub fn AlertTable.read(
@@ -75,6 +95,10 @@ pub fn AlertTable.read(
   threshold_count: Size,
   can_be_short: Bool = false,
 ) -> AlertTable {
+  claim if succeeds {
+    result.places == places and result.threshold_count == threshold_count
+  }
+
   // Each pair of rows takes at least a byte.
   if i128(places) * threshold_count > input.remaining() { fail Unreadable.malformed }
 
@@ -90,7 +114,7 @@ pub fn AlertTable.read(
     }
   })
 
-  AlertTable { threshold_count, pairs }
+  AlertTable { places, threshold_count, pairs }
 }
 
 inline fn Row.read(edit input: Cursor, header: u64, hours: Size) -> Row {
@@ -111,7 +135,13 @@ pub inline fn AlertTable.tally(
   threshold: Size,
   forecasts: u8,
 ) -> Tally {
+  require place < @places, threshold < @threshold_count
+
+  spec counts = @counts(file, place, hour, threshold)
+
+  claim succeeds == (counts.above + counts.on <= forecasts)
   claim if succeeds { Int(result.above) + result.on <= forecasts }
+  claim if succeeds { result.counts() == counts }
 
   pair = @pairs[place * @threshold_count + threshold]
   above = pair.above.count(file, hour)
@@ -121,16 +151,36 @@ pub inline fn AlertTable.tally(
 }
 
 inline fn Row.count(self, file: [u8], hour: Size) -> Int {
+  claim result == @count_at(file, hour)
+
   if @width == 0 { return @least }
 
-  bits = low_bits.peek_at(file, 8 * @start + hour * @width)
+  position = 8 * @start + hour * @width
+  bits = low_bits.peek_at(file, position)
+  proof low_bits.buffer_has_number(bits, file, position, 64 - (position & 7), @width)
   @least + Int(bits & ((u64(1) << @width) - 1))
 }
 
 // Returns a place's count above a threshold, if it's the same at every hour and none is on it.
 pub inline fn AlertTable.steady_count(self, place: Size, threshold: Size) -> u8? {
+  require place < @places, threshold < @threshold_count
+
   RowPair { above, on } = @pairs[place * @threshold_count + threshold]
   if above.width == 0 and on.width == 0 and on.least == 0 { above.least } else { none }
+}
+
+pub proof fn AlertTable.steady_count_is_right(
+  self,
+  file: [u8],
+  place: Size,
+  hour: Int,
+  threshold: Size,
+) {
+  require place < @places, threshold < @threshold_count
+
+  claim if @steady_count(place, threshold) is some(above) {
+    @counts(file, place, hour, threshold) == Counts { above, on: 0 }
+  }
 }
 
 // Finds, for each hour at a place, the lowest rank that's on or above a threshold, and the lowest
@@ -144,13 +194,44 @@ pub inline fn AlertTable.find_bounds(
   edit first_on: [u8],
   edit first_above: [u8],
 ) {
-  require first_on.size == first_above.size >= 8
+  require place < @places, threshold < @threshold_count, first_on.size == first_above.size >= 8
+
+  claim if succeeds {
+    every hour in 0..first_on.size - 8 {
+      counts = @counts(file, place, hour, threshold)
+      first_above[hour] == forecasts - counts.above
+        and first_on[hour] == first_above[hour] - counts.on
+    }
+  }
+
+  claim if fails {
+    any hour in 0..first_on.size - 8 {
+      counts = @counts(file, place, hour, threshold)
+      counts.above + counts.on > forecasts
+    }
+  }
 
   RowPair { above, on } = @pairs[place * @threshold_count + threshold]
   above.unpack(file, edit first_above)
   on.unpack(file, edit first_on)
   var most: u16 = 0
   for hour in 0..first_on.size - 8 {
+    invariant every later in hour..first_on.size - 8 {
+      above.least + first_above[later] == above.count_at(file, later)
+        and on.least + first_on[later] == on.count_at(file, later)
+    }
+
+    invariant if most <= forecasts {
+      every done in 0..hour {
+        first_above[done] == forecasts - above.count_at(file, done)
+          and first_on[done] == first_above[done] - on.count_at(file, done)
+      }
+    } else {
+      any done in 0..hour {
+        above.count_at(file, done) + on.count_at(file, done) > forecasts
+      }
+    }
+
     above_count = u16(above.least) + first_above[hour]
     both_count = above_count + on.least + first_on[hour]
     most = max(most, both_count)
@@ -163,15 +244,31 @@ pub inline fn AlertTable.find_bounds(
 
 // Spreads a row's packed numbers out to a byte each, without adding its least count.
 inline fn Row.unpack(self, file: [u8], edit numbers: [u8]) {
+  claim every hour in 0..numbers.size - 7 { @least + numbers[hour] == @count_at(file, hour) }
+
   width = Int(@width)
+  for group in 0..numbers.size / 8 {
+    invariant every hour in 0..8 * group { @least + numbers[hour] == @count_at(file, hour) }
+
+    word = spread_out(low_bits.peek_at(file, 8 * (@start + group * width)), width)
+    numbers.store_le64(8 * group, word)
+    prove every hour in 8 * group..8 * group + 8 {
+      @least + numbers[hour] == @count_at(file, hour)
+    } by {
+      group_has_number(self, file, group, hour - 8 * group)
+      prove numbers[hour] == (word >> (8 * (hour - 8 * group))) & 0xff by { cases hour - 8 * group }
+    }
+  }
+}
+
+// Gives a byte to each of the first eight numbers in a word.
+inline fn spread_out(packed: u64, width: Int) -> u64 {
+  require 0 <= width <= 8
+
   fours = (u64(1) << (4 * width)) - 1
   twos = ((u64(1) << (2 * width)) - 1) * 0x1_0000_0001
   ones = ((u64(1) << width) - 1) * 0x1_0001_0001_0001
-  for group in 0..numbers.size / 8 {
-    var word = low_bits.peek_at(file, 8 * (@start + group * width))
-    word = (word & fours) | (((word >> (4 * width)) & fours) <<% 32)
-    word = (word & twos) | (((word >> (2 * width)) & twos) <<% 16)
-    word = (word & ones) | (((word >> width) & ones) <<% 8)
-    numbers.store_le64(8 * group, word)
-  }
+  var word = (packed & fours) | (((packed >> (4 * width)) & fours) <<% 32)
+  word = (word & twos) | (((word >> (2 * width)) & twos) <<% 16)
+  (word & ones) | (((word >> width) & ones) <<% 8)
 }

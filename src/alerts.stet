@@ -15,6 +15,18 @@ pub type Threshold {
 // How many of the forecasts for one place and hour are above a threshold, and how many equal it.
 pub data Tally { above: u8, on: u8 }
 
+// A tally, as claims speak of it.
+pub spec data Counts { above: Int, on: Int }
+
+pub spec fn Tally.counts(self) -> Counts { Counts { above: @above, on: @on } }
+
+pub spec fn Threshold.counts(self, values: [F32]) -> Counts {
+  Counts {
+    above: values.count(value => value > @value),
+    on: values.count(value => value == @value),
+  }
+}
+
 pub fn Threshold.new(value: F32) -> Threshold {
   require value.is_finite()
 
