@@ -24,17 +24,105 @@ type Width = u8 where it <= 8
 
 const short_mark = 9
 
+// The format, for claims. These read the row, the pair or the pairs that some bytes start with.
+
+spec fn is_short(bytes: [u8]) -> Bool { leb128.first(bytes) % 16 >= short_mark }
+
+spec fn row_width(bytes: [u8]) -> Int {
+  claim 0 <= result <= 8
+
+  Int(leb128.first(bytes) % 16) - if is_short(bytes) { short_mark } else { 0 }
+}
+
+spec fn row_size(bytes: [u8], hours: Int) -> Int {
+  claim result >= 0
+
+  leb128.end(bytes, 0) + (max(hours, 0) * row_width(bytes) + 7) / 8
+}
+
+spec fn after_row(bytes: [u8], hours: Int) -> [u8] {
+  bytes[min(row_size(bytes, hours), bytes.size)..]
+}
+
+spec fn row_count(bytes: [u8], hour: Int) -> Int {
+  position = 8 * leb128.end(bytes, 0) + hour * row_width(bytes)
+  Int(leb128.first(bytes) / 16) + low_bits.number_at(bytes, position, row_width(bytes))
+}
+
+spec fn after_pair(bytes: [u8], hours: Int) -> [u8] {
+  second = after_row(bytes, hours)
+  if is_short(bytes) { second } else { after_row(second, hours) }
+}
+
+spec fn pair_counts(bytes: [u8], hours: Int, hour: Int) -> Counts {
+  on = if is_short(bytes) { 0 } else { row_count(after_row(bytes, hours), hour) }
+  Counts { above: row_count(bytes, hour), on }
+}
+
+spec fn after_pairs(bytes: [u8], hours: Int, pairs: Int) -> [u8] {
+  if pairs <= 0 { bytes } else { after_pair(after_pairs(bytes, hours, pairs - 1), hours) }
+}
+
+// What the pair with this number says for an hour.
+pub spec fn counts_in(bytes: [u8], hours: Int, pair: Int, hour: Int) -> Counts {
+  opaque
+  pair_counts(after_pairs(bytes, hours, pair), hours, hour)
+}
+
+spec fn has_row(bytes: [u8], hours: Int) -> Bool {
+  leb128.encoding(Int(leb128.first(bytes))).is_prefix_of(bytes)
+    and row_size(bytes, hours) <= bytes.size
+}
+
+spec fn has_pair(bytes: [u8], hours: Int) -> Bool {
+  has_row(bytes, hours) and (is_short(bytes) or has_row(after_row(bytes, hours), hours))
+}
+
+// Whether the bytes are this many whole pairs, and no more.
+pub spec fn are_pairs(bytes: [u8], hours: Int, pairs: Int) -> Bool {
+  opaque
+  pairs >= 0
+    and after_pairs(bytes, hours, pairs).is_empty()
+    and every pair in 0..pairs { has_pair(after_pairs(bytes, hours, pair), hours) }
+}
+
+pub spec fn is_pair_for(bytes: [u8], tallies: [Tally]) -> Bool {
+  are_pairs(bytes, tallies.size, 1)
+    and every hour, tally in tallies { counts_in(bytes, tallies.size, 0, hour) == tally.counts() }
+}
+
+// Whether a pair reads the same however many hours there are.
+pub spec fn is_steady(bytes: [u8]) -> Bool {
+  row_width(bytes) == 0 and (is_short(bytes) or row_width(after_row(bytes, 1)) == 0)
+}
+
 // Writes the rows for one place and threshold.
 pub fn write(tallies: [Tally], edit out: List<u8>) {
+  require not tallies.is_empty()
+
+  claim (old out).is_prefix_of(out) and is_pair_for(out[old out.size..], tallies)
+  claim if tallies.size == 1 { is_steady(out[old out.size..]) }
+
   write_row(tallies, tally => tally.above, 0, edit out)
+  spec first = out[old out.size..]
+  spec middle = out.size
   write_row(tallies, tally => tally.on, 0, edit out)
+  prove out[old out.size..] == first + out[middle..]
+  proof row_ignores_rest(first, out[middle..], tallies.size)
+  proof one_pair(out[old out.size..], tallies.size)
 }
 
 // Writes them as a short pair if they can be one. If every hour has the same tally, it's enough to
 // pass one.
 pub inline fn write_short(tallies: [Tally], edit out: List<u8>) {
+  require not tallies.is_empty()
+
+  claim (old out).is_prefix_of(out) and is_pair_for(out[old out.size..], tallies)
+  claim if tallies.size == 1 { is_steady(out[old out.size..]) }
+
   if tallies.all(tally => tally.on == 0 and tally.above < 1 << (15 - short_mark)) {
     write_row(tallies, tally => tally.above, short_mark, edit out)
+    proof one_pair(out[old out.size..], tallies.size)
   } else {
     write(tallies, edit out)
   }
@@ -42,22 +130,96 @@ pub inline fn write_short(tallies: [Tally], edit out: List<u8>) {
 
 inline fn write_row(tallies: [Tally], count_of: fn(Tally) -> u8, mark: Int, edit out: List<u8>) {
   require not tallies.is_empty()
+  proved require mark == 0 or mark == short_mark and tallies.all(tally => count_of(tally) < 64)
+
+  claim (old out).is_prefix_of(out)
+  claim {
+    row = out[old out.size..]
+    has_row(row, tallies.size)
+      and row_size(row, tallies.size) == row.size
+      and is_short(row) == (mark > 0)
+      and (tallies.size > 1 or row_width(row) == 0)
+      and every hour, tally in tallies { row_count(row, hour) == count_of(tally) }
+  }
 
   var least = u8.max_value(), most: u8 = 0
-  for tally in tallies {
+  for hour, tally in tallies {
+    invariant every done in 0..hour { least <= count_of(tallies[done]) <= most }
+    invariant if hour == 0 {
+      least == 255 and most == 0
+    } else {
+      least <= most and (hour > 1 or least == most)
+    }
+
+    invariant mark == 0 or most < 64
+
     (least, most) = (min(least, count_of(tally)), max(most, count_of(tally)))
   }
 
   width = (most - least).bit_width()
-  leb128.put(edit out, u64(Int(least) * 16 + width + mark))
-  if width == 0 { return }
-
-  var word: u64 = 0, pending = 0
-  for tally in tallies {
-    low_bits.append(edit out, edit word, edit pending, count_of(tally) - least, width)
+  prove 0 <= width <= 8 and most - least < 1 << width and width + mark < 16 by bits
+  header = u64(Int(least) * 16 + width + mark)
+  leb128.put(edit out, header)
+  spec start = out.size
+  if width > 0 {
+    pack(tallies, tally => count_of(tally) -% least, width, edit out)
   }
 
+  proof row_is_header_and_numbers(out[old out.size..], header, out[start..], tallies.size)
+}
+
+// Appends a number for each tally.
+inline fn pack(tallies: [Tally], number_of: fn(Tally) -> u8, width: Int, edit out: List<u8>) {
+  require 0 <= width <= 8
+  proved require every tally in tallies { number_of(tally) < 1 << width }
+
+  spec start = old out.size
+
+  claim (old out).is_prefix_of(out) and out.size == start + (tallies.size * width + 7) / 8
+  claim every hour, tally in tallies {
+    low_bits.number_at(out[start..], hour * width, width) == number_of(tally)
+  }
+
+  var word: u64 = 0, pending = 0
+  for hour, tally in tallies {
+    invariant (old out).is_prefix_of(out) and low_bits.is_clean_word(word, pending) and pending < 32
+    invariant 8 * out.size + pending == 8 * start + hour * width
+    invariant every done in 0..hour {
+      low_bits.written_number(out, out.size, word, 8 * start + done * width, width)
+        == number_of(tallies[done])
+    }
+
+    spec before = out
+    spec word_before = word
+    low_bits.append(edit out, edit word, edit pending, number_of(tally), width)
+    prove every done in 0..hour {
+      low_bits.written_number(out, out.size, word, 8 * start + done * width, width)
+        == number_of(tallies[done])
+    } by {
+      low_bits.matching_bits_give_same_number(
+        out,
+        out.size,
+        word,
+        before,
+        before.size,
+        word_before,
+        8 * start + hour * width,
+        8 * start + done * width,
+        width,
+      )
+    }
+  }
+
+  spec unpadded = out
+  spec last_word = word
   low_bits.pad(edit out, edit word, edit pending)
+  prove every hour, tally in tallies {
+    low_bits.number_at(out[start..], hour * width, width) == number_of(tally)
+  } by {
+    prove hour * width + width <= tallies.size * width
+    padding_keeps_number(out, unpadded, last_word, 8 * start + hour * width, width)
+    low_bits.slice_has_same_number(out, start, out.size, hour * width, width)
+  }
 }
 
 // `start` is where the row's counts are in the file.
@@ -99,22 +261,67 @@ pub fn AlertTable.read(
     result.places == places and result.threshold_count == threshold_count
   }
 
+  claim if succeeds {
+    result.is_index_of(old input.rest, old input.position(), hours)
+  }
+
   // Each pair of rows takes at least a byte.
   if i128(places) * threshold_count > input.remaining() { fail Unreadable.malformed }
 
-  pairs = List.filled_by(places * threshold_count, _ => {
-    header = input.varint()
-    if can_be_short and header % 16 >= short_mark {
-      RowPair { above: Row.read(edit input, header - short_mark, hours), on: zeros }
-    } else {
-      RowPair {
-        above: Row.read(edit input, header, hours),
-        on: Row.read(edit input, input.varint(), hours),
-      }
+  spec rows = input.rest
+  spec start = input.position()
+  var pairs = List<RowPair>()
+  pairs.reserve(places * threshold_count)
+  for index in 0..places * threshold_count {
+    invariant input.rest == after_pairs(rows, hours, index) and pairs.size == index
+    invariant input.position() + input.rest.size == start + rows.size
+    invariant every done, pair in pairs {
+      pair.is_at(after_pairs(rows, hours, done), start + rows.size, hours)
     }
-  })
+
+    pairs.push(RowPair.read(edit input, hours, can_be_short))
+  }
 
   AlertTable { places, threshold_count, pairs }
+}
+
+// Whether the table was read from `rows`, which are at `start` in the file.
+pub spec fn AlertTable.is_index_of(self, rows: [u8], start: Int, hours: Int) -> Bool {
+  every index, pair in @pairs {
+    pair.is_at(after_pairs(rows, hours, index), start + rows.size, hours)
+  }
+}
+
+// Whether this is the pair, or the row, that some bytes start with. They end at `end` in the file.
+spec fn RowPair.is_at(self, bytes: [u8], end: Int, hours: Int) -> Bool {
+  opaque
+  @above.is_at(bytes, end, hours)
+    and if is_short(bytes) { @on == zeros } else { @on.is_at(after_row(bytes, hours), end, hours) }
+}
+
+spec fn Row.is_at(self, bytes: [u8], end: Int, hours: Int) -> Bool {
+  @least == leb128.first(bytes) / 16
+    and @width == row_width(bytes)
+    and @start == end - bytes.size + leb128.end(bytes, 0)
+    and row_size(bytes, hours) <= bytes.size
+}
+
+inline fn RowPair.read(edit input: Cursor, hours: Size, can_be_short: Bool) -> RowPair {
+  spec end = old input.position() + old input.rest.size
+
+  claim if succeeds { result.is_at(old input.rest, end, hours) }
+  claim if succeeds {
+    input.rest == after_pair(old input.rest, hours) and input.position() + input.rest.size == end
+  }
+
+  header = input.varint()
+  if can_be_short and header % 16 >= short_mark {
+    RowPair { above: Row.read(edit input, header - short_mark, hours), on: zeros }
+  } else {
+    above = Row.read(edit input, header, hours)
+    prove input.rest == after_row(old input.rest, hours)
+    RowPair { above, on: Row.read(edit input, input.varint(), hours) }
+  }
 }
 
 inline fn Row.read(edit input: Cursor, header: u64, hours: Size) -> Row {

@@ -20,3 +20,255 @@ proof fn group_has_number(row: Row, file: [u8], group: Size, nth: Int) {
   spreading_keeps_numbers(low_bits.word_at(file, position), row.width, nth)
   low_bits.number_is_in_word(file, position, nth * row.width, row.width)
 }
+
+proof fn padding_keeps_number(out: [u8], unpadded: [u8], word: u64, position: Int, width: Int) {
+  require low_bits.written_bits_match(
+    out,
+    out.size,
+    0,
+    unpadded,
+    unpadded.size,
+    word,
+    8 * unpadded.size + 64,
+  )
+  require 0 <= position, 0 <= width, position + width <= min(8 * out.size, 8 * unpadded.size + 64)
+
+  claim low_bits.number_at(out, position, width)
+    == low_bits.written_number(unpadded, unpadded.size, word, position, width)
+
+  low_bits.matching_bits_give_same_number(
+    out,
+    out.size,
+    0,
+    unpadded,
+    unpadded.size,
+    word,
+    8 * unpadded.size + 64,
+    position,
+    width,
+  )
+  low_bits.written_number_reads_back(out, out, out.size, 0, position, width)
+}
+
+proof fn row_is_header_and_numbers(row: [u8], header: u64, numbers: [u8], hours: Int) {
+  require row == leb128.encoding(Int(header)) + numbers
+
+  claim leb128.first(row) == header and leb128.end(row, 0) == row.size - numbers.size
+  claim every hour in 0..hours {
+    row_count(row, hour)
+      == header / 16 + low_bits.number_at(numbers, hour * row_width(row), row_width(row))
+  }
+
+  leb128.reads_back(row, header)
+  prove row[row.size - numbers.size..row.size] == numbers
+  prove every hour in 0..hours {
+    row_count(row, hour)
+      == header / 16 + low_bits.number_at(numbers, hour * row_width(row), row_width(row))
+  } by {
+    low_bits.slice_has_same_number(
+      row,
+      row.size - numbers.size,
+      row.size,
+      hour * row_width(row),
+      row_width(row),
+    )
+  }
+}
+
+proof fn row_ignores_rest(bytes: [u8], rest: [u8], hours: Int) {
+  require has_row(bytes, hours)
+
+  spec longer = bytes + rest
+
+  claim has_row(longer, hours) and leb128.first(longer) == leb128.first(bytes)
+  claim after_row(longer, hours) == after_row(bytes, hours) + rest
+  claim every hour in 0..hours { row_count(longer, hour) == row_count(bytes, hour) }
+
+  leb128.reads_back(bytes, leb128.first(bytes))
+  leb128.reads_back(longer, leb128.first(bytes))
+  prove longer[0..bytes.size] == bytes
+  prove every hour in 0..hours { row_count(longer, hour) == row_count(bytes, hour) } by {
+    prove hour * row_width(bytes) + row_width(bytes) <= hours * row_width(bytes)
+    low_bits.slice_has_same_number(
+      longer,
+      0,
+      bytes.size,
+      8 * leb128.end(bytes, 0) + hour * row_width(bytes),
+      row_width(bytes),
+    )
+  }
+}
+
+proof fn pair_ignores_rest(bytes: [u8], rest: [u8], hours: Int) {
+  require has_pair(bytes, hours)
+
+  spec longer = bytes + rest
+
+  claim has_pair(longer, hours) and after_pair(longer, hours) == after_pair(bytes, hours) + rest
+  claim every hour in 0..hours {
+    pair_counts(longer, hours, hour) == pair_counts(bytes, hours, hour)
+  }
+
+  row_ignores_rest(bytes, rest, hours)
+  if not is_short(bytes) { row_ignores_rest(after_row(bytes, hours), rest, hours) }
+}
+
+proof fn one_pair(bytes: [u8], hours: Int) {
+  claim are_pairs(bytes, hours, 1)
+    == (has_pair(bytes, hours) and after_pair(bytes, hours).is_empty())
+  claim every hour in 0..hours {
+    counts_in(bytes, hours, 0, hour) == pair_counts(bytes, hours, hour)
+  }
+
+  prove after_pairs(bytes, hours, 0) == bytes
+  prove after_pairs(bytes, hours, 1) == after_pair(bytes, hours)
+}
+
+pub proof fn steady_pair_has_any_hours(bytes: [u8], hours: Int) {
+  require is_steady(bytes), are_pairs(bytes, 1, 1)
+
+  claim are_pairs(bytes, hours, 1)
+  claim every hour in 0..hours {
+    counts_in(bytes, hours, 0, hour) == counts_in(bytes, 1, 0, 0)
+  }
+
+  one_pair(bytes, 1)
+  one_pair(bytes, hours)
+  prove after_row(bytes, hours) == after_row(bytes, 1)
+}
+
+pub proof fn no_pairs(hours: Int) { claim are_pairs([], hours, 0) }
+
+proof fn pairs_ignore_rest(bytes: [u8], rest: [u8], hours: Int, pairs: Int, pair: Int) {
+  require are_pairs(bytes, hours, pairs), 0 <= pair <= pairs
+  decreases pair
+
+  claim after_pairs(bytes + rest, hours, pair) == after_pairs(bytes, hours, pair) + rest
+
+  if pair > 0 {
+    pairs_ignore_rest(bytes, rest, hours, pairs, pair - 1)
+    pair_ignores_rest(after_pairs(bytes, hours, pair - 1), rest, hours)
+  }
+}
+
+proof fn skips_add_up(bytes: [u8], hours: Int, first: Int, second: Int) {
+  require first >= 0, second >= 0
+  decreases second
+
+  claim after_pairs(bytes, hours, first + second)
+    == after_pairs(after_pairs(bytes, hours, first), hours, second)
+
+  if second > 0 { skips_add_up(bytes, hours, first, second - 1) }
+}
+
+// Pairs read the same whatever follows them.
+pub proof fn pair_is_kept(bytes: [u8], rest: [u8], hours: Int, pairs: Int, pair: Int) {
+  require are_pairs(bytes, hours, pairs), 0 <= pair < pairs
+
+  claim has_pair(after_pairs(bytes + rest, hours, pair), hours)
+  claim every hour in 0..hours {
+    counts_in(bytes + rest, hours, pair, hour) == counts_in(bytes, hours, pair, hour)
+  }
+
+  pairs_ignore_rest(bytes, rest, hours, pairs, pair)
+  pair_ignores_rest(after_pairs(bytes, hours, pair), rest, hours)
+}
+
+// Pairs that are written separately can be joined, as those of a file's blocks are.
+pub proof fn pairs_join(
+  first: [u8],
+  first_pairs: Int,
+  second: [u8],
+  second_pairs: Int,
+  hours: Int,
+) {
+  require are_pairs(first, hours, first_pairs), are_pairs(second, hours, second_pairs)
+
+  spec both = first + second
+  spec all = first_pairs + second_pairs
+
+  claim are_pairs(both, hours, all)
+  claim every pair in 0..all {
+    every hour in 0..hours {
+      counts_in(both, hours, pair, hour)
+        == if pair < first_pairs {
+          counts_in(first, hours, pair, hour)
+        } else {
+          counts_in(second, hours, pair - first_pairs, hour)
+        }
+    }
+  }
+
+  pairs_ignore_rest(first, second, hours, first_pairs, first_pairs)
+  prove after_pairs(both, hours, first_pairs) == second
+  prove every pair in first_pairs..all + 1 {
+    after_pairs(both, hours, pair) == after_pairs(second, hours, pair - first_pairs)
+  } by {
+    skips_add_up(both, hours, first_pairs, pair - first_pairs)
+  }
+
+  prove every pair in 0..first_pairs {
+    has_pair(after_pairs(both, hours, pair), hours) and every hour in 0..hours {
+      counts_in(both, hours, pair, hour) == counts_in(first, hours, pair, hour)
+    }
+  } by {
+    pair_is_kept(first, second, hours, first_pairs, pair)
+  }
+}
+
+spec fn is_suffix(bytes: [u8], whole: [u8]) -> Bool {
+  bytes.size <= whole.size and bytes == whole[whole.size - bytes.size..]
+}
+
+proof fn skipping_leaves_suffix(bytes: [u8], hours: Int, pairs: Int) {
+  decreases pairs
+
+  claim is_suffix(after_pairs(bytes, hours, pairs), bytes)
+
+  if pairs > 0 { skipping_leaves_suffix(bytes, hours, pairs - 1) }
+}
+
+proof fn row_gives_its_counts(row: Row, file: [u8], bytes: [u8], end: Int, hours: Int, hour: Int) {
+  require row.is_at(bytes, end, hours), 0 <= hour < hours
+  require bytes.size <= end <= file.size, bytes == file[end - bytes.size..end]
+
+  claim row.count_at(file, hour) == row_count(bytes, hour)
+
+  prove hour * row.width + row.width <= hours * row.width
+
+  low_bits.slice_has_same_number(
+    file,
+    end - bytes.size,
+    end,
+    8 * leb128.end(bytes, 0) + hour * row.width,
+    row.width,
+  )
+}
+
+// A table that was read from some rows gives the counts that they have.
+pub proof fn AlertTable.gives_its_rows(
+  self,
+  file: [u8],
+  start: Int,
+  end: Int,
+  hours: Int,
+  place: Int,
+  hour: Int,
+  threshold: Int,
+) {
+  require 0 <= start <= end <= file.size, @is_index_of(file[start..end], start, hours)
+  require 0 <= place < @places, 0 <= hour < hours, 0 <= threshold < @threshold_count
+
+  spec index = place * @threshold_count + threshold
+
+  claim @counts(file, place, hour, threshold) == counts_in(file[start..end], hours, index, hour)
+
+  prove 0 <= index < @pairs.size
+  (pair, bytes) = (@pairs[index], after_pairs(file[start..end], hours, index))
+  prove pair.is_at(bytes, end, hours)
+  skipping_leaves_suffix(file[start..end], hours, index)
+  row_gives_its_counts(pair.above, file, bytes, end, hours, hour)
+  if not is_short(bytes) {
+    row_gives_its_counts(pair.on, file, after_row(bytes, hours), end, hours, hour)
+  }
+}
