@@ -17,7 +17,8 @@ part proofs/alert_table
 import cursor { Cursor }
 import leb128
 import cursor/low_bits
-import ./alerts { Counts, Tally }
+import ./alerts { Counts, Tally, Threshold }
+import ./neighbors { cell_of }
 import ./unreadable { Unreadable }
 
 type Width = u8 where it <= 8
@@ -89,6 +90,21 @@ pub spec fn are_pairs(bytes: [u8], hours: Int, pairs: Int) -> Bool {
 pub spec fn is_pair_for(bytes: [u8], tallies: [Tally]) -> Bool {
   are_pairs(bytes, tallies.size, 1)
     and every hour, tally in tallies { counts_in(bytes, tallies.size, 0, hour) == tally.counts() }
+}
+
+// Whether the bytes are one place's rows, with the true counts of its values for each threshold.
+pub spec fn are_rows_for(
+  bytes: [u8],
+  thresholds: [Threshold],
+  values: [F32],
+  hours: Int,
+  forecasts: Int,
+) -> Bool {
+  are_pairs(bytes, hours, thresholds.size) and every index, threshold in thresholds {
+    every hour in 0..hours {
+      counts_in(bytes, hours, index, hour) == threshold.counts(cell_of(values, forecasts, hour))
+    }
+  }
 }
 
 // Whether a pair reads the same however many hours there are.

@@ -27,6 +27,11 @@ pub spec fn Threshold.counts(self, values: [F32]) -> Counts {
   }
 }
 
+// 0 for a value that's below the threshold, 1 for one that's on it, and 2 for one that's above.
+pub spec fn Threshold.side_of(self, value: F32) -> Int {
+  if value > @value { 2 } else if value == @value { 1 } else { 0 }
+}
+
 pub fn Threshold.new(value: F32) -> Threshold {
   require value.is_finite()
 

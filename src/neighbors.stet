@@ -18,3 +18,13 @@ pub fn Slots.new(place_in_block: Size, hour: Size) -> Slots {
   earlier = max(hour - 1, 0)
   Slots { own: hour, earlier, beside: if place_in_block > 0 { hour } else { earlier } }
 }
+
+// One cell's items, from a list that has `size` for each cell.
+pub spec fn cell_of<T: Exact>(items: [T], size: Int, cell: Int) -> [T] {
+  start = cell * size
+  if 0 <= start and 0 <= size and start + size <= items.size {
+    items[start..start + size]
+  } else {
+    []
+  }
+}

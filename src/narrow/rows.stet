@@ -1,6 +1,8 @@
 // A row has a byte for each of a cell's forecasts or ranks, and is meant to stay in vector
 // registers. These functions are only fast when they're inlined in a `simd fn`.
 
+part proofs/rows
+
 import masks { Lane16, Lane64 }
 
 pub const lanes = 64
@@ -13,14 +15,20 @@ pub const zeros: Row = [0; lanes]
 pub const counting: Row = of(lane => u8(lane))
 
 pub inline fn of(byte_at: fn(Lane64) -> u8) -> Row {
+  claim every lane in 0..lanes { result[lane] == byte_at(lane) }
+
   var row = [u8(0); lanes]
   for lane in 0..lanes { row[lane] = byte_at(lane) }
   row
 }
 
 pub inline fn load(bytes: [u8], at: Size) -> Row {
+  claim every lane in 0..lanes { result[lane] == bytes[at + lane] }
+
   own = bytes[at..at + lanes]
-  of(lane => own[lane])
+  var row = zeros
+  for lane in 0..lanes { row[lane] = own[lane] }
+  row
 }
 
 pub inline fn store(edit bytes: [u8], at: Size, row: Row) {
@@ -40,6 +48,15 @@ pub inline fn sum(row: Row) -> u32 {
   var total: u32 = 0
   for lane in 0..lanes { total += row[lane] }
   total
+}
+
+// Returns how many lanes have a byte.
+pub inline fn count_of(row: Row, byte: u8) -> Int {
+  claim result == row.count(own => own == byte)
+
+  mask = masks.bitmask_x64(lane => row[lane] == byte)
+  proof ones_are_lanes(mask, row, byte, lanes)
+  mask.count_ones()
 }
 
 // Folds each lane with all the lower ones. `join(own, lower)` has to allow any grouping, and leave

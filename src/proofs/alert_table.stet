@@ -216,6 +216,27 @@ pub proof fn pairs_join(
   }
 }
 
+pub proof fn next_pair(
+  rows: [u8],
+  before: [u8],
+  pair: [u8],
+  thresholds: [Threshold],
+  index: Int,
+  values: [F32],
+  hours: Int,
+  forecasts: Int,
+) {
+  require 0 <= index < thresholds.size, rows == before + pair, are_pairs(pair, hours, 1)
+  require are_rows_for(before, thresholds[..index], values, hours, forecasts)
+  require every hour in 0..hours {
+    counts_in(pair, hours, 0, hour) == thresholds[index].counts(cell_of(values, forecasts, hour))
+  }
+
+  claim are_rows_for(rows, thresholds[..index + 1], values, hours, forecasts)
+
+  pairs_join(before, index, pair, 1, hours)
+}
+
 spec fn is_suffix(bytes: [u8], whole: [u8]) -> Bool {
   bytes.size <= whole.size and bytes == whole[whole.size - bytes.size..]
 }

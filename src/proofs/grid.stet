@@ -12,14 +12,14 @@ pub proof fn levels_rise(grid: Grid, lower: F32, higher: F32) {
   distances_rise(grid, higher.abs(), lower.abs())
 }
 
-pub proof fn even_levels_rise(grid: Grid, lower: F32, higher: F32) {
-  require lower.abs() < grid.edge, higher.abs() < grid.edge, lower <= higher
+pub proof fn Grid.even_levels_rise(self, lower: F32, higher: F32) {
+  require lower.abs() < @edge, higher.abs() < @edge, lower <= higher
 
-  claim -65_536 <= grid.even_level(lower) <= grid.even_level(higher) <= 65_536
+  claim -65_536 <= @even_level(lower) <= @even_level(higher) <= 65_536
 
-  (low, high) = (F64(lower) * grid.steps_per_unit, F64(higher) * grid.steps_per_unit)
-  steps_are_few(grid, lower)
-  steps_are_few(grid, higher)
+  (low, high) = (F64(lower) * @steps_per_unit, F64(higher) * @steps_per_unit)
+  steps_are_few(self, lower)
+  steps_are_few(self, higher)
   prove F64(lower) <= F64(higher)
   prove low <= high
   prove 1.5 * rounder - 65_536.0

@@ -1,0 +1,161 @@
+// A key is a height plus a side for each threshold that's in reach. Each of those rises with the
+// value, so two keys differ by at least as much as any one of them does.
+
+part of keying
+
+spec fn are_heights(keys: Row, heights: Row, lowest: i32, levels: [i32]) -> Bool {
+  opaque
+  levels.size <= lanes
+    and (every lane in levels.size..lanes { keys[lane] == padding })
+    and every lane, level in levels {
+      keys[lane] == heights[lane] and heights[lane] == min(level - lowest, padding)
+    }
+}
+
+// What's true of a cell's keys after some of the thresholds. A key that has reached `padding` stays
+// there, and then the place isn't narrow.
+spec fn are_keys_so_far(
+  keys: Row,
+  heights: Row,
+  lowest: i32,
+  grid: Grid,
+  thresholds: [Threshold],
+  cell: [F32],
+) -> Bool {
+  opaque
+  cell.size <= lanes
+    and (every lane in cell.size..lanes { keys[lane] == padding })
+    and (every lane, value in cell {
+      value.abs() < grid.edge
+        and (keys[lane] == padding or lowest + heights[lane] == grid.even_level(value))
+    })
+    and every a in 0..cell.size {
+      every b in 0..cell.size {
+        if cell[a] <= cell[b] and keys[a] < padding and keys[b] < padding {
+          0 <= heights[b] - heights[a] <= keys[b] - keys[a] and every threshold in thresholds {
+            threshold.side_of(cell[b]) - threshold.side_of(cell[a]) <= keys[b] - keys[a]
+          }
+        }
+      }
+    }
+}
+
+// Whether each key has gone up by how far its side is above `base`.
+spec fn are_raised(keys: Row, before: Row, threshold: Threshold, cell: [F32], base: Int) -> Bool {
+  opaque
+  cell.size <= lanes
+    and (every lane in cell.size..lanes { keys[lane] == before[lane] })
+    and every lane, value in cell {
+      rise = threshold.side_of(value) - base
+      rise >= 0 and keys[lane] == min(before[lane] + rise, padding)
+    }
+}
+
+proof fn heights_are_first_keys(
+  keys: Row,
+  heights: Row,
+  lowest: i32,
+  grid: Grid,
+  levels: [i32],
+  values: [F32],
+  forecasts: Size,
+  hour: Size,
+) {
+  require hour * forecasts + forecasts <= values.size <= levels.size
+  require every i, value in values {
+    value.abs() < grid.edge and levels[i] == grid.even_level(value)
+  }
+
+  require are_heights(keys, heights, lowest, cell_of(levels, forecasts, hour))
+
+  spec cell = cell_of(values, forecasts, hour)
+
+  claim are_keys_so_far(keys, heights, lowest, grid, [], cell)
+
+  prove every lane, value in cell {
+    value.abs() < grid.edge and cell_of(levels, forecasts, hour)[lane] == grid.even_level(value)
+  }
+
+  prove every a in 0..cell.size {
+    every b in 0..cell.size {
+      if cell[a] <= cell[b] { grid.even_level(cell[a]) <= grid.even_level(cell[b]) }
+    }
+  } by {
+    grid.even_levels_rise(cell[a], cell[b])
+  }
+}
+
+proof fn one_side_needs_no_split(
+  keys: Row,
+  threshold: Threshold,
+  side: Int,
+  values: [F32],
+  forecasts: Size,
+  hours: Size,
+  hour: Size,
+) {
+  require hour < hours,
+    forecasts <= lanes,
+    values.size == hours * forecasts,
+    side == below or side == above
+  require every value in values { threshold.side_of(value) == side }
+
+  spec cell = cell_of(values, forecasts, hour)
+
+  claim threshold.counts(cell) == Counts { above: if side == above { forecasts } else { 0 }, on: 0 }
+  claim are_raised(keys, keys, threshold, cell, side)
+
+  prove cell.size == forecasts and every value in cell { threshold.side_of(value) == side }
+}
+
+proof fn raising_keeps_keys(
+  keys: Row,
+  before: Row,
+  heights: Row,
+  lowest: i32,
+  grid: Grid,
+  thresholds: [Threshold],
+  index: Int,
+  cell: [F32],
+  base: Int,
+) {
+  require 0 <= index < thresholds.size, are_raised(keys, before, thresholds[index], cell, base)
+  require are_keys_so_far(before, heights, lowest, grid, thresholds[..index], cell)
+
+  claim are_keys_so_far(keys, heights, lowest, grid, thresholds[..index + 1], cell)
+}
+
+proof fn keys_are_finished(
+  keys: Row,
+  heights: Row,
+  lowest: i32,
+  grid: Grid,
+  thresholds: [Threshold],
+  cell: [F32],
+) {
+  require are_keys_so_far(keys, heights, lowest, grid, thresholds, cell)
+  require cell.size <= lanes, every lane in 0..cell.size { keys[lane] < padding }
+
+  claim has_levels(lowest, heights, grid, cell)
+  claim are_keys_for(keys, heights, thresholds, cell)
+
+  prove every a in 0..cell.size {
+    every b in 0..cell.size { cell[a] <= cell[b] or cell[b] <= cell[a] }
+  }
+}
+
+proof fn sides_are_counted(sides: Row, threshold: Threshold, cell: [F32], count: Int) {
+  require 0 <= count <= lanes, cell.size <= lanes
+  require every lane in 0..lanes {
+    sides[lane] == if lane < cell.size { threshold.side_of(cell[lane]) } else { below }
+  }
+
+  decreases count
+
+  spec counts = threshold.counts(cell[..min(count, cell.size)])
+
+  claim sides[..count].count(side => side == above) == counts.above
+  claim sides[..count].count(side => side == on) == counts.on
+
+  if count > 0 { sides_are_counted(sides, threshold, cell, count - 1) }
+}
