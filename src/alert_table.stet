@@ -257,6 +257,43 @@ pub spec fn AlertTable.counts(self, file: [u8], place: Int, hour: Int, threshold
   pair.counts(file, hour)
 }
 
+// Whether a value is on the side of each threshold that the table gives its rank.
+pub spec fn AlertTable.has_sides(
+  self,
+  file: [u8],
+  thresholds: [Threshold],
+  forecasts: Int,
+  place: Int,
+  hour: Int,
+  rank: Int,
+  value: F32,
+) -> Bool {
+  not value.is_nan() and every index, threshold in thresholds {
+    threshold.side_of(value) == @counts(file, place, hour, index).side_of(forecasts, rank)
+  }
+}
+
+// What every decoder promises of a rank's value. Whichever original on the rank's sides it was
+// rounded from, it's on those sides too, and no error has been added.
+pub spec fn AlertTable.is_restored(
+  self,
+  file: [u8],
+  thresholds: [Threshold],
+  forecasts: Int,
+  place: Int,
+  hour: Int,
+  rank: Int,
+  rounded: F32,
+  value: F32,
+) -> Bool {
+  rounded.is_nan() or every original: F32 {
+    if @has_sides(file, thresholds, forecasts, place, hour, rank, original) {
+      @has_sides(file, thresholds, forecasts, place, hour, rank, value)
+        and alerts.is_no_further(value, rounded, original)
+    }
+  }
+}
+
 spec fn RowPair.counts(self, file: [u8], hour: Int) -> Counts {
   Counts { above: @above.count_at(file, hour), on: @on.count_at(file, hour) }
 }
@@ -494,4 +531,65 @@ inline fn spread_out(packed: u64, width: Int) -> u64 {
   var word = (packed & fours) | (((packed >> (4 * width)) & fours) <<% 32)
   word = (word & twos) | (((word >> (2 * width)) & twos) <<% 16)
   (word & ones) | (((word >> width) & ones) <<% 8)
+}
+
+// Moves a spread's values to the sides of every threshold that the table gives their ranks.
+pub inline fn AlertTable.keep_sides(
+  self,
+  file: [u8],
+  thresholds: [Threshold],
+  place: Size,
+  hour: Size,
+  edit spread: [F32],
+) {
+  require place < @places, thresholds.size == @threshold_count, spread.size <= 255
+
+  claim if succeeds {
+    every rank, value in spread {
+      @is_restored(file, thresholds, spread.size, place, hour, rank, (old spread)[rank], value)
+    }
+  }
+
+  for index, threshold in thresholds {
+    invariant every rank, value in spread {
+      @is_restored(
+        file,
+        thresholds[..index],
+        spread.size,
+        place,
+        hour,
+        rank,
+        (old spread)[rank],
+        value,
+      )
+    }
+
+    spec before = spread
+    threshold.keep_sides(@tally(file, place, hour, index, u8(spread.size)), edit spread)
+    prove every rank, value in spread {
+      @is_restored(
+        file,
+        thresholds[..index + 1],
+        spread.size,
+        place,
+        hour,
+        rank,
+        (old spread)[rank],
+        value,
+      )
+    } by {
+      @next_threshold(
+        file,
+        thresholds,
+        index,
+        spread.size,
+        place,
+        hour,
+        rank,
+        (old spread)[rank],
+        before[rank],
+        value,
+      )
+    }
+  }
 }

@@ -32,8 +32,24 @@ pub spec fn Threshold.side_of(self, value: F32) -> Int {
   if value > @value { 2 } else if value == @value { 1 } else { 0 }
 }
 
+// The side that these counts give a rank.
+pub spec fn Counts.side_of(self, forecasts: Int, rank: Int) -> Int {
+  side_of_rank(rank, forecasts - @above - @on, forecasts - @above)
+}
+
+pub spec fn side_of_rank(rank: Int, first_on: Int, first_above: Int) -> Int {
+  if rank < first_on { 0 } else if rank < first_above { 1 } else { 2 }
+}
+
+// Whether a value is as near its original as it was when it was rounded, or nearer.
+pub spec fn is_no_further(value: F32, rounded: F32, original: F32) -> Bool {
+  rounded <= value <= original or original <= value <= rounded
+}
+
 pub fn Threshold.new(value: F32) -> Threshold {
   require value.is_finite()
+
+  claim identical(result.value, value)
 
   Threshold {
     value,
@@ -47,6 +63,7 @@ pub simd fn Threshold.tally(self, values: [F32]) -> Tally {
 
   claim result.above == values.count(value => value > @value)
   claim result.on == values.count(value => value == @value)
+  claim Int(result.above) + result.on <= values.size
 
   var above: u32 = 0, on: u32 = 0
   for value in values {
@@ -79,6 +96,10 @@ pub simd fn Threshold.keep_sides(self, tally: Tally, edit spread: [F32]) {
     }
   }
 
+  claim every rank, value in spread {
+    @moves_to(tally.counts().side_of(spread.size, rank), (old spread)[rank], value)
+  }
+
   first_above = i32(spread.size - tally.above)
   first_on = first_above - tally.on
   for rank in 0..spread.size {
@@ -94,14 +115,33 @@ pub inline fn Threshold.keep_side(
   first_on: i32,
   first_above: i32,
 ) -> F32 {
+  claim @moves_to(side_of_rank(rank, first_on, first_above), value, result)
+
   if_below = if value < @just_below { value } else { @just_below }
   if_above = if value > @just_above { value } else { @just_above }
   if_not_below = if rank < first_above { @value } else { if_above }
   if rank < first_on { if_below } else { if_not_below }
 }
 
+// Whether `after` is the nearest value to `before` that's on a side.
+pub spec fn Threshold.moves_to(self, side: Int, before: F32, after: F32) -> Bool {
+  before.is_nan()
+    or after == match side {
+      0 => if before < @just_below { before } else { @just_below }
+      1 => @value
+      else => if before > @just_above { before } else { @just_above }
+    }
+}
+
 spec fn is_same_side(a: F32, b: F32, threshold: F32) -> Bool {
   (a < threshold and b < threshold)
     or (a == threshold and b == threshold)
     or (a > threshold and b > threshold)
+}
+
+pub proof fn Threshold.moves_toward(self, side: Int, before: F32, after: F32, original: F32) {
+  require @moves_to(side, before, after), @side_of(original) == side
+  require not before.is_nan(), not original.is_nan()
+
+  claim @side_of(after) == side and is_no_further(after, before, original)
 }

@@ -34,7 +34,7 @@ pub type Contents {
   alerts: AlertTable,
   general_blocks: List<Streams?>,  // with none for each narrow block
   narrow: Narrow?,
-}
+} where alerts.places == header.shape.places and alerts.threshold_count == header.thresholds.size
 
 pub fn Contents.read(take file: List<u8>, max_values: Size) -> Contents fails Unreadable {
   read_parts(file, max_values) catch cursor.Error(_) { fail Unreadable.malformed }
@@ -97,16 +97,22 @@ fn Span.read(edit input: Cursor) -> Span {
 }
 
 pub inline fn Contents.tally(self, place: Size, hour: Size, threshold: Size) -> Tally {
+  require place < @header.shape.places, threshold < @header.thresholds.size
+
   @alerts.tally(@file, place, hour, threshold, u8(@header.shape.forecasts))
 }
 
 // Returns whether every forecast is always below a threshold at a place.
 pub fn Contents.is_never_reached(self, place: Size, threshold: Size) -> Bool {
+  require place < @header.shape.places, threshold < @header.thresholds.size
+
   @alerts.steady_count(place, threshold) == 0
 }
 
 // Returns how many forecasts were above a threshold at a place, for each hour.
 pub fn Contents.alert_counts(self, place: Size, threshold: Size) -> List<u8> {
+  require place < @header.shape.places, threshold < @header.thresholds.size
+
   List.filled_by(@header.shape.hours, hour => @tally(place, hour, threshold).above)
 }
 
@@ -226,8 +232,23 @@ inline fn Contents.each_cell(
 
 // Turns a cell's levels into its spread.
 fn Contents.restore(self, place: Size, hour: Size, levels: [i32], edit spread: [F32]) {
-  @header.grid.restore(levels, edit spread)
-  for i, threshold in @header.thresholds {
-    threshold.keep_sides(@tally(place, hour, i), edit spread)
+  require place < @header.shape.places, levels.size == spread.size == @header.shape.forecasts
+
+  claim if succeeds {
+    every rank, level in levels {
+      @alerts.is_restored(
+        @file,
+        @header.thresholds,
+        levels.size,
+        place,
+        hour,
+        rank,
+        @header.grid.value(level),
+        spread[rank],
+      )
+    }
   }
+
+  @header.grid.restore(levels, edit spread)
+  @alerts.keep_sides(@file, @header.thresholds, place, hour, edit spread)
 }

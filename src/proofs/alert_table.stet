@@ -293,3 +293,44 @@ pub proof fn AlertTable.gives_its_rows(
     row_gives_its_counts(pair.on, file, after_row(bytes, hours), end, hours, hour)
   }
 }
+
+// A value only moves toward its original, so it stays on the sides that the two already share.
+proof fn AlertTable.next_threshold(
+  self,
+  file: [u8],
+  thresholds: [Threshold],
+  index: Int,
+  forecasts: Int,
+  place: Int,
+  hour: Int,
+  rank: Int,
+  rounded: F32,
+  before: F32,
+  after: F32,
+) {
+  require 0 <= index < thresholds.size
+  require @is_restored(file, thresholds[..index], forecasts, place, hour, rank, rounded, before)
+  require thresholds[index].moves_to(
+    @counts(file, place, hour, index).side_of(forecasts, rank),
+    before,
+    after,
+  )
+
+  claim @is_restored(file, thresholds[..index + 1], forecasts, place, hour, rank, rounded, after)
+
+  prove every original: F32 {
+    if not rounded.is_nan()
+        and @has_sides(file, thresholds[..index + 1], forecasts, place, hour, rank, original) {
+      @has_sides(file, thresholds[..index + 1], forecasts, place, hour, rank, after)
+        and alerts.is_no_further(after, rounded, original)
+    }
+  } by {
+    prove @has_sides(file, thresholds[..index], forecasts, place, hour, rank, original)
+    thresholds[index].moves_toward(
+      @counts(file, place, hour, index).side_of(forecasts, rank),
+      before,
+      after,
+      original,
+    )
+  }
+}
