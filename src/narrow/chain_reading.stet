@@ -99,7 +99,7 @@ pub type Place {
   layout: Layout,
   forecasts: Size,
   grid: Grid,
-  sides: Sides = Sides.new(),
+  sides: Sides,
   first_lowest: Int = 0,
   gaps: List<u8>,
   starts: List<u8>,
@@ -112,6 +112,7 @@ fn Place.new(header: Header) -> Place {
     layout,
     forecasts: header.shape.forecasts,
     grid: header.grid,
+    sides: Sides.new(layout.hours),
     gaps: List.filled(4 * layout.padded_count(), u8(0)),
     starts: List.filled(4 * layout.padded_count(), u8(0)),
     orders: List.filled(layout.hours.round_up(undo_batch_size), rows.zeros),

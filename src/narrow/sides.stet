@@ -3,8 +3,10 @@
 // Most thresholds are above all of a place's values, or below them all. Those only give it a
 // ceiling and a floor, so the work for each cell is just for the few that its values cross.
 
+part proofs/sides
+
 import ../alert_table { AlertTable }
-import ../alerts { Threshold }
+import ../alerts { Threshold, is_no_further, side_of_rank }
 import ../header { Header }
 import ./quads { Layout }
 import ./repairs { tier_start }
@@ -12,29 +14,91 @@ import ./rows { Row, lanes }
 
 // For each hour, the lowest rank that's on or above the threshold, and the lowest that's above it.
 type Crossing { threshold: Threshold, first_on: List<u8>, first_above: List<u8> }
+  where first_on.size == first_above.size
 
 // Only the first `crossed` of `crossings` are this place's. The rest are kept for their memory.
 pub type Sides {
+  pub readonly hours: Size,
   floor: F32 = -F32.infinity(),
   ceiling: F32 = F32.infinity(),
   crossings: List<Crossing> = [],
   crossed: Size = 0,
+} where crossed <= crossings.size
+  claim every crossing in @crossings { crossing.first_on.size == @hours + 8 }
+
+pub fn Sides.new(hours: Size) -> Sides {
+  claim result.hours == hours
+
+  Sides { hours }
 }
 
-pub fn Sides.new() -> Sides { Sides {} }
+// Whether a rank can have this value at an hour.
+pub spec fn Sides.admits(self, hour: Int, rank: Int, value: F32) -> Bool {
+  @floor <= value <= @ceiling and all_admit(@crossings[..@crossed], hour, rank, value)
+}
+
+// Whether these are the sides that the alert table gives a place.
+pub spec fn Sides.are_for(self, header: Header, table: AlertTable, file: [u8], place: Int) -> Bool {
+  opaque
+  every hour in 0..@hours {
+    every rank in 0..header.shape.forecasts {
+      every value: F32 {
+        @admits(hour, rank, value) == table.has_sides(
+          file, header.thresholds, header.shape.forecasts, place, hour, rank, value,
+        )
+      }
+    }
+  }
+}
+
+// Whether a value is on its rank's sides, with no added error, whichever original on those sides it
+// was rounded from.
+pub spec fn Sides.are_kept(self, hour: Int, rank: Int, rounded: F32, value: F32) -> Bool {
+  opaque
+  is_kept(@floor, @ceiling, @crossings[..@crossed], hour, rank, rounded, value)
+}
 
 pub simd fn Sides.read(edit self, header: Header, table: AlertTable, file: [u8], place: Size) {
+  require place < table.places, table.threshold_count == header.thresholds.size
+
+  claim @hours == old @hours
+  claim if succeeds { @are_for(header, table, file, place) }
+
   forecasts = u8(header.shape.forecasts)
   (@floor, @ceiling, @crossed) = (-F32.infinity(), F32.infinity(), 0)
   for index, threshold in header.thresholds {
+    invariant every crossing in @crossings { crossing.first_on.size == @hours + 8 }
+    invariant not @floor.is_nan() and not @ceiling.is_nan()
+    invariant agree(
+      @floor,
+      @ceiling,
+      @crossings[..@crossed],
+      @hours,
+      forecasts,
+      header.thresholds[..index],
+      table,
+      file,
+      place,
+    )
+
+    spec before = @crossings[..@crossed]
+    spec floor = @floor
+    spec ceiling = @ceiling
     steady_count = table.steady_count(place, index)
-    if steady_count == 0 {
-      @ceiling = min(@ceiling, threshold.just_below)
-    } else if steady_count == forecasts {
-      @floor = max(@floor, threshold.just_above)
+    if steady_count == 0 or steady_count == forecasts {
+      if steady_count == 0 {
+        @ceiling = min(@ceiling, threshold.just_below)
+      } else {
+        @floor = max(@floor, threshold.just_above)
+      }
+
+      proof steady_threshold(
+        floor, ceiling, @floor, @ceiling, before, @hours, forecasts, header.thresholds, index,
+        table, file, place,
+      )
     } else {
       if @crossed == @crossings.size {
-        ranks = List.filled(header.shape.hours + 8, u8(0))
+        ranks = List.filled(@hours + 8, u8(0))
         @crossings.push(Crossing { threshold, first_on: ranks, first_above: ranks })
       }
 
@@ -49,6 +113,19 @@ pub simd fn Sides.read(edit self, header: Header, table: AlertTable, file: [u8],
         edit crossing.first_above,
       )
       @crossed += 1
+      prove identical(@crossings[..@crossed - 1], before)
+      proof crossed_threshold(
+        floor,
+        ceiling,
+        @crossings[..@crossed],
+        @hours,
+        forecasts,
+        header.thresholds,
+        index,
+        table,
+        file,
+        place,
+      )
     }
   }
 }
@@ -56,6 +133,8 @@ pub simd fn Sides.read(edit self, header: Header, table: AlertTable, file: [u8],
 // Starts a tier wherever a threshold parts two ranks. A bound that's past the highest rank marks
 // padding or the next hour's lowest rank, and neither matters.
 pub inline fn Sides.split_tiers(self, layout: Layout, edit starts: [u8]) {
+  require layout.hours == @hours
+
   for crossing in @crossings[..@crossed] {
     (first_on, first_above) =
       (crossing.first_on[..layout.hours], crossing.first_above[..layout.hours])
@@ -68,27 +147,99 @@ pub inline fn Sides.split_tiers(self, layout: Layout, edit starts: [u8]) {
 
 // Moves one forecast's value at each hour to the sides that its rank is on.
 pub inline fn Sides.keep_history(self, ranks: [u8], edit values: [F32]) {
-  require ranks.size == values.size
+  require ranks.size == values.size == @hours
 
-  for edit value in values { value = @bounded(value) }
-  for crossing in @crossings[..@crossed] {
+  claim every hour, value in values { @are_kept(hour, ranks[hour], (old values)[hour], value) }
+
+  for hour, edit value in values {
+    invariant identical(values[hour..], (old values)[hour..])
+    invariant every done in 0..hour {
+      is_kept(@floor, @ceiling, [], done, ranks[done], (old values)[done], values[done])
+    }
+
+    proof @bounds_are_kept(hour, ranks[hour], value)
+    value = @bounded(value)
+  }
+
+  for index, crossing in @crossings[..@crossed] {
+    invariant every hour, value in values {
+      is_kept(@floor, @ceiling, @crossings[..index], hour, ranks[hour], (old values)[hour], value)
+    }
+
     (first_on, first_above) =
       (crossing.first_on[..values.size], crossing.first_above[..values.size])
     threshold = crossing.threshold
+    spec before = values
     for hour, edit value in values {
+      invariant identical(values[hour..], before[hour..])
+      invariant every done in 0..hour {
+        is_kept(
+          @floor,
+          @ceiling,
+          @crossings[..index + 1],
+          done,
+          ranks[done],
+          (old values)[done],
+          values[done],
+        )
+      }
+
       value = threshold.keep_side(value, ranks[hour], first_on[hour], first_above[hour])
+      proof @next_crossing(index, hour, ranks[hour], (old values)[hour], before[hour], value)
     }
   }
 }
 
 // Does the same for every forecast at one hour.
 pub inline fn Sides.keep_cell(self, hour: Size, ranks: Row, edit values: [F32; lanes]) {
-  for lane in 0..lanes { values[lane] = @bounded(values[lane]) }
-  for crossing in @crossings[..@crossed] {
+  require hour < @hours
+
+  claim every lane in 0..lanes {
+    @are_kept(hour, ranks[lane], (old values)[lane], values[lane])
+  }
+
+  for lane in 0..lanes {
+    invariant every later in lane..lanes { identical(values[later], (old values)[later]) }
+    invariant every done in 0..lane {
+      is_kept(@floor, @ceiling, [], hour, ranks[done], (old values)[done], values[done])
+    }
+
+    proof @bounds_are_kept(hour, ranks[lane], values[lane])
+    values[lane] = @bounded(values[lane])
+  }
+
+  for index, crossing in @crossings[..@crossed] {
+    invariant every lane in 0..lanes {
+      is_kept(
+        @floor,
+        @ceiling,
+        @crossings[..index],
+        hour,
+        ranks[lane],
+        (old values)[lane],
+        values[lane],
+      )
+    }
+
     (first_on, first_above) = (crossing.first_on[hour], crossing.first_above[hour])
     threshold = crossing.threshold
+    spec before = values
     for lane in 0..lanes {
+      invariant every later in lane..lanes { identical(values[later], before[later]) }
+      invariant every done in 0..lane {
+        is_kept(
+          @floor,
+          @ceiling,
+          @crossings[..index + 1],
+          hour,
+          ranks[done],
+          (old values)[done],
+          values[done],
+        )
+      }
+
       values[lane] = threshold.keep_side(values[lane], ranks[lane], first_on, first_above)
+      proof @next_crossing(index, hour, ranks[lane], (old values)[lane], before[lane], values[lane])
     }
   }
 }

@@ -16,7 +16,7 @@ test "it moves values as applying every threshold in turn does" (
     for hour, tally in tallies { threshold.keep_sides(tally, edit plain[hour]) }
   }
 
-  var input = cursor.new(file), sides = Sides.new()
+  var input = cursor.new(file), sides = Sides.new(3)
   sides.read(header, AlertTable.read(edit input, 1, 3, header.thresholds.size), file, 0)
   for hour in 0..3 {
     var spread = [F32(0); lanes]

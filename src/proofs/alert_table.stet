@@ -334,3 +334,22 @@ proof fn AlertTable.next_threshold(
     )
   }
 }
+
+pub proof fn AlertTable.one_more_side(
+  self,
+  file: [u8],
+  thresholds: [Threshold],
+  index: Int,
+  forecasts: Int,
+  place: Int,
+  hour: Int,
+  rank: Int,
+  value: F32,
+) {
+  require 0 <= index < thresholds.size
+
+  claim @has_sides(file, thresholds[..index + 1], forecasts, place, hour, rank, value)
+    == (@has_sides(file, thresholds[..index], forecasts, place, hour, rank, value)
+      and thresholds[index].side_of(value)
+        == @counts(file, place, hour, index).side_of(forecasts, rank))
+}
