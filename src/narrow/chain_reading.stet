@@ -11,8 +11,8 @@ import ./chain_writing { chain_places }
 import ./keying
 import ./lane_coding { Decoder, Offset, Runs, group_size }
 import ./quads { Layout, spare_quads }
-import ./repairs { tier_start, undo_batch_size }
-import ./rows { Row, lanes }
+import ./repairs { are_passes, tier_start, undo_batch_size }
+import ./rows { Row, is_order, lanes }
 import ./sides { Sides }
 
 // Where a chain is in the file, and which places it has.
@@ -96,8 +96,8 @@ inline fn unzigzag(code: Size) -> Int { (code >> 1) ^ -(code & 1) }
 
 // The place that was read last in a chain. Its lists are padded, and are reused for the next.
 pub type Place {
-  layout: Layout,
-  forecasts: Size,
+  pub readonly layout: Layout,
+  pub readonly forecasts: Size,
   grid: Grid,
   sides: Sides,
   first_lowest: Int = 0,
@@ -105,8 +105,17 @@ pub type Place {
   starts: List<u8>,
   orders: List<Row>,
 }
+  where 1 <= forecasts <= lanes
+    and sides.hours == layout.hours
+    and orders.size == layout.hours.round_up(undo_batch_size)
+  // Whatever bytes it was read from, each rank order has every forecast once.
+  claim every order in @orders { is_order(order, @forecasts) }
 
 fn Place.new(header: Header) -> Place {
+  require header.shape.forecasts <= lanes
+
+  claim result.forecasts == header.shape.forecasts and result.layout.hours == header.shape.hours
+
   layout = Layout.new(header.shape.hours, header.shape.forecasts)
   Place {
     layout,
@@ -115,7 +124,7 @@ fn Place.new(header: Header) -> Place {
     sides: Sides.new(layout.hours),
     gaps: List.filled(4 * layout.padded_count(), u8(0)),
     starts: List.filled(4 * layout.padded_count(), u8(0)),
-    orders: List.filled(layout.hours.round_up(undo_batch_size), rows.zeros),
+    orders: List.filled(layout.hours.round_up(undo_batch_size), rows.counting),
   }
 }
 
@@ -129,7 +138,8 @@ type Group {
   escaped: List<Int>,
   skips: List<u8>,
   passes: List<Row>,
-}
+} where passes.size == layout.hours.round_up(undo_batch_size)
+  claim every hour in @layout.hours..@passes.size { @passes[hour] == rows.zeros }
 
 fn Group.new(header: Header, chains: Size) -> Group {
   layout = Layout.new(header.shape.hours, header.shape.forecasts)
@@ -196,11 +206,26 @@ fn Group.finish_place(edit self, index: Size, step: Size, edit inputs: Inputs) f
 simd fn find_passes(layout: Layout, forecasts: Size, starts: [u8], skips: [u8], edit passes: [Row])
     fails Unreadable {
   require min(starts.size, skips.size) >= (layout.hours - 1) * layout.stride() + lanes
+  require 1 <= forecasts <= lanes, passes.size >= layout.hours
+
+  claim passes[layout.hours..] == (old passes)[layout.hours..]
+  claim if succeeds {
+    every hour in 0..layout.hours { are_passes(passes[hour], forecasts) }
+  }
 
   highest_rank = u8(forecasts - 1)
   can_skip = keying.used_lanes(forecasts - 1)
   var most = rows.zeros
   for hour in 0..layout.hours {
+    invariant passes[layout.hours..] == (old passes)[layout.hours..]
+    invariant every rank in 0..lanes {
+      most[rank] < tier_start and (rank < forecasts - 1 or most[rank] == 0)
+    }
+
+    invariant every done in 0..hour {
+      every rank in 0..lanes { passes[done][rank] <= most[rank] }
+    }
+
     at = hour * layout.stride()
     sums = repairs.passes_of(rows.load(skips, at), rows.load(starts, at))
     own = rows.of(rank => sums[rank] & can_skip[rank])
@@ -208,10 +233,10 @@ simd fn find_passes(layout: Layout, forecasts: Size, starts: [u8], skips: [u8], 
     passes[hour] = own
   }
 
-  if masks.bitmask_x64(rank => (most[rank] +% rows.counting[rank]) & can_skip[rank] > highest_rank)
-      != 0 {
-    fail :malformed
-  }
+  furthest = rows.of(rank => (most[rank] +% rows.counting[rank]) & can_skip[rank])
+  if masks.bitmask_x64(rank => furthest[rank] > highest_rank) != 0 { fail :malformed }
+  prove every rank in 0..lanes { furthest[rank] <= highest_rank }
+  prove are_passes(most, forecasts)
 }
 
 // Turns the orders of the place before into this place's. The spare hours at the end have no
@@ -223,18 +248,33 @@ simd fn repair_orders(
   passes: [Row],
   edit orders: [Row],
 ) {
+  require 1 <= forecasts <= lanes, layout.hours > 0
+  require passes.size == orders.size == layout.hours.round_up(undo_batch_size)
+  proved require every row in passes { are_passes(row, forecasts) }
+  proved require every row in orders { is_order(row, forecasts) }
+
+  claim every row in orders { is_order(row, forecasts) }
+
   var order = orders[0]
   for first_hour in 0..layout.hours by undo_batch_size {
+    invariant is_order(order, forecasts) and every row in orders { is_order(row, forecasts) }
+
     own_passes = passes[first_hour..first_hour + undo_batch_size]
     var batch = [rows.zeros; undo_batch_size]
     for cell in 0..undo_batch_size { batch[cell] = own_passes[cell] }
     old_ranks = repairs.old_ranks(batch)
     edit own = orders[first_hour..first_hour + undo_batch_size]
     for cell in 0..undo_batch_size {
+      invariant is_order(order, forecasts) and every row in own { is_order(row, forecasts) }
+
       source = skips[(first_hour + cell) * layout.stride() + forecasts - 1]
       sources = rows.of(_ => source)
-      start = rows.of(rank => if sources[rank] != 0 { own[cell][rank] } else { order[rank] })
+      beside = own[cell]
+      start = rows.of(rank => if sources[rank] != 0 { beside[rank] } else { order[rank] })
+      prove start == if source != 0 { beside } else { order }
       order = rows.pick(start, old_ranks[cell])
+      proof repairs.old_ranks_are_an_order(old_ranks[cell], batch[cell], forecasts)
+      proof rows.picking_keeps_order(order, start, old_ranks[cell], forecasts)
       own[cell] = order
     }
   }

@@ -4,8 +4,30 @@
 // how many forecasts its own passed on the way down to it. A skip is a rank's passes less those
 // of the rank below it in its tier.
 
+part proofs/repairs
+
 import masks
-import ./rows { Row, lanes }
+import ./rows { Row, is_order, lanes }
+
+// Whether no rank has more passes than there are ranks above it.
+pub spec fn are_passes(passes: Row, forecasts: Int) -> Bool {
+  every rank in 0..lanes { passes[rank] <= max(forecasts - 1 - rank, 0) }
+}
+
+// The rank that a rank's forecast had before the repair.
+pub spec fn old_rank(passes: Row, rank: Int) -> Int {
+  if 0 <= rank < lanes { undone(passes, rank, rank + passes[rank]) } else { rank }
+}
+
+// Where a forecast was before the lowest `moves` ranks were filled, if it was at `rank` after that.
+spec fn undone(passes: Row, moves: Int, rank: Int) -> Int {
+  decreases moves
+
+  claim rank - max(moves, 0) <= result <= rank
+
+  if not (0 < moves <= lanes) { return rank }
+  undone(passes, moves - 1, if rank < moves + passes[moves - 1] { rank - 1 } else { rank })
+}
 
 // Each step of a repair waits for the last, so this many cells are repaired side by side.
 pub const batch_size = 4
@@ -83,6 +105,8 @@ pub inline fn skips_of(passes: Row, starts: Row) -> Row {
 // Adds up the skips within each tier. No passes come near `tier_start`, so a sum that has taken in
 // that bit has reached the start of its tier. Skips that no encoder wrote give arbitrary passes.
 pub inline fn passes_of(skips: Row, starts: Row) -> Row {
+  claim every lane in 0..lanes { result[lane] < tier_start }
+
   marked = rows.of(lane => skips[lane] | starts[lane])
   sums = rows.scan(marked, (own, lower) => if own < tier_start { own +% lower } else { own })
   rows.of(lane => sums[lane] & ~tier_start)
@@ -99,27 +123,70 @@ pub type UndoBatch = [Row; undo_batch_size]
 // A forecast was its passes above its rank when its turn came. Before that, it had been pushed up
 // once by each lower rank whose forecast passed it, so this undoes those, the nearest first.
 pub inline fn old_ranks(passes: UndoBatch) -> UndoBatch {
-  var ranks = [rows.zeros; undo_batch_size], reaches = [rows.zeros; undo_batch_size]
-  for cell in 0..undo_batch_size {
-    ranks[cell] = rows.of(lane => passes[cell][lane] +% rows.counting[lane])
-    reaches[cell] = rows.of(lane => ranks[cell][lane] +% 1)
+  proved require every row in passes { are_passes(row, lanes) }
+
+  claim every cell in 0..undo_batch_size {
+    every lane in 0..lanes { result[cell][lane] == old_rank(passes[cell], lane) }
   }
 
-  for round in 1..=lanes / undos_per_round {
-    for _ in 0..undos_per_round {
+  var ranks = [rows.zeros; undo_batch_size], reaches = [rows.zeros; undo_batch_size]
+  for cell in 0..undo_batch_size {
+    invariant every done in 0..cell { is_undoing(ranks[done], reaches[done], passes[done], 0) }
+
+    own_passes = passes[cell]
+    first = rows.of(lane => own_passes[lane] +% rows.counting[lane])
+    ranks[cell] = first
+    reaches[cell] = rows.of(lane => first[lane] +% 1)
+    prove is_undoing(ranks[cell], reaches[cell], passes[cell], 0)
+  }
+
+  for round in 0..lanes / undos_per_round {
+    invariant every cell in 0..undo_batch_size {
+      is_undoing(ranks[cell], reaches[cell], passes[cell], round * undos_per_round)
+    }
+
+    for step in 0..undos_per_round {
+      invariant every cell in 0..undo_batch_size {
+        is_undoing(ranks[cell], reaches[cell], passes[cell], round * undos_per_round + step)
+      }
+
+      spec undos = round * undos_per_round + step
       for cell in 0..undo_batch_size {
-        reaches[cell] = rows.shift_up(reaches[cell], 1)
-        for lane in 0..lanes {
-          rank = ranks[cell][lane]
-          ranks[cell][lane] = if rank < reaches[cell][lane] { rank -% 1 } else { rank }
+        invariant every other in 0..undo_batch_size {
+          is_undoing(ranks[other], reaches[other], passes[other], undos + Int(other < cell))
         }
+
+        spec ranks_before = ranks[cell]
+        spec reaches_before = reaches[cell]
+        undo_next(edit ranks[cell], edit reaches[cell])
+        proof one_more_undo(
+          ranks[cell],
+          reaches[cell],
+          ranks_before,
+          reaches_before,
+          passes[cell],
+          undos,
+        )
       }
     }
 
-    if round >= least_rounds and are_orders(ranks) { break }
+    if round + 1 >= least_rounds and are_orders(ranks) {
+      proof sums_show_the_end(ranks, reaches, passes, (round + 1) * undos_per_round)
+      return ranks
+    }
   }
 
   ranks
+}
+
+inline fn undo_next(edit ranks: Row, edit reaches: Row) {
+  claim is_undo(ranks, reaches, old ranks, old reaches)
+
+  reaches = rows.shift_up(reaches, 1)
+  for lane in 0..lanes {
+    rank = ranks[lane]
+    ranks[lane] = if rank < reaches[lane] { rank -% 1 } else { rank }
+  }
 }
 
 // Checking sooner costs more than it saves, since it's hard to predict.
@@ -128,11 +195,35 @@ const undos_per_round = 4
 
 // Undoing only lowers ranks, so they're finished when they add up to what orders do.
 inline fn are_orders(ranks: UndoBatch) -> Bool {
+  proved require every row in ranks {
+    every lane in 0..lanes { row[lane] < lanes }
+  }
+
+  claim result == (ranks.sum(row => row.sum()) == undo_batch_size * lanes * (lanes - 1) / 2)
+
   var low = rows.zeros, high = rows.zeros
   for cell in 0..undo_batch_size / 2 {
-    low = rows.of(lane => low[lane] +% ranks[cell][lane])
-    high = rows.of(lane => high[lane] +% ranks[undo_batch_size / 2 + cell][lane])
+    invariant every lane in 0..lanes { low[lane] <= 63 * cell and high[lane] <= 63 * cell }
+    invariant low.sum() == ranks[..cell].sum(row => row.sum())
+    invariant high.sum() == ranks[4..4 + cell].sum(row => row.sum())
+
+    low = add(low, ranks[cell])
+    high = add(high, ranks[undo_batch_size / 2 + cell])
   }
 
   rows.sum(low) + rows.sum(high) == undo_batch_size * lanes * (lanes - 1) / 2
+}
+
+inline fn add(first: Row, second: Row) -> Row {
+  proved require every lane in 0..lanes { first[lane] + second[lane] <= 255 }
+
+  claim every lane in 0..lanes { result[lane] == first[lane] + second[lane] }
+  claim result.sum() == first.sum() + second.sum()
+
+  sums = rows.of(lane => first[lane] +% second[lane])
+  prove every count in 0..lanes + 1 {
+    sums[..count].sum() == first[..count].sum() + second[..count].sum()
+  }
+
+  sums
 }

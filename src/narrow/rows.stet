@@ -14,6 +14,18 @@ pub const zeros: Row = [0; lanes]
 // Each lane has its own number.
 pub const counting: Row = of(lane => u8(lane))
 
+// Whether a row starts with a rank order, and each lane after that has its own number.
+pub spec fn is_order(row: Row, forecasts: Int) -> Bool {
+  opaque
+  0 <= forecasts <= lanes
+    and (every lane in 0..lanes {
+      if lane < forecasts { row[lane] < forecasts } else { row[lane] == lane }
+    })
+    and every b in 0..lanes {
+      every a in 0..b { row[a] != row[b] }
+    }
+}
+
 pub inline fn of(byte_at: fn(Lane64) -> u8) -> Row {
   claim every lane in 0..lanes { result[lane] == byte_at(lane) }
 
@@ -37,14 +49,24 @@ pub inline fn store(edit bytes: [u8], at: Size, row: Row) {
 }
 
 // Returns the row whose lane k is `row[indexes[k]]`. The indexes have to be lanes.
-pub inline fn pick(row: Row, indexes: Row) -> Row { of(lane => row[indexes[lane] % lanes]) }
+pub inline fn pick(row: Row, indexes: Row) -> Row {
+  claim every lane in 0..lanes { result[lane] == row[indexes[lane] % lanes] }
+
+  of(lane => row[indexes[lane] % lanes])
+}
 
 // Moves each byte to a higher lane, and leaves zeros in the lowest.
 pub inline fn shift_up(row: Row, distance: Lane64) -> Row {
+  claim every lane in 0..lanes {
+    result[lane] == if lane >= distance { row[lane - distance] } else { 0 }
+  }
+
   of(lane => if lane >= distance { row[(lane - distance) & (lanes - 1)] } else { 0 })
 }
 
 pub inline fn sum(row: Row) -> u32 {
+  claim result == row.sum()
+
   var total: u32 = 0
   for lane in 0..lanes { total += row[lane] }
   total

@@ -25,3 +25,59 @@ proof fn ones_are_lanes(mask: u64, row: Row, byte: u8, count: Int) {
     one_more_bit(mask, count - 1)
   }
 }
+
+pub proof fn order_has_each_once(row: Row, forecasts: Int) {
+  require is_order(row, forecasts)
+
+  claim every forecast in 0..forecasts { row[..forecasts].count_of(u8(forecast)) == 1 }
+  claim every forecast in 0..forecasts {
+    any rank in 0..forecasts { row[rank] == forecast }
+  }
+
+  pigeonhole_in_range(row[..forecasts], forecast => Int(forecast), 0, forecasts)
+  prove every forecast in 0..forecasts { row[..forecasts].count_of(u8(forecast)) == 1 } by {
+    counted_once(row, forecasts, u8(forecast), forecasts)
+  }
+}
+
+proof fn counted_once(row: Row, forecasts: Int, forecast: u8, count: Int) {
+  require is_order(row, forecasts), 0 <= count <= lanes
+  decreases count
+
+  claim row[..count].count_of(forecast) == Int(any rank in 0..count { row[rank] == forecast })
+
+  if count > 0 { counted_once(row, forecasts, forecast, count - 1) }
+}
+
+pub proof fn order_is_a_permutation(row: Row, forecasts: Int) {
+  require is_order(row, forecasts)
+
+  claim is_permutation(row[..forecasts], counting[..forecasts])
+
+  prove is_order(counting, forecasts)
+
+  order_has_each_once(row, forecasts)
+  order_has_each_once(counting, forecasts)
+  prove every byte: u8 {
+    row[..forecasts].count_of(byte) == counting[..forecasts].count_of(byte)
+  } by {
+    counted_once(row, forecasts, byte, forecasts)
+    counted_once(counting, forecasts, byte, forecasts)
+  }
+}
+
+pub proof fn order_sum(row: Row) {
+  require is_order(row, lanes)
+
+  claim row.sum() == lanes * (lanes - 1) / 2
+
+  order_is_a_permutation(row, lanes)
+  prove every count in 0..lanes + 1 { 2 * counting[..count].sum() == count * (count - 1) }
+}
+
+pub proof fn picking_keeps_order(picked: Row, row: Row, indexes: Row, forecasts: Int) {
+  require is_order(row, forecasts), is_order(indexes, forecasts)
+  require every lane in 0..lanes { picked[lane] == row[indexes[lane] % lanes] }
+
+  claim is_order(picked, forecasts)
+}
