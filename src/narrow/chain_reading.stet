@@ -1,10 +1,13 @@
 // Decodes the chains that chain_writing.stet describes, a place at a time.
 
+part proofs/chain_reading
+
 import cursor
 import masks
 import ../alert_table { AlertTable }
 import ../grid { Grid }
 import ../header { Header }
+import ../neighbors { cell_of }
 import ../unreadable { Unreadable }
 import ./bit_streams
 import ./chain_writing { chain_places }
@@ -280,79 +283,219 @@ simd fn repair_orders(
   }
 }
 
-// Calls visit with each hour, its lowest level, and its gaps, which are 0 where a rank has none.
-inline fn Place.each_cell(self, visit: fn(Size, i32, Row) fails Unreadable) fails Unreadable {
-  used = keying.used_lanes(@forecasts)
-  has_gap = rows.of(rank => if rows.counting[rank] == 0 { 0 } else { used[rank] })
-  outermost = Int(keying.outermost_level(@grid))
-  stride = @layout.stride()
-  var lowest = @first_lowest
-  for hour in 0..@layout.hours {
-    gaps = rows.load(@gaps, hour * stride)
-    lowest += unzigzag(@gaps[hour * stride])
-    if not (-outermost <= lowest <= outermost) { fail :malformed }
-    visit(hour, i32(lowest), rows.of(rank => gaps[rank] & has_gap[rank]))
+// The lowest level after some hours, and then a rank's height above its hour's lowest.
+spec fn Place.lowest_after(self, hours: Int) -> Int {
+  if hours <= 0 { return @first_lowest }
+  @lowest_after(hours - 1) + unzigzag(@gaps.get((hours - 1) * 4 * @layout.lanes) else 0)
+}
+
+spec fn Place.height(self, hour: Int, rank: Int) -> Int {
+  if rank <= 0 { return 0 }
+  @height(hour, rank - 1) + (@gaps.get(hour * 4 * @layout.lanes + rank) else 0)
+}
+
+// Whether a forecast has its rank's value at an hour. That's the value of the rank's level, moved
+// to the rank's sides.
+pub spec fn Place.has_value(self, hour: Int, forecast: Int, value: F32) -> Bool {
+  opaque
+  0 <= hour < @layout.hours and any rank in 0..@forecasts {
+    @orders[hour][rank] == forecast and @is_value_of_rank(hour, rank, value)
   }
+}
+
+spec fn Place.is_value_of_rank(self, hour: Int, rank: Int, value: F32) -> Bool {
+  level = @lowest_after(hour + 1) + @height(hour, rank)
+  level.abs() <= @grid.edge_level
+    and @sides.are_kept(hour, rank, @grid.even_value(i32(level)), value)
+}
+
+// Goes through a place's hours in order.
+type Cells { gaps: [u8], stride: Size, has_gap: Row, outermost: i32, lowest: Int }
+
+inline fn Place.cells(self) -> Cells {
+  used = keying.used_lanes(@forecasts)
+  Cells {
+    gaps: @gaps,
+    stride: @layout.stride(),
+    has_gap: rows.of(rank => if rows.counting[rank] == 0 { 0 } else { used[rank] }),
+    outermost: keying.outermost_level(@grid),
+    lowest: @first_lowest,
+  }
+}
+
+// Returns an hour's lowest level, and its gaps, which are 0 where a rank has none.
+inline fn Cells.next(edit self, hour: Size, place: ProofOnly<Place>) -> (i32, Row)
+    fails Unreadable {
+  proved require @are_at(place, hour)
+
+  claim if succeeds {
+    @are_at(place, hour + 1) and result.0 == @lowest and @lowest.abs() <= @outermost
+  }
+
+  claim if succeeds { place.are_gaps(hour, result.1) }
+
+  (gaps, has_gap) = (rows.load(@gaps, hour * @stride), @has_gap)
+  @lowest += unzigzag(@gaps[hour * @stride])
+  if not (-Int(@outermost) <= @lowest <= @outermost) { fail :malformed }
+  (i32(@lowest), rows.of(rank => gaps[rank] & has_gap[rank]))
 }
 
 // Finds one forecast's value at each hour. That only needs the gaps up to its rank.
 pub simd fn Place.find_history(self, forecast: u8, edit values: [F32]) fails Unreadable {
   require values.size == @layout.hours, forecast < @forecasts
 
+  claim if succeeds {
+    every hour, value in values { @has_value(hour, forecast, value) }
+  }
+
   var ranks = List.filled(values.size, u8(0)), levels = List.filled(values.size, i32(0))
-  @each_cell((hour, lowest, gaps) => {
-    order = @orders[hour]
-    rank = u8(masks.first_set_bit(masks.bitmask_x64(lane => order[lane] == forecast)))
-    height = rows.sum(rows.of(lane => if rows.counting[lane] <= rank { gaps[lane] } else { 0 }))
+  var cells = @cells()
+  for hour in 0..values.size {
+    invariant cells.are_at(self, hour)
+    invariant every done in 0..hour {
+      ranks[done] < @forecasts
+        and @orders[done][ranks[done]] == forecast
+        and levels[done] == @lowest_after(done + 1) + @height(done, ranks[done])
+        and Int(levels[done]).abs() <= @grid.edge_level
+    }
+
+    (lowest, gaps) = cells.next(hour, proof_only(self))
+    rank = rows.rank_of(@orders[hour], forecast, proof_only(@forecasts))
+    height = rows.sum_through(gaps, rank)
+    proof @gaps_add_up(hour, gaps, rank)
     if height >= keying.padding { fail Unreadable.malformed }
     ranks[hour] = rank
     levels[hour] = lowest + i32(height)
-  })
+  }
 
   grid = @grid
-  for hour, level in levels { values[hour] = grid.even_value(level) }
+  for hour, level in levels {
+    invariant every done in 0..hour { identical(values[done], grid.even_value(levels[done])) }
+
+    values[hour] = grid.even_value(level)
+  }
+
   @sides.keep_history(ranks, edit values)
+  prove every hour, value in values { @has_value(hour, forecast, value) } by {
+    prove @is_value_of_rank(hour, ranks[hour], value)
+  }
 }
 
 // Finds every value, by hour and then by forecast.
 pub simd fn Place.find_values(self, edit values: [F32]) fails Unreadable {
+  require values.size == @layout.hours * @forecasts
+
+  claim if succeeds {
+    every hour in 0..@layout.hours { @has_values(hour, cell_of(values, @forecasts, hour)) }
+  }
+
   (grid, forecasts) = (@grid, @forecasts)
   all_ranks = invert(@orders[..@layout.hours], forecasts)
-  var highest = rows.zeros
-  @each_cell((hour, lowest, gaps) => {
-    spread = rows.scan(gaps, (own, lower) => own.saturating_add(lower))
+  var highest = rows.zeros, cells = @cells()
+  for hour in 0..@layout.hours {
+    invariant cells.are_at(self, hour)
+    invariant if highest[lanes - 1] < keying.padding {
+      every done in 0..hour { @has_values(done, cell_of(values, forecasts, done)) }
+    }
+
+    (lowest, gaps) = cells.next(hour, proof_only(self))
+    spread = rows.running_sums(gaps)
     highest = rows.of(rank => max(highest[rank], spread[rank]))
     ranks = rows.load(all_ranks, hour * lanes)
     heights = rows.pick(spread, ranks)
     var cell = [F32(0); lanes]
-    for lane in 0..lanes { cell[lane] = grid.even_value(lowest +% i32(heights[lane])) }
-    @sides.keep_cell(hour, ranks, edit cell)
+    for lane in 0..lanes {
+      invariant every done in 0..lane {
+        identical(cell[done], grid.even_value(lowest +% i32(heights[done])))
+      }
 
-    // The lanes that have no forecast are overwritten by the next hour's.
-    edit rest = values[hour * forecasts..]
-    if rest.size >= lanes {
-      for lane in 0..lanes { rest[lane] = cell[lane] }
-    } else {
-      rest[..forecasts].copy_from(cell[..forecasts])
+      cell[lane] = grid.even_value(lowest +% i32(heights[lane]))
     }
-  })
+
+    @sides.keep_cell(hour, ranks, edit cell)
+    prove if spread[lanes - 1] < keying.padding { @has_values(hour, cell[..forecasts]) } by {
+      prove every forecast in 0..forecasts { @has_value(hour, forecast, cell[forecast]) } by {
+        rank = Int(ranks[forecast])
+        prove rank < forecasts and @orders[hour][rank] == forecast
+        @gaps_add_up(hour, gaps, rank)
+        prove gaps[..rank + 1].sum() <= gaps[..lanes].sum()
+        prove heights[forecast] == @height(hour, rank) < keying.padding
+        prove @is_value_of_rank(hour, rank, cell[forecast])
+      }
+    }
+
+    spec before = values
+    store_cell(cell, forecasts, hour, edit values)
+    prove every done in 0..hour {
+      identical(cell_of(values, forecasts, done), cell_of(before, forecasts, done))
+    }
+  }
 
   if highest[lanes - 1] == keying.padding { fail :malformed }
 }
 
+pub spec fn Place.has_values(self, hour: Int, cell: [F32]) -> Bool {
+  cell.size == @forecasts and every forecast, value in cell { @has_value(hour, forecast, value) }
+}
+
+// The lanes that have no forecast are overwritten by the next hour's.
+inline fn store_cell(cell: [F32; lanes], forecasts: Size, hour: Size, edit values: [F32]) {
+  require forecasts <= lanes, hour * forecasts + forecasts <= values.size
+
+  claim identical(cell_of(values, forecasts, hour), cell[..forecasts])
+  claim identical(values[..hour * forecasts], (old values)[..hour * forecasts])
+
+  edit rest = values[hour * forecasts..]
+  if rest.size >= lanes {
+    for lane in 0..lanes { rest[lane] = cell[lane] }
+  } else {
+    rest[..forecasts].copy_from(cell[..forecasts])
+  }
+}
+
 // Returns a row for each order, with each forecast's rank.
 inline fn invert(orders: [Row], forecasts: Size) -> List<u8> {
+  proved require every order in orders { is_order(order, forecasts) }
+
+  claim result.size == orders.size * lanes + 256
+  claim every hour, order in orders {
+    are_ranks_in(result[hour * lanes..hour * lanes + lanes], order, forecasts)
+  }
+
   // A byte can reach past its own row, so this is padded to need no guards.
   var ranks = List.filled(orders.size * lanes + 256, u8(0))
   for hour, order in orders {
-    edit own = ranks[hour * lanes..][..256]
-    for first in 0..lanes by 4 {
-      if first >= forecasts { break }
-      for rank in first..first + 4 { own[order[rank]] = u8(rank) }
+    invariant every done in 0..hour {
+      are_ranks_in(ranks[done * lanes..done * lanes + lanes], orders[done], forecasts)
+    }
+
+    spec before = ranks
+    invert_one(order, forecasts, edit ranks[hour * lanes..][..256])
+    prove every done in 0..hour {
+      ranks[done * lanes..done * lanes + lanes] == before[done * lanes..done * lanes + lanes]
     }
   }
 
   ranks
+}
+
+inline fn invert_one(order: Row, forecasts: Size, edit ranks: [u8]) {
+  require ranks.size == 256
+  proved require is_order(order, forecasts)
+
+  claim are_ranks_in(ranks[..lanes], order, forecasts)
+
+  proof rows.order_has_each_once(order, forecasts)
+  for group in 0..lanes / 4 {
+    invariant every rank in 0..4 * group { ranks[order[rank]] == rank }
+
+    if 4 * group >= forecasts { break }
+    for rank in 4 * group..4 * group + 4 {
+      invariant every done in 0..rank { ranks[order[done]] == done }
+
+      ranks[order[rank]] = u8(rank)
+    }
+  }
 }
 
 // Calls visit with each hour's spread and rank order.

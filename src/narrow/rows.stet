@@ -72,6 +72,27 @@ pub inline fn sum(row: Row) -> u32 {
   total
 }
 
+// Adds up the lanes from the lowest to `last`.
+pub inline fn sum_through(row: Row, last: u8) -> u32 {
+  proved require last < lanes
+
+  claim result == row[..last + 1].sum()
+
+  kept = of(lane => if counting[lane] <= last { row[lane] } else { 0 })
+  prove every count in 0..lanes + 1 { kept[..count].sum() == row[..min(count, last + 1)].sum() }
+  sum(kept)
+}
+
+// Returns a forecast's rank in an order.
+pub inline fn rank_of(order: Row, forecast: u8, forecasts: ProofOnly<Int>) -> u8 {
+  proved require is_order(order, forecasts), forecast < forecasts
+
+  claim result < forecasts and order[result] == forecast
+
+  proof order_has_each_once(order, forecasts)
+  u8(masks.first_set_bit(masks.bitmask_x64(lane => order[lane] == forecast)))
+}
+
 // Returns how many lanes have a byte.
 pub inline fn count_of(row: Row, byte: u8) -> Int {
   claim result == row.count(own => own == byte)
@@ -84,12 +105,50 @@ pub inline fn count_of(row: Row, byte: u8) -> Int {
 // Folds each lane with all the lower ones. `join(own, lower)` has to allow any grouping, and leave
 // `own` as it is if `lower` is 0.
 pub inline fn scan(row: Row, join: fn(u8, u8) -> u8) -> Row {
-  by_fours = join_lower(join_lower(row, 1, join), 2, join)
-  by_sixteens = join_lower(join_lower(by_fours, 4, join), 8, join)
-  join_lower(join_lower(by_sixteens, 16, join), 32, join)
+  claim every lane in 0..lanes { result[lane] == folded(row, lane, lanes, join) }
+
+  by_twos = join_lower(row, 1, join)
+  prove every lane in 0..lanes { by_twos[lane] == folded(row, lane, 2, join) }
+  by_fours = join_lower(by_twos, 2, join)
+  prove every lane in 0..lanes { by_fours[lane] == folded(row, lane, 4, join) }
+  by_eights = join_lower(by_fours, 4, join)
+  prove every lane in 0..lanes { by_eights[lane] == folded(row, lane, 8, join) }
+  by_sixteens = join_lower(by_eights, 8, join)
+  prove every lane in 0..lanes { by_sixteens[lane] == folded(row, lane, 16, join) }
+  by_halves = join_lower(by_sixteens, 16, join)
+  prove every lane in 0..lanes { by_halves[lane] == folded(row, lane, 32, join) }
+  join_lower(by_halves, 32, join)
 }
 
+// The fold of the `width` lanes that end with `lane`.
+pub spec fn folded(row: Row, lane: Int, width: Int, join: fn(u8, u8) -> u8) -> u8 {
+  decreases width
+
+  if not (0 <= lane < lanes) { return 0 }
+  if width <= 1 { return row[lane] }
+  join(folded(row, lane, width / 2, join), folded(row, lane - width / 2, width / 2, join))
+}
+
+// Returns each lane plus all the lower ones, or 255 if that's more.
+pub inline fn running_sums(row: Row) -> Row {
+  claim every lane in 0..lanes { result[lane] == min(row[..lane + 1].sum(), 255) }
+
+  prove every lane in 0..lanes {
+    folded(row, lane, lanes, add_saturating) == min(row[..lane + 1].sum(), 255)
+  } by {
+    folds_are_sums(row, lane, 6)
+  }
+
+  scan(row, add_saturating)
+}
+
+inline fn add_saturating(own: u8, lower: u8) -> u8 { own.saturating_add(lower) }
+
 inline fn join_lower(row: Row, distance: Lane64, join: fn(u8, u8) -> u8) -> Row {
+  claim every lane in 0..lanes {
+    result[lane] == join(row[lane], if lane >= distance { row[lane - distance] } else { 0 })
+  }
+
   lower = shift_up(row, distance)
   of(lane => join(row[lane], lower[lane]))
 }

@@ -1,5 +1,5 @@
 test "a scan gives running sums" (row: Row) {
-  sums = scan(row, (own, lower) => own.saturating_add(lower))
+  sums = running_sums(row)
   for lane in 0..lanes {
     expect sums[lane] == min(row[..lane + 1].sum(byte => Int(byte)), 255)
   }

@@ -81,3 +81,21 @@ pub proof fn picking_keeps_order(picked: Row, row: Row, indexes: Row, forecasts:
 
   claim is_order(picked, forecasts)
 }
+
+spec fn sum_below(row: Row, lane: Int) -> Int { row[..lane.clamp(0, lanes)].sum() }
+
+proof fn folds_are_sums(row: Row, lane: Int, doublings: Int) {
+  require lane < lanes, 0 <= doublings <= 6
+  decreases doublings
+
+  spec sum = sum_below(row, lane + 1) - sum_below(row, lane + 1 - (1 << doublings))
+
+  claim sum >= 0 and folded(row, lane, 1 << doublings, add_saturating) == min(sum, 255)
+
+  if doublings > 0 {
+    half = 1 << (doublings - 1)
+    prove 1 << doublings == 2 * half and half >= 1
+    folds_are_sums(row, lane, doublings - 1)
+    folds_are_sums(row, lane - half, doublings - 1)
+  }
+}

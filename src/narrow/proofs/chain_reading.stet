@@ -1,0 +1,32 @@
+part of chain_reading
+
+spec fn Cells.are_at(self, place: Place, hour: Int) -> Bool {
+  @gaps == place.gaps
+    and @stride == 4 * place.layout.lanes
+    and @outermost == place.grid.edge_level - keying.padding
+    and @lowest == place.lowest_after(hour)
+    and every rank in 0..lanes {
+      @has_gap[rank] == if 0 < rank < place.forecasts { 0xff } else { 0 }
+    }
+}
+
+spec fn Place.are_gaps(self, hour: Int, gaps: Row) -> Bool {
+  gaps[0] == 0 and every rank in 1..@forecasts {
+    gaps[rank] == (@gaps.get(hour * 4 * @layout.lanes + rank) else 0)
+  }
+}
+
+proof fn Place.gaps_add_up(self, hour: Int, gaps: Row, rank: Int) {
+  require @are_gaps(hour, gaps), 0 <= rank < @forecasts
+  decreases rank
+
+  claim gaps[..rank + 1].sum() == @height(hour, rank)
+
+  if rank > 0 { @gaps_add_up(hour, gaps, rank - 1) }
+}
+
+spec fn are_ranks_in(ranks: [u8], order: Row, forecasts: Int) -> Bool {
+  forecasts <= ranks.size == lanes and every forecast in 0..forecasts {
+    ranks[forecast] < forecasts and order[ranks[forecast]] == forecast
+  }
+}
