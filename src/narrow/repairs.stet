@@ -4,7 +4,7 @@
 // how many forecasts its own passed on the way down to it. A skip is a rank's passes less those
 // of the rank below it in its tier.
 
-part proofs/repairs
+part proofs/repairs, proofs/sorting
 
 import masks
 import ./rows { Row, is_order, lanes }
@@ -29,6 +29,26 @@ spec fn undone(passes: Row, moves: Int, rank: Int) -> Int {
   undone(passes, moves - 1, if rank < moves + passes[moves - 1] { rank - 1 } else { rank })
 }
 
+pub spec fn is_sorted(keys: Row) -> Bool {
+  every lane in 1..lanes { keys[lane - 1] <= keys[lane] }
+}
+
+// Whether the passes are what turns one order into another, each with its keys. A forecast has only
+// passed those with higher keys.
+pub spec fn is_repair(keys: Row, order: Row, passes: Row, old_keys: Row, old_order: Row) -> Bool {
+  opaque
+  are_passes(passes, lanes)
+    and (every rank in 0..lanes {
+      from = old_rank(passes, rank)
+      0 <= from < lanes and keys[rank] == old_keys[from] and order[rank] == old_order[from]
+    })
+    and every b in 0..lanes {
+      every a in 0..b {
+        keys[a] < keys[b] or old_rank(passes, a) < old_rank(passes, b)
+      }
+    }
+}
+
 // Each step of a repair waits for the last, so this many cells are repaired side by side.
 pub const batch_size = 4
 
@@ -47,27 +67,99 @@ pub inline fn count_descents(keys: Row) -> Int {
 // Sorts each row of keys, and its order along with it, and returns the passes. Equal keys stay in
 // the order that they had. It only swaps neighbors, since an order seldom needs to change much.
 pub inline fn sort(edit keys: Batch, edit orders: Batch) -> Batch {
-  var passes = empty_batch
-
-  // Any row is sorted after as many rounds of swaps as it has lanes.
-  for _ in 0..lanes / 4 {
-    for cell in 0..batch_size {
-      swap_pairs(edit keys[cell], edit orders[cell], edit passes[cell], even_partners)
-      swap_pairs(edit keys[cell], edit orders[cell], edit passes[cell], odd_partners)
-      swap_pairs(edit keys[cell], edit orders[cell], edit passes[cell], even_partners)
-      swap_pairs(edit keys[cell], edit orders[cell], edit passes[cell], odd_partners)
-    }
-
-    var descents = rows.zeros
-    for cell in 0..batch_size {
-      before = rows.shift_up(keys[cell], 1)
-      descents = rows.of(lane => descents[lane] | before[lane].saturating_sub(keys[cell][lane]))
-    }
-
-    if masks.bitmask_x64(lane => descents[lane] != 0) == 0 { break }
+  claim every cell in 0..batch_size {
+    is_sorted(keys[cell])
+      and is_repair(keys[cell], orders[cell], result[cell], (old keys)[cell], (old orders)[cell])
   }
 
+  var passes = empty_batch
+  prove every cell in 0..batch_size {
+    is_sorting(keys[cell], orders[cell], passes[cell], keys[cell], orders[cell], 0)
+  } by {
+    sorting_starts(keys[cell], orders[cell])
+  }
+
+  // Any row is sorted after as many rounds of swaps as it has lanes.
+  for turn in 0..lanes / 4 {
+    invariant every cell in 0..batch_size {
+      is_sorting(
+        keys[cell],
+        orders[cell],
+        passes[cell],
+        (old keys)[cell],
+        (old orders)[cell],
+        4 * turn,
+      )
+    }
+
+    for cell in 0..batch_size {
+      invariant every other in 0..batch_size {
+        is_sorting(
+          keys[other],
+          orders[other],
+          passes[other],
+          (old keys)[other],
+          (old orders)[other],
+          4 * turn + if other < cell { 4 } else { 0 },
+        )
+      }
+
+      swap_pairs(edit keys[cell], edit orders[cell], edit passes[cell], even_partners)
+      prove is_sorting(
+        keys[cell],
+        orders[cell],
+        passes[cell],
+        (old keys)[cell],
+        (old orders)[cell],
+        4 * turn + 1,
+      )
+      swap_pairs(edit keys[cell], edit orders[cell], edit passes[cell], odd_partners)
+      prove is_sorting(
+        keys[cell],
+        orders[cell],
+        passes[cell],
+        (old keys)[cell],
+        (old orders)[cell],
+        4 * turn + 2,
+      )
+      swap_pairs(edit keys[cell], edit orders[cell], edit passes[cell], even_partners)
+      prove is_sorting(
+        keys[cell],
+        orders[cell],
+        passes[cell],
+        (old keys)[cell],
+        (old orders)[cell],
+        4 * turn + 3,
+      )
+      swap_pairs(edit keys[cell], edit orders[cell], edit passes[cell], odd_partners)
+    }
+
+    if are_sorted(keys) { return passes }
+  }
+
+  prove every cell in 0..batch_size { is_sorted(keys[cell]) } by { sorting_ends(keys[cell]) }
   passes
+}
+
+inline fn are_sorted(keys: Batch) -> Bool {
+  claim if result {
+    every row in keys { is_sorted(row) }
+  }
+
+  var descents = rows.zeros
+  for cell in 0..batch_size {
+    invariant every done in 0..cell {
+      every lane in 1..lanes {
+        descents[lane] != 0 or keys[done][lane - 1] <= keys[done][lane]
+      }
+    }
+
+    own = keys[cell]
+    before = rows.shift_up(own, 1)
+    descents = rows.of(lane => descents[lane] | before[lane].saturating_sub(own[lane]))
+  }
+
+  masks.bitmask_x64(lane => descents[lane] != 0) == 0
 }
 
 // These pair lane 0 with 1, or lane 1 with 2, and so on. A lane that's left over is its own
@@ -76,6 +168,34 @@ const even_partners: Row = rows.of(lane => u8(lane ^ 1))
 const odd_partners: Row = rows.of(lane => u8((((lane + 1) ^ 1) - 1).clamp(0, lanes - 1)))
 
 inline fn swap_pairs(edit keys: Row, edit order: Row, edit passes: Row, partners: Row) {
+  proved require partners == even_partners or partners == odd_partners
+
+  spec parity = Int(partners == odd_partners)
+
+  claim every rounds in 0..lanes {
+    every first_keys: Row {
+      every first_order: Row {
+        if rounds % 2 == parity
+            and is_sorting(old keys, old order, old passes, first_keys, first_order, rounds) {
+          is_sorting(keys, order, passes, first_keys, first_order, rounds + 1)
+        }
+      }
+    }
+  } by {
+    one_more_round(
+      keys,
+      order,
+      passes,
+      old keys,
+      old order,
+      old passes,
+      first_keys,
+      first_order,
+      rounds,
+    )
+  }
+
+  prove every lane in 0..lanes { partners[lane] == partner(lane, parity) }
   is_lower = rows.of(lane => u8(rows.counting[lane] < partners[lane]))
   other_keys = rows.pick(keys, partners)
   other_order = rows.pick(order, partners)
@@ -85,13 +205,24 @@ inline fn swap_pairs(edit keys: Row, edit order: Row, edit passes: Row, partners
     if is_lower[lane] == 1 { min(own, other) } else { max(own, other) }
   })
 
+  prove every lane in 0..lanes { sorted[lane] == keys[source(keys, parity, lane)] }
   for lane in 0..lanes {
+    invariant every later in lane..lanes {
+      order[later] == (old order)[later] and passes[later] == (old passes)[later]
+    }
+
+    invariant every done in 0..lane {
+      from = source(keys, parity, done)
+      order[done] == (old order)[from] and passes[done] == (old passes)[from] +% u8(from > done)
+    }
+
     has_moved = sorted[lane] != keys[lane]
     order[lane] = if has_moved { other_order[lane] } else { order[lane] }
     passes[lane] = if has_moved { other_passes[lane] +% is_lower[lane] } else { passes[lane] }
   }
 
   keys = sorted
+  prove is_round(keys, order, passes, old keys, old order, old passes, parity)
 }
 
 // In a row of tier starts, a lane has this if its rank is the lowest in its tier, and otherwise 0.
