@@ -37,35 +37,48 @@ pub fn Place.new(hours: Size) -> Place {
 
 // Whether a place has the level of each of its values, and keys to sort them by.
 pub spec fn Place.is_for(self, header: Header, values: [F32]) -> Bool {
-  @lowest.size == header.shape.hours and every hour in 0..@lowest.size {
+  @lowest.size == header.shape.hours and @moves_slowly() and every hour in 0..@lowest.size {
     cell = cell_of(values, header.shape.forecasts, hour)
     has_levels(@lowest[hour], @heights[hour], header.grid, cell)
       and are_keys_for(@keys[hour], @heights[hour], header.thresholds, cell)
   }
 }
 
+pub spec fn Place.moves_slowly(self) -> Bool {
+  every hour in 1..@lowest.size { -128 <= @lowest[hour] - @lowest[hour - 1] < 128 }
+}
+
 pub spec fn has_levels(lowest: i32, heights: Row, grid: Grid, cell: [F32]) -> Bool {
   opaque
-  cell.size <= lanes and every forecast, value in cell {
+  cell.size <= lanes and has_zero(heights, cell.size) and every forecast, value in cell {
     value.abs() < grid.edge and lowest + heights[forecast] == grid.even_level(value)
   }
 }
 
+pub spec fn has_zero(heights: Row, forecasts: Int) -> Bool {
+  any forecast in 0..min(forecasts, lanes) { heights[forecast] == 0 }
+}
+
 // Sorting by these keys sorts by level, and by the side of every threshold. So forecasts with the
-// same key can swap ranks without changing their values.
+// same key can swap ranks without changing their values. Nothing else parts two keys.
 pub spec fn are_keys_for(keys: Row, heights: Row, thresholds: [Threshold], cell: [F32]) -> Bool {
   opaque
   cell.size <= lanes
     and (every lane in 0..lanes { (keys[lane] == padding) == (lane >= cell.size) })
     and every a in 0..cell.size {
       every b in 0..cell.size {
-        if keys[a] <= keys[b] {
-          heights[a] <= heights[b] and every threshold in thresholds {
-            threshold.side_of(cell[a]) <= threshold.side_of(cell[b])
+        (keys[a] == keys[b] or heights[a] != heights[b] or are_parted(thresholds, cell[a], cell[b]))
+          and if keys[a] <= keys[b] {
+            heights[a] <= heights[b] and every threshold in thresholds {
+              threshold.side_of(cell[a]) <= threshold.side_of(cell[b])
+            }
           }
-        }
       }
     }
+}
+
+pub spec fn are_parted(thresholds: [Threshold], a: F32, b: F32) -> Bool {
+  any threshold in thresholds { threshold.side_of(a) != threshold.side_of(b) }
 }
 
 // Scratch space. `levels` and `sides` have an item for each of a place's values, and a spare row.
@@ -302,9 +315,9 @@ pub inline fn used_lanes(forecasts: Size) -> Row {
 // Sets each cell's lowest level, its heights, and its keys as they are before any threshold. A
 // height that's too large for a key is kept as `padding`.
 inline fn find_heights(levels: [i32], forecasts: Size, upcoming: [F32], edit place: Place) -> Bool {
-  require forecasts <= lanes, levels.size == place.lowest.size * forecasts + lanes
+  require 1 <= forecasts <= lanes, levels.size == place.lowest.size * forecasts + lanes
 
-  claim place.lowest.size == old place.lowest.size
+  claim place.lowest.size == old place.lowest.size and result == place.moves_slowly()
   claim every hour in 0..place.lowest.size {
     are_heights(
       place.keys[hour],
@@ -340,6 +353,11 @@ inline fn find_heights(levels: [i32], forecasts: Size, upcoming: [F32], edit pla
 
     for lane in 0..lanes {
       invariant every done in 0..lane { least <= cell[done] }
+      invariant if lane == 0 {
+        least == i32.max_value()
+      } else {
+        any done in 0..min(lane, forecasts) { least == cell[done] }
+      }
 
       least = min(least, cell[lane])
     }

@@ -49,6 +49,24 @@ pub spec fn is_repair(keys: Row, order: Row, passes: Row, old_keys: Row, old_ord
     }
 }
 
+// Whether the passes leave alone the lanes at the end that have the highest key.
+pub spec fn spares_padding(passes: Row, old_keys: Row) -> Bool {
+  opaque
+  every forecasts in 0..lanes + 1 {
+    if every lane in forecasts..lanes { old_keys[lane] == 255 } { are_passes(passes, forecasts) }
+  }
+}
+
+// Whether the lowest `count` ranks have the skips for these passes.
+pub spec fn are_skips(skips: [u8], starts: [u8], passes: Row, count: Int) -> Bool {
+  count <= min(min(skips.size, starts.size), lanes) and every rank in 0..count {
+    below = if rank > 0 and starts[rank] == 0 { passes[rank - 1] } else { 0 }
+    (starts[rank] == 0 or starts[rank] == tier_start)
+      and passes[rank] < lanes
+      and skips[rank] == passes[rank] - below
+  }
+}
+
 // Each step of a repair waits for the last, so this many cells are repaired side by side.
 pub const batch_size = 4
 
@@ -67,6 +85,7 @@ pub inline fn count_descents(keys: Row) -> Int {
 // Sorts each row of keys, and its order along with it, and returns the passes. Equal keys stay in
 // the order that they had. It only swaps neighbors, since an order seldom needs to change much.
 pub inline fn sort(edit keys: Batch, edit orders: Batch) -> Batch {
+  claim every cell in 0..batch_size { spares_padding(result[cell], (old keys)[cell]) }
   claim every cell in 0..batch_size {
     is_sorted(keys[cell])
       and is_repair(keys[cell], orders[cell], result[cell], (old keys)[cell], (old orders)[cell])
@@ -229,6 +248,11 @@ inline fn swap_pairs(edit keys: Row, edit order: Row, edit passes: Row, partners
 pub const tier_start: u8 = 0x80
 
 pub inline fn skips_of(passes: Row, starts: Row) -> Row {
+  claim every lane in 0..lanes {
+    result[lane]
+      == passes[lane] -% if lane > 0 and starts[lane] == 0 { passes[lane - 1] } else { 0 }
+  }
+
   below = rows.shift_up(passes, 1)
   rows.of(lane => if starts[lane] == 0 { passes[lane] -% below[lane] } else { passes[lane] })
 }
@@ -237,10 +261,22 @@ pub inline fn skips_of(passes: Row, starts: Row) -> Row {
 // that bit has reached the start of its tier. Skips that no encoder wrote give arbitrary passes.
 pub inline fn passes_of(skips: Row, starts: Row) -> Row {
   claim every lane in 0..lanes { result[lane] < tier_start }
+  claim every passes: Row {
+    every rank in 0..lanes {
+      if are_skips(skips, starts, passes, rank + 1) { result[rank] == passes[rank] }
+    }
+  } by {
+    folds_are_passes(marked_of(skips, starts), skips, starts, passes, rank, 6)
+  }
 
-  marked = rows.of(lane => skips[lane] | starts[lane])
-  sums = rows.scan(marked, (own, lower) => if own < tier_start { own +% lower } else { own })
+  sums = rows.scan(marked_of(skips, starts), add_in_tier)
   rows.of(lane => sums[lane] & ~tier_start)
+}
+
+inline fn marked_of(skips: Row, starts: Row) -> Row { rows.of(lane => skips[lane] | starts[lane]) }
+
+inline fn add_in_tier(own: u8, lower: u8) -> u8 {
+  if own < tier_start { own +% lower } else { own }
 }
 
 // Undoing needs fewer registers than sorting, so it can have more cells side by side.

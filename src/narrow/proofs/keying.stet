@@ -6,6 +6,7 @@ part of keying
 spec fn are_heights(keys: Row, heights: Row, lowest: i32, levels: [i32]) -> Bool {
   opaque
   levels.size <= lanes
+    and has_zero(heights, levels.size)
     and (every lane in levels.size..lanes { keys[lane] == padding })
     and every lane, level in levels {
       keys[lane] == heights[lane] and heights[lane] == min(level - lowest, padding)
@@ -24,6 +25,7 @@ spec fn are_keys_so_far(
 ) -> Bool {
   opaque
   cell.size <= lanes
+    and has_zero(heights, cell.size)
     and (every lane in cell.size..lanes { keys[lane] == padding })
     and (every lane, value in cell {
       value.abs() < grid.edge
@@ -32,9 +34,11 @@ spec fn are_keys_so_far(
     and every a in 0..cell.size {
       every b in 0..cell.size {
         if cell[a] <= cell[b] and keys[a] < padding and keys[b] < padding {
-          0 <= heights[b] - heights[a] <= keys[b] - keys[a] and every threshold in thresholds {
-            threshold.side_of(cell[b]) - threshold.side_of(cell[a]) <= keys[b] - keys[a]
-          }
+          (keys[b] - keys[a] == heights[b] - heights[a] or are_parted(thresholds, cell[a], cell[b]))
+            and 0 <= heights[b] - heights[a] <= keys[b] - keys[a]
+            and every threshold in thresholds {
+              threshold.side_of(cell[b]) - threshold.side_of(cell[a]) <= keys[b] - keys[a]
+            }
         }
       }
     }
@@ -123,6 +127,17 @@ proof fn raising_keeps_keys(
   require are_keys_so_far(before, heights, lowest, grid, thresholds[..index], cell)
 
   claim are_keys_so_far(keys, heights, lowest, grid, thresholds[..index + 1], cell)
+
+  prove every a in 0..cell.size {
+    every b in 0..cell.size {
+      if are_parted(thresholds[..index], cell[a], cell[b])
+          or thresholds[index].side_of(cell[a]) != thresholds[index].side_of(cell[b]) {
+        are_parted(thresholds[..index + 1], cell[a], cell[b])
+      }
+    }
+  } by {
+    prove identical(thresholds[..index + 1], thresholds[..index] + [thresholds[index]])
+  }
 }
 
 proof fn keys_are_finished(

@@ -156,3 +156,31 @@ proof fn sums_show_the_end(ranks: UndoBatch, reaches: UndoBatch, passes: UndoBat
       and (total > 2016 * count or every cell in 0..count { ranks[cell].sum() == 2016 })
   }
 }
+
+// A fold either has reached the start of its tier, or has the passes that its lanes added.
+proof fn folds_are_passes(
+  marked: Row,
+  skips: Row,
+  starts: Row,
+  passes: Row,
+  rank: Int,
+  doublings: Int,
+) {
+  require are_skips(skips, starts, passes, rank + 1), 0 <= doublings <= 6
+  require every lane in 0..lanes { marked[lane] == skips[lane] | starts[lane] }
+  decreases doublings
+
+  spec sum = rows.folded(marked, rank, 1 << doublings, add_in_tier)
+  spec own = passes.get(rank) else 0
+
+  claim sum == tier_start + own or sum == own - (passes.get(rank - (1 << doublings)) else 0)
+
+  if doublings > 0 {
+    half = 1 << (doublings - 1)
+    prove 1 << doublings == 2 * half and half >= 1
+    folds_are_passes(marked, skips, starts, passes, rank, doublings - 1)
+    folds_are_passes(marked, skips, starts, passes, rank - half, doublings - 1)
+  } else if rank >= 0 {
+    prove skips[rank] < lanes and marked[rank] == skips[rank] + starts[rank]
+  }
+}

@@ -49,7 +49,9 @@ spec fn is_sorting(
   first_order: Row,
   rounds: Int,
 ) -> Bool {
-  is_repair(keys, order, passes, first_keys, first_order) and has_progress(keys, rounds)
+  is_repair(keys, order, passes, first_keys, first_order)
+    and spares_padding(passes, first_keys)
+    and has_progress(keys, rounds)
 }
 
 proof fn sorting_starts(keys: Row, order: Row) {
@@ -103,7 +105,7 @@ proof fn one_more_round(
 
 // The passes still say where each forecast came from.
 
-proof fn neighbors_keep_their_order(passes: Row, rank: Int) {
+pub proof fn neighbors_keep_their_order(passes: Row, rank: Int) {
   require 0 <= rank < lanes - 1
 
   claim (old_rank(passes, rank) < old_rank(passes, rank + 1)) == (passes[rank] <= passes[rank + 1])
@@ -174,7 +176,10 @@ proof fn round_keeps_repair(
   require is_round(keys, order, passes, keys_before, order_before, passes_before, parity)
   require is_repair(keys_before, order_before, passes_before, first_keys, first_order)
 
+  require spares_padding(passes_before, first_keys)
+
   claim is_repair(keys, order, passes, first_keys, first_order)
+  claim spares_padding(passes, first_keys)
 
   prove are_passes(passes_before, lanes)
   prove every lane in 0..lanes - 1 {
@@ -185,6 +190,15 @@ proof fn round_keeps_repair(
 
   prove are_swapped_passes(passes, passes_before, keys_before, parity)
   prove are_passes(passes, lanes)
+  prove every forecasts in 0..lanes + 1 {
+    if every lane in forecasts..lanes { first_keys[lane] == 255 } { are_passes(passes, forecasts) }
+  } by {
+    prove are_passes(passes_before, forecasts)
+    prove every lane in forecasts..lanes { keys_before[lane] == 255 } by {
+      spare_lanes_stay(passes_before, forecasts, lane, lane)
+    }
+  }
+
   prove every lane in 0..lanes {
     old_rank(passes, lane) == old_rank(passes_before, source(keys_before, parity, lane))
   } by {
