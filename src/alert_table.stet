@@ -18,6 +18,7 @@ import cursor { Cursor }
 import leb128
 import cursor/low_bits
 import ./alerts { Counts, Tally, Threshold }
+import ./header { Header, Shape }
 import ./neighbors { cell_of }
 import ./unreadable { Unreadable }
 
@@ -103,6 +104,20 @@ pub spec fn are_rows_for(
   are_pairs(bytes, hours, thresholds.size) and every index, threshold in thresholds {
     every hour in 0..hours {
       counts_in(bytes, hours, index, hour) == threshold.counts(cell_of(values, forecasts, hour))
+    }
+  }
+}
+
+// The same, for the first places of some values.
+pub spec fn are_rows_of_places(bytes: [u8], header: Header, values: [F32], places: Int) -> Bool {
+  opaque
+  Shape { hours, forecasts, .. } = header.shape
+  are_pairs(bytes, hours, places * header.thresholds.size) and every place in 0..places {
+    every index, threshold in header.thresholds {
+      every hour in 0..hours {
+        counts_in(bytes, hours, place * header.thresholds.size + index, hour)
+          == threshold.counts(cell_of(cell_of(values, hours * forecasts, place), forecasts, hour))
+      }
     }
   }
 }

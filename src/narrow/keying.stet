@@ -44,6 +44,23 @@ pub spec fn Place.is_for(self, header: Header, values: [F32]) -> Bool {
   }
 }
 
+// The part of that which sorting relies on.
+pub spec fn Place.is_sortable(self, hours: Int, forecasts: Int) -> Bool {
+  @lowest.size == hours
+    and @moves_slowly()
+    and every hour in 0..hours { are_sortable(@keys[hour], @heights[hour], forecasts) }
+}
+
+pub spec fn are_sortable(keys: Row, heights: Row, forecasts: Int) -> Bool {
+  opaque
+  forecasts <= lanes
+    and has_zero(heights, forecasts)
+    and (every lane in 0..lanes { (keys[lane] == padding) == (lane >= forecasts) })
+    and every a in 0..forecasts {
+      every b in 0..forecasts { keys[a] > keys[b] or heights[a] <= heights[b] }
+    }
+}
+
 pub spec fn Place.moves_slowly(self) -> Bool {
   every hour in 1..@lowest.size { -128 <= @lowest[hour] - @lowest[hour - 1] < 128 }
 }

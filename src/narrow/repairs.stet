@@ -49,6 +49,11 @@ pub spec fn is_repair(keys: Row, order: Row, passes: Row, old_keys: Row, old_ord
     }
 }
 
+// Whether `order` is what the passes make of `start`.
+pub spec fn is_moved(order: Row, start: Row, passes: Row) -> Bool {
+  every rank in 0..lanes { start.get(old_rank(passes, rank)) == order[rank] }
+}
+
 // Whether the passes leave alone the lanes at the end that have the highest key.
 pub spec fn spares_padding(passes: Row, old_keys: Row) -> Bool {
   opaque

@@ -44,6 +44,8 @@ pub inline fn load(bytes: [u8], at: Size) -> Row {
 }
 
 pub inline fn store(edit bytes: [u8], at: Size, row: Row) {
+  claim bytes[at..at + lanes] == row[..] and bytes[..at] == (old bytes)[..at]
+
   edit own = bytes[at..at + lanes]
   for lane in 0..lanes { own[lane] = row[lane] }
 }

@@ -237,6 +237,35 @@ pub proof fn next_pair(
   pairs_join(before, index, pair, 1, hours)
 }
 
+pub proof fn next_place(rows: [u8], before: [u8], header: Header, values: [F32], place: Size) {
+  require before.is_prefix_of(rows), are_rows_of_places(before, header, values, place)
+  require are_rows_for(
+    rows[before.size..],
+    header.thresholds,
+    cell_of(values, header.shape.hours * header.shape.forecasts, place),
+    header.shape.hours,
+    header.shape.forecasts,
+  )
+
+  claim are_rows_of_places(rows, header, values, place + 1)
+
+  Shape { hours, forecasts, .. } = header.shape
+  count = header.thresholds.size
+  prove rows == before + rows[before.size..]
+  pairs_join(before, place * count, rows[before.size..], count, hours)
+  prove every done in 0..place + 1 {
+    every index, threshold in header.thresholds {
+      every hour in 0..hours {
+        counts_in(rows, hours, done * count + index, hour)
+          == threshold.counts(cell_of(cell_of(values, hours * forecasts, done), forecasts, hour))
+      }
+    }
+  } by {
+    prove done == place or 0 <= done * count + index < place * count
+    cases done == place
+  }
+}
+
 spec fn is_suffix(bytes: [u8], whole: [u8]) -> Bool {
   bytes.size <= whole.size and bytes == whole[whole.size - bytes.size..]
 }

@@ -174,3 +174,18 @@ proof fn sides_are_counted(sides: Row, threshold: Threshold, cell: [F32], count:
 
   if count > 0 { sides_are_counted(sides, threshold, cell, count - 1) }
 }
+
+pub proof fn Place.can_be_sorted(self, header: Header, values: [F32]) {
+  require @is_for(header, values), values.size == header.shape.hours * header.shape.forecasts
+
+  claim @is_sortable(header.shape.hours, header.shape.forecasts)
+
+  prove every hour in 0..header.shape.hours {
+    are_sortable(@keys[hour], @heights[hour], header.shape.forecasts)
+  } by {
+    cell = cell_of(values, header.shape.forecasts, hour)
+    prove cell.size == header.shape.forecasts
+    prove has_levels(@lowest[hour], @heights[hour], header.grid, cell)
+    prove are_keys_for(@keys[hour], @heights[hour], header.thresholds, cell)
+  }
+}

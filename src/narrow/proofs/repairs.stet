@@ -184,3 +184,13 @@ proof fn folds_are_passes(
     prove skips[rank] < lanes and marked[rank] == skips[rank] + starts[rank]
   }
 }
+
+pub proof fn moving_keeps_order(order: Row, start: Row, passes: Row, forecasts: Int) {
+  require is_order(start, forecasts), are_passes(passes, forecasts), is_moved(order, start, passes)
+
+  claim is_order(order, forecasts)
+
+  ranks = old_rank_row(passes, lanes)
+  old_ranks_are_an_order(ranks, passes, forecasts)
+  rows.picking_keeps_order(order, start, ranks, forecasts)
+}
