@@ -143,8 +143,48 @@ pub fn write(tallies: [Tally], edit out: List<u8>) {
   proof one_pair(out[old out.size..], tallies.size)
 }
 
-// Writes them as a short pair if they can be one. If every hour has the same tally, it's enough to
-// pass one.
+// Writes one place's rows, from a series of tallies for each threshold.
+pub fn write_place(
+  tallies: [List<Tally>],
+  edit out: List<u8>,
+  header: ProofOnly<Header>,
+  values: ProofOnly<[F32]>,
+) {
+  spec hours = header.shape.hours
+  spec forecasts = header.shape.forecasts
+
+  proved require tallies.size == header.thresholds.size and every index, series in tallies {
+    series.size == hours and every hour, tally in series {
+      tally.counts() == header.thresholds[index].counts(cell_of(values, forecasts, hour))
+    }
+  }
+
+  claim (old out).is_prefix_of(out)
+    and are_rows_for(out[old out.size..], header.thresholds, values, hours, forecasts)
+
+  spec start = out.size
+  proof no_pairs(hours)
+  for index, series in tallies {
+    invariant (old out).is_prefix_of(out)
+      and are_rows_for(out[start..], header.thresholds[..index], values, hours, forecasts)
+
+    spec before = out
+    write(series, edit out)
+    proof next_pair(
+      out[start..],
+      before[start..],
+      out[before.size..],
+      header.thresholds,
+      index,
+      values,
+      hours,
+      forecasts,
+    )
+  }
+}
+
+// Writes a pair of rows as a short one if it can be. If every hour has the same tally, it's enough
+// to pass one.
 pub inline fn write_short(tallies: [Tally], edit out: List<u8>) {
   require not tallies.is_empty()
 

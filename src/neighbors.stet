@@ -12,9 +12,15 @@ pub type ForecastCount = Int where 1 <= it <= max_forecasts
 // The slot that a cell will be kept in, and the slots of its two neighbors.
 pub data Slots { own: Size, earlier: Size, beside: Size }
 
+pub inline fn Slots.are_below(self, hours: Size) -> Bool {
+  @own < hours and @earlier < hours and @beside < hours
+}
+
 // A cell that lacks one neighbor uses the other twice. A block's first cell has neither, and uses
 // what its slot starts with.
 pub fn Slots.new(place_in_block: Size, hour: Size) -> Slots {
+  claim result.own == hour and result.earlier <= hour and result.beside <= hour
+
   earlier = max(hour - 1, 0)
   Slots { own: hour, earlier, beside: if place_in_block > 0 { hour } else { earlier } }
 }

@@ -1,11 +1,21 @@
 // Which forecast holds each rank. The decoder can only build an order through this module, so no
 // input can make it lose a forecast or repeat one.
 
+part proofs/rank_order
+
 import ./neighbors { ForecastCount, max_forecasts }
 
 // The forecasts' numbers, from the lowest rank to the highest.
 pub type RankOrder { pub readonly forecasts: List<u8> } where forecasts.size <= max_forecasts
   claim every forecast in 0..@forecasts.size { @forecasts.count_of(u8(forecast)) == 1 }
+
+// Whether a list has each forecast once. That's how the encoders' claims say it.
+pub spec fn is_order(order: [u8]) -> Bool {
+  opaque
+  every rank, forecast in order {
+    forecast < order.size and every lower in 0..rank { order[lower] != forecast }
+  }
+}
 
 // Returns the order in which each forecast's rank is its own number.
 pub fn RankOrder.new(size: ForecastCount) -> RankOrder {

@@ -11,9 +11,11 @@
 // To fill a tier, the decoder goes along the forecasts that have no rank yet, in the neighbor's
 // order. A skip is how many it passes over before it takes the next one.
 
+part proofs/ranks
+
 import ./entropy
-import ./neighbors { ForecastCount, Slots, max_forecasts }
-import ./rank_order { RankOrder }
+import ./neighbors { ForecastCount, Slots, cell_of, max_forecasts }
+import ./rank_order { RankOrder, is_order }
 import ./symbols { Tokens }
 import ./unreadable { Unreadable }
 
@@ -49,23 +51,54 @@ simd fn find_contexts(spread: [F32], activity: Activity, edit contexts: [u8]) {
 }
 
 pub type Writer {
-  forecasts: ForecastCount,
+  pub readonly forecasts: ForecastCount,
+  pub readonly hours: Size,
   slots: List<u8>,  // an order for each hour, end to end
   tiers: Tiers = Tiers {},
   earlier: Row = empty_row,  // the tier that each forecast of that neighbor's order belongs in
   beside: Row = empty_row,
   repair: Repair = Repair {},
   contexts: Row = empty_row,
-}
+} where slots.size == hours * forecasts
+  claim every slot in 0..@hours { is_order(cell_of(@slots, @forecasts, slot)) }
 
 pub fn Writer.new(hours: Size, forecasts: ForecastCount) -> Writer {
-  Writer { forecasts, slots: List.filled_by(hours * forecasts, i => u8(i % forecasts)) }
+  claim result.forecasts == forecasts and result.hours == hours
+
+  slots = List.filled_by(hours * forecasts, i => u8(i % forecasts))
+  prove every slot in 0..hours { is_order(cell_of(slots, forecasts, slot)) } by {
+    prove every rank in 0..forecasts { cell_of(slots, forecasts, slot)[rank] == rank } by {
+      prove (slot * forecasts + rank) % forecasts == rank
+    }
+  }
+
+  Writer { forecasts, hours, slots }
+}
+
+// The order that was last written to a slot.
+pub spec fn Writer.order(self, slot: Int) -> [u8] { cell_of(@slots, @forecasts, slot) }
+
+// Whether each forecast has a rank in a spread, and each tier has room for just those that do.
+pub spec fn are_ranks_in(ranks: [u8], spread: [F32]) -> Bool {
+  ranks.size == spread.size
+    and (every rank in ranks { rank < spread.size })
+    and (every value in spread { not value.is_nan() })
+    and every rank in 1..spread.size {
+      spread[rank - 1] == spread[rank] or ranks.count(own => own < rank) == rank
+    }
 }
 
 // Writes an order in which each forecast decodes to the same value as `spread[ranks[forecast]]`.
 // `ranks` may give equal forecasts the same rank.
 pub fn Writer.write(edit self, slots: Slots, spread: [F32], ranks: Row, edit out: Tokens) {
-  require spread.size == @forecasts
+  require spread.size == @forecasts, slots.are_below(@hours)
+  proved require are_ranks_in(ranks[..spread.size], spread)
+
+  claim @forecasts == old @forecasts and @hours == old @hours
+  claim @order(slots.own).size == @forecasts and is_order(@order(slots.own))
+  claim every rank, forecast in @order(slots.own) {
+    forecast < spread.size and spread[rank] == spread[ranks[forecast]]
+  }
 
   size = @forecasts
   @tiers.find(spread)
@@ -75,15 +108,24 @@ pub fn Writer.write(edit self, slots: Slots, spread: [F32], ranks: Row, edit out
   source = if is_beside { slots.beside } else { slots.earlier }
   out.add(source_context, u32(is_beside))
 
+  spec before = @slots
+  spec start = cell_of(@slots, size, source)
+  prove start == @slots.chunk(source, size) and is_order(start)
   if min(earlier_distance, beside_distance) == 0 {
     out.add(activity_context, 0)
     @slots.copy_items(source * size, slots.own * size, size)
+    proof one_slot_changed(@slots, before, size, @hours, slots.own, start)
+    proof tiers_give_values(@tiers, spread, ranks, start)
     return
   }
 
   wanted = if is_beside { @beside } else { @earlier }
+  proof tiers_have_room(@tiers, spread, ranks, start, wanted)
   activity = @repair.make(@tiers, @slots.chunk(source, size), wanted).bit_width()
+  proof placing_gives_order(@tiers, ranks, start, wanted, @repair.order)
   @slots.chunk(slots.own, size).copy_from(@repair.order[..size])
+  proof one_slot_changed(@slots, before, size, @hours, slots.own, @repair.order[..size])
+  proof tiers_give_values(@tiers, spread, ranks, @repair.order[..size])
   out.add(activity_context, u32(activity))
   find_contexts(spread, activity, edit @contexts[..size])
   out.add_all(@contexts[..size], @repair.skips[..size])
@@ -91,12 +133,21 @@ pub fn Writer.write(edit self, slots: Slots, spread: [F32], ranks: Row, edit out
 
 // Numbers a spread's tiers from 0, and has each one's lowest rank.
 type Tiers { of_rank: Row = empty_row, first_ranks: Row = empty_row }
+  claim @of_rank[0] == 0 and @first_ranks[0] == 0
 
 fn Tiers.find(edit self, spread: [F32]) {
-  require spread.size <= max_forecasts
+  require 1 <= spread.size <= max_forecasts
+
+  claim are_tiers(@of_rank, @first_ranks, spread, spread.size)
 
   var tier: u8 = 0
   for rank in 1..spread.size {
+    invariant @of_rank[0] == 0
+      and @first_ranks[0] == 0
+      and tier == @of_rank[rank - 1]
+      and tier < rank
+    invariant are_tiers(@of_rank, @first_ranks, spread, rank)
+
     // This is written ahead, so that it needs no branch. The last write to it is the right one.
     @first_ranks[tier + 1] = u8(rank)
     tier += u8(spread[rank] != spread[rank - 1])
@@ -109,8 +160,14 @@ fn Tiers.find(edit self, spread: [F32]) {
 fn Tiers.fit(self, order: [u8], ranks: Row, edit wanted: Row) -> Int {
   require order.size <= max_forecasts
 
+  claim every rank, forecast in order { wanted[rank] == @of_rank[ranks[forecast]] }
+  claim result >= 0 and (result == 0) == @all_fit(order, ranks)
+
   var distance = 0
   for rank, forecast in order {
+    invariant every done in 0..rank { wanted[done] == @of_rank[ranks[order[done]]] }
+    invariant distance >= 0 and (distance == 0) == @all_fit(order[..rank], ranks)
+
     tier = @of_rank[ranks[forecast]]
     wanted[rank] = tier
     distance += (Int(tier) - @of_rank[rank]).abs()
@@ -125,10 +182,23 @@ type Repair { order: Row = empty_row, skips: [u32; max_forecasts + 1] = [0; max_
 // of the skips.
 fn Repair.make(edit self, tiers: Tiers, order: [u8], wanted: Row) -> u32 {
   require order.size <= max_forecasts
+  proved require tiers.have_room(wanted[..order.size])
+
+  claim every at, forecast in order { @order.get(tiers.place_of(wanted, at)) == forecast }
 
   passed = count_passed(wanted, order.size)
   var next_ranks = tiers.first_ranks, passed_so_far = empty_row, total: u32 = 0
   for at, forecast in order {
+    invariant every tier: u8 {
+      next_ranks[tier] == tiers.first_ranks[tier] + wanted[..at].count_of(tier)
+    }
+
+    invariant every done in 0..at { @order.get(tiers.place_of(wanted, done)) == order[done] }
+
+    prove every done in 0..at { tiers.place_of(wanted, done) != tiers.place_of(wanted, at) } by {
+      places_differ(tiers, wanted, order.size, done, at)
+    }
+
     tier = wanted[at]
     rank = next_ranks[tier]
     skip = passed[at] - passed_so_far[tier]

@@ -110,6 +110,8 @@ fn Sample.narrow_size(self, model: Model, trials: [List<F32>]) -> F64 {
 
 fn Sample.general_size(self, trials: [List<F32>]) -> F64 {
   drafts = parallel.map(trials, values => {
+    if values.any(value => not value.is_finite()) { panic("a narrow piece's values are finite") }
+
     var alert_rows = List<u8>()
     Draft.new(@header, values, edit alert_rows)
   })

@@ -104,6 +104,8 @@ fn Stretch.new(
 }
 
 simd fn find_not_finite(values: [F32]) -> Size? {
+  claim (result is none) == every value in values { value.is_finite() }
+
   for at, value in values {
     if not value.is_finite() { return at }
   }

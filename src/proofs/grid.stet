@@ -42,6 +42,19 @@ pub proof fn values_rise(grid: Grid, lower: i32, higher: i32) {
   sizes_rise(grid, i32(higher.abs()), i32(lower.abs()))
 }
 
+pub proof fn Grid.rounds_to_a_number(self, value: F32, same: F32) {
+  require value.is_finite(), value == same
+
+  claim @level(value) == @level(same) and @value(@level(value)).is_finite()
+
+  levels_rise(self, value, same)
+  levels_rise(self, same, value)
+  levels_rise(self, -F32.max_value(), value)
+  levels_rise(self, value, F32.max_value())
+  signs_are_kept(self, F32.max_value())
+  values_rise(self, @level(value), @level(value))
+}
+
 // With a limit of 0, that's every value.
 pub proof fn far_values_are_exact(grid: Grid, value: F32) {
   require value.is_finite(), value.abs() >= grid.edge
