@@ -145,3 +145,18 @@ pub proof fn Threshold.moves_toward(self, side: Int, before: F32, after: F32, or
 
   claim @side_of(after) == side and is_no_further(after, before, original)
 }
+
+// If values are in order of their sides, the counts say which side each is on.
+pub proof fn Threshold.counts_give_sides(self, values: [F32], rank: Int) {
+  require 0 <= rank < values.size
+  require every at in 1..values.size { @side_of(values[at - 1]) <= @side_of(values[at]) }
+  decreases values.size
+
+  claim @counts(values).side_of(values.size, rank) == @side_of(values[rank])
+
+  lower = values[..values.size - 1]
+  if lower.size > 0 {
+    @counts_give_sides(lower, min(rank, lower.size - 1))
+    @counts_give_sides(lower, lower.size - 1)
+  }
+}

@@ -17,6 +17,7 @@ import leb128
 import ../alert_table
 import ../header { Header, Shape, block_places }
 import ../neighbors { cell_of }
+import ../rank_order
 import ./keying { Keyer, Place }
 import ./lane_coding { Encoder, Offset, Rule, Token }
 import ./quads { Layout, spare_quads }

@@ -181,3 +181,72 @@ proof fn one_more_hour(
     prove 0 <= done * stride and done * stride + stride <= hour * stride
   }
 }
+
+// What a cell's numbers come to. Each rank has the level and the sides of the forecast that holds
+// it, and a tier starts just where one of those changes.
+pub proof fn ranks_have_own_values(
+  gaps: [u8],
+  skips: [u8],
+  starts: [u8],
+  place: Place,
+  hour: Size,
+  order: Row,
+  earlier: Row,
+  beside: Row,
+  header: Header,
+  values: [F32],
+  rank: Size,
+) {
+  spec forecasts = header.shape.forecasts
+  spec cell = cell_of(values, forecasts, hour)
+
+  require place.is_for(header, values),
+    hour < header.shape.hours,
+    rank < forecasts,
+    cell.size == forecasts
+  require is_cell(gaps, skips, starts, place, hour, forecasts, order, earlier, beside)
+
+  claim place.lowest[hour] + gaps[1..rank + 1].sum() == header.grid.even_level(cell[order[rank]])
+  claim every threshold in header.thresholds {
+    threshold.counts(cell).side_of(forecasts, rank) == threshold.side_of(cell[order[rank]])
+  }
+
+  claim if rank > 0 {
+    (starts[rank] != 0)
+      == (gaps[rank] != 0
+        or keying.are_parted(header.thresholds, cell[order[rank - 1]], cell[order[rank]]))
+  }
+
+  (keys, heights) = (place.keys[hour], place.heights[hour])
+  prove keying.has_levels(place.lowest[hour], heights, header.grid, cell)
+  prove keying.are_keys_for(keys, heights, header.thresholds, cell)
+  prove is_order(order, forecasts) and forecasts <= gaps.size == starts.size
+  prove every at in 0..forecasts { order[at] < forecasts }
+  prove heights[order[0]] == 0
+  prove every at in 1..forecasts {
+    keys[order[at - 1]] <= keys[order[at]]
+      and gaps[at] == heights[order[at]] - heights[order[at - 1]]
+      and (starts[at] == 0) == (keys[order[at - 1]] == keys[order[at]])
+  }
+
+  prove every at in 0..forecasts { gaps[1..at + 1].sum() == heights[order[at]] }
+
+  sorted = order[..forecasts].map(forecast => cell.get(forecast) else 0.0)
+  prove rank_order.is_order(order[..forecasts])
+  prove every threshold in header.thresholds {
+    threshold.counts(cell).side_of(forecasts, rank) == threshold.side_of(cell[order[rank]])
+  } by {
+    prove every at in 1..forecasts {
+      threshold.side_of(sorted[at - 1]) <= threshold.side_of(sorted[at])
+    }
+
+    threshold.counts_give_sides(sorted, rank)
+    rank_order.order_keeps_count(order[..forecasts], cell, sorted, value => value > threshold.value)
+    rank_order.order_keeps_count(
+      order[..forecasts],
+      cell,
+      sorted,
+      value => value == threshold.value,
+    )
+  }
+}
