@@ -31,6 +31,9 @@ pub type Archive {
   contents: Contents,
   probabilities: [F64; 256],  // for each count, since dividing takes longer than finding the count
 }
+  claim every count in 0..@contents.header.shape.forecasts + 1 {
+    identical(@probabilities[count], F64(count) / F64(@contents.header.shape.forecasts))
+  }
 
 // Checks an encoded ensemble's checksum, and finds its parts. A few bytes can stand for a huge
 // ensemble, so pass `max_values` if they're from someone you don't trust.
@@ -67,6 +70,12 @@ pub inline fn Archive.alert_count(self, place: Size, hour: Size, threshold: F32)
     fails UnknownThreshold | Unreadable {
   require place < @shape().places, hour < @shape().hours
 
+  claim if succeeds {
+    any index, known in @contents.header.thresholds {
+      known.value == threshold and result == @contents.counts(place, hour, index).above
+    }
+  }
+
   @contents.tally(place, hour, @find_threshold(threshold)).above
 }
 
@@ -75,10 +84,16 @@ pub inline fn Archive.alert_probability(self, place: Size, hour: Size, threshold
     fails UnknownThreshold | Unreadable {
   require place < @shape().places, hour < @shape().hours
 
+  claim if succeeds {
+    identical(result, F64(@alert_count(place, hour, threshold)) / F64(@shape().forecasts))
+  }
+
   @probabilities[@alert_count(place, hour, threshold)]
 }
 
 inline fn Archive.find_threshold(self, threshold: F32) -> Size {
+  claim if succeeds { result < @contents.header.thresholds.size }
+
   @contents.header.thresholds.find_where(known => known.value == threshold)
     else fail UnknownThreshold { threshold }
 }
@@ -86,6 +101,8 @@ inline fn Archive.find_threshold(self, threshold: F32) -> Size {
 // Returns one forecast's value at a place, for each hour.
 pub fn Archive.history(self, place: Size, forecast: Size) -> List<F32> fails Unreadable {
   require place < @shape().places, forecast < @shape().forecasts
+
+  claim if succeeds { result.size == @shape().hours }
 
   var history = List.filled(@shape().hours, F32(0))
   @contents.find_histories(place, forecast, edit history)
@@ -114,26 +131,62 @@ pub fn Archive.episodes(self, place: Size, forecast: Size, threshold: F32) -> Li
     fails UnknownThreshold | Unreadable {
   require place < @shape().places, forecast < @shape().forecasts
 
+  // The shortcuts give the history's own episodes, unless a forged file contradicts itself.
+  claim if succeeds
+      and @history(place, forecast) returns history
+      and @find_threshold(threshold) returns index {
+    above = history.map(value => value > threshold)
+    if @contents.counts_allow(place, index, above) { are_runs(result, above, above.size) }
+  }
+
   index = @find_threshold(threshold)
   if @contents.is_never_reached(place, index) { return [] }
 
   // Where the forecasts all agree at every hour, the alert counts say enough.
-  Shape { hours, forecasts, .. } = @shape()
+  forecasts = @shape().forecasts
   counts = @contents.alert_counts(place, index)
   if counts.all(count => count == 0 or count == forecasts) {
-    return find_runs(hours, hour => counts[hour] > 0)
+    return find_runs(counts, count => count > 0)
   }
 
-  history = @history(place, forecast)
-  find_runs(hours, hour => history[hour] > threshold)
+  find_runs(@history(place, forecast), value => value > threshold)
 }
 
-fn find_runs(hours: Size, is_above: fn(Int) -> Bool) -> List<Episode> {
-  var episodes = List<Episode>(), run = 0
-  for hour in 0..hours {
-    run = if is_above(hour) { run + 1 } else { 0 }
-    if run == 1 { episodes.push(Episode { first_hour: hour, hours: 0 }) }
-    if run > 0 { episodes[episodes.size - 1].hours = run }
+// Whether these are all the unbroken runs among the first hours, in order.
+spec fn are_runs(episodes: [Episode], is_above: [Bool], hours: Int) -> Bool {
+  hours <= is_above.size
+    and (every nth, episode in episodes {
+      end = episode.first_hour + episode.hours
+      episode.hours > 0
+        and end <= hours
+        and every later in episodes[nth + 1..] { end < later.first_hour }
+    })
+    and every hour in 0..hours {
+      is_above[hour] == any episode in episodes { 0 <= hour - episode.first_hour < episode.hours }
+    }
+}
+
+inline fn find_runs<T>(series: [T], is_above: fn(T) -> Bool) -> List<Episode> {
+  spec above = series.map(is_above)
+
+  claim are_runs(result, above, series.size)
+
+  var episodes = List<Episode>(), run: Size = 0
+  for hour, item in series {
+    invariant run <= hour and are_runs(episodes, above, hour - run)
+    invariant every done in hour - run..hour { above[done] }
+    invariant every episode in episodes { episode.first_hour + episode.hours < hour - run }
+
+    if is_above(item) {
+      run += 1
+    } else if run > 0 {
+      episodes.push(Episode { first_hour: hour - run, hours: run })
+      run = 0
+    }
+  }
+
+  if run > 0 {
+    episodes.push(Episode { first_hour: series.size - run, hours: run })
   }
 
   episodes

@@ -248,6 +248,46 @@ test "episodes are found where the forecasts all agree" {
   expect archive.episodes(0, forecast, 1.0) == [Episode { first_hour: 0, hours: 4 }]
 }
 
+// With so few forecasts and values, they often all agree, or are all on a threshold.
+test "episodes and counts are the plain ones, whichever way they're found" (
+  cells: [[u8; 2]; 6],
+  range: u8,
+) {
+  shape = Shape { places: 2, hours: 3, forecasts: 2 }
+  values = cells.flat_map(cell => cell.map(pick => F32(pick % (1 + range % 4))))
+  thresholds: List<F32> = [-1.0, 0.0, 0.5, 1.0, 2.0, 3.5]
+  archive = open(encode_each_way(values, shape, 2.0, thresholds))
+  for place in 0..2 {
+    own = values.chunk(place, 6).chunks(2).list()
+    for threshold in thresholds {
+      for forecast in 0..2 {
+        expect archive.episodes(place, forecast, threshold)
+          == plain_episodes(own.map(cell => cell[forecast]), threshold)
+      }
+
+      for hour, cell in own {
+        expect archive.alert_count(place, hour, threshold) == cell.count(value => value > threshold)
+      }
+    }
+  }
+}
+
+test "a threshold that's far out of reach counts all of a full row's forecasts, or none" {
+  shape = Shape { places: 1, hours: 2, forecasts: each(63, 64) }
+  thresholds: List<F32> = [
+    -F32.max_value(),
+    -131_072.0,
+    -131_071.0,
+    131_071.0,
+    131_072.0,
+    8_589_934_592.0,
+  ]
+  archive = open(encode_each_way(drifting(shape, 1), shape, 1.0, thresholds))
+  for threshold in thresholds {
+    expect archive.alert_probability(0, 1, threshold) == if threshold < 0.0 { 1.0 } else { 0.0 }
+  }
+}
+
 // This has two blocks, tallies above and on a threshold, repairs, and gaps with extra bits.
 fn sample_file() -> List<u8> {
   shape = Shape { places: 17, hours: 2, forecasts: 5 }

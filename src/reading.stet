@@ -2,7 +2,7 @@
 
 import cursor { Cursor }
 import ./alert_table { AlertTable }
-import ./alerts { Tally }
+import ./alerts { Counts, Tally }
 import ./entropy
 import ./envelope
 import ./header { Header, Shape, block_places }
@@ -96,8 +96,22 @@ fn Span.read(edit input: Cursor) -> Span {
   Span { start: input.position() - size, end: input.position() }
 }
 
+pub spec fn Contents.counts(self, place: Int, hour: Int, threshold: Int) -> Counts {
+  @alerts.counts(@file, place, hour, threshold)
+}
+
+// Whether the alert counts leave room for a forecast that's above a threshold at just these hours.
+pub spec fn Contents.counts_allow(self, place: Int, threshold: Int, is_above: [Bool]) -> Bool {
+  every hour, own in is_above {
+    above = @counts(place, hour, threshold).above
+    if own { above > 0 } else { above < @header.shape.forecasts }
+  }
+}
+
 pub inline fn Contents.tally(self, place: Size, hour: Size, threshold: Size) -> Tally {
   require place < @header.shape.places, threshold < @header.thresholds.size
+
+  claim if succeeds { result.counts() == @counts(place, hour, threshold) }
 
   @alerts.tally(@file, place, hour, threshold, u8(@header.shape.forecasts))
 }
@@ -106,12 +120,25 @@ pub inline fn Contents.tally(self, place: Size, hour: Size, threshold: Size) -> 
 pub fn Contents.is_never_reached(self, place: Size, threshold: Size) -> Bool {
   require place < @header.shape.places, threshold < @header.thresholds.size
 
+  claim every hour in 0..@header.shape.hours {
+    if result {
+      @counts(place, hour, threshold) == Counts { above: 0, on: 0 }
+    }
+  } by {
+    @alerts.steady_count_is_right(@file, place, hour, threshold)
+  }
+
   @alerts.steady_count(place, threshold) == 0
 }
 
 // Returns how many forecasts were above a threshold at a place, for each hour.
 pub fn Contents.alert_counts(self, place: Size, threshold: Size) -> List<u8> {
   require place < @header.shape.places, threshold < @header.thresholds.size
+
+  claim if succeeds {
+    result.size == @header.shape.hours
+      and every hour, count in result { count == @counts(place, hour, threshold).above }
+  }
 
   List.filled_by(@header.shape.hours, hour => @tally(place, hour, threshold).above)
 }
