@@ -8,6 +8,7 @@ pub module
 
 import system
 import ./src/header { Header }
+import ./src/narrow/quads
 import ./src/reading { Contents }
 import ./src/sampling
 import ./src/unreadable
@@ -69,6 +70,7 @@ UnknownThreshold is Shown {
 pub inline fn Archive.alert_count(self, place: Size, hour: Size, threshold: F32) -> Size
     fails UnknownThreshold | Unreadable {
   require place < @shape().places, hour < @shape().hours
+  claim never panics
 
   claim if succeeds {
     any index, known in @contents.header.thresholds {
@@ -83,6 +85,7 @@ pub inline fn Archive.alert_count(self, place: Size, hour: Size, threshold: F32)
 pub inline fn Archive.alert_probability(self, place: Size, hour: Size, threshold: F32) -> F64
     fails UnknownThreshold | Unreadable {
   require place < @shape().places, hour < @shape().hours
+  claim never panics
 
   claim if succeeds {
     identical(result, F64(@alert_count(place, hour, threshold)) / F64(@shape().forecasts))
@@ -101,6 +104,7 @@ inline fn Archive.find_threshold(self, threshold: F32) -> Size {
 // Returns one forecast's value at a place, for each hour.
 pub fn Archive.history(self, place: Size, forecast: Size) -> List<F32> fails Unreadable {
   require place < @shape().places, forecast < @shape().forecasts
+  claim never panics except [quads.escape_width]
 
   claim if succeeds { result.size == @shape().hours }
 
@@ -116,6 +120,7 @@ pub fn Archive.forecast(self, forecast: Size) -> List<F32> fails Unreadable {
   Shape { places, hours, .. } = @shape()
   var values = List.filled(places * hours, F32(0))
   values.parallel_chunks(@contents.job_places() * hours, (start, edit part) => {
+    proof job_has_whole_places(start, part.size, @contents.job_places(), hours, places)
     @contents.find_histories(start / hours, forecast, edit part)
   })
 
@@ -130,6 +135,7 @@ pub data Episode { first_hour: Size, hours: Size }
 pub fn Archive.episodes(self, place: Size, forecast: Size, threshold: F32) -> List<Episode>
     fails UnknownThreshold | Unreadable {
   require place < @shape().places, forecast < @shape().forecasts
+  claim never panics except [quads.escape_width]
 
   // The shortcuts give the history's own episodes, unless a forged file contradicts itself.
   claim if succeeds
@@ -196,12 +202,27 @@ inline fn find_runs<T>(series: [T], is_above: fn(T) -> Bool) -> List<Episode> {
 // whose value is `spread[rank]`.
 pub data Ranking { spread: List<F32>, order: List<u8> }
 
+spec fn Ranking.has_each_once(self, forecasts: Int) -> Bool {
+  @order.size == forecasts <= 255
+    and every forecast in 0..forecasts { @order.count_of(u8(forecast)) == 1 }
+}
+
 // Returns a place's spread and rank order for each hour.
 pub fn Archive.rankings(self, place: Size) -> List<Ranking> fails Unreadable {
   require place < @shape().places
+  claim if succeeds {
+    every ranking in result { ranking.has_each_once(@shape().forecasts) }
+  }
+
+  claim never panics except [quads.escape_width]
 
   var rankings = List<Ranking>()
-  @contents.each_ranking(place, (spread, order) => rankings.push(Ranking { spread, order }))
+  @contents.each_ranking(place, (spread, order) => {
+    invariant every ranking in rankings { ranking.has_each_once(@shape().forecasts) }
+
+    rankings.push(Ranking { spread, order })
+  })
+
   rankings
 }
 
@@ -211,8 +232,29 @@ pub fn Archive.decode(self) -> List<F32> fails Unreadable {
   place_size = shape.hours * shape.forecasts
   var values = List.filled(shape.places * place_size, F32(0))
   values.parallel_chunks(@contents.job_places() * place_size, (start, edit part) => {
+    proof job_has_whole_places(start, part.size, @contents.job_places(), place_size, shape.places)
     @contents.find_values(start / place_size, edit part)
   })
 
   values
+}
+
+proof fn job_has_whole_places(
+  start: Int,
+  size: Int,
+  job_places: Int,
+  place_size: Int,
+  places: Int,
+) {
+  require place_size > 0,
+    job_places > 0,
+    0 <= start < places * place_size,
+    start % (job_places * place_size) == 0
+  require size == min(job_places * place_size, places * place_size - start)
+
+  claim 1 <= size / place_size <= places - start / place_size
+
+  first = start / (job_places * place_size) * job_places
+  prove start == first * place_size and start / place_size == first
+  prove size == min(job_places, places - first) * place_size
 }

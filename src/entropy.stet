@@ -19,6 +19,7 @@ const table_size = context_count * state_count
 
 type State = u16 where it < state_count
 type Width = u8 where it <= frequency_bits
+type Symbol = u8 where it < symbols.symbol_count
 
 // Calls visit for each of a context's states, with the symbol that it stands for and a counter. A
 // symbol with frequency f has f states, scattered evenly, whose counters run from f to 2f - 1.
@@ -121,7 +122,7 @@ pub fn Encoder.encode(self, tokens: Tokens) -> List<u8> {
 }
 
 // A state's symbol. The next state is `base` plus the next `width` bits of the stream.
-data Entry { base: State = 0, width: Width = 0, symbol: u8 = 0 }
+data Entry { base: State = 0, width: Width = 0, symbol: Symbol = 0 }
 
 pub type Decoder { entries: List<Entry> } where entries.size == table_size
 
@@ -147,6 +148,10 @@ type Bits { bytes: [u8], next: Int = 0, word: u64 = 0, count: Int = 0 }
 
 // Leaves at least 56 bits in the word.
 inline fn Bits.refill(edit self) {
+  proved require 0 <= @count < 64, 0 <= @next <= 1 << 60
+
+  claim 56 <= @count < 64 and old @next <= @next <= old @next + 7
+
   low_bits.refill_padded(@bytes, edit @next, edit @word, edit @count)
 }
 
@@ -163,8 +168,14 @@ inline fn Bits.unsigned(edit self, width: Int) -> u64 {
 // `check_in_bounds` before trusting what was read.
 pub type Reader { entries: [Entry], bits: Bits, first: State, second: State }
   where entries.size == table_size
+  claim 0 <= @bits.count < 64 and @bits.next >= 0
+
+// How many bytes have been loaded. Claims keep track of it to show that it can't overflow.
+pub spec fn Reader.loaded(self) -> Int { @bits.next }
 
 pub fn Decoder.reader(self, bytes: [u8]) -> Reader {
+  claim result.loaded() <= 7
+
   var bits = Bits { bytes }
   bits.refill()
   _ = bits.unsigned(u32.wrap(bits.word).trailing_zeros() + 1)
@@ -174,6 +185,10 @@ pub fn Decoder.reader(self, bytes: [u8]) -> Reader {
 }
 
 pub inline fn Reader.next(edit self, context: Context) -> u32 {
+  proved require @loaded() <= 1 << 58
+
+  claim @loaded() <= old @loaded() + 21
+
   @bits.refill()
   number = decode_one(@entries, edit @bits, edit @first, context)
   swap(edit @first, edit @second)
@@ -184,10 +199,15 @@ pub inline fn Reader.next(edit self, context: Context) -> u32 {
 // vector code, but `simd` also gives it x86-64's newer instructions for shifts and masks.
 pub simd fn Reader.fill(edit self, contexts: [u8], edit numbers: [u32]) {
   require numbers.size == contexts.size
+  proved require @loaded() <= 1 << 56
+
+  claim @loaded() <= old @loaded() + 21 * contexts.size
 
   entries = @entries[..table_size]
   var bits = @bits, first: State = @first, second: State = @second
   for group in 0..contexts.size / 4 {
+    invariant 0 <= bits.count < 64 and 0 <= bits.next <= @loaded() + 84 * group
+
     at = 4 * group
     bits.refill()
     numbers[at] = decode_one(entries, edit bits, edit first, contexts[at])
@@ -197,7 +217,11 @@ pub simd fn Reader.fill(edit self, contexts: [u8], edit numbers: [u32]) {
   }
 
   (@bits, @first, @second) = (bits, first, second)
-  for at in contexts.size / 4 * 4..contexts.size { numbers[at] = @next(contexts[at]) }
+  for at in contexts.size / 4 * 4..contexts.size {
+    invariant 0 <= @bits.count < 64 and 0 <= @loaded() <= old @loaded() + 21 * at
+
+    numbers[at] = @next(contexts[at])
+  }
 }
 
 // Uses at most 10 of the bits in the word, or else leaves it full.
@@ -208,6 +232,10 @@ inline fn decode_one(
   context: Context,
 ) -> u32 {
   require entries.size == table_size
+  proved require frequency_bits <= bits.count < 64, 0 <= bits.next <= 1 << 59
+
+  claim old bits.count - frequency_bits <= bits.count < 64
+    and old bits.next <= bits.next <= old bits.next + 14
 
   // The base's lowest `width` bits are zeros.
   entry = entries[context * state_count + state]
@@ -224,5 +252,7 @@ inline fn decode_one(
 fn Reader.position(self) -> Int { 8 * @bits.next - @bits.count }
 
 pub fn Reader.check_in_bounds(self) {
+  claim if succeeds { @loaded() <= 1 << 49 }
+
   if @position() > 8 * @bits.bytes.size { fail Unreadable.malformed }
 }

@@ -8,6 +8,7 @@ import ./neighbors { ForecastCount, max_forecasts }
 // The forecasts' numbers, from the lowest rank to the highest.
 pub type RankOrder { pub readonly forecasts: List<u8> } where forecasts.size <= max_forecasts
   claim every forecast in 0..@forecasts.size { @forecasts.count_of(u8(forecast)) == 1 }
+  claim every forecast in @forecasts { forecast < @forecasts.size }
 
 // Whether a list has each forecast once. That's how the encoders' claims say it.
 pub spec fn is_order(order: [u8]) -> Bool {

@@ -238,18 +238,29 @@ simd fn count_passed(wanted: Row, size: Size) -> Row {
 data Move { rank: u8 = 0, skip: u8 = 0 }
 
 pub type Reader {
+  pub readonly forecasts: ForecastCount,
   pub readonly slots: List<RankOrder>,
   contexts: Row = empty_row,
   skips: [u32; max_forecasts + 1] = [0; max_forecasts + 1],
   moves: [Move; max_forecasts + 1] = [Move {}; max_forecasts + 1],
 }
+  claim every order in @slots { order.forecasts.size == @forecasts }
 
 pub fn Reader.new(hours: Size, forecasts: ForecastCount) -> Reader {
-  Reader { slots: List.filled(hours, RankOrder.new(forecasts)) }
+  claim result.forecasts == forecasts and result.slots.size == hours
+
+  Reader { forecasts, slots: List.filled(hours, RankOrder.new(forecasts)) }
 }
 
 // Reads the next order into its own slot.
 pub fn Reader.read(edit self, slots: Slots, spread: [F32], edit input: entropy.Reader) {
+  require spread.size == @forecasts, slots.are_below(@slots.size)
+  proved require input.loaded() <= 1 << 49
+
+  claim input.loaded() <= 1 << 50
+    and @slots.size == old @slots.size
+    and @forecasts == old @forecasts
+
   source = match input.next(source_context) {
     0 => slots.earlier
     1 => slots.beside
@@ -277,9 +288,15 @@ pub fn Reader.read(edit self, slots: Slots, spread: [F32], edit input: entropy.R
 // they are is hard to predict, so this writes a move for every rank, and only keeps some.
 fn list_moves(contexts: [u8], skips: [u32], edit moves: [Move; max_forecasts + 1]) -> Size {
   require skips.size == contexts.size <= max_forecasts
+  claim if succeeds {
+    result <= skips.size and every move in moves[..result] { move.rank + move.skip < skips.size }
+  }
 
   var count: u8 = 0, passed = 0
   for rank, skip in skips {
+    invariant count <= rank and 0 <= passed < skips.size + 1
+    invariant every done in 0..Int(count) { moves[done].rank + moves[done].skip < skips.size }
+
     passed += skip
     if passed >= skips.size - rank { fail Unreadable.malformed }
     moves[count] = Move { rank: u8(rank), skip: u8(passed) }

@@ -11,7 +11,6 @@ import ./narrow/chain_writing { chain_places }
 import ./narrow/frequencies
 import ./narrow/lane_coding
 import ./narrow/quads
-import ./narrow/rows
 import ./neighbors { Slots }
 import ./rank_order { RankOrder }
 import ./ranks
@@ -20,7 +19,7 @@ import ./symbols { Model }
 import ./unreadable { Unreadable }
 
 // Where a stream is in the file.
-data Span { start: Size, end: Size }
+data Span { start: Size, end: Size } where start <= end
 data Streams { spreads: Span, ranks: Span }
 
 // What only version 2 has: which blocks are narrow, and all of their chains.
@@ -35,6 +34,22 @@ pub type Contents {
   general_blocks: List<Streams?>,  // with none for each narrow block
   narrow: Narrow?,
 } where alerts.places == header.shape.places and alerts.threshold_count == header.thresholds.size
+  claim @header.shape.places * @header.shape.hours * @header.shape.forecasts <= 1 << 56
+  claim @general_blocks.size == @header.block_count()
+  claim every block in @general_blocks {
+    if block is some(streams) { streams.are_in(@file.size) }
+  }
+  claim if @narrow is some(narrow) { narrow.fits(@header, @file.size) }
+
+spec fn Streams.are_in(self, size: Int) -> Bool { @spreads.end <= size and @ranks.end <= size }
+
+spec fn Narrow.fits(self, header: Header, size: Int) -> Bool {
+  chain_reading.can_be_narrow(header.shape)
+    and @is_narrow.size == header.block_count()
+    and every chain in @chains {
+      chain.end <= size and chain.first_place < header.shape.places
+    }
+}
 
 pub fn Contents.read(take file: List<u8>, max_values: Size) -> Contents fails Unreadable {
   read_parts(file, max_values) catch cursor.Error(_) { fail Unreadable.malformed }
@@ -54,6 +69,11 @@ fn read_parts(take file: List<u8>, max_values: Size) -> Contents {
     AlertTable.read(edit input, places, hours, header.thresholds.size, can_be_short: version > 1)
   var general_blocks = List<Streams?>()
   for block in 0..header.block_count() {
+    invariant general_blocks.size == block and end_of(input) <= file.size
+    invariant every done in general_blocks {
+      if done is some(streams) { streams.are_in(file.size) }
+    }
+
     if narrow is some(found) and found.is_narrow[block] {
       general_blocks.push(none)
     } else {
@@ -66,11 +86,20 @@ fn read_parts(take file: List<u8>, max_values: Size) -> Contents {
 }
 
 fn Narrow.read(edit input: Cursor, header: Header) -> Narrow {
-  if header.shape.forecasts > rows.lanes { fail Unreadable.malformed }
+  claim end_of(input) == end_of(old input)
+  claim if succeeds { result.fits(header, end_of(input)) }
+
+  if not chain_reading.can_be_narrow(header.shape) { fail Unreadable.malformed }
 
   decoder = lane_coding.Decoder.new(frequencies.Model.read(edit input), quads.meaning_of)
   var is_narrow = List<Bool>(), chains = List<Chain>()
-  for block_start in 0..header.shape.places by block_places {
+  for block in 0..header.block_count() {
+    invariant is_narrow.size == block and end_of(input) == end_of(old input)
+    invariant every chain in chains {
+      chain.end <= end_of(input) and chain.first_place < header.shape.places
+    }
+
+    block_start = block * block_places
     kind = input.u8()
     if kind > 1 { fail Unreadable.malformed }
     is_narrow.push(kind == 1)
@@ -78,6 +107,11 @@ fn Narrow.read(edit input: Cursor, header: Header) -> Narrow {
 
     block_end = min(block_start + block_places, header.shape.places)
     for first_place in block_start..block_end by chain_places {
+      invariant end_of(input) == end_of(old input)
+      invariant every chain in chains {
+        chain.end <= end_of(input) and chain.first_place < header.shape.places
+      }
+
       Span { start, end } = Span.read(edit input)
       chains.push(Chain {
         start,
@@ -91,7 +125,11 @@ fn Narrow.read(edit input: Cursor, header: Header) -> Narrow {
   Narrow { decoder, is_narrow, chains }
 }
 
+spec fn end_of(input: Cursor) -> Int { input.position() + input.remaining() }
+
 fn Span.read(edit input: Cursor) -> Span {
+  claim end_of(input) == end_of(old input) and if succeeds { result.end <= end_of(input) }
+
   size = input.length_prefixed().size
   Span { start: input.position() - size, end: input.position() }
 }
@@ -149,6 +187,8 @@ const most_job_blocks = 16
 // Returns how many places a core should decode at a time. More share their scratch space and fill
 // groups of chains, but there have to be enough jobs to go round.
 pub fn Contents.job_places(self) -> Size {
+  claim 1 <= result <= 256
+
   blocks = (@header.block_count() / least_jobs).clamp(1, most_job_blocks)
   places = blocks * block_places
   if @narrow is none { places } else { places.round_up(lane_coding.group_size * chain_places) }
@@ -157,6 +197,11 @@ pub fn Contents.job_places(self) -> Size {
 // Finds one forecast's history at a place, and at as many after it as there's room for.
 pub fn Contents.find_histories(self, first_place: Size, forecast: Size, edit values: [F32])
     fails Unreadable {
+  proved require forecast < @header.shape.forecasts
+  proved require 1 <= values.size / @header.shape.hours <= @header.shape.places - first_place
+
+  claim never panics except [quads.escape_width]
+
   hours = @header.shape.hours
   last_place = first_place + values.size / hours - 1
   @each_general_cell(first_place, last_place, (place, hour, spread, order) => {
@@ -170,6 +215,12 @@ pub fn Contents.find_histories(self, first_place: Size, forecast: Size, edit val
 
 // Finds all of a place's values, and those of as many after it as there's room for.
 pub fn Contents.find_values(self, first_place: Size, edit values: [F32]) fails Unreadable {
+  spec places = values.size / (@header.shape.hours * @header.shape.forecasts)
+
+  proved require 1 <= places <= @header.shape.places - first_place
+
+  claim never panics except [quads.escape_width]
+
   Shape { hours, forecasts, .. } = @header.shape
   last_place = first_place + values.size / (hours * forecasts) - 1
   @each_general_cell(first_place, last_place, (place, hour, spread, order) => {
@@ -195,6 +246,8 @@ inline fn Contents.each_narrow_place(
   last_place: Size,
   visit: fn(Size, chain_reading.Place) fails Unreadable,
 ) {
+  require first_place <= last_place < @header.shape.places
+
   Narrow { decoder, chains, .. } = @narrow else return
   first = chains.partition_point(chain => chain.first_place + chain.places <= first_place)
   nearby = chains[first..].first_items(last_place - first_place + 1)
@@ -215,6 +268,8 @@ inline fn Contents.each_general_cell(
   last_place: Size,
   visit: fn(Size, Size, [F32], RankOrder),
 ) {
+  require last_place < @header.shape.places
+
   for block in first_place / block_places..=last_place / block_places {
     streams = @general_blocks[block] else continue
     @each_cell(
@@ -245,7 +300,11 @@ inline fn Contents.each_cell(
   var spread = List.filled(forecasts, F32(0)), levels = List.filled(forecasts, i32(0))
 
   for place in first_place..=last_place {
+    invariant rank_reader.forecasts == forecasts and rank_reader.slots.size == hours
+
     for hour in 0..hours {
+      invariant rank_reader.forecasts == forecasts and rank_reader.slots.size == hours
+
       slots = Slots.new(place - first_place, hour)
       spread_coder.read(slots, edit spread_input, highest, edit levels)
       @restore(place, hour, levels, edit spread)

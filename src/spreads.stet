@@ -17,11 +17,22 @@ const lowest_context = width_classes * width_classes
 const margin = 2
 
 // The spreads that later ones are coded from. A writer and a reader keep the same one.
-pub type Coder { forecasts: ForecastCount, slots: List<i32>, contexts: List<u8>, gaps: List<u32> }
+pub type Coder {
+  pub readonly forecasts: ForecastCount,
+  pub readonly hours: Size,
+  slots: List<i32>,
+  contexts: List<u8>,
+  gaps: List<u32>,
+}
+  where slots.size == hours * (forecasts + 2 * margin)
+    and contexts.size == gaps.size == forecasts - 1
 
 pub fn Coder.new(hours: Size, forecasts: ForecastCount) -> Coder {
+  claim result.forecasts == forecasts and result.hours == hours
+
   Coder {
     forecasts,
+    hours,
     slots: List.filled(hours * (forecasts + 2 * margin), i32(0)),
     contexts: List.filled(forecasts - 1, u8(0)),
     gaps: List.filled(forecasts - 1, u32(0)),
@@ -29,7 +40,7 @@ pub fn Coder.new(hours: Size, forecasts: ForecastCount) -> Coder {
 }
 
 pub fn Coder.write(edit self, slots: Slots, levels: [i32], edit out: Tokens) {
-  require levels.size == @forecasts
+  require levels.size == @forecasts, slots.are_below(@hours)
 
   change = levels[0] -% @predict(slots)
   out.add(lowest_context, (u32.wrap(change) <<% 1) ^ u32.wrap(change >> 31))
@@ -46,7 +57,10 @@ pub fn Coder.read(
   highest: i32,
   edit levels: [i32],
 ) {
-  require levels.size == @forecasts
+  require levels.size == @forecasts, slots.are_below(@hours)
+  proved require input.loaded() <= 1 << 49
+
+  claim input.loaded() <= 1 << 50
 
   code = input.next(lowest_context)
   lowest = @predict(slots) +% i32.wrap((code >> 1) ^ (u32(0) -% (code & 1)))
@@ -54,7 +68,7 @@ pub fn Coder.read(
 
   // Gaps aren't negative, so if the last level is in range, then none of them has wrapped.
   last = add_up(lowest, @gaps, edit levels)
-  if lowest < -highest or last > highest { fail Unreadable.malformed }
+  if lowest < -Int(highest) or last > highest { fail Unreadable.malformed }
   @keep(slots, levels)
 }
 
@@ -66,7 +80,7 @@ simd fn find_gaps(levels: [i32], edit gaps: [u32]) {
 
 // Turns gaps back into levels, and returns the last one as it is before it wraps.
 fn add_up(lowest: i32, gaps: [u32], edit levels: [i32]) -> Int {
-  require levels.size == gaps.size + 1
+  require levels.size == gaps.size + 1 <= 255
 
   var level = Int(lowest)
   levels[0] = lowest
@@ -80,6 +94,8 @@ fn add_up(lowest: i32, gaps: [u32], edit levels: [i32]) -> Int {
 
 // Works out each gap's context, and returns the level that the lowest is compared with.
 fn Coder.predict(edit self, slots: Slots) -> i32 {
+  require slots.are_below(@hours)
+
   size = @forecasts + 2 * margin
   earlier = @slots.chunk(slots.earlier, size)
   find_contexts(earlier, @slots.chunk(slots.beside, size), edit @contexts)
@@ -98,6 +114,8 @@ simd fn find_contexts(earlier: [i32], beside: [i32], edit contexts: [u8]) {
 }
 
 fn Coder.keep(edit self, slots: Slots, levels: [i32]) {
+  require levels.size == @forecasts, slots.are_below(@hours)
+
   edit slot = @slots.chunk(slots.own, @forecasts + 2 * margin)
   slot[margin..margin + levels.size].copy_from(levels)
   for i in 0..margin {

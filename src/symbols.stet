@@ -10,7 +10,7 @@ import ./unreadable { Unreadable }
 
 pub const small_numbers = 16
 pub const context_count = 256
-const symbol_count = 44
+pub const symbol_count = 44
 
 // A context's frequencies add up to this, unless it's never used.
 pub const frequency_bits = 10

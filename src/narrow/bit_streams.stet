@@ -40,7 +40,7 @@ pub inline fn Writer.finish(take self) -> List<u8> {
 
 // The stream is the first `size` of `bytes`. Reading goes on into the others and then into zeros,
 // so it can't fail. Call `check_in_bounds` before trusting what was read.
-pub data Reader { bytes: [u8], size: Size, position: Size }
+pub data Reader { bytes: [u8], size: Size, position: Size } where size <= bytes.size
 
 pub fn Reader.new(bytes: [u8], size: Size) -> Reader {
   require size <= bytes.size

@@ -6,7 +6,7 @@ import cursor
 import masks
 import ../alert_table { AlertTable }
 import ../grid { Grid }
-import ../header { Header }
+import ../header { Header, Shape }
 import ../neighbors { cell_of }
 import ../unreadable { Unreadable }
 import ./bit_streams
@@ -20,6 +20,11 @@ import ./sides { Sides }
 
 // Where a chain is in the file, and which places it has.
 pub data Chain { start: Size, end: Size, first_place: Size, places: Size }
+  where start <= end and places <= chain_places
+
+pub fn can_be_narrow(shape: Shape) -> Bool {
+  shape.forecasts <= lanes and quads.Hours.of(shape.hours) is not none
+}
 
 // Starts loading a share of the chain's bytes. There's a share for each of its places.
 inline fn Chain.prefetch(self, file: [u8], share: Size) {
@@ -30,6 +35,9 @@ const cache_line = 64
 
 // What chains are read from, and with.
 pub data Source { file: [u8], header: read Header, alerts: read AlertTable, decoder: read Decoder }
+  where can_be_narrow(header.shape)
+    and alerts.places == header.shape.places
+    and alerts.threshold_count == header.thresholds.size
 
 // Decodes chains as far as `last_place`, and calls visit with each place. They're decoded in
 // groups, so the places don't come in order.
@@ -39,16 +47,32 @@ pub inline fn each_place(
   last_place: Size,
   visit: fn(Size, Place) fails Unreadable,
 ) fails Unreadable {
+  require last_place < source.header.shape.places
+  proved require every chain in chains { chain.end <= source.file.size }
+
   var group = Group.new(source.header, min(chains.size, group_size))
   for first in 0..chains.size by group_size {
+    invariant group.is_for(source.header, min(chains.size, group_size))
+
     own = chains[first..].first_items(group_size)
     var inputs = Inputs.new(source, own)
     for step in 0..chain_places {
+      invariant group.is_for(source.header, min(chains.size, group_size))
+        and inputs.symbols.size == own.size
+
       // Only the last chain can end early.
-      count = own.count(chain => step < chain.places and chain.first_place + step <= last_place)
+      count = own.find_where(chain => step >= chain.places or chain.first_place + step > last_place)
+        else own.size
       if count == 0 { break }
+      prove every chain in own[..count] { chain.first_place + step <= last_place }
       group.read_symbols(source, own[..count], step, edit inputs)
       for index, chain in own[..count] {
+        invariant group.is_for(source.header, min(chains.size, group_size))
+          and inputs.symbols.size == own.size
+        invariant every other in 0..count {
+          group.places[other].has_sides_of(source, own[other].first_place + step)
+        }
+
         if chains.get(first + group_size + index) is some(upcoming) {
           upcoming.prefetch(source.file, step)
         }
@@ -62,21 +86,30 @@ pub inline fn each_place(
 
 // What's left to read of each chain in a group.
 type Inputs {
-  first_lowests: List<Int> = [],  // `chain_places` for each chain
-  escapes: List<bit_streams.Reader> = [],
-  symbols: List<lane_coding.Reader> = [],
+  first_lowests: List<Int>,  // `chain_places` for each chain
+  escapes: List<bit_streams.Reader>,
+  symbols: List<lane_coding.Reader>,
 }
+  claim @escapes.size == @symbols.size and @first_lowests.size == chain_places * @symbols.size
+  claim every lowest in @first_lowests { lowest.abs() <= 1 << 56 }
 
 fn Inputs.new(source: Source, chains: [Chain]) -> Inputs fails Unreadable {
+  proved require every chain in chains { chain.end <= source.file.size }
+
+  claim if succeeds { result.symbols.size == chains.size }
+
   lane_count = Layout.new(source.header.shape.hours, source.header.shape.forecasts).lanes
-  var inputs = Inputs {}
-  for chain in chains {
+  var first_lowests = List<Int>()
+  var escapes = List<bit_streams.Reader>()
+  var symbols = List<lane_coding.Reader>()
+  for index, chain in chains {
+    invariant escapes.size == symbols.size == index and first_lowests.size == chain_places * index
+    invariant every lowest in first_lowests { lowest.abs() <= 1 << 56 }
+
     var input = cursor.new(source.file[chain.start..chain.end])
     escapes_size = {
       for step in 0..chain_places {
-        inputs.first_lowests.push(
-          if step < chain.places { unzigzag(input.varint_size()) } else { 0 }
-        )
+        first_lowests.push(if step < chain.places { unzigzag(input.varint_size()) } else { 0 })
       }
 
       input.length_prefixed().size
@@ -85,14 +118,12 @@ fn Inputs.new(source: Source, chains: [Chain]) -> Inputs fails Unreadable {
     }
 
     symbols_start = chain.start + input.position()
-    inputs.escapes.push(
-      bit_streams.Reader.new(source.file[symbols_start - escapes_size..], escapes_size)
-    )
+    escapes.push(bit_streams.Reader.new(source.file[symbols_start - escapes_size..], escapes_size))
     bits = bit_streams.Reader.new(source.file[symbols_start..], chain.end - symbols_start)
-    inputs.symbols.push(lane_coding.Reader.new(bits, lane_count))
+    symbols.push(lane_coding.Reader.new(bits, lane_count))
   }
 
-  inputs
+  Inputs { first_lowests, escapes, symbols }
 }
 
 inline fn unzigzag(code: Size) -> Int { (code >> 1) ^ -(code & 1) }
@@ -110,14 +141,29 @@ pub type Place {
 }
   where 1 <= forecasts <= lanes
     and sides.hours == layout.hours
+    and forecasts <= layout.stride()
+    and gaps.size == starts.size == 4 * layout.padded_count()
     and orders.size == layout.hours.round_up(undo_batch_size)
+  claim @first_lowest.abs() <= 1 << 56
   // Whatever bytes it was read from, each rank order has every forecast once.
   claim every order in @orders { is_order(order, @forecasts) }
 
-fn Place.new(header: Header) -> Place {
-  require header.shape.forecasts <= lanes
+spec fn Place.is_for(self, header: Header) -> Bool {
+  @forecasts == header.shape.forecasts
+    and @layout.hours == header.shape.hours
+    and @layout.lanes == @forecasts.ceil_div(4)
+    and identical(@grid, header.grid)
+}
 
-  claim result.forecasts == header.shape.forecasts and result.layout.hours == header.shape.hours
+// Whether its ranks' sides are those that the alert table has for a place.
+spec fn Place.has_sides_of(self, source: Source, place: Int) -> Bool {
+  @sides.are_for(source.header, source.alerts, source.file, place)
+}
+
+fn Place.new(header: Header) -> Place {
+  require can_be_narrow(header.shape)
+
+  claim result.is_for(header)
 
   layout = Layout.new(header.shape.hours, header.shape.forecasts)
   Place {
@@ -143,8 +189,23 @@ type Group {
   passes: List<Row>,
 } where passes.size == layout.hours.round_up(undo_batch_size)
   claim every hour in @layout.hours..@passes.size { @passes[hour] == rows.zeros }
+  claim @runs.streams == @places.size <= group_size and @runs.size == @layout.quad_count()
+  claim @runs.stride == @runs.lanes + @layout.padded_count()
+  claim @gap_offsets.size == @layout.padded_count()
+    and @skip_offsets.size == @places.size * @layout.padded_count()
+  claim @escaped.size == @layout.padded_count() + spare_quads
+  claim @skips.size == 4 * @layout.padded_count() + undo_batch_size * lanes
+  claim every place in @places { place.layout == @layout }
+
+spec fn Group.is_for(self, header: Header, chains: Int) -> Bool {
+  @places.size == chains and every place in @places { place.is_for(header) }
+}
 
 fn Group.new(header: Header, chains: Size) -> Group {
+  require can_be_narrow(header.shape), chains <= group_size
+
+  claim result.is_for(header, chains)
+
   layout = Layout.new(header.shape.hours, header.shape.forecasts)
   Group {
     layout,
@@ -152,7 +213,7 @@ fn Group.new(header: Header, chains: Size) -> Group {
     runs: Runs.new(chains, layout.lanes, layout.quad_count(), spare_quads),
     gap_offsets: layout.gap_offsets(),
     skip_offsets: List<Offset>.filled(chains * layout.padded_count(), 0),
-    escaped: List.filled(layout.padded_count(), 0),
+    escaped: List.filled(layout.padded_count() + spare_quads, 0),
     skips: List.filled(4 * layout.padded_count() + undo_batch_size * lanes, u8(0)),
     passes: List.filled(layout.hours.round_up(undo_batch_size), rows.zeros),
   }
@@ -161,9 +222,25 @@ fn Group.new(header: Header, chains: Size) -> Group {
 // Reads the gaps of each chain's place at `step`, and leaves its skips' symbols in `runs`.
 fn Group.read_symbols(edit self, source: Source, chains: [Chain], step: Size, edit inputs: Inputs)
     fails Unreadable {
+  require 1 <= chains.size <= min(@places.size, inputs.symbols.size)
+  proved require @is_for(source.header, @places.size)
+  proved require every chain in chains { chain.first_place + step < source.header.shape.places }
+
+  claim @is_for(source.header, old @places.size) and inputs.symbols.size == old inputs.symbols.size
+  claim if succeeds {
+    every index, chain in chains {
+      @places[index].has_sides_of(source, chain.first_place + step)
+    }
+  }
+
   layout = @layout
   @runs.read(source.decoder, edit inputs.symbols[..chains.size], @gap_offsets, 0)
   for index, chain in chains {
+    invariant every place in @places { place.is_for(source.header) and place.layout == layout }
+    invariant every done in 0..index {
+      @places[done].has_sides_of(source, chains[done].first_place + step)
+    }
+
     edit place = @places[index]
     layout.unpack(@runs.of(index), edit inputs.escapes[index], edit @escaped, edit place.gaps)
     place.sides.read(source.header, source.alerts, source.file, chain.first_place + step)
@@ -194,6 +271,14 @@ simd fn Place.find_starts(edit self) {
 
 // Finds the rank orders of a place whose symbols have been read.
 fn Group.finish_place(edit self, index: Size, step: Size, edit inputs: Inputs) fails Unreadable {
+  require index < min(@places.size, inputs.symbols.size), step < chain_places
+
+  claim @places.size == old @places.size and inputs.symbols.size == old inputs.symbols.size
+  claim every other, place in @places {
+    before = (old @places)[other]
+    identical(place, Place { ..before, first_lowest: place.first_lowest, orders: place.orders })
+  }
+
   @layout.unpack(@runs.of(index), edit inputs.escapes[index], edit @escaped, edit @skips)
   inputs.symbols[index].bits.check_in_bounds()
   inputs.escapes[index].check_in_bounds()
@@ -255,6 +340,8 @@ simd fn repair_orders(
   require passes.size == orders.size == layout.hours.round_up(undo_batch_size)
   proved require every row in passes { are_passes(row, forecasts) }
   proved require every row in orders { is_order(row, forecasts) }
+  require forecasts <= layout.stride(),
+    skips.size >= (layout.hours + undo_batch_size) * layout.stride()
 
   claim every row in orders { is_order(row, forecasts) }
 
@@ -504,6 +591,8 @@ pub inline fn Place.each_ranking(self, visit: fn([F32], [u8])) fails Unreadable 
   @find_values(edit values)
   for hour in 0..@layout.hours {
     order = @orders[hour][..@forecasts]
-    visit(order.map(forecast => values[hour * @forecasts + forecast]), order)
+    proof rows.order_has_each_once(@orders[hour], @forecasts)
+    cell = values.chunk(hour, @forecasts)
+    visit(order.map(forecast => cell[forecast]), order)
   }
 }

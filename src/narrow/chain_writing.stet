@@ -62,7 +62,7 @@ pub fn Writer.new(shape: Shape) -> Writer {
     numbers: List.filled(batch_size, Numbers { gaps: bytes, skips: bytes, starts: bytes }),
     skip_offsets: List<Offset>.filled(layout.padded_count(), 0),
     rules: tokens,
-    escaped: List.filled(tokens.size, 0),
+    escaped: List.filled(tokens.size + spare_quads, 0),
   }
 }
 

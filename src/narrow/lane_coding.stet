@@ -6,6 +6,7 @@
 
 import ./bit_streams
 import ./rows { Words, word_lanes }
+import ../unreadable { Unreadable }
 import ./frequencies { Context, Model, Share, Symbol }
 import ./frequencies { context_count, state_bits, state_count, symbol_count }
 
@@ -168,25 +169,36 @@ pub fn Reader.new(take bits: bit_streams.Reader, lanes: LaneCount) -> Reader {
 
 // The next run of each of some streams, in lists that are reused for run after run.
 pub type Runs {
-  lanes: LaneCount,
-  size: Size,
-  stride: Size,
+  pub readonly streams: Size,
+  pub readonly lanes: LaneCount,
+  pub readonly size: RunSize,
+  pub readonly stride: Size,
   slots: List<Slot>,
 
   // While a group is read, these have a row for each stream: where to look next, and what's there.
   indexes: List<u32> = [],
   found: List<Slot> = [],
-}
+} where slots.size == streams * stride and stride >= lanes + size + 2 * word_lanes
+
+type RunSize = Int where 0 <= it <= 1 << 46
 
 // Each run has `size` symbols, and is followed by `spare` zeros, which has to be at least two rows.
-pub fn Runs.new(streams: Size, lanes: LaneCount, size: Size, spare: Size) -> Runs {
+pub fn Runs.new(streams: Size, lanes: LaneCount, size: RunSize, spare: Size) -> Runs {
   require spare >= 2 * word_lanes
+  claim result.streams == streams and result.lanes == lanes and result.size == size
+  claim result.stride == lanes + size + spare
 
   stride = lanes + size + spare
-  Runs { lanes, size, stride, slots: List.filled(streams * stride, u32(0)) }
+  Runs { streams, lanes, size, stride, slots: List.filled(streams * stride, u32(0)) }
 }
 
-pub inline fn Runs.of(self, stream: Size) -> [Slot] { @slots.chunk(stream, @stride)[@lanes..] }
+pub inline fn Runs.of(self, stream: Size) -> [Slot] {
+  require stream < @streams
+
+  claim result.size == @stride - @lanes
+
+  @slots.chunk(stream, @stride)[@lanes..]
+}
 
 // Reads a run from each stream. `offsets` has the contexts of each run's symbols, before links are
 // added. Each run's start `offset_stride` after the last's, and are followed by two spare rows.
@@ -196,7 +208,12 @@ pub fn Runs.read(
   edit readers: [Reader],
   offsets: [Offset],
   offset_stride: Size,
-) {
+) fails Unreadable {
+  require 1 <= readers.size <= @streams
+  require offsets.size >= (readers.size - 1) * offset_stride + @size + 2 * word_lanes
+
+  for reader in readers { reader.bits.check_in_bounds() }
+
   if readers.size == group_size and readers.all(reader => reader.bits.has_slack(window_size)) {
     @indexes.grow_to(group_size * word_lanes, 0)
     @found.grow_to(group_size * word_lanes, 0)
@@ -205,6 +222,8 @@ pub fn Runs.read(
   }
 
   for stream, edit reader in readers {
+    invariant every later in stream..readers.size { readers[later].bits.position <= 1 << 51 }
+
     own_offsets = offsets[stream * offset_stride..][..@size]
     reader.read_run(
       decoder.entries,
@@ -218,11 +237,14 @@ pub fn Runs.read(
 // code, but `simd` also gives it x86-64's newer instructions for shifts and masks.
 simd fn Reader.read_run(edit self, entries: [Slot], offsets: [Offset], edit slots: [Slot]) {
   require entries.size == entry_count, 1 <= slots.size - offsets.size <= word_lanes
+  proved require @bits.position <= 1 << 51
 
   lanes = slots.size - offsets.size
   slots[..lanes].copy_from(@states[..lanes])
   var bits = @bits, at = 0
   while at + steps_per_word <= offsets.size {
+    invariant at <= offsets.size and bits.position <= @bits.position + 15 * at
+
     var word = bits.peek(), used = 0
     for step in 0..steps_per_word {
       entry = entries[offsets[at + step] + link_and_state_in(slots[at + step])]
@@ -237,6 +259,8 @@ simd fn Reader.read_run(edit self, entries: [Slot], offsets: [Offset], edit slot
   }
 
   for rest in at..offsets.size {
+    invariant bits.position <= @bits.position + 15 * rest
+
     entry = entries[offsets[rest] + link_and_state_in(slots[rest])]
     slots[rest + lanes] = entry | u32(bits.next(width_in(entry)))
   }
@@ -259,6 +283,11 @@ simd fn Runs.read_group(
   offset_stride: Size,
 ) {
   require entries.size == entry_count, readers.size == group_size
+  require @streams >= group_size, min(@indexes.size, @found.size) >= group_size * word_lanes
+  require offsets.size >= (group_size - 1) * offset_stride + @size + 2 * word_lanes
+  proved require every reader in readers {
+    reader.bits.position <= 1 << 51 and reader.bits.bytes.size >= window_size
+  }
 
   (lanes, stride) = (@lanes, @stride)
   edit indexes = @indexes[..group_size * word_lanes]
@@ -266,6 +295,8 @@ simd fn Runs.read_group(
   edit slots = @slots[lanes..]
   var positions = [0; group_size]
   for stream in 0..group_size {
+    invariant every position in positions { 0 <= position <= 1 << 51 }
+
     own_offsets = offsets[stream * offset_stride..][..word_lanes]
     states = readers[stream].states
     first = rows.words_of(lane => states[lane] +% own_offsets[lane])
@@ -274,6 +305,8 @@ simd fn Runs.read_group(
   }
 
   for at in 0..@size by lanes {
+    invariant every position in positions { 0 <= position <= (1 << 51) + 256 * min(at, @size) }
+
     // The lanes that aren't used are left as zeros, which take no bits.
     for lane in 0..lanes {
       for stream in 0..group_size {
@@ -282,6 +315,10 @@ simd fn Runs.read_group(
     }
 
     for stream in 0..group_size {
+      invariant every other, position in positions {
+        0 <= position <= (1 << 51) + 256 * (at + Int(other < stream))
+      }
+
       turn = rows.words_of(lane => found[stream * word_lanes + lane])
       widths = rows.words_of(lane => width_in(turn[lane]))
       fresh = take_bits(readers[stream].bits.bytes, edit positions[stream], widths)
@@ -301,12 +338,16 @@ simd fn Runs.read_group(
 
 // Reads a number of each width, of up to 15 bits.
 inline fn take_bits(bytes: [u8], edit position: Int, widths: Words) -> Words {
+  proved require 0 <= position <= 1 << 55, bytes.size >= window_size
+
+  claim old position <= position < old position + 256
+
   // Only a forged stream runs out of slack, and it's refused once its position is checked.
   first_byte = min(position >> 3, bytes.size - window_size)
   (even, odd) = (rows.load_words(bytes, first_byte), rows.load_words(bytes, first_byte + 2))
   ends = rows.running_word_sums(widths)
   skipped = u32(position & 7)
-  position += ends[word_lanes - 1]
+  position += u8.wrap(ends[word_lanes - 1])  // Sixteen widths add up to at most 240.
   starts = rows.words_of(lane => ends[lane] +% (skipped -% widths[lane]))
   from_even = rows.words_of(lane => even[(starts[lane] >> 5) % word_lanes])
   from_odd = rows.words_of(lane => odd[(starts[lane] >> 5) % word_lanes])

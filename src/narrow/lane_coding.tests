@@ -59,11 +59,12 @@ test "runs read back, from one stream or from a group side by side" (lanes: Lane
 }
 
 test "a group that reads far past its streams' ends is noticed" {
-  bytes = List.filled(window_size + 2, u8(0xff))
+  bytes = List.filled(window_size + 19, u8(0xff))  // The first states just fit.
   var runs = Runs.new(group_size, 16, 320, spare)
-  var readers = List.filled(group_size, Reader.new(bit_streams.Reader.new(bytes, 2), 16))
+  var readers = List.filled(group_size, Reader.new(bit_streams.Reader.new(bytes, 19), 16))
   runs.read(decoder, edit readers, List<Offset>.filled(320 + spare, 0), 0)
   expect readers[0].bits.check_in_bounds() fails
+  expect runs.read(decoder, edit readers, List<Offset>.filled(320 + spare, 0), 0) fails
 }
 
 test "skewed symbols cost little more than their entropy" {

@@ -15,9 +15,14 @@ pub type Quad = u32
 
 // How a place's gaps, skips or tier starts are laid out: a byte for each rank, hour after hour,
 // with each hour padded to whole quads. A lane of the entropy coder has the same quad of each hour.
-pub data Layout { hours: Size, lanes: LaneCount }
+pub data Layout { hours: Hours, lanes: LaneCount }
 
-pub fn Layout.new(hours: Size, forecasts: Size) -> Layout {
+// Coding a place takes a 64-byte row for each hour, so no memory could hold more.
+pub type Hours = Int where 1 <= it <= 1 << 42
+
+pub fn Layout.new(hours: Hours, forecasts: Size) -> Layout {
+  require 1 <= forecasts <= rows.lanes
+
   Layout { hours, lanes: forecasts.ceil_div(4) }
 }
 
@@ -89,6 +94,8 @@ inline fn Layout.gap_families(self) -> Words {
 
 // Returns each gap quad's context, before the link from the hour before adds the class.
 pub fn Layout.gap_offsets(self) -> List<Offset> {
+  claim result.size == @padded_count()
+
   var offsets = List<Offset>.filled(@quad_count() + spare_quads, 0)
   families = @gap_families()
   for hour in 0..@hours {
@@ -111,7 +118,7 @@ pub simd fn Layout.find_skip_offsets(
   has_place_before: Bool,
   edit offsets: [Offset],
 ) {
-  require starts.size >= 4 * @padded_count()
+  require starts.size >= 4 * @padded_count(), offsets.size >= @padded_count()
 
   last_context = last_skip_context + u32(has_place_before)
   last = u32(@lanes - 1)
@@ -174,7 +181,7 @@ inline fn escape_for(context: Int, quad: Quad) -> Int {
 }
 
 // Finds each token's rule, or else its escape's, and returns the stream of escapes. `rules` has to
-// have spare items after the tokens', and `escaped` is scratch space of the same size.
+// have spare items after the tokens', and `escaped` is scratch space with twice as many.
 pub simd fn find_rules(
   encoder: Encoder,
   tokens: [Token],
@@ -275,14 +282,18 @@ pub fn meaning_of(context: Context, symbol: Symbol) -> Meaning fails Unreadable 
 }
 
 // Turns a place's symbols back into its numbers. The spare slots have to be zeros. `escaped` is
-// scratch space, with room for each slot.
+// scratch space, with room for each slot and as many spare ones again.
 pub simd fn Layout.unpack(
   self,
   slots: [Slot],
   edit escapes: bit_streams.Reader,
   edit escaped: [Int],
   edit numbers: [u8],
-) {
+) fails Unreadable {
+  require slots.size >= @padded_count(), numbers.size >= 4 * @padded_count()
+  require escaped.size >= @padded_count() + spare_quads
+
+  escapes.check_in_bounds()
   for at in 0..@quad_count() by word_lanes {
     own = slots[at..at + word_lanes]
     values = rows.words_of(lane => lane_coding.value_in(own[lane]))
@@ -297,11 +308,22 @@ pub simd fn Layout.unpack(
     edit escaped,
   )
   var input = copy escapes
-  for at in escaped[..escape_count] {
-    numbers.store_le32(4 * at, read_escape(edit input, lane_coding.value_in(slots[at]) & 15))
+  for nth, at in escaped[..escape_count] {
+    invariant input.position <= escapes.position + 32 * nth
+
+    numbers.store_le32(4 * at, read_escape(edit input, escape_width(slots[at])))
   }
 
   escapes.position = input.position
+}
+
+// A slot's value comes from `meaning_of`, whatever the file says, so only a bug could fail this.
+pub inline fn escape_width(slot: Slot) -> Int {
+  claim 0 <= result <= 8
+
+  width = Int(lane_coding.value_in(slot) & 15)
+  if width > 8 { panic("an escape's width is one of `escape_widths`") }
+  width
 }
 
 // Lists the positions of the words that pass a test, and returns how many there are. None of the
@@ -312,8 +334,17 @@ inline fn list_where(
   passes: fn(u32) -> Bool,
   edit positions: [Int],
 ) -> Size {
+  require min(words.size, positions.size - spare_quads) >= count + spare_quads
+
+  claim result < count + spare_quads
+    and every nth in 0..result { 0 <= positions[nth] < count + spare_quads }
+
   var found = 0
-  for start in 0..count by spare_quads {
+  for group in 0..count.ceil_div(spare_quads) {
+    invariant 0 <= found <= group * spare_quads
+    invariant every done in 0..found { 0 <= positions[done] < count + spare_quads }
+
+    start = group * spare_quads
     own = words[start..start + spare_quads]
     var left: u64 = 0
     for first in 0..spare_quads by word_lanes {
@@ -323,6 +354,9 @@ inline fn list_where(
     // How many there are is hard to predict, so this writes several, whether they're there or not.
     end = found + left.count_ones()
     loop {
+      invariant 0 <= found <= end
+        and every done in 0..found { 0 <= positions[done] < count + spare_quads }
+
       edit next = positions[found..found + listed_at_once]
       for nth in 0..listed_at_once {
         next[nth] = start + masks.first_set_bit(left)

@@ -18,7 +18,7 @@ fn round_trip(layout: Layout, gaps: [u8], skips: [u8], seen: Size) -> Size {
   count_into(tokens[..2 * count].first_items(seen), numbers, edit counts)
   model = model_of(counts)
   encoder = Encoder.new(model)
-  var rules = copy tokens, scratch = List.filled(tokens.size, 0)
+  var rules = copy tokens, scratch = List.filled(tokens.size + spare_quads, 0)
   escape_bytes = find_rules(encoder, tokens[..2 * count], numbers, edit scratch, edit rules)
   stream = encoder.encode(edit rules[..2 * count + layout.lanes], layout.lanes)
 

@@ -168,7 +168,9 @@ pub inline fn words_of(word_at: fn(Lane16) -> u32) -> Words {
 
 pub inline fn load_words(bytes: [u8], at: Size) -> Words {
   own = bytes[at..at + lanes]
-  words_of(lane => own.load_le32(4 * lane))
+  var words = [u32(0); word_lanes]
+  for lane in 0..word_lanes { words[lane] = own.load_le32(4 * lane) }
+  words
 }
 
 pub inline fn running_word_sums(words: Words) -> Words {

@@ -29,6 +29,7 @@ proof fn ones_are_lanes(mask: u64, row: Row, byte: u8, count: Int) {
 pub proof fn order_has_each_once(row: Row, forecasts: Int) {
   require is_order(row, forecasts)
 
+  claim every forecast in row[..forecasts] { forecast < forecasts }
   claim every forecast in 0..forecasts { row[..forecasts].count_of(u8(forecast)) == 1 }
   claim every forecast in 0..forecasts {
     any rank in 0..forecasts { row[rank] == forecast }
