@@ -1,4 +1,6 @@
 import codec
+import cursor
+import leb128
 import random
 import ./src/envelope
 import ./src/narrow/rows
@@ -329,8 +331,26 @@ test "a shape with more values than any list could hold is refused" {
   expect open(resealed(file)) fails Unreadable.malformed
 }
 
+// Tries each reader even if another has refused the file. Those that answer have to agree.
 fn read_everything(file: List<u8>) {
   archive = open(file, max_values: 100_000)
+  shape = archive.shape()
+  (place, forecast) = (shape.places - 1, shape.forecasts - 1)
+  read_last_place(archive) catch _ {}
+  for threshold in archive.thresholds() {
+    _ = archive.episodes(place, forecast, threshold) catch _ {}
+  }
+
+  history = archive.history(place, forecast) catch _ { List<F32>() }
+  whole = archive.forecast(forecast) catch _ { List<F32>() }
+  values = archive.decode()
+  expect values.size == shape.value_count()
+  expect whole == values.chunks(shape.forecasts).map(cell => cell[forecast])
+  expect history == whole.last_items(shape.hours)
+  expect archive.forecast(0).size == shape.places * shape.hours
+}
+
+fn read_last_place(archive: Archive) {
   shape = archive.shape()
   for threshold in archive.thresholds() {
     probability = archive.alert_probability(shape.places - 1, shape.hours - 1, threshold)
@@ -340,10 +360,6 @@ fn read_everything(file: List<u8>) {
   for ranking in archive.rankings(shape.places - 1) {
     expect ranking.order.sorted() == List.filled_by(shape.forecasts, i => u8(i))
   }
-
-  values = archive.decode()
-  expect values.size == shape.value_count()
-  expect archive.forecast(0).size == shape.places * shape.hours
 }
 
 test "a forged file with a good checksum is read or refused, without a panic" (
@@ -366,6 +382,47 @@ test "a forged file is also read or refused when its chains are decoded in group
     body[rng.below(body.size)] = u8(rng.below(256))
     read_everything(resealed(body)) catch _ {}
   }
+}
+
+// One changed byte is usually refused at once, so this gives a whole chain other bytes instead.
+test "a chain of any bytes is read or refused" (seed: u16) {
+  var rng = random.new(seed)
+  shape = Shape { places: 1 + rng.below(40), hours: 1 + rng.below(3), forecasts: 1 + rng.below(64) }
+  header = Header.new(shape, 0.5, [])
+  var file = envelope.start(2)
+  header.write(edit file)
+  sampling.Sample.new(header, drifting(shape, 1)).learn().model.write(edit file)
+  for first_place in 0..shape.places by 4 {
+    if first_place % 16 == 0 { file.push(1) }
+    var chain = List.filled(min(shape.places - first_place, 4), u8(0))
+    cursor.put_length_prefixed(edit chain, sparse_bytes(edit rng))
+    cursor.put_length_prefixed(edit file, chain + sparse_bytes(edit rng))
+  }
+
+  read_everything(resealed(file + [0, 0])) catch _ {}
+}
+
+fn sparse_bytes(edit rng: random.Rng) -> List<u8> {
+  List.filled_by(900, _ => if rng.chance(0.01) { u8(rng.below(256)) } else { 1 })
+}
+
+test "a narrow file with more hours than memory could hold is refused" {
+  file = encode_narrow([1.0], Shape { places: 1, hours: 1, forecasts: 1 }, 1.0, [])
+  var forged = copy file[..6]
+  leb128.put(edit forged, each(u64(1) << 43, u64(1) << 56))
+  expect open(resealed(forged + file[7..file.size - 4])) fails Unreadable.malformed
+}
+
+// The encoder's own indexes are checked at run time, so this tries the shapes at their edges.
+test "odd shapes agree with the plain version" {
+  (places, hours) = each((1, 1), (3, 7), (4, 8), (5, 17), (31, 1), (35, 2), (1, 257), (2, 600))
+  shape = Shape { places, hours, forecasts: each(1, 3, 4, 5, 61, 64) }
+  values = drifting(shape, hours)
+  archive = open(encode_narrow(values, shape, 1.0, [35.4, 50.0]))
+  plain = values.map(value => plain_round_trip(value, 1.0, [35.4, 50.0]))
+  expect archive.decode() == plain
+  expect archive.history(places - 1, 0)
+    == plain.chunks(shape.forecasts).map(cell => cell[0]).last_items(hours)
 }
 
 // A round trip still passes if the writer and the reader change together, but old files wouldn't

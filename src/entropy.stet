@@ -23,7 +23,7 @@ type Symbol = u8 where it < symbols.symbol_count
 
 // Calls visit for each of a context's states, with the symbol that it stands for and a counter. A
 // symbol with frequency f has f states, scattered evenly, whose counters run from f to 2f - 1.
-inline fn each_state(frequencies: [u16], visit: fn(Int, Int, Int)) {
+internal inline fn each_state(frequencies: [u16], visit: fn(Int, Int, Int)) {
   if frequencies.is_empty() { return }
 
   // The stride is odd, so it reaches every state once.
@@ -44,7 +44,7 @@ inline fn each_state(frequencies: [u16], visit: fn(Int, Int, Int)) {
 }
 
 // Returns how many bits it takes to turn a counter back into a state.
-fn refill_width(counter: Int) -> Int { frequency_bits + 1 - u32(counter).bit_width() }
+internal fn refill_width(counter: Int) -> Int { frequency_bits + 1 - u32(counter).bit_width() }
 
 // How to code one token. A state below `cutoff` gives up one bit fewer than `width`, which leaves a
 // counter, and the next state is at `states[offset + counter]`.

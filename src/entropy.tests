@@ -1,3 +1,5 @@
+import cursor
+import leb128
 import random
 import ./symbols { model_of }
 
@@ -58,4 +60,23 @@ test "reading past the end is noticed" {
   for _ in 0..100 { _ = (whole.next(0), cut.next(0)) }
   expect whole.check_in_bounds() succeeds
   expect cut.check_in_bounds() fails Unreadable.malformed
+}
+
+// That `open` can't panic is proved apart from this table, so here it's made from any row that a
+// file could have, which `of_counts` might never give.
+test "a decoder can be made from any frequencies that add up" (cuts: List<u16>, context: u8) {
+  var ends =
+    cuts.first_items(symbols.symbol_count - 1).map(cut => Int(cut) % (state_count + 1)).sorted()
+  ends.push(state_count)
+  var bytes: List<u8> = [1, context, u8(ends.size)]
+  for symbol, end in ends {
+    leb128.put(edit bytes, u64(end - if symbol > 0 { ends[symbol - 1] } else { 0 }))
+  }
+
+  var input = cursor.new(bytes)
+  model = Model.read(edit input)
+  entries = Decoder.new(model).entries.chunk(context, state_count)
+  for symbol, frequency in model.row(context) {
+    expect entries.count(entry => entry.symbol == symbol) == frequency
+  }
 }

@@ -37,6 +37,8 @@ pub fn Grid.new(error_limit: F32) -> Grid {
   step = F32.from_bits(min(2.0 * error_limit.abs(), largest_step).bits() & step_mask)
   edge = step * F32(even_levels)
   edge_level: u32 = if step > 0.0 { even_levels } else { 0 }
+  prove step == 0.0 or 1e-41 <= step <= largest_step
+  prove step == 0.0 or edge >= 1e-37
   steps_per_unit = if step > 0.0 { 1.0 / F64(step) } else { 0.0 }
   Grid { step, steps_per_unit, edge, edge_level, bits_above_level: edge.bits() - edge_level }
 }

@@ -64,14 +64,31 @@ Refused is Shown {
 
 // The thresholds can be in any order, and can repeat.
 pub fn Header.new(shape: Shape, error_limit: F32, thresholds: [F32]) -> Header fails Refused {
+  claim if succeeds {
+    result.shape == shape and result.grid.step <= 2.0 * error_limit
+  }
+
+  claim if succeeds {
+    every given in thresholds {
+      any kept in result.thresholds { kept.value == given }
+    }
+  }
+
   if shape.places == 0 or shape.hours == 0 or shape.forecasts == 0 { fail :empty }
   if shape.forecasts > neighbors.max_forecasts { fail :too_many_forecasts }
   if not error_limit.is_finite() or error_limit < 0.0 { fail :bad_error_limit }
   if thresholds.any(threshold => not threshold.is_finite()) { fail :bad_threshold }
 
   var rising = thresholds.sorted()
+  prove every value in rising { value.is_finite() }
   rising.dedup()
-  Header { shape, error_limit, grid: Grid.new(error_limit), thresholds: rising.map(Threshold.new) }
+  prove every value in rising { value.is_finite() }
+  Header {
+    shape,
+    error_limit,
+    grid: Grid.new(error_limit),
+    thresholds: List.filled_by(rising.size, index => Threshold.new(rising[index])),
+  }
 }
 
 pub fn Header.with_hours(self, hours: Size) -> Header {

@@ -52,6 +52,8 @@ spec fn Narrow.fits(self, header: Header, size: Int) -> Bool {
 }
 
 pub fn Contents.read(take file: List<u8>, max_values: Size) -> Contents fails Unreadable {
+  claim never panics except [entropy.Decoder.new, entropy.each_state, entropy.refill_width]
+
   read_parts(file, max_values) catch cursor.Error(_) { fail Unreadable.malformed }
 }
 

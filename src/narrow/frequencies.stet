@@ -19,10 +19,11 @@ pub const state_count = 1 << state_bits
 pub type Context = Int where 0 <= it < context_count
 pub type Symbol = Int where 0 <= it < symbol_count
 
-pub data Share { symbol: Symbol, frequency: Int }
+pub data Share { symbol: Symbol, frequency: Int } where 1 <= frequency <= state_count
 pub data Count { symbol: Symbol, count: Size }
 
 pub type Model { pub readonly contexts: List<List<Share>> } where contexts.size == context_count
+  claim every shares in @contexts { shares.sum(share => share.frequency) == state_count }
 
 // Each context's symbols have to be in rising order. They all get a frequency of at least 1.
 pub fn Model.of_counts(counts_in: fn(Context) -> List<Count>) -> Model {
@@ -32,6 +33,7 @@ pub fn Model.of_counts(counts_in: fn(Context) -> List<Count>) -> Model {
 // Gives each state in turn to the symbol that gains most from it.
 fn share_out(counts: [Count]) -> List<Share> {
   require 1 <= counts.size <= state_count
+  claim result.sum(share => share.frequency) == state_count
 
   var shares = counts.map(counted => Share { symbol: counted.symbol, frequency: 1 })
   var bids = Heap<Bid>()
@@ -39,7 +41,9 @@ fn share_out(counts: [Count]) -> List<Share> {
     bids.push(Bid { index, count: counted.count, held: 1 }, outbids)
   }
 
-  for _ in counts.size..state_count {
+  for given in counts.size..state_count {
+    invariant shares.sum(share => share.frequency) == given
+
     best = bids.pop(outbids) else panic("every symbol always has a bid")
     shares[best.index].frequency += 1
     bids.push(Bid { ..best, held: best.held + 1 }, outbids)
@@ -74,8 +78,12 @@ pub fn Model.read(edit input: Cursor) -> Model {
 }
 
 fn read_shares(edit input: Cursor) -> List<Share> {
+  claim if succeeds { result.sum(share => share.frequency) == state_count }
+
   var shares = List<Share>(), next = 0, left = state_count
   for _ in 0..input.varint_size() {
+    invariant shares.sum(share => share.frequency) + left == state_count
+
     code = input.varint_size()
     symbol = Symbol.of(next + code / 4) else fail Unreadable.malformed
     frequency = if code % 4 > 0 { code % 4 } else { input.varint_size() }

@@ -21,14 +21,21 @@ const steps_per_word = bit_streams.word_bits / state_bits
 
 // A state's symbol, and a counter. A symbol with frequency f has f states, whose counters run from
 // f to 2f - 1.
-data Turn { symbol: Symbol, counter: Int }
+data Turn { symbol: Symbol, counter: Int } where 1 <= counter < 2 * state_count
 
 // Lists a context's states. Each symbol's are evenly spaced, except that the rarest symbols come
 // last, since the last states are the least often visited.
 fn deal_states(shares: [Share]) -> List<Turn> {
+  claim result.size == shares.sum(share => share.frequency)
+
   var spaced = List<(Int, Turn)>()
-  for Share { symbol, frequency } in shares {
+  for index, share in shares {
+    invariant spaced.size == shares[..index].sum(own => own.frequency)
+
+    Share { symbol, frequency } = share
     for nth in 0..frequency {
+      invariant spaced.size == shares[..index].sum(own => own.frequency) + nth
+
       position = if frequency == 1 {
         2 * state_count
       } else {
@@ -44,7 +51,13 @@ fn deal_states(shares: [Share]) -> List<Turn> {
 }
 
 // Returns how many bits it takes to turn a counter back into a state.
-fn refill_width(counter: Int) -> Int { state_bits + 1 - u32(counter).bit_width() }
+fn refill_width(counter: Int) -> Int {
+  require 1 <= counter < 2 * state_count
+
+  claim 0 <= result <= state_bits and state_count <= counter << result < 2 * state_count
+
+  state_bits + 1 - u32(counter).bit_width()
+}
 
 // How to code one token, as an offset in the upper half and a bias in the lower. The encoder's
 // states run from `state_count` to twice that. A state gives up
