@@ -399,7 +399,9 @@ test "a chain of any bytes is read or refused" (seed: u16) {
     cursor.put_length_prefixed(edit file, chain + sparse_bytes(edit rng))
   }
 
-  read_everything(resealed(file + [0, 0])) catch _ {}
+  file = resealed(file + [0, 0])  // These are the general blocks' two models, which are empty.
+  expect open(file) succeeds
+  read_everything(file) catch _ {}
 }
 
 fn sparse_bytes(edit rng: random.Rng) -> List<u8> {
@@ -411,6 +413,23 @@ test "a narrow file with more hours than memory could hold is refused" {
   var forged = copy file[..6]
   leb128.put(edit forged, each(u64(1) << 43, u64(1) << 56))
   expect open(resealed(forged + file[7..file.size - 4])) fails Unreadable.malformed
+}
+
+// Each threshold that a place crosses takes memory for every hour, but only a few bytes of a file.
+test "a narrow place that crosses more thresholds than its keys could hold is refused" {
+  shape = Shape { places: 1, hours: 1, forecasts: 2 }
+  thresholds = List.filled_by(300, index => F32(index + 1) / 1000.0)
+  most = encode_narrow([0.0, 0.4], shape, 0.5, thresholds[..127])
+  expect most[4] == 2 and open(most).history(0, 1) == [thresholds[126].nextafter(1.0)]
+
+  // Give all of the thresholds the first one's row, which says that one forecast is above it.
+  var start = envelope.start(2), forged = envelope.start(2)
+  Header.new(shape, 0.5, thresholds[..127]).write(edit start)
+  Header.new(shape, 0.5, thresholds).write(edit forged)
+  forged.extend(most[start.size..most.size - 4 - 127] + List.filled(300, most[most.size - 5]))
+  archive = open(resealed(forged))
+  expect archive.alert_count(0, 0, 0.3) == 1
+  expect archive.history(0, 1) fails Unreadable.malformed
 }
 
 // The encoder's own indexes are checked at run time, so this tries the shapes at their edges.

@@ -8,6 +8,8 @@ part proofs/sides
 import ../alert_table { AlertTable }
 import ../alerts { Threshold, is_no_further, side_of_rank }
 import ../header { Header }
+import ../unreadable { Unreadable }
+import ./keying
 import ./quads { Layout }
 import ./repairs { tier_start }
 import ./rows { Row, lanes }
@@ -97,6 +99,9 @@ pub simd fn Sides.read(edit self, header: Header, table: AlertTable, file: [u8],
         table, file, place,
       )
     } else {
+      // Each of these raises the place's highest key, so no encoder writes so many. Allowing them
+      // would let a small file take far more memory than its values do.
+      if @crossed == keying.padding { fail Unreadable.malformed }
       if @crossed == @crossings.size {
         ranks = List.filled(@hours + 8, u8(0))
         @crossings.push(Crossing { threshold, first_on: ranks, first_above: ranks })
