@@ -328,6 +328,22 @@ pub spec fn AlertTable.has_sides(
   }
 }
 
+// Whether one of the first thresholds has a rank on another side than the rank below it.
+pub spec fn AlertTable.parts(
+  self,
+  file: [u8],
+  thresholds: Int,
+  forecasts: Int,
+  place: Int,
+  hour: Int,
+  rank: Int,
+) -> Bool {
+  any index in 0..thresholds {
+    counts = @counts(file, place, hour, index)
+    counts.side_of(forecasts, rank - 1) != counts.side_of(forecasts, rank)
+  }
+}
+
 // What every decoder promises of a rank's value. Whichever original on the rank's sides it was
 // rounded from, it's on those sides too, and no error has been added.
 pub spec fn AlertTable.is_restored(

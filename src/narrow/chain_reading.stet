@@ -261,12 +261,27 @@ fn Group.read_symbols(edit self, source: Source, chains: [Chain], step: Size, ed
 }
 
 simd fn Place.find_starts(edit self) {
-  for at in 0..4 * @layout.quad_count() by lanes {
+  proved require @sides.are_within(@forecasts)
+
+  claim identical(self, Place { ..old self, starts: @starts })
+  claim every hour in 0..@layout.hours {
+    every rank in 1..@forecasts {
+      at = hour * @layout.stride() + rank
+      @starts[at] == if @gaps[at] != 0 or @sides.part(hour, rank) { tier_start } else { 0 }
+    }
+  }
+
+  for row in 0..(4 * @layout.quad_count()).ceil_div(lanes) {
+    invariant every done in 0..row * lanes {
+      @starts[done] == if @gaps[done] != 0 { tier_start } else { 0 }
+    }
+
+    at = row * lanes
     gaps = rows.load(@gaps, at)
     rows.store(edit @starts, at, rows.of(lane => if gaps[lane] != 0 { tier_start } else { 0 }))
   }
 
-  @sides.split_tiers(@layout, edit @starts)
+  @sides.split_tiers(@layout, edit @starts, proof_only(@forecasts))
 }
 
 // Finds the rank orders of a place whose symbols have been read.
@@ -290,6 +305,15 @@ fn Group.finish_place(edit self, index: Size, step: Size, edit inputs: Inputs) f
   repair_orders(@layout, place.forecasts, @skips, @passes, edit place.orders)
 }
 
+spec fn are_from_skips(passes: Row, skips: [u8], starts: [u8], forecasts: Int) -> Bool {
+  opaque
+  every sent: Row {
+    if are_passes(sent, forecasts) and repairs.are_skips(skips, starts, sent, forecasts - 1) {
+      passes == sent
+    }
+  }
+}
+
 // Turns a place's skips into passes.
 simd fn find_passes(layout: Layout, forecasts: Size, starts: [u8], skips: [u8], edit passes: [Row])
     fails Unreadable {
@@ -299,6 +323,18 @@ simd fn find_passes(layout: Layout, forecasts: Size, starts: [u8], skips: [u8], 
   claim passes[layout.hours..] == (old passes)[layout.hours..]
   claim if succeeds {
     every hour in 0..layout.hours { are_passes(passes[hour], forecasts) }
+  }
+
+  // They're the passes that the encoder's skips were made from.
+  claim every hour in 0..layout.hours {
+    if succeeds {
+      are_from_skips(
+        passes[hour],
+        skips[hour * layout.stride()..],
+        starts[hour * layout.stride()..],
+        forecasts,
+      )
+    }
   }
 
   highest_rank = u8(forecasts - 1)
@@ -314,9 +350,31 @@ simd fn find_passes(layout: Layout, forecasts: Size, starts: [u8], skips: [u8], 
       every rank in 0..lanes { passes[done][rank] <= most[rank] }
     }
 
+    invariant every done in 0..hour {
+      are_from_skips(
+        passes[done],
+        skips[done * layout.stride()..],
+        starts[done * layout.stride()..],
+        forecasts,
+      )
+    }
+
     at = hour * layout.stride()
-    sums = repairs.passes_of(rows.load(skips, at), rows.load(starts, at))
+    (own_skips, own_starts) = (rows.load(skips, at), rows.load(starts, at))
+    sums = repairs.passes_of(own_skips, own_starts)
     own = rows.of(rank => sums[rank] & can_skip[rank])
+    prove every sent: Row {
+      if are_passes(sent, forecasts)
+          and repairs.are_skips(skips[at..], starts[at..], sent, forecasts - 1) {
+        own == sent
+      }
+    } by {
+      prove every rank in 0..forecasts - 1 { sums[rank] == sent[rank] } by {
+        prove repairs.are_skips(own_skips, own_starts, sent, rank + 1)
+      }
+    }
+
+    prove are_from_skips(own, skips[at..], starts[at..], forecasts)
     most = rows.of(rank => max(most[rank], own[rank]))
     passes[hour] = own
   }
@@ -325,6 +383,23 @@ simd fn find_passes(layout: Layout, forecasts: Size, starts: [u8], skips: [u8], 
   if masks.bitmask_x64(rank => furthest[rank] > highest_rank) != 0 { fail :malformed }
   prove every rank in 0..lanes { furthest[rank] <= highest_rank }
   prove are_passes(most, forecasts)
+}
+
+// Whether an hour's order is what its passes make of the place before's, or of the hour before's.
+spec fn is_repaired(
+  orders: [Row],
+  before: [Row],
+  passes: [Row],
+  hour: Int,
+  is_beside: Bool,
+) -> Bool {
+  0 <= hour < orders.size
+    and orders.size == before.size == passes.size
+    and repairs.is_moved(
+      orders[hour],
+      if is_beside or hour == 0 { before[hour] } else { orders[hour - 1] },
+      passes[hour],
+    )
 }
 
 // Turns the orders of the place before into this place's. The spare hours at the end have no
@@ -344,28 +419,67 @@ simd fn repair_orders(
     skips.size >= (layout.hours + undo_batch_size) * layout.stride()
 
   claim every row in orders { is_order(row, forecasts) }
+  claim every hour in 0..layout.hours {
+    is_repaired(
+      orders,
+      old orders,
+      passes,
+      hour,
+      skips[hour * layout.stride() + forecasts - 1] != 0,
+    )
+  }
 
   var order = orders[0]
-  for first_hour in 0..layout.hours by undo_batch_size {
+  for group in 0..orders.size / undo_batch_size {
+    invariant order == orders[max(group * undo_batch_size - 1, 0)]
+    invariant every later in group * undo_batch_size..orders.size {
+      orders[later] == (old orders)[later]
+    }
+
+    invariant every done in 0..group * undo_batch_size {
+      is_repaired(
+        orders,
+        old orders,
+        passes,
+        done,
+        skips[done * layout.stride() + forecasts - 1] != 0,
+      )
+    }
+
     invariant is_order(order, forecasts) and every row in orders { is_order(row, forecasts) }
 
+    first_hour = group * undo_batch_size
     own_passes = passes[first_hour..first_hour + undo_batch_size]
     var batch = [rows.zeros; undo_batch_size]
     for cell in 0..undo_batch_size { batch[cell] = own_passes[cell] }
     old_ranks = repairs.old_ranks(batch)
-    edit own = orders[first_hour..first_hour + undo_batch_size]
     for cell in 0..undo_batch_size {
-      invariant is_order(order, forecasts) and every row in own { is_order(row, forecasts) }
+      invariant is_order(order, forecasts) and every row in orders { is_order(row, forecasts) }
+      invariant order == orders[max(first_hour + cell - 1, 0)]
+      invariant every later in first_hour + cell..orders.size {
+        orders[later] == (old orders)[later]
+      }
+
+      invariant every done in 0..first_hour + cell {
+        is_repaired(
+          orders,
+          old orders,
+          passes,
+          done,
+          skips[done * layout.stride() + forecasts - 1] != 0,
+        )
+      }
 
       source = skips[(first_hour + cell) * layout.stride() + forecasts - 1]
       sources = rows.of(_ => source)
-      beside = own[cell]
+      beside = orders[first_hour + cell]
       start = rows.of(rank => if sources[rank] != 0 { beside[rank] } else { order[rank] })
       prove start == if source != 0 { beside } else { order }
       order = rows.pick(start, old_ranks[cell])
       proof repairs.old_ranks_are_an_order(old_ranks[cell], batch[cell], forecasts)
       proof rows.picking_keeps_order(order, start, old_ranks[cell], forecasts)
-      own[cell] = order
+      prove repairs.is_moved(order, start, passes[first_hour + cell])
+      orders[first_hour + cell] = order
     }
   }
 }

@@ -60,17 +60,38 @@ pub spec fn Sides.are_kept(self, hour: Int, rank: Int, rounded: F32, value: F32)
   is_kept(@floor, @ceiling, @crossings[..@crossed], hour, rank, rounded, value)
 }
 
+// Whether a threshold is between a rank and the one below it, or on just one of them.
+pub spec fn Sides.part(self, hour: Int, rank: Int) -> Bool {
+  any_part(@crossings[..@crossed], hour, rank)
+}
+
+pub spec fn Sides.are_within(self, forecasts: Int) -> Bool {
+  all_within(@crossings[..@crossed], @hours, forecasts)
+}
+
 pub simd fn Sides.read(edit self, header: Header, table: AlertTable, file: [u8], place: Size) {
   require place < table.places, table.threshold_count == header.thresholds.size
 
   claim @hours == old @hours
-  claim if succeeds { @are_for(header, table, file, place) }
+  claim if succeeds {
+    @are_for(header, table, file, place) and @are_within(header.shape.forecasts)
+  }
+
+  claim if succeeds {
+    every hour in 0..@hours {
+      every rank in 1..header.shape.forecasts {
+        @part(hour, rank)
+          == table.parts(file, header.thresholds.size, header.shape.forecasts, place, hour, rank)
+      }
+    }
+  }
 
   forecasts = u8(header.shape.forecasts)
   (@floor, @ceiling, @crossed) = (-F32.infinity(), F32.infinity(), 0)
   for index, threshold in header.thresholds {
     invariant every crossing in @crossings { crossing.first_on.size == @hours + 8 }
     invariant not @floor.is_nan() and not @ceiling.is_nan()
+    invariant part_alike(@crossings[..@crossed], @hours, forecasts, index, table, file, place)
     invariant agree(
       @floor,
       @ceiling,
@@ -137,16 +158,51 @@ pub simd fn Sides.read(edit self, header: Header, table: AlertTable, file: [u8],
 
 // Starts a tier wherever a threshold parts two ranks. A bound that's past the highest rank marks
 // padding or the next hour's lowest rank, and neither matters.
-pub inline fn Sides.split_tiers(self, layout: Layout, edit starts: [u8]) {
+pub inline fn Sides.split_tiers(
+  self,
+  layout: Layout,
+  edit starts: [u8],
+  forecasts: ProofOnly<Int>,
+) {
   require layout.hours == @hours
+  proved require @are_within(forecasts),
+    forecasts <= layout.stride(),
+    starts.size > @hours * layout.stride()
 
-  for crossing in @crossings[..@crossed] {
+  claim are_split(starts, old starts, @crossings[..@crossed], [], 0, layout, forecasts)
+
+  for index, crossing in @crossings[..@crossed] {
+    invariant are_split(starts, old starts, @crossings[..index], [], 0, layout, forecasts)
+
     (first_on, first_above) =
       (crossing.first_on[..layout.hours], crossing.first_above[..layout.hours])
     for hour in 0..layout.hours {
+      invariant are_split(
+        starts,
+        old starts,
+        @crossings[..index],
+        [crossing],
+        hour,
+        layout,
+        forecasts,
+      )
+
+      spec before = starts
       starts[hour * layout.stride() + first_on[hour]] = tier_start
       starts[hour * layout.stride() + first_above[hour]] = tier_start
+      proof one_more_split(
+        starts,
+        before,
+        old starts,
+        @crossings[..index],
+        crossing,
+        hour,
+        layout,
+        forecasts,
+      )
     }
+
+    prove identical(@crossings[..index + 1], @crossings[..index] + [crossing])
   }
 }
 

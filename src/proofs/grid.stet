@@ -55,6 +55,16 @@ pub proof fn Grid.rounds_to_a_number(self, value: F32, same: F32) {
   values_rise(self, @level(value), @level(value))
 }
 
+pub proof fn Grid.even_value_is_finite(self, level: i32) {
+  require -65_536 <= level <= 65_536
+
+  claim @even_value(level).is_finite()
+
+  prove -65_536.0 <= F32(level) <= 65_536.0
+  prove 0.0 <= @step <= 1.3e30
+  prove -1e36 <= F32(level) * @step <= 1e36
+}
+
 // With a limit of 0, that's every value.
 pub proof fn far_values_are_exact(grid: Grid, value: F32) {
   require value.is_finite(), value.abs() >= grid.edge

@@ -30,3 +30,29 @@ spec fn are_ranks_in(ranks: [u8], order: Row, forecasts: Int) -> Bool {
     ranks[forecast] < forecasts and order[ranks[forecast]] == forecast
   }
 }
+
+// What `find_history` and `find_values` come to, in the alert table's terms.
+pub proof fn Place.value_is_restored(
+  self,
+  source: Source,
+  place: Int,
+  hour: Int,
+  rank: Int,
+  value: F32,
+) {
+  require @is_for(source.header), @has_sides_of(source, place), @is_value_of_rank(hour, rank, value)
+  require 0 <= hour < @layout.hours, 0 <= rank < @forecasts
+
+  spec level = @lowest_after(hour + 1) + @height(hour, rank)
+  spec rounded = source.header.grid.even_value(i32(level))
+
+  claim rounded.is_finite()
+  claim source.alerts.is_restored(
+    source.file, source.header.thresholds, @forecasts, place, hour, rank, rounded, value,
+  )
+
+  @grid.even_value_is_finite(i32(level))
+  @sides.restore_values(
+    source.header, source.alerts, source.file, place, hour, rank, rounded, value,
+  )
+}

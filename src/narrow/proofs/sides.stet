@@ -68,6 +68,97 @@ proof fn Sides.next_crossing(
   }
 }
 
+spec fn any_part(crossings: [Crossing], hour: Int, rank: Int) -> Bool {
+  any crossing in crossings {
+    crossing.first_on.get(hour) == rank or crossing.first_above.get(hour) == rank
+  }
+}
+
+spec fn all_within(crossings: [Crossing], hours: Int, forecasts: Int) -> Bool {
+  every crossing in crossings {
+    hours <= crossing.first_on.size and every hour in 0..hours {
+      crossing.first_on[hour] <= crossing.first_above[hour] <= forecasts
+    }
+  }
+}
+
+spec fn part_alike(
+  crossings: [Crossing],
+  hours: Int,
+  forecasts: Int,
+  thresholds: Int,
+  table: AlertTable,
+  file: [u8],
+  place: Int,
+) -> Bool {
+  opaque
+  all_within(crossings, hours, forecasts) and every hour in 0..hours {
+    every rank in 1..forecasts {
+      any_part(crossings, hour, rank) == table.parts(file, thresholds, forecasts, place, hour, rank)
+    }
+  }
+}
+
+// Whether tiers have been started for some crossings, and for the first hours of some others.
+spec fn are_split(
+  starts: [u8],
+  before: [u8],
+  done: [Crossing],
+  begun: [Crossing],
+  hours: Int,
+  layout: Layout,
+  forecasts: Int,
+) -> Bool {
+  starts.size == before.size and every hour in 0..layout.hours {
+    every rank in 1..forecasts {
+      at = hour * layout.stride() + rank
+      is_parted = any_part(done, hour, rank) or hour < hours and any_part(begun, hour, rank)
+      at < starts.size and starts[at] == if is_parted { tier_start } else { before[at] }
+    }
+  }
+}
+
+proof fn one_more_split(
+  starts: [u8],
+  before: [u8],
+  first: [u8],
+  done: [Crossing],
+  crossing: Crossing,
+  hour: Size,
+  layout: Layout,
+  forecasts: Int,
+) {
+  spec start = hour * layout.stride()
+
+  require hour < layout.hours,
+    all_within([crossing], layout.hours, forecasts),
+    forecasts <= layout.stride()
+  require before.size > layout.hours * layout.stride(),
+    are_split(before, first, done, [crossing], hour, layout, forecasts)
+  require starts == before
+    .with_item_at(start + crossing.first_on[hour], tier_start)
+    .with_item_at(start + crossing.first_above[hour], tier_start)
+
+  claim are_split(starts, first, done, [crossing], hour + 1, layout, forecasts)
+
+  prove every other in 0..layout.hours {
+    every rank in 1..forecasts {
+      at = other * layout.stride() + rank
+      at < starts.size
+        and starts[at]
+          == if other == hour and any_part([crossing], hour, rank) {
+            tier_start
+          } else {
+            before[at]
+          }
+    }
+  } by {
+    prove other == hour
+      or other * layout.stride() + layout.stride() <= start
+      or start + layout.stride() <= other * layout.stride()
+  }
+}
+
 // `Sides.are_for`, after some of the thresholds.
 spec fn agree(
   floor: F32,
@@ -126,6 +217,9 @@ proof fn steady_threshold(
       and new_floor == max(floor, thresholds[index].just_above)
   }
 
+  require part_alike(crossings, hours, forecasts, index, table, file, place)
+
+  claim part_alike(crossings, hours, forecasts, index + 1, table, file, place)
   claim agree(
     new_floor,
     new_ceiling,
@@ -137,6 +231,14 @@ proof fn steady_threshold(
     file,
     place,
   )
+
+  prove every hour in 0..hours {
+    every rank in 1..Int(forecasts) {
+      any_part(crossings, hour, rank) == table.parts(file, index + 1, forecasts, place, hour, rank)
+    }
+  } by {
+    table.steady_count_is_right(file, place, hour, index)
+  }
 
   prove every hour in 0..hours {
     every rank in 0..Int(forecasts) {
@@ -186,6 +288,9 @@ proof fn crossed_threshold(
       and last.first_on[hour] == last.first_above[hour] - counts.on
   }
 
+  require part_alike(crossings[..crossings.size - 1], hours, forecasts, index, table, file, place)
+
+  claim part_alike(crossings, hours, forecasts, index + 1, table, file, place)
   claim agree(
     floor,
     ceiling,
@@ -197,6 +302,24 @@ proof fn crossed_threshold(
     file,
     place,
   )
+
+  prove identical(crossings, crossings[..crossings.size - 1] + [last])
+  prove every hour in 0..hours { last.first_on[hour] <= last.first_above[hour] <= forecasts } by {
+    prove table.counts(file, place, hour, index).above >= 0
+      and table.counts(file, place, hour, index).on >= 0
+  }
+
+  prove every hour in 0..hours {
+    every rank in 1..Int(forecasts) {
+      any_part(crossings, hour, rank) == table.parts(file, index + 1, forecasts, place, hour, rank)
+    }
+  } by {
+    counts = table.counts(file, place, hour, index)
+    prove any_part([last], hour, rank)
+      == (counts.side_of(forecasts, rank - 1) != counts.side_of(forecasts, rank))
+    prove any_part(crossings[..crossings.size - 1], hour, rank)
+      == table.parts(file, index, forecasts, place, hour, rank)
+  }
 
   prove every hour in 0..hours {
     every rank in 0..Int(forecasts) {
