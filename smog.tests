@@ -129,6 +129,21 @@ test "a block that can't be narrow is general, among narrow ones" {
   expect archive.decode() == plain and archive.forecast(3) == plain.chunks(5).map(cell => cell[3])
 }
 
+// With this many blocks, a job has several and reuses its scratch space, even after a block that it
+// gave up on partway. Readers' jobs have several too.
+test "an ensemble with many blocks of both kinds agrees with the plain version" {
+  shape = Shape { places: 16 * 1030 + 5, hours: 1, forecasts: 2 }
+  var values = drifting(shape, 1)
+  for place in 7..shape.places by 16 * 5 + 3 { values[shape.index(place, 0, 1)] = -9999.0 }
+  archive = open(encode_narrow(values, shape, 1.0, [35.4, 50.0]))
+  plain = values.map(value => plain_round_trip(value, 1.0, [35.4, 50.0]))
+  expect archive.decode() == plain and archive.forecast(1) == plain.chunks(2).map(cell => cell[1])
+  for place in 0..shape.places {
+    expect archive.alert_count(place, 0, 35.4)
+      == values.chunk(place, 2).count(value => value > 35.4)
+  }
+}
+
 fn finite(value: F32) -> F32 {
   if value.is_finite() { value } else { F32.max_value() }
 }

@@ -78,6 +78,10 @@ pub inline fn each_place(
         }
 
         group.finish_place(index, step, edit inputs)
+
+        // So `Place.value_is_restored` applies to each value that's found there.
+        prove group.places[index].is_for(source.header)
+          and group.places[index].has_sides_of(source, chain.first_place + step)
         visit(chain.first_place + step, group.places[index])
       }
     }
