@@ -253,8 +253,4 @@ proof fn job_has_whole_places(
   require size == min(job_places * place_size, places * place_size - start)
 
   claim 1 <= size / place_size <= places - start / place_size
-
-  first = start / (job_places * place_size) * job_places
-  prove start == first * place_size and start / place_size == first
-  prove size == min(job_places, places - first) * place_size
 }

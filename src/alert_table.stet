@@ -138,7 +138,6 @@ pub fn write(tallies: [Tally], edit out: List<u8>) {
   spec first = out[old out.size..]
   spec middle = out.size
   write_row(tallies, tally => tally.on, 0, edit out)
-  prove out[old out.size..] == first + out[middle..]
   proof row_ignores_rest(first, out[middle..], tallies.size)
   proof one_pair(out[old out.size..], tallies.size)
 }
@@ -163,11 +162,7 @@ pub fn write_place(
     and are_rows_for(out[old out.size..], header.thresholds, values, hours, forecasts)
 
   spec start = out.size
-  proof no_pairs(hours)
   for index, series in tallies {
-    invariant (old out).is_prefix_of(out)
-      and are_rows_for(out[start..], header.thresholds[..index], values, hours, forecasts)
-
     spec before = out
     write(series, edit out)
     proof next_pair(
@@ -287,7 +282,6 @@ inline fn pack(tallies: [Tally], number_of: fn(Tally) -> u8, width: Int, edit ou
   prove every hour, tally in tallies {
     low_bits.number_at(out[start..], hour * width, width) == number_of(tally)
   } by {
-    prove hour * width + width <= tallies.size * width
     padding_keeps_number(out, unpadded, last_word, 8 * start + hour * width, width)
     low_bits.slice_has_same_number(out, start, out.size, hour * width, width)
   }
@@ -393,15 +387,10 @@ pub fn AlertTable.read(
   if i128(places) * threshold_count > input.remaining() { fail Unreadable.malformed }
 
   spec rows = input.rest
-  spec start = input.position()
   var pairs = List<RowPair>()
   pairs.reserve(places * threshold_count)
   for index in 0..places * threshold_count {
     invariant input.rest == after_pairs(rows, hours, index) and pairs.size == index
-    invariant input.position() + input.rest.size == start + rows.size
-    invariant every done, pair in pairs {
-      pair.is_at(after_pairs(rows, hours, done), start + rows.size, hours)
-    }
 
     pairs.push(RowPair.read(edit input, hours, can_be_short))
   }
@@ -547,11 +536,6 @@ pub inline fn AlertTable.find_bounds(
   on.unpack(file, edit first_on)
   var most: u16 = 0
   for hour in 0..first_on.size - 8 {
-    invariant every later in hour..first_on.size - 8 {
-      above.least + first_above[later] == above.count_at(file, later)
-        and on.least + first_on[later] == on.count_at(file, later)
-    }
-
     invariant if most <= forecasts {
       every done in 0..hour {
         first_above[done] == forecasts - above.count_at(file, done)
@@ -579,15 +563,13 @@ inline fn Row.unpack(self, file: [u8], edit numbers: [u8]) {
 
   width = Int(@width)
   for group in 0..numbers.size / 8 {
-    invariant every hour in 0..8 * group { @least + numbers[hour] == @count_at(file, hour) }
-
     word = spread_out(low_bits.peek_at(file, 8 * (@start + group * width)), width)
     numbers.store_le64(8 * group, word)
     prove every hour in 8 * group..8 * group + 8 {
       @least + numbers[hour] == @count_at(file, hour)
     } by {
       group_has_number(self, file, group, hour - 8 * group)
-      prove numbers[hour] == (word >> (8 * (hour - 8 * group))) & 0xff by { cases hour - 8 * group }
+      prove numbers[hour] == (word >> (8 * (hour - 8 * group))) & 0xff
     }
   }
 }

@@ -217,11 +217,7 @@ pub simd fn Reader.fill(edit self, contexts: [u8], edit numbers: [u32]) {
   }
 
   (@bits, @first, @second) = (bits, first, second)
-  for at in contexts.size / 4 * 4..contexts.size {
-    invariant 0 <= @bits.count < 64 and 0 <= @loaded() <= old @loaded() + 21 * at
-
-    numbers[at] = @next(contexts[at])
-  }
+  for at in contexts.size / 4 * 4..contexts.size { numbers[at] = @next(contexts[at]) }
 }
 
 // Uses at most 10 of the bits in the word, or else leaves it full.

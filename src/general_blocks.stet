@@ -37,14 +37,8 @@ pub fn Draft.new(header: Header, values: [F32], edit alert_rows: List<u8>) -> Dr
   var tallies = List.filled(header.thresholds.size, List.filled(hours, Tally { above: 0, on: 0 }))
 
   spec start = alert_rows.size
-  proof alert_table.no_pairs(hours)
   for place in 0..values.size / (hours * forecasts) {
-    invariant (old alert_rows).is_prefix_of(alert_rows)
-      and alert_table.are_rows_of_places(alert_rows[start..], header, values, place)
-    invariant every series in tallies { series.size == hours }
-
     own = values.chunk(place, hours * forecasts)
-    prove identical(own, cell_of(values, hours * forecasts, place))
     for hour in 0..hours {
       invariant every index, series in tallies {
         series.size == hours and every done in 0..hour {
@@ -54,7 +48,6 @@ pub fn Draft.new(header: Header, values: [F32], edit alert_rows: List<u8>) -> Dr
 
       slots = Slots.new(place, hour)
       originals = own.chunk(hour, forecasts)
-      prove identical(originals, cell_of(own, forecasts, hour))
       find_spread(header, originals, hour, edit sorter, edit levels, edit spread, edit tallies)
       spread_coder.write(slots, levels, edit draft.spreads)
       rank_writer.write(slots, spread, sorter.ranks, edit draft.ranks)
@@ -68,7 +61,6 @@ pub fn Draft.new(header: Header, values: [F32], edit alert_rows: List<u8>) -> Dr
 
     spec before = alert_rows
     alert_table.write_place(tallies, edit alert_rows, proof_only(header), proof_only(own))
-    prove alert_rows[start..][before.size - start..] == alert_rows[before.size..]
     proof alert_table.next_place(alert_rows[start..], before[start..], header, values, place)
   }
 
@@ -114,14 +106,6 @@ inline fn find_spread(
   header.grid.restore(levels, edit spread)
   proof rounding_starts_spread(spread, sorted, header.grid)
   for index, threshold in header.thresholds {
-    invariant is_spread(spread, sorted, header.grid, header.thresholds[..index])
-    invariant every later in index..tallies.size { tallies[later] == (old tallies)[later] }
-    invariant every done in 0..index {
-      tallies[done].size == (old tallies)[done].size
-        and tallies[done] == (old tallies)[done].with_item_at(hour, tallies[done][hour])
-        and tallies[done][hour].counts() == header.thresholds[done].counts(originals)
-    }
-
     spec before = spread
     tally = threshold.tally(originals)
     threshold.keep_sides(tally, edit spread)

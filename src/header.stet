@@ -82,7 +82,6 @@ pub fn Header.new(shape: Shape, error_limit: F32, thresholds: [F32]) -> Header f
   var rising = thresholds.sorted()
   prove every value in rising { value.is_finite() }
   rising.dedup()
-  prove every value in rising { value.is_finite() }
   Header {
     shape,
     error_limit,

@@ -23,11 +23,7 @@ pub fn RankOrder.new(size: ForecastCount) -> RankOrder {
   claim result.forecasts.size == size
 
   var forecasts = List<u8>()
-  for next in 0..size {
-    invariant every forecast: u8 { forecasts.count_of(forecast) == Int(forecast < next) }
-
-    forecasts.push(u8(next))
-  }
+  for next in 0..size { forecasts.push(u8(next)) }
 
   RankOrder { forecasts }
 }

@@ -66,11 +66,6 @@ pub fn Writer.new(hours: Size, forecasts: ForecastCount) -> Writer {
   claim result.forecasts == forecasts and result.hours == hours
 
   slots = List.filled_by(hours * forecasts, i => u8(i % forecasts))
-  prove every slot in 0..hours { is_order(cell_of(slots, forecasts, slot)) } by {
-    prove every rank in 0..forecasts { cell_of(slots, forecasts, slot)[rank] == rank } by {
-      prove (slot * forecasts + rank) % forecasts == rank
-    }
-  }
 
   Writer { forecasts, hours, slots }
 }
@@ -110,7 +105,6 @@ pub fn Writer.write(edit self, slots: Slots, spread: [F32], ranks: Row, edit out
 
   spec before = @slots
   spec start = cell_of(@slots, size, source)
-  prove start == @slots.chunk(source, size) and is_order(start)
   if min(earlier_distance, beside_distance) == 0 {
     out.add(activity_context, 0)
     @slots.copy_items(source * size, slots.own * size, size)
@@ -142,12 +136,6 @@ fn Tiers.find(edit self, spread: [F32]) {
 
   var tier: u8 = 0
   for rank in 1..spread.size {
-    invariant @of_rank[0] == 0
-      and @first_ranks[0] == 0
-      and tier == @of_rank[rank - 1]
-      and tier < rank
-    invariant are_tiers(@of_rank, @first_ranks, spread, rank)
-
     // This is written ahead, so that it needs no branch. The last write to it is the right one.
     @first_ranks[tier + 1] = u8(rank)
     tier += u8(spread[rank] != spread[rank - 1])
@@ -165,9 +153,6 @@ fn Tiers.fit(self, order: [u8], ranks: Row, edit wanted: Row) -> Int {
 
   var distance = 0
   for rank, forecast in order {
-    invariant every done in 0..rank { wanted[done] == @of_rank[ranks[order[done]]] }
-    invariant distance >= 0 and (distance == 0) == @all_fit(order[..rank], ranks)
-
     tier = @of_rank[ranks[forecast]]
     wanted[rank] = tier
     distance += (Int(tier) - @of_rank[rank]).abs()
@@ -294,9 +279,6 @@ fn list_moves(contexts: [u8], skips: [u32], edit moves: [Move; max_forecasts + 1
 
   var count: u8 = 0, passed = 0
   for rank, skip in skips {
-    invariant count <= rank and 0 <= passed < skips.size + 1
-    invariant every done in 0..Int(count) { moves[done].rank + moves[done].skip < skips.size }
-
     passed += skip
     if passed >= skips.size - rank { fail Unreadable.malformed }
     moves[count] = Move { rank: u8(rank), skip: u8(passed) }

@@ -72,9 +72,6 @@ fn read_parts(take file: List<u8>, max_values: Size) -> Contents {
   var general_blocks = List<Streams?>()
   for block in 0..header.block_count() {
     invariant general_blocks.size == block and end_of(input) <= file.size
-    invariant every done in general_blocks {
-      if done is some(streams) { streams.are_in(file.size) }
-    }
 
     if narrow is some(found) and found.is_narrow[block] {
       general_blocks.push(none)
@@ -96,7 +93,6 @@ fn Narrow.read(edit input: Cursor, header: Header) -> Narrow {
   decoder = lane_coding.Decoder.new(frequencies.Model.read(edit input), quads.meaning_of)
   var is_narrow = List<Bool>(), chains = List<Chain>()
   for block in 0..header.block_count() {
-    invariant is_narrow.size == block and end_of(input) == end_of(old input)
     invariant every chain in chains {
       chain.end <= end_of(input) and chain.first_place < header.shape.places
     }
@@ -109,11 +105,6 @@ fn Narrow.read(edit input: Cursor, header: Header) -> Narrow {
 
     block_end = min(block_start + block_places, header.shape.places)
     for first_place in block_start..block_end by chain_places {
-      invariant end_of(input) == end_of(old input)
-      invariant every chain in chains {
-        chain.end <= end_of(input) and chain.first_place < header.shape.places
-      }
-
       Span { start, end } = Span.read(edit input)
       chains.push(Chain {
         start,
@@ -164,8 +155,6 @@ pub fn Contents.is_never_reached(self, place: Size, threshold: Size) -> Bool {
     if result {
       @counts(place, hour, threshold) == Counts { above: 0, on: 0 }
     }
-  } by {
-    @alerts.steady_count_is_right(@file, place, hour, threshold)
   }
 
   @alerts.steady_count(place, threshold) == 0

@@ -44,8 +44,6 @@ pub simd fn Sorter.sort(edit self, values: [F32], edit sorted: [F32]) {
     var own = [F32(0); lanes], lower = [u32(0); lanes]
     for k in 0..lanes { own[k] = @padded[start + k] }
     for at, value in values {
-      invariant every k in 0..lanes { lower[k] == count_below(values[..at], own[k]) }
-
       for k in 0..lanes {
         invariant every other in 0..lanes {
           lower[other] == count_below(values[..at + Int(other < k)], own[other])
@@ -67,10 +65,6 @@ pub simd fn Sorter.sort(edit self, values: [F32], edit sorted: [F32]) {
   // Equal values all land on one rank, and are then carried up into the ranks that they left empty.
   sorted.fill(-F32.infinity())
   for forecast, value in values {
-    invariant every rank, found in sorted {
-      found == -F32.infinity() or starts_at(values, found, rank)
-    }
-
     invariant every done in 0..forecast {
       @ranks[done] < sorted.size and sorted[@ranks[done]].is_finite()
     }
@@ -80,17 +74,8 @@ pub simd fn Sorter.sort(edit self, values: [F32], edit sorted: [F32]) {
   }
 
   spec scattered = sorted
-  prove is_scattered(values, scattered)
   var highest = -F32.infinity()
   for rank, edit value in sorted {
-    invariant identical(sorted[rank..], scattered[rank..])
-    invariant every done in 0..rank { has_rank(values, sorted[done], done) }
-    invariant if rank == 0 {
-      highest == -F32.infinity()
-    } else {
-      has_rank(values, highest, rank - 1)
-    }
-
     proof carrying_finds_rank(values, scattered, highest, rank)
     highest = if value > highest { value } else { highest }
     value = highest

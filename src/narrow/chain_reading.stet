@@ -106,8 +106,7 @@ fn Inputs.new(source: Source, chains: [Chain]) -> Inputs fails Unreadable {
   var first_lowests = List<Int>()
   var escapes = List<bit_streams.Reader>()
   var symbols = List<lane_coding.Reader>()
-  for index, chain in chains {
-    invariant escapes.size == symbols.size == index and first_lowests.size == chain_places * index
+  for chain in chains {
     invariant every lowest in first_lowests { lowest.abs() <= 1 << 56 }
 
     var input = cursor.new(source.file[chain.start..chain.end])
@@ -440,16 +439,6 @@ simd fn repair_orders(
       orders[later] == (old orders)[later]
     }
 
-    invariant every done in 0..group * undo_batch_size {
-      is_repaired(
-        orders,
-        old orders,
-        passes,
-        done,
-        skips[done * layout.stride() + forecasts - 1] != 0,
-      )
-    }
-
     invariant is_order(order, forecasts) and every row in orders { is_order(row, forecasts) }
 
     first_hour = group * undo_batch_size
@@ -458,11 +447,7 @@ simd fn repair_orders(
     for cell in 0..undo_batch_size { batch[cell] = own_passes[cell] }
     old_ranks = repairs.old_ranks(batch)
     for cell in 0..undo_batch_size {
-      invariant is_order(order, forecasts) and every row in orders { is_order(row, forecasts) }
       invariant order == orders[max(first_hour + cell - 1, 0)]
-      invariant every later in first_hour + cell..orders.size {
-        orders[later] == (old orders)[later]
-      }
 
       invariant every done in 0..first_hour + cell {
         is_repaired(
@@ -482,7 +467,6 @@ simd fn repair_orders(
       order = rows.pick(start, old_ranks[cell])
       proof repairs.old_ranks_are_an_order(old_ranks[cell], batch[cell], forecasts)
       proof rows.picking_keeps_order(order, start, old_ranks[cell], forecasts)
-      prove repairs.is_moved(order, start, passes[first_hour + cell])
       orders[first_hour + cell] = order
     }
   }
@@ -556,7 +540,6 @@ pub simd fn Place.find_history(self, forecast: u8, edit values: [F32]) fails Unr
   var ranks = List.filled(values.size, u8(0)), levels = List.filled(values.size, i32(0))
   var cells = @cells()
   for hour in 0..values.size {
-    invariant cells.are_at(self, hour)
     invariant every done in 0..hour {
       ranks[done] < @forecasts
         and @orders[done][ranks[done]] == forecast
@@ -581,9 +564,6 @@ pub simd fn Place.find_history(self, forecast: u8, edit values: [F32]) fails Unr
   }
 
   @sides.keep_history(ranks, edit values)
-  prove every hour, value in values { @has_value(hour, forecast, value) } by {
-    prove @is_value_of_rank(hour, ranks[hour], value)
-  }
 }
 
 // Finds every value, by hour and then by forecast.
@@ -609,13 +589,7 @@ pub simd fn Place.find_values(self, edit values: [F32]) fails Unreadable {
     ranks = rows.load(all_ranks, hour * lanes)
     heights = rows.pick(spread, ranks)
     var cell = [F32(0); lanes]
-    for lane in 0..lanes {
-      invariant every done in 0..lane {
-        identical(cell[done], grid.even_value(lowest +% i32(heights[done])))
-      }
-
-      cell[lane] = grid.even_value(lowest +% i32(heights[lane]))
-    }
+    for lane in 0..lanes { cell[lane] = grid.even_value(lowest +% i32(heights[lane])) }
 
     @sides.keep_cell(hour, ranks, edit cell)
     prove if spread[lanes - 1] < keying.padding { @has_values(hour, cell[..forecasts]) } by {
@@ -629,11 +603,7 @@ pub simd fn Place.find_values(self, edit values: [F32]) fails Unreadable {
       }
     }
 
-    spec before = values
     store_cell(cell, forecasts, hour, edit values)
-    prove every done in 0..hour {
-      identical(cell_of(values, forecasts, done), cell_of(before, forecasts, done))
-    }
   }
 
   if highest[lanes - 1] == keying.padding { fail :malformed }
@@ -670,15 +640,7 @@ inline fn invert(orders: [Row], forecasts: Size) -> List<u8> {
   // A byte can reach past its own row, so this is padded to need no guards.
   var ranks = List.filled(orders.size * lanes + 256, u8(0))
   for hour, order in orders {
-    invariant every done in 0..hour {
-      are_ranks_in(ranks[done * lanes..done * lanes + lanes], orders[done], forecasts)
-    }
-
-    spec before = ranks
     invert_one(order, forecasts, edit ranks[hour * lanes..][..256])
-    prove every done in 0..hour {
-      ranks[done * lanes..done * lanes + lanes] == before[done * lanes..done * lanes + lanes]
-    }
   }
 
   ranks
@@ -692,8 +654,6 @@ inline fn invert_one(order: Row, forecasts: Size, edit ranks: [u8]) {
 
   proof rows.order_has_each_once(order, forecasts)
   for group in 0..lanes / 4 {
-    invariant every rank in 0..4 * group { ranks[order[rank]] == rank }
-
     if 4 * group >= forecasts { break }
     for rank in 4 * group..4 * group + 4 {
       invariant every done in 0..rank { ranks[order[done]] == done }

@@ -87,11 +87,9 @@ pub fn Writer.draft(edit self, header: Header, values: [F32]) -> Bool {
   place_size = header.shape.hours * header.shape.forecasts
   place_count = values.size / place_size
   @alert_rows.clear()
-  proof alert_table.no_pairs(header.shape.hours)
   for place in 0..place_count {
     invariant place <= @places.size
       and alert_table.are_rows_of_places(@alert_rows, header, values, place)
-    invariant every done in 0..place { @places[done].is_for(header, cell_of(values, size, done)) }
 
     spec before = @alert_rows
     own = values.chunk(place, place_size)
@@ -105,7 +103,6 @@ pub fn Writer.draft(edit self, header: Header, values: [F32]) -> Bool {
       return false
     }
 
-    prove identical(own, cell_of(values, size, place))
     proof alert_table.next_place(@alert_rows, before, header, values, place)
   }
 
@@ -122,8 +119,6 @@ pub fn Writer.draft(edit self, header: Header, values: [F32]) -> Bool {
 
   @orders.fill([rows.counting; batch_size])
   for step in 0..min(place_count, chain_places) {
-    invariant every batch in @orders { are_orders(batch, header.shape.forecasts) }
-
     rank_places(
       @places[..place_count],
       step,
@@ -267,7 +262,6 @@ simd fn rank_places(
   for hour in 0..layout.hours {
     invariant every batch in orders { are_orders(batch, forecasts) }
     invariant every later in hour..orders.size { orders[later] == (old orders)[later] }
-    invariant every chain, own in numbers { own.gaps.size == (old numbers)[chain].gaps.size }
     invariant every chain, own in numbers {
       own.have_hours(
         hour,
@@ -282,12 +276,6 @@ simd fn rank_places(
 
     var keys = repairs.empty_batch, sorted = repairs.empty_batch, is_beside = [false; batch_size]
     for chain in 0..batch_size {
-      invariant every done in 0..chain {
-        sorted[done] == orders[if is_beside[done] { hour } else { max(hour - 1, 0) }][done]
-          and keys[done]
-            == rows.pick(places[min(done * chain_places + step, last)].keys[hour], sorted[done])
-      }
-
       own_keys = places[min(chain * chain_places + step, last)].keys[hour]
       earlier_descents =
         repairs.count_descents(rows.pick(own_keys, orders[max(hour - 1, 0)][chain]))
@@ -328,20 +316,6 @@ simd fn rank_places(
     orders[hour] = sorted
     spec numbers_before = numbers
     for chain in 0..batch_size {
-      invariant every later in chain..batch_size { numbers[later] == numbers_before[later] }
-      invariant every other, own in numbers { own.gaps.size == (old numbers)[other].gaps.size }
-      invariant every done in 0..chain {
-        numbers[done].have_hours(
-          hour + 1,
-          layout,
-          places[min(done * chain_places + step, last)],
-          forecasts,
-          done,
-          orders,
-          old orders,
-        )
-      }
-
       place = places[min(chain * chain_places + step, last)]
       cell = CellNumbers.new(
         place,

@@ -146,7 +146,6 @@ pub simd fn Keyer.find(
 
   spec hours = header.shape.hours
   spec start = alert_rows.size
-  proof alert_table.no_pairs(hours)
   prove every hour in 0..hours {
     are_keys_so_far(
       place.keys[hour],
@@ -171,13 +170,6 @@ pub simd fn Keyer.find(
 
   for index, threshold in header.thresholds {
     invariant (old alert_rows).is_prefix_of(alert_rows)
-    invariant alert_table.are_rows_for(
-      alert_rows[start..],
-      header.thresholds[..index],
-      values,
-      hours,
-      forecasts,
-    )
     invariant every hour in 0..hours {
       are_keys_so_far(
         place.keys[hour],
@@ -192,7 +184,6 @@ pub simd fn Keyer.find(
     spec keys_before = place.keys
     spec rows_before = alert_rows
     if common_side(grid, threshold, least, most) is some(side) {
-      prove every value in values { threshold.side_of(value) == side }
       count = if side == above { u8(forecasts) } else { 0 }
       alert_table.write_short([Tally { above: count, on: 0 }], edit alert_rows)
       proof alert_table.steady_pair_has_any_hours(alert_rows[rows_before.size..], hours)

@@ -29,13 +29,9 @@ fn deal_states(shares: [Share]) -> List<Turn> {
   claim result.size == shares.sum(share => share.frequency)
 
   var spaced = List<(Int, Turn)>()
-  for index, share in shares {
-    invariant spaced.size == shares[..index].sum(own => own.frequency)
-
+  for share in shares {
     Share { symbol, frequency } = share
     for nth in 0..frequency {
-      invariant spaced.size == shares[..index].sum(own => own.frequency) + nth
-
       position = if frequency == 1 {
         2 * state_count
       } else {
@@ -256,8 +252,6 @@ simd fn Reader.read_run(edit self, entries: [Slot], offsets: [Offset], edit slot
   slots[..lanes].copy_from(@states[..lanes])
   var bits = @bits, at = 0
   while at + steps_per_word <= offsets.size {
-    invariant at <= offsets.size and bits.position <= @bits.position + 15 * at
-
     var word = bits.peek(), used = 0
     for step in 0..steps_per_word {
       entry = entries[offsets[at + step] + link_and_state_in(slots[at + step])]
@@ -272,8 +266,6 @@ simd fn Reader.read_run(edit self, entries: [Slot], offsets: [Offset], edit slot
   }
 
   for rest in at..offsets.size {
-    invariant bits.position <= @bits.position + 15 * rest
-
     entry = entries[offsets[rest] + link_and_state_in(slots[rest])]
     slots[rest + lanes] = entry | u32(bits.next(width_in(entry)))
   }
@@ -308,8 +300,6 @@ simd fn Runs.read_group(
   edit slots = @slots[lanes..]
   var positions = [0; group_size]
   for stream in 0..group_size {
-    invariant every position in positions { 0 <= position <= 1 << 51 }
-
     own_offsets = offsets[stream * offset_stride..][..word_lanes]
     states = readers[stream].states
     first = rows.words_of(lane => states[lane] +% own_offsets[lane])
@@ -328,10 +318,6 @@ simd fn Runs.read_group(
     }
 
     for stream in 0..group_size {
-      invariant every other, position in positions {
-        0 <= position <= (1 << 51) + 256 * (at + Int(other < stream))
-      }
-
       turn = rows.words_of(lane => found[stream * word_lanes + lane])
       widths = rows.words_of(lane => width_in(turn[lane]))
       fresh = take_bits(readers[stream].bits.bytes, edit positions[stream], widths)

@@ -308,9 +308,7 @@ pub simd fn Layout.unpack(
     edit escaped,
   )
   var input = copy escapes
-  for nth, at in escaped[..escape_count] {
-    invariant input.position <= escapes.position + 32 * nth
-
+  for at in escaped[..escape_count] {
     numbers.store_le32(4 * at, read_escape(edit input, escape_width(slots[at])))
   }
 
@@ -341,9 +339,6 @@ inline fn list_where(
 
   var found = 0
   for group in 0..count.ceil_div(spare_quads) {
-    invariant 0 <= found <= group * spare_quads
-    invariant every done in 0..found { 0 <= positions[done] < count + spare_quads }
-
     start = group * spare_quads
     own = words[start..start + spare_quads]
     var left: u64 = 0
@@ -354,9 +349,6 @@ inline fn list_where(
     // How many there are is hard to predict, so this writes several, whether they're there or not.
     end = found + left.count_ones()
     loop {
-      invariant 0 <= found <= end
-        and every done in 0..found { 0 <= positions[done] < count + spare_quads }
-
       edit next = positions[found..found + listed_at_once]
       for nth in 0..listed_at_once {
         next[nth] = start + masks.first_set_bit(left)

@@ -231,10 +231,6 @@ inline fn swap_pairs(edit keys: Row, edit order: Row, edit passes: Row, partners
 
   prove every lane in 0..lanes { sorted[lane] == keys[source(keys, parity, lane)] }
   for lane in 0..lanes {
-    invariant every later in lane..lanes {
-      order[later] == (old order)[later] and passes[later] == (old passes)[later]
-    }
-
     invariant every done in 0..lane {
       from = source(keys, parity, done)
       order[done] == (old order)[from] and passes[done] == (old passes)[from] +% u8(from > done)
@@ -246,7 +242,6 @@ inline fn swap_pairs(edit keys: Row, edit order: Row, edit passes: Row, partners
   }
 
   keys = sorted
-  prove is_round(keys, order, passes, old keys, old order, old passes, parity)
 }
 
 // In a row of tier starts, a lane has this if its rank is the lowest in its tier, and otherwise 0.
@@ -324,10 +319,6 @@ pub inline fn old_ranks(passes: UndoBatch) -> UndoBatch {
 
       spec undos = round * undos_per_round + step
       for cell in 0..undo_batch_size {
-        invariant every other in 0..undo_batch_size {
-          is_undoing(ranks[other], reaches[other], passes[other], undos + Int(other < cell))
-        }
-
         spec ranks_before = ranks[cell]
         spec reaches_before = reaches[cell]
         undo_next(edit ranks[cell], edit reaches[cell])
@@ -376,7 +367,6 @@ inline fn are_orders(ranks: UndoBatch) -> Bool {
   var low = rows.zeros, high = rows.zeros
   for cell in 0..undo_batch_size / 2 {
     invariant every lane in 0..lanes { low[lane] <= 63 * cell and high[lane] <= 63 * cell }
-    invariant low.sum() == ranks[..cell].sum(row => row.sum())
     invariant high.sum() == ranks[4..4 + cell].sum(row => row.sum())
 
     low = add(low, ranks[cell])
@@ -393,9 +383,6 @@ inline fn add(first: Row, second: Row) -> Row {
   claim result.sum() == first.sum() + second.sum()
 
   sums = rows.of(lane => first[lane] +% second[lane])
-  prove every count in 0..lanes + 1 {
-    sums[..count].sum() == first[..count].sum() + second[..count].sum()
-  }
 
   sums
 }

@@ -110,15 +110,12 @@ pub inline fn scan(row: Row, join: fn(u8, u8) -> u8) -> Row {
   claim every lane in 0..lanes { result[lane] == folded(row, lane, lanes, join) }
 
   by_twos = join_lower(row, 1, join)
-  prove every lane in 0..lanes { by_twos[lane] == folded(row, lane, 2, join) }
   by_fours = join_lower(by_twos, 2, join)
   prove every lane in 0..lanes { by_fours[lane] == folded(row, lane, 4, join) }
   by_eights = join_lower(by_fours, 4, join)
-  prove every lane in 0..lanes { by_eights[lane] == folded(row, lane, 8, join) }
   by_sixteens = join_lower(by_eights, 8, join)
   prove every lane in 0..lanes { by_sixteens[lane] == folded(row, lane, 16, join) }
   by_halves = join_lower(by_sixteens, 16, join)
-  prove every lane in 0..lanes { by_halves[lane] == folded(row, lane, 32, join) }
   join_lower(by_halves, 32, join)
 }
 

@@ -90,7 +90,6 @@ pub simd fn Sides.read(edit self, header: Header, table: AlertTable, file: [u8],
   (@floor, @ceiling, @crossed) = (-F32.infinity(), F32.infinity(), 0)
   for index, threshold in header.thresholds {
     invariant every crossing in @crossings { crossing.first_on.size == @hours + 8 }
-    invariant not @floor.is_nan() and not @ceiling.is_nan()
     invariant part_alike(@crossings[..@crossed], @hours, forecasts, index, table, file, place)
     invariant agree(
       @floor,
@@ -104,7 +103,6 @@ pub simd fn Sides.read(edit self, header: Header, table: AlertTable, file: [u8],
       place,
     )
 
-    spec before = @crossings[..@crossed]
     spec floor = @floor
     spec ceiling = @ceiling
     steady_count = table.steady_count(place, index)
@@ -114,11 +112,6 @@ pub simd fn Sides.read(edit self, header: Header, table: AlertTable, file: [u8],
       } else {
         @floor = max(@floor, threshold.just_above)
       }
-
-      proof steady_threshold(
-        floor, ceiling, @floor, @ceiling, before, @hours, forecasts, header.thresholds, index,
-        table, file, place,
-      )
     } else {
       // Each of these raises the place's highest key, so no encoder writes so many. Allowing them
       // would let a small file take far more memory than its values do.
@@ -139,7 +132,6 @@ pub simd fn Sides.read(edit self, header: Header, table: AlertTable, file: [u8],
         edit crossing.first_above,
       )
       @crossed += 1
-      prove identical(@crossings[..@crossed - 1], before)
       proof crossed_threshold(
         floor,
         ceiling,
@@ -187,22 +179,9 @@ pub inline fn Sides.split_tiers(
         forecasts,
       )
 
-      spec before = starts
       starts[hour * layout.stride() + first_on[hour]] = tier_start
       starts[hour * layout.stride() + first_above[hour]] = tier_start
-      proof one_more_split(
-        starts,
-        before,
-        old starts,
-        @crossings[..index],
-        crossing,
-        hour,
-        layout,
-        forecasts,
-      )
     }
-
-    prove identical(@crossings[..index + 1], @crossings[..index] + [crossing])
   }
 }
 
@@ -212,15 +191,7 @@ pub inline fn Sides.keep_history(self, ranks: [u8], edit values: [F32]) {
 
   claim every hour, value in values { @are_kept(hour, ranks[hour], (old values)[hour], value) }
 
-  for hour, edit value in values {
-    invariant identical(values[hour..], (old values)[hour..])
-    invariant every done in 0..hour {
-      is_kept(@floor, @ceiling, [], done, ranks[done], (old values)[done], values[done])
-    }
-
-    proof @bounds_are_kept(hour, ranks[hour], value)
-    value = @bounded(value)
-  }
+  for edit value in values { value = @bounded(value) }
 
   for index, crossing in @crossings[..@crossed] {
     invariant every hour, value in values {
@@ -232,7 +203,6 @@ pub inline fn Sides.keep_history(self, ranks: [u8], edit values: [F32]) {
     threshold = crossing.threshold
     spec before = values
     for hour, edit value in values {
-      invariant identical(values[hour..], before[hour..])
       invariant every done in 0..hour {
         is_kept(
           @floor,
@@ -259,15 +229,7 @@ pub inline fn Sides.keep_cell(self, hour: Size, ranks: Row, edit values: [F32; l
     @are_kept(hour, ranks[lane], (old values)[lane], values[lane])
   }
 
-  for lane in 0..lanes {
-    invariant every later in lane..lanes { identical(values[later], (old values)[later]) }
-    invariant every done in 0..lane {
-      is_kept(@floor, @ceiling, [], hour, ranks[done], (old values)[done], values[done])
-    }
-
-    proof @bounds_are_kept(hour, ranks[lane], values[lane])
-    values[lane] = @bounded(values[lane])
-  }
+  for lane in 0..lanes { values[lane] = @bounded(values[lane]) }
 
   for index, crossing in @crossings[..@crossed] {
     invariant every lane in 0..lanes {
@@ -286,7 +248,6 @@ pub inline fn Sides.keep_cell(self, hour: Size, ranks: Row, edit values: [F32; l
     threshold = crossing.threshold
     spec before = values
     for lane in 0..lanes {
-      invariant every later in lane..lanes { identical(values[later], before[later]) }
       invariant every done in 0..lane {
         is_kept(
           @floor,

@@ -35,19 +35,6 @@ proof fn padding_keeps_number(out: [u8], unpadded: [u8], word: u64, position: In
 
   claim low_bits.number_at(out, position, width)
     == low_bits.written_number(unpadded, unpadded.size, word, position, width)
-
-  low_bits.matching_bits_give_same_number(
-    out,
-    out.size,
-    0,
-    unpadded,
-    unpadded.size,
-    word,
-    8 * unpadded.size + 64,
-    position,
-    width,
-  )
-  low_bits.written_number_reads_back(out, out, out.size, 0, position, width)
 }
 
 proof fn row_is_header_and_numbers(row: [u8], header: u64, numbers: [u8], hours: Int) {
@@ -59,8 +46,6 @@ proof fn row_is_header_and_numbers(row: [u8], header: u64, numbers: [u8], hours:
       == header / 16 + low_bits.number_at(numbers, hour * row_width(row), row_width(row))
   }
 
-  leb128.reads_back(row, header)
-  prove row[row.size - numbers.size..row.size] == numbers
   prove every hour in 0..hours {
     row_count(row, hour)
       == header / 16 + low_bits.number_at(numbers, hour * row_width(row), row_width(row))
@@ -83,20 +68,6 @@ proof fn row_ignores_rest(bytes: [u8], rest: [u8], hours: Int) {
   claim has_row(longer, hours) and leb128.first(longer) == leb128.first(bytes)
   claim after_row(longer, hours) == after_row(bytes, hours) + rest
   claim every hour in 0..hours { row_count(longer, hour) == row_count(bytes, hour) }
-
-  leb128.reads_back(bytes, leb128.first(bytes))
-  leb128.reads_back(longer, leb128.first(bytes))
-  prove longer[0..bytes.size] == bytes
-  prove every hour in 0..hours { row_count(longer, hour) == row_count(bytes, hour) } by {
-    prove hour * row_width(bytes) + row_width(bytes) <= hours * row_width(bytes)
-    low_bits.slice_has_same_number(
-      longer,
-      0,
-      bytes.size,
-      8 * leb128.end(bytes, 0) + hour * row_width(bytes),
-      row_width(bytes),
-    )
-  }
 }
 
 proof fn pair_ignores_rest(bytes: [u8], rest: [u8], hours: Int) {
@@ -119,9 +90,6 @@ proof fn one_pair(bytes: [u8], hours: Int) {
   claim every hour in 0..hours {
     counts_in(bytes, hours, 0, hour) == pair_counts(bytes, hours, hour)
   }
-
-  prove after_pairs(bytes, hours, 0) == bytes
-  prove after_pairs(bytes, hours, 1) == after_pair(bytes, hours)
 }
 
 pub proof fn steady_pair_has_any_hours(bytes: [u8], hours: Int) {
@@ -131,10 +99,6 @@ pub proof fn steady_pair_has_any_hours(bytes: [u8], hours: Int) {
   claim every hour in 0..hours {
     counts_in(bytes, hours, 0, hour) == counts_in(bytes, 1, 0, 0)
   }
-
-  one_pair(bytes, 1)
-  one_pair(bytes, hours)
-  prove after_row(bytes, hours) == after_row(bytes, 1)
 }
 
 pub proof fn no_pairs(hours: Int) { claim are_pairs([], hours, 0) }
@@ -149,16 +113,6 @@ proof fn pairs_ignore_rest(bytes: [u8], rest: [u8], hours: Int, pairs: Int, pair
     pairs_ignore_rest(bytes, rest, hours, pairs, pair - 1)
     pair_ignores_rest(after_pairs(bytes, hours, pair - 1), rest, hours)
   }
-}
-
-proof fn skips_add_up(bytes: [u8], hours: Int, first: Int, second: Int) {
-  require first >= 0, second >= 0
-  decreases second
-
-  claim after_pairs(bytes, hours, first + second)
-    == after_pairs(after_pairs(bytes, hours, first), hours, second)
-
-  if second > 0 { skips_add_up(bytes, hours, first, second - 1) }
 }
 
 // Pairs read the same whatever follows them.
@@ -200,11 +154,8 @@ pub proof fn pairs_join(
   }
 
   pairs_ignore_rest(first, second, hours, first_pairs, first_pairs)
-  prove after_pairs(both, hours, first_pairs) == second
   prove every pair in first_pairs..all + 1 {
     after_pairs(both, hours, pair) == after_pairs(second, hours, pair - first_pairs)
-  } by {
-    skips_add_up(both, hours, first_pairs, pair - first_pairs)
   }
 
   prove every pair in 0..first_pairs {
@@ -251,19 +202,7 @@ pub proof fn next_place(rows: [u8], before: [u8], header: Header, values: [F32],
 
   Shape { hours, forecasts, .. } = header.shape
   count = header.thresholds.size
-  prove rows == before + rows[before.size..]
   pairs_join(before, place * count, rows[before.size..], count, hours)
-  prove every done in 0..place + 1 {
-    every index, threshold in header.thresholds {
-      every hour in 0..hours {
-        counts_in(rows, hours, done * count + index, hour)
-          == threshold.counts(cell_of(cell_of(values, hours * forecasts, done), forecasts, hour))
-      }
-    }
-  } by {
-    prove done == place or 0 <= done * count + index < place * count
-    cases done == place
-  }
 }
 
 spec fn is_suffix(bytes: [u8], whole: [u8]) -> Bool {
@@ -283,8 +222,6 @@ proof fn row_gives_its_counts(row: Row, file: [u8], bytes: [u8], end: Int, hours
   require bytes.size <= end <= file.size, bytes == file[end - bytes.size..end]
 
   claim row.count_at(file, hour) == row_count(bytes, hour)
-
-  prove hour * row.width + row.width <= hours * row.width
 
   low_bits.slice_has_same_number(
     file,
@@ -313,9 +250,7 @@ pub proof fn AlertTable.gives_its_rows(
 
   claim @counts(file, place, hour, threshold) == counts_in(file[start..end], hours, index, hour)
 
-  prove 0 <= index < @pairs.size
   (pair, bytes) = (@pairs[index], after_pairs(file[start..end], hours, index))
-  prove pair.is_at(bytes, end, hours)
   skipping_leaves_suffix(file[start..end], hours, index)
   row_gives_its_counts(pair.above, file, bytes, end, hours, hour)
   if not is_short(bytes) {
@@ -353,14 +288,6 @@ proof fn AlertTable.next_threshold(
       @has_sides(file, thresholds[..index + 1], forecasts, place, hour, rank, after)
         and alerts.is_no_further(after, rounded, original)
     }
-  } by {
-    prove @has_sides(file, thresholds[..index], forecasts, place, hour, rank, original)
-    thresholds[index].moves_toward(
-      @counts(file, place, hour, index).side_of(forecasts, rank),
-      before,
-      after,
-      original,
-    )
   }
 }
 

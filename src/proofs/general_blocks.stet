@@ -23,12 +23,6 @@ proof fn rounding_starts_spread(spread: [F32], sorted: [F32], grid: Grid) {
       grid.rounds_to_a_number(sorted[rank], sorted[rank])
     }
   }
-
-  prove every rank in 1..spread.size {
-    if sorted[rank - 1] == sorted[rank] { spread[rank - 1] == spread[rank] }
-  } by {
-    grid.rounds_to_a_number(sorted[rank - 1], sorted[rank])
-  }
 }
 
 proof fn next_threshold(
@@ -65,7 +59,6 @@ proof fn next_threshold(
     is_own_value(value, sorted[rank], grid, thresholds[..index + 1])
   } by {
     prove is_own_value(before[rank], sorted[rank], grid, thresholds[..index])
-    threshold.moves_toward(threshold.side_of(sorted[rank]), before[rank], value, sorted[rank])
   }
 }
 
@@ -95,9 +88,7 @@ proof fn spread_is_finished(
       and is_own_value(spread[own_ranks[forecast]], original, grid, thresholds)
   } by {
     rank = own_ranks[forecast]
-    sorting.value_has_its_rank(originals, forecast)
     sorting.rank_has_one_value(originals, original, sorted[rank], rank)
-    grid.rounds_to_a_number(original, sorted[rank])
     prove is_own_value(spread[rank], sorted[rank], grid, thresholds)
   }
 

@@ -19,7 +19,6 @@ pub proof fn Grid.even_levels_rise(self, lower: F32, higher: F32) {
 
   (low, high) = (F64(lower) * @steps_per_unit, F64(higher) * @steps_per_unit)
   steps_are_few(self, lower)
-  steps_are_few(self, higher)
   prove F64(lower) <= F64(higher)
   prove low <= high
   prove 1.5 * rounder - 65_536.0
@@ -47,11 +46,8 @@ pub proof fn Grid.rounds_to_a_number(self, value: F32, same: F32) {
 
   claim @level(value) == @level(same) and @value(@level(value)).is_finite()
 
-  levels_rise(self, value, same)
-  levels_rise(self, same, value)
   levels_rise(self, -F32.max_value(), value)
   levels_rise(self, value, F32.max_value())
-  signs_are_kept(self, F32.max_value())
   values_rise(self, @level(value), @level(value))
 }
 
@@ -59,10 +55,6 @@ pub proof fn Grid.even_value_is_finite(self, level: i32) {
   require -65_536 <= level <= 65_536
 
   claim @even_value(level).is_finite()
-
-  prove -65_536.0 <= F32(level) <= 65_536.0
-  prove 0.0 <= @step <= 1.3e30
-  prove -1e36 <= F32(level) * @step <= 1e36
 }
 
 // With a limit of 0, that's every value.

@@ -44,13 +44,4 @@ pub proof fn order_keeps_count<T: Exact>(
 
   prove is_permutation(numbers, all)
   permutation_sum(numbers, all, at => Int(0 <= at < items.size and passes(items[at])))
-  prove every count in 0..order.size + 1 {
-    numbers[..count].sum(at => Int(0 <= at < items.size and passes(items[at])))
-      == ordered[..count].count(passes)
-  }
-
-  prove every count in 0..order.size + 1 {
-    all[..count].sum(at => Int(0 <= at < items.size and passes(items[at])))
-      == items[..count].count(passes)
-  }
 }

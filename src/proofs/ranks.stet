@@ -41,23 +41,11 @@ spec fn Tiers.place_of(self, wanted: Row, at: Int) -> Int {
   }
 }
 
-proof fn count_grows(wanted: Row, at: Int, end: Int) {
-  require 0 <= at < end <= max_forecasts
-  decreases end
-
-  claim wanted[..at].count_of(wanted[at]) < wanted[..end].count_of(wanted[at])
-
-  if at < end - 1 { count_grows(wanted, at, end - 1) }
-}
-
 proof fn place_is_in_tier(tiers: Tiers, wanted: Row, size: Int, at: Int) {
   require 0 <= at < size <= max_forecasts, tiers.have_room(wanted[..size])
 
   claim 0 <= tiers.place_of(wanted, at) < size
     and tiers.of_rank[tiers.place_of(wanted, at)] == wanted[at]
-
-  count_grows(wanted, at, size)
-  prove wanted[..size][at] == wanted[at]
 }
 
 proof fn places_differ(tiers: Tiers, wanted: Row, size: Int, earlier: Int, later: Int) {
@@ -66,8 +54,6 @@ proof fn places_differ(tiers: Tiers, wanted: Row, size: Int, earlier: Int, later
   claim tiers.place_of(wanted, earlier) != tiers.place_of(wanted, later)
 
   place_is_in_tier(tiers, wanted, size, earlier)
-  place_is_in_tier(tiers, wanted, size, later)
-  count_grows(wanted, earlier, later)
 }
 
 // The rank where a tier starts, or the spread's size if there's no such tier.
@@ -99,20 +85,14 @@ proof fn lower_tiers_are_full(
   claim wanted[..size].count(own => own < tier) == start
   claim every rank in 0..size { (tiers.of_rank[rank] < tier) == (rank < start) }
 
-  prove every rank in 0..size { (tiers.of_rank[rank] < tier) == (rank < start) }
   ordered = order.map(forecast => ranks[forecast])
-  prove every forecast in order { forecast < size }
   rank_order.order_keeps_count(order, ranks[..size], ordered, own => own < start)
-  prove every at in 0..size { (wanted[at] < tier) == (ordered[at] < start) } by {
-    prove ranks[..size][order[at]] < size
-  }
 
   prove every count in 0..size + 1 {
     wanted[..count].count(own => own < tier) == ordered[..count].count(own => own < start)
   }
 
   if 0 < start < size { prove spread[start - 1] != spread[start] }
-  prove ranks[..size].count(own => own < start) == start
 }
 
 proof fn tiers_have_room(tiers: Tiers, spread: [F32], ranks: Row, order: [u8], wanted: Row) {
@@ -131,21 +111,10 @@ proof fn tiers_have_room(tiers: Tiers, spread: [F32], ranks: Row, order: [u8], w
     }
   } by {
     tier = wanted[at]
-    prove order[at] < size and ranks[..size][order[at]] < size
     prove tiers.start_of(size, tier) == tiers.first_ranks[tier]
     lower_tiers_are_full(tiers, spread, ranks, order, wanted, tier)
     lower_tiers_are_full(tiers, spread, ranks, order, wanted, tier + 1)
-    counts_step_up(wanted[..size], tier)
   }
-}
-
-proof fn counts_step_up(wanted: [u8], tier: u8) {
-  decreases wanted.size
-
-  claim wanted.count(own => own < tier + 1)
-    == wanted.count(own => own < tier) + wanted.count_of(tier)
-
-  if wanted.size > 0 { counts_step_up(wanted[..wanted.size - 1], tier) }
 }
 
 proof fn placing_gives_order(tiers: Tiers, ranks: Row, start: [u8], wanted: Row, order: Row) {
@@ -167,24 +136,7 @@ proof fn placing_gives_order(tiers: Tiers, ranks: Row, start: [u8], wanted: Row,
     place_is_in_tier(tiers, wanted, size, at)
   }
 
-  prove every later in 0..size {
-    every earlier in 0..later { places[earlier] != places[later] }
-  } by {
-    places_differ(tiers, wanted, size, earlier, later)
-  }
-
   pigeonhole_in_range(places, place => place, 0, size)
-  prove every rank in 0..size {
-    any at in 0..size { places[at] == rank }
-  }
-
-  prove every rank in 0..size {
-    order[rank] < size and tiers.of_rank[rank] == tiers.of_rank[ranks[order[rank]]]
-  }
-
-  prove every rank in 0..size {
-    every lower in 0..rank { order[lower] != order[rank] }
-  }
 }
 
 proof fn tier_has_one_value(tiers: Tiers, spread: [F32], lower: Int, higher: Int) {
@@ -211,7 +163,6 @@ proof fn tiers_give_values(tiers: Tiers, spread: [F32], ranks: Row, order: [u8])
   prove every rank, forecast in order {
     forecast < spread.size and spread[rank] == spread[ranks[forecast]]
   } by {
-    prove forecast < spread.size and ranks[..spread.size][forecast] < spread.size
     tier_has_one_value(
       tiers,
       spread,
@@ -228,12 +179,4 @@ proof fn one_slot_changed(slots: [u8], before: [u8], size: Int, hours: Int, own:
 
   claim cell_of(slots, size, own) == order
     and every slot in 0..hours { is_order(cell_of(slots, size, slot)) }
-
-  prove cell_of(slots, size, own) == order
-  prove every slot in 0..hours {
-    if slot != own { cell_of(slots, size, slot) == cell_of(before, size, slot) }
-  } by {
-    prove slot * size + size <= own * size or own * size + size <= slot * size
-    prove 0 <= slot * size and slot * size + size <= hours * size
-  }
 }

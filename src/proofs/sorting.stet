@@ -33,7 +33,6 @@ pub proof fn value_has_its_rank(values: [F32], forecast: Int) {
   claim count_below(values, values[forecast]) < count_up_to(values, values[forecast]) <= values.size
 
   if forecast < values.size - 1 { value_has_its_rank(values[..values.size - 1], forecast) }
-  counts_rise(values[..values.size - 1], values[forecast], values[forecast])
 }
 
 // Where the least value that's above `bar` is, or -1.
@@ -58,12 +57,9 @@ proof fn carrying_finds_rank(values: [F32], scattered: [F32], highest: F32, rank
 
   counts_rise(values, highest, scattered[rank])
   counts_rise(values, scattered[rank], highest)
-  prove if rank == 0 { count_up_to(values, highest) == 0 }
   if count_up_to(values, highest) == rank {
     next = least_above(values, highest)
-    prove next >= 0
     count_same(values, other => other < values[next], other => other <= highest)
-    prove count_below(values, values[next]) == rank
   }
 }
 
@@ -73,7 +69,6 @@ pub proof fn rank_has_one_value(values: [F32], first: F32, second: F32, rank: In
   claim first == second
 
   counts_rise(values, first, second)
-  counts_rise(values, second, first)
 }
 
 pub proof fn rank_has_its_side(values: [F32], value: F32, rank: Int, threshold: Threshold) {
@@ -81,8 +76,6 @@ pub proof fn rank_has_its_side(values: [F32], value: F32, rank: Int, threshold: 
 
   claim threshold.counts(values).side_of(values.size, rank) == threshold.side_of(value)
 
-  counts_rise(values, value, threshold.value)
-  counts_rise(values, threshold.value, value)
   sides_add_up(values, threshold)
 }
 
@@ -115,14 +108,5 @@ pub proof fn ranks_fill_the_lower_ones(
 
   counts_rise(values, lower, higher)
   counts_rise(values, higher, lower)
-  prove count_below(values, higher) == rank
-  prove every forecast, value in values { (ranks[forecast] < rank) == (value < higher) } by {
-    value_has_its_rank(values, forecast)
-    counts_rise(values, value, higher)
-    counts_rise(values, higher, value)
-  }
-
-  prove every count in 0..values.size + 1 {
-    ranks[..count].count(own => own < rank) == count_below(values[..count], higher)
-  }
+  prove every forecast, value in values { (ranks[forecast] < rank) == (value < higher) }
 }

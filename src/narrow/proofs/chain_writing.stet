@@ -38,11 +38,6 @@ proof fn sorting_ranks(
   claim is_order(order, forecasts)
     and is_ranked(keys, order, passes, start, place.keys[hour], forecasts)
 
-  prove keying.are_sortable(place.keys[hour], place.heights[hour], forecasts)
-  prove every lane in forecasts..lanes { start_keys[lane] == 255 }
-  prove repairs.are_passes(passes, forecasts)
-  prove repairs.is_moved(order, start, passes)
-
   repairs.moving_keeps_order(order, start, passes, forecasts)
   prove every rank in 1..lanes {
     keys[rank - 1] < keys[rank] or passes[rank - 1] <= passes[rank]
@@ -118,9 +113,7 @@ proof fn numbers_make_a_cell(
   )
 
   heights = rows.pick(place.heights[hour], order)
-  prove keying.are_sortable(place.keys[hour], place.heights[hour], forecasts)
   prove keys == rows.pick(place.keys[hour], order)
-  prove every rank in 0..forecasts { order[rank] < forecasts }
   prove every rank in 1..forecasts {
     keys[rank - 1] <= keys[rank] and heights[rank - 1] <= heights[rank]
   }
@@ -128,10 +121,6 @@ proof fn numbers_make_a_cell(
   prove every rank in 0..forecasts { heights[0] <= heights[rank] }
   rows.order_has_each_once(order, forecasts)
   prove keying.has_zero(place.heights[hour], forecasts)
-  prove heights[0] == 0
-  prove repairs.are_skips(cell.skips[..stride], cell.starts[..stride], passes, forecasts - 1)
-  prove repairs.are_passes(passes, forecasts)
-    and repairs.is_moved(order, if is_beside { beside } else { earlier }, passes)
 }
 
 // Whether the hours before this one are as they were.
@@ -177,8 +166,6 @@ proof fn one_more_hour(
     cell_of(numbers.gaps, stride, done) == cell_of(before.gaps, stride, done)
       and cell_of(numbers.skips, stride, done) == cell_of(before.skips, stride, done)
       and cell_of(numbers.starts, stride, done) == cell_of(before.starts, stride, done)
-  } by {
-    prove 0 <= done * stride and done * stride + stride <= hour * stride
   }
 }
 
@@ -218,11 +205,8 @@ pub proof fn ranks_have_own_values(
   }
 
   (keys, heights) = (place.keys[hour], place.heights[hour])
-  prove keying.has_levels(place.lowest[hour], heights, header.grid, cell)
-  prove keying.are_keys_for(keys, heights, header.thresholds, cell)
   prove is_order(order, forecasts) and forecasts <= gaps.size == starts.size
   prove every at in 0..forecasts { order[at] < forecasts }
-  prove heights[order[0]] == 0
   prove every at in 1..forecasts {
     keys[order[at - 1]] <= keys[order[at]]
       and gaps[at] == heights[order[at]] - heights[order[at - 1]]
@@ -236,10 +220,6 @@ pub proof fn ranks_have_own_values(
   prove every threshold in header.thresholds {
     threshold.counts(cell).side_of(forecasts, rank) == threshold.side_of(cell[order[rank]])
   } by {
-    prove every at in 1..forecasts {
-      threshold.side_of(sorted[at - 1]) <= threshold.side_of(sorted[at])
-    }
-
     threshold.counts_give_sides(sorted, rank)
     rank_order.order_keeps_count(order[..forecasts], cell, sorted, value => value > threshold.value)
     rank_order.order_keeps_count(

@@ -127,17 +127,6 @@ proof fn raising_keeps_keys(
   require are_keys_so_far(before, heights, lowest, grid, thresholds[..index], cell)
 
   claim are_keys_so_far(keys, heights, lowest, grid, thresholds[..index + 1], cell)
-
-  prove every a in 0..cell.size {
-    every b in 0..cell.size {
-      if are_parted(thresholds[..index], cell[a], cell[b])
-          or thresholds[index].side_of(cell[a]) != thresholds[index].side_of(cell[b]) {
-        are_parted(thresholds[..index + 1], cell[a], cell[b])
-      }
-    }
-  } by {
-    prove identical(thresholds[..index + 1], thresholds[..index] + [thresholds[index]])
-  }
 }
 
 proof fn keys_are_finished(
@@ -153,10 +142,6 @@ proof fn keys_are_finished(
 
   claim has_levels(lowest, heights, grid, cell)
   claim are_keys_for(keys, heights, thresholds, cell)
-
-  prove every a in 0..cell.size {
-    every b in 0..cell.size { cell[a] <= cell[b] or cell[b] <= cell[a] }
-  }
 }
 
 proof fn sides_are_counted(sides: Row, threshold: Threshold, cell: [F32], count: Int) {
@@ -179,13 +164,4 @@ pub proof fn Place.can_be_sorted(self, header: Header, values: [F32]) {
   require @is_for(header, values), values.size == header.shape.hours * header.shape.forecasts
 
   claim @is_sortable(header.shape.hours, header.shape.forecasts)
-
-  prove every hour in 0..header.shape.hours {
-    are_sortable(@keys[hour], @heights[hour], header.shape.forecasts)
-  } by {
-    cell = cell_of(values, header.shape.forecasts, hour)
-    prove cell.size == header.shape.forecasts
-    prove has_levels(@lowest[hour], @heights[hour], header.grid, cell)
-    prove are_keys_for(@keys[hour], @heights[hour], header.thresholds, cell)
-  }
 }

@@ -177,12 +177,9 @@ proof fn folds_are_passes(
 
   if doublings > 0 {
     half = 1 << (doublings - 1)
-    prove 1 << doublings == 2 * half and half >= 1
     folds_are_passes(marked, skips, starts, passes, rank, doublings - 1)
     folds_are_passes(marked, skips, starts, passes, rank - half, doublings - 1)
-  } else if rank >= 0 {
-    prove skips[rank] < lanes and marked[rank] == skips[rank] + starts[rank]
-  }
+  } else if rank >= 0 {}
 }
 
 pub proof fn moving_keeps_order(order: Row, start: Row, passes: Row, forecasts: Int) {

@@ -8,9 +8,7 @@ proof fn one_more_bit(mask: u64, bit: Int) {
   require 0 <= bit < 64
 
   claim low_bits(mask, bit + 1).count_ones()
-      == low_bits(mask, bit).count_ones() + Int((mask >> bit) & 1) by {
-    cases bit
-  }
+    == low_bits(mask, bit).count_ones() + Int((mask >> bit) & 1)
 }
 
 proof fn ones_are_lanes(mask: u64, row: Row, byte: u8, count: Int) {
@@ -36,9 +34,6 @@ pub proof fn order_has_each_once(row: Row, forecasts: Int) {
   }
 
   pigeonhole_in_range(row[..forecasts], forecast => Int(forecast), 0, forecasts)
-  prove every forecast in 0..forecasts { row[..forecasts].count_of(u8(forecast)) == 1 } by {
-    counted_once(row, forecasts, u8(forecast), forecasts)
-  }
 }
 
 proof fn counted_once(row: Row, forecasts: Int, forecast: u8, count: Int) {
@@ -55,14 +50,11 @@ pub proof fn order_is_a_permutation(row: Row, forecasts: Int) {
 
   claim is_permutation(row[..forecasts], counting[..forecasts])
 
-  prove is_order(counting, forecasts)
-
   order_has_each_once(row, forecasts)
   order_has_each_once(counting, forecasts)
   prove every byte: u8 {
     row[..forecasts].count_of(byte) == counting[..forecasts].count_of(byte)
   } by {
-    counted_once(row, forecasts, byte, forecasts)
     counted_once(counting, forecasts, byte, forecasts)
   }
 }
@@ -73,7 +65,6 @@ pub proof fn order_sum(row: Row) {
   claim row.sum() == lanes * (lanes - 1) / 2
 
   order_is_a_permutation(row, lanes)
-  prove every count in 0..lanes + 1 { 2 * counting[..count].sum() == count * (count - 1) }
 }
 
 pub proof fn picking_keeps_order(picked: Row, row: Row, indexes: Row, forecasts: Int) {
@@ -95,7 +86,6 @@ proof fn folds_are_sums(row: Row, lane: Int, doublings: Int) {
 
   if doublings > 0 {
     half = 1 << (doublings - 1)
-    prove 1 << doublings == 2 * half and half >= 1
     folds_are_sums(row, lane, doublings - 1)
     folds_are_sums(row, lane - half, doublings - 1)
   }

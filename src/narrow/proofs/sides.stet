@@ -29,10 +29,6 @@ spec fn is_kept(
   }
 }
 
-proof fn Sides.bounds_are_kept(self, hour: Int, rank: Int, value: F32) {
-  claim is_kept(@floor, @ceiling, [], hour, rank, value, @bounded(value))
-}
-
 // A value only moves toward its original, so it stays on the sides that the two already share.
 proof fn Sides.next_crossing(
   self,
@@ -48,24 +44,6 @@ proof fn Sides.next_crossing(
   require @crossings[index].threshold.moves_to(@crossings[index].side(hour, rank), before, after)
 
   claim is_kept(@floor, @ceiling, @crossings[..index + 1], hour, rank, rounded, after)
-
-  prove every original: F32 {
-    if not rounded.is_nan()
-        and @floor <= original <= @ceiling
-        and all_admit(@crossings[..index + 1], hour, rank, original) {
-      @floor <= after <= @ceiling
-        and all_admit(@crossings[..index + 1], hour, rank, after)
-        and is_no_further(after, rounded, original)
-    }
-  } by {
-    prove all_admit(@crossings[..index], hour, rank, original)
-    @crossings[index].threshold.moves_toward(
-      @crossings[index].side(hour, rank),
-      before,
-      after,
-      original,
-    )
-  }
 }
 
 spec fn any_part(crossings: [Crossing], hour: Int, rank: Int) -> Bool {
@@ -118,47 +96,6 @@ spec fn are_split(
   }
 }
 
-proof fn one_more_split(
-  starts: [u8],
-  before: [u8],
-  first: [u8],
-  done: [Crossing],
-  crossing: Crossing,
-  hour: Size,
-  layout: Layout,
-  forecasts: Int,
-) {
-  spec start = hour * layout.stride()
-
-  require hour < layout.hours,
-    all_within([crossing], layout.hours, forecasts),
-    forecasts <= layout.stride()
-  require before.size > layout.hours * layout.stride(),
-    are_split(before, first, done, [crossing], hour, layout, forecasts)
-  require starts == before
-    .with_item_at(start + crossing.first_on[hour], tier_start)
-    .with_item_at(start + crossing.first_above[hour], tier_start)
-
-  claim are_split(starts, first, done, [crossing], hour + 1, layout, forecasts)
-
-  prove every other in 0..layout.hours {
-    every rank in 1..forecasts {
-      at = other * layout.stride() + rank
-      at < starts.size
-        and starts[at]
-          == if other == hour and any_part([crossing], hour, rank) {
-            tier_start
-          } else {
-            before[at]
-          }
-    }
-  } by {
-    prove other == hour
-      or other * layout.stride() + layout.stride() <= start
-      or start + layout.stride() <= other * layout.stride()
-  }
-}
-
 // `Sides.are_for`, after some of the thresholds.
 spec fn agree(
   floor: F32,
@@ -179,77 +116,6 @@ spec fn agree(
           == table.has_sides(file, thresholds, forecasts, place, hour, rank, value)
       }
     }
-  }
-}
-
-proof fn steady_threshold(
-  floor: F32,
-  ceiling: F32,
-  new_floor: F32,
-  new_ceiling: F32,
-  crossings: [Crossing],
-  hours: Int,
-  forecasts: u8,
-  thresholds: [Threshold],
-  index: Size,
-  table: AlertTable,
-  file: [u8],
-  place: Size,
-) {
-  require place < table.places, index < thresholds.size == table.threshold_count
-  require not floor.is_nan(), not ceiling.is_nan()
-  require agree(
-    floor,
-    ceiling,
-    crossings,
-    hours,
-    forecasts,
-    thresholds[..index],
-    table,
-    file,
-    place,
-  )
-  require if table.steady_count(place, index) == 0 {
-    new_floor == floor and new_ceiling == min(ceiling, thresholds[index].just_below)
-  } else {
-    table.steady_count(place, index) == forecasts
-      and new_ceiling == ceiling
-      and new_floor == max(floor, thresholds[index].just_above)
-  }
-
-  require part_alike(crossings, hours, forecasts, index, table, file, place)
-
-  claim part_alike(crossings, hours, forecasts, index + 1, table, file, place)
-  claim agree(
-    new_floor,
-    new_ceiling,
-    crossings,
-    hours,
-    forecasts,
-    thresholds[..index + 1],
-    table,
-    file,
-    place,
-  )
-
-  prove every hour in 0..hours {
-    every rank in 1..Int(forecasts) {
-      any_part(crossings, hour, rank) == table.parts(file, index + 1, forecasts, place, hour, rank)
-    }
-  } by {
-    table.steady_count_is_right(file, place, hour, index)
-  }
-
-  prove every hour in 0..hours {
-    every rank in 0..Int(forecasts) {
-      every value: F32 {
-        (new_floor <= value <= new_ceiling and all_admit(crossings, hour, rank, value))
-          == table.has_sides(file, thresholds[..index + 1], forecasts, place, hour, rank, value)
-      }
-    }
-  } by {
-    table.steady_count_is_right(file, place, hour, index)
-    table.one_more_side(file, thresholds, index, forecasts, place, hour, rank, value)
   }
 }
 
@@ -303,24 +169,6 @@ proof fn crossed_threshold(
     place,
   )
 
-  prove identical(crossings, crossings[..crossings.size - 1] + [last])
-  prove every hour in 0..hours { last.first_on[hour] <= last.first_above[hour] <= forecasts } by {
-    prove table.counts(file, place, hour, index).above >= 0
-      and table.counts(file, place, hour, index).on >= 0
-  }
-
-  prove every hour in 0..hours {
-    every rank in 1..Int(forecasts) {
-      any_part(crossings, hour, rank) == table.parts(file, index + 1, forecasts, place, hour, rank)
-    }
-  } by {
-    counts = table.counts(file, place, hour, index)
-    prove any_part([last], hour, rank)
-      == (counts.side_of(forecasts, rank - 1) != counts.side_of(forecasts, rank))
-    prove any_part(crossings[..crossings.size - 1], hour, rank)
-      == table.parts(file, index, forecasts, place, hour, rank)
-  }
-
   prove every hour in 0..hours {
     every rank in 0..Int(forecasts) {
       every value: F32 {
@@ -328,12 +176,6 @@ proof fn crossed_threshold(
           == table.has_sides(file, thresholds[..index + 1], forecasts, place, hour, rank, value)
       }
     }
-  } by {
-    table.one_more_side(file, thresholds, index, forecasts, place, hour, rank, value)
-    prove last.side(hour, rank) == table.counts(file, place, hour, index).side_of(forecasts, rank)
-    prove all_admit(crossings, hour, rank, value)
-      == (all_admit(crossings[..crossings.size - 1], hour, rank, value)
-        and last.threshold.side_of(value) == last.side(hour, rank))
   }
 }
 
@@ -355,15 +197,4 @@ pub proof fn Sides.restore_values(
   claim table.is_restored(
     file, header.thresholds, header.shape.forecasts, place, hour, rank, rounded, value,
   )
-
-  prove every other: F32 {
-    @admits(hour, rank, other)
-      == table.has_sides(file, header.thresholds, header.shape.forecasts, place, hour, rank, other)
-  }
-
-  prove rounded.is_nan() or every original: F32 {
-    if @admits(hour, rank, original) {
-      @admits(hour, rank, value) and is_no_further(value, rounded, original)
-    }
-  }
 }

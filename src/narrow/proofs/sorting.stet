@@ -57,14 +57,10 @@ spec fn is_sorting(
 proof fn sorting_starts(keys: Row, order: Row) {
   claim is_sorting(keys, order, rows.zeros, keys, order, 0)
 
-  prove every lane in 0..lanes { old_rank(rows.zeros, lane) == lane } by {
-    spare_lanes_stay(rows.zeros, 0, lane, lane)
-  }
+  prove every lane in 0..lanes { old_rank(rows.zeros, lane) == lane }
 
   prove every bar in 0..256 {
     every lane in 0..lanes + 1 { is_on_time(keys, bar, lane, 0) }
-  } by {
-    highs_grow_slowly(keys, bar, lane, lanes)
   }
 }
 
@@ -140,9 +136,6 @@ proof fn swaps_undo_alike(passes: Row, before: Row, keys: Row, parity: Int, move
   once = rank - Int(rank < moves + before[moves - 1])
   if swaps(keys, parity, moves - 2) {
     twice = once - Int(once < moves - 1 + before[moves - 2])
-    prove undone(before, moves - 1, once) == undone(before, moves - 2, twice)
-    prove undone(passes, moves - 1, rank - Int(rank < moves + passes[moves - 1]))
-      == undone(passes, moves - 2, twice)
     swaps_undo_alike(passes, before, keys, parity, moves - 2, twice)
   } else {
     swaps_undo_alike(passes, before, keys, parity, moves - 1, once)
@@ -155,7 +148,6 @@ proof fn old_ranks_are_swapped(passes: Row, before: Row, keys: Row, parity: Int,
   claim old_rank(passes, lane) == old_rank(before, source(keys, parity, lane))
 
   if swaps(keys, parity, lane - 1) {
-    prove old_rank(passes, lane) == undone(passes, lane - 1, lane - 1 + before[lane - 1])
     swaps_undo_alike(passes, before, keys, parity, lane - 1, lane - 1 + before[lane - 1])
   } else {
     swaps_undo_alike(passes, before, keys, parity, lane, lane + passes[lane])
@@ -193,7 +185,6 @@ proof fn round_keeps_repair(
   prove every forecasts in 0..lanes + 1 {
     if every lane in forecasts..lanes { first_keys[lane] == 255 } { are_passes(passes, forecasts) }
   } by {
-    prove are_passes(passes_before, forecasts)
     prove every lane in forecasts..lanes { keys_before[lane] == 255 } by {
       spare_lanes_stay(passes_before, forecasts, lane, lane)
     }
@@ -209,8 +200,6 @@ proof fn round_keeps_repair(
     every a in 0..b {
       keys[a] < keys[b] or old_rank(passes, a) < old_rank(passes, b)
     }
-  } by {
-    prove keys[a] < keys[b] or source(keys_before, parity, a) < source(keys_before, parity, b)
   }
 }
 
@@ -273,8 +262,6 @@ proof fn round_makes_progress(keys: Row, before: Row, bar: Int, lane: Int, round
   round_moves_highs(keys, before, rounds % 2, bar, lanes)
   if 0 < lane < lanes and (lane - 1) % 2 == rounds % 2 {
     prove is_on_time(before, bar, lane - 1, rounds) and is_on_time(before, bar, lane + 1, rounds)
-    prove highs_below(keys, bar, lane)
-      <= max(highs_below(before, bar, lane - 1), highs_below(before, bar, lane + 1) - 1)
   } else {
     prove is_on_time(before, bar, lane, rounds)
   }
@@ -286,7 +273,6 @@ proof fn sorting_ends(keys: Row) {
   claim is_sorted(keys)
 
   prove every lane in 1..lanes { keys[lane - 1] <= keys[lane] } by {
-    prove is_on_time(keys, keys[lane - 1], lane, lanes)
     highs_grow_slowly(keys, keys[lane - 1], lane + 1, lanes)
   }
 }
