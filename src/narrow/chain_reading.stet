@@ -526,6 +526,12 @@ inline fn Cells.next(edit self, hour: Size, place: ProofOnly<Place>) -> (i32, Ro
   (gaps, has_gap) = (rows.load(@gaps, hour * @stride), @has_gap)
   @lowest += unzigzag(@gaps[hour * @stride])
   if not (-Int(@outermost) <= @lowest <= @outermost) { fail :malformed }
+
+  // This step saves the prover a long search.
+  prove every rank in 0..lanes {
+    place.gaps.get(hour * 4 * place.layout.lanes + rank) == gaps[rank]
+  }
+
   (i32(@lowest), rows.of(rank => gaps[rank] & has_gap[rank]))
 }
 

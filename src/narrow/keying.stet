@@ -146,107 +146,21 @@ pub simd fn Keyer.find(
 
   spec hours = header.shape.hours
   spec start = alert_rows.size
-  prove every hour in 0..hours {
-    are_keys_so_far(
-      place.keys[hour],
-      place.heights[hour],
-      place.lowest[hour],
-      grid,
-      [],
-      cell_of(values, forecasts, hour),
-    )
-  } by {
-    heights_are_first_keys(
-      place.keys[hour],
-      place.heights[hour],
-      place.lowest[hour],
-      grid,
-      @levels,
-      values,
-      forecasts,
-      hour,
-    )
-  }
-
+  proof keying_starts(place, header, values, @levels)
   for index, threshold in header.thresholds {
-    invariant (old alert_rows).is_prefix_of(alert_rows)
-    invariant every hour in 0..hours {
-      are_keys_so_far(
-        place.keys[hour],
-        place.heights[hour],
-        place.lowest[hour],
-        grid,
-        header.thresholds[..index],
-        cell_of(values, forecasts, hour),
-      )
-    }
+    invariant (old alert_rows).is_prefix_of(alert_rows) and place.is_keyed_by(index, header, values)
 
-    spec keys_before = place.keys
+    spec before = place
     spec rows_before = alert_rows
     if common_side(grid, threshold, least, most) is some(side) {
       count = if side == above { u8(forecasts) } else { 0 }
       alert_table.write_short([Tally { above: count, on: 0 }], edit alert_rows)
       proof alert_table.steady_pair_has_any_hours(alert_rows[rows_before.size..], hours)
-      prove every hour in 0..hours {
-        threshold.counts(cell_of(values, forecasts, hour)) == Counts { above: count, on: 0 }
-          and are_raised(
-            place.keys[hour],
-            keys_before[hour],
-            threshold,
-            cell_of(values, forecasts, hour),
-            side,
-          )
-      } by {
-        one_side_needs_no_split(place.keys[hour], threshold, side, values, forecasts, hours, hour)
-      }
-
-      prove every hour in 0..hours {
-        are_keys_so_far(
-          place.keys[hour],
-          place.heights[hour],
-          place.lowest[hour],
-          grid,
-          header.thresholds[..index + 1],
-          cell_of(values, forecasts, hour),
-        )
-      } by {
-        raising_keeps_keys(
-          place.keys[hour],
-          keys_before[hour],
-          place.heights[hour],
-          place.lowest[hour],
-          grid,
-          header.thresholds,
-          index,
-          cell_of(values, forecasts, hour),
-          side,
-        )
-      }
+      proof one_side_is_keyed(place, index, header, values, side)
     } else {
       split_keys(values, threshold, forecasts, edit @sides, edit place.keys, edit @tallies)
       alert_table.write_short(@tallies, edit alert_rows)
-      prove every hour in 0..hours {
-        are_keys_so_far(
-          place.keys[hour],
-          place.heights[hour],
-          place.lowest[hour],
-          grid,
-          header.thresholds[..index + 1],
-          cell_of(values, forecasts, hour),
-        )
-      } by {
-        raising_keeps_keys(
-          place.keys[hour],
-          keys_before[hour],
-          place.heights[hour],
-          place.lowest[hour],
-          grid,
-          header.thresholds,
-          index,
-          cell_of(values, forecasts, hour),
-          0,
-        )
-      }
+      proof one_more_is_keyed(place, before, index, header, values, 0)
     }
 
     proof alert_table.next_pair(
@@ -262,21 +176,7 @@ pub simd fn Keyer.find(
   }
 
   if not all_fit(place.keys, forecasts) { return false }
-  prove every hour in 0..hours {
-    cell = cell_of(values, forecasts, hour)
-    has_levels(place.lowest[hour], place.heights[hour], grid, cell)
-      and are_keys_for(place.keys[hour], place.heights[hour], header.thresholds, cell)
-  } by {
-    keys_are_finished(
-      place.keys[hour],
-      place.heights[hour],
-      place.lowest[hour],
-      grid,
-      header.thresholds,
-      cell_of(values, forecasts, hour),
-    )
-  }
-
+  proof keying_ends(place, header, values)
   true
 }
 

@@ -165,3 +165,163 @@ pub proof fn Place.can_be_sorted(self, header: Header, values: [F32]) {
 
   claim @is_sortable(header.shape.hours, header.shape.forecasts)
 }
+
+// The same steps, for all of a place's hours.
+
+spec fn Place.is_keyed_by(self, thresholds: Int, header: Header, values: [F32]) -> Bool {
+  opaque
+  0 <= thresholds <= header.thresholds.size and every hour in 0..@lowest.size {
+    cell = cell_of(values, header.shape.forecasts, hour)
+    are_keys_so_far(
+      @keys[hour],
+      @heights[hour],
+      @lowest[hour],
+      header.grid,
+      header.thresholds[..thresholds],
+      cell,
+    )
+  }
+}
+
+proof fn keying_starts(place: Place, header: Header, values: [F32], levels: [i32]) {
+  spec forecasts = header.shape.forecasts
+
+  require values.size == place.lowest.size * forecasts <= levels.size
+  require every i, value in values {
+    value.abs() < header.grid.edge and levels[i] == header.grid.even_level(value)
+  }
+
+  require every hour in 0..place.lowest.size {
+    are_heights(
+      place.keys[hour],
+      place.heights[hour],
+      place.lowest[hour],
+      cell_of(levels, forecasts, hour),
+    )
+  }
+
+  claim place.is_keyed_by(0, header, values)
+
+  prove every hour, keys in place.keys {
+    are_keys_so_far(
+      keys,
+      place.heights[hour],
+      place.lowest[hour],
+      header.grid,
+      [],
+      cell_of(values, forecasts, hour),
+    )
+  } by {
+    heights_are_first_keys(
+      keys,
+      place.heights[hour],
+      place.lowest[hour],
+      header.grid,
+      levels,
+      values,
+      forecasts,
+      hour,
+    )
+  }
+}
+
+proof fn one_more_is_keyed(
+  place: Place,
+  before: Place,
+  index: Size,
+  header: Header,
+  values: [F32],
+  base: Int,
+) {
+  spec forecasts = header.shape.forecasts
+
+  require index < header.thresholds.size, before.is_keyed_by(index, header, values)
+  require place.lowest == before.lowest, place.heights == before.heights
+  require every hour, keys in place.keys {
+    are_raised(
+      keys,
+      before.keys[hour],
+      header.thresholds[index],
+      cell_of(values, forecasts, hour),
+      base,
+    )
+  }
+
+  claim place.is_keyed_by(index + 1, header, values)
+
+  prove every hour, keys in place.keys {
+    are_keys_so_far(
+      keys,
+      place.heights[hour],
+      place.lowest[hour],
+      header.grid,
+      header.thresholds[..index + 1],
+      cell_of(values, forecasts, hour),
+    )
+  } by {
+    raising_keeps_keys(
+      keys,
+      before.keys[hour],
+      place.heights[hour],
+      place.lowest[hour],
+      header.grid,
+      header.thresholds,
+      index,
+      cell_of(values, forecasts, hour),
+      base,
+    )
+  }
+}
+
+proof fn one_side_is_keyed(place: Place, index: Size, header: Header, values: [F32], side: Int) {
+  spec forecasts = header.shape.forecasts
+  spec counts = Counts { above: if side == above { forecasts } else { 0 }, on: 0 }
+
+  require index < header.thresholds.size, place.is_keyed_by(index, header, values)
+  require forecasts <= lanes,
+    values.size == place.lowest.size * forecasts,
+    side == below or side == above
+  require every value in values { header.thresholds[index].side_of(value) == side }
+
+  claim place.is_keyed_by(index + 1, header, values)
+  claim every hour in 0..place.lowest.size {
+    header.thresholds[index].counts(cell_of(values, forecasts, hour)) == counts
+  }
+
+  threshold = header.thresholds[index]
+  prove every hour, keys in place.keys {
+    cell = cell_of(values, forecasts, hour)
+    threshold.counts(cell) == counts and are_raised(keys, keys, threshold, cell, side)
+  } by {
+    one_side_needs_no_split(keys, threshold, side, values, forecasts, place.lowest.size, hour)
+  }
+
+  one_more_is_keyed(place, place, index, header, values, side)
+}
+
+proof fn keying_ends(place: Place, header: Header, values: [F32]) {
+  spec forecasts = header.shape.forecasts
+
+  require place.is_keyed_by(header.thresholds.size, header, values), place.moves_slowly()
+  require place.lowest.size == header.shape.hours, forecasts <= lanes
+  require every keys in place.keys {
+    every lane in 0..forecasts { keys[lane] < padding }
+  }
+
+  claim place.is_for(header, values)
+
+  prove every hour, keys in place.keys {
+    cell = cell_of(values, forecasts, hour)
+    has_levels(place.lowest[hour], place.heights[hour], header.grid, cell)
+      and are_keys_for(keys, place.heights[hour], header.thresholds, cell)
+  } by {
+    keys_are_finished(
+      keys,
+      place.heights[hour],
+      place.lowest[hour],
+      header.grid,
+      header.thresholds,
+      cell_of(values, forecasts, hour),
+    )
+  }
+}
