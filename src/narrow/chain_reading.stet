@@ -527,12 +527,16 @@ inline fn Cells.next(edit self, hour: Size, place: ProofOnly<Place>) -> (i32, Ro
   @lowest += unzigzag(@gaps[hour * @stride])
   if not (-Int(@outermost) <= @lowest <= @outermost) { fail :malformed }
 
-  // This step saves the prover a long search.
-  prove every rank in 0..lanes {
-    place.gaps.get(hour * 4 * place.layout.lanes + rank) == gaps[rank]
+  own = rows.of(rank => gaps[rank] & has_gap[rank])
+
+  // These steps save the prover a long search.
+  prove hour * @stride == hour * 4 * place.layout.lanes
+  prove every rank in 1..place.forecasts { own[rank] == gaps[rank] }
+  prove every rank in 1..place.forecasts {
+    own[rank] == place.gaps[hour * 4 * place.layout.lanes + rank]
   }
 
-  (i32(@lowest), rows.of(rank => gaps[rank] & has_gap[rank]))
+  (i32(@lowest), own)
 }
 
 // Finds one forecast's value at each hour. That only needs the gaps up to its rank.

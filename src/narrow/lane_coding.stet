@@ -171,8 +171,16 @@ pub fn Decoder.new<E>(model: Model, meaning_of: fn(Context, Symbol) -> Meaning f
 pub type Reader { pub readonly bits: bit_streams.Reader, states: Words }
 
 pub fn Reader.new(take bits: bit_streams.Reader, lanes: LaneCount) -> Reader {
+  require bits.position <= 1 << 51
+
   var states = [u32(0); word_lanes]
-  for lane in 0..lanes { states[lane] = u32(bits.next(state_bits)) }
+  for lane in 0..lanes {
+    // This saves the prover a long search.
+    invariant bits.position <= old bits.position + lane * state_bits
+
+    states[lane] = u32(bits.next(state_bits))
+  }
+
   Reader { bits, states }
 }
 
