@@ -144,6 +144,18 @@ test "an ensemble with many blocks of both kinds agrees with the plain version" 
   }
 }
 
+// The first 16 places of each row are over the sea, where the air is clean.
+test "a map with 128 rows is at most a quarter larger than it would be in general blocks" {
+  shape = Shape { places: 128 * 128, hours: 2, forecasts: 16 }
+  var rng = random.new(1)
+  values = List.filled_by(128 * 128 * 2 * 16, index => {
+    F32(rng.float() * if index / (2 * 16) % 128 < 16 { 3.0 } else { 30.0 })
+  })
+
+  general = writing.write(Header.new(shape, 1.0, []), values, none)
+  expect 4 * encode(values, shape, 1.0, []).size <= 5 * general.size
+}
+
 fn finite(value: F32) -> F32 {
   if value.is_finite() { value } else { F32.max_value() }
 }
