@@ -27,6 +27,33 @@ test "they aren't used for a small ensemble, or for more forecasts than a row ha
   expect choose_narrow_model(Header.new(other, 0.5, []), values) is none
 }
 
+fn pieces_of(places: Size, hours: Size) -> List<Piece> {
+  Sample.new(Header.new(Shape { places, hours, forecasts: 1 }, 0.5, []), []).pieces
+}
+
+fn reach_every_quarter(positions: [Int], size: Size) -> Bool {
+  Set.of(positions.map(position => 4 * position / size)).size == 4
+}
+
+test "a sample reaches every quarter of a map's columns and rows, whatever its size" {
+  for width in 128..=1024 by 8 {
+    for height in 32..=1024 by 32 {
+      places = pieces_of(width * height, 48).map(piece => piece.first_place)
+      expect reach_every_quarter(places.map(place => place % width), width)
+      expect reach_every_quarter(places.map(place => place / width), height)
+    }
+  }
+}
+
+test "it also reaches every quarter of a long run's hours" {
+  for blocks in 1..=256 {
+    for hours in [1024, 2160, 8760] {
+      first_hours = pieces_of(16 * blocks, hours).map(piece => piece.first_hour)
+      expect reach_every_quarter(first_hours, hours)
+    }
+  }
+}
+
 test "a long block is sampled some hours at a time" {
   long = Shape { places: 17, hours: 600, forecasts: 2 }
   values = List.filled_by(17 * 600 * 2, index => F32(index))
