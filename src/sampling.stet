@@ -2,6 +2,7 @@
 // so that encoding takes only one pass over the rest.
 
 import parallel
+import random
 import ./general_blocks { Draft }
 import ./header { Header, Shape, block_places }
 import ./narrow/chain_writing { Writer }
@@ -35,17 +36,19 @@ pub data Piece { first_place: Size, first_hour: Size }
 pub fn Sample.new(header: Header, values: [F32]) -> Sample {
   hours = min(header.shape.hours, most_piece_hours)
   windows = header.shape.hours / hours
-  pieces = spaced(header.block_count() * windows, most_pieces).map(index => {
+  pieces = scattered(header.block_count() * windows, most_pieces).map(index => {
     Piece { first_place: index / windows * block_places, first_hour: index % windows * hours }
   })
 
   Sample { values, shape: header.shape, header: header.with_hours(hours), pieces }
 }
 
-// Returns at most `most` of the numbers below `count`, evenly spaced.
-fn spaced(count: Size, most: Size) -> List<Int> {
+// Returns at most `most` of the numbers below `count`, one from each equal part of them. Evenly
+// spaced ones could all be in one column of a map. The seed is fixed, so a file's bytes repeat.
+fn scattered(count: Size, most: Size) -> List<Int> {
   taken = min(count, most)
-  List.filled_by(taken, nth => (2 * nth + 1) * count / (2 * taken))
+  var rng = random.new(0)
+  List.filled_by(taken, nth => rng.between(nth * count / taken, (nth + 1) * count / taken - 1))
 }
 
 fn Sample.values_of(self, piece: Piece) -> List<F32> {
@@ -63,8 +66,8 @@ fn Sample.choose(self) -> Model? {
   Learned { model, narrow } = @learn()
   if 2 * narrow.size < @pieces.size { return none }
 
-  trials =
-    spaced(narrow.size, narrow.size.ceil_div(trial_spacing)).map(nth => @values_of(narrow[nth]))
+  trial_count = narrow.size.ceil_div(trial_spacing)
+  trials = scattered(narrow.size, trial_count).map(nth => @values_of(narrow[nth]))
   if @narrow_size(model, trials) > 1.25 * @general_size(trials) { return none }
   model
 }
