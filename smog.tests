@@ -2,6 +2,7 @@ import codec
 import cursor
 import leb128
 import random
+import tasks
 import ./src/envelope
 import ./src/narrow/rows
 
@@ -440,6 +441,16 @@ test "a narrow file with more hours than memory could hold is refused" {
   var forged = copy file[..6]
   leb128.put(edit forged, each(u64(1) << 43, u64(1) << 56))
   expect open(resealed(forged + file[7..file.size - 4])) fails Unreadable.malformed
+}
+
+test "a tiny file with a million hours can't take far more memory than max_values allows" {
+  file = encode_narrow([1.0], Shape { places: 1, hours: 1, forecasts: 1 }, 1.0, [])
+  var forged = copy file[..6]
+  leb128.put(edit forged, 1_000_000)
+  forged = resealed(forged + file[7..file.size - 4])
+  expect tasks.isolated(limits: tasks.Limits { memory: 40_000_000 }, () => {
+    open(forged, max_values: 1_000_000).history(0, 0).size
+  }) fails Unreadable.too_many_values
 }
 
 // Each threshold that a place crosses takes memory for every hour, but only a few bytes of a file.
