@@ -1,0 +1,96 @@
+// Forges small files that stand for as much as `max_values` lets in, and checks that no reader
+// takes more memory than README.md says.
+
+import cursor
+import smog { Archive, Shape, Unreadable }
+import tasks
+import ../src/envelope { Version }
+import ../src/header { Header, block_places }
+import ../src/narrow/chain_writing { chain_places }
+import ../src/narrow/frequencies
+
+const max_values = 4_000_000
+
+// Isolated work runs on one core, so this has one core's allowance.
+const limits = tasks.Limits { memory: 40 * max_values + 60_000_000 }
+
+// At every place and hour, one forecast is on each threshold, and the rest are below it.
+data Forgery { version: Version, shape: Shape, thresholds: Size }
+
+// Each model has one symbol in a context, or none, so that reading a number takes no bits.
+fn Forgery.file(self) -> List<u8> {
+  header = Header.new(@shape, 1.0, List.filled_by(@thresholds, index => F32(index + 1)))
+  var file = envelope.start(@version)
+  header.write(edit file)
+  if @version == 2 { add_narrow_blocks(@shape.places, edit file) }
+
+  file.extend([0, 0])  // the general blocks' two models
+  for _ in 0..@shape.places * @thresholds { file.extend([0, 16]) }
+  if @version == 1 {
+    for _ in 0..2 * header.block_count() { cursor.put_length_prefixed(edit file, [1, 0, 0, 0]) }
+  }
+
+  envelope.seal(edit file)
+  file
+}
+
+fn add_narrow_blocks(places: Size, edit file: List<u8>) {
+  frequencies.Model.of_counts(_ => [frequencies.Count { symbol: 0, count: 1 }]).write(edit file)
+  for first_place in 0..places by chain_places {
+    if first_place % block_places == 0 { file.push(1) }
+    var chain = List.filled(min(places - first_place, chain_places), u8(0))
+    cursor.put_length_prefixed(edit chain, [1])
+    cursor.put_length_prefixed(edit file, chain + [1] + List.filled(18, u8(0)))
+  }
+}
+
+fn Forgery.opens(self) -> Bool {
+  _ = smog.open(@file(), max_values) catch Unreadable.too_many_values { return false }
+  true
+}
+
+// Returns the forgery with nearly as many hours as `open` accepts.
+fn longest(version: Version, places: Size, forecasts: Size, thresholds: Size) -> Forgery {
+  shape = Shape { places, hours: max_values / (places * forecasts), forecasts }
+  var forgery = Forgery { version, shape, thresholds }
+  while not forgery.opens() { forgery.shape.hours = forgery.shape.hours * 99 / 100 }
+  forgery
+}
+
+fn read_everything(archive: Archive) {
+  last = archive.shape().places - 1
+  _ = archive.history(last, 0)
+  _ = archive.rankings(last)
+  _ = archive.forecast(0)
+  _ = archive.decode()
+  if archive.thresholds().first() is some(threshold) { _ = archive.episodes(last, 0, threshold) }
+}
+
+fn is_affordable(forgery: Forgery) -> Bool {
+  file = forgery.file()
+  tasks.isolated(
+    limits,
+    () => read_everything(smog.open(file, max_values)),
+  ) catch tasks.StopReport(report) {
+    Log.line("{forgery}: {report}")
+    return false
+  }
+
+  true
+}
+
+fn main() -> u8 {
+  var forgeries = List<Forgery>()
+  for version in [Version(1), 2] {
+    for places in [1, 32] {
+      for forecasts in [1, 8, 32, 64] {
+        // A narrow place can cross at most 254 thresholds.
+        for thresholds in [0, 254] {
+          forgeries.push(longest(version, places, forecasts, thresholds))
+        }
+      }
+    }
+  }
+
+  u8(forgeries.count(forgery => not is_affordable(forgery)) > 0)
+}
