@@ -12,6 +12,10 @@
   and an alert count one byte each, so it holds up to 255.
 - **Can a value be missing?** No. A NaN or an infinity is refused. A finite marker such as -9999 is
   stored like any other value, and counts as a forecast.
+- **Should `max_values` refuse a very long run of few forecasts?** It does, since each hour takes
+  several hundred bytes to read. A real file with over 10,000 hours and under 32 forecasts can need
+  a limit of up to 32 times its values, even if an earlier version opened it with less. The
+  alternative is a separate limit on hours, which every caller would have to remember to set.
 
 ## Rules that must always hold
 1. At every place and hour, each forecast stays on its original side of every alert threshold.
@@ -21,6 +25,7 @@
 5. One forecast's history is that forecast's own, so its episodes start and end when they first did.
 6. A damaged file is refused. It doesn't give me wrong numbers, or crash my program.
 7. A file that an earlier version wrote still opens, and gives the same answers.
+8. With `max_values` set, a small file can't use up my memory.
 
 ## Other rules that a user would notice
 - A value comes back as the nearest multiple of a step, which is twice the error limit or up to 1%

@@ -37,7 +37,8 @@ pub type Archive {
   }
 
 // Checks an encoded ensemble's checksum, and finds its parts. A few bytes can stand for a huge
-// ensemble, so pass `max_values` if they're from someone you don't trust.
+// ensemble, so pass `max_values` if they're from someone you don't trust. Each place's hours after
+// its first 10,000 also count against that limit, as 32 values each.
 pub fn open(take file: List<u8>, max_values: Size = system.default_decode_limit) -> Archive
     fails Unreadable {
   contents = Contents.read(file, max_values)

@@ -453,6 +453,20 @@ test "a tiny file with a million hours can't take far more memory than max_value
   }) fails Unreadable.too_many_values
 }
 
+test "max_values only has to be more than the values for a very long run of few forecasts" {
+  (places, hours, forecasts, least) = each(
+    (2, 10_000, 1, 20_000),
+    (2, 10_322, 1, 20_644),
+    (2, 11_000, 1, 64_000),
+    (1, 20_000, 32, 640_000),
+  )
+  shape = Shape { places, hours, forecasts }
+  file = encode(List.filled(places * hours * forecasts, F32(0)), shape, 1.0, [])
+  expect open(file, max_values: least) succeeds
+  expect open(file, max_values: least - 1) fails Unreadable.too_many_values
+  expect open(file) succeeds
+}
+
 // Each threshold that a place crosses takes memory for every hour, but only a few bytes of a file.
 test "a narrow place that crosses more thresholds than its keys could hold is refused" {
   shape = Shape { places: 1, hours: 1, forecasts: 2 }

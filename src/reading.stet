@@ -1,6 +1,7 @@
 // Finds the parts of a file, which writing.stet describes, and decodes its blocks.
 
 import cursor { Cursor }
+import system
 import ./alert_table { AlertTable }
 import ./alerts { Counts, Tally }
 import ./entropy
@@ -61,7 +62,7 @@ fn read_parts(take file: List<u8>, max_values: Size) -> Contents {
   var (version, input) = envelope.open(file)
   header = Header.read(edit input)
   value_count = header.shape.value_count() else fail Unreadable.malformed
-  if value_count > max_values { fail Unreadable.too_many_values }
+  if max(value_count, cost_of_hours(header.shape)) > max_values { fail Unreadable.too_many_values }
 
   narrow = if version == 1 { none } else { Narrow.read(edit input, header) }
   spread_decoder = entropy.Decoder.new(Model.read(edit input))
@@ -82,6 +83,18 @@ fn read_parts(take file: List<u8>, max_values: Size) -> Contents {
 
   if not input.is_at_end() { fail Unreadable.malformed }
   Contents { file, header, spread_decoder, rank_decoder, alerts, general_blocks, narrow }
+}
+
+// Reading a place takes several hundred bytes for each of its hours, however few forecasts it has.
+// That only adds up in a very long run, so the first hours are free.
+const free_hours = 10_000
+const values_per_hour = 32
+
+// Returns how many values a shape's hours count as. No shape is over `system.no_limit`.
+fn cost_of_hours(shape: Shape) -> Int {
+  require shape.places * shape.hours <= system.no_limit
+
+  min(shape.places * max(shape.hours - free_hours, 0) * values_per_hour, system.no_limit)
 }
 
 fn Narrow.read(edit input: Cursor, header: Header) -> Narrow {

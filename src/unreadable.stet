@@ -14,7 +14,7 @@ Unreadable is Shown {
       :unknown_version(version) =>
         "the ensemble is in format {version}, which this package can't read"
       :wrong_checksum => "the ensemble is damaged or incomplete, since its checksum is wrong"
-      :too_many_values => "the ensemble has more values than max_values allows"
+      :too_many_values => "the ensemble has more values or hours than max_values allows"
       :malformed => "the ensemble's checksum is right, but no encoder could have written it"
     }
   }

@@ -82,6 +82,12 @@ fn is_affordable(forgery: Forgery) -> Bool {
 fn main() -> u8 {
   var forgeries = List<Forgery>()
   for version in [Version(1), 2] {
+    small = Forgery { version, shape: Shape { places: 1, hours: 1, forecasts: 2 }, thresholds: 1 }
+    archive = smog.open(small.file())
+    if archive.decode() != [0.0, 1.0] or archive.forecast(1) != [1.0] {
+      panic("a forgery has the values that it's meant to")
+    }
+
     for places in [1, 32] {
       for forecasts in [1, 8, 32, 64] {
         // A narrow place can cross at most 254 thresholds.
