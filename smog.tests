@@ -484,6 +484,18 @@ test "a narrow place that crosses more thresholds than its keys could hold is re
   expect archive.history(0, 1) fails Unreadable.malformed
 }
 
+// Each of these thresholds takes six bytes of the file.
+test "a general block's time doesn't multiply its hours by thresholds that it never reaches" {
+  short = Shape { places: 1, hours: 1, forecasts: 1 }
+  thresholds = List.filled_by(100_000, index => F32(index + 1))
+  file = encode([0.0], short, 1.0, thresholds)
+  var forged = copy file[..6]
+  leb128.put(edit forged, 10_000)
+  archive = open(resealed(forged + file[7..file.size - 4]), max_values: 10_000)
+  history = tasks.isolated(limits: tasks.Limits { cpu: :total(2s) }, () => archive.history(0, 0))
+  expect history == List.filled(10_000, F32(0))
+}
+
 // The encoder's own indexes are checked at run time, so this tries the shapes at their edges.
 test "odd shapes agree with the plain version" {
   (places, hours) = each((1, 1), (3, 7), (4, 8), (5, 17), (31, 1), (35, 2), (1, 257), (2, 600))
