@@ -1,5 +1,5 @@
 // Forges small files that stand for as much as `max_values` lets in, and checks that no reader
-// takes more memory than README.md says.
+// takes more memory than README.md says, or far more time than that many values need.
 
 import cursor
 import smog { Archive, Shape, Unreadable }
@@ -11,10 +11,10 @@ import ../src/narrow/frequencies
 
 const max_values = 4_000_000
 
-// Isolated work runs on one core, so this has one core's allowance.
-const limits = tasks.Limits { memory: 40 * max_values + 60_000_000 }
+// A narrow place can cross at most this many thresholds.
+const most_crossed = 254
 
-// At every place and hour, one forecast is on each threshold, and the rest are below it.
+// At every place and hour, one forecast is on each threshold that can be crossed.
 data Forgery { version: Version, shape: Shape, thresholds: Size }
 
 // Each model has one symbol in a context, or none, so that reading a number takes no bits.
@@ -25,7 +25,11 @@ fn Forgery.file(self) -> List<u8> {
   if @version == 2 { add_narrow_blocks(@shape.places, edit file) }
 
   file.extend([0, 0])  // the general blocks' two models
-  for _ in 0..@shape.places * @thresholds { file.extend([0, 16]) }
+  for pair in 0..@shape.places * @thresholds {
+    is_crossed = @version == 1 or pair % @thresholds < most_crossed
+    file.extend([0, 16 * u8(is_crossed)])
+  }
+
   if @version == 1 {
     for _ in 0..2 * header.block_count() { cursor.put_length_prefixed(edit file, [1, 0, 0, 0]) }
   }
@@ -49,12 +53,9 @@ fn Forgery.opens(self) -> Bool {
   true
 }
 
-// Returns the forgery with nearly as many hours as `open` accepts.
-fn longest(version: Version, places: Size, forecasts: Size, thresholds: Size) -> Forgery {
-  shape = Shape { places, hours: max_values / (places * forecasts), forecasts }
-  var forgery = Forgery { version, shape, thresholds }
-  while not forgery.opens() { forgery.shape.hours = forgery.shape.hours * 99 / 100 }
-  forgery
+// Leaves nearly as many hours as `open` accepts.
+fn Forgery.shorten(edit self) {
+  while not @opens() { @shape.hours = @shape.hours * 99 / 100 }
 }
 
 fn read_everything(archive: Archive) {
@@ -68,6 +69,9 @@ fn read_everything(archive: Archive) {
 
 fn is_affordable(forgery: Forgery) -> Bool {
   file = forgery.file()
+
+  // Isolated work runs on one core, so this has one core's allowance. The slowest takes about 3 s.
+  limits = tasks.Limits { cpu: :total(30s), memory: 40 * (max_values + file.size) + 60_000_000 }
   tasks.isolated(
     limits,
     () => read_everything(smog.open(file, max_values)),
@@ -90,9 +94,12 @@ fn main() -> u8 {
 
     for places in [1, 32] {
       for forecasts in [1, 8, 32, 64] {
-        // A narrow place can cross at most 254 thresholds.
-        for thresholds in [0, 254] {
-          forgeries.push(longest(version, places, forecasts, thresholds))
+        shape = Shape { places, hours: max_values / (places * forecasts), forecasts }
+        var forgery = Forgery { version, shape, thresholds: 0 }
+        for thresholds in [0, most_crossed, 30_000] {
+          forgery.thresholds = thresholds
+          forgery.shorten()
+          forgeries.push(forgery)
         }
       }
     }
