@@ -481,6 +481,14 @@ inline fn Row.count(self, file: [u8], hour: Size) -> Int {
   @least + Int(bits & ((u64(1) << @width) - 1))
 }
 
+// Returns whether a place's tally for a threshold is stored once, for every hour.
+pub inline fn AlertTable.is_steady(self, place: Size, threshold: Size) -> Bool {
+  require place < @places, threshold < @threshold_count
+
+  RowPair { above, on } = @pairs[place * @threshold_count + threshold]
+  above.width == 0 and on.width == 0
+}
+
 // Returns a place's count above a threshold, if it's the same at every hour and none is on it.
 pub inline fn AlertTable.steady_count(self, place: Size, threshold: Size) -> u8? {
   require place < @places, threshold < @threshold_count
@@ -584,65 +592,4 @@ inline fn spread_out(packed: u64, width: Int) -> u64 {
   var word = (packed & fours) | (((packed >> (4 * width)) & fours) <<% 32)
   word = (word & twos) | (((word >> (2 * width)) & twos) <<% 16)
   (word & ones) | (((word >> width) & ones) <<% 8)
-}
-
-// Moves a spread's values to the sides of every threshold that the table gives their ranks.
-pub inline fn AlertTable.keep_sides(
-  self,
-  file: [u8],
-  thresholds: [Threshold],
-  place: Size,
-  hour: Size,
-  edit spread: [F32],
-) {
-  require place < @places, thresholds.size == @threshold_count, spread.size <= 255
-
-  claim if succeeds {
-    every rank, value in spread {
-      @is_restored(file, thresholds, spread.size, place, hour, rank, (old spread)[rank], value)
-    }
-  }
-
-  for index, threshold in thresholds {
-    invariant every rank, value in spread {
-      @is_restored(
-        file,
-        thresholds[..index],
-        spread.size,
-        place,
-        hour,
-        rank,
-        (old spread)[rank],
-        value,
-      )
-    }
-
-    spec before = spread
-    threshold.keep_sides(@tally(file, place, hour, index, u8(spread.size)), edit spread)
-    prove every rank, value in spread {
-      @is_restored(
-        file,
-        thresholds[..index + 1],
-        spread.size,
-        place,
-        hour,
-        rank,
-        (old spread)[rank],
-        value,
-      )
-    } by {
-      @next_threshold(
-        file,
-        thresholds,
-        index,
-        spread.size,
-        place,
-        hour,
-        rank,
-        (old spread)[rank],
-        before[rank],
-        value,
-      )
-    }
-  }
 }

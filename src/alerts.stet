@@ -123,6 +123,51 @@ pub inline fn Threshold.keep_side(
   if rank < first_on { if_below } else { if_not_below }
 }
 
+// Brings each rank's floor and ceiling in to the side that the tally gives it.
+pub simd fn Threshold.tighten(self, tally: Tally, edit floors: [F32], edit ceilings: [F32]) {
+  require Int(tally.above) + tally.on <= floors.size, floors.size == ceilings.size
+
+  claim every rank in 0..floors.size {
+    @is_tightened(
+      tally.counts().side_of(floors.size, rank),
+      (old floors)[rank],
+      (old ceilings)[rank],
+      floors[rank],
+      ceilings[rank],
+    )
+  }
+
+  first_above = floors.size - tally.above
+  first_on = first_above - tally.on
+  for rank in first_on..floors.size {
+    floors[rank] = max(floors[rank], if rank < first_above { @value } else { @just_above })
+  }
+
+  for rank in 0..first_above {
+    ceilings[rank] = min(ceilings[rank], if rank < first_on { @just_below } else { @value })
+  }
+}
+
+// Whether new bounds admit just the values that the old ones did and that are on a side.
+pub spec fn Threshold.is_tightened(
+  self,
+  side: Int,
+  old_floor: F32,
+  old_ceiling: F32,
+  floor: F32,
+  ceiling: F32,
+) -> Bool {
+  every value: F32 {
+    (floor <= value <= ceiling) == (old_floor <= value <= old_ceiling and @side_of(value) == side)
+  }
+}
+
+// Unlike `clamp`, this allows a floor that's above the ceiling, which a forged file can give.
+pub inline fn bounded(value: F32, floor: F32, ceiling: F32) -> F32 {
+  raised = if value > floor { value } else { floor }
+  if raised < ceiling { raised } else { ceiling }
+}
+
 // Whether `after` is the nearest value to `before` that's on a side.
 pub spec fn Threshold.moves_to(self, side: Int, before: F32, after: F32) -> Bool {
   before.is_nan()

@@ -6,6 +6,7 @@ import ./alert_table { AlertTable }
 import ./alerts { Counts, Tally }
 import ./entropy
 import ./envelope
+import ./general_sides { Sides }
 import ./header { Header, Shape, block_places }
 import ./narrow/chain_reading { Chain }
 import ./narrow/chain_writing { chain_places }
@@ -306,12 +307,13 @@ inline fn Contents.each_cell(
   for place in first_place..=last_place {
     invariant rank_reader.forecasts == forecasts and rank_reader.slots.size == hours
 
+    sides = Sides.read(@header, @alerts, @file, place)
     for hour in 0..hours {
       invariant rank_reader.forecasts == forecasts and rank_reader.slots.size == hours
 
       slots = Slots.new(place - first_place, hour)
       spread_coder.read(slots, edit spread_input, highest, edit levels)
-      @restore(place, hour, levels, edit spread)
+      @restore(sides, hour, levels, edit spread)
       rank_reader.read(slots, spread, edit rank_input)
       spread_input.check_in_bounds()
       rank_input.check_in_bounds()
@@ -321,8 +323,9 @@ inline fn Contents.each_cell(
 }
 
 // Turns a cell's levels into its spread.
-fn Contents.restore(self, place: Size, hour: Size, levels: [i32], edit spread: [F32]) {
-  require place < @header.shape.places, levels.size == spread.size == @header.shape.forecasts
+fn Contents.restore(self, sides: Sides, hour: Size, levels: [i32], edit spread: [F32]) {
+  require levels.size == spread.size == @header.shape.forecasts
+  proved require sides.are_for(@header, @alerts, @file)
 
   claim if succeeds {
     every rank, level in levels {
@@ -330,7 +333,7 @@ fn Contents.restore(self, place: Size, hour: Size, levels: [i32], edit spread: [
         @file,
         @header.thresholds,
         levels.size,
-        place,
+        sides.place,
         hour,
         rank,
         @header.grid.value(level),
@@ -340,5 +343,5 @@ fn Contents.restore(self, place: Size, hour: Size, levels: [i32], edit spread: [
   }
 
   @header.grid.restore(levels, edit spread)
-  @alerts.keep_sides(@file, @header.thresholds, place, hour, edit spread)
+  sides.keep(@header, @alerts, @file, hour, edit spread)
 }

@@ -6,7 +6,7 @@
 part proofs/sides
 
 import ../alert_table { AlertTable }
-import ../alerts { Threshold, is_no_further, side_of_rank }
+import ../alerts { Threshold, bounded, is_no_further, side_of_rank }
 import ../header { Header }
 import ../unreadable { Unreadable }
 import ./keying
@@ -191,7 +191,7 @@ pub inline fn Sides.keep_history(self, ranks: [u8], edit values: [F32]) {
 
   claim every hour, value in values { @are_kept(hour, ranks[hour], (old values)[hour], value) }
 
-  for edit value in values { value = @bounded(value) }
+  for edit value in values { value = bounded(value, @floor, @ceiling) }
 
   for index, crossing in @crossings[..@crossed] {
     invariant every hour, value in values {
@@ -229,7 +229,7 @@ pub inline fn Sides.keep_cell(self, hour: Size, ranks: Row, edit values: [F32; l
     @are_kept(hour, ranks[lane], (old values)[lane], values[lane])
   }
 
-  for lane in 0..lanes { values[lane] = @bounded(values[lane]) }
+  for lane in 0..lanes { values[lane] = bounded(values[lane], @floor, @ceiling) }
 
   for index, crossing in @crossings[..@crossed] {
     invariant every lane in 0..lanes {
@@ -264,9 +264,4 @@ pub inline fn Sides.keep_cell(self, hour: Size, ranks: Row, edit values: [F32; l
       proof @next_crossing(index, hour, ranks[lane], (old values)[lane], before[lane], values[lane])
     }
   }
-}
-
-inline fn Sides.bounded(self, value: F32) -> F32 {
-  raised = if value > @floor { value } else { @floor }
-  if raised < @ceiling { raised } else { @ceiling }
 }

@@ -258,39 +258,6 @@ pub proof fn AlertTable.gives_its_rows(
   }
 }
 
-// A value only moves toward its original, so it stays on the sides that the two already share.
-proof fn AlertTable.next_threshold(
-  self,
-  file: [u8],
-  thresholds: [Threshold],
-  index: Int,
-  forecasts: Int,
-  place: Int,
-  hour: Int,
-  rank: Int,
-  rounded: F32,
-  before: F32,
-  after: F32,
-) {
-  require 0 <= index < thresholds.size
-  require @is_restored(file, thresholds[..index], forecasts, place, hour, rank, rounded, before)
-  require thresholds[index].moves_to(
-    @counts(file, place, hour, index).side_of(forecasts, rank),
-    before,
-    after,
-  )
-
-  claim @is_restored(file, thresholds[..index + 1], forecasts, place, hour, rank, rounded, after)
-
-  prove every original: F32 {
-    if not rounded.is_nan()
-        and @has_sides(file, thresholds[..index + 1], forecasts, place, hour, rank, original) {
-      @has_sides(file, thresholds[..index + 1], forecasts, place, hour, rank, after)
-        and alerts.is_no_further(after, rounded, original)
-    }
-  }
-}
-
 pub proof fn AlertTable.one_more_side(
   self,
   file: [u8],
