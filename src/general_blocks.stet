@@ -74,6 +74,15 @@ spec fn is_own_value(value: F32, original: F32, grid: Grid, thresholds: [Thresho
     and every threshold in thresholds { threshold.side_of(value) == threshold.side_of(original) }
 }
 
+// Whether each rank has the level of the original that sorting puts there.
+spec fn are_sorted_levels(levels: [i32], originals: [F32], grid: Grid) -> Bool {
+  every rank, level in levels {
+    any value: F32 {
+      sorting.has_rank(originals, value, rank) and level == grid.level(value)
+    }
+  }
+}
+
 // Sorts and rounds a cell, and sets its hour's tallies. The ranks are coded against the very spread
 // that the decoder will have, so this works that out too.
 inline fn find_spread(
@@ -90,6 +99,7 @@ inline fn find_spread(
   proved require every value in originals { value.is_finite() }
   proved require every series in tallies { hour < series.size }
 
+  claim are_sorted_levels(levels, originals, header.grid)
   claim ranks.are_ranks_in(sorter.ranks[..spread.size], spread)
   claim every forecast, original in originals {
     is_own_value(spread[sorter.ranks[forecast]], original, header.grid, header.thresholds)
@@ -103,6 +113,10 @@ inline fn find_spread(
   sorter.sort(originals, edit spread)
   spec sorted = spread
   header.grid.round(spread, edit levels)
+  prove every rank, value in sorted {
+    sorting.has_rank(originals, value, rank) and levels[rank] == header.grid.level(value)
+  }
+
   header.grid.restore(levels, edit spread)
   proof rounding_starts_spread(spread, sorted, header.grid)
   for index, threshold in header.thresholds {

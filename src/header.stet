@@ -39,6 +39,8 @@ pub type Header {
   pub readonly grid: Grid,
   pub readonly thresholds: List<Threshold>,
 } where shape.places > 0 and shape.hours > 0 and ForecastCount.of(shape.forecasts) is not none
+  // A file only has the limit, so that has to give a reader the grid that the writer had.
+  claim @error_limit >= 0.0 and identical(@grid, Grid.new(@error_limit))
 
 // Why an ensemble can't be encoded.
 pub type Refused =
@@ -65,7 +67,9 @@ Refused is Shown {
 // The thresholds can be in any order, and can repeat.
 pub fn Header.new(shape: Shape, error_limit: F32, thresholds: [F32]) -> Header fails Refused {
   claim if succeeds {
-    result.shape == shape and result.grid.step <= 2.0 * error_limit
+    result.shape == shape
+      and result.error_limit == error_limit
+      and result.grid.step <= 2.0 * error_limit
   }
 
   claim if succeeds {

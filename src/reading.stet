@@ -317,8 +317,28 @@ inline fn Contents.each_cell(
       rank_reader.read(slots, spread, edit rank_input)
       spread_input.check_in_bounds()
       rank_input.check_in_bounds()
+
+      // So what's returned for this cell is on this cell's own sides.
+      prove @is_restored(place, hour, levels, spread)
       visit(place, hour, spread, rank_reader.slots[slots.own])
     }
+  }
+}
+
+// Whether a spread has its levels' values, on the sides that the alert table gives a cell's ranks.
+spec fn Contents.is_restored(self, place: Int, hour: Int, levels: [i32], spread: [F32]) -> Bool {
+  levels.size == spread.size and every rank, level in levels {
+    rounded = @header.grid.value(level)
+    @alerts.is_restored(
+      @file,
+      @header.thresholds,
+      levels.size,
+      place,
+      hour,
+      rank,
+      rounded,
+      spread[rank],
+    )
   }
 }
 
@@ -327,20 +347,7 @@ fn Contents.restore(self, sides: Sides, hour: Size, levels: [i32], edit spread: 
   require levels.size == spread.size == @header.shape.forecasts
   proved require sides.are_for(@header, @alerts, @file)
 
-  claim if succeeds {
-    every rank, level in levels {
-      @alerts.is_restored(
-        @file,
-        @header.thresholds,
-        levels.size,
-        sides.place,
-        hour,
-        rank,
-        @header.grid.value(level),
-        spread[rank],
-      )
-    }
-  }
+  claim if succeeds { @is_restored(sides.place, hour, levels, spread) }
 
   @header.grid.restore(levels, edit spread)
   sides.keep(@header, @alerts, @file, hour, edit spread)
