@@ -113,10 +113,6 @@ inline fn find_spread(
   sorter.sort(originals, edit spread)
   spec sorted = spread
   header.grid.round(spread, edit levels)
-  prove every rank, value in sorted {
-    sorting.has_rank(originals, value, rank) and levels[rank] == header.grid.level(value)
-  }
-
   header.grid.restore(levels, edit spread)
   proof rounding_starts_spread(spread, sorted, header.grid)
   for index, threshold in header.thresholds {

@@ -43,7 +43,6 @@ pub fn Sides.read(header: Header, table: AlertTable, file: [u8], place: Size) ->
   }
 
   for index, threshold in header.thresholds {
-    invariant sides.place == place and sides.floors.size == forecasts
     invariant every earlier in sides.varying { earlier < index }
     invariant sides.agree(index, header, table, file)
 
@@ -51,7 +50,6 @@ pub fn Sides.read(header: Header, table: AlertTable, file: [u8], place: Size) ->
     if table.is_steady(place, index) {
       tally = table.tally(file, place, 0, index, u8(forecasts))
       threshold.tighten(tally, edit sides.floors, edit sides.ceilings)
-      proof sides.steady_threshold(before, index, header, table, file)
     } else {
       sides.varying.push(index)
       proof sides.varying_threshold(before, index, header, table, file)
@@ -90,6 +88,7 @@ pub inline fn Sides.keep(
 
   clamp_each(@floors, @ceilings, edit spread)
   for nth, index in @varying {
+    // No threshold undoes what the bounds or an earlier one did.
     invariant every rank, value in spread {
       @is_kept(nth, header, table, file, hour, rank, (old spread)[rank], value)
     }

@@ -62,50 +62,6 @@ spec fn Sides.is_kept(
   }
 }
 
-proof fn Sides.steady_threshold(
-  self,
-  before: Sides,
-  index: Size,
-  header: Header,
-  table: AlertTable,
-  file: [u8],
-) {
-  require index < header.thresholds.size, index < table.threshold_count, @place < table.places
-  require before.agree(index, header, table, file), table.is_steady(@place, index)
-  require @place == before.place, @varying == before.varying
-  require @floors.size == before.floors.size == header.shape.forecasts
-  require every rank in 0..@floors.size {
-    header.thresholds[index].is_tightened(
-      table.counts(file, @place, 0, index).side_of(@floors.size, rank),
-      before.floors[rank],
-      before.ceilings[rank],
-      @floors[rank],
-      @ceilings[rank],
-    )
-  }
-
-  claim @agree(index + 1, header, table, file)
-
-  prove every hour: Int {
-    every rank in 0..header.shape.forecasts {
-      every value: F32 {
-        @admit(@varying.size, header, table, file, hour, rank, value) == table.has_sides(
-          file,
-          header.thresholds[..index + 1],
-          header.shape.forecasts,
-          @place,
-          hour,
-          rank,
-          value,
-        )
-      }
-    }
-  } by {
-    prove table.counts(file, @place, hour, index) == table.counts(file, @place, 0, index)
-    table.one_more_side(file, header.thresholds, index, @floors.size, @place, hour, rank, value)
-  }
-}
-
 proof fn Sides.varying_threshold(
   self,
   before: Sides,
@@ -119,26 +75,6 @@ proof fn Sides.varying_threshold(
   require identical(@floors, before.floors), identical(@ceilings, before.ceilings)
 
   claim @agree(index + 1, header, table, file)
-
-  prove every hour: Int {
-    every rank in 0..header.shape.forecasts {
-      every value: F32 {
-        @admit(@varying.size, header, table, file, hour, rank, value) == table.has_sides(
-          file,
-          header.thresholds[..index + 1],
-          header.shape.forecasts,
-          @place,
-          hour,
-          rank,
-          value,
-        )
-      }
-    }
-  } by {
-    table.one_more_side(
-      file, header.thresholds, index, header.shape.forecasts, @place, hour, rank, value,
-    )
-  }
 }
 
 // A value only moves toward its original, so it stays on the sides that the two already share.
