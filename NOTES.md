@@ -30,17 +30,19 @@
 
 ## Other rules that a user would notice
 - A value comes back as the nearest multiple of a step, which is twice the error limit or up to 1%
-  less. So a value that wasn't negative never comes back negative.
+  less. So a value that wasn't negative never comes back negative. The step can be smaller still for
+  a limit under 1e-38 or over 6e29.
 - A value that rounding would take onto or across a threshold comes back as the nearest F32 on its
   own side, such as 50.000004.
-- A value more than 65,536 steps from zero comes back exactly. A zero can lose its minus sign.
+- A value more than 65,536 steps from zero comes back exactly. A zero's sign isn't kept.
 - Forecasts that decode to the same value can be in any order in a rank order, whichever was higher.
   That order can differ between narrow and general blocks.
 - An ensemble with no places, hours or forecasts is refused.
 - An episode that's under way at the first or last hour only counts the hours that the file has.
 - A file is in version 2 if it has at most 64 forecasts and at least 262,144 values, and a sample
   says that at least half of its blocks can be narrow, and that they'd be at most a quarter larger.
-  Any other file is in version 1.
+  Any other file is in version 1. The sample only has some of the places and hours, so a file in
+  version 2 can turn out to have no narrow blocks.
 - In version 2, a block is narrow if the forecasts at each place and hour span fewer than 255 steps,
   where a threshold that's among the place's values counts as up to two more. Also, the lowest can't
   move more than about 127 steps in an hour, or any value be more than about 65,000 steps from zero.
