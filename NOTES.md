@@ -25,8 +25,8 @@
 5. One forecast's history is that forecast's own, so its episodes start and end when they first did.
 6. A damaged file is refused. It doesn't give me wrong numbers, or crash my program.
 7. A file that an earlier version wrote still opens, and gives the same answers.
-8. With `max_values` set, a small file can't use up my memory, or keep my program busy for much longer
-   than that many values would.
+8. With `max_values` set, a small file can't use up my memory, or keep my program busy for much
+   longer than that many values would.
 
 ## Other rules that a user would notice
 - A value comes back as the nearest multiple of a step, which is twice the error limit or up to 1%

@@ -70,7 +70,7 @@ fn read_everything(archive: Archive) {
 fn is_affordable(forgery: Forgery) -> Bool {
   file = forgery.file()
 
-  // Isolated work runs on one core, so this has one core's allowance. The slowest takes about 3 s.
+  // Isolated work runs on one core, so this has one core's allowance. The slowest takes about 1 s.
   limits = tasks.Limits { cpu: :total(30s), memory: 40 * (max_values + file.size) + 60_000_000 }
   tasks.isolated(
     limits,
