@@ -1,21 +1,7 @@
 # Notes
 
 ## Open questions about the spec
-- **Which side is a value on when it equals a threshold?** It's treated as a third side. A value that
-  was below, on or above a threshold is still below, on or above it. Only a value that's above it
-  counts as an alert.
-- **Is the error limit absolute or relative?** It's absolute, in the values' own unit, and one limit
-  covers the whole ensemble.
-- **Which places are neighbors?** Places are numbered, and each is taken to be next to the one before
-  it, as along a grid's row. Another numbering makes the file larger, and changes no value.
-- **How many forecasts can there be?** The spec speaks of fifty. The format gives a forecast's number
-  and an alert count one byte each, so it holds up to 255.
-- **Can a value be missing?** No. A NaN or an infinity is refused. A finite marker such as -9999 is
-  stored like any other value, and counts as a forecast.
-- **Should `max_values` refuse a very long run of few forecasts?** It does, since each hour takes
-  several hundred bytes to read. A real file with over 10,000 hours and under 32 forecasts can need
-  a limit of up to 32 times its values, even if an earlier version opened it with less. The
-  alternative is a separate limit on hours, which every caller would have to remember to set.
+There are none.
 
 ## Rules that must always hold
 1. At every place and hour, each forecast stays on its original side of every alert threshold.
@@ -27,11 +13,40 @@
 7. A file that an earlier version wrote still opens, and gives the same answers.
 8. With `max_values` set, a small file can't use up my memory, or keep my program busy for much
    longer than that many values would.
+9. Each forecast's means, taken from the values that I read back, are on their original sides of
+   every mean alert.
+10. Every count, probability and episode for a mean alert or a span is exactly what the original
+    forecasts gave.
+
+Rules 1 to 8 hold for a file with mean alerts too.
 
 ## Other rules that a user would notice
+- A value or a mean that equals a threshold is on a third side. One that was below, on or above the
+  threshold is still below, on or above it. Only one that's above it counts as an alert.
+- The error limit is absolute, in the values' own unit, and one limit covers the whole ensemble.
+- Each place is taken to be next to the one numbered before it, as along a grid's row. Another
+  numbering makes the file larger, and changes no value.
+- There can be up to 255 forecasts.
+- No value can be missing. A NaN or an infinity is refused. A finite marker such as -9999 is stored
+  like any other value, and counts as a forecast.
+- `max_values` can refuse a very long run of few forecasts. A real file with over 10,000 hours and
+  under 32 forecasts can need a limit of up to 32 times its values, even if an earlier version
+  opened it with less.
+- A forged file whose counts contradict each other needn't be refused.
+- A mean alert's length is from 2 to the ensemble's hours, and its threshold is finite. Any other is
+  refused with a reason. An archive lists them by length and then by threshold, without repeats.
+- A mean at an hour is the exact mean of that many hours, ending with that one. An earlier hour than
+  the first full length has no mean, and asking for its count or probability fails.
+- A mean alert and an hourly threshold don't imply each other. Asking about either fails if the file
+  wasn't given it.
+- A span includes its first and last hours, and counts each forecast once. Hours with no mean are
+  left out, and a span with no others fails. One that's empty or goes past the end panics.
+- A program that gives no mean alerts compiles as it did, and gets the same bytes.
 - A value comes back as the nearest multiple of a step, which is twice the error limit or up to 1%
-  less. So a value that wasn't negative never comes back negative. The step can be smaller still for
-  a limit under 1e-38 or over 6e29.
+  less. The step can be smaller still for a limit under 1e-38 or over 6e29.
+- Where that would change the side of one of a forecast's means at a place, its values at that place
+  needn't be multiples of the step. All others come back as they would without mean alerts.
+- A value that wasn't negative never comes back negative.
 - A value that rounding would take onto or across a threshold comes back as the nearest F32 on its
   own side, such as 50.000004.
 - A value more than 65,536 steps from zero comes back exactly. A zero's sign isn't kept.
@@ -39,11 +54,13 @@
   That order can differ between narrow and general blocks.
 - An ensemble with no places, hours or forecasts is refused.
 - An episode that's under way at the first or last hour only counts the hours that the file has.
-- A file is in version 2 if it has at most 64 forecasts and at least 262,144 values, and a sample
-  says that at least half of its blocks can be narrow, and that they'd be at most a quarter larger.
-  Any other file is in version 1. The sample only has some of the places and hours, so a file in
+- A file with mean alerts is in version 3, and has the blocks that it would have without them.
+- Any other file is in version 2 if it has at most 64 forecasts and at least 262,144 values, and a
+  sample says that at least half of its blocks can be narrow, and that they'd be at most a quarter
+  larger. The rest are in version 1. The sample only has some of the places and hours, so a file in
   version 2 can turn out to have no narrow blocks.
-- In version 2, a block is narrow if the forecasts at each place and hour span fewer than 255 steps,
-  where a threshold that's among the place's values counts as up to two more. Also, the lowest can't
-  move more than about 127 steps in an hour, or any value be more than about 65,000 steps from zero.
+- Where a sample chose narrow blocks, a block is narrow if the forecasts at each place and hour span
+  fewer than 255 steps, where a threshold that's among the place's values counts as up to two more.
+  Also, the lowest can't move more than about 127 steps in an hour, or any value be more than about
+  65,000 steps from zero.
 - The same input gives the same bytes on any number of cores.
