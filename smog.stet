@@ -12,6 +12,7 @@ import ./src/header { Header }
 import ./src/narrow/quads
 import ./src/reading { Contents }
 import ./src/sampling
+import ./src/spans
 import ./src/unreadable
 import ./src/writing
 
@@ -103,6 +104,47 @@ inline fn Archive.find_threshold(self, threshold: F32) -> Size {
 
   @contents.header.thresholds.find_where(known => known.value == threshold)
     else fail UnknownThreshold { threshold }
+}
+
+// Returns how many of the original forecasts were above a threshold at any hour of a span, which
+// includes its last hour. This decodes one place at most.
+pub fn Archive.alert_count_in_span(
+  self,
+  place: Size,
+  first_hour: Size,
+  last_hour: Size,
+  threshold: F32,
+) -> Size fails UnknownThreshold | Unreadable {
+  require place < @shape().places, first_hour <= last_hour < @shape().hours
+  claim never panics except [quads.escape_width]
+
+  index = @find_threshold(threshold)
+  forecasts = @shape().forecasts
+  counts = @contents.alert_counts(place, index)
+  if spans.settled_count(counts[first_hour..last_hour + 1], forecasts) is some(count) {
+    return count
+  }
+
+  values = @contents.place_values(place)
+  spans.count_above(
+    values[first_hour * forecasts..(last_hour + 1) * forecasts],
+    forecasts,
+    threshold,
+  )
+}
+
+// Returns that count as a share of the forecasts, from 0 to 1.
+pub fn Archive.alert_probability_in_span(
+  self,
+  place: Size,
+  first_hour: Size,
+  last_hour: Size,
+  threshold: F32,
+) -> F64 fails UnknownThreshold | Unreadable {
+  require place < @shape().places, first_hour <= last_hour < @shape().hours
+  claim never panics except [quads.escape_width]
+
+  @probabilities[@alert_count_in_span(place, first_hour, last_hour, threshold)]
 }
 
 // Returns one forecast's value at a place, for each hour.

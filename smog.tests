@@ -2,6 +2,7 @@ import codec
 import cursor
 import leb128
 import random
+import sim
 import tasks
 import ./src/envelope
 import ./src/narrow/rows
@@ -318,6 +319,61 @@ test "a threshold that's far out of reach counts all of a full row's forecasts, 
   }
 }
 
+test "a span counts each forecast once" {
+  values: List<F32> = [51.0, 40.0, 40.0, 50.0, 40.0, 51.0, 40.0, 50.0, 40.0, 40.0, 51.0, 50.0]
+  archive = open(encode_each_way(values, Shape { places: 1, hours: 3, forecasts: 4 }, 1.0, [50.0]))
+  for hour in 0..3 { expect archive.alert_probability(0, hour, 50.0) == 0.25 }
+  expect archive.alert_probability_in_span(0, 0, 2, 50.0) == 0.75
+  expect archive.alert_probability_in_span(0, 1, 2, 50.0) == 0.5
+  expect archive.alert_probability_in_span(0, 1, 1, 50.0) == 0.25
+  expect archive.alert_count_in_span(0, 0, 2, 49.0) fails UnknownThreshold { .. }
+}
+
+// The plain version of `alert_count_in_span`, for one place's original values.
+pub fn plain_span_count(values: [F32], forecasts: Size, first: Size, last: Size, at: F32) -> Int {
+  var alerted = Set<Int>()
+  for index, value in values {
+    if first <= index / forecasts <= last and value > at { alerted.add(index % forecasts) }
+  }
+
+  alerted.size
+}
+
+test "every span's count is the original one" (seed: u16) {
+  shape = Shape { places: 3, hours: 5, forecasts: [1, 2, 9, 70][seed % 4] }
+  values = drifting(shape, seed)
+  thresholds: List<F32> = [values[0], values[values.size - 1], 35.4, -1.0, 900.0]
+  archive = open(encode_each_way(values, shape, 4.0, thresholds))
+  for place, own in values.chunks(5 * shape.forecasts).list() {
+    for threshold in thresholds {
+      for last in 0..5 {
+        for first in 0..=last {
+          expect archive.alert_count_in_span(place, first, last, threshold)
+            == plain_span_count(own, shape.forecasts, first, last, threshold)
+        }
+      }
+    }
+  }
+}
+
+test "a span that's empty or past the end panics, as an hour out of range does" {
+  sim.allow_panics(3)
+  archive = open(encode([1.0, 2.0], Shape { places: 1, hours: 2, forecasts: 1 }, 1.0, [50.0]))
+  expect tasks.isolated(() => archive.alert_count(0, 2, 50.0)) fails tasks.StopReport {
+    reason: :panic,
+    ..,
+  }
+
+  expect tasks.isolated(() => archive.alert_count_in_span(0, 1, 0, 50.0)) fails tasks.StopReport {
+    reason: :panic,
+    ..,
+  }
+
+  expect tasks.isolated(
+    () => archive.alert_probability_in_span(0, 0, 2, 50.0)
+  ) fails tasks.StopReport { reason: :panic, .. }
+}
+
 // This has two blocks, tallies above and on a threshold, repairs, and gaps with extra bits.
 fn sample_file() -> List<u8> {
   shape = Shape { places: 17, hours: 2, forecasts: 5 }
@@ -367,6 +423,7 @@ fn read_everything(file: List<u8>) {
   read_last_place(archive) catch _ {}
   for threshold in archive.thresholds() {
     _ = archive.episodes(place, forecast, threshold) catch _ {}
+    _ = archive.alert_probability_in_span(place, 0, shape.hours - 1, threshold) catch _ {}
   }
 
   history = archive.history(place, forecast) catch _ { List<F32>() }

@@ -50,9 +50,12 @@ fn expect_answers(archive: Archive, values: [F32]) {
   expect archive.forecast(1) == decoded.chunks(forecasts).map(cell => cell[1])
   for place in 0..places {
     forecast = place % forecasts
-    series = values.chunk(place, hours * forecasts).chunks(forecasts).map(cell => cell[forecast])
+    own = values.chunk(place, hours * forecasts)
+    series = own.chunks(forecasts).map(cell => cell[forecast])
     for threshold in thresholds {
       expect archive.episodes(place, forecast, threshold) == smog.plain_episodes(series, threshold)
+      expect archive.alert_count_in_span(place, 1, hours - 1, threshold)
+        == smog.plain_span_count(own, forecasts, 1, hours - 1, threshold)
     }
   }
 }

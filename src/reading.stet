@@ -238,6 +238,17 @@ pub fn Contents.find_values(self, first_place: Size, edit values: [F32]) fails U
   })
 }
 
+// Returns one place's values, by hour and then by forecast.
+pub fn Contents.place_values(self, place: Size) -> List<F32> fails Unreadable {
+  require place < @header.shape.places
+
+  claim if succeeds { result.size == @header.shape.hours * @header.shape.forecasts }
+
+  var values = List.filled(@header.shape.hours * @header.shape.forecasts, F32(0))
+  @find_values(place, edit values)
+  values
+}
+
 // Calls visit with a place's spread and rank order for each hour.
 pub inline fn Contents.each_ranking(self, place: Size, visit: fn([F32], [u8])) fails Unreadable {
   @each_general_cell(place, place, (_, _, spread, order) => visit(spread, order.forecasts))
