@@ -9,6 +9,7 @@ pub module
 import system
 import ./src/entropy
 import ./src/header { Header }
+import ./src/means
 import ./src/narrow/quads
 import ./src/reading { Contents }
 import ./src/sampling
@@ -19,6 +20,8 @@ import ./src/writing
 pub type Shape = header.Shape
 pub type Refused = header.Refused
 pub type Unreadable = unreadable.Unreadable
+pub type MeanAlert = means.MeanAlert
+pub type BadMeanAlert = means.BadMeanAlert
 
 // Encodes an ensemble, whose values are in the order that `Shape.index` gives. The error limit is
 // in the values' own unit, and 0 keeps them exactly. The thresholds can be in any order.
@@ -27,6 +30,21 @@ pub fn encode(values: [F32], shape: Shape, error_limit: F32, thresholds: [F32]) 
   header = Header.new(shape, error_limit, thresholds)
   if shape.value_count() != values.size { fail :wrong_value_count }
   writing.write(header, values, sampling.choose_narrow_model(header, values))
+}
+
+// Does the same, and also keeps each forecast's running means on their sides of some mean alerts.
+// Those can be in any order. It's apart from `encode` so that callers of that have no new failure.
+pub fn encode_with_means(
+  values: [F32],
+  shape: Shape,
+  error_limit: F32,
+  thresholds: [F32],
+  mean_alerts: [MeanAlert],
+) -> List<u8> fails Refused | BadMeanAlert {
+  header = Header.new(shape, error_limit, thresholds)
+  if shape.value_count() != values.size { fail Refused.wrong_value_count }
+  rising = means.in_order(mean_alerts, shape.hours)
+  writing.write(header, values, sampling.choose_narrow_model(header, values), rising)
 }
 
 // An encoded ensemble. It stays encoded, and each call decodes only as much as it needs.
@@ -60,6 +78,9 @@ pub fn Archive.error_limit(self) -> F32 { @contents.header.error_limit }
 pub fn Archive.thresholds(self) -> List<F32> {
   @contents.header.thresholds.map(threshold => threshold.value)
 }
+
+// Returns the mean alerts by length and then by threshold, without repeats.
+pub fn Archive.mean_alerts(self) -> List<MeanAlert> { @contents.means.alerts }
 
 // An archive only has alert counts for the thresholds that it was encoded with.
 pub data UnknownThreshold { threshold: F32 }
@@ -145,6 +166,49 @@ pub fn Archive.alert_probability_in_span(
   claim never panics except [quads.escape_width]
 
   @probabilities[@alert_count_in_span(place, first_hour, last_hour, threshold)]
+}
+
+// An archive only knows the means' sides for the mean alerts that it was encoded with.
+pub data UnknownMeanAlert { alert: MeanAlert }
+
+UnknownMeanAlert is Shown {
+  fn text(self) -> Text {
+    "the ensemble wasn't encoded with the mean alert of {@alert}"
+  }
+}
+
+// An hour that's too early for a mean alert's full length.
+pub data NoMean { hour: Size, alert: MeanAlert }
+
+NoMean is Shown {
+  fn text(self) -> Text {
+    "hour {@hour} is too early to have a mean of {@alert.hours} hours"
+  }
+}
+
+// Returns how many of the original forecasts had a mean above a mean alert, over the hours that end
+// with this one. This decodes nothing, and takes the same time for any place and hour.
+pub inline fn Archive.mean_alert_count(self, place: Size, hour: Size, alert: MeanAlert) -> Size
+    fails UnknownMeanAlert | NoMean | Unreadable {
+  require place < @shape().places, hour < @shape().hours
+  claim never panics
+
+  index = @find_mean_alert(alert)
+  if hour < alert.first_hour() { fail NoMean { hour, alert } }
+  @contents.mean_count(place, hour, index)
+}
+
+// Returns that count as a share of the forecasts, from 0 to 1.
+pub inline fn Archive.mean_alert_probability(self, place: Size, hour: Size, alert: MeanAlert) -> F64
+    fails UnknownMeanAlert | NoMean | Unreadable {
+  require place < @shape().places, hour < @shape().hours
+  claim never panics
+
+  @probabilities[@mean_alert_count(place, hour, alert)]
+}
+
+inline fn Archive.find_mean_alert(self, alert: MeanAlert) -> Size {
+  @contents.means.alerts.find_where(known => known == alert) else fail UnknownMeanAlert { alert }
 }
 
 // Returns one forecast's value at a place, for each hour.

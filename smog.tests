@@ -401,7 +401,7 @@ test "a refusal says why" {
   file = sample_file()
   body = file[..file.size - 4]
   expect open(copy "GRIB".bytes) fails Unreadable.not_an_ensemble
-  expect open(concat(["SMOG", [u8(3)], file[5..]])) fails Unreadable.unknown_version(3)
+  expect open(concat(["SMOG", [u8(4)], file[5..]])) fails Unreadable.unknown_version(4)
   expect open(file + [0]) fails Unreadable.wrong_checksum
   expect open(resealed(body + [0])) fails Unreadable.malformed
   expect open(resealed(body[..body.size - 1])) fails Unreadable.malformed

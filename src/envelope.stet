@@ -11,7 +11,7 @@ import ./unreadable { Unreadable }
 
 const magic = "SMOG"
 
-pub type Version = u8 where 1 <= it <= 2
+pub type Version = u8 where 1 <= it <= 3
 
 // Returns the start of a file. Append the body to it, and then call `seal`.
 pub fn start(version: Version = 1) -> List<u8> { concat([magic, [version]]) }

@@ -9,18 +9,51 @@ MeanAlert is Shown {
   fn text(self) -> Text { "{@hours} hours at {@threshold}" }
 }
 
+// Why an ensemble can't have a mean alert.
+pub type BadMeanAlert = too_short(MeanAlert) | too_long(MeanAlert) | bad_threshold(MeanAlert)
+
+BadMeanAlert is Shown {
+  fn text(self) -> Text {
+    match self {
+      :too_short(alert) => "the mean alert of {alert} has to cover at least 2 hours"
+      :too_long(alert) => "the mean alert of {alert} covers more hours than the ensemble has"
+      :bad_threshold(alert) => "the mean alert of {alert} has to have a finite threshold"
+    }
+  }
+}
+
+// Returns an ensemble's mean alerts by length and then by threshold, without repeats.
+pub fn in_order(alerts: [MeanAlert], hours: Size) -> List<MeanAlert> fails BadMeanAlert {
+  for alert in alerts {
+    if alert.hours < 2 { fail :too_short(alert) }
+    if alert.hours > hours { fail :too_long(alert) }
+    if not alert.threshold.is_finite() { fail :bad_threshold(alert) }
+  }
+
+  var rising = alerts.sorted_by(alert => (alert.hours, alert.threshold))
+  rising.dedup()
+  rising
+}
+
 // -1 for a mean that's below the threshold, 0 for one that's on it, and 1 for one that's above.
 pub type Side = i8
 
-// Returns how many means a series has. The first is at hour `@hours - 1`.
-pub inline fn MeanAlert.mean_count(self, hours: Size) -> Size {
+// Returns the first hour that has a mean.
+pub inline fn MeanAlert.first_hour(self) -> Size {
+  require @hours >= 1
+
+  @hours - 1
+}
+
+// Returns how many means a series has.
+internal inline fn MeanAlert.mean_count(self, hours: Size) -> Size {
   require 1 <= @hours <= hours
 
   hours - @hours + 1
 }
 
 // Returns the side of each of a series' means, earliest first.
-pub fn MeanAlert.sides(self, series: [F32]) -> List<Side> {
+internal fn MeanAlert.sides(self, series: [F32]) -> List<Side> {
   require 1 <= @hours <= series.size
 
   var sides = List<Side>.filled(@mean_count(series.size), 0)

@@ -8,6 +8,7 @@ import ./entropy
 import ./envelope
 import ./general_sides { Sides }
 import ./header { Header, Shape, block_places }
+import ./mean_reading { MeanPart }
 import ./narrow/chain_reading { Chain }
 import ./narrow/chain_writing { chain_places }
 import ./narrow/frequencies
@@ -35,6 +36,7 @@ pub type Contents {
   alerts: AlertTable,
   general_blocks: List<Streams?>,  // with none for each narrow block
   narrow: Narrow?,
+  pub readonly means: MeanPart,
 } where alerts.places == header.shape.places and alerts.threshold_count == header.thresholds.size
   claim @header.shape.places * @header.shape.hours * @header.shape.forecasts <= 1 << 56
   claim @general_blocks.size == @header.block_count()
@@ -65,12 +67,20 @@ fn read_parts(take file: List<u8>, max_values: Size) -> Contents {
   value_count = header.shape.value_count() else fail Unreadable.malformed
   if max(value_count, cost_of_hours(header.shape)) > max_values { fail Unreadable.too_many_values }
 
-  narrow = if version == 1 { none } else { Narrow.read(edit input, header) }
+  block_version = if version == 3 { input.u8() } else { version }
+  if block_version is not 1..=2 { fail Unreadable.malformed }
+
+  narrow = if block_version == 1 { none } else { Narrow.read(edit input, header) }
   spread_decoder = entropy.Decoder.new(Model.read(edit input))
   rank_decoder = entropy.Decoder.new(Model.read(edit input))
   Shape { places, hours, .. } = header.shape
-  alerts =
-    AlertTable.read(edit input, places, hours, header.thresholds.size, can_be_short: version > 1)
+  alerts = AlertTable.read(
+    edit input,
+    places,
+    hours,
+    header.thresholds.size,
+    can_be_short: block_version > 1,
+  )
   var general_blocks = List<Streams?>()
   for block in 0..header.block_count() {
     invariant general_blocks.size == block and end_of(input) <= file.size
@@ -82,8 +92,9 @@ fn read_parts(take file: List<u8>, max_values: Size) -> Contents {
     }
   }
 
+  means = if version == 3 { MeanPart.read(edit input, header.shape) } else { MeanPart.empty() }
   if not input.is_at_end() { fail Unreadable.malformed }
-  Contents { file, header, spread_decoder, rank_decoder, alerts, general_blocks, narrow }
+  Contents { file, header, spread_decoder, rank_decoder, alerts, general_blocks, narrow, means }
 }
 
 // Reading a place takes several hundred bytes for each of its hours, however few forecasts it has.
@@ -184,6 +195,14 @@ pub fn Contents.alert_counts(self, place: Size, threshold: Size) -> List<u8> {
   }
 
   List.filled_by(@header.shape.hours, hour => @tally(place, hour, threshold).above)
+}
+
+// Returns how many forecasts' means were above a mean alert, at an hour that has a mean.
+pub inline fn Contents.mean_count(self, place: Size, hour: Size, index: Size) -> u8 {
+  require place < @header.shape.places, index < @means.alerts.size
+
+  nth = hour - @means.alerts[index].first_hour()
+  @means.count(@file, index, place, nth, u8(@header.shape.forecasts))
 }
 
 const least_jobs = 32

@@ -1,11 +1,13 @@
 // Encodes an ensemble. Inside its envelope, a file has:
 //
 //   the header
+//   in version 3     a byte, 1 or 2. It's the version that the parts before the last are in
 //   in version 2     the narrow blocks' model, and then a byte for each block. That's 0 for a
 //                    general block, or 1 for a narrow one, whose chains follow it
 //   two models       for the general blocks
 //   the alert table
 //   each general block
+//   in version 3     the part for mean alerts, which mean_writing.stet describes
 //
 // General blocks can hold any ensemble, and version 1 has no others. Narrow blocks are many times
 // faster, but need a cell to fit in a row of 64 bytes.
@@ -14,6 +16,8 @@ import parallel
 import ./envelope
 import ./general_blocks { Draft }
 import ./header { Header, Refused }
+import ./mean_writing
+import ./means { MeanAlert }
 import ./narrow/chain_writing { Writer }
 import ./narrow/frequencies { Model }
 import ./narrow/lane_coding { Encoder }
@@ -30,12 +34,20 @@ type Stretch {
 const wave_count = 8
 const stretches_per_wave = 64
 
-// With a model, every block that can be narrow is. Without one, the file is in version 1.
-pub fn write(header: Header, values: [F32], narrow_model: Model?) -> List<u8> fails Refused {
+// With a model, every block that can be narrow is. Without one, the blocks are in version 1. The
+// mean alerts have to be as `means.in_order` returns them.
+pub fn write(
+  header: Header,
+  values: [F32],
+  narrow_model: Model?,
+  mean_alerts: [MeanAlert] = [],
+) -> List<u8> fails Refused {
   require header.shape.value_count() == values.size
 
-  var file = envelope.start(if narrow_model is none { 1 } else { 2 })
+  block_version: envelope.Version = if narrow_model is none { 1 } else { 2 }
+  var file = envelope.start(if mean_alerts.is_empty() { block_version } else { 3 })
   header.write(edit file)
+  if not mean_alerts.is_empty() { file.push(block_version) }
   if narrow_model is some(model) { model.write(edit file) }
 
   encoder = narrow_model.map(model => Encoder.new(model))
@@ -60,6 +72,7 @@ pub fn write(header: Header, values: [F32], narrow_model: Model?) -> List<u8> fa
   file.extend(general.models)
   file.extend(all.alert_rows)
   for block in general.blocks { file.extend(block) }
+  if not mean_alerts.is_empty() { mean_writing.write(header, mean_alerts, values, edit file) }
   envelope.seal(edit file)
   file
 }

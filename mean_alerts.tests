@@ -1,0 +1,184 @@
+import random
+import ./smog {
+  Archive, BadMeanAlert, MeanAlert, NoMean, Shape, UnknownMeanAlert, UnknownThreshold,
+}
+import ./src/header { Header }
+import ./src/means
+import ./src/narrow/rows
+import ./src/sampling
+import ./src/writing
+
+// What `encode_with_means` is given.
+data Run {
+  values: List<F32>,
+  shape: Shape,
+  error_limit: F32,
+  thresholds: List<F32>,
+  alerts: List<MeanAlert>,
+}
+
+// A run at one place, from each forecast's values by hour.
+fn Run.of(series: [List<F32>], error_limit: F32, thresholds: [F32], alerts: [MeanAlert]) -> Run {
+  shape = Shape { places: 1, hours: series[0].size, forecasts: series.size }
+  values = List.filled_by(shape.hours * series.size, i => series[i % series.size][i / series.size])
+  Run { values, shape, error_limit, thresholds, alerts }
+}
+
+fn Run.encode(self) -> List<u8> {
+  smog.encode_with_means(@values, @shape, @error_limit, @thresholds, @alerts)
+}
+
+// Runs a test once with each kind of block.
+fn Run.encode_each_way(self) -> List<u8> {
+  if @shape.forecasts > rows.lanes or each(true, false) { return @encode() }
+
+  header = Header.new(@shape, @error_limit, @thresholds)
+  model = sampling.Sample.new(header, @values).learn().model
+  writing.write(header, @values, model, means.in_order(@alerts, @shape.hours))
+}
+
+fn series_in(values: [F32], shape: Shape, place: Size, forecast: Size) -> List<F32> {
+  List.filled_by(shape.hours, hour => values[shape.index(place, hour, forecast)])
+}
+
+// Checks an archive against the original values, in the ticket's own words.
+fn Run.expect_promises(self, archive: Archive) {
+  for place in 0..@shape.places {
+    for alert in @alerts { @expect_answers(archive, place, alert) }
+  }
+}
+
+fn Run.expect_answers(self, archive: Archive, place: Size, alert: MeanAlert) {
+  Shape { hours, forecasts, .. } = @shape
+  sides = List.filled_by(
+    forecasts,
+    forecast => means.plain_sides(alert, series_in(@values, @shape, place, forecast)),
+  )
+  for hour in 0..hours {
+    if hour + 1 < alert.hours {
+      expect archive.mean_alert_count(place, hour, alert) fails NoMean { .. }
+      expect archive.mean_alert_probability(place, hour, alert) fails NoMean { .. }
+    } else {
+      count = sides.count(own => own[hour + 1 - alert.hours] > 0)
+      expect archive.mean_alert_count(place, hour, alert) == count
+      expect archive.mean_alert_probability(place, hour, alert) == F64(count) / F64(forecasts)
+    }
+  }
+}
+
+// Opens a run with each kind of block, and checks every promise.
+fn Run.checked(self) -> Archive {
+  archive = smog.open(@encode_each_way())
+  @expect_promises(archive)
+  archive
+}
+
+test "means that rounding would take across a threshold keep their counts" {
+  alert = MeanAlert { hours: 2, threshold: 35.4 }
+  archive = Run.of([[34.9, 36.9, 34.9, 34.9], [35.1, 35.1, 35.1, 36.9]], 1.0, [], [alert]).checked()
+  for hour in 1..4 {
+    expect archive.mean_alert_count(0, hour, alert) == 1
+    expect archive.mean_alert_probability(0, hour, alert) == 0.5
+  }
+
+  expect archive.mean_alert_count(0, 0, alert) fails NoMean { hour: 0, .. }
+  expect archive.mean_alert_probability(0, 0, alert) fails NoMean { hour: 0, .. }
+}
+
+test "a mean that's on its threshold isn't an alert" {
+  alert = MeanAlert { hours: 8, threshold: 70.0 }
+  archive = Run.of([[64.0, 67.0, 69.0, 71.0, 72.0, 74.0, 74.0, 69.0]], 5.0, [], [alert]).checked()
+  expect archive.mean_alert_count(0, 7, alert) == 0
+}
+
+test "a small value between huge ones decides a mean's side" {
+  alert = MeanAlert { hours: 3, threshold: 0.0 }
+  archive = Run.of([[1e30, 1.0, -1e30], [1e30, -1.0, -1e30]], 5.0, [], [alert]).checked()
+  expect archive.mean_alert_count(0, 2, alert) == 1
+}
+
+test "an archive lists its mean alerts in order, and knows no others" {
+  day = MeanAlert { hours: 24, threshold: 35.4 }
+  (high, low) = (MeanAlert { hours: 8, threshold: 70.0 }, MeanAlert { hours: 8, threshold: 55.0 })
+  archive = Run.of([List.filled(24, F32(40))], 1.0, [], [day, high, low, day]).checked()
+  expect archive.mean_alerts() == [low, high, day] and archive.thresholds() == []
+  expect archive.mean_alert_count(0, 23, MeanAlert {
+    hours: 8,
+    threshold: 35.4,
+  }) fails UnknownMeanAlert { .. }
+
+  expect archive.mean_alert_count(0, 23, MeanAlert {
+    hours: Int.min_value(),
+    threshold: 70.0,
+  }) fails UnknownMeanAlert { .. }
+
+  expect archive.alert_count(0, 23, 70.0) fails UnknownThreshold { .. }
+}
+
+fn encode_day(hours: Int, threshold: F32) -> List<u8> {
+  Run.of([List.filled(24, F32(40))], 1.0, [], [MeanAlert { hours, threshold }]).encode()
+}
+
+test "a mean alert that makes no sense is refused" {
+  for hours in [Int.min_value(), 0, 1] {
+    expect encode_day(hours, 35.4) fails BadMeanAlert.too_short(_)
+  }
+
+  expect encode_day(25, 35.4) fails BadMeanAlert.too_long(_)
+  for threshold in [F32.nan(), F32.infinity(), -F32.infinity()] {
+    expect encode_day(8, threshold) fails BadMeanAlert.bad_threshold(_)
+  }
+}
+
+test "values are refused as they are without mean alerts" {
+  run = Run.of([[1.0, F32.nan()]], 1.0, [], [MeanAlert { hours: 2, threshold: 1.0 }])
+  expect run.encode() fails smog.Refused.not_finite(1)
+  expect Run { ..run, values: [1.0] }.encode() fails smog.Refused.wrong_value_count
+}
+
+test "a file with no mean alerts has the bytes that `encode` gives, and lists none" {
+  run = Run.of(
+    [[51.0, 40.0, 40.0], [40.0, 51.0, 40.0], [40.0, 40.0, 51.0], [50.0, 50.0, 50.0]],
+    1.0,
+    [50.0],
+    [],
+  )
+  expect run.encode() == smog.encode(run.values, run.shape, 1.0, [50.0])
+
+  archive = smog.open(run.encode())
+  expect archive.mean_alerts() == []
+  expect archive.mean_alert_count(0, 2, MeanAlert {
+    hours: 2,
+    threshold: 50.0,
+  }) fails UnknownMeanAlert { .. }
+}
+
+// The alerts are at or beside the first forecasts' own values, so that their means cross them.
+fn drifting_run(seed: Int) -> Run {
+  var rng = random.new(seed)
+  shape = Shape {
+    places: 1 + rng.below(3),
+    hours: 2 + rng.below(11),
+    forecasts: [1, 2, 3, 5, 9, 70][rng.below(6)],
+  }
+
+  offset = F32(rng.below(3) * 20)
+  values = smog.drifting(shape, seed).map(value => value - offset)
+  var alerts = List<MeanAlert>(), thresholds = List<F32>()
+  for _ in 0..1 + rng.below(3) {
+    threshold = series_in(values, shape, 0, 0)[rng.below(shape.hours)]
+    alerts.push(MeanAlert { hours: rng.between(2, shape.hours), threshold })
+    if rng.chance(0.5) { thresholds.push(threshold + F32(rng.between(-3, 3)) / 10.0) }
+  }
+
+  Run { values, shape, error_limit: F32(rng.float() * rng.float() * 9.0), thresholds, alerts }
+}
+
+test "the promises hold for drifting forecasts" (seed: u16) { _ = drifting_run(seed).checked() }
+
+test "every forecast can be above a mean alert, however many there are" {
+  alert = MeanAlert { hours: 2, threshold: 1.0 }
+  forecasts = each(63, 64, 255)
+  archive = Run.of(List.filled(forecasts, [F32(0), 1.0, 2.0]), 1.0, [], [alert]).checked()
+  expect archive.mean_alert_count(0, 2, alert) == forecasts
+}

@@ -1,0 +1,46 @@
+// Finds what mean_writing.stet describes. It doesn't hold the file's bytes, so each lookup is given
+// them.
+
+import cursor { Cursor }
+import ./alert_table { AlertTable }
+import ./header { Shape }
+import ./means { MeanAlert }
+import ./unreadable { Unreadable }
+
+// A file with no mean alerts has an empty one.
+pub type MeanPart { pub readonly alerts: List<MeanAlert> = [], tables: List<AlertTable> = [] }
+  where tables.size == alerts.size
+
+pub fn MeanPart.empty() -> MeanPart { MeanPart {} }
+
+// `input` has to be a cursor over the whole file.
+pub fn MeanPart.read(edit input: Cursor, shape: Shape) -> MeanPart {
+  var listed = List<MeanAlert>()
+  for _ in 0..input.varint_size() {
+    listed.push(MeanAlert { hours: input.varint_size(), threshold: F32.from_bits(input.le32()) })
+  }
+
+  // In any other order, the alerts wouldn't line up with their tables.
+  alerts = means.in_order(listed, shape.hours) catch _ { fail Unreadable.malformed }
+  if alerts != listed { fail Unreadable.malformed }
+
+  var tables = List<AlertTable>()
+  for alert in alerts {
+    mean_count = alert.mean_count(shape.hours)
+    tables.push(AlertTable.read(edit input, shape.places, mean_count, 1, can_be_short: true))
+  }
+
+  MeanPart { alerts, tables }
+}
+
+// Returns how many forecasts' means were above an alert. `nth` is 0 for the first hour with a mean.
+pub inline fn MeanPart.count(
+  self,
+  file: [u8],
+  index: Size,
+  place: Size,
+  nth: Size,
+  forecasts: u8,
+) -> u8 {
+  @tables[index].tally(file, place, nth, 0, forecasts).above
+}

@@ -1,0 +1,52 @@
+// Writes the part that ends a file with mean alerts:
+//
+//   varint           how many mean alerts there are
+//   for each alert   its length as a varint and its threshold as 4 bytes, in rising order
+//   for each alert   an alert table for the hours that have a mean, which counts none as on it
+
+import leb128
+import parallel
+import ./alert_table
+import ./alerts { Tally }
+import ./header { Header, Shape }
+import ./means { MeanAlert }
+
+const most_stretches = 512
+
+// Places that follow each other. It has each alert's rows for them.
+type Stretch { rows: List<List<u8>> }
+
+// The alerts have to be as `means.in_order` returns them, and the values have to be finite.
+pub fn write(header: Header, mean_alerts: [MeanAlert], values: [F32], edit file: List<u8>) {
+  leb128.put(edit file, u64(mean_alerts.size))
+  for alert in mean_alerts {
+    leb128.put(edit file, u64(alert.hours))
+    file.put_le32(alert.threshold.bits())
+  }
+
+  Shape { places, hours, forecasts } = header.shape
+  stretch_size = places.ceil_div(most_stretches) * hours * forecasts
+  stretches = parallel.map(values.chunks(stretch_size).list(), own => {
+    var stretch = Stretch { rows: List.filled(mean_alerts.size, List<u8>()) }
+    for place in own.chunks(hours * forecasts) { stretch.add_place(header, mean_alerts, place) }
+    stretch
+  })
+
+  for index in 0..mean_alerts.size {
+    for stretch in stretches { file.extend(stretch.rows[index]) }
+  }
+}
+
+fn Stretch.add_place(edit self, header: Header, mean_alerts: [MeanAlert], values: [F32]) {
+  Shape { hours, forecasts, .. } = header.shape
+  var tallies =
+    mean_alerts.map(alert => List.filled(alert.mean_count(hours), Tally { above: 0, on: 0 }))
+  for forecast in 0..forecasts {
+    originals = List.filled_by(hours, hour => values[hour * forecasts + forecast])
+    for index, alert in mean_alerts {
+      for nth, side in alert.sides(originals) { tallies[index][nth].above += u8(side > 0) }
+    }
+  }
+
+  for index, series in tallies { alert_table.write_short(series, edit @rows[index]) }
+}
