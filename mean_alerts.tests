@@ -43,8 +43,49 @@ fn series_in(values: [F32], shape: Shape, place: Size, forecast: Size) -> List<F
 
 // Checks an archive against the original values, in the ticket's own words.
 fn Run.expect_promises(self, archive: Archive) {
+  decoded = archive.decode()
+  smog.expect_promises(@values, decoded, @error_limit, @thresholds)
+  for i, value in @values { expect value < 0.0 or decoded[i] >= 0.0 }
+
+  expect_readers_agree(archive, decoded)
+  usual = smog.open(smog.encode(@values, @shape, @error_limit, @thresholds)).decode()
   for place in 0..@shape.places {
+    for forecast in 0..@shape.forecasts {
+      series = series_in(decoded, @shape, place, forecast)
+      sides = @all_sides(series_in(@values, @shape, place, forecast))
+      expect @all_sides(series) == sides
+
+      usual_series = series_in(usual, @shape, place, forecast)
+      if @all_sides(usual_series) == sides { expect series == usual_series }
+    }
+
     for alert in @alerts { @expect_answers(archive, place, alert) }
+  }
+}
+
+fn Run.all_sides(self, series: [F32]) -> List<List<means.Side>> {
+  @alerts.map(alert => means.plain_sides(alert, series))
+}
+
+fn expect_readers_agree(archive: Archive, decoded: [F32]) {
+  shape = archive.shape()
+  for forecast in 0..shape.forecasts {
+    whole = archive.forecast(forecast)
+    expect whole == decoded.chunks(shape.forecasts).map(cell => cell[forecast])
+    for place in 0..shape.places {
+      expect archive.history(place, forecast) == whole.chunk(place, shape.hours)
+    }
+  }
+
+  for place in 0..shape.places {
+    rankings = archive.rankings(place)
+    expect rankings.size == shape.hours
+    for hour, ranking in rankings {
+      expect ranking.order.sorted() == List.filled_by(shape.forecasts, i => u8(i))
+      expect ranking.spread.is_sorted()
+      expect ranking.spread
+        == ranking.order.map(forecast => decoded[shape.index(place, hour, forecast)])
+    }
   }
 }
 
@@ -73,7 +114,7 @@ fn Run.checked(self) -> Archive {
   archive
 }
 
-test "means that rounding would take across a threshold keep their counts" {
+test "means that rounding would take across a threshold keep their sides" {
   alert = MeanAlert { hours: 2, threshold: 35.4 }
   archive = Run.of([[34.9, 36.9, 34.9, 34.9], [35.1, 35.1, 35.1, 36.9]], 1.0, [], [alert]).checked()
   for hour in 1..4 {
@@ -83,18 +124,32 @@ test "means that rounding would take across a threshold keep their counts" {
 
   expect archive.mean_alert_count(0, 0, alert) fails NoMean { hour: 0, .. }
   expect archive.mean_alert_probability(0, 0, alert) fails NoMean { hour: 0, .. }
+  expect means.plain_sides(alert, archive.history(0, 0)) == [1, 1, -1]
+  expect means.plain_sides(alert, archive.history(0, 1)) == [-1, -1, 1]
+}
+
+test "a corrected forecast keeps its hourly sides, and another comes back as usual" {
+  alert = MeanAlert { hours: 2, threshold: 51.2 }
+  archive = Run.of([[49.9, 52.9, 49.3], [20.7, 20.7, 20.7]], 1.0, [50.0], [alert]).checked()
+  history = archive.history(0, 0)
+  expect means.plain_sides(alert, history) == [1, -1] and history[0] < 50.0 and history[2] < 50.0
+  expect archive.rankings(0).map(ranking => ranking.spread[1]) == history
+  expect archive.history(0, 1) == [20.0, 20.0, 20.0]
 }
 
 test "a mean that's on its threshold isn't an alert" {
   alert = MeanAlert { hours: 8, threshold: 70.0 }
   archive = Run.of([[64.0, 67.0, 69.0, 71.0, 72.0, 74.0, 74.0, 69.0]], 5.0, [], [alert]).checked()
   expect archive.mean_alert_count(0, 7, alert) == 0
+  expect archive.decode().sum(value => F64(value)) == 560.0
 }
 
 test "a small value between huge ones decides a mean's side" {
   alert = MeanAlert { hours: 3, threshold: 0.0 }
   archive = Run.of([[1e30, 1.0, -1e30], [1e30, -1.0, -1e30]], 5.0, [], [alert]).checked()
   expect archive.mean_alert_count(0, 2, alert) == 1
+  expect means.plain_sides(alert, archive.history(0, 0)) == [1]
+  expect means.plain_sides(alert, archive.history(0, 1)) == [-1]
 }
 
 test "an archive lists its mean alerts in order, and knows no others" {
@@ -175,6 +230,52 @@ fn drifting_run(seed: Int) -> Run {
 }
 
 test "the promises hold for drifting forecasts" (seed: u16) { _ = drifting_run(seed).checked() }
+
+test "the promises hold for any numbers at all" (cells: [[F32; 2]; 5], limit: F32, picks: [u8; 4]) {
+  values = cells.flat_map(cell => cell.map(means.finite))
+
+  // These are on a value, or as close to it as can be.
+  near = picks.map(pick => {
+    value = values[pick % values.size]
+    means.finite(
+      [value, value.nextafter(F32.infinity()), value.nextafter(-F32.infinity())][pick / 86]
+    )
+  })
+
+  _ = Run {
+    values,
+    shape: Shape { places: 1, hours: 5, forecasts: 2 },
+    error_limit: means.finite(limit).abs(),
+    thresholds: near[..2],
+    alerts: [
+      MeanAlert { hours: 2, threshold: near[2] },
+      MeanAlert { hours: 2 + picks[0] % 4, threshold: near[3] / 2.0 },
+    ],
+  }.checked()
+}
+
+test "the promises hold at any scale" (seed: u16, power: u8) {
+  run = drifting_run(seed)
+  scale = F32(1).ldexp(Int(power) * 270 / 255 - 149)
+  _ = Run {
+    ..run,
+    values: run.values.map(value => value * scale),
+    error_limit: run.error_limit * scale,
+    thresholds: run.thresholds.map(threshold => threshold * scale),
+    alerts: run.alerts.map(alert => MeanAlert { ..alert, threshold: alert.threshold * scale }),
+  }.checked()
+}
+
+test "the promises hold across blocks of both kinds, and jobs with several places" {
+  shape = Shape { places: 530, hours: 3, forecasts: 2 }
+  var values = smog.drifting(shape, 1).map(value => 30.0 + value.floor_mod(10.0))
+  for place in [7, 300] { values[shape.index(place, 0, 1)] = -9999.0 }
+  alerts: List<MeanAlert> = [
+    MeanAlert { hours: 2, threshold: 35.4 },
+    MeanAlert { hours: 3, threshold: 33.0 },
+  ]
+  _ = Run { values, shape, error_limit: 2.0, thresholds: [35.4], alerts }.checked()
+}
 
 test "every forecast can be above a mean alert, however many there are" {
   alert = MeanAlert { hours: 2, threshold: 1.0 }

@@ -7,7 +7,9 @@
 pub module
 
 import system
+import ./src/corrections { Correction }
 import ./src/entropy
+import ./src/grid { Grid }
 import ./src/header { Header }
 import ./src/means
 import ./src/narrow/quads
@@ -317,6 +319,25 @@ spec fn Ranking.has_each_once(self, forecasts: Int) -> Bool {
     and every forecast in 0..forecasts { @order.count_of(u8(forecast)) == 1 }
 }
 
+// Corrects a forecast's value, and moves it to the rank that keeps the spread rising.
+fn Ranking.correct(edit self, forecast: u8, correction: Correction, grid: Grid) {
+  var rank = @order.find(forecast) else panic("an order has every forecast")
+  value = correction.apply(@spread[rank], grid)
+  while rank > 0 and @spread[rank - 1] > value {
+    @spread[rank] = @spread[rank - 1]
+    @order.swap(rank, rank - 1)
+    rank -= 1
+  }
+
+  while rank + 1 < @order.size and @spread[rank + 1] < value {
+    @spread[rank] = @spread[rank + 1]
+    @order.swap(rank, rank + 1)
+    rank += 1
+  }
+
+  @spread[rank] = value
+}
+
 // Returns a place's spread and rank order for each hour.
 pub fn Archive.rankings(self, place: Size) -> List<Ranking> fails Unreadable {
   require place < @shape().places
@@ -331,6 +352,11 @@ pub fn Archive.rankings(self, place: Size) -> List<Ranking> fails Unreadable {
     invariant every ranking in rankings { ranking.has_each_once(@shape().forecasts) }
 
     rankings.push(Ranking { spread, order })
+  })
+
+  @contents.each_correction(place, none, (forecast, hour, correction) => {
+    edit ranking = rankings.get(hour) else fail Unreadable.malformed
+    ranking.correct(u8(forecast), correction, @contents.header.grid)
   })
 
   rankings

@@ -62,7 +62,7 @@ fn encode_each_way(values: [F32], shape: Shape, error_limit: F32, thresholds: [F
 }
 
 // The spec's promises about values, in its own words.
-fn expect_promises(values: [F32], decoded: [F32], error_limit: F32, thresholds: [F32]) {
+pub fn expect_promises(values: [F32], decoded: [F32], error_limit: F32, thresholds: [F32]) {
   expect decoded.size == values.size
   for i, value in values {
     expect (F64(decoded[i]) - F64(value)).abs() <= F64(error_limit)

@@ -123,6 +123,11 @@ pub inline fn Threshold.keep_side(
   if rank < first_on { if_below } else { if_not_below }
 }
 
+// Does the same, given the original value.
+pub inline fn Threshold.keep_side_of(self, original: F32, value: F32) -> F32 {
+  @keep_side(value, 0, i32(original < @value), i32(original <= @value))
+}
+
 // Brings each rank's floor and ceiling in to the side that the tally gives it.
 pub simd fn Threshold.tighten(self, tally: Tally, edit floors: [F32], edit ceilings: [F32]) {
   require Int(tally.above) + tally.on <= floors.size, floors.size == ceilings.size

@@ -3,13 +3,18 @@
 
 import cursor { Cursor }
 import ./alert_table { AlertTable }
+import ./corrections { Correction }
 import ./header { Shape }
 import ./means { MeanAlert }
+import ./reading { Span }
 import ./unreadable { Unreadable }
 
 // A file with no mean alerts has an empty one.
-pub type MeanPart { pub readonly alerts: List<MeanAlert> = [], tables: List<AlertTable> = [] }
-  where tables.size == alerts.size
+pub type MeanPart {
+  pub readonly alerts: List<MeanAlert> = [],
+  tables: List<AlertTable> = [],
+  corrections: List<Span> = [],  // for each place
+} where tables.size == alerts.size
 
 pub fn MeanPart.empty() -> MeanPart { MeanPart {} }
 
@@ -30,7 +35,23 @@ pub fn MeanPart.read(edit input: Cursor, shape: Shape) -> MeanPart {
     tables.push(AlertTable.read(edit input, shape.places, mean_count, 1, can_be_short: true))
   }
 
-  MeanPart { alerts, tables }
+  var places = List<Span>()
+  for _ in 0..shape.places { places.push(Span.read(edit input)) }
+
+  MeanPart { alerts, tables, corrections: places }
+}
+
+// Calls visit with the forecast and hour of each of a place's corrections, or of one forecast's.
+pub inline fn MeanPart.each_correction(
+  self,
+  file: [u8],
+  shape: Shape,
+  place: Size,
+  only: Size?,
+  visit: fn(Size, Size, Correction) fails Unreadable,
+) fails Unreadable {
+  Span { start, end } = @corrections.get(place) else return
+  corrections.each_at_place(file[start..end], shape, only, visit)
 }
 
 // Returns how many forecasts' means were above an alert. `nth` is 0 for the first hour with a mean.

@@ -3,18 +3,22 @@
 //   varint           how many mean alerts there are
 //   for each alert   its length as a varint and its threshold as 4 bytes, in rising order
 //   for each alert   an alert table for the hours that have a mean, which counts none as on it
+//   for each place   its corrections, after a varint size. corrections.stet describes them
 
+import cursor
 import leb128
 import parallel
 import ./alert_table
 import ./alerts { Tally }
+import ./corrections
 import ./header { Header, Shape }
+import ./mean_keeping { Goal }
 import ./means { MeanAlert }
 
 const most_stretches = 512
 
-// Places that follow each other. It has each alert's rows for them.
-type Stretch { rows: List<List<u8>> }
+// Places that follow each other. It has each alert's rows for them, and their corrections.
+type Stretch { rows: List<List<u8>>, corrections: List<u8> = [] }
 
 // The alerts have to be as `means.in_order` returns them, and the values have to be finite.
 pub fn write(header: Header, mean_alerts: [MeanAlert], values: [F32], edit file: List<u8>) {
@@ -35,18 +39,41 @@ pub fn write(header: Header, mean_alerts: [MeanAlert], values: [F32], edit file:
   for index in 0..mean_alerts.size {
     for stretch in stretches { file.extend(stretch.rows[index]) }
   }
+
+  for stretch in stretches { file.extend(stretch.corrections) }
 }
 
 fn Stretch.add_place(edit self, header: Header, mean_alerts: [MeanAlert], values: [F32]) {
   Shape { hours, forecasts, .. } = header.shape
   var tallies =
     mean_alerts.map(alert => List.filled(alert.mean_count(hours), Tally { above: 0, on: 0 }))
+  var bytes = List<u8>()
   for forecast in 0..forecasts {
     originals = List.filled_by(hours, hour => values[hour * forecasts + forecast])
-    for index, alert in mean_alerts {
-      for nth, side in alert.sides(originals) { tallies[index][nth].above += u8(side > 0) }
+    goals = mean_alerts.map(alert => Goal { alert, sides: alert.sides(originals) })
+    for index, goal in goals {
+      for nth, side in goal.sides { tallies[index][nth].above += u8(side > 0) }
+    }
+
+    rounded = as_decoded(header, originals)
+    corrected = mean_keeping.keep_sides(originals, rounded, goals, header.grid)
+    if corrected != rounded {
+      corrections.write(u8(forecast), originals, rounded, corrected, header.grid, edit bytes)
     }
   }
 
+  cursor.put_length_prefixed(edit @corrections, bytes)
+
   for index, series in tallies { alert_table.write_short(series, edit @rows[index]) }
+}
+
+// Returns the values that either kind of block gives for some originals.
+simd fn as_decoded(header: Header, originals: [F32]) -> List<F32> {
+  grid = header.grid
+  var values = originals.map(original => grid.value(grid.level(original)))
+  for threshold in header.thresholds {
+    for i, original in originals { values[i] = threshold.keep_side_of(original, values[i]) }
+  }
+
+  values
 }

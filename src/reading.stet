@@ -4,6 +4,7 @@ import cursor { Cursor }
 import system
 import ./alert_table { AlertTable }
 import ./alerts { Counts, Tally }
+import ./corrections { Correction }
 import ./entropy
 import ./envelope
 import ./general_sides { Sides }
@@ -22,7 +23,7 @@ import ./symbols { Model }
 import ./unreadable { Unreadable }
 
 // Where a stream is in the file.
-data Span { start: Size, end: Size } where start <= end
+pub data Span { start: Size, end: Size } where start <= end
 data Streams { spreads: Span, ranks: Span }
 
 // What only version 2 has: which blocks are narrow, and all of their chains.
@@ -145,7 +146,7 @@ fn Narrow.read(edit input: Cursor, header: Header) -> Narrow {
 
 spec fn end_of(input: Cursor) -> Int { input.position() + input.remaining() }
 
-fn Span.read(edit input: Cursor) -> Span {
+pub fn Span.read(edit input: Cursor) -> Span {
   claim end_of(input) == end_of(old input) and if succeeds { result.end <= end_of(input) }
 
   size = input.length_prefixed().size
@@ -235,6 +236,13 @@ pub fn Contents.find_histories(self, first_place: Size, forecast: Size, edit val
   @each_narrow_place(first_place, last_place, (place, decoded) => {
     decoded.find_history(u8(forecast), edit values.chunk(place - first_place, hours))
   })
+
+  for place in first_place..=last_place {
+    edit history = values.chunk(place - first_place, hours)
+    @each_correction(place, forecast, (_, hour, correction) => {
+      history[hour] = correction.apply(history[hour], @header.grid)
+    })
+  }
 }
 
 // Finds all of a place's values, and those of as many after it as there's room for.
@@ -255,6 +263,13 @@ pub fn Contents.find_values(self, first_place: Size, edit values: [F32]) fails U
   @each_narrow_place(first_place, last_place, (place, decoded) => {
     decoded.find_values(edit values.chunk(place - first_place, hours * forecasts))
   })
+
+  for place in first_place..=last_place {
+    @each_correction(place, none, (forecast, hour, correction) => {
+      edit cell = values.chunk((place - first_place) * hours + hour, forecasts)
+      cell[forecast] = correction.apply(cell[forecast], @header.grid)
+    })
+  }
 }
 
 // Returns one place's values, by hour and then by forecast.
@@ -268,7 +283,17 @@ pub fn Contents.place_values(self, place: Size) -> List<F32> fails Unreadable {
   values
 }
 
-// Calls visit with a place's spread and rank order for each hour.
+// Calls visit with the forecast and hour of each of a place's corrections, or of one forecast's.
+pub inline fn Contents.each_correction(
+  self,
+  place: Size,
+  only: Size?,
+  visit: fn(Size, Size, Correction) fails Unreadable,
+) fails Unreadable {
+  @means.each_correction(@file, @header.shape, place, only, visit)
+}
+
+// Calls visit with a place's spread and rank order for each hour, before any corrections.
 pub inline fn Contents.each_ranking(self, place: Size, visit: fn([F32], [u8])) fails Unreadable {
   @each_general_cell(place, place, (_, _, spread, order) => visit(spread, order.forecasts))
   @each_narrow_place(place, place, (_, decoded) => { decoded.each_ranking(visit) })
