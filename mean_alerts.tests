@@ -1,4 +1,6 @@
 import random
+import sim
+import tasks
 import ./smog {
   Archive, BadMeanAlert, MeanAlert, NoMean, Shape, UnknownMeanAlert, UnknownThreshold,
 }
@@ -60,6 +62,15 @@ fn Run.expect_promises(self, archive: Archive) {
     }
 
     for alert in @alerts { @expect_answers(archive, place, alert) }
+
+    Shape { hours, forecasts, .. } = @shape
+    for threshold in @thresholds {
+      own = @values.chunk(place, hours * forecasts)
+      expect archive.alert_count_in_span(place, 1, hours - 1, threshold)
+        == smog.plain_span_count(own, forecasts, 1, hours - 1, threshold)
+      expect archive.episodes(place, 0, threshold)
+        == smog.plain_episodes(series_in(@values, @shape, place, 0), threshold)
+    }
   }
 }
 
@@ -105,6 +116,23 @@ fn Run.expect_answers(self, archive: Archive, place: Size, alert: MeanAlert) {
       expect archive.mean_alert_probability(place, hour, alert) == F64(count) / F64(forecasts)
     }
   }
+
+  // By hour, with 1 where there's an alert.
+  marks = sides.map(own => List.filled(alert.hours - 1, F32(0)) + own.map(side => F32(side)))
+  for forecast, own in marks {
+    expect archive.mean_episodes(place, forecast, alert) == smog.plain_episodes(own, 0.0)
+  }
+
+  for last in 0..hours {
+    for first in [0, last / 2, max(last - 1, 0), last] {
+      if last + 1 < alert.hours {
+        expect archive.mean_alert_count_in_span(place, first, last, alert) fails NoMean { .. }
+      } else {
+        expect archive.mean_alert_count_in_span(place, first, last, alert)
+          == marks.count(own => own[first..last + 1].has(1.0))
+      }
+    }
+  }
 }
 
 // Opens a run with each kind of block, and checks every promise.
@@ -124,6 +152,12 @@ test "means that rounding would take across a threshold keep their sides" {
 
   expect archive.mean_alert_count(0, 0, alert) fails NoMean { hour: 0, .. }
   expect archive.mean_alert_probability(0, 0, alert) fails NoMean { hour: 0, .. }
+  expect archive.mean_episodes(0, 0, alert) == [smog.Episode { first_hour: 1, hours: 2 }]
+  expect archive.mean_episodes(0, 1, alert) == [smog.Episode { first_hour: 3, hours: 1 }]
+  expect archive.mean_alert_count_in_span(0, 0, 3, alert) == 2
+  expect archive.mean_alert_count_in_span(0, 0, 2, alert) == 1
+  expect archive.mean_alert_probability_in_span(0, 0, 2, alert) == 0.5
+  expect archive.mean_alert_probability_in_span(0, 0, 0, alert) fails NoMean { hour: 0, .. }
   expect means.plain_sides(alert, archive.history(0, 0)) == [1, 1, -1]
   expect means.plain_sides(alert, archive.history(0, 1)) == [-1, -1, 1]
 }
@@ -140,7 +174,7 @@ test "a corrected forecast keeps its hourly sides, and another comes back as usu
 test "a mean that's on its threshold isn't an alert" {
   alert = MeanAlert { hours: 8, threshold: 70.0 }
   archive = Run.of([[64.0, 67.0, 69.0, 71.0, 72.0, 74.0, 74.0, 69.0]], 5.0, [], [alert]).checked()
-  expect archive.mean_alert_count(0, 7, alert) == 0
+  expect archive.mean_alert_count(0, 7, alert) == 0 and archive.mean_episodes(0, 0, alert) == []
   expect archive.decode().sum(value => F64(value)) == 560.0
 }
 
@@ -167,7 +201,30 @@ test "an archive lists its mean alerts in order, and knows no others" {
     threshold: 70.0,
   }) fails UnknownMeanAlert { .. }
 
+  expect archive.mean_episodes(0, 0, MeanAlert { ..day, hours: 8 }) fails UnknownMeanAlert { .. }
+  expect archive.mean_alert_count_in_span(0, 0, 23, MeanAlert {
+    ..day,
+    hours: 8,
+  }) fails UnknownMeanAlert { .. }
+
   expect archive.alert_count(0, 23, 70.0) fails UnknownThreshold { .. }
+}
+
+test "a mean alert's span that's empty or past the end panics, as an hour out of range does" {
+  sim.allow_panics(3)
+  alert = MeanAlert { hours: 2, threshold: 35.4 }
+  archive = smog.open(encode_day(2, 35.4))
+  expect tasks.isolated(() => archive.mean_alert_count(0, 24, alert)) fails tasks.StopReport {
+    reason: :panic,
+    ..,
+  }
+
+  expect tasks.isolated(
+    () => archive.mean_alert_count_in_span(0, 5, 4, alert)
+  ) fails tasks.StopReport { reason: :panic, .. }
+  expect tasks.isolated(
+    () => archive.mean_alert_probability_in_span(0, 5, 24, alert)
+  ) fails tasks.StopReport { reason: :panic, .. }
 }
 
 fn encode_day(hours: Int, threshold: F32) -> List<u8> {

@@ -209,6 +209,46 @@ pub inline fn Archive.mean_alert_probability(self, place: Size, hour: Size, aler
   @probabilities[@mean_alert_count(place, hour, alert)]
 }
 
+// Returns how many of the original forecasts had a mean above a mean alert at any hour of a span,
+// which includes its last hour. Hours with no mean are left out. This decodes one place at most.
+pub fn Archive.mean_alert_count_in_span(
+  self,
+  place: Size,
+  first_hour: Size,
+  last_hour: Size,
+  alert: MeanAlert,
+) -> Size fails UnknownMeanAlert | NoMean | Unreadable {
+  require place < @shape().places, first_hour <= last_hour < @shape().hours
+  claim never panics except [quads.escape_width]
+
+  index = @find_mean_alert(alert)
+  if last_hour < alert.first_hour() { fail NoMean { hour: last_hour, alert } }
+
+  forecasts = @shape().forecasts
+  first = max(first_hour, alert.first_hour())
+  counts =
+    List.filled_by(last_hour + 1 - first, nth => @contents.mean_count(place, first + nth, index))
+  if spans.settled_count(counts, forecasts) is some(count) { return count }
+
+  values = @contents.place_values(place)
+  start = first - alert.first_hour()
+  spans.count_means_above(values[start * forecasts..(last_hour + 1) * forecasts], forecasts, alert)
+}
+
+// Returns that count as a share of the forecasts, from 0 to 1.
+pub fn Archive.mean_alert_probability_in_span(
+  self,
+  place: Size,
+  first_hour: Size,
+  last_hour: Size,
+  alert: MeanAlert,
+) -> F64 fails UnknownMeanAlert | NoMean | Unreadable {
+  require place < @shape().places, first_hour <= last_hour < @shape().hours
+  claim never panics except [quads.escape_width]
+
+  @probabilities[@mean_alert_count_in_span(place, first_hour, last_hour, alert)]
+}
+
 inline fn Archive.find_mean_alert(self, alert: MeanAlert) -> Size {
   @contents.means.alerts.find_where(known => known == alert) else fail UnknownMeanAlert { alert }
 }
@@ -268,6 +308,17 @@ pub fn Archive.episodes(self, place: Size, forecast: Size, threshold: F32) -> Li
   }
 
   find_runs(@history(place, forecast), value => value > threshold)
+}
+
+// Returns one forecast's unbroken runs of hours at a place whose mean is above a mean alert,
+// earliest first. They're exactly those of the original forecast.
+pub fn Archive.mean_episodes(self, place: Size, forecast: Size, alert: MeanAlert) -> List<Episode>
+    fails UnknownMeanAlert | Unreadable {
+  require place < @shape().places, forecast < @shape().forecasts
+  claim never panics except [quads.escape_width]
+
+  _ = @find_mean_alert(alert)
+  find_runs(means.alerts_by_hour(alert, @history(place, forecast)), is_above => is_above)
 }
 
 // Whether these are all the unbroken runs among the first hours, in order.

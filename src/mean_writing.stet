@@ -47,9 +47,9 @@ fn Stretch.add_place(edit self, header: Header, mean_alerts: [MeanAlert], values
   Shape { hours, forecasts, .. } = header.shape
   var tallies =
     mean_alerts.map(alert => List.filled(alert.mean_count(hours), Tally { above: 0, on: 0 }))
-  var bytes = List<u8>()
+  var bytes = List<u8>(), originals = List.filled(hours, F32(0))
   for forecast in 0..forecasts {
-    originals = List.filled_by(hours, hour => values[hour * forecasts + forecast])
+    means.find_series(values, forecasts, forecast, edit originals)
     goals = mean_alerts.map(alert => Goal { alert, sides: alert.sides(originals) })
     for index, goal in goals {
       for nth, side in goal.sides { tallies[index][nth].above += u8(side > 0) }

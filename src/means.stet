@@ -52,6 +52,13 @@ internal inline fn MeanAlert.mean_count(self, hours: Size) -> Size {
   hours - @hours + 1
 }
 
+// Finds one forecast's value at each hour, among values that go by hour and then by forecast.
+pub inline fn find_series(values: [F32], forecasts: Size, forecast: Size, edit series: [F32]) {
+  require forecast < forecasts, series.size * forecasts <= values.size
+
+  for hour, edit value in series { value = values[hour * forecasts + forecast] }
+}
+
 // Returns the side of each of a series' means, earliest first.
 internal fn MeanAlert.sides(self, series: [F32]) -> List<Side> {
   require 1 <= @hours <= series.size
@@ -59,6 +66,15 @@ internal fn MeanAlert.sides(self, series: [F32]) -> List<Side> {
   var sides = List<Side>.filled(@mean_count(series.size), 0)
   @find_exact_sides(series, edit sides)
   sides
+}
+
+// Returns, for each hour of a series, whether it has a mean and that's above the threshold.
+pub fn alerts_by_hour(alert: MeanAlert, series: [F32]) -> List<Bool> {
+  require 1 <= alert.hours <= series.size
+
+  sides = alert.sides(series)
+  first = alert.first_hour()
+  List.filled_by(series.size, hour => hour >= first and sides[hour - first] > 0)
 }
 
 fn MeanAlert.find_exact_sides(self, series: [F32], edit sides: [Side]) {

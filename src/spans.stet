@@ -1,5 +1,6 @@
 // Counts the forecasts that have an alert at any time in a span of hours, at one place.
 
+import ./means { MeanAlert }
 import ./neighbors { ForecastCount }
 
 // Returns a span's count if its hours' own counts leave only one answer.
@@ -19,4 +20,17 @@ pub fn count_above(values: [F32], forecasts: ForecastCount, threshold: F32) -> S
   }
 
   has_alert.count(own => own)
+}
+
+// Returns how many forecasts have a mean above an alert, of the means that these hours have.
+pub fn count_means_above(values: [F32], forecasts: ForecastCount, alert: MeanAlert) -> Size {
+  require 1 <= alert.hours <= values.size / forecasts
+
+  var series = List.filled(values.size / forecasts, F32(0)), count: Size = 0
+  for forecast in 0..forecasts {
+    means.find_series(values, forecasts, forecast, edit series)
+    if alert.sides(series).has(1) { count += 1 }
+  }
+
+  count
 }
