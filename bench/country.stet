@@ -6,10 +6,16 @@
 
 import math { tau }
 import random
-import smog { Shape }
+import smog { MeanAlert, Shape }
 
 pub const hours = 48
 pub const forecasts = 50
+
+pub const mean_alerts: List<MeanAlert> = [
+  MeanAlert { hours: 24, threshold: 15.0 },
+  MeanAlert { hours: 24, threshold: 35.4 },
+  MeanAlert { hours: 8, threshold: 55.4 },
+]
 
 const places_per_town = 2_500
 const knot_spacing = 10  // how far apart a field's independent values are

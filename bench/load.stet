@@ -1,7 +1,8 @@
-// Times a country's forecast run and its readers, on a map of 400 by 250 places.
+// Times a country's forecast run and its readers, on a map of 400 by 250 places. Pass `means` to
+// encode it with three mean alerts as well.
 
 import random
-import smog { Archive }
+import smog { Archive, MeanAlert }
 import ./country
 
 const width = 400
@@ -9,11 +10,12 @@ const height = 250
 const thresholds: List<F32> = [9.0, 35.4, 55.4, 125.4]
 
 fn main() {
+  mean_alerts: [MeanAlert] = if Env.args().is_empty() { [] } else { country.mean_alerts }
   values = country.make_up(width, height)
 
   first_start = Clock.monotonic()
   var start = first_start
-  file = smog.encode(values, country.shape(width, height), error_limit: 0.5, thresholds: thresholds)
+  file = smog.encode_with_means(values, country.shape(width, height), 0.5, thresholds, mean_alerts)
   report("encode", edit start, "{file.size.with_commas()} bytes")
 
   archive = smog.open(file)
@@ -34,6 +36,45 @@ fn main() {
 
   start = first_start
   report("total", edit start, "{decoded.size.with_commas()} values")
+
+  report_spans(archive, List.filled_by(10_000, _ => rng.below(width * height)))
+  if not mean_alerts.is_empty() { report_means(archive, places) }
+}
+
+// A span should cost no more than a place's rankings.
+fn report_spans(archive: Archive, places: [Int]) {
+  var start = Clock.monotonic()
+  report("rankings", edit start, "{places.sum(place => archive.rankings(place).size)} hours")
+
+  hourly = places.sum(place => archive.alert_count_in_span(place, 24, 47, thresholds[0]))
+  report("spans", edit start, "{hourly} alerts")
+  for alert in archive.mean_alerts() {
+    count = places.sum(place => archive.mean_alert_count_in_span(place, 24, 47, alert))
+    report("mean spans", edit start, "{count} alerts of {alert}")
+  }
+}
+
+fn report_means(archive: Archive, places: [Int]) {
+  var start = Clock.monotonic(), total = 0.0, hours = 0
+  shape = archive.shape()
+  for place in 0..shape.places {
+    for alert in country.mean_alerts {
+      for hour in alert.first_hour()..shape.hours {
+        total += archive.mean_alert_probability(place, hour, alert)
+      }
+    }
+  }
+
+  report("mean chances", edit start, "sum {total}")
+  for place in places {
+    for forecast in 0..shape.forecasts {
+      for alert in country.mean_alerts {
+        hours += archive.mean_episodes(place, forecast, alert).sum(episode => episode.hours)
+      }
+    }
+  }
+
+  report("mean episodes", edit start, "{hours} hours")
 }
 
 fn sum_of_probabilities(archive: Archive) -> F64 {
