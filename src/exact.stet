@@ -3,15 +3,23 @@
 // Every F32 is a whole number of units, where a unit is the smallest positive F32. That number is a
 // significand of 24 bits, shifted left by up to 254.
 
-pub type Shift = Int where 0 <= it <= 254
+pub type Shift = u32 where it <= 254
 
-pub inline fn shift_of(value: F32) -> Shift { max(Int((value.bits() >> 23) & 0xff) - 1, 0) }
+pub inline fn shift_of(value: F32) -> Shift { max((value.bits() >> 23) & 0xff, 1) - 1 }
 
 // This has the value's sign.
-pub inline fn significand_of(value: F32) -> Int {
-  bits = Int(value.bits())
-  size = bits % (1 << 31) - shift_of(value) * (1 << 23)
-  if bits >= 1 << 31 { -size } else { size }
+pub inline fn significand_of(value: F32) -> i32 {
+  size = i32((value.bits() & 0x7fff_ffff) - (shift_of(value) << 23))
+  if value.bits() >= 1 << 31 { -size } else { size }
+}
+
+// A significand has room for this many more bits in an i32.
+const spare_bits = 7
+
+// Returns a value in larger units, rounded down. They're the smallest in which any value with a
+// shift of `top` fits.
+pub inline fn rough(value: F32, top: Shift) -> i32 {
+  (significand_of(value) * (1 << spare_bits)) >> min(top - shift_of(value), 31)
 }
 
 const limb_bits = 32
@@ -24,8 +32,8 @@ pub fn Sum.new() -> Sum { Sum { limbs: [0; limb_count] } }
 
 // Adds a value some number of times, or takes it away if that's negative.
 pub inline fn Sum.add(edit self, value: F32, times: Int) {
-  shift = shift_of(value)
-  @limbs[shift / limb_bits] += i128(significand_of(value) * (1 << (shift % limb_bits))) * times
+  shift = Int(shift_of(value))
+  @limbs[shift / limb_bits] += i128(Int(significand_of(value)) * (1 << (shift % limb_bits))) * times
 }
 
 // Returns -1, 0 or 1.

@@ -60,11 +60,11 @@ pub inline fn find_series(values: [F32], forecasts: Size, forecast: Size, edit s
 }
 
 // Returns the side of each of a series' means, earliest first.
-internal fn MeanAlert.sides(self, series: [F32]) -> List<Side> {
+internal simd fn MeanAlert.sides(self, series: [F32]) -> List<Side> {
   require 1 <= @hours <= series.size
 
   var sides = List<Side>.filled(@mean_count(series.size), 0)
-  @find_exact_sides(series, edit sides)
+  if not @find_clear_sides(series, edit sides) { @find_exact_sides(series, edit sides) }
   sides
 }
 
@@ -75,6 +75,34 @@ pub fn alerts_by_hour(alert: MeanAlert, series: [F32]) -> List<Bool> {
   sides = alert.sides(series)
   first = alert.first_hour()
   List.filled_by(series.size, hour => hour >= first and sides[hour - first] > 0)
+}
+
+// A sum of this many rough values fits in an Int.
+const most_rough_hours = 1 << 30
+
+// Finds the sides from rough values, which is several times faster. It returns false if a mean is
+// too close to the threshold for that.
+inline fn MeanAlert.find_clear_sides(self, series: [F32], edit sides: [Side]) -> Bool {
+  require 1 <= @hours <= series.size, sides.size == @mean_count(series.size)
+
+  if @hours > most_rough_hours { return false }
+
+  var top = exact.shift_of(@threshold)
+  for value in series { top = max(top, exact.shift_of(value)) }
+
+  roughs = series.map(value => exact.rough(value, top))
+  var excess = -@hours * exact.rough(@threshold, top), are_clear = true
+  for rough in roughs[..@hours - 1] { excess += rough }
+  for first in 0..sides.size {
+    excess += roughs[first + @hours - 1]
+
+    // Each hour's part of the excess is out by less than 1.
+    are_clear = are_clear & (excess.abs() >= @hours)
+    sides[first] = if excess > 0 { 1 } else { -1 }
+    excess -= roughs[first]
+  }
+
+  are_clear
 }
 
 fn MeanAlert.find_exact_sides(self, series: [F32], edit sides: [Side]) {
