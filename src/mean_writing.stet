@@ -43,19 +43,26 @@ pub fn write(header: Header, mean_alerts: [MeanAlert], values: [F32], edit file:
   for stretch in stretches { file.extend(stretch.corrections) }
 }
 
-fn Stretch.add_place(edit self, header: Header, mean_alerts: [MeanAlert], values: [F32]) {
+simd fn Stretch.add_place(edit self, header: Header, mean_alerts: [MeanAlert], values: [F32]) {
   Shape { hours, forecasts, .. } = header.shape
   var tallies =
     mean_alerts.map(alert => List.filled(alert.mean_count(hours), Tally { above: 0, on: 0 }))
   var bytes = List<u8>(), originals = List.filled(hours, F32(0))
   for forecast in 0..forecasts {
     means.find_series(values, forecasts, forecast, edit originals)
-    goals = mean_alerts.map(alert => Goal { alert, sides: alert.sides(originals) })
-    for index, goal in goals {
-      for nth, side in goal.sides { tallies[index][nth].above += u8(side > 0) }
+    rounded = as_decoded(header, originals)
+    var goals = List<Goal>()
+    for index, alert in mean_alerts {
+      // Corrected values are between these, so they can't reach the threshold either.
+      if are_below(originals, rounded, alert.threshold) { continue }
+
+      sides = alert.sides(originals)
+      for nth, edit tally in tallies[index] { tally.above += u8(sides[nth] > 0) }
+      goals.push(Goal { alert, sides })
     }
 
-    rounded = as_decoded(header, originals)
+    if goals.is_empty() { continue }
+
     corrected = mean_keeping.keep_sides(originals, rounded, goals, header.grid)
     if corrected != rounded {
       corrections.write(u8(forecast), originals, rounded, corrected, header.grid, edit bytes)
@@ -65,6 +72,17 @@ fn Stretch.add_place(edit self, header: Header, mean_alerts: [MeanAlert], values
   cursor.put_length_prefixed(edit @corrections, bytes)
 
   for index, series in tallies { alert_table.write_short(series, edit @rows[index]) }
+}
+
+inline fn are_below(originals: [F32], rounded: [F32], threshold: F32) -> Bool {
+  require originals.size == rounded.size
+
+  var reached: u32 = 0
+  for hour, original in originals {
+    reached |= u32(original >= threshold) | u32(rounded[hour] >= threshold)
+  }
+
+  reached == 0
 }
 
 // Returns the values that either kind of block gives for some originals.
