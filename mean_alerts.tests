@@ -340,3 +340,57 @@ test "every forecast can be above a mean alert, however many there are" {
   archive = Run.of(List.filled(forecasts, [F32(0), 1.0, 2.0]), 1.0, [], [alert]).checked()
   expect archive.mean_alert_count(0, 2, alert) == forecasts
 }
+
+// At each place, the first forecast needs nudges, and the second needs its exact values.
+fn sample_file() -> List<u8> {
+  alerts: List<MeanAlert> = [
+    MeanAlert { hours: 2, threshold: 51.2 },
+    MeanAlert { hours: 3, threshold: 51.3 },
+  ]
+  run = Run.of([[49.9, 52.9, 49.3], [51.3, 51.3, 51.3]], 1.0, [50.0], alerts)
+  Run {
+    ..run,
+    values: run.values + run.values,
+    shape: Shape { ..run.shape, places: 2 },
+  }.encode_each_way()
+}
+
+test "a file with mean alerts is refused with any byte changed, or cut short anywhere" {
+  file = sample_file()
+  for at in 0..file.size {
+    var changed = copy file
+    changed[at] ^= u8(1) << (at % 8)
+    expect smog.open(changed) fails
+    expect smog.open(file[..at]) fails
+  }
+
+  body = file[..file.size - 4]
+  expect smog.open(smog.resealed(body + [0])) fails smog.Unreadable.malformed
+  expect smog.open(smog.resealed(body[..body.size - 1])) fails smog.Unreadable.malformed
+  expect smog.open(file, max_values: 11) fails smog.Unreadable.too_many_values
+}
+
+test "a forged file with mean alerts is read or refused, without a panic" (
+  changes: List<(u8, u8)>,
+) {
+  file = sample_file()
+  for (at, byte) in changes {
+    // The part for mean alerts is within the last 100 bytes.
+    var body = copy file[..file.size - 4]
+    body[body.size - 1 - at % min(body.size, 100)] = byte
+    smog.read_everything(smog.resealed(body)) catch _ {}
+  }
+}
+
+test "a file whose mean alerts make no sense, or are out of order, is refused" {
+  file = sample_file()
+  var body = copy file[..file.size - 4]
+  at = body.find_bytes(concat([[u8(2), 2], F32(51.2).bits().le_bytes()]))
+    else panic("they're listed")
+  (offset, byte) = each((1, u8(0)), (1, 1), (6, 4), (1, 3), (6, 2))
+  body[at + offset] = byte
+
+  // With equal lengths, this puts the thresholds out of order.
+  body[at + 10] = 0x41
+  expect smog.open(smog.resealed(body)) fails smog.Unreadable.malformed
+}

@@ -381,7 +381,7 @@ fn sample_file() -> List<u8> {
   encode_each_way(values, shape, 0.25, [values[0], 35.4])
 }
 
-fn resealed(body: [u8]) -> List<u8> {
+pub fn resealed(body: [u8]) -> List<u8> {
   var file = copy body
   envelope.seal(edit file)
   file
@@ -416,7 +416,7 @@ test "a shape with more values than any list could hold is refused" {
 }
 
 // Tries each reader even if another has refused the file. Those that answer have to agree.
-fn read_everything(file: List<u8>) {
+pub fn read_everything(file: List<u8>) fails unreadable.Unreadable {
   archive = open(file, max_values: 100_000)
   shape = archive.shape()
   (place, forecast) = (shape.places - 1, shape.forecasts - 1)
@@ -424,6 +424,12 @@ fn read_everything(file: List<u8>) {
   for threshold in archive.thresholds() {
     _ = archive.episodes(place, forecast, threshold) catch _ {}
     _ = archive.alert_probability_in_span(place, 0, shape.hours - 1, threshold) catch _ {}
+  }
+
+  for alert in archive.mean_alerts() {
+    _ = archive.mean_alert_probability(place, shape.hours - 1, alert) catch _ {}
+    _ = archive.mean_alert_probability_in_span(place, 0, shape.hours - 1, alert) catch _ {}
+    _ = archive.mean_episodes(place, forecast, alert) catch _ {}
   }
 
   history = archive.history(place, forecast) catch _ { List<F32>() }

@@ -4,12 +4,14 @@
 
 import crc
 import random
-import ./smog { Archive, Shape }
+import ./smog { Archive, MeanAlert, Shape }
+import ./src/means
 
 const version_1: [u8] = embed "samples/v1.smog"
 const all_narrow: [u8] = embed "samples/v2-narrow.smog"
 const widest_narrow: [u8] = embed "samples/v2-widest.smog"
 const narrow_and_general: [u8] = embed "samples/v2-mixed.smog"
+const with_means: [u8] = embed "samples/v3.smog"
 
 // The values that the files were made from. They move slowly at some places and quickly at others,
 // and the two outliers each need a general block.
@@ -99,4 +101,32 @@ test "so does one with both kinds of block" {
   expect narrow_and_general[4] == 2 and archive.error_limit() == 0.25
   expect_answers(archive, originals(Shape { places: 70, hours: 5, forecasts: 7 }, true))
   expect rankings_checksum(archive) == 1_241_989_096
+}
+
+// It has both kinds of block, and both kinds of correction. The checksum pins its values.
+test "so does one with mean alerts" {
+  archive = smog.open(with_means)
+  expect with_means[4] == 3 and archive.error_limit() == 1.0
+  expect archive.mean_alerts()
+    == [MeanAlert { hours: 2, threshold: 35.5 }, MeanAlert { hours: 4, threshold: 15.0 }]
+
+  values = originals(Shape { places: 50, hours: 6, forecasts: 7 }, true)
+  smog.expect_promises(values, archive.decode(), 1.0, archive.thresholds())
+  for alert in archive.mean_alerts() {
+    for place in 0..50 {
+      cells = values.chunk(place, 6 * 7).chunks(7).list()
+      sides =
+        List.filled_by(7, forecast => means.plain_sides(alert, cells.map(cell => cell[forecast])))
+      for forecast, own in sides {
+        expect means.plain_sides(alert, archive.history(place, forecast)) == own
+      }
+
+      for hour in alert.first_hour()..6 {
+        expect archive.mean_alert_count(place, hour, alert)
+          == sides.count(own => own[hour - alert.first_hour()] > 0)
+      }
+    }
+  }
+
+  expect rankings_checksum(archive) == 1_288_521_981
 }

@@ -2,6 +2,7 @@
 // takes more memory than README.md says, or far more time than that many values need.
 
 import cursor
+import leb128
 import smog { Archive, Shape, Unreadable }
 import tasks
 import ../src/envelope { Version }
@@ -15,13 +16,15 @@ const max_values = 4_000_000
 const most_crossed = 254
 
 // At every place and hour, one forecast is on each threshold that can be crossed.
-data Forgery { version: Version, shape: Shape, thresholds: Size }
+// With mean alerts, the file is in version 3, and `version` is that of its blocks.
+data Forgery { version: Version, shape: Shape, thresholds: Size, mean_alerts: Size = 0 }
 
 // Each model has one symbol in a context, or none, so that reading a number takes no bits.
 fn Forgery.file(self) -> List<u8> {
   header = Header.new(@shape, 1.0, List.filled_by(@thresholds, index => F32(index + 1)))
-  var file = envelope.start(@version)
+  var file = envelope.start(if @mean_alerts > 0 { 3 } else { @version })
   header.write(edit file)
+  if @mean_alerts > 0 { file.push(@version) }
   if @version == 2 { add_narrow_blocks(@shape.places, edit file) }
 
   file.extend([0, 0])  // the general blocks' two models
@@ -34,8 +37,26 @@ fn Forgery.file(self) -> List<u8> {
     for _ in 0..2 * header.block_count() { cursor.put_length_prefixed(edit file, [1, 0, 0, 0]) }
   }
 
+  if @mean_alerts > 0 { @add_mean_alerts(edit file) }
   envelope.seal(edit file)
   file
+}
+
+// Each alert covers half of the hours, and has a count of 1 at every place and hour. The first is
+// at 0, so its means are all ties. At each place, the first forecast is nudged at its last hour.
+fn Forgery.add_mean_alerts(self, edit file: List<u8>) {
+  leb128.put(edit file, u64(@mean_alerts))
+  for index in 0..@mean_alerts {
+    leb128.put(edit file, u64(@shape.hours / 2))
+    file.put_le32(F32(index).bits())
+  }
+
+  for _ in 0..@mean_alerts * @shape.places { file.push(16 + 9) }
+
+  var nudge = List<u8>(), corrections: List<u8> = [0]
+  leb128.put(edit nudge, u64(@shape.hours - 1))
+  cursor.put_length_prefixed(edit corrections, nudge + [1])
+  for _ in 0..@shape.places { cursor.put_length_prefixed(edit file, corrections) }
 }
 
 fn add_narrow_blocks(places: Size, edit file: List<u8>) {
@@ -64,7 +85,16 @@ fn read_everything(archive: Archive) {
   _ = archive.rankings(last)
   _ = archive.forecast(0)
   _ = archive.decode()
-  if archive.thresholds().first() is some(threshold) { _ = archive.episodes(last, 0, threshold) }
+  last_hour = archive.shape().hours - 1
+  if archive.thresholds().first() is some(threshold) {
+    _ = archive.episodes(last, 0, threshold)
+    _ = archive.alert_count_in_span(last, 0, last_hour, threshold)
+  }
+
+  if archive.mean_alerts().first() is some(alert) {
+    _ = archive.mean_episodes(last, 0, alert)
+    _ = archive.mean_alert_count_in_span(last, 0, last_hour, alert)
+  }
 }
 
 fn is_affordable(forgery: Forgery) -> Bool {
@@ -101,6 +131,8 @@ fn main() -> u8 {
           forgery.shorten()
           forgeries.push(forgery)
         }
+
+        forgeries.push(Forgery { ..forgery, thresholds: 0, mean_alerts: 30_000 })
       }
     }
   }

@@ -1,6 +1,6 @@
 // Checks an archive against the original values, in the spec's own words.
 
-import smog { Archive }
+import smog { Archive, MeanAlert }
 
 pub data Broken { promise: Text, place: Int, hour: Int }
 
@@ -31,4 +31,34 @@ pub fn check(archive: Archive, values: [F32]) {
       }
     }
   }
+
+  for alert in archive.mean_alerts() {
+    for place in 0..shape.places { check_means(archive, alert, place, values, decoded) }
+  }
+}
+
+fn check_means(archive: Archive, alert: MeanAlert, place: Size, values: [F32], decoded: [F32]) {
+  shape = archive.shape()
+  for hour in alert.hours - 1..shape.hours {
+    var count = 0
+    for forecast in 0..shape.forecasts {
+      last = shape.index(place, hour, forecast)
+      side = side_of_mean(alert, values, last, shape.forecasts)
+      count += Int(side > 0.0)
+      if side_of_mean(alert, decoded, last, shape.forecasts) != side {
+        fail Broken { promise: "a mean's side", place, hour }
+      }
+    }
+
+    if archive.mean_alert_count(place, hour, alert) != count {
+      fail Broken { promise: "a mean alert's count", place, hour }
+    }
+  }
+}
+
+// An F64 holds these sums exactly, since made-up weather is never very near zero or very large.
+fn side_of_mean(alert: MeanAlert, values: [F32], last: Size, stride: Size) -> F64 {
+  var excess = -F64(alert.hours) * F64(alert.threshold)
+  for earlier in 0..alert.hours { excess += F64(values[last - earlier * stride]) }
+  excess.sign()
 }
