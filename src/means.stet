@@ -1,6 +1,8 @@
 // Finds which side of a threshold each of a series' running means is on, exactly.
 
-import ./exact { Sum }
+part proofs/means
+
+import ./exact { Sum, total, units }
 
 // An alert on the mean of this many hours. A forecast's mean at an hour ends with that hour.
 pub data MeanAlert { hours: Int, threshold: F32 }
@@ -22,8 +24,21 @@ BadMeanAlert is Shown {
   }
 }
 
+internal spec fn MeanAlert.suits(self, hours: Int) -> Bool {
+  2 <= @hours <= hours and @threshold.is_finite()
+}
+
 // Returns an ensemble's mean alerts by length and then by threshold, without repeats.
 pub fn in_order(alerts: [MeanAlert], hours: Size) -> List<MeanAlert> fails BadMeanAlert {
+  claim succeeds == every alert in alerts { alert.suits(hours) }
+  claim if succeeds {
+    every alert in result { alert.suits(hours) and alerts.has(alert) }
+  }
+
+  claim if succeeds {
+    every alert in alerts { result.has(alert) }
+  }
+
   for alert in alerts {
     if alert.hours < 2 { fail :too_short(alert) }
     if alert.hours > hours { fail :too_long(alert) }
@@ -37,6 +52,18 @@ pub fn in_order(alerts: [MeanAlert], hours: Size) -> List<MeanAlert> fails BadMe
 
 // -1 for a mean that's below the threshold, 0 for one that's on it, and 1 for one that's above.
 pub type Side = i8
+
+// The side of the mean that starts at an hour. Its arithmetic is exact.
+internal spec fn MeanAlert.side(self, series: [F32], first: Int) -> Int {
+  opaque
+  if first < 0 or @hours < 0 or first + @hours > series.size { return 0 }
+  (total(series[first..first + @hours]) - @hours * units(@threshold)).sign()
+}
+
+internal spec fn MeanAlert.are_sides(self, sides: [Side], series: [F32]) -> Bool {
+  sides.size == series.size - @hours + 1
+    and every first, side in sides { side == @side(series, first) }
+}
 
 // Returns the first hour that has a mean.
 pub inline fn MeanAlert.first_hour(self) -> Size {
@@ -52,9 +79,15 @@ internal inline fn MeanAlert.mean_count(self, hours: Size) -> Size {
   hours - @hours + 1
 }
 
-// Finds one forecast's value at each hour, among values that go by hour and then by forecast.
+// One forecast's value at each hour, among values that go by hour and then by forecast.
+pub spec fn series_of(values: [F32], hours: Int, forecasts: Int, forecast: Int) -> [F32] {
+  range_list(0, hours).map(hour => values.get(hour * forecasts + forecast) else 0.0)
+}
+
 pub inline fn find_series(values: [F32], forecasts: Size, forecast: Size, edit series: [F32]) {
   require forecast < forecasts, series.size * forecasts <= values.size
+
+  claim identical(series, series_of(values, series.size, forecasts, forecast))
 
   for hour, edit value in series { value = values[hour * forecasts + forecast] }
 }
@@ -62,6 +95,9 @@ pub inline fn find_series(values: [F32], forecasts: Size, forecast: Size, edit s
 // Returns the side of each of a series' means, earliest first.
 internal simd fn MeanAlert.sides(self, series: [F32]) -> List<Side> {
   require 1 <= @hours <= series.size
+
+  claim never panics
+  claim @are_sides(result, series)
 
   var sides = List<Side>.filled(@mean_count(series.size), 0)
   if not @find_clear_sides(series, edit sides) { @find_exact_sides(series, edit sides) }
@@ -71,6 +107,10 @@ internal simd fn MeanAlert.sides(self, series: [F32]) -> List<Side> {
 // Returns, for each hour of a series, whether it has a mean and that's above the threshold.
 pub fn alerts_by_hour(alert: MeanAlert, series: [F32]) -> List<Bool> {
   require 1 <= alert.hours <= series.size
+
+  claim result.size == series.size and every hour, is_above in result {
+    is_above == (hour + 1 >= alert.hours and alert.side(series, hour + 1 - alert.hours) > 0)
+  }
 
   sides = alert.sides(series)
   first = alert.first_hour()
@@ -85,21 +125,45 @@ const most_rough_hours = 1 << 30
 inline fn MeanAlert.find_clear_sides(self, series: [F32], edit sides: [Side]) -> Bool {
   require 1 <= @hours <= series.size, sides.size == @mean_count(series.size)
 
+  claim if result { @are_sides(sides, series) }
+
   if @hours > most_rough_hours { return false }
 
   var top = exact.shift_of(@threshold)
-  for value in series { top = max(top, exact.shift_of(value)) }
+  for hour, value in series {
+    invariant exact.shift_of(@threshold) <= top <= 254
+    invariant every done in 0..hour { exact.shift_of(series[done]) <= top }
+
+    top = max(top, exact.shift_of(value))
+  }
 
   roughs = series.map(value => exact.rough(value, top))
-  var excess = -@hours * exact.rough(@threshold, top), are_clear = true
-  for rough in roughs[..@hours - 1] { excess += rough }
+  target = exact.rough(@threshold, top)
+  proof exact.rough_is_close(@threshold, top)
+  proof all_are_rough(roughs, series, top)
+
+  var sum = 0, are_clear = true
+  for hour, rough in roughs[..@hours - 1] {
+    invariant sum == rough_total(roughs[..hour])
+
+    sum += rough
+  }
+
   for first in 0..sides.size {
-    excess += roughs[first + @hours - 1]
+    invariant sum == rough_total(roughs[first..first + @hours - 1])
+    invariant if are_clear {
+      every done in 0..first { sides[done] == @side(series, done) }
+    }
+
+    sum += roughs[first + @hours - 1]
+    prove sum == rough_total(roughs[first..first + @hours])
 
     // Each hour's part of the excess is out by less than 1.
+    excess = sum - @hours * target
     are_clear = are_clear & (excess.abs() >= @hours)
     sides[first] = if excess > 0 { 1 } else { -1 }
-    excess -= roughs[first]
+    proof @clear_side_is_exact(series, roughs, target, top, first)
+    sum -= roughs[first]
   }
 
   are_clear
@@ -108,12 +172,28 @@ inline fn MeanAlert.find_clear_sides(self, series: [F32], edit sides: [Side]) ->
 fn MeanAlert.find_exact_sides(self, series: [F32], edit sides: [Side]) {
   require 1 <= @hours <= series.size, sides.size == @mean_count(series.size)
 
+  claim never panics
+  claim @are_sides(sides, series)
+
+  spec target = @hours * units(@threshold)
   var excess = Sum.new()
-  excess.add(@threshold, -@hours)
-  for value in series[..@hours - 1] { excess.add(value, 1) }
+  excess.add(@threshold, -@hours, proof_only(0))
+  for hour, value in series[..@hours - 1] {
+    invariant excess.is_within(@hours + hour) and excess.units() == total(series[..hour]) - target
+
+    excess.add(value, 1, proof_only(@hours + hour))
+  }
+
   for first in 0..sides.size {
-    excess.add(series[first + @hours - 1], 1)
+    invariant excess.is_within(2 * (@hours + first))
+    invariant excess.units() == total(series[first..first + @hours - 1]) - target
+    invariant every done in 0..first { sides[done] == @side(series, done) }
+
+    spec count = 2 * (@hours + first)
+    proof window_slides(series, first, first + @hours - 1)
+    excess.add(series[first + @hours - 1], 1, proof_only(count))
     sides[first] = i8(excess.sign())
-    excess.add(series[first], -1)
+    prove sides[first] == @side(series, first) by { unfold @side(series, first) }
+    excess.add(series[first], -1, proof_only(count + 1))
   }
 }
