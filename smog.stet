@@ -141,19 +141,40 @@ pub fn Archive.alert_count_in_span(
   require place < @shape().places, first_hour <= last_hour < @shape().hours
   claim never panics except [quads.escape_width]
 
+  // The shortcut gives the values' own count, unless a forged file contradicts itself.
+  claim if succeeds { result <= @shape().forecasts }
+  claim if succeeds
+      and @contents.place_values(place) returns values
+      and @find_threshold(threshold) returns index
+      and @contents.alert_counts(place, index) returns counts {
+    spans.is_count(
+      result,
+      spans.hourly_alerts(values, @shape(), threshold),
+      counts,
+      first_hour,
+      last_hour,
+    )
+  }
+
   index = @find_threshold(threshold)
   forecasts = @shape().forecasts
   counts = @contents.alert_counts(place, index)
-  if spans.settled_count(counts[first_hour..last_hour + 1], forecasts) is some(count) {
+  if spans.settled_count(counts, forecasts, first_hour, last_hour) is some(count) {
+    proof if @contents.place_values(place) returns values {
+      spans.settled_count_is_right(
+        count,
+        spans.hourly_alerts(values, @shape(), threshold),
+        counts,
+        first_hour,
+        last_hour,
+      )
+    }
+
     return count
   }
 
   values = @contents.place_values(place)
-  spans.count_above(
-    values[first_hour * forecasts..(last_hour + 1) * forecasts],
-    forecasts,
-    threshold,
-  )
+  spans.count_above(values, @shape(), first_hour, last_hour, threshold)
 }
 
 // Returns that count as a share of the forecasts, from 0 to 1.
@@ -166,6 +187,13 @@ pub fn Archive.alert_probability_in_span(
 ) -> F64 fails UnknownThreshold | Unreadable {
   require place < @shape().places, first_hour <= last_hour < @shape().hours
   claim never panics except [quads.escape_width]
+
+  claim if succeeds {
+    identical(
+      result,
+      F64(@alert_count_in_span(place, first_hour, last_hour, threshold)) / F64(@shape().forecasts),
+    )
+  }
 
   @probabilities[@alert_count_in_span(place, first_hour, last_hour, threshold)]
 }
@@ -195,6 +223,14 @@ pub inline fn Archive.mean_alert_count(self, place: Size, hour: Size, alert: Mea
   require place < @shape().places, hour < @shape().hours
   claim never panics
 
+  claim (fails NoMean) == (@mean_alerts().has(alert) and hour + 1 < alert.hours)
+  claim if succeeds {
+    any index, known in @contents.means.alerts {
+      known == alert
+        and result == @contents.stored_mean_count(place, hour, index) <= @shape().forecasts
+    }
+  }
+
   index = @find_mean_alert(alert)
   if hour < alert.first_hour() { fail NoMean { hour, alert } }
   @contents.mean_count(place, hour, index)
@@ -205,6 +241,10 @@ pub inline fn Archive.mean_alert_probability(self, place: Size, hour: Size, aler
     fails UnknownMeanAlert | NoMean | Unreadable {
   require place < @shape().places, hour < @shape().hours
   claim never panics
+
+  claim if succeeds {
+    identical(result, F64(@mean_alert_count(place, hour, alert)) / F64(@shape().forecasts))
+  }
 
   @probabilities[@mean_alert_count(place, hour, alert)]
 }
@@ -221,18 +261,42 @@ pub fn Archive.mean_alert_count_in_span(
   require place < @shape().places, first_hour <= last_hour < @shape().hours
   claim never panics except [quads.escape_width]
 
+  claim if last_hour + 1 < alert.hours or not @mean_alerts().has(alert) { fails }
+  claim if succeeds { result <= @shape().forecasts }
+  claim if succeeds
+      and @contents.place_values(place) returns values
+      and @find_mean_alert(alert) returns index
+      and @contents.mean_counts(place, index) returns counts {
+    spans.is_count(
+      result,
+      spans.mean_alerts(values, @shape(), alert),
+      counts,
+      first_hour,
+      last_hour,
+    )
+  }
+
   index = @find_mean_alert(alert)
   if last_hour < alert.first_hour() { fail NoMean { hour: last_hour, alert } }
 
   forecasts = @shape().forecasts
-  first = max(first_hour, alert.first_hour())
-  counts =
-    List.filled_by(last_hour + 1 - first, nth => @contents.mean_count(place, first + nth, index))
-  if spans.settled_count(counts, forecasts) is some(count) { return count }
+  counts = @contents.mean_counts(place, index)
+  if spans.settled_count(counts, forecasts, first_hour, last_hour) is some(count) {
+    proof if @contents.place_values(place) returns values {
+      spans.settled_count_is_right(
+        count,
+        spans.mean_alerts(values, @shape(), alert),
+        counts,
+        first_hour,
+        last_hour,
+      )
+    }
+
+    return count
+  }
 
   values = @contents.place_values(place)
-  start = first - alert.first_hour()
-  spans.count_means_above(values[start * forecasts..(last_hour + 1) * forecasts], forecasts, alert)
+  spans.count_means_above(values, @shape(), first_hour, last_hour, alert)
 }
 
 // Returns that count as a share of the forecasts, from 0 to 1.
@@ -246,10 +310,24 @@ pub fn Archive.mean_alert_probability_in_span(
   require place < @shape().places, first_hour <= last_hour < @shape().hours
   claim never panics except [quads.escape_width]
 
+  claim if succeeds {
+    identical(
+      result,
+      F64(@mean_alert_count_in_span(place, first_hour, last_hour, alert)) / F64(@shape().forecasts),
+    )
+  }
+
   @probabilities[@mean_alert_count_in_span(place, first_hour, last_hour, alert)]
 }
 
 inline fn Archive.find_mean_alert(self, alert: MeanAlert) -> Size {
+  claim succeeds == @mean_alerts().has(alert)
+  claim if succeeds {
+    result < @contents.means.alerts.size
+      and @contents.means.alerts[result] == alert
+      and alert.suits(@shape().hours)
+  }
+
   @contents.means.alerts.find_where(known => known == alert) else fail UnknownMeanAlert { alert }
 }
 
@@ -317,6 +395,10 @@ pub fn Archive.mean_episodes(self, place: Size, forecast: Size, alert: MeanAlert
   require place < @shape().places, forecast < @shape().forecasts
   claim never panics except [quads.escape_width]
 
+  claim if succeeds and @history(place, forecast) returns history {
+    are_runs(result, alert.marks(history), history.size)
+  }
+
   _ = @find_mean_alert(alert)
   find_runs(means.alerts_by_hour(alert, @history(place, forecast)), is_above => is_above)
 }
@@ -366,21 +448,32 @@ inline fn find_runs<T>(series: [T], is_above: fn(T) -> Bool) -> List<Episode> {
 pub data Ranking { spread: List<F32>, order: List<u8> }
 
 spec fn Ranking.has_each_once(self, forecasts: Int) -> Bool {
-  @order.size == forecasts <= 255
+  @spread.size == forecasts
+    and @order.size == forecasts <= 255
     and every forecast in 0..forecasts { @order.count_of(u8(forecast)) == 1 }
 }
 
 // Corrects a forecast's value, and moves it to the rank that keeps the spread rising.
 fn Ranking.correct(edit self, forecast: u8, correction: Correction, grid: Grid) {
-  var rank = @order.find(forecast) else panic("an order has every forecast")
+  proved require @has_each_once(@order.size), forecast < @order.size
+
+  claim never panics
+  claim is_permutation(@order, old @order) and @spread.size == @order.size
+
+  prove @order.count_of(forecast) == 1
+  var rank = @order.find(forecast) else never
   value = correction.apply(@spread[rank], grid)
   while rank > 0 and @spread[rank - 1] > value {
+    invariant is_permutation(@order, old @order) and 0 <= rank < @spread.size == @order.size
+
     @spread[rank] = @spread[rank - 1]
     @order.swap(rank, rank - 1)
     rank -= 1
   }
 
   while rank + 1 < @order.size and @spread[rank + 1] < value {
+    invariant is_permutation(@order, old @order) and 0 <= rank < @spread.size == @order.size
+
     @spread[rank] = @spread[rank + 1]
     @order.swap(rank, rank + 1)
     rank += 1
@@ -406,6 +499,8 @@ pub fn Archive.rankings(self, place: Size) -> List<Ranking> fails Unreadable {
   })
 
   @contents.each_correction(place, none, (forecast, hour, correction) => {
+    invariant every ranking in rankings { ranking.has_each_once(@shape().forecasts) }
+
     edit ranking = rankings.get(hour) else fail Unreadable.malformed
     ranking.correct(u8(forecast), correction, @contents.header.grid)
   })

@@ -6,7 +6,7 @@ import ./alert_table { AlertTable }
 import ./corrections { Correction }
 import ./header { Shape }
 import ./means { MeanAlert }
-import ./reading { Span }
+import ./reading { Span, end_of }
 import ./unreadable { Unreadable }
 
 // A file with no mean alerts has an empty one.
@@ -16,10 +16,18 @@ pub type MeanPart {
   corrections: List<Span> = [],  // for each place
 } where tables.size == alerts.size
 
+pub spec fn MeanPart.fits(self, shape: Shape, file_size: Int) -> Bool {
+  (every alert in @alerts { alert.suits(shape.hours) })
+    and (every table in @tables { table.places == shape.places and table.threshold_count == 1 })
+    and every span in @corrections { span.end <= file_size }
+}
+
 pub fn MeanPart.empty() -> MeanPart { MeanPart {} }
 
 // `input` has to be a cursor over the whole file.
 pub fn MeanPart.read(edit input: Cursor, shape: Shape) -> MeanPart {
+  claim if succeeds { result.fits(shape, end_of(old input)) }
+
   var listed = List<MeanAlert>()
   for _ in 0..input.varint_size() {
     listed.push(MeanAlert { hours: input.varint_size(), threshold: F32.from_bits(input.le32()) })
@@ -31,6 +39,9 @@ pub fn MeanPart.read(edit input: Cursor, shape: Shape) -> MeanPart {
 
   var tables = List<AlertTable>()
   for alert in alerts {
+    invariant end_of(input) == end_of(old input)
+    invariant every table in tables { table.places == shape.places and table.threshold_count == 1 }
+
     mean_count = alert.mean_count(shape.hours)
     tables.push(AlertTable.read(edit input, shape.places, mean_count, 1, can_be_short: true))
   }
@@ -54,14 +65,25 @@ pub inline fn MeanPart.each_correction(
   corrections.each_at_place(file[start..end], shape, only, visit)
 }
 
-// Returns how many forecasts' means were above an alert. `nth` is 0 for the first hour with a mean.
+// What a table says of how many forecasts' means were above its alert.
+pub spec fn MeanPart.stored_count(self, file: [u8], index: Int, place: Int, hour: Int) -> Int {
+  alert = @alerts.get(index) else return 0
+  table = @tables.get(index) else return 0
+  table.counts(file, place, hour + 1 - alert.hours, 0).above
+}
+
+// Returns how many forecasts' means were above an alert, at an hour that has a mean.
 pub inline fn MeanPart.count(
   self,
   file: [u8],
   index: Size,
   place: Size,
-  nth: Size,
+  hour: Size,
   forecasts: u8,
 ) -> u8 {
-  @tables[index].tally(file, place, nth, 0, forecasts).above
+  claim if succeeds {
+    result == @stored_count(file, index, place, hour) <= forecasts
+  }
+
+  @tables[index].tally(file, place, hour - @alerts[index].first_hour(), 0, forecasts).above
 }

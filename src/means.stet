@@ -24,7 +24,7 @@ BadMeanAlert is Shown {
   }
 }
 
-internal spec fn MeanAlert.suits(self, hours: Int) -> Bool {
+pub spec fn MeanAlert.suits(self, hours: Int) -> Bool {
   2 <= @hours <= hours and @threshold.is_finite()
 }
 
@@ -54,13 +54,19 @@ pub fn in_order(alerts: [MeanAlert], hours: Size) -> List<MeanAlert> fails BadMe
 pub type Side = i8
 
 // The side of the mean that starts at an hour. Its arithmetic is exact.
-internal spec fn MeanAlert.side(self, series: [F32], first: Int) -> Int {
+pub spec fn MeanAlert.side(self, series: [F32], first: Int) -> Int {
   opaque
   if first < 0 or @hours < 0 or first + @hours > series.size { return 0 }
   (total(series[first..first + @hours]) - @hours * units(@threshold)).sign()
 }
 
-internal spec fn MeanAlert.are_sides(self, sides: [Side], series: [F32]) -> Bool {
+// For each hour, whether it has a mean and that's above the threshold.
+pub spec fn MeanAlert.marks(self, series: [F32]) -> [Bool] {
+  range_list(0, series.size)
+    .map(hour => hour + 1 >= @hours and @side(series, hour + 1 - @hours) > 0)
+}
+
+pub spec fn MeanAlert.are_sides(self, sides: [Side], series: [F32]) -> Bool {
   sides.size == series.size - @hours + 1
     and every first, side in sides { side == @side(series, first) }
 }
@@ -108,9 +114,8 @@ internal simd fn MeanAlert.sides(self, series: [F32]) -> List<Side> {
 pub fn alerts_by_hour(alert: MeanAlert, series: [F32]) -> List<Bool> {
   require 1 <= alert.hours <= series.size
 
-  claim result.size == series.size and every hour, is_above in result {
-    is_above == (hour + 1 >= alert.hours and alert.side(series, hour + 1 - alert.hours) > 0)
-  }
+  claim never panics
+  claim result == alert.marks(series)
 
   sides = alert.sides(series)
   first = alert.first_hour()

@@ -45,6 +45,7 @@ pub type Contents {
     if block is some(streams) { streams.are_in(@file.size) }
   }
   claim if @narrow is some(narrow) { narrow.fits(@header, @file.size) }
+  claim @means.fits(@header.shape, @file.size)
 
 spec fn Streams.are_in(self, size: Int) -> Bool { @spreads.end <= size and @ranks.end <= size }
 
@@ -144,7 +145,7 @@ fn Narrow.read(edit input: Cursor, header: Header) -> Narrow {
   Narrow { decoder, is_narrow, chains }
 }
 
-spec fn end_of(input: Cursor) -> Int { input.position() + input.remaining() }
+pub spec fn end_of(input: Cursor) -> Int { input.position() + input.remaining() }
 
 pub fn Span.read(edit input: Cursor) -> Span {
   claim end_of(input) == end_of(old input) and if succeeds { result.end <= end_of(input) }
@@ -198,12 +199,36 @@ pub fn Contents.alert_counts(self, place: Size, threshold: Size) -> List<u8> {
   List.filled_by(@header.shape.hours, hour => @tally(place, hour, threshold).above)
 }
 
+pub spec fn Contents.stored_mean_count(self, place: Int, hour: Int, index: Int) -> Int {
+  @means.stored_count(@file, index, place, hour)
+}
+
 // Returns how many forecasts' means were above a mean alert, at an hour that has a mean.
 pub inline fn Contents.mean_count(self, place: Size, hour: Size, index: Size) -> u8 {
+  require place < @header.shape.places,
+    index < @means.alerts.size,
+    hour >= @means.alerts[index].hours - 1
+
+  claim if succeeds {
+    result == @stored_mean_count(place, hour, index) <= @header.shape.forecasts
+  }
+
+  @means.count(@file, index, place, hour, u8(@header.shape.forecasts))
+}
+
+// Returns those counts for each hour at a place, with 0 for an hour that has no mean.
+pub fn Contents.mean_counts(self, place: Size, index: Size) -> List<u8> {
   require place < @header.shape.places, index < @means.alerts.size
 
-  nth = hour - @means.alerts[index].first_hour()
-  @means.count(@file, index, place, nth, u8(@header.shape.forecasts))
+  claim never panics
+  claim if succeeds { result.size == @header.shape.hours }
+
+  var counts = List.filled(@header.shape.hours, u8(0))
+  for hour in @means.alerts[index].first_hour()..counts.size {
+    counts[hour] = @mean_count(place, hour, index)
+  }
+
+  counts
 }
 
 const least_jobs = 32
