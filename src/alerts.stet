@@ -125,6 +125,8 @@ pub inline fn Threshold.keep_side(
 
 // Does the same, given the original value.
 pub inline fn Threshold.keep_side_of(self, original: F32, value: F32) -> F32 {
+  claim if not original.is_nan() { @moves_to(@side_of(original), value, result) }
+
   @keep_side(value, 0, i32(original < @value), i32(original <= @value))
 }
 

@@ -10,6 +10,7 @@
 
 import cursor { Cursor }
 import leb128
+import ./alerts { is_no_further }
 import ./grid { Grid }
 import ./header { Shape }
 import ./unreadable { Unreadable }
@@ -28,6 +29,10 @@ pub inline fn Correction.apply(self, rounded: F32, grid: Grid) -> F32 {
 
 // Returns the longest nudge that doesn't pass the original, or else the original itself.
 pub inline fn Correction.toward(original: F32, rounded: F32, grid: Grid) -> Correction {
+  claim if original.is_finite() and rounded.is_finite() {
+    is_no_further(result.apply(rounded, grid), rounded, original)
+  }
+
   count = ((original - rounded) / (nudge_steps * grid.step)).to_int_clamped(-127, 127)
   nudge = Correction.nudge(i8(count))
   nudged = nudge.apply(rounded, grid)

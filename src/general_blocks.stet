@@ -69,7 +69,7 @@ pub fn Draft.new(header: Header, values: [F32], edit alert_rows: List<u8>) -> Dr
 
 // Whether a value is on an original's side of every threshold, and is no further from it than the
 // original's level is.
-spec fn is_own_value(value: F32, original: F32, grid: Grid, thresholds: [Threshold]) -> Bool {
+pub spec fn is_own_value(value: F32, original: F32, grid: Grid, thresholds: [Threshold]) -> Bool {
   alerts.is_no_further(value, grid.value(grid.level(original)), original)
     and every threshold in thresholds { threshold.side_of(value) == threshold.side_of(original) }
 }

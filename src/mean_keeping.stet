@@ -4,6 +4,7 @@
 // values than the last, and the originals themselves are the last resort. So the time is
 // proportional to the hours, whatever the values are.
 
+import ./alerts { is_no_further }
 import ./corrections { Correction }
 import ./grid { Grid }
 import ./means { MeanAlert, Side }
@@ -18,19 +19,51 @@ const exact_rounds = 8
 // A mean alert, and the sides that one forecast's original means are on.
 pub data Goal { alert: MeanAlert, sides: List<Side> }
 
-// Returns the corrected values, which are the rounded ones if none of their means changes side.
-pub fn keep_sides(originals: [F32], rounded: [F32], goals: [Goal], grid: Grid) -> List<F32> {
+pub spec fn are_met(goals: [Goal], series: [F32]) -> Bool {
+  every goal in goals { goal.alert.are_sides(goal.sides, series) }
+}
+
+pub spec fn are_finite(series: [F32]) -> Bool {
+  every value in series { value.is_finite() }
+}
+
+pub spec fn are_between(series: [F32], rounded: [F32], originals: [F32]) -> Bool {
+  series.size == rounded.size == originals.size
+    and every hour, value in series { is_no_further(value, rounded[hour], originals[hour]) }
+}
+
+// Returns the corrected values, or none if no mean of the rounded ones changes side.
+pub fn keep_sides(originals: [F32], rounded: [F32], goals: [Goal], grid: Grid) -> List<F32>? {
   require originals.size == rounded.size
+  proved require are_finite(originals), are_finite(rounded), are_met(goals, originals)
+
+  claim (result is none) == are_met(goals, rounded)
+  claim if result is some(corrected) {
+    are_met(goals, corrected) and are_between(corrected, rounded, originals)
+  }
 
   var values = copy rounded
   for round in 0..least_errors.size + exact_rounds {
+    invariant are_between(values, rounded, originals)
+    invariant if round == 0 { identical(values, rounded) } else { not are_met(goals, rounded) }
+
     var are_kept = true
-    for goal in goals {
+    for index, goal in goals {
+      invariant are_between(values, rounded, originals)
+      invariant if are_kept { are_met(goals[..index], values) }
+      invariant if round == 0 and are_kept {
+        identical(values, rounded)
+      } else {
+        not are_met(goals, rounded)
+      }
+
       sides = goal.alert.sides(values)
       if sides == goal.sides { continue }
 
       are_kept = false
       each_hour_to_move(goal, sides, (hour, direction) => {
+        invariant are_between(values, rounded, originals)
+
         original = originals[hour]
         if round >= least_errors.size {
           values[hour] = original
@@ -40,7 +73,9 @@ pub fn keep_sides(originals: [F32], rounded: [F32], goals: [Goal], grid: Grid) -
       })
     }
 
-    if are_kept { return values }
+    if are_kept {
+      return if round == 0 { none } else { values }
+    }
   }
 
   copy originals

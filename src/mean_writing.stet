@@ -5,15 +5,20 @@
 //   for each alert   an alert table for the hours that have a mean, which counts none as on it
 //   for each place   its corrections, after a varint size. corrections.stet describes them
 
+part proofs/mean_writing
+
 import cursor
 import leb128
 import parallel
 import ./alert_table
-import ./alerts { Tally }
+import ./alerts { Tally, Threshold }
 import ./corrections
+import ./general_blocks { is_own_value }
+import ./grid { Grid }
 import ./header { Header, Shape }
-import ./mean_keeping { Goal }
-import ./means { MeanAlert }
+import ./mean_keeping { Goal, are_between, are_finite, are_met }
+import ./means { MeanAlert, Side }
+import ./writing { find_not_finite }
 
 const most_stretches = 512
 
@@ -22,6 +27,8 @@ type Stretch { rows: List<List<u8>>, corrections: List<u8> = [] }
 
 // The alerts have to be as `means.in_order` returns them, and the values have to be finite.
 pub fn write(header: Header, mean_alerts: [MeanAlert], values: [F32], edit file: List<u8>) {
+  proved require every alert in mean_alerts { alert.suits(header.shape.hours) }
+
   leb128.put(edit file, u64(mean_alerts.size))
   for alert in mean_alerts {
     leb128.put(edit file, u64(alert.hours))
@@ -43,42 +50,146 @@ pub fn write(header: Header, mean_alerts: [MeanAlert], values: [F32], edit file:
   for stretch in stretches { file.extend(stretch.corrections) }
 }
 
-simd fn Stretch.add_place(edit self, header: Header, mean_alerts: [MeanAlert], values: [F32]) {
-  Shape { hours, forecasts, .. } = header.shape
-  var tallies =
-    mean_alerts.map(alert => List.filled(alert.mean_count(hours), Tally { above: 0, on: 0 }))
-  var bytes = List<u8>(), originals = List.filled(hours, F32(0))
-  for forecast in 0..forecasts {
-    means.find_series(values, forecasts, forecast, edit originals)
-    rounded = as_decoded(header, originals)
-    var goals = List<Goal>()
-    for index, alert in mean_alerts {
-      // Corrected values are between these, so they can't reach the threshold either.
-      if are_below(originals, rounded, alert.threshold) { continue }
+fn Stretch.add_place(edit self, header: Header, mean_alerts: [MeanAlert], values: [F32]) {
+  proved require every alert in mean_alerts { alert.suits(header.shape.hours) }
 
-      sides = alert.sides(originals)
-      for nth, edit tally in tallies[index] { tally.above += u8(sides[nth] > 0) }
-      goals.push(Goal { alert, sides })
-    }
+  if find_not_finite(values) is not none { panic("the blocks refuse a value that isn't finite") }
 
-    if goals.is_empty() { continue }
-
-    corrected = mean_keeping.keep_sides(originals, rounded, goals, header.grid)
-    if corrected != rounded {
-      corrections.write(u8(forecast), originals, rounded, corrected, header.grid, edit bytes)
-    }
+  var bytes = List<u8>()
+  for index, series in count_and_correct(header, mean_alerts, values, edit bytes) {
+    alert_table.write_short(series, edit @rows[index])
   }
 
   cursor.put_length_prefixed(edit @corrections, bytes)
+}
 
-  for index, series in tallies { alert_table.write_short(series, edit @rows[index]) }
+// Returns a place's tallies for each alert, and appends its corrections.
+simd fn count_and_correct(
+  header: Header,
+  mean_alerts: [MeanAlert],
+  values: [F32],
+  edit out: List<u8>,
+) -> List<List<Tally>> {
+  require values.size == header.shape.hours * header.shape.forecasts
+  proved require are_finite(values), every alert in mean_alerts { alert.suits(header.shape.hours) }
+
+  claim are_tallies(result, mean_alerts, values, header.shape, header.shape.forecasts)
+
+  Shape { hours, forecasts, .. } = header.shape
+  var tallies =
+    mean_alerts.map(alert => List.filled(alert.mean_count(hours), Tally { above: 0, on: 0 }))
+  var originals = List.filled(hours, F32(0))
+  for forecast in 0..forecasts {
+    invariant originals.size == hours
+      and are_tallies(tallies, mean_alerts, values, header.shape, forecast)
+
+    means.find_series(values, forecasts, forecast, edit originals)
+    rounded = as_decoded(header, originals)
+    corrected = add_forecast(header, mean_alerts, originals, rounded, edit tallies) else continue
+    corrections.write(u8(forecast), originals, rounded, corrected, header.grid, edit out)
+  }
+
+  tallies
+}
+
+// Whether each alert has, for each of a place's means, how many of the first forecasts are above
+// it.
+spec fn are_tallies(
+  tallies: [List<Tally>],
+  mean_alerts: [MeanAlert],
+  values: [F32],
+  shape: Shape,
+  forecasts: Int,
+) -> Bool {
+  tallies.size == mean_alerts.size and every index, alert in mean_alerts {
+    tallies[index].size == shape.hours - alert.hours + 1 and every first, tally in tallies[index] {
+      tally.above == range_list(0, forecasts).count(
+        forecast => alert.side(
+          means.series_of(values, shape.hours, shape.forecasts, forecast),
+          first,
+        ) > 0
+      )
+    }
+  }
+}
+
+// Adds a forecast to the tallies. It returns its corrected values, or none if it needs none.
+inline fn add_forecast(
+  header: Header,
+  mean_alerts: [MeanAlert],
+  originals: [F32],
+  rounded: [F32],
+  edit tallies: [List<Tally>],
+) -> List<F32>? {
+  require rounded.size == originals.size, tallies.size == mean_alerts.size
+  proved require are_finite(originals), are_own_values(rounded, originals, header)
+  proved require every index, alert in mean_alerts {
+    alert.suits(originals.size) and tallies[index].size == originals.size - alert.hours + 1
+  }
+
+  claim every index, alert in mean_alerts {
+    is_counted(tallies[index], (old tallies)[index], alert, originals)
+  }
+
+  // The forecast keeps all of its promises, and is only corrected if a mean would change side.
+  claim (result is none) == keeps_sides(rounded, originals, mean_alerts)
+  claim if result is some(corrected) {
+    keeps_sides(corrected, originals, mean_alerts) and are_own_values(corrected, originals, header)
+  }
+
+  var goals = List<Goal>()
+  for index, alert in mean_alerts {
+    invariant every at, own in mean_alerts {
+      if at < index {
+        is_counted(tallies[at], (old tallies)[at], own, originals)
+      } else {
+        tallies[at] == (old tallies)[at]
+      }
+    }
+
+    invariant are_goals(goals, mean_alerts[..index], originals, rounded)
+
+    // Corrected values are between these, so they can't reach the threshold either.
+    if are_below(originals, rounded, alert.threshold) {
+      proof low_means_are_kept(alert, originals, rounded, originals)
+      continue
+    }
+
+    sides = alert.sides(originals)
+    add_sides(sides, edit tallies[index])
+    goals.push(Goal { alert, sides })
+  }
+
+  proof goals_keep_sides(goals, mean_alerts, rounded, rounded, originals)
+  if goals.is_empty() { return none }
+
+  corrected = mean_keeping.keep_sides(originals, rounded, goals, header.grid) else return none
+  proof goals_keep_sides(goals, mean_alerts, corrected, rounded, originals)
+  proof corrected_values_are_own(corrected, rounded, originals, header)
+  corrected
+}
+
+inline fn add_sides(sides: [Side], edit tallies: [Tally]) {
+  require sides.size == tallies.size
+
+  claim every nth, tally in tallies {
+    tally.above == (old tallies)[nth].above + Int(sides[nth] > 0)
+  }
+
+  for nth, edit tally in tallies { tally.above += u8(sides[nth] > 0) }
 }
 
 inline fn are_below(originals: [F32], rounded: [F32], threshold: F32) -> Bool {
   require originals.size == rounded.size
 
+  claim if result { is_out_of_reach(threshold, originals, rounded) }
+
   var reached: u32 = 0
   for hour, original in originals {
+    invariant if reached == 0 {
+      is_out_of_reach(threshold, originals[..hour], rounded[..hour])
+    }
+
     reached |= u32(original >= threshold) | u32(rounded[hour] >= threshold)
   }
 
@@ -87,10 +198,19 @@ inline fn are_below(originals: [F32], rounded: [F32], threshold: F32) -> Bool {
 
 // Returns the values that either kind of block gives for some originals.
 simd fn as_decoded(header: Header, originals: [F32]) -> List<F32> {
+  proved require are_finite(originals)
+
+  claim are_own_values(result, originals, header)
+
   grid = header.grid
   var values = originals.map(original => grid.value(grid.level(original)))
-  for threshold in header.thresholds {
+  proof rounding_starts_values(values, originals, grid)
+  for index, threshold in header.thresholds {
+    invariant are_own_so_far(values, originals, grid, header.thresholds[..index])
+
+    spec before = values
     for i, original in originals { values[i] = threshold.keep_side_of(original, values[i]) }
+    proof next_threshold(values, before, originals, grid, header.thresholds, index)
   }
 
   values

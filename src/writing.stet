@@ -43,6 +43,7 @@ pub fn write(
   mean_alerts: [MeanAlert] = [],
 ) -> List<u8> fails Refused {
   require header.shape.value_count() == values.size
+  proved require every alert in mean_alerts { alert.suits(header.shape.hours) }
 
   block_version: envelope.Version = if narrow_model is none { 1 } else { 2 }
   var file = envelope.start(if mean_alerts.is_empty() { block_version } else { 3 })
@@ -116,7 +117,7 @@ fn Stretch.new(
   stretch
 }
 
-simd fn find_not_finite(values: [F32]) -> Size? {
+pub simd fn find_not_finite(values: [F32]) -> Size? {
   claim (result is none) == every value in values { value.is_finite() }
 
   for at, value in values {
