@@ -14,6 +14,7 @@ import ./src/header { Header }
 import ./src/means
 import ./src/narrow/quads
 import ./src/reading { Contents }
+import ./src/reranking
 import ./src/sampling
 import ./src/spans
 import ./src/unreadable
@@ -461,25 +462,8 @@ fn Ranking.correct(edit self, forecast: u8, correction: Correction, grid: Grid) 
   claim is_permutation(@order, old @order) and @spread.size == @order.size
 
   prove @order.count_of(forecast) == 1
-  var rank = @order.find(forecast) else never
-  value = correction.apply(@spread[rank], grid)
-  while rank > 0 and @spread[rank - 1] > value {
-    invariant is_permutation(@order, old @order) and 0 <= rank < @spread.size == @order.size
-
-    @spread[rank] = @spread[rank - 1]
-    @order.swap(rank, rank - 1)
-    rank -= 1
-  }
-
-  while rank + 1 < @order.size and @spread[rank + 1] < value {
-    invariant is_permutation(@order, old @order) and 0 <= rank < @spread.size == @order.size
-
-    @spread[rank] = @spread[rank + 1]
-    @order.swap(rank, rank + 1)
-    rank += 1
-  }
-
-  @spread[rank] = value
+  rank = @order.find(forecast) else never
+  reranking.change_value(edit @spread, edit @order, rank, correction.apply(@spread[rank], grid))
 }
 
 // Returns a place's spread and rank order for each hour.

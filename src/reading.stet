@@ -221,7 +221,16 @@ pub fn Contents.mean_counts(self, place: Size, index: Size) -> List<u8> {
   require place < @header.shape.places, index < @means.alerts.size
 
   claim never panics
-  claim if succeeds { result.size == @header.shape.hours }
+  claim if succeeds {
+    result.size == @header.shape.hours and every hour, count in result {
+      count
+        == if hour + 1 < @means.alerts[index].hours {
+          0
+        } else {
+          @stored_mean_count(place, hour, index)
+        }
+    }
+  }
 
   var counts = List.filled(@header.shape.hours, u8(0))
   for hour in @means.alerts[index].first_hour()..counts.size {
