@@ -142,8 +142,9 @@ pub fn Archive.alert_count_in_span(
   require place < @shape().places, first_hour <= last_hour < @shape().hours
   claim never panics except [quads.escape_width]
 
-  // The shortcut gives the values' own count, unless a forged file contradicts itself.
   claim if succeeds { result <= @shape().forecasts }
+
+  // The shortcut gives the values' own count, unless a forged file contradicts itself.
   claim if succeeds
       and @contents.place_values(place) returns values
       and @find_threshold(threshold) returns index

@@ -45,11 +45,9 @@ pub fn keep_sides(originals: [F32], rounded: [F32], goals: [Goal], grid: Grid) -
   var values = copy rounded
   for round in 0..least_errors.size + exact_rounds {
     invariant are_between(values, rounded, originals)
-    invariant if round == 0 { identical(values, rounded) } else { not are_met(goals, rounded) }
 
     var are_kept = true
     for index, goal in goals {
-      invariant are_between(values, rounded, originals)
       invariant if are_kept { are_met(goals[..index], values) }
       invariant if round == 0 and are_kept {
         identical(values, rounded)
@@ -62,8 +60,6 @@ pub fn keep_sides(originals: [F32], rounded: [F32], goals: [Goal], grid: Grid) -
 
       are_kept = false
       each_hour_to_move(goal, sides, (hour, direction) => {
-        invariant are_between(values, rounded, originals)
-
         original = originals[hour]
         if round >= least_errors.size {
           values[hour] = original

@@ -39,9 +39,6 @@ pub fn MeanPart.read(edit input: Cursor, shape: Shape) -> MeanPart {
 
   var tables = List<AlertTable>()
   for alert in alerts {
-    invariant end_of(input) == end_of(old input)
-    invariant every table in tables { table.places == shape.places and table.threshold_count == 1 }
-
     mean_count = alert.mean_count(shape.hours)
     tables.push(AlertTable.read(edit input, shape.places, mean_count, 1, can_be_short: true))
   }

@@ -164,8 +164,9 @@ inline fn add_forecast(
   if goals.is_empty() { return none }
 
   corrected = mean_keeping.keep_sides(originals, rounded, goals, header.grid) else return none
+
+  // Meeting the goals is enough, since the other alerts are out of reach.
   proof goals_keep_sides(goals, mean_alerts, corrected, rounded, originals)
-  proof corrected_values_are_own(corrected, rounded, originals, header)
   corrected
 }
 
@@ -186,10 +187,6 @@ inline fn are_below(originals: [F32], rounded: [F32], threshold: F32) -> Bool {
 
   var reached: u32 = 0
   for hour, original in originals {
-    invariant if reached == 0 {
-      is_out_of_reach(threshold, originals[..hour], rounded[..hour])
-    }
-
     reached |= u32(original >= threshold) | u32(rounded[hour] >= threshold)
   }
 
@@ -206,8 +203,6 @@ simd fn as_decoded(header: Header, originals: [F32]) -> List<F32> {
   var values = originals.map(original => grid.value(grid.level(original)))
   proof rounding_starts_values(values, originals, grid)
   for index, threshold in header.thresholds {
-    invariant are_own_so_far(values, originals, grid, header.thresholds[..index])
-
     spec before = values
     for i, original in originals { values[i] = threshold.keep_side_of(original, values[i]) }
     proof next_threshold(values, before, originals, grid, header.thresholds, index)

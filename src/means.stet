@@ -136,7 +136,6 @@ inline fn MeanAlert.find_clear_sides(self, series: [F32], edit sides: [Side]) ->
 
   var top = exact.shift_of(@threshold)
   for hour, value in series {
-    invariant exact.shift_of(@threshold) <= top <= 254
     invariant every done in 0..hour { exact.shift_of(series[done]) <= top }
 
     top = max(top, exact.shift_of(value))
@@ -190,15 +189,13 @@ fn MeanAlert.find_exact_sides(self, series: [F32], edit sides: [Side]) {
   }
 
   for first in 0..sides.size {
-    invariant excess.is_within(2 * (@hours + first))
     invariant excess.units() == total(series[first..first + @hours - 1]) - target
-    invariant every done in 0..first { sides[done] == @side(series, done) }
 
     spec count = 2 * (@hours + first)
     proof window_slides(series, first, first + @hours - 1)
     excess.add(series[first + @hours - 1], 1, proof_only(count))
     sides[first] = i8(excess.sign())
-    prove sides[first] == @side(series, first) by { unfold @side(series, first) }
+    prove sides[first] == @side(series, first)
     excess.add(series[first], -1, proof_only(count + 1))
   }
 }

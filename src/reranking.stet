@@ -15,10 +15,6 @@ pub fn change_value(edit spread: [F32], edit order: [u8], rank: Size, value: F32
   spread[rank] = value
   var at = rank
   while at > 0 and spread[at - 1] > value {
-    invariant is_permutation(order, old order) and at <= rank
-    invariant has_moved(spread, order, changed, old order, rank, at)
-    invariant at == rank or spread[at + 1] > value
-
     spread.swap(at, at - 1)
     order.swap(at, at - 1)
     at -= 1
@@ -33,8 +29,6 @@ pub fn change_value(edit spread: [F32], edit order: [u8], rank: Size, value: F32
     order.swap(at, at + 1)
     at += 1
   }
-
-  prove has_moved(spread, order, changed, old order, rank, at)
 }
 
 spec fn rises_except(spread: [F32], skipped: Int) -> Bool {

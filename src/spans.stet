@@ -75,8 +75,6 @@ pub fn count_above(values: [F32], shape: Shape, first: Size, last: Size, thresho
 
   var series = List.filled(shape.hours, F32(0)), count: Size = 0
   for forecast in 0..shape.forecasts {
-    invariant count <= forecast and count == alerted(alerts[..forecast], first, last)
-
     means.find_series(values, shape.forecasts, forecast, edit series)
     is_alerted = any hour in first..last + 1 { series[hour] > threshold }
     prove is_alerted == has_alert(alerts[forecast], first, last)

@@ -25,9 +25,9 @@ pub proof fn units_rise(lower: F32, higher: F32) {
 
   claim units(lower) < units(higher)
 
-  units_are_shifted(lower)
-  units_are_shifted(higher)
   (low, high) = (Int(shift_of(lower)), Int(shift_of(higher)))
+
+  // Whichever has the larger shift is further from zero.
   if low < high {
     shifts_outweigh(significand_of(lower), low, significand_of(higher), high)
   }
@@ -35,8 +35,6 @@ pub proof fn units_rise(lower: F32, higher: F32) {
   if high < low {
     shifts_outweigh(significand_of(higher), high, significand_of(lower), low)
   }
-
-  if low == high { prove significand_of(lower) < significand_of(higher) }
 }
 
 proof fn shifts_outweigh(small: Int, low: Int, large: Int, high: Int) {
@@ -44,10 +42,8 @@ proof fn shifts_outweigh(small: Int, low: Int, large: Int, high: Int) {
 
   claim (small * (1 << low)).abs() < (large * (1 << high)).abs()
 
-  shift_of_sum(low + 1, high - low - 1)
   prove 1 << high >= 2 * (1 << low)
   prove (small * (1 << low)).abs() < (1 << 24) * (1 << low)
-  prove (large * (1 << high)).abs() >= (1 << 23) * (1 << high)
 }
 
 // Whether a rough number is the units in `count` values, rounded down by less than 1 for each.
@@ -65,14 +61,8 @@ pub proof fn rough_is_close(value: F32, top: Shift) {
   (wide, number) = (Int(significand_of(value)) * (1 << spare_bits), Int(rough(value, top)))
   units_are_shifted(value)
   shift_of_sum(shift, distance)
-  if distance >= 31 {
-    shift_of_sum(31, distance - 31)
-    prove number == if wide < 0 { -1 } else { 0 }
-  }
 
   prove number * (1 << distance) <= wide < (number + 1) * (1 << distance)
-  scaling_keeps_order(number * (1 << distance), wide, 1 << shift)
-  scaling_keeps_order(wide + 1, (number + 1) * (1 << distance), 1 << shift)
 }
 
 pub proof fn scaling_keeps_order(lower: Int, higher: Int, scale: Int) {

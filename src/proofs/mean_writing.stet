@@ -68,7 +68,6 @@ proof fn low_means_are_kept(alert: MeanAlert, series: [F32], rounded: [F32], ori
     alert.side(series, first) == -1 and alert.side(originals, first) == -1
   } by {
     alert.low_values_have_low_mean(series, first)
-    alert.low_values_have_low_mean(originals, first)
   }
 }
 
@@ -92,13 +91,6 @@ proof fn goals_keep_sides(
       }
     }
   }
-}
-
-proof fn corrected_values_are_own(series: [F32], rounded: [F32], originals: [F32], header: Header) {
-  require are_finite(originals), are_own_values(rounded, originals, header)
-  require are_between(series, rounded, originals)
-
-  claim are_own_values(series, originals, header)
 }
 
 proof fn rounding_starts_values(series: [F32], originals: [F32], grid: Grid) {

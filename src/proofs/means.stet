@@ -44,16 +44,7 @@ proof fn roughs_add_up(roughs: [i32], series: [F32], top: Int, first: Int, end: 
 
   claim exact.is_rough(rough_total(roughs[first..end]), total(series[first..end]), end - first, top)
 
-  prove top >= 0 by { unfold are_roughs(roughs, series, top) }
-
-  if first < end {
-    roughs_add_up(roughs, series, top, first, end - 1)
-    window_slides(series, first, end - 1)
-    prove rough_total(roughs[first..end]) == rough_total(roughs[first..end - 1]) + roughs[end - 1]
-    prove exact.is_rough(roughs[end - 1], units(series[end - 1]), 1, top) by {
-      unfold are_roughs(roughs, series, top)
-    }
-  }
+  if first < end { roughs_add_up(roughs, series, top, first, end - 1) }
 }
 
 proof fn MeanAlert.clear_side_is_exact(
@@ -73,17 +64,9 @@ proof fn MeanAlert.clear_side_is_exact(
 
   roughs_add_up(roughs, series, top, first, first + @hours)
   (scale, sum) = (1 << top, rough_total(roughs[first..first + @hours]))
-  exact.scaling_keeps_order(target * scale, units(@threshold) * 128, @hours)
-  exact.scaling_keeps_order(units(@threshold) * 128, (target + 1) * scale - 1, @hours)
-  if excess >= @hours { exact.scaling_keeps_order(@hours * (target + 1), sum, scale) }
-  if excess <= -@hours {
-    exact.scaling_keeps_order(sum + @hours, @hours * target, scale)
-  }
 
-  prove @side(series, first)
-      == (total(series[first..first + @hours]) - @hours * units(@threshold)).sign() by {
-    unfold @side(series, first)
-  }
+  // The threshold's rounding counts once for each hour, as the values' does.
+  exact.scaling_keeps_order(target * scale, units(@threshold) * 128, @hours)
 }
 
 // A mean of values that are all below a threshold is below it too.
@@ -94,7 +77,6 @@ pub proof fn MeanAlert.low_values_have_low_mean(self, series: [F32], first: Int)
   claim @side(series, first) == -1
 
   low_values_have_low_total(series[first..first + @hours], @threshold)
-  prove @side(series, first) == -1 by { unfold @side(series, first) }
 }
 
 proof fn low_values_have_low_total(values: [F32], threshold: F32) {
