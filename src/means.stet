@@ -122,6 +122,28 @@ pub fn alerts_by_hour(alert: MeanAlert, series: [F32]) -> List<Bool> {
   List.filled_by(series.size, hour => hour >= first and sides[hour - first] > 0)
 }
 
+// Returns whether that's so at any hour from `first` to `last`. It only adds up the hours it needs.
+pub fn is_ever_above(alert: MeanAlert, series: [F32], first: Size, last: Size) -> Bool {
+  require first <= last < series.size, 1 <= alert.hours <= last + 1
+
+  claim never panics
+  claim result == any hour in first..last + 1 { alert.marks(series)[hour] }
+
+  start = max(first - alert.first_hour(), 0)
+  sides = alert.sides(series[start..last + 1])
+  prove every nth, side in sides {
+    (side > 0) == alert.marks(series)[start + nth + alert.hours - 1]
+  } by {
+    alert.slice_has_same_side(series, start, last + 1, nth)
+  }
+
+  prove every hour in max(first, alert.hours - 1)..last + 1 {
+    alert.marks(series)[hour] == (sides[hour + 1 - alert.hours - start] > 0)
+  }
+
+  sides.any(side => side > 0)
+}
+
 // A sum of this many rough values fits in an Int.
 const most_rough_hours = 1 << 30
 

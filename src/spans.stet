@@ -93,7 +93,7 @@ pub fn count_means_above(
   alert: MeanAlert,
 ) -> Size {
   require first <= last < shape.hours, values.size == shape.hours * shape.forecasts
-  require 1 <= alert.hours <= shape.hours
+  require 1 <= alert.hours <= last + 1
 
   spec alerts = mean_alerts(values, shape, alert)
 
@@ -105,8 +105,7 @@ pub fn count_means_above(
     invariant count <= forecast and count == alerted(alerts[..forecast], first, last)
 
     means.find_series(values, shape.forecasts, forecast, edit series)
-    is_above = means.alerts_by_hour(alert, series)
-    is_alerted = any hour in first..last + 1 { is_above[hour] }
+    is_alerted = means.is_ever_above(alert, series, first, last)
     prove is_alerted == has_alert(alerts[forecast], first, last)
     count += Int(is_alerted)
   }
