@@ -48,7 +48,7 @@ Rules 1 to 8 hold for a file with mean alerts too.
   needn't be multiples of the step. All others come back as they would without mean alerts.
 - A value that wasn't negative never comes back negative.
 - A value that rounding would take onto or across a threshold comes back as the nearest F32 on its
-  own side, such as 50.000004.
+  own side, such as 50.000004. A mean alert can move it from there toward its original.
 - A value more than 65,536 steps from zero comes back exactly. A zero's sign isn't kept.
 - Forecasts that decode to the same value can be in any order in a rank order, whichever was higher.
   That order can differ between narrow and general blocks.
