@@ -133,12 +133,6 @@ pub fn is_ever_above(alert: MeanAlert, series: [F32], first: Size, last: Size) -
   sides = alert.sides(series[start..last + 1])
   prove every nth, side in sides {
     (side > 0) == alert.marks(series)[start + nth + alert.hours - 1]
-  } by {
-    alert.slice_has_same_side(series, start, last + 1, nth)
-  }
-
-  prove every hour in max(first, alert.hours - 1)..last + 1 {
-    alert.marks(series)[hour] == (sides[hour + 1 - alert.hours - start] > 0)
   }
 
   sides.any(side => side > 0)

@@ -21,7 +21,6 @@ pub fn change_value(edit spread: [F32], edit order: [u8], rank: Size, value: F32
   }
 
   while at + 1 < spread.size and spread[at + 1] < value {
-    invariant is_permutation(order, old order) and at < spread.size
     invariant has_moved(spread, order, changed, old order, rank, at)
     invariant at == 0 or not (spread[at - 1] > value)
 

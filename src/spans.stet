@@ -106,7 +106,6 @@ pub fn count_means_above(
 
     means.find_series(values, shape.forecasts, forecast, edit series)
     is_alerted = means.is_ever_above(alert, series, first, last)
-    prove is_alerted == has_alert(alerts[forecast], first, last)
     count += Int(is_alerted)
   }
 

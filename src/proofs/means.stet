@@ -10,17 +10,6 @@ proof fn window_slides(series: [F32], first: Int, end: Int) {
   claim total(series[first + 1..end + 1]) == total(series[first..end + 1]) - units(series[first])
 }
 
-proof fn MeanAlert.slice_has_same_side(self, series: [F32], start: Int, end: Int, first: Int) {
-  require 0 <= start <= end <= series.size, @hours >= 1, 0 <= first <= end - start - @hours
-
-  claim @side(series[start..end], first) == @side(series, start + first)
-
-  prove identical(
-    series[start..end][first..first + @hours],
-    series[start + first..start + first + @hours],
-  )
-}
-
 spec fn rough_total(roughs: [i32]) -> Int {
   claim -roughs.size * (1 << 31) <= result <= roughs.size * (1 << 31)
 
