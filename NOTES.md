@@ -1,7 +1,10 @@
 # Notes
 
 ## Open questions about the spec
-There are none.
+- Is it enough that a copy only gets lighter once its limit is more than twice the archive's? I took
+  a copy's limit to be measured from the original forecasts, as rule 3 says. The archive's values
+  can already be out by its own limit, so only the rest of the new one is left for rounding. A copy
+  of a file at 0.5 with a limit of 1 has the same values, and is 5 bytes larger.
 
 ## Rules that must always hold
 1. At every place and hour, each forecast stays on its original side of every alert threshold.
@@ -17,8 +20,12 @@ There are none.
    every mean alert.
 10. Every count, probability and episode for a mean alert or a span is exactly what the original
     forecasts gave.
+11. A copy gives the same counts, probabilities and episodes as the file that it was made from, for
+    hourly thresholds, mean alerts and spans.
+12. Making a copy changes no answer of the archive that it was made from.
 
-Rules 1 to 8 hold for a file with mean alerts too.
+Rules 1 to 8 hold for a file with mean alerts too. They all hold for a copy, and for a copy of a
+copy, whose originals are still the forecasts that were first encoded. Rule 8 covers making one.
 
 ## Other rules that a user would notice
 - A value or a mean that equals a threshold is on a third side. One that was below, on or above the
@@ -43,7 +50,7 @@ Rules 1 to 8 hold for a file with mean alerts too.
   left out, and a span with no others fails. One that's empty or goes past the end panics.
 - A program that gives no mean alerts compiles as it did, and gets the same bytes.
 - A value comes back as the nearest multiple of a step, which is twice the error limit or up to 1%
-  less. The step can be smaller still for a limit under 1e-38 or over 6e29.
+  less. The step can be smaller still for a limit under 1e-38 or over 6e29, or in a copy.
 - Where that would change the side of one of a forecast's means at a place, its values at that place
   needn't be multiples of the step. All others come back as they would without mean alerts.
 - A value that wasn't negative never comes back negative.
@@ -64,3 +71,17 @@ Rules 1 to 8 hold for a file with mean alerts too.
   Also, the lowest can't move more than about 127 steps in an hour, or any value be more than about
   65,000 steps from zero.
 - The same input gives the same bytes on any number of cores.
+- A copy has its archive's shape, thresholds and mean alerts, and gives the new limit as its own. A
+  limit that's smaller than the archive's, or isn't finite, is refused with a reason.
+- Any file that opens can be copied. If `decode` fails, copying fails in the same way.
+- A copy's values are what encoding the archive's values would give, with the new limit less the
+  archive's. So the rules above on values, blocks and versions apply to that difference, and what
+  they call an original is the archive's value.
+- A copy keeps the archive's values if that wouldn't give a larger step, or would give a larger file.
+  So it's never more than 5 bytes larger. With the archive's own limit, it has the same bytes.
+- It also keeps them if a forged file has infinite values, or counts that its values contradict.
+- It also keeps them if rounding them again would break rule 8. That's when the places, times the
+  hours, times the alerts are more than 16 times `max_values`, plus a million. A threshold is one
+  alert, and a mean alert is one for each forecast.
+- A copy whose limit isn't the one that its values were last rounded with is in version 4, which
+  puts its limit in front of a file in an earlier version.
