@@ -75,7 +75,7 @@ pub fn open(take file: List<u8>, max_values: Size = system.default_decode_limit)
 
 pub fn Archive.shape(self) -> Shape { @contents.header.shape }
 
-pub fn Archive.error_limit(self) -> F32 { @contents.header.error_limit }
+pub fn Archive.error_limit(self) -> F32 { @contents.error_limit }
 
 // Returns the alert thresholds in rising order, without repeats.
 pub fn Archive.thresholds(self) -> List<F32> {

@@ -401,12 +401,39 @@ test "a refusal says why" {
   file = sample_file()
   body = file[..file.size - 4]
   expect open(copy "GRIB".bytes) fails Unreadable.not_an_ensemble
-  expect open(concat(["SMOG", [u8(4)], file[5..]])) fails Unreadable.unknown_version(4)
+  expect open(concat(["SMOG", [u8(5)], file[5..]])) fails Unreadable.unknown_version(5)
   expect open(file + [0]) fails Unreadable.wrong_checksum
   expect open(resealed(body + [0])) fails Unreadable.malformed
   expect open(resealed(body[..body.size - 1])) fails Unreadable.malformed
   expect open(file, max_values: 169) fails Unreadable.too_many_values
   expect open(file, max_values: 170) succeeds
+}
+
+test "version 4 gives a file a larger error limit, and changes nothing else" {
+  file = sample_file()
+  wider = envelope.with_error_limit(file, 0.3)
+  expect wider[..10] == concat(["SMOG", [u8(4), 0x9a, 0x99, 0x99, 0x3e, file[4]]])
+  expect open(wider).error_limit() == 0.3 and open(wider).decode() == open(file).decode()
+  expect open(wider).contents.file_with_limit(0.4) == envelope.with_error_limit(file, 0.4)
+  expect open(file).contents.file_with_limit(0.25) == file
+}
+
+test "a file in version 4 is refused if its limit or its earlier version makes no sense" {
+  file = sample_file()
+  for limit in [F32(0.2), -1.0, F32.nan(), F32.infinity()] {
+    expect open(envelope.with_error_limit(file, limit)) fails Unreadable.malformed
+  }
+
+  var body = envelope.with_error_limit(file, 0.3)
+  body.truncate(body.size - 4)
+  for size in 5..11 {
+    expect open(resealed(body[..size])) fails Unreadable.malformed
+  }
+
+  for version in [u8(0), 4, 5] {
+    body[9] = version
+    expect open(resealed(body)) fails Unreadable.malformed
+  }
 }
 
 test "a shape with more values than any list could hold is refused" {

@@ -4,6 +4,13 @@
 //   1 byte      the format's version
 //   the body
 //   4 bytes     the CRC-32 of all that's before it, little-endian
+//
+// Version 4 is for a copy, whose values have more error than their last rounding gave them. Its
+// body is:
+//
+//   4 bytes     the copy's error limit, as a little-endian F32
+//   1 byte      an earlier version
+//   a body in that version, whose header has the limit of the last rounding
 
 import crc
 import cursor { Cursor }
@@ -11,12 +18,23 @@ import ./unreadable { Unreadable }
 
 const magic = "SMOG"
 
-pub type Version = u8 where 1 <= it <= 3
+pub type Version = u8 where 1 <= it <= 4
 
 // Returns the start of a file. Append the body to it, and then call `seal`.
 pub fn start(version: Version = 1) -> List<u8> { concat([magic, [version]]) }
 
 pub fn seal(edit file: List<u8>) { file.put_le32(crc.crc32(0, file)) }
+
+// Returns a file that `open` accepts in version 4, with this error limit.
+pub fn with_error_limit(file: [u8], error_limit: F32) -> List<u8> {
+  earlier_version_at = if file[magic.size] == 4 { magic.size + 5 } else { magic.size }
+  var wrapped = start(4)
+  wrapped.reserve(file.size)
+  wrapped.put_le32(error_limit.bits())
+  wrapped.extend(file[earlier_version_at..file.size - 4])
+  seal(edit wrapped)
+  wrapped
+}
 
 // Returns the version, and a cursor over the body whose positions are counted from the file's
 // start.

@@ -3,7 +3,7 @@
 //   varint      places
 //   varint      hours
 //   1 byte      forecasts
-//   4 bytes     the error limit, as a little-endian F32
+//   4 bytes     the error limit that the values are rounded with, as a little-endian F32
 //   varint      how many thresholds there are
 //   4 bytes     for each threshold, in rising order
 

@@ -32,6 +32,7 @@ type Narrow { decoder: lane_coding.Decoder, is_narrow: List<Bool>, chains: List<
 pub type Contents {
   file: List<u8>,
   pub readonly header: Header,
+  pub readonly error_limit: F32,  // from the originals, so a copy's can be more than its header's
   spread_decoder: entropy.Decoder,
   rank_decoder: entropy.Decoder,
   alerts: AlertTable,
@@ -40,6 +41,7 @@ pub type Contents {
   pub readonly means: MeanPart,
 } where alerts.places == header.shape.places and alerts.threshold_count == header.thresholds.size
   claim @header.shape.places * @header.shape.hours * @header.shape.forecasts <= 1 << 56
+  claim @error_limit.is_finite() and @error_limit >= @header.error_limit
   claim @general_blocks.size == @header.block_count()
   claim every block in @general_blocks {
     if block is some(streams) { streams.are_in(@file.size) }
@@ -65,7 +67,16 @@ pub fn Contents.read(take file: List<u8>, max_values: Size) -> Contents fails Un
 
 fn read_parts(take file: List<u8>, max_values: Size) -> Contents {
   var (version, input) = envelope.open(file)
+  var copy_limit: F32? = none
+  if version == 4 {
+    copy_limit = F32.from_bits(input.le32())
+    version = envelope.Version.of(input.u8()) else fail Unreadable.malformed
+  }
+
   header = Header.read(edit input)
+  error_limit = copy_limit else header.error_limit
+  if not error_limit.is_finite() or error_limit < header.error_limit { fail Unreadable.malformed }
+
   value_count = header.shape.value_count() else fail Unreadable.malformed
   if max(value_count, cost_of_hours(header.shape)) > max_values { fail Unreadable.too_many_values }
 
@@ -96,7 +107,24 @@ fn read_parts(take file: List<u8>, max_values: Size) -> Contents {
 
   means = if version == 3 { MeanPart.read(edit input, header.shape) } else { MeanPart.empty() }
   if not input.is_at_end() { fail Unreadable.malformed }
-  Contents { file, header, spread_decoder, rank_decoder, alerts, general_blocks, narrow, means }
+  Contents {
+    file,
+    header,
+    error_limit,
+    spread_decoder,
+    rank_decoder,
+    alerts,
+    general_blocks,
+    narrow,
+    means,
+  }
+}
+
+// Returns the bytes of a file that only differs from this one in having a larger error limit.
+pub fn Contents.file_with_limit(self, error_limit: F32) -> List<u8> {
+  require error_limit.is_finite(), error_limit >= @error_limit
+
+  if error_limit == @error_limit { @file } else { envelope.with_error_limit(@file, error_limit) }
 }
 
 // Reading a place takes several hundred bytes for each of its hours, however few forecasts it has.
