@@ -11,7 +11,7 @@ import ./src/sampling
 import ./src/writing
 
 // What `encode_with_means` is given.
-data Run {
+pub data Run {
   values: List<F32>,
   shape: Shape,
   error_limit: F32,
@@ -20,18 +20,23 @@ data Run {
 }
 
 // A run at one place, from each forecast's values by hour.
-fn Run.of(series: [List<F32>], error_limit: F32, thresholds: [F32], alerts: [MeanAlert]) -> Run {
+pub fn Run.of(
+  series: [List<F32>],
+  error_limit: F32,
+  thresholds: [F32],
+  alerts: [MeanAlert],
+) -> Run {
   shape = Shape { places: 1, hours: series[0].size, forecasts: series.size }
   values = List.filled_by(shape.hours * series.size, i => series[i % series.size][i / series.size])
   Run { values, shape, error_limit, thresholds, alerts }
 }
 
-fn Run.encode(self) -> List<u8> {
+pub fn Run.encode(self) -> List<u8> {
   smog.encode_with_means(@values, @shape, @error_limit, @thresholds, @alerts)
 }
 
 // Runs a test once with each kind of block.
-fn Run.encode_each_way(self) -> List<u8> {
+pub fn Run.encode_each_way(self) -> List<u8> {
   if @shape.forecasts > rows.lanes or each(true, false) { return @encode() }
 
   header = Header.new(@shape, @error_limit, @thresholds)
@@ -44,21 +49,16 @@ fn series_in(values: [F32], shape: Shape, place: Size, forecast: Size) -> List<F
 }
 
 // Checks an archive against the original values, in the ticket's own words.
-fn Run.expect_promises(self, archive: Archive) {
+pub fn Run.expect_promises(self, archive: Archive) {
   decoded = archive.decode()
   smog.expect_promises(@values, decoded, @error_limit, @thresholds)
   for i, value in @values { expect value < 0.0 or decoded[i] >= 0.0 }
 
   expect_readers_agree(archive, decoded)
-  usual = smog.open(smog.encode(@values, @shape, @error_limit, @thresholds)).decode()
   for place in 0..@shape.places {
     for forecast in 0..@shape.forecasts {
-      series = series_in(decoded, @shape, place, forecast)
-      sides = @all_sides(series_in(@values, @shape, place, forecast))
-      expect @all_sides(series) == sides
-
-      usual_series = series_in(usual, @shape, place, forecast)
-      if @all_sides(usual_series) == sides { expect series == usual_series }
+      expect @all_sides(series_in(decoded, @shape, place, forecast))
+        == @all_sides(series_in(@values, @shape, place, forecast))
     }
 
     for alert in @alerts { @expect_answers(archive, place, alert) }
@@ -70,6 +70,19 @@ fn Run.expect_promises(self, archive: Archive) {
         == smog.plain_span_count(own, forecasts, 1, hours - 1, threshold)
       expect archive.episodes(place, 0, threshold)
         == smog.plain_episodes(series_in(@values, @shape, place, 0), threshold)
+    }
+  }
+}
+
+// A forecast whose means need no correction comes back as it would without mean alerts.
+fn Run.expect_usual_values(self, decoded: [F32]) {
+  usual = smog.open(smog.encode(@values, @shape, @error_limit, @thresholds)).decode()
+  for place in 0..@shape.places {
+    for forecast in 0..@shape.forecasts {
+      usual_series = series_in(usual, @shape, place, forecast)
+      if @all_sides(usual_series) == @all_sides(series_in(@values, @shape, place, forecast)) {
+        expect series_in(decoded, @shape, place, forecast) == usual_series
+      }
     }
   }
 }
@@ -136,9 +149,10 @@ fn Run.expect_answers(self, archive: Archive, place: Size, alert: MeanAlert) {
 }
 
 // Opens a run with each kind of block, and checks every promise.
-fn Run.checked(self) -> Archive {
+pub fn Run.checked(self) -> Archive {
   archive = smog.open(@encode_each_way())
   @expect_promises(archive)
+  @expect_usual_values(archive.decode())
   archive
 }
 
@@ -266,7 +280,7 @@ test "a file with no mean alerts has the bytes that `encode` gives, and lists no
 }
 
 // The alerts are at or beside the first forecasts' own values, so that their means cross them.
-fn drifting_run(seed: Int) -> Run {
+pub fn drifting_run(seed: Int) -> Run {
   var rng = random.new(seed)
   shape = Shape {
     places: 1 + rng.below(3),
@@ -288,7 +302,7 @@ fn drifting_run(seed: Int) -> Run {
 
 test "the promises hold for drifting forecasts" (seed: u16) { _ = drifting_run(seed).checked() }
 
-test "the promises hold for any numbers at all" (cells: [[F32; 2]; 5], limit: F32, picks: [u8; 4]) {
+pub fn run_of_any_numbers(cells: [[F32; 2]; 5], limit: F32, picks: [u8; 4]) -> Run {
   values = cells.flat_map(cell => cell.map(means.finite))
 
   // These are on a value, or as close to it as can be.
@@ -299,7 +313,7 @@ test "the promises hold for any numbers at all" (cells: [[F32; 2]; 5], limit: F3
     )
   })
 
-  _ = Run {
+  Run {
     values,
     shape: Shape { places: 1, hours: 5, forecasts: 2 },
     error_limit: means.finite(limit).abs(),
@@ -308,19 +322,25 @@ test "the promises hold for any numbers at all" (cells: [[F32; 2]; 5], limit: F3
       MeanAlert { hours: 2, threshold: near[2] },
       MeanAlert { hours: 2 + picks[0] % 4, threshold: near[3] / 2.0 },
     ],
-  }.checked()
+  }
+}
+
+test "the promises hold for any numbers at all" (cells: [[F32; 2]; 5], limit: F32, picks: [u8; 4]) {
+  _ = run_of_any_numbers(cells, limit, picks).checked()
+}
+
+pub fn Run.scaled(self, scale: F32) -> Run {
+  Run {
+    ..self,
+    values: @values.map(value => value * scale),
+    error_limit: @error_limit * scale,
+    thresholds: @thresholds.map(threshold => threshold * scale),
+    alerts: @alerts.map(alert => MeanAlert { ..alert, threshold: alert.threshold * scale }),
+  }
 }
 
 test "the promises hold at any scale" (seed: u16, power: u8) {
-  run = drifting_run(seed)
-  scale = F32(1).ldexp(Int(power) * 270 / 255 - 149)
-  _ = Run {
-    ..run,
-    values: run.values.map(value => value * scale),
-    error_limit: run.error_limit * scale,
-    thresholds: run.thresholds.map(threshold => threshold * scale),
-    alerts: run.alerts.map(alert => MeanAlert { ..alert, threshold: alert.threshold * scale }),
-  }.checked()
+  _ = drifting_run(seed).scaled(F32(1).ldexp(Int(power) * 270 / 255 - 149)).checked()
 }
 
 test "the promises hold across blocks of both kinds, and jobs with several places" {

@@ -7,6 +7,7 @@
 pub module
 
 import system
+import ./src/copying
 import ./src/corrections { Correction }
 import ./src/entropy
 import ./src/grid { Grid }
@@ -25,6 +26,7 @@ pub type Refused = header.Refused
 pub type Unreadable = unreadable.Unreadable
 pub type MeanAlert = means.MeanAlert
 pub type BadMeanAlert = means.BadMeanAlert
+pub type BadCopyLimit = copying.BadCopyLimit
 
 // Encodes an ensemble, whose values are in the order that `Shape.index` gives. The error limit is
 // in the values' own unit, and 0 keeps them exactly. The thresholds can be in any order.
@@ -504,6 +506,15 @@ pub fn Archive.decode(self) -> List<F32> fails Unreadable {
   })
 
   values
+}
+
+// Returns the bytes of a copy with a larger error limit, and the same counts, probabilities and
+// episodes. The limit is still measured from the original forecasts, so the values can only be
+// rounded more coarsely if it's over about twice the archive's. This decodes everything.
+pub fn Archive.lighter_copy(self, error_limit: F32) -> List<u8> fails BadCopyLimit | Unreadable {
+  if not error_limit.is_finite() { fail BadCopyLimit.not_finite }
+  if error_limit < @error_limit() { fail BadCopyLimit.too_small(@error_limit()) }
+  copying.write(@contents, @decode(), error_limit)
 }
 
 proof fn job_has_whole_places(

@@ -12,7 +12,7 @@ pub fn plain_sides(alert: MeanAlert, series: [F32]) -> List<Side> {
   })
 }
 
-fn whole(value: F32) -> Integer {
+pub fn whole(value: F32) -> Integer {
   Integer.from_float(F64(value).ldexp(149)) else panic("the value is finite")
 }
 

@@ -120,6 +120,8 @@ fn read_parts(take file: List<u8>, max_values: Size) -> Contents {
   }
 }
 
+pub fn Contents.file_size(self) -> Size { @file.size }
+
 // Returns the bytes of a file that only differs from this one in having a larger error limit.
 pub fn Contents.file_with_limit(self, error_limit: F32) -> List<u8> {
   require error_limit.is_finite(), error_limit >= @error_limit

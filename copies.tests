@@ -1,0 +1,142 @@
+import random
+import ./mean_alerts { Run }
+import ./smog { Archive, BadCopyLimit, Episode, MeanAlert, NoMean, Shape, UnknownThreshold }
+import ./src/means
+
+// Copies an archive of a run, and checks every promise against the run's original values.
+fn checked_copy(run: Run, archive: Archive, error_limit: F32) -> Archive {
+  before = archive.decode()
+  lighter = smog.open(archive.lighter_copy(error_limit))
+  expect lighter.error_limit() == error_limit and lighter.shape() == run.shape
+  expect lighter.thresholds() == archive.thresholds()
+  expect lighter.mean_alerts() == archive.mean_alerts()
+  Run { ..run, error_limit }.expect_promises(lighter)
+
+  // Even an F64 can round a difference down to the limit.
+  for i, value in lighter.decode() {
+    (low, high) = (min(value, run.values[i]), max(value, run.values[i]))
+    expect means.whole(high).sub(means.whole(low)).sub(means.whole(error_limit)).sign() <= 0
+  }
+
+  expect archive.decode() == before
+  lighter
+}
+
+test "a copy of an exact file has its answers, and leaves it alone" {
+  series: List<List<F32>> = [
+    [41.0, 47.3, 43.6],
+    [49.9, 53.8, 49.7],
+    [50.2, 58.1, 51.4],
+    [44.5, 50.1, 45.0],
+  ]
+  run = Run.of(series, 0.0, [50.0], [])
+  archive = run.checked()
+  lighter = checked_copy(run, archive, 1.0)
+  expect lighter.shape() == Shape { places: 1, hours: 3, forecasts: 4 }
+  expect lighter.thresholds() == [50.0] and lighter.mean_alerts() == []
+  expect List.filled_by(3, hour => lighter.alert_probability(0, hour, 50.0)) == [0.25, 0.75, 0.25]
+  expect lighter.alert_probability_in_span(0, 0, 2, 50.0) == 0.75
+  expect lighter.episodes(0, 2, 50.0) == [Episode { first_hour: 0, hours: 3 }]
+  expect lighter.history(0, 2) == [50.000004, 58.0, 52.0]
+  expect archive.history(0, 2) == [50.2, 58.1, 51.4] and archive.error_limit() == 0.0
+}
+
+test "a copy keeps its mean alerts" {
+  alert = MeanAlert { hours: 2, threshold: 35.4 }
+  run = Run.of([[34.9, 36.9, 34.9, 34.9], [35.1, 35.1, 35.1, 36.9]], 0.5, [], [alert])
+  lighter = checked_copy(run, run.checked(), 1.5)
+  expect lighter.mean_alerts() == [alert]
+  for hour in 1..4 { expect lighter.mean_alert_count(0, hour, alert) == 1 }
+  expect lighter.mean_alert_count(0, 0, alert) fails NoMean { hour: 0, .. }
+  expect lighter.mean_episodes(0, 0, alert) == [Episode { first_hour: 1, hours: 2 }]
+  expect lighter.mean_episodes(0, 1, alert) == [Episode { first_hour: 3, hours: 1 }]
+  expect lighter.mean_alert_count_in_span(0, 0, 3, alert) == 2
+}
+
+fn around_fifty() -> Run { Run.of([[49.9, 50.0, 50.1]], 0.5, [50.0], []) }
+
+test "a copy can be copied in turn" {
+  run = around_fifty()
+  first = checked_copy(run, run.checked(), 2.5)
+  for lighter in [first, checked_copy(run, first, 7.5)] {
+    expect List.filled_by(3, hour => lighter.alert_count(0, hour, 50.0)) == [0, 0, 1]
+    expect lighter.alert_count(0, 0, 35.4) fails UnknownThreshold { .. }
+  }
+}
+
+test "a copy with the archive's own limit has the same values, and the same bytes" {
+  file = around_fifty().encode_each_way()
+  expect smog.open(file).lighter_copy(0.5) == file
+  expect smog.open(smog.open(file).lighter_copy(0.5)).decode() == [49.999996, 50.0, 50.000004]
+
+  lighter = smog.open(file).lighter_copy(2.5)
+  expect smog.open(lighter).lighter_copy(2.5) == lighter
+}
+
+test "a limit that's smaller than the archive's, or isn't finite, is refused" {
+  archive = around_fifty().checked()
+  for limit in [F32(0.4), -1.0, F32(0.5).nextafter(0.0)] {
+    expect archive.lighter_copy(limit) fails BadCopyLimit.too_small(_)
+  }
+
+  for limit in [F32.nan(), F32.infinity(), -F32.infinity()] {
+    expect archive.lighter_copy(limit) fails BadCopyLimit.not_finite
+  }
+
+  reason = ("{archive.lighter_copy(0.4).size} bytes") catch e { "{e}" }
+  expect reason == "a copy's error limit can't be smaller than its archive's, of 0.5"
+
+  // The second is the limit that the copy's values were last rounded with.
+  for limit in [F32(0.5), 2.0] {
+    expect smog.open(archive.lighter_copy(2.5)).lighter_copy(limit) fails BadCopyLimit.too_small(_)
+  }
+}
+
+fn drifting_run(shape: Shape, error_limit: F32) -> Run {
+  Run { values: smog.drifting(shape, 1), shape, error_limit, thresholds: [35.4, 50.0], alerts: [] }
+}
+
+// The plain version rounds twice. Rounding with the whole new limit would add the two errors.
+test "a copy's values are rounded with what's left of its limit" {
+  run = drifting_run(Shape { places: 20, hours: 6, forecasts: 9 }, 0.5)
+  archive = smog.open(run.encode_each_way())
+  first = checked_copy(run, archive, 2.5)
+  expect first.decode()
+    == archive.decode().map(value => smog.plain_round_trip(value, 2.0, run.thresholds))
+  expect checked_copy(run, first, 10.5).decode()
+    == first.decode().map(value => smog.plain_round_trip(value, 8.0, run.thresholds))
+}
+
+test "a copy keeps its values if what's left wouldn't round them more coarsely" {
+  run = drifting_run(Shape { places: 20, hours: 6, forecasts: 9 }, 0.5)
+  archive = smog.open(run.encode_each_way())
+  expect checked_copy(run, archive, each(0.5001, 0.75, 1.0)).decode() == archive.decode()
+}
+
+test "a copy keeps its values if correcting coarser ones would make it larger" {
+  var rng = random.new(1)
+  series = List.filled_by(8, _ => List.filled_by(40, _ => F32(rng.between(33, 37))))
+  run = Run.of(series, 0.5, [], [MeanAlert { hours: 2, threshold: 35.0 }])
+  file = run.encode()
+  expect Run { ..run, error_limit: 5.0 }.encode().size > file.size + 100
+  expect smog.open(file).lighter_copy(5.5).size == file.size + 5
+}
+
+test "the promises hold for copies of copies, at any scale" (seed: u16, power: u8) {
+  scale = F32(1).ldexp(if seed % 2 == 0 { 0 } else { Int(power) * 260 / 255 - 149 })
+  run = mean_alerts.drifting_run(seed).scaled(scale)
+  var rng = random.new(seed), archive = smog.open(run.encode_each_way())
+  for _ in 0..2 {
+    archive = checked_copy(run, archive, archive.error_limit() * F32(1.0 + 5.0 * rng.float()))
+  }
+}
+
+test "the promises hold for a copy of any numbers at all" (
+  cells: [[F32; 2]; 5],
+  limits: [F32; 2],
+  picks: [u8; 4],
+) {
+  rising = limits.map(limit => means.finite(limit).abs()).sorted()
+  run = mean_alerts.run_of_any_numbers(cells, rising[0], picks)
+  _ = checked_copy(run, smog.open(run.encode_each_way()), rising[1])
+}

@@ -1,0 +1,72 @@
+// Rounds a file's values again, more coarsely, for a lighter copy.
+//
+// Its values are on their originals' sides of every alert, so encoding them keeps those sides. But
+// they're already out by up to the file's limit, and only the rest of a new limit can be spent.
+
+import system
+import ./exact { Sum, units }
+import ./header { Header }
+import ./reading { Contents }
+import ./sampling
+import ./writing
+
+// Why a copy can't have an error limit.
+pub type BadCopyLimit = too_small(F32) | not_finite  // The number is the archive's own limit.
+
+BadCopyLimit is Shown {
+  fn text(self) -> Text {
+    match self {
+      :too_small(least) => "a copy's error limit can't be smaller than its archive's, of {least}"
+      :not_finite => "a copy's error limit has to be finite"
+    }
+  }
+}
+
+// Returns a copy's bytes, given a file's decoded values.
+pub fn write(source: Contents, values: [F32], error_limit: F32) -> List<u8> {
+  require error_limit.is_finite(), error_limit >= source.error_limit
+
+  if rounded_again(source, values, spare_limit(error_limit, source.error_limit)) is some(coarser) {
+    coarser.file_with_limit(error_limit)
+  } else {
+    source.file_with_limit(error_limit)
+  }
+}
+
+// Returns the difference between two limits, rounded down.
+fn spare_limit(limit: F32, spent: F32) -> F32 {
+  require limit.is_finite(), 0.0 <= spent <= limit
+
+  var spare = limit - spent
+  while add_up_to_more(spare, spent, limit) { spare = spare.nextafter(0.0) }
+  spare
+}
+
+fn add_up_to_more(first: F32, second: F32, limit: F32) -> Bool {
+  claim result == (units(first) + units(second) > units(limit))
+
+  var excess = Sum.new()
+  excess.add(first, 1, proof_only(0))
+  excess.add(second, 1, proof_only(1))
+  excess.add(limit, -1, proof_only(2))
+  excess.sign() > 0
+}
+
+// Encodes a file's values with a limit. It returns none if the copy should keep them as they are.
+fn rounded_again(source: Contents, values: [F32], limit: F32) -> Contents? {
+  thresholds = source.header.thresholds.map(threshold => threshold.value)
+  header = Header.new(source.header.shape, limit, thresholds) catch _ {
+    panic("the limit and a file's own settings are valid")
+  }
+
+  if header.grid.step <= source.header.grid.step { return none }
+
+  model = sampling.choose_narrow_model(header, values)
+
+  // Only a forged file has a value that isn't finite.
+  file = writing.write(header, values, model, source.means.alerts) catch _ { return none }
+
+  // Where means are close to their thresholds, their corrections can outweigh what's saved.
+  if file.size > source.file_size() { return none }
+  Contents.read(file, system.no_limit) catch _ { panic("an encoded file opens") }
+}
