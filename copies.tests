@@ -1,6 +1,10 @@
 import random
 import ./mean_alerts { Run }
-import ./smog { Archive, BadCopyLimit, Episode, MeanAlert, NoMean, Shape, UnknownThreshold }
+import ./smog {
+  Archive, BadCopyLimit, Episode, MeanAlert, NoMean, Shape, UnknownThreshold, Unreadable,
+}
+import ./src/header { Header }
+import ./src/envelope
 import ./src/means
 
 // Copies an archive of a run, and checks every promise against the run's original values.
@@ -139,4 +143,76 @@ test "the promises hold for a copy of any numbers at all" (
   rising = limits.map(limit => means.finite(limit).abs()).sorted()
   run = mean_alerts.run_of_any_numbers(cells, rising[0], picks)
   _ = checked_copy(run, smog.open(run.encode_each_way()), rising[1])
+}
+
+// Every answer about alerts, as text, with the reason for each that fails.
+fn answers(archive: Archive) -> List<Text> {
+  Shape { places, hours, forecasts } = archive.shape()
+  var all = List<Text>()
+  for place in 0..places {
+    for threshold in archive.thresholds() {
+      for hour in 0..hours {
+        all.push(("{archive.alert_count(place, hour, threshold)}") catch e { "{e}" })
+        all.push(("{archive.alert_count_in_span(place, 0, hour, threshold)}") catch e { "{e}" })
+      }
+
+      for forecast in 0..forecasts {
+        all.push(("{archive.episodes(place, forecast, threshold)}") catch e { "{e}" })
+      }
+    }
+
+    for alert in archive.mean_alerts() {
+      for hour in 0..hours {
+        all.push(("{archive.mean_alert_count(place, hour, alert)}") catch e { "{e}" })
+        all.push(("{archive.mean_alert_count_in_span(place, 0, hour, alert)}") catch e { "{e}" })
+      }
+
+      for forecast in 0..forecasts {
+        all.push(("{archive.mean_episodes(place, forecast, alert)}") catch e { "{e}" })
+      }
+    }
+  }
+
+  all
+}
+
+fn expect_same_answers_or_failure(archive: Archive, error_limit: F32) {
+  _ = archive.decode() catch _ {
+    expect archive.decode() fails Unreadable.malformed
+    expect archive.lighter_copy(error_limit) fails Unreadable.malformed
+    return
+  }
+
+  lighter = smog.open(archive.lighter_copy(error_limit))
+  expect lighter.error_limit() == error_limit and answers(lighter) == answers(archive)
+}
+
+// Its copy is smaller, so a forgery of it is worth rounding again too.
+test "a forged file's copy gives its answers, or fails as its values do" {
+  run = Run {
+    ..drifting_run(Shape { places: 2, hours: 4, forecasts: 6 }, 0.125),
+    alerts: [MeanAlert { hours: 2, threshold: 35.4 }],
+  }
+
+  file = run.encode_each_way()
+  expect smog.open(file).lighter_copy(2.0).size < file.size
+  mask: u8 = each(0x01, 0x10, 0x80)
+  for at in 0..file.size - 4 {
+    var body = copy file[..file.size - 4]
+    body[at] ^= mask
+    archive = smog.open(smog.resealed(body), max_values: 1_000) catch _ { continue }
+    expect_same_answers_or_failure(archive, archive.error_limit())
+    expect_same_answers_or_failure(archive, means.finite(archive.error_limit() + 2.0))
+  }
+}
+
+// Its counts put a value above the largest F32.
+test "a forged file with an infinite value can be copied" {
+  run = around_fifty()
+  file = run.encode_each_way()
+  var start = envelope.start(file[4])
+  Header.new(run.shape, 0.5, [F32.max_value()]).write(edit start)
+  archive = smog.open(smog.resealed(start + file[start.size..file.size - 4]))
+  expect archive.decode().has(F32.infinity())
+  expect smog.open(archive.lighter_copy(2.5)).decode() == archive.decode()
 }

@@ -3,11 +3,13 @@
 // Its values are on their originals' sides of every alert, so encoding them keeps those sides. But
 // they're already out by up to the file's limit, and only the rest of a new limit can be spent.
 
+import parallel
 import system
 import ./exact { Sum, units }
 import ./header { Header }
 import ./reading { Contents }
 import ./sampling
+import ./unreadable { Unreadable }
 import ./writing
 
 // Why a copy can't have an error limit.
@@ -68,5 +70,33 @@ fn rounded_again(source: Contents, values: [F32], limit: F32) -> Contents? {
 
   // Where means are close to their thresholds, their corrections can outweigh what's saved.
   if file.size > source.file_size() { return none }
-  Contents.read(file, system.no_limit) catch _ { panic("an encoded file opens") }
+
+  // A forged file's values can contradict its counts, and some of its counts can be unreadable.
+  coarser = Contents.read(file, system.no_limit) catch _ { panic("an encoded file opens") }
+  check_counts(coarser, source) catch _ { return none }
+  coarser
+}
+
+// Fails unless two files with the same shape and alerts have the same counts.
+fn check_counts(first: Contents, second: Contents) fails Unreadable {
+  require first.header.shape == second.header.shape
+  require first.header.thresholds.size == second.header.thresholds.size
+  require first.means.alerts.size == second.means.alerts.size
+
+  parallel.each_index(first.header.shape.places, place => {
+    if not have_same_counts(first, second, place) { fail Unreadable.malformed }
+  })
+}
+
+fn have_same_counts(first: Contents, second: Contents, place: Size) -> Bool fails Unreadable {
+  for index in 0..first.header.thresholds.size {
+    if first.is_never_reached(place, index) and second.is_never_reached(place, index) { continue }
+    if first.alert_counts(place, index) != second.alert_counts(place, index) { return false }
+  }
+
+  for index in 0..first.means.alerts.size {
+    if first.mean_counts(place, index) != second.mean_counts(place, index) { return false }
+  }
+
+  true
 }
