@@ -81,7 +81,7 @@ copy, whose originals are still the forecasts that were first encoded. Rule 8 co
   So it's never more than 5 bytes larger. With the archive's own limit, it has the same bytes.
 - It also keeps them if a forged file has infinite values, or counts that its values contradict.
 - It also keeps them if rounding them again would break rule 8. That's when the places, times the
-  hours, times the alerts are more than 16 times `max_values`, plus a million. A threshold is one
+  hours, times the alerts are more than 8 times `max_values`, plus a million. A threshold is one
   alert, and a mean alert is one for each forecast.
 - A copy whose limit isn't the one that its values were last rounded with is in version 4, which
   puts its limit in front of a file in an earlier version.

@@ -216,3 +216,18 @@ test "a forged file with an infinite value can be copied" {
   expect archive.decode().has(F32.infinity())
   expect smog.open(archive.lighter_copy(2.5)).decode() == archive.decode()
 }
+
+// Each of these has 4,000 values, so it's allowed 1,032,000 checks.
+test "a copy keeps its values if it has too many alerts to round them again within max_values" {
+  run = drifting_run(Shape { places: 20, hours: 100, forecasts: 2 }, 0.125)
+  (thresholds, alerts, is_lighter) =
+    each((516, 0, true), (517, 0, false), (496, 10, true), (497, 10, false))
+  file = Run {
+    ..run,
+    thresholds: List.filled_by(thresholds, nth => F32(1_000 + nth)),
+    alerts: List.filled_by(alerts, nth => MeanAlert { hours: 2 + nth, threshold: 1_000.0 }),
+  }.encode()
+
+  expect (smog.open(file, max_values: 4_000).lighter_copy(2.0).size < file.size) == is_lighter
+  expect smog.open(file).lighter_copy(2.0).size < file.size
+}

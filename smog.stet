@@ -55,6 +55,7 @@ pub fn encode_with_means(
 // An encoded ensemble. It stays encoded, and each call decodes only as much as it needs.
 pub type Archive {
   contents: Contents,
+  max_values: Size,
   probabilities: [F64; 256],  // for each count, since dividing takes longer than finding the count
 }
   claim every count in 0..@contents.header.shape.forecasts + 1 {
@@ -72,7 +73,7 @@ pub fn open(take file: List<u8>, max_values: Size = system.default_decode_limit)
   var probabilities = [0.0; 256]
   forecasts = contents.header.shape.forecasts
   for count in 0..=forecasts { probabilities[count] = F64(count) / F64(forecasts) }
-  Archive { contents, probabilities }
+  Archive { contents, max_values, probabilities }
 }
 
 pub fn Archive.shape(self) -> Shape { @contents.header.shape }
@@ -514,7 +515,7 @@ pub fn Archive.decode(self) -> List<F32> fails Unreadable {
 pub fn Archive.lighter_copy(self, error_limit: F32) -> List<u8> fails BadCopyLimit | Unreadable {
   if not error_limit.is_finite() { fail BadCopyLimit.not_finite }
   if error_limit < @error_limit() { fail BadCopyLimit.too_small(@error_limit()) }
-  copying.write(@contents, @decode(), error_limit)
+  copying.write(@contents, @decode(), error_limit, @max_values)
 }
 
 proof fn job_has_whole_places(

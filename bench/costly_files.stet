@@ -1,5 +1,6 @@
 // Forges small files that stand for as much as `max_values` lets in, and checks that no reader
-// takes more memory than README.md says, or far more time than that many values need.
+// takes more memory than README.md says, or far more time than that many values need. Pass
+// `copies` to check that of copying instead.
 
 import cursor
 import leb128
@@ -17,7 +18,13 @@ const most_crossed = 254
 
 // At every place and hour, one forecast is on each threshold that can be crossed.
 // With mean alerts, the file is in version 3, and `version` is that of its blocks.
-data Forgery { version: Version, shape: Shape, thresholds: Size, mean_alerts: Size = 0 }
+data Forgery {
+  version: Version,
+  shape: Shape,
+  thresholds: Size,
+  mean_alerts: Size = 0,
+  are_all_ties: Bool = false,  // whether the mean alerts are all at 0, and differ in length instead
+}
 
 // Each model has one symbol in a context, or none, so that reading a number takes no bits.
 fn Forgery.file(self) -> List<u8> {
@@ -47,8 +54,8 @@ fn Forgery.file(self) -> List<u8> {
 fn Forgery.add_mean_alerts(self, edit file: List<u8>) {
   leb128.put(edit file, u64(@mean_alerts))
   for index in 0..@mean_alerts {
-    leb128.put(edit file, u64(@shape.hours / 2))
-    file.put_le32(F32(index).bits())
+    leb128.put(edit file, u64(if @are_all_ties { 2 + index } else { @shape.hours / 2 }))
+    file.put_le32(F32(if @are_all_ties { 0 } else { index }).bits())
   }
 
   for _ in 0..@mean_alerts * @shape.places { file.push(16 + 9) }
@@ -97,15 +104,18 @@ fn read_everything(archive: Archive) {
   }
 }
 
-fn is_affordable(forgery: Forgery) -> Bool {
+fn is_affordable(forgery: Forgery, is_copied: Bool) -> Bool {
   file = forgery.file()
 
-  // Isolated work runs on one core, so this has one core's allowance. The slowest takes about 1 s.
-  limits = tasks.Limits { cpu: :total(30s), memory: 40 * (max_values + file.size) + 60_000_000 }
-  tasks.isolated(
-    limits,
-    () => read_everything(smog.open(file, max_values)),
-  ) catch tasks.StopReport(report) {
+  // Isolated work runs on one core, so this has one core's allowance. The slowest takes about 1 s
+  // to read, or 11 s to copy.
+  scale = if is_copied { 2 } else { 1 }
+  memory = scale * (40 * (max_values + file.size) + 60_000_000)
+  limits = tasks.Limits { cpu: :total(30s * scale), memory }
+  tasks.isolated(limits, () => {
+    archive = smog.open(file, max_values)
+    if is_copied { _ = archive.lighter_copy(10.0) } else { read_everything(archive) }
+  }) catch tasks.StopReport(report) {
     Log.line("{forgery}: {report}")
     return false
   }
@@ -113,7 +123,7 @@ fn is_affordable(forgery: Forgery) -> Bool {
   true
 }
 
-fn main() -> u8 {
+fn costly_to_read() -> List<Forgery> {
   var forgeries = List<Forgery>()
   for version in [Version(1), 2] {
     small = Forgery { version, shape: Shape { places: 1, hours: 1, forecasts: 2 }, thresholds: 1 }
@@ -137,5 +147,32 @@ fn main() -> u8 {
     }
   }
 
-  u8(forgeries.count(forgery => not is_affordable(forgery)) > 0)
+  forgeries
+}
+
+// These have the most alerts with which a copy's values are rounded again, or far more.
+fn costly_to_copy() -> List<Forgery> {
+  var forgeries = List<Forgery>()
+  for (version, places, forecasts) in [(Version(1), 1, 1), (2, 1, 64), (2, 32, 8)] {
+    shape = Shape { places, hours: max_values / (places * forecasts), forecasts }
+    var plain = Forgery { version, shape, thresholds: 0 }
+    plain.shorten()
+    most_checks = (8 * max_values + 1_000_000) / (places * plain.shape.hours)
+    forgeries.extend([
+      Forgery { ..plain, thresholds: most_checks },
+      Forgery { ..plain, mean_alerts: most_checks / forecasts, are_all_ties: true },
+      Forgery { ..plain, thresholds: 30_000 },
+      Forgery { ..plain, mean_alerts: 30_000 },
+    ])
+  }
+
+  // A run of one hour has the most tables for its size.
+  shape = Shape { places: 100_000, hours: 1, forecasts: 1 }
+  forgeries + [Forgery { version: 2, shape, thresholds: 100 }]
+}
+
+fn main() -> u8 {
+  is_copied = not Env.args().is_empty()
+  forgeries = if is_copied { costly_to_copy() } else { costly_to_read() }
+  u8(forgeries.count(forgery => not is_affordable(forgery, is_copied)) > 0)
 }

@@ -6,7 +6,7 @@
 import parallel
 import system
 import ./exact { Sum, units }
-import ./header { Header }
+import ./header { Header, Shape }
 import ./reading { Contents }
 import ./sampling
 import ./unreadable { Unreadable }
@@ -24,11 +24,12 @@ BadCopyLimit is Shown {
   }
 }
 
-// Returns a copy's bytes, given a file's decoded values.
-pub fn write(source: Contents, values: [F32], error_limit: F32) -> List<u8> {
+// Returns a copy's bytes, given a file's decoded values and the limit that it was opened with.
+pub fn write(source: Contents, values: [F32], error_limit: F32, max_values: Size) -> List<u8> {
   require error_limit.is_finite(), error_limit >= source.error_limit
 
-  if rounded_again(source, values, spare_limit(error_limit, source.error_limit)) is some(coarser) {
+  spare = spare_limit(error_limit, source.error_limit)
+  if is_affordable(source, max_values) and rounded_again(source, values, spare) is some(coarser) {
     coarser.file_with_limit(error_limit)
   } else {
     source.file_with_limit(error_limit)
@@ -52,6 +53,17 @@ fn add_up_to_more(first: F32, second: F32, limit: F32) -> Bool {
   excess.add(second, 1, proof_only(1))
   excess.add(limit, -1, proof_only(2))
   excess.sign() > 0
+}
+
+const checks_per_value = 8
+const free_checks = 1_000_000
+
+// An alert can take a few bytes of a file, and cost a reader almost nothing. But the encoder checks
+// each threshold at every place and hour, and each mean alert for every forecast there.
+fn is_affordable(source: Contents, max_values: Size) -> Bool {
+  Shape { places, hours, forecasts } = source.header.shape
+  checks_per_cell = source.header.thresholds.size + source.means.alerts.size * forecasts
+  checks_per_cell <= (checks_per_value * max_values + free_checks) / (places * hours)
 }
 
 // Encodes a file's values with a limit. It returns none if the copy should keep them as they are.
