@@ -12,6 +12,7 @@ const all_narrow: [u8] = embed "samples/v2-narrow.smog"
 const widest_narrow: [u8] = embed "samples/v2-widest.smog"
 const narrow_and_general: [u8] = embed "samples/v2-mixed.smog"
 const with_means: [u8] = embed "samples/v3.smog"
+const lighter_copy: [u8] = embed "samples/v4.smog"
 
 // The values that the files were made from. They move slowly at some places and quickly at others,
 // and the two outliers each need a general block.
@@ -103,15 +104,14 @@ test "so does one with both kinds of block" {
   expect rankings_checksum(archive) == 1_241_989_096
 }
 
-// It has both kinds of block, and both kinds of correction. The checksum pins its values.
-test "so does one with mean alerts" {
-  archive = smog.open(with_means)
-  expect with_means[4] == 3 and archive.error_limit() == 1.0
+// Checks the file with mean alerts, or a copy of it.
+fn expect_mean_answers(archive: Archive, error_limit: F32) {
+  expect archive.error_limit() == error_limit
   expect archive.mean_alerts()
     == [MeanAlert { hours: 2, threshold: 35.5 }, MeanAlert { hours: 4, threshold: 15.0 }]
 
   values = originals(Shape { places: 50, hours: 6, forecasts: 7 }, true)
-  smog.expect_promises(values, archive.decode(), 1.0, archive.thresholds())
+  smog.expect_promises(values, archive.decode(), error_limit, archive.thresholds())
   for alert in archive.mean_alerts() {
     for place in 0..50 {
       cells = values.chunk(place, 6 * 7).chunks(7).list()
@@ -127,6 +127,30 @@ test "so does one with mean alerts" {
       }
     }
   }
+}
 
-  expect rankings_checksum(archive) == 1_288_521_981
+// It has both kinds of block, and both kinds of correction. The checksum pins its values.
+test "so does one with mean alerts" {
+  archive = smog.open(with_means)
+  expect_mean_answers(archive, 1.0)
+  expect with_means[4] == 3 and rankings_checksum(archive) == 1_288_521_981
+}
+
+test "so does a lighter copy of that" {
+  archive = smog.open(lighter_copy)
+  expect_mean_answers(archive, 5.0)
+  expect lighter_copy[4] == 4 and rankings_checksum(archive) == 3_917_517_635
+}
+
+test "every stored file can be copied" {
+  file =
+    [version_1, all_narrow, widest_narrow, narrow_and_general, with_means, lighter_copy][each(0..6)]
+  archive = smog.open(file)
+  lighter = archive.lighter_copy(12.0)
+  expect lighter.size <= file.size
+
+  shape = archive.shape()
+  values = originals(shape, has_outliers: archive.decode().last() == 9.97e36)
+  smog.expect_promises(values, smog.open(lighter).decode(), 12.0, archive.thresholds())
+  if not archive.mean_alerts().is_empty() { expect_mean_answers(smog.open(lighter), 12.0) }
 }

@@ -39,6 +39,9 @@ fn main() {
 
   report_spans(archive, List.filled_by(10_000, _ => rng.below(width * height)))
   if not mean_alerts.is_empty() { report_means(archive, places) }
+
+  start = Clock.monotonic()
+  report("copy", edit start, "{archive.lighter_copy(2.5).size.with_commas()} bytes")
 }
 
 // A span should cost no more than a place's rankings.
