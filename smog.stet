@@ -513,6 +513,11 @@ pub fn Archive.decode(self) -> List<F32> fails Unreadable {
 // episodes. The limit is still measured from the original forecasts, so the values can only be
 // rounded more coarsely if it's over about twice the archive's. This decodes everything.
 pub fn Archive.lighter_copy(self, error_limit: F32) -> List<u8> fails BadCopyLimit | Unreadable {
+  spec is_valid = error_limit.is_finite() and error_limit >= @error_limit()
+
+  claim (fails BadCopyLimit) == not is_valid
+  claim if is_valid { succeeds == (@decode() succeeds) }
+
   if not error_limit.is_finite() { fail BadCopyLimit.not_finite }
   if error_limit < @error_limit() { fail BadCopyLimit.too_small(@error_limit()) }
   copying.write(@contents, @decode(), error_limit, @max_values)

@@ -40,6 +40,9 @@ pub fn write(source: Contents, values: [F32], error_limit: F32, max_values: Size
 fn spare_limit(limit: F32, spent: F32) -> F32 {
   require limit.is_finite(), 0.0 <= spent <= limit
 
+  // An error of `spent` and then one of `result` can't add up to more than the limit.
+  claim 0.0 <= result <= limit and units(spent) + units(result) <= units(limit)
+
   var spare = limit - spent
   while add_up_to_more(spare, spent, limit) { spare = spare.nextafter(0.0) }
   spare
@@ -68,6 +71,10 @@ fn is_affordable(source: Contents, max_values: Size) -> Bool {
 
 // Encodes a file's values with a limit. It returns none if the copy should keep them as they are.
 fn rounded_again(source: Contents, values: [F32], limit: F32) -> Contents? {
+  claim if result is some(coarser) {
+    every place in 0..source.header.shape.places { are_same_counts(coarser, source, place) }
+  }
+
   thresholds = source.header.thresholds.map(threshold => threshold.value)
   header = Header.new(source.header.shape, limit, thresholds) catch _ {
     panic("the limit and a file's own settings are valid")
@@ -89,11 +96,30 @@ fn rounded_again(source: Contents, values: [F32], limit: F32) -> Contents? {
   coarser
 }
 
+// Whether two files' tables have the same counts at a place, for every alert and hour.
+spec fn are_same_counts(first: Contents, second: Contents, place: Int) -> Bool {
+  every hour in 0..second.header.shape.hours {
+    (every index in 0..second.header.thresholds.size {
+      first.counts(place, hour, index).above == second.counts(place, hour, index).above
+    })
+      and every index, alert in second.means.alerts {
+        if hour + 1 >= alert.hours {
+          first.stored_mean_count(place, hour, index)
+            == second.stored_mean_count(place, hour, index)
+        }
+      }
+  }
+}
+
 // Fails unless two files with the same shape and alerts have the same counts.
 fn check_counts(first: Contents, second: Contents) fails Unreadable {
   require first.header.shape == second.header.shape
-  require first.header.thresholds.size == second.header.thresholds.size
-  require first.means.alerts.size == second.means.alerts.size
+  require first.header.thresholds == second.header.thresholds,
+    first.means.alerts == second.means.alerts
+
+  claim if succeeds {
+    every place in 0..second.header.shape.places { are_same_counts(first, second, place) }
+  }
 
   parallel.each_index(first.header.shape.places, place => {
     if not have_same_counts(first, second, place) { fail Unreadable.malformed }
@@ -101,12 +127,17 @@ fn check_counts(first: Contents, second: Contents) fails Unreadable {
 }
 
 fn have_same_counts(first: Contents, second: Contents, place: Size) -> Bool fails Unreadable {
-  for index in 0..first.header.thresholds.size {
+  proved require first.header.shape == second.header.shape,
+    first.means.alerts == second.means.alerts
+
+  claim if succeeds and result { are_same_counts(first, second, place) }
+
+  for index in 0..second.header.thresholds.size {
     if first.is_never_reached(place, index) and second.is_never_reached(place, index) { continue }
     if first.alert_counts(place, index) != second.alert_counts(place, index) { return false }
   }
 
-  for index in 0..first.means.alerts.size {
+  for index in 0..second.means.alerts.size {
     if first.mean_counts(place, index) != second.mean_counts(place, index) { return false }
   }
 
