@@ -25,8 +25,10 @@ pub fn start(version: Version = 1) -> List<u8> { concat([magic, [version]]) }
 
 pub fn seal(edit file: List<u8>) { file.put_le32(crc.crc32(0, file)) }
 
-// Returns a file that `open` accepts in version 4, with this error limit.
+// Puts a file that has been read in version 4, with this error limit.
 pub fn with_error_limit(file: [u8], error_limit: F32) -> List<u8> {
+  require file.size >= 14  // Any file's envelope and header are longer than this.
+
   earlier_version_at = if file[magic.size] == 4 { magic.size + 5 } else { magic.size }
   var wrapped = start(4)
   wrapped.reserve(file.size)
