@@ -56,3 +56,63 @@ README.md or NOTES.md allows each of these, but they could hurt a user.
 - A NaN or an infinity at 200 positions in a large ensemble, each refused with its own index.
 - The country's run, copied with 14 limits. Its sizes are those in README.md.
 - README.md's three examples, in a new project, by `stet add`.
+
+## 2027-01-09, of 49465dd
+The review above looked mostly at copies, so this one looked at encoding and reading. I found three
+bugs, all in memory or time, and no wrong value, count or episode. The two above are still open.
+
+### Bugs
+**1. Keeping many small archives open ends the program, with most of the memory free.**
+- Input: one file for each of 17,000 towns. Each is `weather.make_up` of one place, 48 hours and 50
+  forecasts, with a persistence of 10, a limit of 0.5 and a threshold of 35.4. That's 1,152 bytes.
+  Open them all into a list, with `max_values: 2400`.
+- Right answer: they open. An archive "stays encoded", and the files add up to 20 MB. Even their
+  original values are only 163 MB.
+- What it did: "The program ran out of memory", in `open`, with 3.4 GB in use on a 24 GB machine.
+  15,000 open, and take 3 GB. Even a 43-byte file doesn't open in a task that's limited to 2 MB.
+
+**2. With many thresholds, reading the probabilities takes far longer than decoding everything.**
+- Input: the country's run with a limit of 0.5, and a threshold at each whole number from 0 to 199.
+  Call `alert_count` for each place, then hour, then threshold, the order that bench/load.stet uses.
+- Right answer: a few seconds, since SPEC.md says that a probability is cheap to read. With four
+  thresholds, a call takes 3 ns. Here, `decode` and then sorting and counting gives the same in 6 s.
+- What it did: it took 85 s. With 500 thresholds, a hundredth as many places took 4.5 s, and with
+  1,000 they took 18 s. One threshold's whole map is still quick, at 0.02 s.
+
+**3. A span of one hour decodes its place.** This is minor.
+- Input: the country's run with a limit of 0.05 and its four thresholds. Call
+  `alert_count_in_span(place, 30, 30, 9.0)` at every place.
+- Right answer: about the 0.004 s that `alert_count` takes for the same answers. README.md says that
+  a span decodes "nothing if the counts settle it", and one hour's count does.
+- What it did: it took 6.2 s. `decode` takes 0.9 s.
+
+### For the owner to decide
+README.md or NOTES.md allows each of these, but they could hurt a user.
+- **Each span decodes all of its place's hours.** Take a year of 16 places and 50 forecasts, with a
+  limit of 0.05. Asking for every day's count took 268 s, and 14 s with a limit of 0.5. `decode` and
+  then counting took 0.1 s.
+- **Writing decoded values as decimals loses alerts.** A value just above 9 comes back as 9.000001.
+  On a tenth of the country's run at 0.5, values with four decimals gave too low a count for that
+  threshold at 252,426 of 480,000 places and hours, by up to 22 of 50.
+- **A mean that's on its threshold in decimals can be an alert.** 13.8 and 16.2 are above 2 hours at
+  15, as their F32s are. With that tenth rounded to one decimal, 1,296 of the 3,148 means that were
+  exactly 15 over 24 hours were alerts.
+- **A mean alert can make a rounded file four times as large as an exact one.** Raise every value of
+  that tenth to at least 15, and give it the three mean alerts. It has 21 MB with a limit of 0, and
+  3.5 MB with 0.5, but 80 to 86 MB with 0.01, 0.1, 0.3 or 1.
+
+### What I tried, and found right
+- 1,299 generated ensembles at the edges of narrow blocks: spreads of 250 to 258 steps, hourly jumps
+  of 126 to 129, values near 65,536 steps, and up to 300 thresholds. About half were given a narrow
+  model whatever the sample said. I checked every value, and samples of every reader's answers.
+  Numbering the places backward changed no value.
+- Files that five earlier commits wrote, 60 from each, gave the answers that they gave then.
+- 48 files had the same checksums and answers in JavaScript, in Wasm, in a development build, with
+  `--min`, without AVX-512, and on one to four cores.
+- 2.16 billion values, in each kind of block, and a run of 2 million hours. I didn't check any more
+  values than that, since my try at 4.3 billion outgrew this machine's memory.
+- 60,000 forgeries in versions 1 to 3, of which 26,490 opened. None panicked. Where one could be
+  decoded, its readers agreed on its values, and its copy gave its answers.
+- 48 tasks that decoded, copied and encoded at once, with a fifth of them stopped partway.
+- Time, size and the encoder's memory, for whole numbers, fill values, and maps that are mostly
+  zeros. On those maps, narrow blocks were at most 10% larger than general ones.
