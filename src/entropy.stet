@@ -10,6 +10,9 @@
 //
 // Both states are 0 at the end.
 
+part entropy_shares
+
+import masks
 import cursor/low_bits
 import ./symbols { Context, Model, Tokens, context_count, frequency_bits, row_size, small_numbers }
 import ./unreadable { Unreadable }
@@ -21,13 +24,14 @@ type State = u16 where it < state_count
 type Width = u8 where it <= frequency_bits
 type Symbol = u8 where it < symbols.symbol_count
 
+// States are dealt to the symbols in turn, this far apart. It's odd, so it reaches each state once.
+const stride = state_count / 2 + state_count / 8 + 3
+
 // Calls visit for each of a context's states, with the symbol that it stands for and a counter. A
 // symbol with frequency f has f states, scattered evenly, whose counters run from f to 2f - 1.
 internal inline fn each_state(frequencies: [u16], visit: fn(Int, Int, Int)) {
   if frequencies.is_empty() { return }
 
-  // The stride is odd, so it reaches every state once.
-  stride = state_count / 2 + state_count / 8 + 3
   var symbol_at = [u8(0); state_count], counters = [0; row_size], at = 0
   for symbol, frequency in frequencies {
     counters[symbol] = frequency
@@ -124,22 +128,45 @@ pub fn Encoder.encode(self, tokens: Tokens) -> List<u8> {
 // A state's symbol. The next state is `base` plus the next `width` bits of the stream.
 data Entry { base: State = 0, width: Width = 0, symbol: Symbol = 0 }
 
-pub type Decoder { entries: List<Entry> } where entries.size == table_size
+// For each counter, an entry that only lacks its symbol. No counter is 0.
+const refills = list_refills()
 
-pub fn Decoder.new(model: Model) -> Decoder {
+fn list_refills() -> [Entry; 2 * state_count] {
+  var entries = [Entry {}; 2 * state_count]
+  for counter in 1..2 * state_count {
+    width = refill_width(counter)
+    entries[counter] = Entry { base: u16((counter << width) - state_count), width: u8(width) }
+  }
+
+  entries
+}
+
+type Table = List<Entry> where it.size == table_size
+
+pub const table_bytes = 4 * table_size
+
+// A table takes `table_bytes`, however small its model is. Without one, each entry is worked out as
+// it's needed, which takes about twice as long.
+pub type Decoder = tabled(Table) | compact(Shares)
+
+pub fn Decoder.new(model: Model, has_table: Bool = true) -> Decoder {
+  if not has_table { return :compact(Shares.new(model)) }
+
   var entries = List.filled(table_size, Entry {})
   for context in 0..context_count {
     each_state(model.row(context), (state, symbol, counter) => {
-      width = refill_width(counter)
-      entries[context * state_count + state] = Entry {
-        base: u16((counter << width) - state_count),
-        width: u8(width),
-        symbol: u8(symbol),
-      }
+      entries[context * state_count + state] = Entry { ..refills[counter], symbol: u8(symbol) }
     })
   }
 
-  Decoder { entries }
+  :tabled(entries)
+}
+
+inline fn Decoder.entry(self, context: Context, state: State) -> Entry {
+  match self {
+    :tabled(entries) => entries[context * state_count + state]
+    :compact(shares) => find_entry(shares.starts, shares.bounds, context, state)
+  }
 }
 
 // The lowest `count` bits of `word` are the next in the stream, and `next` is the byte to load
@@ -166,8 +193,7 @@ inline fn Bits.unsigned(edit self, width: Int) -> u64 {
 
 // Reads a stream's numbers. Any bytes decode to some numbers, so reading can't fail. Call
 // `check_in_bounds` before trusting what was read.
-pub type Reader { entries: [Entry], bits: Bits, first: State, second: State }
-  where entries.size == table_size
+pub type Reader { decoder: read Decoder, bits: Bits, first: State, second: State }
   claim 0 <= @bits.count < 64 and @bits.next >= 0
 
 // How many bytes have been loaded. Claims keep track of it to show that it can't overflow.
@@ -181,7 +207,7 @@ pub fn Decoder.reader(self, bytes: [u8]) -> Reader {
   _ = bits.unsigned(u32.wrap(bits.word).trailing_zeros() + 1)
   first = u16(bits.unsigned(frequency_bits))
   second = u16(bits.unsigned(frequency_bits))
-  Reader { entries: @entries, bits, first, second }
+  Reader { decoder: self, bits, first, second }
 }
 
 pub inline fn Reader.next(edit self, context: Context) -> u32 {
@@ -190,30 +216,56 @@ pub inline fn Reader.next(edit self, context: Context) -> u32 {
   claim @loaded() <= old @loaded() + 21
 
   @bits.refill()
-  number = decode_one(@entries, edit @bits, edit @first, context)
+  number = decode_one(@decoder.entry(context, @first), edit @bits, edit @first)
   swap(edit @first, edit @second)
   number
 }
 
-// Does what a call of `next` for each context would, with a quarter as many refills. It has no
-// vector code, but `simd` also gives it x86-64's newer instructions for shifts and masks.
+// Does what a call of `next` for each context would, with a quarter as many refills. Besides
+// vectors, `simd` gives it x86-64's newer instructions for shifts and masks.
 pub simd fn Reader.fill(edit self, contexts: [u8], edit numbers: [u32]) {
   require numbers.size == contexts.size
   proved require @loaded() <= 1 << 56
 
   claim @loaded() <= old @loaded() + 21 * contexts.size
 
-  entries = @entries[..table_size]
+  match @decoder {
+    :tabled(table) => {
+      entries = table[..table_size]
+      @fill_with(contexts, edit numbers, (context, state) => entries[context * state_count + state])
+    }
+    :compact(shares) => {
+      (starts, bounds) = (shares.starts[..context_count], shares.bounds[..])
+      @fill_with(
+        contexts,
+        edit numbers,
+        (context, state) => find_entry(starts, bounds, context, state),
+      )
+    }
+  }
+}
+
+inline fn Reader.fill_with(
+  edit self,
+  contexts: [u8],
+  edit numbers: [u32],
+  entry_of: fn(Context, State) -> Entry,
+) {
+  require numbers.size == contexts.size
+  proved require @loaded() <= 1 << 56
+
+  claim @loaded() <= old @loaded() + 21 * contexts.size
+
   var bits = @bits, first: State = @first, second: State = @second
   for group in 0..contexts.size / 4 {
     invariant 0 <= bits.count < 64 and 0 <= bits.next <= @loaded() + 84 * group
 
     at = 4 * group
     bits.refill()
-    numbers[at] = decode_one(entries, edit bits, edit first, contexts[at])
-    numbers[at + 1] = decode_one(entries, edit bits, edit second, contexts[at + 1])
-    numbers[at + 2] = decode_one(entries, edit bits, edit first, contexts[at + 2])
-    numbers[at + 3] = decode_one(entries, edit bits, edit second, contexts[at + 3])
+    numbers[at] = decode_one(entry_of(contexts[at], first), edit bits, edit first)
+    numbers[at + 1] = decode_one(entry_of(contexts[at + 1], second), edit bits, edit second)
+    numbers[at + 2] = decode_one(entry_of(contexts[at + 2], first), edit bits, edit first)
+    numbers[at + 3] = decode_one(entry_of(contexts[at + 3], second), edit bits, edit second)
   }
 
   (@bits, @first, @second) = (bits, first, second)
@@ -221,20 +273,13 @@ pub simd fn Reader.fill(edit self, contexts: [u8], edit numbers: [u32]) {
 }
 
 // Uses at most 10 of the bits in the word, or else leaves it full.
-inline fn decode_one(
-  entries: [Entry],
-  edit bits: Bits,
-  edit state: State,
-  context: Context,
-) -> u32 {
-  require entries.size == table_size
+inline fn decode_one(entry: Entry, edit bits: Bits, edit state: State) -> u32 {
   proved require frequency_bits <= bits.count < 64, 0 <= bits.next <= 1 << 59
 
   claim old bits.count - frequency_bits <= bits.count < 64
     and old bits.next <= bits.next <= old bits.next + 14
 
   // The base's lowest `width` bits are zeros.
-  entry = entries[context * state_count + state]
   state = entry.base | u16(bits.unsigned(entry.width))
   if entry.symbol < small_numbers { return entry.symbol }
 

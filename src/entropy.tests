@@ -3,10 +3,10 @@ import leb128
 import random
 import ./symbols { model_of }
 
-// Codes the tokens with a model of their own, and returns the stream and its decoder.
+// Codes the tokens with a model of their own, and returns the stream and each kind of decoder.
 pub fn coded(tokens: Tokens) -> (List<u8>, Decoder) {
   model = model_of(tokens)
-  (Encoder.new(model).encode(tokens), Decoder.new(model))
+  (Encoder.new(model).encode(tokens), Decoder.new(model, has_table: each(true, false)))
 }
 
 // Checks that the numbers read back, and returns their size in bytes.
@@ -75,8 +75,30 @@ test "a decoder can be made from any frequencies that add up" (cuts: List<u16>, 
 
   var input = cursor.new(bytes)
   model = Model.read(edit input)
-  entries = Decoder.new(model).entries.chunk(context, state_count)
+  (tabled, compact) = (Decoder.new(model), Decoder.new(model, has_table: false))
+  entries = entries_in(tabled, context)
   for symbol, frequency in model.row(context) {
     expect entries.count(entry => entry.symbol == symbol) == frequency
+  }
+
+  // A forged stream can also reach a context that its model doesn't have.
+  for reached in [context, context +% 1] {
+    expect entries_in(compact, reached) == entries_in(tabled, reached)
+  }
+}
+
+fn entries_in(decoder: Decoder, context: Context) -> List<Entry> {
+  List.filled_by(state_count, state => decoder.entry(context, u16(state)))
+}
+
+test "a decoder with no table has a table's entries, with every symbol in every context" {
+  var rng = random.new(3)
+  model = Model.of_counts(List.filled_by(symbols.token_count, token => {
+    if token % row_size < symbols.symbol_count { 1 << rng.below(12) } else { 0 }
+  }))
+
+  (tabled, compact) = (Decoder.new(model), Decoder.new(model, has_table: false))
+  for context in 0..context_count {
+    expect entries_in(compact, context) == entries_in(tabled, context)
   }
 }

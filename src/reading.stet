@@ -84,8 +84,8 @@ fn read_parts(take file: List<u8>, max_values: Size) -> Contents {
   if block_version is not 1..=2 { fail Unreadable.malformed }
 
   narrow = if block_version == 1 { none } else { Narrow.read(edit input, header) }
-  spread_decoder = entropy.Decoder.new(Model.read(edit input))
-  rank_decoder = entropy.Decoder.new(Model.read(edit input))
+  spread_model = Model.read(edit input)
+  rank_model = Model.read(edit input)
   Shape { places, hours, .. } = header.shape
   alerts = AlertTable.read(
     edit input,
@@ -107,6 +107,10 @@ fn read_parts(take file: List<u8>, max_values: Size) -> Contents {
 
   means = if version == 3 { MeanPart.read(edit input, header.shape) } else { MeanPart.empty() }
   if not input.is_at_end() { fail Unreadable.malformed }
+
+  has_tables = room_for_tables(file.size, header, means.alerts.size) >= 2 * entropy.table_bytes
+  spread_decoder = entropy.Decoder.new(spread_model, has_tables)
+  rank_decoder = entropy.Decoder.new(rank_model, has_tables)
   Contents {
     file,
     header,
@@ -118,6 +122,25 @@ fn read_parts(take file: List<u8>, max_values: Size) -> Contents {
     narrow,
     means,
   }
+}
+
+// An open file may hold 10 KB, plus 40 bytes for each of its own. This much of that is left after
+// the file itself, its models, and the parts whose size is fixed.
+const spare_bytes = 5_000
+const spare_per_byte = 37
+
+// An index's entry takes at most this much, and a block or an alert takes as much as several.
+const entry_bytes = 32
+const entries_per_block = 6
+const entries_per_alert = 4
+
+// Returns how many bytes are also left after its indexes, for tables that make decoding faster.
+fn room_for_tables(file_size: Size, header: Header, mean_alert_count: Size) -> i128 {
+  places = header.shape.places
+  entries = i128(places + entries_per_alert) * (header.thresholds.size + mean_alert_count)
+    + entries_per_block * header.block_count()
+    + if mean_alert_count > 0 { places } else { 0 }
+  spare_bytes + spare_per_byte * file_size - entry_bytes * entries
 }
 
 pub fn Contents.file_size(self) -> Size { @file.size }
