@@ -23,6 +23,7 @@
 11. A copy gives the same counts, probabilities and episodes as the file that it was made from, for
     hourly thresholds, mean alerts and spans.
 12. Making a copy changes no answer of the archive that it was made from.
+13. An open archive holds at most about 10 KB, plus 40 times its file's size.
 
 Rules 1 to 8 hold for a file with mean alerts too. They all hold for a copy, and for a copy of a
 copy, whose originals are still the forecasts that were first encoded. Rule 8 covers making one.
@@ -39,6 +40,8 @@ copy, whose originals are still the forecasts that were first encoded. Rule 8 co
 - `max_values` can refuse a very long run of few forecasts. A real file with over 10,000 hours and
   under 32 forecasts can need a limit of up to 32 times its values, even if an earlier version
   opened it with less.
+- A file of under about 2.5 KB with narrow blocks makes their table again for each read, which adds
+  about 0.3 ms. `encode` seldom gives narrow blocks to a file so small.
 - A forged file whose counts contradict each other needn't be refused.
 - A mean alert's length is from 2 to the ensemble's hours, and its threshold is finite. Any other is
   refused with a reason. An archive lists them by length and then by threshold, without repeats.

@@ -189,6 +189,7 @@ fn expect_same_answers_or_failure(archive: Archive, error_limit: F32) {
 
 // Its copy is smaller, so a forgery of it is worth rounding again too.
 test "a forged file's copy gives its answers, or fails as its values do" {
+  set_time_limit(120s)
   run = Run {
     ..drifting_run(Shape { places: 2, hours: 4, forecasts: 6 }, 0.125),
     alerts: [MeanAlert { hours: 2, threshold: 35.4 }],

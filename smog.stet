@@ -67,7 +67,7 @@ pub type Archive {
 // its first 10,000 also count against that limit, as 32 values each.
 pub fn open(take file: List<u8>, max_values: Size = system.default_decode_limit) -> Archive
     fails Unreadable {
-  claim never panics except [entropy.Decoder.new, entropy.each_state, entropy.refill_width]
+  claim never panics except [entropy.Decoder.new, entropy.each_state]
 
   contents = Contents.read(file, max_values)
   var probabilities = [0.0; 256]

@@ -5,6 +5,7 @@ import random
 import sim
 import tasks
 import ./src/envelope
+import ./src/narrow/frequencies
 import ./src/narrow/rows
 
 // The plain version. It says what one value should come back as, with no sorting, ranks or coding.
@@ -524,6 +525,16 @@ test "a chain of any bytes is read or refused" (seed: u16) {
 
 fn sparse_bytes(edit rng: random.Rng) -> List<u8> {
   List.filled_by(900, _ => if rng.chance(0.01) { u8(rng.below(256)) } else { 1 })
+}
+
+test "a narrow model with a symbol that means nothing is refused, even if no decoder is kept" {
+  var file = envelope.start(2)
+  Header.new(Shape { places: 1, hours: 1, forecasts: 1 }, 0.5, []).write(edit file)
+  (symbol, is_known) = each((0, true), (frequencies.symbol_count - 1, false))
+  frequencies.Model.of_counts(_ => [frequencies.Count { symbol, count: 1 }]).write(edit file)
+
+  // One narrow block with an empty chain, and the general blocks' two empty models.
+  expect (open(resealed(file + [1, 0, 0, 0])) succeeds) == is_known
 }
 
 test "a narrow file with more hours than memory could hold is refused" {

@@ -150,6 +150,8 @@ pub const table_bytes = 4 * table_size
 pub type Decoder = tabled(Table) | compact(Shares)
 
 pub fn Decoder.new(model: Model, has_table: Bool = true) -> Decoder {
+  proved require has_table or model.fits()
+
   if not has_table { return :compact(Shares.new(model)) }
 
   var entries = List.filled(table_size, Entry {})

@@ -18,6 +18,8 @@ const unused = u16.max_value()
 const search_width = 16
 
 fn Shares.new(model: Model) -> Shares {
+  proved require model.fits()
+
   var starts = List.filled(context_count, unused), bounds = List<Bound>()
   for context in 0..context_count {
     frequencies = model.row(context)
@@ -26,7 +28,10 @@ fn Shares.new(model: Model) -> Shares {
     starts[context] = u16(bounds.size)
     var end: Bound = 0
     bounds.push(end)
-    for frequency in frequencies {
+    for symbol, frequency in frequencies {
+      invariant end == frequencies[..symbol].sum()
+
+      prove frequencies[..symbol + 1].sum() + frequencies[symbol + 1..].sum() == frequencies.sum()
       end += frequency
       bounds.push(end)
     }

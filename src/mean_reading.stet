@@ -46,6 +46,7 @@ pub fn MeanPart.read(edit input: Cursor, shape: Shape) -> MeanPart {
   var places = List<Span>()
   for _ in 0..shape.places { places.push(Span.read(edit input)) }
 
+  places.shrink_to_fit()
   MeanPart { alerts, tables, corrections: places }
 }
 

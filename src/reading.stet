@@ -27,7 +27,17 @@ pub data Span { start: Size, end: Size } where start <= end
 data Streams { spreads: Span, ranks: Span }
 
 // What only version 2 has: which blocks are narrow, and all of their chains.
-type Narrow { decoder: lane_coding.Decoder, is_narrow: List<Bool>, chains: List<Chain> }
+type Narrow { coding: Coding, is_narrow: List<Bool>, chains: List<Chain> }
+
+// A file that has no room for a decoder keeps its model, and makes one for each read.
+type Coding = decoder(lane_coding.Decoder) | model(frequencies.Model)
+
+// Making a decoder checks the model's symbols, so it's done even if there's no room to keep it.
+fn Coding.prepare(edit self, has_room: Bool) fails Unreadable {
+  :model(model) = self else return
+  decoder = lane_coding.Decoder.new(model, quads.meaning_of)
+  if has_room { self = :decoder(decoder) }
+}
 
 pub type Contents {
   file: List<u8>,
@@ -59,9 +69,13 @@ spec fn Narrow.fits(self, header: Header, size: Int) -> Bool {
     }
 }
 
-pub fn Contents.read(take file: List<u8>, max_values: Size) -> Contents fails Unreadable {
-  claim never panics except [entropy.Decoder.new, entropy.each_state, entropy.refill_width]
+// A small file's list can have many times the room that it needs. Shrinking a large one is slow.
+const least_large_file = 1 << 20
 
+pub fn Contents.read(take file: List<u8>, max_values: Size) -> Contents fails Unreadable {
+  claim never panics except [entropy.Decoder.new, entropy.each_state]
+
+  if file.size < least_large_file { file.shrink_to_fit() }
   read_parts(file, max_values) catch cursor.Error(_) { fail Unreadable.malformed }
 }
 
@@ -83,7 +97,7 @@ fn read_parts(take file: List<u8>, max_values: Size) -> Contents {
   block_version = if version == 3 { input.u8() } else { version }
   if block_version is not 1..=2 { fail Unreadable.malformed }
 
-  narrow = if block_version == 1 { none } else { Narrow.read(edit input, header) }
+  var narrow = if block_version == 1 { none } else { Narrow.read(edit input, header) }
   spread_model = Model.read(edit input)
   rank_model = Model.read(edit input)
   Shape { places, hours, .. } = header.shape
@@ -108,7 +122,14 @@ fn read_parts(take file: List<u8>, max_values: Size) -> Contents {
   means = if version == 3 { MeanPart.read(edit input, header.shape) } else { MeanPart.empty() }
   if not input.is_at_end() { fail Unreadable.malformed }
 
-  has_tables = room_for_tables(file.size, header, means.alerts.size) >= 2 * entropy.table_bytes
+  general_blocks.shrink_to_fit()
+  var room = room_for_tables(file.size, header, means.alerts.size)
+  if edit narrow is some(found) {
+    room -= lane_coding.table_bytes
+    found.coding.prepare(has_room: room >= 0)
+  }
+
+  has_tables = room >= 2 * entropy.table_bytes
   spread_decoder = entropy.Decoder.new(spread_model, has_tables)
   rank_decoder = entropy.Decoder.new(rank_model, has_tables)
   Contents {
@@ -170,7 +191,7 @@ fn Narrow.read(edit input: Cursor, header: Header) -> Narrow {
 
   if not chain_reading.can_be_narrow(header.shape) { fail Unreadable.malformed }
 
-  decoder = lane_coding.Decoder.new(frequencies.Model.read(edit input), quads.meaning_of)
+  model = frequencies.Model.read(edit input)
   var is_narrow = List<Bool>(), chains = List<Chain>()
   for block in 0..header.block_count() {
     invariant every chain in chains {
@@ -195,7 +216,8 @@ fn Narrow.read(edit input: Cursor, header: Header) -> Narrow {
     }
   }
 
-  Narrow { decoder, is_narrow, chains }
+  chains.shrink_to_fit()
+  Narrow { coding: :model(model), is_narrow, chains }
 }
 
 pub spec fn end_of(input: Cursor) -> Int { input.position() + input.remaining() }
@@ -395,11 +417,20 @@ inline fn Contents.each_narrow_place(
 ) {
   require first_place <= last_place < @header.shape.places
 
-  Narrow { decoder, chains, .. } = @narrow else return
+  Narrow { coding, chains, .. } = @narrow else return
   first = chains.partition_point(chain => chain.first_place + chain.places <= first_place)
   nearby = chains[first..].first_items(last_place - first_place + 1)
   own = nearby[..nearby.partition_point(chain => chain.first_place <= last_place)]
   if own.is_empty() { return }
+
+  var made: lane_coding.Decoder? = none
+  decoder: read lane_coding.Decoder = match coding {
+    :decoder(kept) => kept
+    :model(model) => {
+      made = lane_coding.Decoder.new(model, quads.meaning_of)
+      made else never
+    }
+  }
 
   source = chain_reading.Source { file: @file, header: @header, alerts: @alerts, decoder }
   chain_reading.each_place(source, own, last_place, (place, decoded) => {

@@ -99,8 +99,13 @@ pub fn Model.of_counts(counts: [Int]) -> Model {
 
 // Returns a context's frequencies, up to the last that isn't 0.
 pub fn Model.row(self, context: Context) -> [u16] {
+  claim result.size <= row_size and if @fits() { result.sum() <= total_frequency }
+
   row = @frequencies[context * row_size..(context + 1) * row_size]
-  row[..(row.find_last_where(frequency => frequency > 0) else -1) + 1]
+  size = (row.find_last_where(frequency => frequency > 0) else -1) + 1
+  prove row[..size].sum() + row[size..].sum() == row.sum()
+  prove if @fits() { row.sum() <= total_frequency }
+  row[..size]
 }
 
 // Writes how many contexts are used, and then each one's number, row size and frequencies.
@@ -113,23 +118,35 @@ pub fn Model.write(self, edit out: List<u8>) {
   }
 }
 
+// Whether no context's frequencies add up to too much.
+pub spec fn Model.fits(self) -> Bool { rows_fit(@frequencies) }
+
+spec fn rows_fit(frequencies: [u16]) -> Bool {
+  frequencies.size == token_count and every context in 0..context_count {
+    frequencies[context * row_size..(context + 1) * row_size].sum() <= total_frequency
+  }
+}
+
 pub fn Model.read(edit input: Cursor) -> Model {
+  claim if succeeds { result.fits() }
+
   var frequencies = List.filled(token_count, u16(0))
   var previous = -1
   for _ in 0..input.varint_size() {
+    invariant rows_fit(frequencies)
+
     context = Int(input.u8())
     size = Int(input.u8())
     if context <= previous or size > symbol_count { fail Unreadable.malformed }
     previous = context
 
-    var total = 0
+    var row = [u16(0); row_size]
     for symbol in 0..size {
-      frequency = u16.of(input.varint()) else fail Unreadable.malformed
-      frequencies[context * row_size + symbol] = frequency
-      total += frequency
+      row[symbol] = u16.of(input.varint()) else fail Unreadable.malformed
     }
 
-    if total != total_frequency { fail Unreadable.malformed }
+    if row.sum(frequency => Int(frequency)) != total_frequency { fail Unreadable.malformed }
+    frequencies[context * row_size..(context + 1) * row_size].copy_from(row)
   }
 
   Model { frequencies }

@@ -146,8 +146,18 @@ pub inline fn value_in(slot: Slot) -> u32 { (slot >> 12) & 0xffff }
 
 inline fn link_and_state_in(slot: Slot) -> u32 { slot & 0xfff }
 
-// The table has room for any u16, so that a lookup needs no guard. Most of it is never touched.
-const entry_count = 1 << 16
+// The table has room for any offset, link and state, so that a lookup needs no guard.
+const entry_count = (context_count - 1 + link_count) * state_count
+
+pub const table_bytes = 4 * entry_count
+
+type Index = u32 where it < entry_count
+
+// No lane's index is past the table, but this shows it in one instruction for them all.
+inline fn put_indexes(edit indexes: [Index], stream: Size, words: Words) {
+  edit own = indexes[stream * word_lanes..stream * word_lanes + word_lanes]
+  for lane in 0..word_lanes { own[lane] = min(words[lane], entry_count - 1) }
+}
 
 pub type Decoder { entries: List<Slot> } where entries.size == entry_count
 
@@ -193,7 +203,7 @@ pub type Runs {
   slots: List<Slot>,
 
   // While a group is read, these have a row for each stream: where to look next, and what's there.
-  indexes: List<u32> = [],
+  indexes: List<Index> = [],
   found: List<Slot> = [],
 } where slots.size == streams * stride and stride >= lanes + size + 2 * word_lanes
 
@@ -311,7 +321,7 @@ simd fn Runs.read_group(
     own_offsets = offsets[stream * offset_stride..][..word_lanes]
     states = readers[stream].states
     first = rows.words_of(lane => states[lane] +% own_offsets[lane])
-    rows.put_words(edit indexes, stream * word_lanes, first)
+    put_indexes(edit indexes, stream, first)
     positions[stream] = readers[stream].bits.position
   }
 
@@ -321,7 +331,7 @@ simd fn Runs.read_group(
     // The lanes that aren't used are left as zeros, which take no bits.
     for lane in 0..lanes {
       for stream in 0..group_size {
-        found[stream * word_lanes + lane] = entries[u16.wrap(indexes[stream * word_lanes + lane])]
+        found[stream * word_lanes + lane] = entries[indexes[stream * word_lanes + lane]]
       }
     }
 
@@ -332,7 +342,7 @@ simd fn Runs.read_group(
       next_offsets = offsets[stream * offset_stride + at + lanes..][..word_lanes]
       next =
         rows.words_of(lane => (link_and_state_in(turn[lane]) + next_offsets[lane]) | fresh[lane])
-      rows.put_words(edit indexes, stream * word_lanes, next)
+      put_indexes(edit indexes, stream, next)
       rows.put_words(edit slots, stream * stride + at, turn)
     }
   }
