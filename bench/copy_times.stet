@@ -1,6 +1,8 @@
 // Checks that no file takes more than twenty times as long to copy as a plain one, under one cap.
 
+import random
 import smog { Archive, MeanAlert, Shape }
+import ./drawing { any_size }
 import ./timing
 
 const forecasts = 50
@@ -72,7 +74,52 @@ fn subnormals_are_quick(plain: Archive) -> Bool {
   is_quick("subnormals", archive, 10.5 * unit, plain)
 }
 
+const short_run = 1_000_000
+
+// Values around 20, whose means are often on it or very near.
+type Pattern = steady | alternating | whole_numbers | noisy | cancelling
+
+fn Pattern.value(self, hour: Size, edit rng: random.Rng) -> F32 {
+  match self {
+    :steady => 20.0
+    :alternating => if hour == 0 or hour % 2 == 1 { 19.0 } else { 21.0 }
+    :whole_numbers => F32(rng.between(18, 22))
+    :noisy => F32(20.0 + 10.0 * rng.normal())
+    :cancelling => [F32(1e12), 60.0, -1e12][hour % 3]
+  }
+}
+
+// Draws a file with as many values as the cap lets in, and up to eight alerts for each of them.
+fn drawn_file_is_quick(seed: Int, plain: Archive) -> Bool {
+  var rng = random.new(seed)
+  width = [1, 255, any_size(edit rng, 255), any_size(edit rng, 255)][rng.below(4)]
+  hours = min([any_size(edit rng, 10_000) + 1, 10_000][rng.below(2)], short_run / width)
+  shape = Shape { places: short_run / (hours * width), hours, forecasts: width }
+  pattern = Pattern.all[rng.below(Pattern.all.size)]
+  unit = F32(1).ldexp([0, -124, -132][rng.below(3)])
+  values = List.filled_by(
+    shape.places * hours * width,
+    index => unit * pattern.value(index / width % hours, edit rng),
+  )
+
+  alerts = List.filled_by(any_size(edit rng, 9) - 1, nth => MeanAlert {
+    hours: min(2 + 2 * nth, hours),
+    threshold: 20.0 * unit,
+  })
+
+  threshold_count = (8 - alerts.size) * width / [1, 2, 4, 1_000][rng.below(4)]
+  thresholds = List.filled_by(threshold_count, nth => F32(1_000 + nth) * unit)
+  limit = [0.0, 0.5 * unit][rng.below(2)]
+  archive = smog.open(smog.encode_with_means(values, shape, limit, thresholds, alerts), short_run)
+  name = "{shape}, {pattern} times {unit}, {alerts.size} + {threshold_count} alerts"
+  is_quick(name, archive, F32(1 + any_size(edit rng, 20)) * unit, plain)
+}
+
 fn main() -> u8 {
+  var failures = 0, plain = alternating(short_run, [])
+  for seed in 0..100 { failures += Int(not drawn_file_is_quick(seed, plain)) }
+
   plain = alternating(long_run, [])
-  u8(Int(not ties_are_quick(plain)) + Int(not subnormals_are_quick(plain)) > 0)
+  failures += Int(not ties_are_quick(plain)) + Int(not subnormals_are_quick(plain))
+  u8(failures > 0)
 }

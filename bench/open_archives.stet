@@ -6,6 +6,7 @@ import random
 import runtime
 import smog { Archive, MeanAlert, Shape }
 import tasks
+import ./drawing { any_size }
 import ../demo/weather
 import ../src/envelope
 import ../src/header { Header, block_places }
@@ -64,11 +65,6 @@ fn is_light(file: [u8], name: Str) -> Bool {
   if held <= 10_000 + 40 * file.size { return true }
   Log.line("{name} has {file.size} bytes, and its archive holds {held}")
   false
-}
-
-// A size from 1 to `most`, whose number of digits is about evenly spread.
-fn any_size(edit rng: random.Rng, most: Size) -> Size {
-  F64(most + 1).pow(rng.float()).to_int_clamped(1, most)
 }
 
 // About one in three has enough values for narrow blocks.
