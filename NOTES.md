@@ -15,7 +15,8 @@
 6. A damaged file is refused. It doesn't give me wrong numbers, or crash my program.
 7. A file that an earlier version wrote still opens, and gives the same answers.
 8. With `max_values` set, a small file can't use up my memory, or keep my program busy for much
-   longer than that many values would.
+   longer than that many values would. For a copy, that's about twenty times as long as with no
+   alerts.
 9. Each forecast's means, taken from the values that I read back, are on their original sides of
    every mean alert.
 10. Every count, probability and episode for a mean alert or a span is exactly what the original
@@ -86,5 +87,8 @@ copy, whose originals are still the forecasts that were first encoded. Rule 8 co
 - It also keeps them if rounding them again would break rule 8. That's when the places, times the
   hours, times the alerts are more than 8 times `max_values`, plus a million. A threshold is one
   alert, and a mean alert is one for each forecast.
+- It's also when the work would take over 270 steps for each of `max_values`, plus 20 million. A
+  step is about a nanosecond. They're counted and not timed, so any machine gives the same bytes.
+  Work on means is counted as it's done, so a copy can take that long and still keep its values.
 - A copy whose limit isn't the one that its values were last rounded with is in version 4, which
   puts its limit in front of a file in an earlier version.

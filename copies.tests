@@ -3,9 +3,11 @@ import ./mean_alerts { Run }
 import ./smog {
   Archive, BadCopyLimit, Episode, MeanAlert, NoMean, Shape, UnknownThreshold, Unreadable,
 }
+import ./src/budget { Budget, OverBudget }
 import ./src/header { Header }
 import ./src/envelope
 import ./src/means
+import ./src/writing
 
 // Copies an archive of a run, and checks every promise against the run's original values.
 fn checked_copy(run: Run, archive: Archive, error_limit: F32) -> Archive {
@@ -231,4 +233,78 @@ test "a copy keeps its values if it has too many alerts to round them again with
 
   expect (smog.open(file, max_values: 4_000).lighter_copy(2.0).size < file.size) == is_lighter
   expect smog.open(file).lighter_copy(2.0).size < file.size
+}
+
+// Within that many checks, each threshold takes longer for more forecasts.
+test "it also keeps them if its thresholds would take too long for so many forecasts" {
+  run = drifting_run(Shape { places: 1, hours: 100, forecasts: 255 }, 0.125)
+  (thresholds, is_lighter) = each((1_861, true), (1_862, false))
+  file = Run { ..run, thresholds: List.filled_by(thresholds, nth => F32(1_000 + nth)) }.encode()
+  expect (smog.open(file, max_values: 25_500).lighter_copy(2.0).size < file.size) == is_lighter
+}
+
+// Nearly every mean is on its threshold. Only the first hours need correcting, but that takes many
+// rounds, and each goes over all of the hours.
+fn costly_series(hours: Size) -> List<F32> {
+  List.filled_by(hours, hour => if hour < 40 { F32(19 + 2 * (hour % 2)) } else { 20.0 })
+}
+
+fn costly_run(series: [List<F32>]) -> Run {
+  Run.of(series, 0.0, [], List.filled_by(7, nth => MeanAlert {
+    hours: 2 + 2 * nth,
+    threshold: 20.0,
+  }))
+}
+
+test "it also keeps them if its means turn out to take too long" {
+  file = costly_run([
+    costly_series(10_000),
+    smog.drifting(Shape { places: 1, hours: 10_000, forecasts: 1 }, 1),
+  ]).encode()
+  expect smog.open(file).lighter_copy(2.0).size < file.size
+  expect smog.open(file, max_values: 20_000).lighter_copy(2.0)
+    == envelope.with_error_limit(file, 2.0)
+}
+
+fn Run.encode_within(self, steps: Size) -> List<u8> {
+  header = Header.new(@shape, @error_limit, @thresholds)
+  writing.write_within(
+    header,
+    @values,
+    none,
+    means.in_order(@alerts, @shape.hours),
+    Budget.new(steps),
+  )
+}
+
+// Returns the first power of two that's enough.
+fn Run.steps_needed(self) -> Size {
+  var steps: Size = 1
+  loop {
+    _ = @encode_within(steps) catch OverBudget(_) {
+      steps *= 2
+      continue
+    }
+
+    return steps
+  }
+}
+
+test "a place whose means are costly can use what the other places don't need" {
+  alone = Run { ..costly_run([costly_series(100)]), error_limit: 2.0 }
+  clean = List.filled(100, F32(5))
+  run = Run {
+    ..alone,
+    values: clean.repeat(4) + alone.values + clean.repeat(5),
+    shape: Shape { ..alone.shape, places: 10 },
+  }
+
+  expect run.encode_within(2 * alone.steps_needed()) == run.encode()
+  expect run.encode_within(alone.steps_needed() / 2) fails OverBudget {}
+}
+
+test "a budget that's enough doesn't change a file's bytes" (seed: u16, power: u8) {
+  run = mean_alerts.drifting_run(seed)
+  file = run.encode_within(1 << (10 + power % 10)) catch OverBudget(_) { return }
+  expect file == run.encode()
 }

@@ -1,4 +1,5 @@
 // Checks that no file takes more than twenty times as long to copy as a plain one, under one cap.
+// It tries two long runs, or pass `drawn` for many shorter ones.
 
 import random
 import smog { Archive, MeanAlert, Shape }
@@ -116,10 +117,14 @@ fn drawn_file_is_quick(seed: Int, plain: Archive) -> Bool {
 }
 
 fn main() -> u8 {
-  var failures = 0, plain = alternating(short_run, [])
-  for seed in 0..100 { failures += Int(not drawn_file_is_quick(seed, plain)) }
+  var failures = 0
+  if Env.args().is_empty() {
+    plain = alternating(long_run, [])
+    failures += Int(not ties_are_quick(plain)) + Int(not subnormals_are_quick(plain))
+  } else {
+    plain = alternating(short_run, [])
+    for seed in 0..100 { failures += Int(not drawn_file_is_quick(seed, plain)) }
+  }
 
-  plain = alternating(long_run, [])
-  failures += Int(not ties_are_quick(plain)) + Int(not subnormals_are_quick(plain))
   u8(failures > 0)
 }

@@ -108,7 +108,7 @@ fn is_affordable(forgery: Forgery, is_copied: Bool) -> Bool {
   file = forgery.file()
 
   // Isolated work runs on one core, so this has one core's allowance. The slowest takes about 1 s
-  // to read, or 11 s to copy.
+  // to read, or 2 s to copy.
   scale = if is_copied { 2 } else { 1 }
   memory = scale * (40 * (max_values + file.size) + 60_000_000)
   limits = tasks.Limits { cpu: :total(30s * scale), memory }
@@ -150,7 +150,8 @@ fn costly_to_read() -> List<Forgery> {
   forgeries
 }
 
-// These have the most alerts with which a copy's values are rounded again, or far more.
+// These have the most alerts that a copy has the memory to round again, or far more. With many
+// forecasts, it only has the time for about three fifths as many thresholds.
 fn costly_to_copy() -> List<Forgery> {
   var forgeries = List<Forgery>()
   for (version, places, forecasts) in [(Version(1), 1, 1), (2, 1, 64), (2, 32, 8)] {
@@ -160,6 +161,7 @@ fn costly_to_copy() -> List<Forgery> {
     most_checks = (8 * max_values + 1_000_000) / (places * plain.shape.hours)
     forgeries.extend([
       Forgery { ..plain, thresholds: most_checks },
+      Forgery { ..plain, thresholds: most_checks * 3 / 5 },
       Forgery { ..plain, mean_alerts: most_checks / forecasts, are_all_ties: true },
       Forgery { ..plain, thresholds: 30_000 },
       Forgery { ..plain, mean_alerts: 30_000 },

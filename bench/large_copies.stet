@@ -16,11 +16,16 @@ fn check_country() {
   file = smog.encode(values, country.shape(400, 250), 0.5, thresholds)
   if file.size != 58_487_590 { panic("the country's file has the size that it had") }
 
-  archive = smog.open(file)
+  archive = smog.open(file, max_values: values.size)
   lighter = archive.lighter_copy(2.5)
-  if lighter.size > 35_092_554 { panic("the country's copy is at most 60% of its size") }
+  if lighter.size != 31_138_887 { panic("the country's copy has the size that it had") }
   promises.check(smog.open(lighter), values)
   promises.check(archive, values)
+
+  with_means = smog.encode_with_means(values, archive.shape(), 0.5, thresholds, country.mean_alerts)
+  if smog.open(with_means, max_values: values.size).lighter_copy(2.5).size != 57_920_229 {
+    panic("max_values leaves enough time to round the country's means again")
+  }
 }
 
 // This is a tenth of the country's run, with its mean alerts. The steps don't divide each other, so

@@ -3,7 +3,9 @@
 import runtime
 import tasks
 
-fn cpu_micros() -> Int { runtime.read(:cpu_micros) else panic("a native build counts CPU time") }
+fn cpu_micros() -> Int {
+  runtime.read(:cpu_micros) else panic("a native build counts CPU time")
+}
 
 // Returns the CPU time that a job takes on one core, in seconds.
 pub fn seconds_of<E: Copy>(job: concurrent fn() fails E) -> F64 {

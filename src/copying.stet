@@ -5,6 +5,7 @@
 
 import parallel
 import system
+import ./budget { Budget }
 import ./exact { Sum, units }
 import ./header { Header, Shape }
 import ./reading { Contents }
@@ -29,7 +30,8 @@ pub fn write(source: Contents, values: [F32], error_limit: F32, max_values: Size
   require error_limit.is_finite(), error_limit >= source.error_limit
 
   spare = spare_limit(error_limit, source.error_limit)
-  if is_affordable(source, max_values) and rounded_again(source, values, spare) is some(coarser) {
+  if budget_for_means(source, max_values) is some(budget)
+      and rounded_again(source, values, spare, budget) is some(coarser) {
     coarser.file_with_limit(error_limit)
   } else {
     source.file_with_limit(error_limit)
@@ -61,16 +63,39 @@ fn add_up_to_more(first: F32, second: F32, limit: F32) -> Bool {
 const checks_per_value = 8
 const free_checks = 1_000_000
 
+// A plain file takes about 17 steps for each value.
+const steps_per_value = 270
+const free_steps = 20_000_000
+
+// What it costs to decode and encode a place and hour, and to check and count an alert there. Each
+// forecast adds `forecast_steps` to the first, and half a step to a threshold's.
+const cell_steps = 130
+const forecast_steps = 50
+const alert_steps = 10
+
+// Returns what's left for keeping means on their sides, or none if the rest already costs too much.
 // An alert can take a few bytes of a file, and cost a reader almost nothing. But the encoder checks
 // each threshold at every place and hour, and each mean alert for every forecast there.
-fn is_affordable(source: Contents, max_values: Size) -> Bool {
+fn budget_for_means(source: Contents, max_values: Size) -> Budget? {
   Shape { places, hours, forecasts } = source.header.shape
-  checks_per_cell = source.header.thresholds.size + source.means.alerts.size * forecasts
-  checks_per_cell <= (checks_per_value * max_values + free_checks) / (places * hours)
+  (thresholds, mean_alerts) = (source.header.thresholds.size, source.means.alerts.size)
+
+  // A check takes a few bytes of memory.
+  checks_per_cell = thresholds + mean_alerts * forecasts
+  if checks_per_cell > (checks_per_value * max_values + free_checks) / (places * hours) {
+    return none
+  }
+
+  steps_per_cell = cell_steps
+    + forecasts * forecast_steps
+    + (thresholds + mean_alerts) * alert_steps
+    + thresholds * forecasts / 2
+  left = i128(max_values) * steps_per_value + free_steps - i128(places * hours) * steps_per_cell
+  if left < 0 { none } else { Budget.new(left) }
 }
 
 // Encodes a file's values with a limit. It returns none if the copy should keep them as they are.
-fn rounded_again(source: Contents, values: [F32], limit: F32) -> Contents? {
+fn rounded_again(source: Contents, values: [F32], limit: F32, budget: Budget) -> Contents? {
   claim if result is some(coarser) {
     every place in 0..source.header.shape.places { are_same_counts(coarser, source, place) }
   }
@@ -84,8 +109,10 @@ fn rounded_again(source: Contents, values: [F32], limit: F32) -> Contents? {
 
   model = sampling.choose_narrow_model(header, values)
 
-  // Only a forged file has a value that isn't finite.
-  file = writing.write(header, values, model, source.means.alerts) catch _ { return none }
+  // The budget can run out, or a forged file can have a value that isn't finite.
+  file = writing.write_within(header, values, model, source.means.alerts, budget) catch _ {
+    return none
+  }
 
   // Where means are close to their thresholds, their corrections can outweigh what's saved.
   if file.size > source.file_size() { return none }

@@ -5,6 +5,7 @@
 // proportional to the hours, whatever the values are.
 
 import ./alerts { is_no_further }
+import ./budget { Budget, OverBudget }
 import ./corrections { Correction }
 import ./grid { Grid }
 import ./means { MeanAlert, Side }
@@ -15,6 +16,9 @@ const least_errors: [F32; 9] = [0.46, 0.42, 0.36, 0.28, 0.16, 0.0, 0.0, 0.0, 0.0
 
 // The others give a wrong mean all of its original values, as one that's on its threshold may need.
 const exact_rounds = 8
+
+// What it costs, for each hour, to find the values that a goal needs moved.
+const move_steps = 5
 
 // A mean alert, and the sides that one forecast's original means are on.
 pub data Goal { alert: MeanAlert, sides: List<Side> }
@@ -33,12 +37,18 @@ pub spec fn are_between(series: [F32], rounded: [F32], originals: [F32]) -> Bool
 }
 
 // Returns the corrected values, or none if no mean of the rounded ones changes side.
-pub fn keep_sides(originals: [F32], rounded: [F32], goals: [Goal], grid: Grid) -> List<F32>? {
+pub fn keep_sides(
+  originals: [F32],
+  rounded: [F32],
+  goals: [Goal],
+  grid: Grid,
+  edit budget: Budget,
+) -> List<F32>? fails OverBudget {
   require originals.size == rounded.size
   proved require are_finite(originals), are_finite(rounded), are_met(goals, originals)
 
-  claim (result is none) == are_met(goals, rounded)
-  claim if result is some(corrected) {
+  claim if succeeds { (result is none) == are_met(goals, rounded) }
+  claim if succeeds and result is some(corrected) {
     are_met(goals, corrected) and are_between(corrected, rounded, originals)
   }
 
@@ -55,16 +65,25 @@ pub fn keep_sides(originals: [F32], rounded: [F32], goals: [Goal], grid: Grid) -
         not are_met(goals, rounded)
       }
 
-      sides = goal.alert.sides(values)
+      sides = goal.alert.sides_within(values, edit budget)
       if sides == goal.sides { continue }
 
       are_kept = false
-      each_hour_to_move(goal, sides, (hour, direction) => {
-        original = originals[hour]
-        if round >= least_errors.size {
-          values[hour] = original
-        } else if direction * (original - values[hour]) > least_errors[round] * grid.step {
-          values[hour] = Correction.toward(original, rounded[hour], grid).apply(rounded[hour], grid)
+      budget.spend(values.size, move_steps)
+      if round >= least_errors.size {
+        each_hour_to_move(goal, sides, (hour, _) => { values[hour] = originals[hour] })
+        continue
+      }
+
+      // Arithmetic on tiny numbers is very slow, and a second nudge would be the same as the first.
+      least_error = least_errors[round] * grid.step
+      each_hour_to_move(goal, sides, (hour, is_too_low) => {
+        (original, value) = (originals[hour], rounded[hour])
+        if values[hour] != value { return }
+
+        error = if is_too_low { original - value } else { value - original }
+        if error > least_error {
+          values[hour] = Correction.toward(original, value, grid).apply(value, grid)
         }
       })
     }
@@ -77,17 +96,17 @@ pub fn keep_sides(originals: [F32], rounded: [F32], goals: [Goal], grid: Grid) -
   copy originals
 }
 
-// Calls visit with 1 for each hour of a mean that's too low, and -1 for each of one that's too
-// high. It does each only once for an hour, however many means cover it.
-inline fn each_hour_to_move(goal: Goal, sides: [Side], visit: fn(Size, F32)) {
+// Calls visit with true for each hour of a mean that's too low, and false for each of one that's
+// too high. It does each only once for an hour, however many means cover it.
+inline fn each_hour_to_move(goal: Goal, sides: [Side], visit: fn(Size, Bool)) {
   var raised: Size = 0, lowered: Size = 0
   for first, side in sides {
     end = first + goal.alert.hours
     if side < goal.sides[first] {
-      for hour in max(first, raised)..end { visit(hour, 1.0) }
+      for hour in max(first, raised)..end { visit(hour, true) }
       raised = end
     } else if side > goal.sides[first] {
-      for hour in max(first, lowered)..end { visit(hour, -1.0) }
+      for hour in max(first, lowered)..end { visit(hour, false) }
       lowered = end
     }
   }

@@ -6,7 +6,8 @@ const twos = Grid.new(1.0)
 fn changed_count(originals: [F32], alerts: [MeanAlert]) -> Int {
   rounded = originals.map(value => twos.value(twos.level(value)))
   goals = alerts.map(alert => Goal { alert, sides: means.plain_sides(alert, originals) })
-  values = keep_sides(originals, rounded, goals, twos) else rounded
+  var budget = Budget.unlimited()
+  values = keep_sides(originals, rounded, goals, twos, edit budget) else rounded
   for goal in goals { expect means.plain_sides(goal.alert, values) == goal.sides }
 
   var changed = 0

@@ -12,6 +12,7 @@ import leb128
 import parallel
 import ./alert_table
 import ./alerts { Tally, Threshold }
+import ./budget { Budget, OverBudget }
 import ./corrections
 import ./general_blocks { is_own_value }
 import ./grid { Grid }
@@ -22,11 +23,22 @@ import ./writing { find_not_finite }
 
 const most_stretches = 512
 
+// What it costs to gather and round a forecast's value, and to work out and write a correction.
+// Each alert also adds half a step to the first. Only tiny numbers make the second so slow.
+const series_steps = 10
+const correction_steps = 500
+
 // Places that follow each other. It has each alert's rows for them, and their corrections.
 type Stretch { rows: List<List<u8>>, corrections: List<u8> = [] }
 
 // The alerts have to be as `means.in_order` returns them, and the values have to be finite.
-pub fn write(header: Header, mean_alerts: [MeanAlert], values: [F32], edit file: List<u8>) {
+pub fn write(
+  header: Header,
+  mean_alerts: [MeanAlert],
+  values: [F32],
+  budget: Budget,
+  edit file: List<u8>,
+) fails OverBudget {
   proved require every alert in mean_alerts { alert.suits(header.shape.hours) }
 
   leb128.put(edit file, u64(mean_alerts.size))
@@ -35,14 +47,7 @@ pub fn write(header: Header, mean_alerts: [MeanAlert], values: [F32], edit file:
     file.put_le32(alert.threshold.bits())
   }
 
-  Shape { places, hours, forecasts } = header.shape
-  stretch_size = places.ceil_div(most_stretches) * hours * forecasts
-  stretches = parallel.map(values.chunks(stretch_size).list(), own => {
-    var stretch = Stretch { rows: List.filled(mean_alerts.size, List<u8>()) }
-    for place in own.chunks(hours * forecasts) { stretch.add_place(header, mean_alerts, place) }
-    stretch
-  })
-
+  stretches = all_stretches(header, mean_alerts, values, budget)
   for index in 0..mean_alerts.size {
     for stretch in stretches { file.extend(stretch.rows[index]) }
   }
@@ -50,13 +55,64 @@ pub fn write(header: Header, mean_alerts: [MeanAlert], values: [F32], edit file:
   for stretch in stretches { file.extend(stretch.corrections) }
 }
 
-fn Stretch.add_place(edit self, header: Header, mean_alerts: [MeanAlert], values: [F32]) {
+// Each stretch gets an equal share of the budget, so that they can be done on any cores. Those that
+// need more are then done again in turn, with all that's left.
+fn all_stretches(
+  header: Header,
+  mean_alerts: [MeanAlert],
+  values: [F32],
+  budget: Budget,
+) -> List<Stretch> fails OverBudget {
+  proved require every alert in mean_alerts { alert.suits(header.shape.hours) }
+
+  Shape { places, hours, forecasts } = header.shape
+  parts = values.chunks(places.ceil_div(most_stretches) * hours * forecasts).list()
+  tries = parallel.map(parts, own => {
+    var share = Budget.new(budget.left / parts.size)
+    stretch: Stretch? = Stretch.new(header, mean_alerts, own, edit share) catch OverBudget(_) {
+      none
+    }
+
+    (stretch, share.left)
+  })
+
+  var rest = Budget.new(tries.sum(((_, left)) => left)), stretches = List<Stretch>()
+  for nth, (stretch, _) in take tries {
+    stretches.push(stretch else Stretch.new(header, mean_alerts, parts[nth], edit rest))
+  }
+
+  stretches
+}
+
+fn Stretch.new(
+  header: Header,
+  mean_alerts: [MeanAlert],
+  values: [F32],
+  edit budget: Budget,
+) -> Stretch fails OverBudget {
+  proved require every alert in mean_alerts { alert.suits(header.shape.hours) }
+
+  var stretch = Stretch { rows: List.filled(mean_alerts.size, List<u8>()) }
+  for place in values.chunks(header.shape.hours * header.shape.forecasts) {
+    stretch.add_place(header, mean_alerts, place, edit budget)
+  }
+
+  stretch
+}
+
+fn Stretch.add_place(
+  edit self,
+  header: Header,
+  mean_alerts: [MeanAlert],
+  values: [F32],
+  edit budget: Budget,
+) fails OverBudget {
   proved require every alert in mean_alerts { alert.suits(header.shape.hours) }
 
   if find_not_finite(values) is not none { panic("the blocks refuse a value that isn't finite") }
 
   var bytes = List<u8>()
-  for index, series in count_and_correct(header, mean_alerts, values, edit bytes) {
+  for index, series in count_and_correct(header, mean_alerts, values, edit budget, edit bytes) {
     alert_table.write_short(series, edit @rows[index])
   }
 
@@ -68,12 +124,15 @@ simd fn count_and_correct(
   header: Header,
   mean_alerts: [MeanAlert],
   values: [F32],
+  edit budget: Budget,
   edit out: List<u8>,
-) -> List<List<Tally>> {
+) -> List<List<Tally>> fails OverBudget {
   require values.size == header.shape.hours * header.shape.forecasts
   proved require are_finite(values), every alert in mean_alerts { alert.suits(header.shape.hours) }
 
-  claim are_tallies(result, mean_alerts, values, header.shape, header.shape.forecasts)
+  claim if succeeds {
+    are_tallies(result, mean_alerts, values, header.shape, header.shape.forecasts)
+  }
 
   Shape { hours, forecasts, .. } = header.shape
   var tallies =
@@ -83,13 +142,24 @@ simd fn count_and_correct(
     invariant originals.size == hours
       and are_tallies(tallies, mean_alerts, values, header.shape, forecast)
 
+    budget.spend(hours, series_steps + (mean_alerts.size + header.thresholds.size).ceil_div(2))
     means.find_series(values, forecasts, forecast, edit originals)
     rounded = as_decoded(header, originals)
-    corrected = add_forecast(header, mean_alerts, originals, rounded, edit tallies) else continue
+    corrected =
+      add_forecast(header, mean_alerts, originals, rounded, edit tallies, edit budget) else continue
+    budget.spend(change_count(rounded, corrected), correction_steps)
     corrections.write(u8(forecast), originals, rounded, corrected, header.grid, edit out)
   }
 
   tallies
+}
+
+inline fn change_count(rounded: [F32], corrected: [F32]) -> Size {
+  require rounded.size == corrected.size
+
+  var count = 0
+  for hour, value in corrected { count += Int(value != rounded[hour]) }
+  count
 }
 
 // Whether each alert has, for each of a place's means, how many of the first forecasts are above
@@ -120,20 +190,26 @@ inline fn add_forecast(
   originals: [F32],
   rounded: [F32],
   edit tallies: [List<Tally>],
-) -> List<F32>? {
+  edit budget: Budget,
+) -> List<F32>? fails OverBudget {
   require rounded.size == originals.size, tallies.size == mean_alerts.size
   proved require are_finite(originals), are_own_values(rounded, originals, header)
   proved require every index, alert in mean_alerts {
     alert.suits(originals.size) and tallies[index].size == originals.size - alert.hours + 1
   }
 
-  claim every index, alert in mean_alerts {
-    is_counted(tallies[index], (old tallies)[index], alert, originals)
+  claim if succeeds {
+    every index, alert in mean_alerts {
+      is_counted(tallies[index], (old tallies)[index], alert, originals)
+    }
   }
 
   // The forecast keeps all of its promises, and is only corrected if a mean would change side.
-  claim (result is none) == keeps_sides(rounded, originals, mean_alerts)
-  claim if result is some(corrected) {
+  claim if succeeds {
+    (result is none) == keeps_sides(rounded, originals, mean_alerts)
+  }
+
+  claim if succeeds and result is some(corrected) {
     keeps_sides(corrected, originals, mean_alerts) and are_own_values(corrected, originals, header)
   }
 
@@ -155,7 +231,7 @@ inline fn add_forecast(
       continue
     }
 
-    sides = alert.sides(originals)
+    sides = alert.sides_within(originals, edit budget)
     add_sides(sides, edit tallies[index])
     goals.push(Goal { alert, sides })
   }
@@ -163,7 +239,8 @@ inline fn add_forecast(
   proof goals_keep_sides(goals, mean_alerts, rounded, rounded, originals)
   if goals.is_empty() { return none }
 
-  corrected = mean_keeping.keep_sides(originals, rounded, goals, header.grid) else return none
+  corrected =
+    mean_keeping.keep_sides(originals, rounded, goals, header.grid, edit budget) else return none
 
   // Meeting the goals is enough, since the other alerts are out of reach.
   proof goals_keep_sides(goals, mean_alerts, corrected, rounded, originals)

@@ -2,6 +2,7 @@
 
 part proofs/means
 
+import ./budget { Budget, OverBudget }
 import ./exact { Sum, total, units }
 
 // An alert on the mean of this many hours. A forecast's mean at an hour ends with that hour.
@@ -109,6 +110,25 @@ internal simd fn MeanAlert.sides(self, series: [F32]) -> List<Side> {
   if not @find_clear_sides(series, edit sides) { @find_exact_sides(series, edit sides) }
   sides
 }
+
+// Does the same, and pays for each way of finding them that it needs.
+internal simd fn MeanAlert.sides_within(self, series: [F32], edit budget: Budget) -> List<Side>
+    fails OverBudget {
+  require 1 <= @hours <= series.size
+
+  claim if succeeds { @are_sides(result, series) }
+
+  budget.spend(series.size, rough_steps)
+  var sides = List<Side>.filled(@mean_count(series.size), 0)
+  if @find_clear_sides(series, edit sides) { return sides }
+
+  budget.spend(series.size, exact_steps)
+  @find_exact_sides(series, edit sides)
+  sides
+}
+
+const rough_steps = 5
+const exact_steps = 25
 
 // Returns, for each hour of a series, whether it has a mean and that's above the threshold.
 pub fn alerts_by_hour(alert: MeanAlert, series: [F32]) -> List<Bool> {

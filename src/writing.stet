@@ -13,6 +13,7 @@
 // faster, but need a cell to fit in a row of 64 bytes.
 
 import parallel
+import ./budget { Budget, OverBudget }
 import ./envelope
 import ./general_blocks { Draft }
 import ./header { Header, Refused }
@@ -42,6 +43,21 @@ pub fn write(
   narrow_model: Model?,
   mean_alerts: [MeanAlert] = [],
 ) -> List<u8> fails Refused {
+  proved require every alert in mean_alerts { alert.suits(header.shape.hours) }
+
+  write_within(header, values, narrow_model, mean_alerts, Budget.unlimited()) catch OverBudget(_) {
+    panic("an unlimited budget doesn't run out")
+  }
+}
+
+// Does the same, with a budget for the mean alerts. Only their cost depends much on the values.
+pub fn write_within(
+  header: Header,
+  values: [F32],
+  narrow_model: Model?,
+  mean_alerts: [MeanAlert],
+  budget: Budget,
+) -> List<u8> fails Refused | OverBudget {
   require header.shape.value_count() == values.size
   proved require every alert in mean_alerts { alert.suits(header.shape.hours) }
 
@@ -73,7 +89,10 @@ pub fn write(
   file.extend(general.models)
   file.extend(all.alert_rows)
   for block in general.blocks { file.extend(block) }
-  if not mean_alerts.is_empty() { mean_writing.write(header, mean_alerts, values, edit file) }
+  if not mean_alerts.is_empty() {
+    mean_writing.write(header, mean_alerts, values, budget, edit file)
+  }
+
   envelope.seal(edit file)
   file
 }
