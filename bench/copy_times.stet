@@ -3,6 +3,7 @@
 
 import random
 import smog { Archive, MeanAlert, Shape }
+import ./costly_files { Forgery, most_crossed }
 import ./drawing { any_size }
 import ./timing
 
@@ -116,6 +117,14 @@ fn drawn_file_is_quick(seed: Int, plain: Archive) -> Bool {
   is_quick(name, archive, F32(1 + any_size(edit rng, 20)) * unit, plain)
 }
 
+// Narrow places with few forecasts, and all of the thresholds that they can cross. These are slow
+// to decode, which a copy has to do even if it keeps its values.
+fn crossings_are_quick(width: Size, plain: Archive) -> Bool {
+  shape = Shape { places: short_run / (10_000 * width), hours: 10_000, forecasts: width }
+  file = Forgery { version: 2, shape, thresholds: most_crossed }.file()
+  is_quick("crossings of {shape}", smog.open(file, short_run), 10.0, plain)
+}
+
 fn main() -> u8 {
   var failures = 0
   if Env.args().is_empty() {
@@ -124,6 +133,7 @@ fn main() -> u8 {
   } else {
     plain = alternating(short_run, [])
     for seed in 0..100 { failures += Int(not drawn_file_is_quick(seed, plain)) }
+    for width in [1, 2, 4, 10, 20] { failures += Int(not crossings_are_quick(width, plain)) }
   }
 
   u8(failures > 0)

@@ -14,11 +14,11 @@ import ../src/narrow/frequencies
 const max_values = 4_000_000
 
 // A narrow place can cross at most this many thresholds.
-const most_crossed = 254
+pub const most_crossed = 254
 
 // At every place and hour, one forecast is on each threshold that can be crossed.
 // With mean alerts, the file is in version 3, and `version` is that of its blocks.
-data Forgery {
+pub data Forgery {
   version: Version,
   shape: Shape,
   thresholds: Size,
@@ -27,7 +27,7 @@ data Forgery {
 }
 
 // Each model has one symbol in a context, or none, so that reading a number takes no bits.
-fn Forgery.file(self) -> List<u8> {
+pub fn Forgery.file(self) -> List<u8> {
   header = Header.new(@shape, 1.0, List.filled_by(@thresholds, index => F32(index + 1)))
   var file = envelope.start(if @mean_alerts > 0 { 3 } else { @version })
   header.write(edit file)
