@@ -115,6 +115,16 @@ test "narrow blocks give the very answers that general ones do" (seed: u16, pick
   }
 }
 
+// A place with few forecasts is read a history at a time if it crosses enough thresholds.
+test "narrow places that cross any number of thresholds agree with the plain version" (seed: u16) {
+  var rng = random.new(seed)
+  shape = Shape { places: 1 + rng.below(5), hours: 1 + rng.below(9), forecasts: 1 + rng.below(18) }
+  values = drifting(shape, seed)
+  thresholds = List.filled_by(rng.below(60), _ => values[rng.below(values.size)])
+  expect open(encode_narrow(values, shape, 1.0, thresholds)).decode()
+    == values.map(value => plain_round_trip(value, 1.0, thresholds))
+}
+
 test "chains that are decoded in groups agree with the plain version, up to a short last chain" {
   shape = Shape { places: each(32, 62, 93), hours: 9, forecasts: 14 }
   values = drifting(shape, 1)

@@ -569,6 +569,11 @@ pub inline fn AlertTable.find_bounds(
 inline fn Row.unpack(self, file: [u8], edit numbers: [u8]) {
   claim every hour in 0..numbers.size - 7 { @least + numbers[hour] == @count_at(file, hour) }
 
+  if @width == 0 {
+    numbers.fill(0)
+    return
+  }
+
   width = Int(@width)
   for group in 0..numbers.size / 8 {
     word = spread_out(low_bits.peek_at(file, 8 * (@start + group * width)), width)

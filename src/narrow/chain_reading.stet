@@ -284,7 +284,9 @@ simd fn Place.find_starts(edit self) {
     rows.store(edit @starts, at, rows.of(lane => if gaps[lane] != 0 { tier_start } else { 0 }))
   }
 
-  @sides.split_tiers(@layout, edit @starts, proof_only(@forecasts))
+  if @forecasts > 1 {
+    @sides.split_tiers(@layout, edit @starts, proof_only(@forecasts))
+  }
 }
 
 // Finds the rank orders of a place whose symbols have been read.
@@ -577,7 +579,62 @@ pub simd fn Place.find_history(self, forecast: u8, edit values: [F32]) fails Unr
 }
 
 // Finds every value, by hour and then by forecast.
-pub simd fn Place.find_values(self, edit values: [F32]) fails Unreadable {
+pub fn Place.find_values(self, edit values: [F32]) fails Unreadable {
+  require values.size == @layout.hours * @forecasts
+
+  claim if succeeds {
+    every hour in 0..@layout.hours { @has_values(hour, cell_of(values, @forecasts, hour)) }
+  }
+
+  // A crossed threshold takes a whole row's work for each cell, however few forecasts it has. A
+  // history only takes one lane's.
+  if 2 * @forecasts <= min(@sides.crossed, lanes / 2) {
+    @find_each_history(edit values)
+  } else {
+    @find_each_cell(edit values)
+  }
+}
+
+fn Place.find_each_history(self, edit values: [F32]) fails Unreadable {
+  require values.size == @layout.hours * @forecasts
+
+  claim if succeeds {
+    every hour in 0..@layout.hours { @has_values(hour, cell_of(values, @forecasts, hour)) }
+  }
+
+  var histories = List<List<F32>>()
+  for forecast in 0..@forecasts {
+    invariant @are_histories(histories)
+
+    var history = List.filled(@layout.hours, F32(0))
+    @find_history(u8(forecast), edit history)
+    histories.push(history)
+  }
+
+  var cell = [F32(0); lanes]
+  for hour in 0..@layout.hours {
+    invariant every done in 0..hour { @has_values(done, cell_of(values, @forecasts, done)) }
+
+    for forecast, history in histories {
+      invariant every done in 0..forecast { @has_value(hour, done, cell[done]) }
+
+      cell[forecast] = history[hour]
+    }
+
+    prove @has_values(hour, cell[..@forecasts])
+    store_cell(cell, @forecasts, hour, edit values)
+  }
+}
+
+// Whether these are the first forecasts' values at each hour.
+spec fn Place.are_histories(self, histories: [List<F32>]) -> Bool {
+  every forecast, history in histories {
+    history.size == @layout.hours
+      and every hour, value in history { @has_value(hour, forecast, value) }
+  }
+}
+
+simd fn Place.find_each_cell(self, edit values: [F32]) fails Unreadable {
   require values.size == @layout.hours * @forecasts
 
   claim if succeeds {

@@ -24,7 +24,7 @@ pub type Sides {
   floor: F32 = -F32.infinity(),
   ceiling: F32 = F32.infinity(),
   crossings: List<Crossing> = [],
-  crossed: Size = 0,
+  pub readonly crossed: Size = 0,
 } where crossed <= crossings.size
   claim every crossing in @crossings { crossing.first_on.size == @hours + 8 }
 
