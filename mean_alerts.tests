@@ -224,6 +224,31 @@ test "an archive lists its mean alerts in order, and knows no others" {
   expect archive.alert_count(0, 23, 70.0) fails UnknownThreshold { .. }
 }
 
+test "each of many alerts is found, by either zero, and no other is" {
+  count = each(1, 6, 7, 200)
+  thresholds = List.filled_by(count, nth => if nth == 0 { each(F32(0), -0.0) } else { F32(nth) })
+  alerts = thresholds.map(threshold => MeanAlert { hours: 3, threshold })
+  series = List.filled_by(count, nth => List.filled(3, F32(nth + 1)))
+  archive = smog.open(Run.of(series, 0.5, thresholds, alerts).encode())
+  for threshold in thresholds + [0.0, -0.0] {
+    above = series.count(own => own[0] > threshold)
+    expect archive.alert_count(0, 2, threshold) == above
+    expect archive.mean_alert_count(0, 2, MeanAlert { hours: 3, threshold }) == above
+    expect archive.mean_alert_count(0, 2, MeanAlert {
+      hours: 2,
+      threshold,
+    }) fails UnknownMeanAlert { .. }
+  }
+
+  for threshold in [F32(0.5), 1e-45, -1.0, F32(count), F32.infinity(), F32.nan()] {
+    expect archive.alert_count(0, 2, threshold) fails UnknownThreshold { .. }
+    expect archive.mean_alert_count(0, 2, MeanAlert {
+      hours: 3,
+      threshold,
+    }) fails UnknownMeanAlert { .. }
+  }
+}
+
 test "a mean alert's span that's empty or past the end panics, as an hour out of range does" {
   sim.allow_panics(3)
   alert = MeanAlert { hours: 2, threshold: 35.4 }

@@ -10,6 +10,7 @@ import system
 import ./src/copying
 import ./src/corrections { Correction }
 import ./src/entropy
+import ./src/finding { Guesses }
 import ./src/grid { Grid }
 import ./src/header { Header }
 import ./src/means
@@ -56,6 +57,8 @@ pub fn encode_with_means(
 pub type Archive {
   contents: Contents,
   max_values: Size,
+  threshold_guesses: Guesses,
+  mean_guesses: Guesses,
   probabilities: [F64; 256],  // for each count, since dividing takes longer than finding the count
 }
   claim every count in 0..@contents.header.shape.forecasts + 1 {
@@ -73,7 +76,9 @@ pub fn open(take file: List<u8>, max_values: Size = system.default_decode_limit)
   var probabilities = [0.0; 256]
   forecasts = contents.header.shape.forecasts
   for count in 0..=forecasts { probabilities[count] = F64(count) / F64(forecasts) }
-  Archive { contents, max_values, probabilities }
+  threshold_guesses = Guesses.of_thresholds(contents.header.thresholds)
+  mean_guesses = Guesses.of_mean_alerts(contents.means.alerts)
+  Archive { contents, max_values, threshold_guesses, mean_guesses, probabilities }
 }
 
 pub fn Archive.shape(self) -> Shape { @contents.header.shape }
@@ -98,7 +103,7 @@ UnknownThreshold is Shown {
 }
 
 // Returns how many of the original forecasts were above a threshold. This decodes nothing, and
-// takes the same time for any place and hour.
+// takes the same time for any place, hour and threshold.
 pub inline fn Archive.alert_count(self, place: Size, hour: Size, threshold: F32) -> Size
     fails UnknownThreshold | Unreadable {
   require place < @shape().places, hour < @shape().hours
@@ -127,9 +132,13 @@ pub inline fn Archive.alert_probability(self, place: Size, hour: Size, threshold
 }
 
 inline fn Archive.find_threshold(self, threshold: F32) -> Size {
-  claim if succeeds { result < @contents.header.thresholds.size }
+  claim succeeds == any known in @contents.header.thresholds { known.value == threshold }
+  claim if succeeds {
+    result < @contents.header.thresholds.size
+      and @contents.header.thresholds[result].value == threshold
+  }
 
-  @contents.header.thresholds.find_where(known => known.value == threshold)
+  @threshold_guesses.find_threshold(@contents.header.thresholds, threshold)
     else fail UnknownThreshold { threshold }
 }
 
@@ -333,7 +342,7 @@ inline fn Archive.find_mean_alert(self, alert: MeanAlert) -> Size {
       and alert.suits(@shape().hours)
   }
 
-  @contents.means.alerts.find_where(known => known == alert) else fail UnknownMeanAlert { alert }
+  @mean_guesses.find_mean_alert(@contents.means.alerts, alert) else fail UnknownMeanAlert { alert }
 }
 
 // Returns one forecast's value at a place, for each hour.

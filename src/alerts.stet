@@ -12,6 +12,12 @@ pub type Threshold {
     (other < @value) == (other <= @just_below) and (other > @value) == (other >= @just_above)
   }
 
+pub spec fn are_rising(thresholds: [Threshold]) -> Bool {
+  every later, threshold in thresholds {
+    every earlier in 0..later { thresholds[earlier].value <= threshold.value }
+  }
+}
+
 // How many of the forecasts for one place and hour are above a threshold, and how many equal it.
 pub data Tally { above: u8, on: u8 }
 

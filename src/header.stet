@@ -41,6 +41,7 @@ pub type Header {
 } where shape.places > 0 and shape.hours > 0 and ForecastCount.of(shape.forecasts) is not none
   // A file only has the limit, so that has to give a reader the grid that the writer had.
   claim @error_limit >= 0.0 and identical(@grid, Grid.new(@error_limit))
+  claim alerts.are_rising(@thresholds)
 
 // Why an ensemble can't be encoded.
 pub type Refused =

@@ -17,7 +17,8 @@ pub type MeanPart {
 } where tables.size == alerts.size
 
 pub spec fn MeanPart.fits(self, shape: Shape, file_size: Int) -> Bool {
-  (every alert in @alerts { alert.suits(shape.hours) })
+  means.are_rising(@alerts)
+    and (every alert in @alerts { alert.suits(shape.hours) })
     and (every table in @tables { table.places == shape.places and table.threshold_count == 1 })
     and every span in @corrections { span.end <= file_size }
 }
@@ -46,6 +47,7 @@ pub fn MeanPart.read(edit input: Cursor, shape: Shape) -> MeanPart {
   var places = List<Span>()
   for _ in 0..shape.places { places.push(Span.read(edit input)) }
 
+  tables.shrink_to_fit()
   places.shrink_to_fit()
   MeanPart { alerts, tables, corrections: places }
 }

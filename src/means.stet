@@ -29,6 +29,17 @@ pub spec fn MeanAlert.suits(self, hours: Int) -> Bool {
   2 <= @hours <= hours and @threshold.is_finite()
 }
 
+pub inline fn MeanAlert.is_before(self, other: MeanAlert) -> Bool {
+  (@hours < other.hours) | ((@hours == other.hours) & (@threshold < other.threshold))
+}
+
+pub spec fn are_rising(alerts: [MeanAlert]) -> Bool {
+  every later, alert in alerts {
+    alert.threshold.is_finite()
+      and every earlier in 0..later { not alert.is_before(alerts[earlier]) }
+  }
+}
+
 // Returns an ensemble's mean alerts by length and then by threshold, without repeats.
 pub fn in_order(alerts: [MeanAlert], hours: Size) -> List<MeanAlert> fails BadMeanAlert {
   claim succeeds == every alert in alerts { alert.suits(hours) }
@@ -37,7 +48,7 @@ pub fn in_order(alerts: [MeanAlert], hours: Size) -> List<MeanAlert> fails BadMe
   }
 
   claim if succeeds {
-    every alert in alerts { result.has(alert) }
+    are_rising(result) and every alert in alerts { result.has(alert) }
   }
 
   for alert in alerts {

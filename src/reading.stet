@@ -153,7 +153,7 @@ const spare_per_byte = 37
 // An index's entry takes at most this much, and a block or an alert takes as much as several.
 const entry_bytes = 32
 const entries_per_block = 6
-const entries_per_alert = 4
+const entries_per_alert = 5
 
 // Returns how many bytes are also left after its indexes, for tables that make decoding faster.
 fn room_for_tables(file_size: Size, header: Header, mean_alert_count: Size) -> i128 {
