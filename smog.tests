@@ -340,6 +340,22 @@ test "a span counts each forecast once" {
   expect archive.alert_count_in_span(0, 0, 2, 49.0) fails UnknownThreshold { .. }
 }
 
+// Decoding takes scratch space, and a span's own counts take very little.
+pub fn bytes_for_counts(first: Size, last: Size) -> Int { 64 + 2 * (last - first + 1) }
+
+test "a span decodes nothing if only one of its hours has any forecasts" {
+  values: List<F32> = [40.0, 60.0, 40.0, 40.0, 55.0, 40.0, 40.0, 40.0, 60.0]
+  by_hour = List.filled_by(9, i => values[i % 3 * 3 + i / 3])
+  archive = open(encode_each_way(by_hour, Shape { places: 1, hours: 3, forecasts: 3 }, 0.5, [50.0]))
+  for (first, last, count) in [(0, 0, 0), (0, 1, 2), (1, 1, 2), (2, 2, 1)] {
+    expect archive.alert_count_in_span(0, first, last, 50.0) == count
+    expect sim.bytes_allocated(() => { _ = archive.alert_count_in_span(0, first, last, 50.0) })
+      <= bytes_for_counts(first, last)
+  }
+
+  for first in [0, 1] { expect archive.alert_count_in_span(0, first, 2, 50.0) == 3 }
+}
+
 // The plain version of `alert_count_in_span`, for one place's original values.
 pub fn plain_span_count(values: [F32], forecasts: Size, first: Size, last: Size, at: F32) -> Int {
   var alerted = Set<Int>()

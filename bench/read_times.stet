@@ -46,6 +46,18 @@ fn many_thresholds_are_quick(values: [F32]) -> Bool {
     & timing.is_within("1,000", 2.0, () => seconds_for_counts(most) / seconds_for_counts(many))
 }
 
+// Decoding usually has four cores, so the spans are compared with a quarter of its time.
+fn spans_of_an_hour_are_quick(values: [F32]) -> Bool {
+  archive = smog.open(smog.encode(values, country.shape(400, 250), 0.05, usual_thresholds))
+  timing.is_within("spans of an hour", 0.1, () => {
+    timing.seconds_of(() => {
+      var total = 0
+      for place in 0..400 * 250 { total += archive.alert_count_in_span(place, 30, 30, 9.0) }
+      if total != 4_100_257 { panic("the spans' counts are the true ones") }
+    }) / (timing.seconds_of(() => { _ = archive.decode() }) / 4.0)
+  })
+}
+
 // The calls that can be answered from the counts.
 type Call = count | probability | span | episodes | mean_count | mean_probability | mean_span
 
@@ -112,6 +124,7 @@ fn any_alerts_are_quick(seed: Int) -> Bool {
 fn main() -> u8 {
   values = country.make_up(400, 250)
   var failures = Int(not many_thresholds_are_quick(values))
+  failures += Int(not spans_of_an_hour_are_quick(values))
   for seed in 0..12 { failures += Int(not any_alerts_are_quick(seed)) }
   u8(failures > 0)
 }
