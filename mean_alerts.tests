@@ -249,6 +249,52 @@ test "each of many alerts is found, by either zero, and no other is" {
   }
 }
 
+fn are_settling(counts: [Int], forecasts: Size) -> Bool {
+  counts.has(forecasts) or counts.count(count => count > 0) <= 1
+}
+
+// A run's length shows in what a span allocates, if it decodes or reads other hours' counts.
+test "any span that its counts settle has the right count, and only costs its own length" (
+  seed: u16,
+) {
+  var rng = random.new(seed)
+  (hours, chance) = (200, rng.float() * rng.float())
+  series = List.filled_by(1 + rng.below(4), _ => List.filled_by(hours, _ => if rng.chance(chance) {
+    F32(60)
+  } else {
+    40.0
+  }))
+
+  alert = MeanAlert { hours: 2 + rng.below(3), threshold: 50.0 }
+  archive = smog.open(Run.of(series, 0.5, [50.0], [alert]).encode_each_way())
+  hourly = series.map(own => own.map(value => value > 50.0))
+  of_means = series.map(own => {
+    List.filled(alert.first_hour(), false) + means.plain_sides(alert, own).map(side => side > 0)
+  })
+
+  for _ in 0..10 {
+    last = alert.first_hour() + rng.below([4, hours - alert.first_hour()][rng.below(2)])
+    first = max(last - rng.below(6), 0)
+    expect_span(
+      hourly.map(own => copy own[first..last + 1]),
+      archive.alert_count_in_span(0, first, last, 50.0),
+      sim.bytes_allocated(() => { _ = archive.alert_count_in_span(0, first, last, 50.0) }),
+    )
+    expect_span(
+      of_means.map(own => copy own[first..last + 1]),
+      archive.mean_alert_count_in_span(0, first, last, alert),
+      sim.bytes_allocated(() => { _ = archive.mean_alert_count_in_span(0, first, last, alert) }),
+    )
+  }
+}
+
+// For each forecast, `alerts` says whether it has one at each of the span's hours.
+fn expect_span(alerts: [List<Bool>], count: Size, allocated: Int) {
+  expect count == alerts.count(own => own.has(true))
+  counts = List.filled_by(alerts[0].size, nth => alerts.count(own => own[nth]))
+  if are_settling(counts, alerts.size) { expect allocated <= smog.bytes_for_counts(counts.size) }
+}
+
 test "a mean alert's span that's empty or past the end panics, as an hour out of range does" {
   sim.allow_panics(3)
   alert = MeanAlert { hours: 2, threshold: 35.4 }

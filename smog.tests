@@ -341,7 +341,7 @@ test "a span counts each forecast once" {
 }
 
 // Decoding takes scratch space, and a span's own counts take very little.
-pub fn bytes_for_counts(first: Size, last: Size) -> Int { 64 + 2 * (last - first + 1) }
+pub fn bytes_for_counts(hours: Size) -> Int { 64 + 2 * hours }
 
 test "a span decodes nothing if only one of its hours has any forecasts" {
   values: List<F32> = [40.0, 60.0, 40.0, 40.0, 55.0, 40.0, 40.0, 40.0, 60.0]
@@ -350,7 +350,7 @@ test "a span decodes nothing if only one of its hours has any forecasts" {
   for (first, last, count) in [(0, 0, 0), (0, 1, 2), (1, 1, 2), (2, 2, 1)] {
     expect archive.alert_count_in_span(0, first, last, 50.0) == count
     expect sim.bytes_allocated(() => { _ = archive.alert_count_in_span(0, first, last, 50.0) })
-      <= bytes_for_counts(first, last)
+      <= bytes_for_counts(last - first + 1)
   }
 
   for first in [0, 1] { expect archive.alert_count_in_span(0, first, 2, 50.0) == 3 }
