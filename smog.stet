@@ -143,7 +143,8 @@ inline fn Archive.find_threshold(self, threshold: F32) -> Size {
 }
 
 // Returns how many of the original forecasts were above a threshold at any hour of a span, which
-// includes its last hour. This decodes one place at most.
+// includes its last hour. This decodes nothing if one of those hours has every forecast, or at most
+// one has any. Otherwise it decodes all of the place's hours.
 pub fn Archive.alert_count_in_span(
   self,
   place: Size,
@@ -160,7 +161,7 @@ pub fn Archive.alert_count_in_span(
   claim if succeeds
       and @contents.place_values(place) returns values
       and @find_threshold(threshold) returns index
-      and @contents.alert_counts(place, index) returns counts {
+      and @contents.alert_counts(place, index, first_hour, last_hour) returns counts {
     spans.is_count(
       result,
       spans.hourly_alerts(values, @shape(), threshold),
@@ -171,9 +172,8 @@ pub fn Archive.alert_count_in_span(
   }
 
   index = @find_threshold(threshold)
-  forecasts = @shape().forecasts
-  counts = @contents.alert_counts(place, index)
-  if spans.settled_count(counts, forecasts, first_hour, last_hour) is some(count) {
+  counts = @contents.alert_counts(place, index, first_hour, last_hour)
+  if spans.settled_count(counts, @shape().forecasts) is some(count) {
     proof if @contents.place_values(place) returns values {
       spans.settled_count_is_right(
         count,
@@ -264,7 +264,7 @@ pub inline fn Archive.mean_alert_probability(self, place: Size, hour: Size, aler
 }
 
 // Returns how many of the original forecasts had a mean above a mean alert at any hour of a span,
-// which includes its last hour. Hours with no mean are left out. This decodes one place at most.
+// which includes its last hour. Hours with no mean are left out. It decodes as an hourly span does.
 pub fn Archive.mean_alert_count_in_span(
   self,
   place: Size,
@@ -280,7 +280,7 @@ pub fn Archive.mean_alert_count_in_span(
   claim if succeeds
       and @contents.place_values(place) returns values
       and @find_mean_alert(alert) returns index
-      and @contents.mean_counts(place, index) returns counts {
+      and @contents.mean_counts(place, index, first_hour, last_hour) returns counts {
     spans.is_count(
       result,
       spans.mean_alerts(values, @shape(), alert),
@@ -293,9 +293,8 @@ pub fn Archive.mean_alert_count_in_span(
   index = @find_mean_alert(alert)
   if last_hour < alert.first_hour() { fail NoMean { hour: last_hour, alert } }
 
-  forecasts = @shape().forecasts
-  counts = @contents.mean_counts(place, index)
-  if spans.settled_count(counts, forecasts, first_hour, last_hour) is some(count) {
+  counts = @contents.mean_counts(place, index, first_hour, last_hour)
+  if spans.settled_count(counts, @shape().forecasts) is some(count) {
     proof if @contents.place_values(place) returns values {
       spans.settled_count_is_right(
         count,
@@ -394,7 +393,7 @@ pub fn Archive.episodes(self, place: Size, forecast: Size, threshold: F32) -> Li
 
   // Where the forecasts all agree at every hour, the alert counts say enough.
   forecasts = @shape().forecasts
-  counts = @contents.alert_counts(place, index)
+  counts = @contents.alert_counts(place, index, 0, @shape().hours - 1)
   if counts.all(count => count == 0 or count == forecasts) {
     return find_runs(counts, count => count > 0)
   }

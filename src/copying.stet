@@ -159,13 +159,18 @@ fn have_same_counts(first: Contents, second: Contents, place: Size) -> Bool fail
 
   claim if succeeds and result { are_same_counts(first, second, place) }
 
+  last = second.header.shape.hours - 1
   for index in 0..second.header.thresholds.size {
     if first.is_never_reached(place, index) and second.is_never_reached(place, index) { continue }
-    if first.alert_counts(place, index) != second.alert_counts(place, index) { return false }
+    if first.alert_counts(place, index, 0, last) != second.alert_counts(place, index, 0, last) {
+      return false
+    }
   }
 
   for index in 0..second.means.alerts.size {
-    if first.mean_counts(place, index) != second.mean_counts(place, index) { return false }
+    if first.mean_counts(place, index, 0, last) != second.mean_counts(place, index, 0, last) {
+      return false
+    }
   }
 
   true

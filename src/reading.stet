@@ -262,16 +262,28 @@ pub fn Contents.is_never_reached(self, place: Size, threshold: Size) -> Bool {
   @alerts.steady_count(place, threshold) == 0
 }
 
-// Returns how many forecasts were above a threshold at a place, for each hour.
-pub fn Contents.alert_counts(self, place: Size, threshold: Size) -> List<u8> {
+// Returns how many forecasts were above a threshold at a place, for each hour of a span.
+pub fn Contents.alert_counts(
+  self,
+  place: Size,
+  threshold: Size,
+  first: Size,
+  last: Size,
+) -> List<u8> {
   require place < @header.shape.places, threshold < @header.thresholds.size
+  require first <= last < @header.shape.hours
 
   claim if succeeds {
-    result.size == @header.shape.hours
-      and every hour, count in result { count == @counts(place, hour, threshold).above }
+    result.size == last - first + 1 and every hour in first..last + 1 {
+      result[hour - first] == @counts(place, hour, threshold).above
+    }
   }
 
-  List.filled_by(@header.shape.hours, hour => @tally(place, hour, threshold).above)
+  claim if succeeds {
+    every count in result { count <= @header.shape.forecasts }
+  }
+
+  List.filled_by(last - first + 1, nth => @tally(place, first + nth, threshold).above)
 }
 
 pub spec fn Contents.stored_mean_count(self, place: Int, hour: Int, index: Int) -> Int {
@@ -291,14 +303,15 @@ pub inline fn Contents.mean_count(self, place: Size, hour: Size, index: Size) ->
   @means.count(@file, index, place, hour, u8(@header.shape.forecasts))
 }
 
-// Returns those counts for each hour at a place, with 0 for an hour that has no mean.
-pub fn Contents.mean_counts(self, place: Size, index: Size) -> List<u8> {
+// Returns those counts for each hour of a span at a place, with 0 for an hour that has no mean.
+pub fn Contents.mean_counts(self, place: Size, index: Size, first: Size, last: Size) -> List<u8> {
   require place < @header.shape.places, index < @means.alerts.size
+  require first <= last < @header.shape.hours
 
   claim never panics
   claim if succeeds {
-    result.size == @header.shape.hours and every hour, count in result {
-      count
+    result.size == last - first + 1 and every hour in first..last + 1 {
+      result[hour - first]
         == if hour + 1 < @means.alerts[index].hours {
           0
         } else {
@@ -307,9 +320,13 @@ pub fn Contents.mean_counts(self, place: Size, index: Size) -> List<u8> {
     }
   }
 
-  var counts = List.filled(@header.shape.hours, u8(0))
-  for hour in @means.alerts[index].first_hour()..counts.size {
-    counts[hour] = @mean_count(place, hour, index)
+  claim if succeeds {
+    every count in result { count <= @header.shape.forecasts }
+  }
+
+  var counts = List.filled(last - first + 1, u8(0))
+  for hour in max(first, @means.alerts[index].first_hour())..last + 1 {
+    counts[hour - first] = @mean_count(place, hour, index)
   }
 
   counts

@@ -27,29 +27,42 @@ spec fn has_alert(own: [Bool], first: Int, last: Int) -> Bool {
   any hour, is_alert in own { is_alert and first <= hour <= last }
 }
 
-// Whether a number is a span's count, as long as the counts of the span's hours are true.
+// Whether a number is a span's count, as long as the counts of its hours are true.
 pub spec fn is_count(count: Int, alerts: [[Bool]], counts: [u8], first: Int, last: Int) -> Bool {
-  if every hour in first..last + 1 {
-    0 <= hour < counts.size and counts[hour] == alerted(alerts, hour, hour)
-  } {
-    count == alerted(alerts, first, last)
+  counts.size == last - first + 1
+    and if every hour in first..last + 1 { counts[hour - first] == alerted(alerts, hour, hour) } {
+      count == alerted(alerts, first, last)
+    }
+}
+
+// Returns a span's count if one of its hours has every forecast, or at most one has any.
+pub fn settled_count(counts: [u8], forecasts: Size) -> Size? {
+  require not counts.is_empty()
+
+  claim (result is not none)
+    == ((any own in counts { own == forecasts }) or counts.count(own => own > 0) <= 1)
+  claim if result is some(count) {
+    is_settled(count, counts, forecasts) and any own in counts { own == count }
   }
+
+  if counts.any(own => own == forecasts) { return forecasts }
+
+  // If no hour has any, the first has the span's count too.
+  earliest = counts.find_where(own => own > 0) else 0
+  prove is_only(counts[earliest], counts, earliest)
+    == not counts[earliest + 1..].any(own => own > 0)
+  if counts[earliest + 1..].any(own => own > 0) { none } else { counts[earliest] }
 }
 
-// Returns a span's count if its hours' own counts leave only one answer.
-pub fn settled_count(counts: [u8], forecasts: Size, first: Size, last: Size) -> Size? {
-  require first <= last < counts.size
-
-  claim if result is some(count) { is_settled(count, counts, forecasts, first, last) }
-
-  if every hour in first..last + 1 { counts[hour] == 0 } { return 0 }
-  if any hour in first..last + 1 { counts[hour] == forecasts } { forecasts } else { none }
+spec fn is_settled(count: Int, counts: [u8], forecasts: Int) -> Bool {
+  count == forecasts and (any own in counts { own == forecasts })
+    or any nth in 0..counts.size { is_only(count, counts, nth) }
 }
 
-spec fn is_settled(count: Int, counts: [u8], forecasts: Int, first: Int, last: Int) -> Bool {
-  0 <= first <= last < counts.size
-    and (count == 0 and (every hour in first..last + 1 { counts[hour] == 0 })
-      or count == forecasts and any hour in first..last + 1 { counts[hour] == forecasts })
+spec fn is_only(count: Int, counts: [u8], nth: Int) -> Bool {
+  every other, own in counts {
+    own == if other == nth { count } else { 0 }
+  }
 }
 
 pub proof fn settled_count_is_right(
@@ -59,9 +72,33 @@ pub proof fn settled_count_is_right(
   first: Int,
   last: Int,
 ) {
-  require is_settled(count, counts, alerts.size, first, last)
+  require is_settled(count, counts, alerts.size), counts.size == last - first + 1
 
   claim is_count(count, alerts, counts, first, last)
+
+  if every hour in first..last + 1 { counts[hour - first] == alerted(alerts, hour, hour) } {
+    if counts.find_where(own => own == alerts.size) is some(nth) {
+      prove alerted(alerts, first + nth, first + nth) == alerts.size
+      prove every own in alerts { has_alert(own, first + nth, first + nth) }
+      prove every own in alerts { has_alert(own, first, last) }
+    }
+
+    prove every nth in 0..counts.size {
+      if is_only(count, counts, nth) { count == alerted(alerts, first, last) }
+    } by {
+      if is_only(count, counts, nth) { one_hour_has_all(alerts, first, last, first + nth) }
+    }
+  }
+}
+
+// If no other hour of a span has an alert, the span's count is this one's.
+proof fn one_hour_has_all(alerts: [[Bool]], first: Int, last: Int, only: Int) {
+  require first <= only <= last
+  require every hour in first..last + 1 { hour == only or alerted(alerts, hour, hour) == 0 }
+
+  claim alerted(alerts, first, last) == alerted(alerts, only, only)
+
+  prove every own in alerts { has_alert(own, first, last) == has_alert(own, only, only) }
 }
 
 // Returns how many forecasts are ever above a threshold in a span.
