@@ -128,6 +128,16 @@ test "a copy keeps its values if correcting coarser ones would make it larger" {
   expect smog.open(file).lighter_copy(5.5).size == file.size + 5
 }
 
+test "a copy of a copy keeps its values if rounding them again would add a byte" {
+  run = Run.of([[17.0, 55.0, 15.0]], 0.5, [], [MeanAlert { hours: 2, threshold: 35.0 }])
+  var file = run.encode()
+  for error_limit in [F32(2.5), 7.5] {
+    file = smog.open(file).lighter_copy(error_limit)
+    expect smog.open(file).decode() == [16.0, 55.0, 15.0]
+    expect file.size == 79 and smog.open(file).error_limit() == error_limit
+  }
+}
+
 test "the promises hold for copies of copies, at any scale" (seed: u16, power: u8) {
   scale = F32(1).ldexp(if seed % 2 == 0 { 0 } else { Int(power) * 260 / 255 - 149 })
   run = mean_alerts.drifting_run(seed).scaled(scale)
