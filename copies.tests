@@ -138,6 +138,19 @@ test "a copy of a copy keeps its values if rounding them again would add a byte"
   }
 }
 
+// In such short runs, rounding again often gains or loses only a few bytes.
+test "no copy is larger than one that keeps its archive's values" (seed: u16) {
+  var rng = random.new(seed)
+  series = List.filled_by(3 + rng.below(3), _ => F32(rng.below(70)))
+  alert = MeanAlert { hours: 2, threshold: (series[0] + series[1]) / 2.0 + F32(rng.between(-1, 1)) }
+  var file = Run.of([series], [F32(0), 0.5][rng.below(2)], [], [alert]).encode()
+  for error_limit in [F32(2.5), 7.5, 20.0] {
+    kept = envelope.with_error_limit(file, error_limit)
+    file = smog.open(file).lighter_copy(error_limit)
+    expect file.size <= kept.size
+  }
+}
+
 test "the promises hold for copies of copies, at any scale" (seed: u16, power: u8) {
   scale = F32(1).ldexp(if seed % 2 == 0 { 0 } else { Int(power) * 260 / 255 - 149 })
   run = mean_alerts.drifting_run(seed).scaled(scale)

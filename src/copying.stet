@@ -29,6 +29,11 @@ BadCopyLimit is Shown {
 pub fn write(source: Contents, values: [F32], error_limit: F32, max_values: Size) -> List<u8> {
   require error_limit.is_finite(), error_limit >= source.error_limit
 
+  // Rounding again never gives a larger file than keeping the values would.
+  claim if error_limit > source.error_limit {
+    result.size <= source.file_with_limit(error_limit).size
+  }
+
   spare = spare_limit(error_limit, source.error_limit)
   if budget_for_means(source, max_values) is some(budget)
       and rounded_again(source, values, spare, budget) is some(coarser) {
