@@ -1,10 +1,7 @@
 # Notes
 
 ## Open questions about the spec
-- Is it enough that a copy only gets lighter once its limit is more than twice the archive's? I took
-  a copy's limit to be measured from the original forecasts, as rule 3 says. The archive's values
-  can already be out by its own limit, so only the rest of the new one is left for rounding. A copy
-  of a file at 0.5 with a limit of 1 has the same values, and is 5 bytes larger.
+None.
 
 ## Rules that must always hold
 1. At every place and hour, each forecast stays on its original side of every alert threshold.
@@ -78,11 +75,14 @@ copy, whose originals are still the forecasts that were first encoded. Rule 8 co
 - A copy has its archive's shape, thresholds and mean alerts, and gives the new limit as its own. A
   limit that's smaller than the archive's, or isn't finite, is refused with a reason.
 - Any file that opens can be copied. If `decode` fails, copying fails in the same way.
+- A copy's limit is measured from the original forecasts, so it only gets lighter above twice its
+  archive's limit.
 - A copy's values are what encoding the archive's values would give, with the new limit less the
   archive's. So the rules above on values, blocks and versions apply to that difference, and what
   they call an original is the archive's value.
 - A copy keeps the archive's values if that wouldn't give a larger step, or would give a larger file.
-  So it's never more than 5 bytes larger. With the archive's own limit, it has the same bytes.
+  So it's never larger than a copy that keeps them, which is at most 5 bytes larger than the
+  archive's file. With the archive's own limit, it has the same bytes.
 - It also keeps them if a forged file has infinite values, or counts that its values contradict.
 - It also keeps them if rounding them again would break rule 8. That's when the places, times the
   hours, times the alerts are more than 8 times `max_values`, plus a million. A threshold is one

@@ -30,8 +30,8 @@ pub fn write(source: Contents, values: [F32], error_limit: F32, max_values: Size
   require error_limit.is_finite(), error_limit >= source.error_limit
 
   // Rounding again never gives a larger file than keeping the values would.
-  claim if error_limit > source.error_limit {
-    result.size <= source.file_with_limit(error_limit).size
+  claim if source.file_with_limit(error_limit) returns kept {
+    error_limit == source.error_limit or result.size <= kept.size
   }
 
   spare = spare_limit(error_limit, source.error_limit)
@@ -101,6 +101,7 @@ fn budget_for_means(source: Contents, max_values: Size) -> Budget? {
 
 // Encodes a file's values with a limit. It returns none if the copy should keep them as they are.
 fn rounded_again(source: Contents, values: [F32], limit: F32, budget: Budget) -> Contents? {
+  claim if result is some(coarser) { coarser.file_size() <= source.bare_size() }
   claim if result is some(coarser) {
     every place in 0..source.header.shape.places { are_same_counts(coarser, source, place) }
   }
@@ -119,11 +120,13 @@ fn rounded_again(source: Contents, values: [F32], limit: F32, budget: Budget) ->
     return none
   }
 
-  // Where means are close to their thresholds, their corrections can outweigh what's saved.
-  if file.size > source.file_size() { return none }
+  coarser = Contents.read(file, system.no_limit) catch _ { panic("an encoded file opens") }
+
+  // Where means are close to their thresholds, their corrections can outweigh what's saved. The new
+  // limit replaces any that the source has in front, so that doesn't count.
+  if coarser.file_size() > source.bare_size() { return none }
 
   // A forged file's values can contradict its counts, and some of its counts can be unreadable.
-  coarser = Contents.read(file, system.no_limit) catch _ { panic("an encoded file opens") }
   check_counts(coarser, source) catch _ { return none }
   coarser
 }

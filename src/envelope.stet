@@ -25,11 +25,21 @@ pub fn start(version: Version = 1) -> List<u8> { concat([magic, [version]]) }
 
 pub fn seal(edit file: List<u8>) { file.put_le32(crc.crc32(0, file)) }
 
+// How many bytes version 4 puts in front of an earlier version.
+pub const limit_size = 5
+
+// Returns the size that a file would have without those.
+pub fn bare_size(file: [u8]) -> Int {
+  if file.get(magic.size) == 4 { file.size - limit_size } else { file.size }
+}
+
 // Puts a file that has been read in version 4, with this error limit.
 pub fn with_error_limit(file: [u8], error_limit: F32) -> List<u8> {
   require file.size >= 14  // Any file's envelope and header are longer than this.
 
-  earlier_version_at = if file[magic.size] == 4 { magic.size + 5 } else { magic.size }
+  claim result.size == bare_size(file) + limit_size
+
+  earlier_version_at = magic.size + file.size - bare_size(file)
   var wrapped = start(4)
   wrapped.reserve(file.size)
   wrapped.put_le32(error_limit.bits())

@@ -166,6 +166,8 @@ fn room_for_tables(file_size: Size, header: Header, mean_alert_count: Size) -> i
 
 pub fn Contents.file_size(self) -> Size { @file.size }
 
+pub fn Contents.bare_size(self) -> Int { envelope.bare_size(@file) }
+
 // Returns the bytes of a file that only differs from this one in having a larger error limit.
 pub fn Contents.file_with_limit(self, error_limit: F32) -> List<u8> {
   require error_limit.is_finite(), error_limit >= @error_limit
