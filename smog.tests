@@ -212,6 +212,16 @@ test "the promises hold at the ends of F32" {
   expect_promises(values, open(file).decode(), error_limit, thresholds)
 }
 
+test "values that are barely past a threshold keep their sides if they're written in full" (
+  threshold: F32,
+) {
+  at = finite(threshold)
+  values = [at.nextafter(-F32.infinity()), at, at.nextafter(F32.infinity())].map(finite)
+  file = encode(values, Shape { places: 1, hours: 1, forecasts: 3 }, 0.5, [at])
+  read_back = open(file).decode().map(value => "{value}".to_f32() else panic("it's a number"))
+  expect_promises(values, read_back, 0.5, [at])
+}
+
 test "values that don't fill the shape, or aren't finite, are refused" {
   shape = Shape { places: 40, hours: 1, forecasts: 2 }
   var values = drifting(shape, 1)
