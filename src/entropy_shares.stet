@@ -31,7 +31,6 @@ fn Shares.new(model: Model) -> Shares {
     for symbol, frequency in frequencies {
       invariant end == frequencies[..symbol].sum()
 
-      prove frequencies[..symbol + 1].sum() + frequencies[symbol + 1..].sum() == frequencies.sum()
       end += frequency
       bounds.push(end)
     }

@@ -49,8 +49,6 @@ pub fn settled_count(counts: [u8], forecasts: Size) -> Size? {
 
   // If no hour has any, the first has the span's count too.
   earliest = counts.find_where(own => own > 0) else 0
-  prove is_only(counts[earliest], counts, earliest)
-    == not counts[earliest + 1..].any(own => own > 0)
   if counts[earliest + 1..].any(own => own > 0) { none } else { counts[earliest] }
 }
 
@@ -77,12 +75,6 @@ pub proof fn settled_count_is_right(
   claim is_count(count, alerts, counts, first, last)
 
   if every hour in first..last + 1 { counts[hour - first] == alerted(alerts, hour, hour) } {
-    if counts.find_where(own => own == alerts.size) is some(nth) {
-      prove alerted(alerts, first + nth, first + nth) == alerts.size
-      prove every own in alerts { has_alert(own, first + nth, first + nth) }
-      prove every own in alerts { has_alert(own, first, last) }
-    }
-
     prove every nth in 0..counts.size {
       if is_only(count, counts, nth) { count == alerted(alerts, first, last) }
     } by {
@@ -97,8 +89,6 @@ proof fn one_hour_has_all(alerts: [[Bool]], first: Int, last: Int, only: Int) {
   require every hour in first..last + 1 { hour == only or alerted(alerts, hour, hour) == 0 }
 
   claim alerted(alerts, first, last) == alerted(alerts, only, only)
-
-  prove every own in alerts { has_alert(own, first, last) == has_alert(own, only, only) }
 }
 
 // Returns how many forecasts are ever above a threshold in a span.

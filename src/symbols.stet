@@ -103,7 +103,6 @@ pub fn Model.row(self, context: Context) -> [u16] {
 
   row = @frequencies[context * row_size..(context + 1) * row_size]
   size = (row.find_last_where(frequency => frequency > 0) else -1) + 1
-  prove row[..size].sum() + row[size..].sum() == row.sum()
   prove if @fits() { row.sum() <= total_frequency }
   row[..size]
 }
@@ -133,8 +132,6 @@ pub fn Model.read(edit input: Cursor) -> Model {
   var frequencies = List.filled(token_count, u16(0))
   var previous = -1
   for _ in 0..input.varint_size() {
-    invariant rows_fit(frequencies)
-
     context = Int(input.u8())
     size = Int(input.u8())
     if context <= previous or size > symbol_count { fail Unreadable.malformed }

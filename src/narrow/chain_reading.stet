@@ -615,13 +615,7 @@ fn Place.find_each_history(self, edit values: [F32]) fails Unreadable {
   for hour in 0..@layout.hours {
     invariant every done in 0..hour { @has_values(done, cell_of(values, @forecasts, done)) }
 
-    for forecast, history in histories {
-      invariant every done in 0..forecast { @has_value(hour, done, cell[done]) }
-
-      cell[forecast] = history[hour]
-    }
-
-    prove @has_values(hour, cell[..@forecasts])
+    for forecast, history in histories { cell[forecast] = history[hour] }
     store_cell(cell, @forecasts, hour, edit values)
   }
 }
