@@ -3,12 +3,10 @@
 // Among many, a hash table guesses its position, and a binary search finds the few that share a
 // slot. Unlike a Map, that calls nothing, so a caller's loop can look an alert up just once.
 
-import hint
 import ./alerts { Threshold }
 import ./means { MeanAlert }
 
-// Up to this many are faster to go through one by one. That's the usual case, and the hints below
-// keep the others from slowing it.
+// Up to this many are faster to go through one by one.
 const most_scanned = 6
 
 // Each slot has the position of an alert that belongs in it, or else 0. A guess is always checked.
@@ -54,11 +52,9 @@ pub inline fn Guesses.find_threshold(self, thresholds: [Threshold], threshold: F
     return thresholds.find_where(known => known.value == threshold)
   }
 
-  hint.cold_path()
   guess = @guess(key_of(threshold))
   if guess < thresholds.size and thresholds[guess].value == threshold { return guess }
 
-  hint.cold_path()
   at = thresholds.partition_point(known => known.value < threshold)
   if at < thresholds.size and thresholds[at].value == threshold { at } else { none }
 }
@@ -71,11 +67,9 @@ pub inline fn Guesses.find_mean_alert(self, mean_alerts: [MeanAlert], alert: Mea
 
   if mean_alerts.size <= most_scanned { return mean_alerts.find_where(known => known == alert) }
 
-  hint.cold_path()
   guess = @guess(key_of(alert.threshold, alert.hours))
   if guess < mean_alerts.size and mean_alerts[guess] == alert { return guess }
 
-  hint.cold_path()
   at = mean_alerts.partition_point(known => known.is_before(alert))
   if at < mean_alerts.size and mean_alerts[at] == alert { at } else { none }
 }
