@@ -261,9 +261,17 @@ test "a copy keeps its values if it has too many alerts to round them again with
 // Within that many checks, each threshold takes longer for more forecasts.
 test "it also keeps them if its thresholds would take too long for so many forecasts" {
   run = drifting_run(Shape { places: 1, hours: 100, forecasts: 255 }, 0.125)
-  (thresholds, is_lighter) = each((1_861, true), (1_862, false))
+  (thresholds, is_lighter) = each((1_834, true), (1_835, false))
   file = Run { ..run, thresholds: List.filled_by(thresholds, nth => F32(1_000 + nth)) }.encode()
   expect (smog.open(file, max_values: 25_500).lighter_copy(2.0).size < file.size) == is_lighter
+}
+
+// Its 240,000 checks are allowed, but each has rows of its own.
+test "it also keeps them if a short run has too many places and thresholds" {
+  run = drifting_run(Shape { places: 1_000, hours: 1, forecasts: 8 }, 0.125)
+  file = Run { ..run, thresholds: List.filled_by(240, nth => F32(1_000 + nth)) }.encode()
+  expect smog.open(file).lighter_copy(2.0).size < file.size
+  expect smog.open(file, max_values: 8_000).lighter_copy(2.0).size == file.size + 5
 }
 
 // Nearly every mean is on its threshold. Only the first hours need correcting, but that takes many

@@ -170,7 +170,8 @@ fn costly_to_copy() -> List<Forgery> {
 
   // A run of one hour has the most tables for its size.
   shape = Shape { places: 100_000, hours: 1, forecasts: 1 }
-  forgeries + [Forgery { version: 2, shape, thresholds: 100 }]
+  for thresholds in [50, 100] { forgeries.push(Forgery { version: 2, shape, thresholds }) }
+  forgeries
 }
 
 fn main() -> u8 {

@@ -78,6 +78,9 @@ const cell_steps = 130
 const forecast_steps = 50
 const alert_steps = 10
 
+// What it costs to write, index and compare an alert's rows at a place, even for one hour.
+const row_steps = 200
+
 // Returns what's left for keeping means on their sides, or none if the rest already costs too much.
 // An alert can take a few bytes of a file, and cost a reader almost nothing. But the encoder checks
 // each threshold at every place and hour, and each mean alert for every forecast there.
@@ -95,7 +98,8 @@ fn budget_for_means(source: Contents, max_values: Size) -> Budget? {
     + forecasts * forecast_steps
     + (thresholds + mean_alerts) * alert_steps
     + thresholds * forecasts / 2
-  left = i128(max_values) * steps_per_value + free_steps - i128(places * hours) * steps_per_cell
+  steps_per_place = i128(hours) * steps_per_cell + (thresholds + mean_alerts) * row_steps
+  left = i128(max_values) * steps_per_value + free_steps - places * steps_per_place
   if left < 0 { none } else { Budget.new(left) }
 }
 
