@@ -59,6 +59,45 @@ test "a copy keeps its mean alerts" {
   expect lighter.mean_alert_count_in_span(0, 0, 3, alert) == 2
 }
 
+// Returns a file in version 3, and its copy in version 4.
+fn file_and_copy() -> (List<u8>, List<u8>) {
+  alert = MeanAlert { hours: 2, threshold: 35.4 }
+  file = Run.of([[34.9, 36.9, 34.9, 34.9], [35.1, 35.1, 35.1, 36.9]], 1.0, [], [alert]).encode()
+  (file, smog.open(file).lighter_copy(5.0))
+}
+
+test "versions 3 and 4 of the format haven't changed" {
+  (file, lighter) = file_and_copy()
+  expect file.size == 101 and file.last_items(4) == [0x8d, 0x04, 0x54, 0x49]
+  expect lighter.size == 88 and lighter.last_items(4) == [0x6d, 0x1c, 0x44, 0xe4]
+  expect smog.open(lighter).history(0, 0) == [32.0, 40.0, 32.0, 32.0]
+  expect smog.open(lighter).history(0, 1) == [32.0, 32.0, 35.09375, 35.96875]
+}
+
+test "max_values counts a copy's values" {
+  (_, lighter) = file_and_copy()
+  expect smog.open(lighter, max_values: 8) succeeds
+  expect smog.open(lighter, max_values: 7) fails Unreadable.too_many_values
+}
+
+test "a file with mean alerts is refused unless its blocks are in version 1 or 2" {
+  (file, lighter) = file_and_copy()
+  (whole, at) = each((file, 13), (lighter, 18))
+  var body = copy whole[..whole.size - 4]
+  expect body[at] == 1
+  body[at] = each(0, 3, 4)
+  expect smog.open(smog.resealed(body)) fails Unreadable.malformed
+  expect smog.open(smog.resealed(body), max_values: 7) fails Unreadable.too_many_values
+}
+
+test "version 4 inside version 4 is only refused after its values are counted" {
+  (_, lighter) = file_and_copy()
+  var body = copy lighter[..lighter.size - 4]
+  body[9] = 4
+  expect smog.open(smog.resealed(body)) fails Unreadable.malformed
+  expect smog.open(smog.resealed(body), max_values: 7) fails Unreadable.too_many_values
+}
+
 fn around_fifty() -> Run { Run.of([[49.9, 50.0, 50.1]], 0.5, [50.0], []) }
 
 test "a copy can be copied in turn" {
@@ -287,14 +326,29 @@ fn costly_run(series: [List<F32>]) -> Run {
   }))
 }
 
-test "it also keeps them if its means turn out to take too long" {
-  file = costly_run([
+fn costly_file() -> List<u8> {
+  costly_run([
     costly_series(10_000),
     smog.drifting(Shape { places: 1, hours: 10_000, forecasts: 1 }, 1),
   ]).encode()
+}
+
+test "it also keeps them if its means turn out to take too long" {
+  file = costly_file()
   expect smog.open(file).lighter_copy(2.0).size < file.size
   expect smog.open(file, max_values: 20_000).lighter_copy(2.0)
     == envelope.with_error_limit(file, 2.0)
+}
+
+// A change to any price that these means pay would move this boundary.
+test "one more value in max_values can be enough to round them again" {
+  file = costly_file()
+  kept = smog.open(file, max_values: 76_381).lighter_copy(2.0)
+  expect file.size == 52_106 and kept.size == 52_111
+  expect smog.open(kept).decode() == smog.open(file).decode()
+
+  lighter = smog.open(file, max_values: 76_382).lighter_copy(2.0)
+  expect lighter.size == 20_834 and lighter == smog.open(file).lighter_copy(2.0)
 }
 
 fn Run.encode_within(self, steps: Size) -> List<u8> {

@@ -333,6 +333,46 @@ test "values are refused as they are without mean alerts" {
   expect Run { ..run, values: [1.0] }.encode() fails smog.Refused.wrong_value_count
 }
 
+test "when several things are wrong, the first is the reason" {
+  var run = Run {
+    values: [1.0],
+    shape: Shape { places: 0, hours: 2, forecasts: 256 },
+    error_limit: -1.0,
+    thresholds: [F32.nan()],
+    alerts: [MeanAlert { hours: 1, threshold: 35.0 }],
+  }
+
+  expect run.encode() fails smog.Refused.empty
+  run.shape.places = 1
+  expect run.encode() fails smog.Refused.too_many_forecasts
+  run.shape.forecasts = 1
+  expect run.encode() fails smog.Refused.bad_error_limit
+  run.error_limit = 0.5
+  expect run.encode() fails smog.Refused.bad_threshold
+  run.thresholds = []
+  expect run.encode() fails smog.Refused.wrong_value_count
+  run.values = [1.0, F32.nan()]
+  expect run.encode() fails BadMeanAlert.too_short(_)
+  run.alerts = []
+  expect run.encode() fails smog.Refused.not_finite(1)
+  expect (("{run.encode().size} bytes") catch e { "{e}" }) == "the value at index 1 isn't finite"
+}
+
+test "a span that can't be counted says why" {
+  alert = MeanAlert { hours: 3, threshold: 35.0 }
+  archive = Run.of([[40.0, 40.0, 40.0, 10.0]], 0.5, [], [alert]).checked()
+  expect archive.mean_alert_count_in_span(0, 0, 3, alert) == 1
+  expect archive.mean_alert_count_in_span(0, 3, 3, alert) == 0
+  expect (("{archive.mean_alert_count_in_span(0, 0, 1, alert)}") catch e { "{e}" })
+    == "hour 1 is too early to have a mean of 3 hours"
+
+  longer = MeanAlert { ..alert, hours: 4 }
+  expect (("{archive.mean_alert_count_in_span(0, 0, 1, longer)}") catch e { "{e}" })
+    == "the ensemble wasn't encoded with the mean alert of 4 hours at 35"
+  expect (("{archive.alert_count_in_span(0, 0, 1, 35.0)}") catch e { "{e}" })
+    == "the ensemble wasn't encoded with the alert threshold 35"
+}
+
 test "a file with no mean alerts has the bytes that `encode` gives, and lists none" {
   run = Run.of(
     [[51.0, 40.0, 40.0], [40.0, 51.0, 40.0], [40.0, 40.0, 51.0], [50.0, 50.0, 50.0]],

@@ -222,6 +222,13 @@ test "values that are barely past a threshold keep their sides if they're writte
   expect_promises(values, read_back, 0.5, [at])
 }
 
+test "values come back as multiples of a step, and a zero as a positive one" {
+  file = encode([10.0, -10.0, -0.2, -0.0], Shape { places: 1, hours: 1, forecasts: 4 }, 0.3, [])
+  expect Grid.new(0.3).step == 153.0 / 256.0
+  expected: List<F32> = [10.16015625, -10.16015625, 0.0, 0.0]
+  expect open(file).decode().map(value => value.bits()) == expected.map(value => value.bits())
+}
+
 test "values that don't fill the shape, or aren't finite, are refused" {
   shape = Shape { places: 40, hours: 1, forecasts: 2 }
   var values = drifting(shape, 1)
@@ -444,6 +451,18 @@ test "a refusal says why" {
   expect open(resealed(body[..body.size - 1])) fails Unreadable.malformed
   expect open(file, max_values: 169) fails Unreadable.too_many_values
   expect open(file, max_values: 170) succeeds
+}
+
+test "a file that's too short to have a body is refused in plain words" {
+  damaged = "the ensemble is damaged or incomplete, since its checksum is wrong"
+  expect refusal_of([]) == "this isn't a smog ensemble"
+  expect refusal_of("SMOG") == damaged and refusal_of(concat(["SMOG", [u8(4)]])) == damaged
+  expect refusal_of(concat(["SMOG", [u8(0)]]))
+    == "the ensemble is in format 0, which this package can't read"
+}
+
+fn refusal_of(file: [u8]) -> Text {
+  ("{open(file).shape()}") catch e { "{e}" }
 }
 
 test "version 4 gives a file a larger error limit, and changes nothing else" {
