@@ -3,24 +3,24 @@
 
 import cursor { Cursor }
 import ./alert_table { AlertTable }
+import ./byte_range { ByteRange, end_of }
 import ./corrections { Correction }
 import ./header { Shape }
 import ./means { MeanAlert }
-import ./reading { Span, end_of }
 import ./unreadable { Unreadable }
 
 // A file with no mean alerts has an empty one.
 pub type MeanPart {
   pub readonly alerts: List<MeanAlert> = [],
   tables: List<AlertTable> = [],
-  corrections: List<Span> = [],  // for each place
+  corrections: List<ByteRange> = [],  // for each place
 } where tables.size == alerts.size
 
 pub spec fn MeanPart.fits(self, shape: Shape, file_size: Int) -> Bool {
   means.are_rising(@alerts)
     and (every alert in @alerts { alert.suits(shape.hours) })
     and (every table in @tables { table.places == shape.places and table.threshold_count == 1 })
-    and every span in @corrections { span.end <= file_size }
+    and every range in @corrections { range.end <= file_size }
 }
 
 pub fn MeanPart.empty() -> MeanPart { MeanPart {} }
@@ -44,8 +44,8 @@ pub fn MeanPart.read(edit input: Cursor, shape: Shape) -> MeanPart {
     tables.push(AlertTable.read(edit input, shape.places, mean_count, 1, can_be_short: true))
   }
 
-  var places = List<Span>()
-  for _ in 0..shape.places { places.push(Span.read(edit input)) }
+  var places = List<ByteRange>()
+  for _ in 0..shape.places { places.push(ByteRange.read(edit input)) }
 
   tables.shrink_to_fit()
   places.shrink_to_fit()
@@ -61,7 +61,7 @@ pub inline fn MeanPart.each_correction(
   only: Size?,
   visit: fn(Size, Size, Correction) fails Unreadable,
 ) fails Unreadable {
-  Span { start, end } = @corrections.get(place) else return
+  ByteRange { start, end } = @corrections.get(place) else return
   corrections.each_at_place(file[start..end], shape, only, visit)
 }
 

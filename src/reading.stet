@@ -4,6 +4,7 @@ import cursor { Cursor }
 import system
 import ./alert_table { AlertTable }
 import ./alerts { Counts, Tally }
+import ./byte_range { ByteRange, end_of }
 import ./corrections { Correction }
 import ./entropy
 import ./envelope
@@ -22,9 +23,7 @@ import ./spreads
 import ./symbols { Model }
 import ./unreadable { Unreadable }
 
-// Where a stream is in the file.
-pub data Span { start: Size, end: Size } where start <= end
-data Streams { spreads: Span, ranks: Span }
+data Streams { spreads: ByteRange, ranks: ByteRange }
 
 // What only version 2 has: which blocks are narrow, and all of their chains.
 type Narrow { coding: Coding, is_narrow: List<Bool>, chains: List<Chain> }
@@ -115,7 +114,10 @@ fn read_parts(take file: List<u8>, max_values: Size) -> Contents {
     if narrow is some(found) and found.is_narrow[block] {
       general_blocks.push(none)
     } else {
-      general_blocks.push(Streams { spreads: Span.read(edit input), ranks: Span.read(edit input) })
+      general_blocks.push(Streams {
+        spreads: ByteRange.read(edit input),
+        ranks: ByteRange.read(edit input),
+      })
     }
   }
 
@@ -208,7 +210,7 @@ fn Narrow.read(edit input: Cursor, header: Header) -> Narrow {
 
     block_end = min(block_start + block_places, header.shape.places)
     for first_place in block_start..block_end by chain_places {
-      Span { start, end } = Span.read(edit input)
+      ByteRange { start, end } = ByteRange.read(edit input)
       chains.push(Chain {
         start,
         end,
@@ -220,15 +222,6 @@ fn Narrow.read(edit input: Cursor, header: Header) -> Narrow {
 
   chains.shrink_to_fit()
   Narrow { coding: :model(model), is_narrow, chains }
-}
-
-pub spec fn end_of(input: Cursor) -> Int { input.position() + input.remaining() }
-
-pub fn Span.read(edit input: Cursor) -> Span {
-  claim end_of(input) == end_of(old input) and if succeeds { result.end <= end_of(input) }
-
-  size = input.length_prefixed().size
-  Span { start: input.position() - size, end: input.position() }
 }
 
 pub spec fn Contents.counts(self, place: Int, hour: Int, threshold: Int) -> Counts {
