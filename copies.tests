@@ -7,6 +7,7 @@ import ./src/budget { Budget, OverBudget }
 import ./src/header { Header }
 import ./src/envelope
 import ./src/means
+import ./src/versions { Features }
 import ./src/writing
 
 // Copies an archive of a run, and checks every promise against the run's original values.
@@ -275,8 +276,8 @@ test "a forged file's copy gives its answers, or fails as its values do" {
 test "a forged file with an infinite value can be copied" {
   run = around_fifty()
   file = run.encode_each_way()
-  var start = envelope.start(file[4])
-  Header.new(run.shape, 0.5, [F32.max_value()]).write(edit start)
+  header = Header.new(run.shape, 0.5, [F32.max_value()])
+  start = envelope.start(header, Features { has_narrow_blocks: file[4] == 2 })
   archive = smog.open(smog.resealed(start + file[start.size..file.size - 4]))
   expect archive.decode().has(F32.infinity())
   expect smog.open(archive.lighter_copy(2.5)).decode() == archive.decode()

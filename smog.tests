@@ -7,6 +7,7 @@ import tasks
 import ./src/envelope
 import ./src/narrow/frequencies
 import ./src/narrow/rows
+import ./src/versions { Features }
 
 // The plain version. It says what one value should come back as, with no sorting, ranks or coding.
 // It only covers a limit that's a power of two, and values within 2^16 steps of zero.
@@ -493,9 +494,8 @@ test "a file in version 4 is refused if its limit or its earlier version makes n
 }
 
 test "a shape with more values than any list could hold is refused" {
-  var file = envelope.start()
-  Header.new(Shape { places: 1 << 40, hours: 1 << 40, forecasts: 1 }, 1.0, []).write(edit file)
-  expect open(resealed(file)) fails Unreadable.malformed
+  header = Header.new(Shape { places: 1 << 40, hours: 1 << 40, forecasts: 1 }, 1.0, [])
+  expect open(resealed(envelope.start(header, Features {}))) fails Unreadable.malformed
 }
 
 // Tries each reader even if another has refused the file. Those that answer have to agree.
@@ -558,13 +558,16 @@ test "a forged file is also read or refused when its chains are decoded in group
   }
 }
 
+fn start_narrow(header: Header) -> List<u8> {
+  envelope.start(header, Features { has_narrow_blocks: true })
+}
+
 // One changed byte is usually refused at once, so this gives a whole chain other bytes instead.
 test "a chain of any bytes is read or refused" (seed: u16) {
   var rng = random.new(seed)
   shape = Shape { places: 1 + rng.below(40), hours: 1 + rng.below(3), forecasts: 1 + rng.below(64) }
   header = Header.new(shape, 0.5, [])
-  var file = envelope.start(2)
-  header.write(edit file)
+  var file = start_narrow(header)
   sampling.Sample.new(header, drifting(shape, 1)).learn().model.write(edit file)
   for first_place in 0..shape.places by 4 {
     if first_place % 16 == 0 { file.push(1) }
@@ -583,8 +586,7 @@ fn sparse_bytes(edit rng: random.Rng) -> List<u8> {
 }
 
 test "a narrow model with a symbol that means nothing is refused, even if no decoder is kept" {
-  var file = envelope.start(2)
-  Header.new(Shape { places: 1, hours: 1, forecasts: 1 }, 0.5, []).write(edit file)
+  var file = start_narrow(Header.new(Shape { places: 1, hours: 1, forecasts: 1 }, 0.5, []))
   (symbol, is_known) = each((0, true), (frequencies.symbol_count - 1, false))
   frequencies.Model.of_counts(_ => [frequencies.Count { symbol, count: 1 }]).write(edit file)
 
@@ -631,9 +633,8 @@ test "a narrow place that crosses more thresholds than its keys could hold is re
   expect most[4] == 2 and open(most).history(0, 1) == [thresholds[126].nextafter(1.0)]
 
   // Give all of the thresholds the first one's row, which says that one forecast is above it.
-  var start = envelope.start(2), forged = envelope.start(2)
-  Header.new(shape, 0.5, thresholds[..127]).write(edit start)
-  Header.new(shape, 0.5, thresholds).write(edit forged)
+  start = start_narrow(Header.new(shape, 0.5, thresholds[..127]))
+  var forged = start_narrow(Header.new(shape, 0.5, thresholds))
   forged.extend(most[start.size..most.size - 4 - 127] + List.filled(300, most[most.size - 5]))
   archive = open(resealed(forged))
   expect archive.alert_count(0, 0, 0.3) == 1

@@ -121,7 +121,7 @@ fn drawn_file_is_quick(seed: Int, plain: Archive) -> Bool {
 // to decode, which a copy has to do even if it keeps its values.
 fn crossings_are_quick(width: Size, plain: Archive) -> Bool {
   shape = Shape { places: short_run / (10_000 * width), hours: 10_000, forecasts: width }
-  file = Forgery { version: 2, shape, thresholds: most_crossed }.file()
+  file = Forgery { is_narrow: true, shape, thresholds: most_crossed }.file()
   is_quick("crossings of {shape}", smog.open(file, short_run), 10.0, plain)
 }
 

@@ -6,10 +6,11 @@ import cursor
 import leb128
 import smog { Archive, Shape, Unreadable }
 import tasks
-import ../src/envelope { Version }
+import ../src/envelope
 import ../src/header { Header, block_places }
 import ../src/narrow/chain_writing { chain_places }
 import ../src/narrow/frequencies
+import ../src/versions { Features }
 
 const max_values = 4_000_000
 
@@ -17,9 +18,8 @@ const max_values = 4_000_000
 pub const most_crossed = 254
 
 // At every place and hour, one forecast is on each threshold that can be crossed.
-// With mean alerts, the file is in version 3, and `version` is that of its blocks.
 pub data Forgery {
-  version: Version,
+  is_narrow: Bool,
   shape: Shape,
   thresholds: Size,
   mean_alerts: Size = 0,
@@ -29,18 +29,17 @@ pub data Forgery {
 // Each model has one symbol in a context, or none, so that reading a number takes no bits.
 pub fn Forgery.file(self) -> List<u8> {
   header = Header.new(@shape, 1.0, List.filled_by(@thresholds, index => F32(index + 1)))
-  var file = envelope.start(if @mean_alerts > 0 { 3 } else { @version })
-  header.write(edit file)
-  if @mean_alerts > 0 { file.push(@version) }
-  if @version == 2 { add_narrow_blocks(@shape.places, edit file) }
+  features = Features { has_narrow_blocks: @is_narrow, has_mean_alerts: @mean_alerts > 0 }
+  var file = envelope.start(header, features)
+  if @is_narrow { add_narrow_blocks(@shape.places, edit file) }
 
   file.extend([0, 0])  // the general blocks' two models
   for pair in 0..@shape.places * @thresholds {
-    is_crossed = @version == 1 or pair % @thresholds < most_crossed
+    is_crossed = not @is_narrow or pair % @thresholds < most_crossed
     file.extend([0, 16 * u8(is_crossed)])
   }
 
-  if @version == 1 {
+  if not @is_narrow {
     for _ in 0..2 * header.block_count() { cursor.put_length_prefixed(edit file, [1, 0, 0, 0]) }
   }
 
@@ -125,8 +124,8 @@ fn is_affordable(forgery: Forgery, is_copied: Bool) -> Bool {
 
 fn costly_to_read() -> List<Forgery> {
   var forgeries = List<Forgery>()
-  for version in [Version(1), 2] {
-    small = Forgery { version, shape: Shape { places: 1, hours: 1, forecasts: 2 }, thresholds: 1 }
+  for is_narrow in [false, true] {
+    small = Forgery { is_narrow, shape: Shape { places: 1, hours: 1, forecasts: 2 }, thresholds: 1 }
     archive = smog.open(small.file())
     if archive.decode() != [0.0, 1.0] or archive.forecast(1) != [1.0] {
       panic("a forgery has the values that it's meant to")
@@ -135,7 +134,7 @@ fn costly_to_read() -> List<Forgery> {
     for places in [1, 32] {
       for forecasts in [1, 8, 32, 64] {
         shape = Shape { places, hours: max_values / (places * forecasts), forecasts }
-        var forgery = Forgery { version, shape, thresholds: 0 }
+        var forgery = Forgery { is_narrow, shape, thresholds: 0 }
         for thresholds in [0, most_crossed, 30_000] {
           forgery.thresholds = thresholds
           forgery.shorten()
@@ -154,9 +153,9 @@ fn costly_to_read() -> List<Forgery> {
 // forecasts, it only has the time for about three fifths as many thresholds.
 fn costly_to_copy() -> List<Forgery> {
   var forgeries = List<Forgery>()
-  for (version, places, forecasts) in [(Version(1), 1, 1), (2, 1, 64), (2, 32, 8)] {
+  for (is_narrow, places, forecasts) in [(false, 1, 1), (true, 1, 64), (true, 32, 8)] {
     shape = Shape { places, hours: max_values / (places * forecasts), forecasts }
-    var plain = Forgery { version, shape, thresholds: 0 }
+    var plain = Forgery { is_narrow, shape, thresholds: 0 }
     plain.shorten()
     most_checks = (8 * max_values + 1_000_000) / (places * plain.shape.hours)
     forgeries.extend([
@@ -170,7 +169,10 @@ fn costly_to_copy() -> List<Forgery> {
 
   // A run of one hour has the most tables for its size.
   shape = Shape { places: 100_000, hours: 1, forecasts: 1 }
-  for thresholds in [50, 100] { forgeries.push(Forgery { version: 2, shape, thresholds }) }
+  for thresholds in [50, 100] {
+    forgeries.push(Forgery { is_narrow: true, shape, thresholds })
+  }
+
   forgeries
 }
 

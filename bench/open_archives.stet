@@ -12,6 +12,7 @@ import ../src/envelope
 import ../src/header { Header, block_places }
 import ../src/narrow/chain_writing { chain_places }
 import ../src/narrow/frequencies { Count }
+import ../src/versions { Features }
 
 // Returns whether some archives can all be kept, and read, within a limit on memory.
 fn fit(file: [u8], count: Size, memory: Int) -> Bool {
@@ -92,9 +93,8 @@ fn forged(edit rng: random.Rng) -> List<u8> {
     List.filled_by(thresholds, nth => F32(nth)),
   )
 
-  var file = envelope.start(3)
-  header.write(edit file)
-  file.push(1 + u8(is_narrow))
+  var file =
+    envelope.start(header, Features { has_narrow_blocks: is_narrow, has_mean_alerts: true })
   if is_narrow {
     counts = List.filled_by(any_size(edit rng, 512), symbol => Count { symbol, count: 1 })
     frequencies.Model.of_counts(_ => counts).write(edit file)

@@ -1,7 +1,7 @@
 // Marks a file as an ensemble, and protects it from damage:
 //
 //   4 bytes     "SMOG"
-//   1 byte      the format's version
+//   1 byte      the format's version, from those in versions.stet
 //   the body
 //   4 bytes     the CRC-32 of all that's before it, little-endian
 //
@@ -14,14 +14,21 @@
 
 import crc
 import cursor { Cursor }
+import ./header { Header }
 import ./unreadable { Unreadable }
+import ./versions { Features, Version }
 
 const magic = "SMOG"
 
-pub type Version = u8 where 1 <= it <= 4
+// Returns a file as far as its blocks. Append the rest of the body to it, and then call `seal`.
+pub fn start(header: Header, features: Features) -> List<u8> {
+  var file = mark(features.version())
+  header.write(edit file)
+  features.write(edit file)
+  file
+}
 
-// Returns the start of a file. Append the body to it, and then call `seal`.
-pub fn start(version: Version = 1) -> List<u8> { concat([magic, [version]]) }
+fn mark(version: Version) -> List<u8> { concat([magic, [version.number]]) }
 
 pub fn seal(edit file: List<u8>) { file.put_le32(crc.crc32(0, file)) }
 
@@ -30,7 +37,7 @@ pub const limit_size = 5
 
 // Returns the size that a file would have without those.
 pub fn bare_size(file: [u8]) -> Int {
-  if file.get(magic.size) == 4 { file.size - limit_size } else { file.size }
+  if file.get(magic.size) == Version.copy_limit.number { file.size - limit_size } else { file.size }
 }
 
 // Puts a file that has been read in version 4, with this error limit.
@@ -40,7 +47,7 @@ pub fn with_error_limit(file: [u8], error_limit: F32) -> List<u8> {
   claim result.size == bare_size(file) + limit_size
 
   earlier_version_at = magic.size + file.size - bare_size(file)
-  var wrapped = start(4)
+  var wrapped = mark(:copy_limit)
   wrapped.reserve(file.size)
   wrapped.put_le32(error_limit.bits())
   wrapped.extend(file[earlier_version_at..file.size - 4])
@@ -48,17 +55,24 @@ pub fn with_error_limit(file: [u8], error_limit: F32) -> List<u8> {
   wrapped
 }
 
-// Returns the version, and a cursor over the body whose positions are counted from the file's
-// start.
-pub fn open(file: [u8]) -> (Version, Cursor) fails Unreadable {
-  if not file.starts_with(magic) { fail :not_an_ensemble }
-  if file.get(magic.size) is some(found) and Version.of(found) is none {
-    fail :unknown_version(found)
-  }
+// What's inside an envelope. The body's positions are counted from the file's start.
+pub data Opened { copy_limit: F32?, version: Version, body: Cursor }
+
+pub fn open(file: [u8]) -> Opened fails Unreadable | cursor.Error {
+  if not file.starts_with(magic) { fail Unreadable.not_an_ensemble }
+  number = file.get(magic.size) else fail Unreadable.wrong_checksum
+  version = Version.numbered(number) else fail Unreadable.unknown_version(number)
 
   end = file.size - 4
-  if end <= magic.size or file.le32(end) != crc.crc32(0, file[..end]) { fail :wrong_checksum }
+  if end <= magic.size or file.le32(end) != crc.crc32(0, file[..end]) {
+    fail Unreadable.wrong_checksum
+  }
+
   var body = cursor.new(file[..end])
-  _ = body.bytes(magic.size + 1) catch _ { never }
-  (file[magic.size], body)
+  _ = body.bytes(magic.size + 1)
+  if version is not :copy_limit { return Opened { copy_limit: none, version, body } }
+
+  copy_limit = F32.from_bits(body.le32())
+  earlier = Version.read(edit body)
+  Opened { copy_limit, version: earlier, body }
 }

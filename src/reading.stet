@@ -1,4 +1,4 @@
-// Finds the parts of a file, which writing.stet describes, and decodes its blocks.
+// Finds the parts of a file, which versions.stet describes, and decodes its blocks.
 
 import cursor { Cursor }
 import system
@@ -7,7 +7,7 @@ import ./alerts { Counts, Tally }
 import ./byte_range { ByteRange, end_of }
 import ./corrections { Correction }
 import ./entropy
-import ./envelope
+import ./envelope { Opened }
 import ./general_sides { Sides }
 import ./header { Header, Shape, block_places }
 import ./mean_reading { MeanPart }
@@ -22,6 +22,7 @@ import ./ranks
 import ./spreads
 import ./symbols { Model }
 import ./unreadable { Unreadable }
+import ./versions { Features }
 
 data Streams { spreads: ByteRange, ranks: ByteRange }
 
@@ -79,13 +80,8 @@ pub fn Contents.read(take file: List<u8>, max_values: Size) -> Contents fails Un
 }
 
 fn read_parts(take file: List<u8>, max_values: Size) -> Contents {
-  var (version, input) = envelope.open(file)
-  var copy_limit: F32? = none
-  if version == 4 {
-    copy_limit = F32.from_bits(input.le32())
-    version = envelope.Version.of(input.u8()) else fail Unreadable.malformed
-  }
-
+  Opened { copy_limit, version, body } = envelope.open(file)
+  var input = copy body
   header = Header.read(edit input)
   error_limit = copy_limit else header.error_limit
   if not error_limit.is_finite() or error_limit < header.error_limit { fail Unreadable.malformed }
@@ -93,10 +89,8 @@ fn read_parts(take file: List<u8>, max_values: Size) -> Contents {
   value_count = header.shape.value_count() else fail Unreadable.malformed
   if max(value_count, cost_of_hours(header.shape)) > max_values { fail Unreadable.too_many_values }
 
-  block_version = if version == 3 { input.u8() } else { version }
-  if block_version is not 1..=2 { fail Unreadable.malformed }
-
-  var narrow = if block_version == 1 { none } else { Narrow.read(edit input, header) }
+  Features { has_narrow_blocks, has_mean_alerts } = Features.read(edit input, version)
+  var narrow = if has_narrow_blocks { Narrow.read(edit input, header) } else { none }
   spread_model = Model.read(edit input)
   rank_model = Model.read(edit input)
   Shape { places, hours, .. } = header.shape
@@ -105,7 +99,7 @@ fn read_parts(take file: List<u8>, max_values: Size) -> Contents {
     places,
     hours,
     header.thresholds.size,
-    can_be_short: block_version > 1,
+    can_be_short: has_narrow_blocks,
   )
   var general_blocks = List<Streams?>()
   for block in 0..header.block_count() {
@@ -121,7 +115,7 @@ fn read_parts(take file: List<u8>, max_values: Size) -> Contents {
     }
   }
 
-  means = if version == 3 { MeanPart.read(edit input, header.shape) } else { MeanPart.empty() }
+  means = if has_mean_alerts { MeanPart.read(edit input, header.shape) } else { MeanPart.empty() }
   if not input.is_at_end() { fail Unreadable.malformed }
 
   general_blocks.shrink_to_fit()

@@ -1,16 +1,4 @@
-// Encodes an ensemble. Inside its envelope, a file has:
-//
-//   the header
-//   in version 3     a byte, 1 or 2. It's the version that the parts before the last are in
-//   in version 2     the narrow blocks' model, and then a byte for each block. That's 0 for a
-//                    general block, or 1 for a narrow one, whose chains follow it
-//   two models       for the general blocks
-//   the alert table
-//   each general block
-//   in version 3     the part for mean alerts, which mean_writing.stet describes
-//
-// General blocks can hold any ensemble, and version 1 has no others. Narrow blocks are many times
-// faster, but need a cell to fit in a row of 64 bytes.
+// Encodes an ensemble, as the file that versions.stet describes.
 
 import parallel
 import ./budget { Budget, OverBudget }
@@ -22,6 +10,7 @@ import ./means { MeanAlert }
 import ./narrow/chain_writing { Writer }
 import ./narrow/frequencies { Model }
 import ./narrow/lane_coding { Encoder }
+import ./versions { Features }
 
 // Blocks that follow each other. They're one job, so that they can share their scratch space.
 type Stretch {
@@ -35,7 +24,7 @@ type Stretch {
 const wave_count = 8
 const stretches_per_wave = 64
 
-// With a model, every block that can be narrow is. Without one, the blocks are in version 1. The
+// With a model, every block that can be narrow is. Without one, they're all general. The
 // mean alerts have to be as `means.in_order` returns them.
 pub fn write(
   header: Header,
@@ -61,10 +50,12 @@ pub fn write_within(
   require header.shape.value_count() == values.size
   proved require every alert in mean_alerts { alert.suits(header.shape.hours) }
 
-  block_version: envelope.Version = if narrow_model is none { 1 } else { 2 }
-  var file = envelope.start(if mean_alerts.is_empty() { block_version } else { 3 })
-  header.write(edit file)
-  if not mean_alerts.is_empty() { file.push(block_version) }
+  features = Features {
+    has_narrow_blocks: narrow_model is not none,
+    has_mean_alerts: not mean_alerts.is_empty(),
+  }
+
+  var file = envelope.start(header, features)
   if narrow_model is some(model) { model.write(edit file) }
 
   encoder = narrow_model.map(model => Encoder.new(model))
@@ -89,7 +80,7 @@ pub fn write_within(
   file.extend(general.models)
   file.extend(all.alert_rows)
   for block in general.blocks { file.extend(block) }
-  if not mean_alerts.is_empty() {
+  if features.has_mean_alerts {
     mean_writing.write(header, mean_alerts, values, budget, edit file)
   }
 
