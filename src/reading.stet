@@ -8,7 +8,7 @@ import ./byte_range { ByteRange, end_of }
 import ./corrections { Correction }
 import ./entropy
 import ./envelope { Opened }
-import ./general_sides { Sides }
+import ./general_reading { GeneralBlocks }
 import ./header { Header, Shape, block_places }
 import ./mean_reading { MeanPart }
 import ./narrow/chain_reading { Chain }
@@ -16,15 +16,12 @@ import ./narrow/chain_writing { chain_places }
 import ./narrow/frequencies
 import ./narrow/lane_coding
 import ./narrow/quads
-import ./neighbors { Slots }
 import ./rank_order { RankOrder }
 import ./ranks
 import ./spreads
 import ./symbols { Model }
 import ./unreadable { Unreadable }
 import ./versions { Features }
-
-data Streams { spreads: ByteRange, ranks: ByteRange }
 
 // What only version 2 has: which blocks are narrow, and all of their chains.
 type Narrow { coding: Coding, is_narrow: List<Bool>, chains: List<Chain> }
@@ -43,23 +40,16 @@ pub type Contents {
   file: List<u8>,
   pub readonly header: Header,
   pub readonly error_limit: F32,  // from the originals, so a copy's can be more than its header's
-  spread_decoder: entropy.Decoder,
-  rank_decoder: entropy.Decoder,
   alerts: AlertTable,
-  general_blocks: List<Streams?>,  // with none for each narrow block
+  general: GeneralBlocks,
   narrow: Narrow?,
   pub readonly means: MeanPart,
 } where alerts.places == header.shape.places and alerts.threshold_count == header.thresholds.size
   claim @header.shape.places * @header.shape.hours * @header.shape.forecasts <= 1 << 56
   claim @error_limit.is_finite() and @error_limit >= @header.error_limit
-  claim @general_blocks.size == @header.block_count()
-  claim every block in @general_blocks {
-    if block is some(streams) { streams.are_in(@file.size) }
-  }
+  claim @general.fit(@header, @file.size)
   claim if @narrow is some(narrow) { narrow.fits(@header, @file.size) }
   claim @means.fits(@header.shape, @file.size)
-
-spec fn Streams.are_in(self, size: Int) -> Bool { @spreads.end <= size and @ranks.end <= size }
 
 spec fn Narrow.fits(self, header: Header, size: Int) -> Bool {
   chain_reading.can_be_narrow(header.shape)
@@ -101,24 +91,13 @@ fn read_parts(take file: List<u8>, max_values: Size) -> Contents {
     header.thresholds.size,
     can_be_short: has_narrow_blocks,
   )
-  var general_blocks = List<Streams?>()
-  for block in 0..header.block_count() {
-    invariant general_blocks.size == block and end_of(input) <= file.size
-
-    if narrow is some(found) and found.is_narrow[block] {
-      general_blocks.push(none)
-    } else {
-      general_blocks.push(Streams {
-        spreads: ByteRange.read(edit input),
-        ranks: ByteRange.read(edit input),
-      })
-    }
-  }
+  streams = general_reading.find_streams(edit input, header.block_count(), block => {
+    narrow is some(found) and found.is_narrow[block]
+  })
 
   means = if has_mean_alerts { MeanPart.read(edit input, header.shape) } else { MeanPart.empty() }
   if not input.is_at_end() { fail Unreadable.malformed }
 
-  general_blocks.shrink_to_fit()
   var room = room_for_tables(file.size, header, means.alerts.size)
   if edit narrow is some(found) {
     room -= lane_coding.table_bytes
@@ -126,19 +105,13 @@ fn read_parts(take file: List<u8>, max_values: Size) -> Contents {
   }
 
   has_tables = room >= 2 * entropy.table_bytes
-  spread_decoder = entropy.Decoder.new(spread_model, has_tables)
-  rank_decoder = entropy.Decoder.new(rank_model, has_tables)
-  Contents {
-    file,
-    header,
-    error_limit,
-    spread_decoder,
-    rank_decoder,
-    alerts,
-    general_blocks,
-    narrow,
-    means,
+  general = GeneralBlocks {
+    spread_decoder: entropy.Decoder.new(spread_model, has_tables),
+    rank_decoder: entropy.Decoder.new(rank_model, has_tables),
+    streams,
   }
+
+  Contents { file, header, error_limit, alerts, general, narrow, means }
 }
 
 // An open file may hold 10 KB, plus 40 bytes for each of its own. This much of that is left after
@@ -452,82 +425,5 @@ inline fn Contents.each_general_cell(
   last_place: Size,
   visit: fn(Size, Size, [F32], RankOrder),
 ) {
-  require last_place < @header.shape.places
-
-  for block in first_place / block_places..=last_place / block_places {
-    streams = @general_blocks[block] else continue
-    @each_cell(
-      streams,
-      min(last_place, (block + 1) * block_places - 1),
-      (place, hour, spread, order) => {
-        if place >= first_place { visit(place, hour, spread, order) }
-      },
-    )
-  }
-}
-
-// Decodes a general block from its start to the end of `last_place`. It calls visit with each
-// cell's place, hour, spread and rank order.
-inline fn Contents.each_cell(
-  self,
-  block: Streams,
-  last_place: Size,
-  visit: fn(Size, Size, [F32], RankOrder),
-) {
-  Shape { hours, forecasts, .. } = @header.shape
-  first_place = last_place - last_place % block_places
-  highest = @header.grid.highest_level()
-  var spread_input = @spread_decoder.reader(@file[block.spreads.start..block.spreads.end])
-  var rank_input = @rank_decoder.reader(@file[block.ranks.start..block.ranks.end])
-  var spread_coder = spreads.Coder.new(hours, forecasts)
-  var rank_reader = ranks.Reader.new(hours, forecasts)
-  var spread = List.filled(forecasts, F32(0)), levels = List.filled(forecasts, i32(0))
-
-  for place in first_place..=last_place {
-    invariant rank_reader.forecasts == forecasts and rank_reader.slots.size == hours
-
-    sides = Sides.read(@header, @alerts, @file, place)
-    for hour in 0..hours {
-      invariant rank_reader.forecasts == forecasts and rank_reader.slots.size == hours
-
-      slots = Slots.new(place - first_place, hour)
-      spread_coder.read(slots, edit spread_input, highest, edit levels)
-      @restore(sides, hour, levels, edit spread)
-      rank_reader.read(slots, spread, edit rank_input)
-      spread_input.check_in_bounds()
-      rank_input.check_in_bounds()
-
-      // So what's returned for this cell is on this cell's own sides.
-      prove @is_restored(place, hour, levels, spread)
-      visit(place, hour, spread, rank_reader.slots[slots.own])
-    }
-  }
-}
-
-// Whether a spread has its levels' values, on the sides that the alert table gives a cell's ranks.
-spec fn Contents.is_restored(self, place: Int, hour: Int, levels: [i32], spread: [F32]) -> Bool {
-  levels.size == spread.size and every rank, level in levels {
-    rounded = @header.grid.value(level)
-    @alerts.is_restored(
-      @file,
-      @header.thresholds,
-      levels.size,
-      place,
-      hour,
-      rank,
-      rounded,
-      spread[rank],
-    )
-  }
-}
-
-// Turns a cell's levels into its spread.
-fn Contents.restore(self, sides: Sides, hour: Size, levels: [i32], edit spread: [F32]) {
-  require levels.size == spread.size == @header.shape.forecasts
-  proved require sides.are_for(@header, @alerts, @file)
-
-  claim if succeeds { @is_restored(sides.place, hour, levels, spread) }
-
-  @header.grid.restore(levels, edit spread)
-  sides.keep(@header, @alerts, @file, hour, edit spread)
+  @general.each_cell(@header, @alerts, @file, first_place, last_place, visit)
 }
