@@ -4,7 +4,6 @@ import cursor { Cursor }
 import system
 import ./alert_table { AlertTable }
 import ./alerts { Counts, Tally }
-import ./byte_range { ByteRange, end_of }
 import ./corrections { Correction }
 import ./entropy
 import ./envelope { Opened }
@@ -13,9 +12,9 @@ import ./header { Header, Shape, block_places }
 import ./mean_reading { MeanPart }
 import ./narrow/chain_reading { Chain }
 import ./narrow/chain_writing { chain_places }
-import ./narrow/frequencies
 import ./narrow/lane_coding
 import ./narrow/quads
+import ./narrow_reading { NarrowBlocks }
 import ./rank_order { RankOrder }
 import ./ranks
 import ./spreads
@@ -23,41 +22,20 @@ import ./symbols { Model }
 import ./unreadable { Unreadable }
 import ./versions { Features }
 
-// What only version 2 has: which blocks are narrow, and all of their chains.
-type Narrow { coding: Coding, is_narrow: List<Bool>, chains: List<Chain> }
-
-// A file that has no room for a decoder keeps its model, and makes one for each read.
-type Coding = decoder(lane_coding.Decoder) | model(frequencies.Model)
-
-// Making a decoder checks the model's symbols, so it's done even if there's no room to keep it.
-fn Coding.prepare(edit self, has_room: Bool) fails Unreadable {
-  :model(model) = self else return
-  decoder = lane_coding.Decoder.new(model, quads.meaning_of)
-  if has_room { self = :decoder(decoder) }
-}
-
 pub type Contents {
   file: List<u8>,
   pub readonly header: Header,
   pub readonly error_limit: F32,  // from the originals, so a copy's can be more than its header's
   alerts: AlertTable,
   general: GeneralBlocks,
-  narrow: Narrow?,
+  narrow: NarrowBlocks?,
   pub readonly means: MeanPart,
 } where alerts.places == header.shape.places and alerts.threshold_count == header.thresholds.size
   claim @header.shape.places * @header.shape.hours * @header.shape.forecasts <= 1 << 56
   claim @error_limit.is_finite() and @error_limit >= @header.error_limit
   claim @general.fit(@header, @file.size)
-  claim if @narrow is some(narrow) { narrow.fits(@header, @file.size) }
+  claim if @narrow is some(narrow) { narrow.fit(@header, @file.size) }
   claim @means.fits(@header.shape, @file.size)
-
-spec fn Narrow.fits(self, header: Header, size: Int) -> Bool {
-  chain_reading.can_be_narrow(header.shape)
-    and @is_narrow.size == header.block_count()
-    and every chain in @chains {
-      chain.end <= size and chain.first_place < header.shape.places
-    }
-}
 
 // A small file's list can have many times the room that it needs. Shrinking a large one is slow.
 const least_large_file = 1 << 20
@@ -80,7 +58,7 @@ fn read_parts(take file: List<u8>, max_values: Size) -> Contents {
   if max(value_count, cost_of_hours(header.shape)) > max_values { fail Unreadable.too_many_values }
 
   Features { has_narrow_blocks, has_mean_alerts } = Features.read(edit input, version)
-  var narrow = if has_narrow_blocks { Narrow.read(edit input, header) } else { none }
+  var narrow = if has_narrow_blocks { NarrowBlocks.read(edit input, header) } else { none }
   spread_model = Model.read(edit input)
   rank_model = Model.read(edit input)
   Shape { places, hours, .. } = header.shape
@@ -101,7 +79,7 @@ fn read_parts(take file: List<u8>, max_values: Size) -> Contents {
   var room = room_for_tables(file.size, header, means.alerts.size)
   if edit narrow is some(found) {
     room -= lane_coding.table_bytes
-    found.coding.prepare(has_room: room >= 0)
+    found.prepare(has_room: room >= 0)
   }
 
   has_tables = room >= 2 * entropy.table_bytes
@@ -154,41 +132,6 @@ fn cost_of_hours(shape: Shape) -> Int {
   require shape.places * shape.hours <= system.no_limit
 
   min(shape.places * max(shape.hours - free_hours, 0) * values_per_hour, system.no_limit)
-}
-
-fn Narrow.read(edit input: Cursor, header: Header) -> Narrow {
-  claim end_of(input) == end_of(old input)
-  claim if succeeds { result.fits(header, end_of(input)) }
-
-  if not chain_reading.can_be_narrow(header.shape) { fail Unreadable.malformed }
-
-  model = frequencies.Model.read(edit input)
-  var is_narrow = List<Bool>(), chains = List<Chain>()
-  for block in 0..header.block_count() {
-    invariant every chain in chains {
-      chain.end <= end_of(input) and chain.first_place < header.shape.places
-    }
-
-    block_start = block * block_places
-    kind = input.u8()
-    if kind > 1 { fail Unreadable.malformed }
-    is_narrow.push(kind == 1)
-    if kind == 0 { continue }
-
-    block_end = min(block_start + block_places, header.shape.places)
-    for first_place in block_start..block_end by chain_places {
-      ByteRange { start, end } = ByteRange.read(edit input)
-      chains.push(Chain {
-        start,
-        end,
-        first_place,
-        places: min(chain_places, block_end - first_place),
-      })
-    }
-  }
-
-  chains.shrink_to_fit()
-  Narrow { coding: :model(model), is_narrow, chains }
 }
 
 pub spec fn Contents.counts(self, place: Int, hour: Int, threshold: Int) -> Counts {
@@ -394,27 +337,9 @@ inline fn Contents.each_narrow_place(
   last_place: Size,
   visit: fn(Size, chain_reading.Place) fails Unreadable,
 ) {
-  require first_place <= last_place < @header.shape.places
-
-  Narrow { coding, chains, .. } = @narrow else return
-  first = chains.partition_point(chain => chain.first_place + chain.places <= first_place)
-  nearby = chains[first..].first_items(last_place - first_place + 1)
-  own = nearby[..nearby.partition_point(chain => chain.first_place <= last_place)]
-  if own.is_empty() { return }
-
-  var made: lane_coding.Decoder? = none
-  decoder: read lane_coding.Decoder = match coding {
-    :decoder(kept) => kept
-    :model(model) => {
-      made = lane_coding.Decoder.new(model, quads.meaning_of)
-      made else never
-    }
+  if @narrow is some(narrow) {
+    narrow.each_place(@header, @alerts, @file, first_place, last_place, visit)
   }
-
-  source = chain_reading.Source { file: @file, header: @header, alerts: @alerts, decoder }
-  chain_reading.each_place(source, own, last_place, (place, decoded) => {
-    if place >= first_place { visit(place, decoded) }
-  })
 }
 
 // Calls visit with the place, hour, spread and rank order of each cell that's at one of some places
