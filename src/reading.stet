@@ -1,7 +1,6 @@
 // Finds the parts of a file, which versions.stet describes, and decodes its blocks.
 
 import cursor { Cursor }
-import system
 import ./alert_table { AlertTable }
 import ./alerts { Counts, Tally }
 import ./corrections { Correction }
@@ -10,6 +9,7 @@ import ./envelope { Opened }
 import ./general_reading { GeneralBlocks }
 import ./header { Header, Shape, block_places }
 import ./mean_reading { MeanPart }
+import ./memory
 import ./narrow/chain_reading { Chain }
 import ./narrow/chain_writing { chain_places }
 import ./narrow/lane_coding
@@ -37,13 +37,10 @@ pub type Contents {
   claim if @narrow is some(narrow) { narrow.fit(@header, @file.size) }
   claim @means.fits(@header.shape, @file.size)
 
-// A small file's list can have many times the room that it needs. Shrinking a large one is slow.
-const least_large_file = 1 << 20
-
 pub fn Contents.read(take file: List<u8>, max_values: Size) -> Contents fails Unreadable {
   claim never panics except [entropy.Decoder.new, entropy.each_state]
 
-  if file.size < least_large_file { file.shrink_to_fit() }
+  memory.trim(edit file)
   read_parts(file, max_values) catch cursor.Error(_) { fail Unreadable.malformed }
 }
 
@@ -55,7 +52,9 @@ fn read_parts(take file: List<u8>, max_values: Size) -> Contents {
   if not error_limit.is_finite() or error_limit < header.error_limit { fail Unreadable.malformed }
 
   value_count = header.shape.value_count() else fail Unreadable.malformed
-  if max(value_count, cost_of_hours(header.shape)) > max_values { fail Unreadable.too_many_values }
+  if max(value_count, memory.cost_of_hours(header.shape)) > max_values {
+    fail Unreadable.too_many_values
+  }
 
   Features { has_narrow_blocks, has_mean_alerts } = Features.read(edit input, version)
   var narrow = if has_narrow_blocks { NarrowBlocks.read(edit input, header) } else { none }
@@ -76,39 +75,15 @@ fn read_parts(take file: List<u8>, max_values: Size) -> Contents {
   means = if has_mean_alerts { MeanPart.read(edit input, header.shape) } else { MeanPart.empty() }
   if not input.is_at_end() { fail Unreadable.malformed }
 
-  var room = room_for_tables(file.size, header, means.alerts.size)
-  if edit narrow is some(found) {
-    room -= lane_coding.table_bytes
-    found.prepare(has_room: room >= 0)
-  }
-
-  has_tables = room >= 2 * entropy.table_bytes
+  tables = memory.tables_that_fit(file.size, header, has_narrow_blocks, means.alerts.size)
+  if edit narrow is some(found) { found.prepare(has_room: tables.for_narrow) }
   general = GeneralBlocks {
-    spread_decoder: entropy.Decoder.new(spread_model, has_tables),
-    rank_decoder: entropy.Decoder.new(rank_model, has_tables),
+    spread_decoder: entropy.Decoder.new(spread_model, tables.for_general),
+    rank_decoder: entropy.Decoder.new(rank_model, tables.for_general),
     streams,
   }
 
   Contents { file, header, error_limit, alerts, general, narrow, means }
-}
-
-// An open file may hold 10 KB, plus 40 bytes for each of its own. This much of that is left after
-// the file itself, its models, and the parts whose size is fixed.
-const spare_bytes = 5_000
-const spare_per_byte = 37
-
-// An index's entry takes at most this much, and a block or an alert takes as much as several.
-const entry_bytes = 32
-const entries_per_block = 6
-const entries_per_alert = 5
-
-// Returns how many bytes are also left after its indexes, for tables that make decoding faster.
-fn room_for_tables(file_size: Size, header: Header, mean_alert_count: Size) -> i128 {
-  places = header.shape.places
-  entries = i128(places + entries_per_alert) * (header.thresholds.size + mean_alert_count)
-    + entries_per_block * header.block_count()
-    + if mean_alert_count > 0 { places } else { 0 }
-  spare_bytes + spare_per_byte * file_size - entry_bytes * entries
 }
 
 pub fn Contents.file_size(self) -> Size { @file.size }
@@ -120,18 +95,6 @@ pub fn Contents.file_with_limit(self, error_limit: F32) -> List<u8> {
   require error_limit.is_finite(), error_limit >= @error_limit
 
   if error_limit == @error_limit { @file } else { envelope.with_error_limit(@file, error_limit) }
-}
-
-// Reading a place takes several hundred bytes for each of its hours, however few forecasts it has.
-// That only adds up in a very long run, so the first hours are free.
-const free_hours = 10_000
-const values_per_hour = 32
-
-// Returns how many values a shape's hours count as. No shape is over `system.no_limit`.
-fn cost_of_hours(shape: Shape) -> Int {
-  require shape.places * shape.hours <= system.no_limit
-
-  min(shape.places * max(shape.hours - free_hours, 0) * values_per_hour, system.no_limit)
 }
 
 pub spec fn Contents.counts(self, place: Int, hour: Int, threshold: Int) -> Counts {
