@@ -360,14 +360,7 @@ pub fn Archive.history(self, place: Size, forecast: Size) -> List<F32> fails Unr
 pub fn Archive.forecast(self, forecast: Size) -> List<F32> fails Unreadable {
   require forecast < @shape().forecasts
 
-  Shape { places, hours, .. } = @shape()
-  var values = List.filled(places * hours, F32(0))
-  values.parallel_chunks(@contents.job_places() * hours, (start, edit part) => {
-    proof job_has_whole_places(start, part.size, @contents.job_places(), hours, places)
-    @contents.find_histories(start / hours, forecast, edit part)
-  })
-
-  values
+  @contents.forecast_values(forecast)
 }
 
 // An unbroken run of hours above a threshold.
@@ -505,17 +498,7 @@ pub fn Archive.rankings(self, place: Size) -> List<Ranking> fails Unreadable {
 }
 
 // Returns every value, in the order that `encode` was given them.
-pub fn Archive.decode(self) -> List<F32> fails Unreadable {
-  shape = @shape()
-  place_size = shape.hours * shape.forecasts
-  var values = List.filled(shape.places * place_size, F32(0))
-  values.parallel_chunks(@contents.job_places() * place_size, (start, edit part) => {
-    proof job_has_whole_places(start, part.size, @contents.job_places(), place_size, shape.places)
-    @contents.find_values(start / place_size, edit part)
-  })
-
-  values
-}
+pub fn Archive.decode(self) -> List<F32> fails Unreadable { @contents.all_values() }
 
 // Returns the bytes of a copy with a larger error limit, and the same counts, probabilities and
 // episodes. The limit is still measured from the original forecasts, so the values can only be
@@ -529,20 +512,4 @@ pub fn Archive.lighter_copy(self, error_limit: F32) -> List<u8> fails BadCopyLim
   if not error_limit.is_finite() { fail BadCopyLimit.not_finite }
   if error_limit < @error_limit() { fail BadCopyLimit.too_small(@error_limit()) }
   copying.write(@contents, @decode(), error_limit, @max_values)
-}
-
-proof fn job_has_whole_places(
-  start: Int,
-  size: Int,
-  job_places: Int,
-  place_size: Int,
-  places: Int,
-) {
-  require place_size > 0,
-    job_places > 0,
-    0 <= start < places * place_size,
-    start % (job_places * place_size) == 0
-  require size == min(job_places * place_size, places * place_size - start)
-
-  claim 1 <= size / place_size <= places - start / place_size
 }

@@ -1,23 +1,20 @@
 // Finds the parts of a file, which versions.stet describes, and decodes its blocks.
 
-import cursor { Cursor }
+import cursor
 import ./alert_table { AlertTable }
 import ./alerts { Counts, Tally }
 import ./corrections { Correction }
 import ./entropy
 import ./envelope { Opened }
 import ./general_reading { GeneralBlocks }
-import ./header { Header, Shape, block_places }
+import ./header { Header, Shape }
+import ./jobs
 import ./mean_reading { MeanPart }
 import ./memory
-import ./narrow/chain_reading { Chain }
-import ./narrow/chain_writing { chain_places }
-import ./narrow/lane_coding
+import ./narrow/chain_reading
 import ./narrow/quads
 import ./narrow_reading { NarrowBlocks }
 import ./rank_order { RankOrder }
-import ./ranks
-import ./spreads
 import ./symbols { Model }
 import ./unreadable { Unreadable }
 import ./versions { Features }
@@ -200,17 +197,33 @@ pub fn Contents.mean_counts(self, place: Size, index: Size, first: Size, last: S
   counts
 }
 
-const least_jobs = 32
-const most_job_blocks = 16
+// Returns every value, by place, then by hour, and then by forecast.
+pub fn Contents.all_values(self) -> List<F32> fails Unreadable {
+  Shape { places, hours, forecasts } = @header.shape
+  place_size = hours * forecasts
+  job_places = jobs.places_per_job(@header, @narrow is not none)
+  var values = List.filled(places * place_size, F32(0))
+  values.parallel_chunks(job_places * place_size, (start, edit part) => {
+    proof jobs.has_whole_places(start, part.size, job_places, place_size, places)
+    @find_values(start / place_size, edit part)
+  })
 
-// Returns how many places a core should decode at a time. More share their scratch space and fill
-// groups of chains, but there have to be enough jobs to go round.
-pub fn Contents.job_places(self) -> Size {
-  claim 1 <= result <= 256
+  values
+}
 
-  blocks = (@header.block_count() / least_jobs).clamp(1, most_job_blocks)
-  places = blocks * block_places
-  if @narrow is none { places } else { places.round_up(lane_coding.group_size * chain_places) }
+// Returns one forecast's values, by place and then by hour.
+pub fn Contents.forecast_values(self, forecast: Size) -> List<F32> fails Unreadable {
+  require forecast < @header.shape.forecasts
+
+  Shape { places, hours, .. } = @header.shape
+  job_places = jobs.places_per_job(@header, @narrow is not none)
+  var values = List.filled(places * hours, F32(0))
+  values.parallel_chunks(job_places * hours, (start, edit part) => {
+    proof jobs.has_whole_places(start, part.size, job_places, hours, places)
+    @find_histories(start / hours, forecast, edit part)
+  })
+
+  values
 }
 
 // Finds one forecast's history at a place, and at as many after it as there's room for.
@@ -240,7 +253,7 @@ pub fn Contents.find_histories(self, first_place: Size, forecast: Size, edit val
 }
 
 // Finds all of a place's values, and those of as many after it as there's room for.
-pub fn Contents.find_values(self, first_place: Size, edit values: [F32]) fails Unreadable {
+fn Contents.find_values(self, first_place: Size, edit values: [F32]) fails Unreadable {
   spec places = values.size / (@header.shape.hours * @header.shape.forecasts)
 
   proved require 1 <= places <= @header.shape.places - first_place
