@@ -241,13 +241,13 @@ pub inline fn Archive.mean_alert_count(self, place: Size, hour: Size, alert: Mea
   claim if succeeds {
     any index, known in @contents.means.alerts {
       known == alert
-        and result == @contents.stored_mean_count(place, hour, index) <= @shape().forecasts
+        and result == @contents.stored_mean_alert_count(place, hour, index) <= @shape().forecasts
     }
   }
 
   index = @find_mean_alert(alert)
   if hour < alert.first_hour() { fail NoMean { hour, alert } }
-  @contents.mean_count(place, hour, index)
+  @contents.mean_alert_count(place, hour, index)
 }
 
 // Returns that count as a share of the forecasts, from 0 to 1.
@@ -280,7 +280,7 @@ pub fn Archive.mean_alert_count_in_span(
   claim if succeeds
       and @contents.place_values(place) returns values
       and @find_mean_alert(alert) returns index
-      and @contents.mean_counts(place, index, first_hour, last_hour) returns counts {
+      and @contents.mean_alert_counts(place, index, first_hour, last_hour) returns counts {
     spans.is_count(
       result,
       spans.mean_alerts(values, @shape(), alert),
@@ -293,7 +293,7 @@ pub fn Archive.mean_alert_count_in_span(
   index = @find_mean_alert(alert)
   if last_hour < alert.first_hour() { fail NoMean { hour: last_hour, alert } }
 
-  counts = @contents.mean_counts(place, index, first_hour, last_hour)
+  counts = @contents.mean_alert_counts(place, index, first_hour, last_hour)
   if spans.settled_count(counts, @shape().forecasts) is some(count) {
     proof if @contents.place_values(place) returns values {
       spans.settled_count_is_right(

@@ -143,8 +143,8 @@ spec fn are_same_counts(first: Contents, second: Contents, place: Int) -> Bool {
     })
       and every index, alert in second.means.alerts {
         if hour + 1 >= alert.hours {
-          first.stored_mean_count(place, hour, index)
-            == second.stored_mean_count(place, hour, index)
+          first.stored_mean_alert_count(place, hour, index)
+            == second.stored_mean_alert_count(place, hour, index)
         }
       }
   }
@@ -180,7 +180,8 @@ fn have_same_counts(first: Contents, second: Contents, place: Size) -> Bool fail
   }
 
   for index in 0..second.means.alerts.size {
-    if first.mean_counts(place, index, 0, last) != second.mean_counts(place, index, 0, last) {
+    if first.mean_alert_counts(place, index, 0, last)
+        != second.mean_alert_counts(place, index, 0, last) {
       return false
     }
   }

@@ -40,8 +40,8 @@ pub fn MeanPart.read(edit input: Cursor, shape: Shape) -> MeanPart {
 
   var tables = List<AlertTable>()
   for alert in alerts {
-    mean_count = alert.mean_count(shape.hours)
-    tables.push(AlertTable.read(edit input, shape.places, mean_count, 1, can_be_short: true))
+    hours = alert.means_in(shape.hours)
+    tables.push(AlertTable.read(edit input, shape.places, hours, 1, can_be_short: true))
   }
 
   var places = List<ByteRange>()

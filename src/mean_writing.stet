@@ -136,7 +136,7 @@ simd fn count_and_correct(
 
   Shape { hours, forecasts, .. } = header.shape
   var tallies =
-    mean_alerts.map(alert => List.filled(alert.mean_count(hours), Tally { above: 0, on: 0 }))
+    mean_alerts.map(alert => List.filled(alert.means_in(hours), Tally { above: 0, on: 0 }))
   var originals = List.filled(hours, F32(0))
   for forecast in 0..forecasts {
     invariant originals.size == hours

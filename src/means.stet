@@ -90,8 +90,8 @@ pub inline fn MeanAlert.first_hour(self) -> Size {
   @hours - 1
 }
 
-// Returns how many means a series has.
-internal inline fn MeanAlert.mean_count(self, hours: Size) -> Size {
+// Returns how many means there are in a series of this many hours.
+internal inline fn MeanAlert.means_in(self, hours: Size) -> Size {
   require 1 <= @hours <= hours
 
   hours - @hours + 1
@@ -117,7 +117,7 @@ internal simd fn MeanAlert.sides(self, series: [F32]) -> List<Side> {
   claim never panics
   claim @are_sides(result, series)
 
-  var sides = List<Side>.filled(@mean_count(series.size), 0)
+  var sides = List<Side>.filled(@means_in(series.size), 0)
   if not @find_clear_sides(series, edit sides) { @find_exact_sides(series, edit sides) }
   sides
 }
@@ -130,7 +130,7 @@ internal simd fn MeanAlert.sides_within(self, series: [F32], edit budget: Budget
   claim if succeeds { @are_sides(result, series) }
 
   budget.spend(series.size, rough_steps)
-  var sides = List<Side>.filled(@mean_count(series.size), 0)
+  var sides = List<Side>.filled(@means_in(series.size), 0)
   if @find_clear_sides(series, edit sides) { return sides }
 
   budget.spend(series.size, exact_steps)
@@ -175,7 +175,7 @@ const most_rough_hours = 1 << 30
 // Finds the sides from rough values, which is several times faster. It returns false if a mean is
 // too close to the threshold for that.
 inline fn MeanAlert.find_clear_sides(self, series: [F32], edit sides: [Side]) -> Bool {
-  require 1 <= @hours <= series.size, sides.size == @mean_count(series.size)
+  require 1 <= @hours <= series.size, sides.size == @means_in(series.size)
 
   claim if result { @are_sides(sides, series) }
 
@@ -221,7 +221,7 @@ inline fn MeanAlert.find_clear_sides(self, series: [F32], edit sides: [Side]) ->
 }
 
 fn MeanAlert.find_exact_sides(self, series: [F32], edit sides: [Side]) {
-  require 1 <= @hours <= series.size, sides.size == @mean_count(series.size)
+  require 1 <= @hours <= series.size, sides.size == @means_in(series.size)
 
   claim never panics
   claim @are_sides(sides, series)

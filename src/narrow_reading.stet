@@ -98,7 +98,7 @@ pub inline fn NarrowBlocks.each_place(
     }
   }
 
-  source = chain_reading.Source { file, header, alerts: table, decoder }
+  source = chain_reading.Source { file, header, table, decoder }
   chain_reading.each_place(source, own, last_place, (place, decoded) => {
     if place >= first_place { visit(place, decoded) }
   })

@@ -25,11 +25,11 @@ pub type Contents {
   file: List<u8>,
   pub readonly header: Header,
   pub readonly error_limit: F32,  // from the originals, so a copy's can be more than its header's
-  alerts: AlertTable,
+  table: AlertTable,              // the counts for the hourly thresholds
   general: GeneralBlocks,
   narrow: NarrowBlocks?,
   pub readonly means: MeanPart,
-} where alerts.places == header.shape.places and alerts.threshold_count == header.thresholds.size
+} where table.places == header.shape.places and table.threshold_count == header.thresholds.size
   claim @header.shape.places * @header.shape.hours * @header.shape.forecasts <= 1 << 56
   claim @error_limit.is_finite() and @error_limit >= @header.error_limit
   claim @general.fit(@header, @file.size)
@@ -60,7 +60,7 @@ fn read_parts(take file: List<u8>, max_values: Size) -> Contents {
   spread_model = Model.read(edit input)
   rank_model = Model.read(edit input)
   Shape { places, hours, .. } = header.shape
-  alerts = AlertTable.read(
+  table = AlertTable.read(
     edit input,
     places,
     hours,
@@ -82,7 +82,7 @@ fn read_parts(take file: List<u8>, max_values: Size) -> Contents {
     streams,
   }
 
-  Contents { file, header, error_limit, alerts, general, narrow, means }
+  Contents { file, header, error_limit, table, general, narrow, means }
 }
 
 pub fn Contents.file_size(self) -> Size { @file.size }

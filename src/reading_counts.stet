@@ -3,7 +3,7 @@
 part of reading
 
 pub spec fn Contents.counts(self, place: Int, hour: Int, threshold: Int) -> Counts {
-  @alerts.counts(@file, place, hour, threshold)
+  @table.counts(@file, place, hour, threshold)
 }
 
 // Whether the alert counts leave room for a forecast that's above a threshold at just these hours.
@@ -19,7 +19,7 @@ pub inline fn Contents.tally(self, place: Size, hour: Size, threshold: Size) -> 
 
   claim if succeeds { result.counts() == @counts(place, hour, threshold) }
 
-  @alerts.tally(@file, place, hour, threshold, u8(@header.shape.forecasts))
+  @table.tally(@file, place, hour, threshold, u8(@header.shape.forecasts))
 }
 
 // Returns whether every forecast is always below a threshold at a place.
@@ -32,7 +32,7 @@ pub fn Contents.is_never_reached(self, place: Size, threshold: Size) -> Bool {
     }
   }
 
-  @alerts.steady_count(place, threshold) == 0
+  @table.steady_count(place, threshold) == 0
 }
 
 // Returns how many forecasts were above a threshold at a place, for each hour of a span.
@@ -59,25 +59,31 @@ pub fn Contents.alert_counts(
   List.filled_by(last - first + 1, nth => @tally(place, first + nth, threshold).above)
 }
 
-pub spec fn Contents.stored_mean_count(self, place: Int, hour: Int, index: Int) -> Int {
+pub spec fn Contents.stored_mean_alert_count(self, place: Int, hour: Int, index: Int) -> Int {
   @means.stored_count(@file, index, place, hour)
 }
 
 // Returns how many forecasts' means were above a mean alert, at an hour that has a mean.
-pub inline fn Contents.mean_count(self, place: Size, hour: Size, index: Size) -> u8 {
+pub inline fn Contents.mean_alert_count(self, place: Size, hour: Size, index: Size) -> u8 {
   require place < @header.shape.places,
     index < @means.alerts.size,
     hour >= @means.alerts[index].hours - 1
 
   claim if succeeds {
-    result == @stored_mean_count(place, hour, index) <= @header.shape.forecasts
+    result == @stored_mean_alert_count(place, hour, index) <= @header.shape.forecasts
   }
 
   @means.count(@file, index, place, hour, u8(@header.shape.forecasts))
 }
 
 // Returns those counts for each hour of a span at a place, with 0 for an hour that has no mean.
-pub fn Contents.mean_counts(self, place: Size, index: Size, first: Size, last: Size) -> List<u8> {
+pub fn Contents.mean_alert_counts(
+  self,
+  place: Size,
+  index: Size,
+  first: Size,
+  last: Size,
+) -> List<u8> {
   require place < @header.shape.places, index < @means.alerts.size
   require first <= last < @header.shape.hours
 
@@ -88,7 +94,7 @@ pub fn Contents.mean_counts(self, place: Size, index: Size, first: Size, last: S
         == if hour + 1 < @means.alerts[index].hours {
           0
         } else {
-          @stored_mean_count(place, hour, index)
+          @stored_mean_alert_count(place, hour, index)
         }
     }
   }
@@ -99,7 +105,7 @@ pub fn Contents.mean_counts(self, place: Size, index: Size, first: Size, last: S
 
   var counts = List.filled(last - first + 1, u8(0))
   for hour in max(first, @means.alerts[index].first_hour())..last + 1 {
-    counts[hour - first] = @mean_count(place, hour, index)
+    counts[hour - first] = @mean_alert_count(place, hour, index)
   }
 
   counts

@@ -119,7 +119,7 @@ inline fn Contents.each_narrow_place(
   visit: fn(Size, chain_reading.Place) fails Unreadable,
 ) {
   if @narrow is some(narrow) {
-    narrow.each_place(@header, @alerts, @file, first_place, last_place, visit)
+    narrow.each_place(@header, @table, @file, first_place, last_place, visit)
   }
 }
 
@@ -131,5 +131,5 @@ inline fn Contents.each_general_cell(
   last_place: Size,
   visit: fn(Size, Size, [F32], RankOrder),
 ) {
-  @general.each_cell(@header, @alerts, @file, first_place, last_place, visit)
+  @general.each_cell(@header, @table, @file, first_place, last_place, visit)
 }

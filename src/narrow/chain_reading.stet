@@ -34,10 +34,10 @@ inline fn Chain.prefetch(self, file: [u8], share: Size) {
 const cache_line = 64
 
 // What chains are read from, and with.
-pub data Source { file: [u8], header: read Header, alerts: read AlertTable, decoder: read Decoder }
+pub data Source { file: [u8], header: read Header, table: read AlertTable, decoder: read Decoder }
   where can_be_narrow(header.shape)
-    and alerts.places == header.shape.places
-    and alerts.threshold_count == header.thresholds.size
+    and table.places == header.shape.places
+    and table.threshold_count == header.thresholds.size
 
 // Decodes chains as far as `last_place`, and calls visit with each place. They're decoded in
 // groups, so the places don't come in order.
@@ -160,7 +160,7 @@ spec fn Place.is_for(self, header: Header) -> Bool {
 
 // Whether its ranks' sides are those that the alert table has for a place.
 spec fn Place.has_sides_of(self, source: Source, place: Int) -> Bool {
-  @sides.are_for(source.header, source.alerts, source.file, place)
+  @sides.are_for(source.header, source.table, source.file, place)
 }
 
 fn Place.new(header: Header) -> Place {
@@ -246,7 +246,7 @@ fn Group.read_symbols(edit self, source: Source, chains: [Chain], step: Size, ed
 
     edit place = @places[index]
     layout.unpack(@runs.of(index), edit inputs.escapes[index], edit @escaped, edit place.gaps)
-    place.sides.read(source.header, source.alerts, source.file, chain.first_place + step)
+    place.sides.read(source.header, source.table, source.file, chain.first_place + step)
     place.find_starts()
     layout.find_skip_offsets(
       place.starts,

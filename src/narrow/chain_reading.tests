@@ -30,7 +30,7 @@ fn Coded.decoded(self) -> List<F32> {
   var alert_input = cursor.new(@alert_rows)
   table = AlertTable.read(edit alert_input, places, hours, @header.thresholds.size, true)
   file = @alert_rows + @chain
-  source = Source { file, header: @header, alerts: table, decoder: @decoder }
+  source = Source { file, header: @header, table, decoder: @decoder }
   chain = Chain { start: @alert_rows.size, end: source.file.size, first_place: 0, places }
   var values = List.filled(places * hours * forecasts, F32(0)), history = List.filled(hours, F32(0))
   each_place(source, [chain], places - 1, (index, place) => {

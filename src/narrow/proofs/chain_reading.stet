@@ -47,12 +47,10 @@ pub proof fn Place.value_is_restored(
   spec rounded = source.header.grid.even_value(i32(level))
 
   claim rounded.is_finite()
-  claim source.alerts.is_restored(
+  claim source.table.is_restored(
     source.file, source.header.thresholds, @forecasts, place, hour, rank, rounded, value,
   )
 
   @grid.even_value_is_finite(i32(level))
-  @sides.restore_values(
-    source.header, source.alerts, source.file, place, hour, rank, rounded, value,
-  )
+  @sides.restore_values(source.header, source.table, source.file, place, hour, rank, rounded, value)
 }
