@@ -8,21 +8,22 @@ pub module
 
 import system
 import ./src/copying
-import ./src/corrections { Correction }
 import ./src/entropy
+import ./src/episodes { are_runs, find_runs }
 import ./src/finding { Guesses }
-import ./src/grid { Grid }
 import ./src/header { Header }
 import ./src/means
 import ./src/narrow/quads
+import ./src/rankings { has_each_once }
 import ./src/reading { Contents }
-import ./src/reranking
 import ./src/sampling
 import ./src/spans
 import ./src/unreadable
 import ./src/writing
 
 pub type Shape = header.Shape
+pub type Episode = episodes.Episode
+pub type Ranking = rankings.Ranking
 pub type Refused = header.Refused
 pub type Unreadable = unreadable.Unreadable
 pub type MeanAlert = means.MeanAlert
@@ -129,17 +130,6 @@ pub inline fn Archive.alert_probability(self, place: Size, hour: Size, threshold
   }
 
   @probabilities[@alert_count(place, hour, threshold)]
-}
-
-inline fn Archive.find_threshold(self, threshold: F32) -> Size {
-  claim succeeds == any known in @contents.header.thresholds { known.value == threshold }
-  claim if succeeds {
-    result < @contents.header.thresholds.size
-      and @contents.header.thresholds[result].value == threshold
-  }
-
-  @threshold_guesses.find_threshold(@contents.header.thresholds, threshold)
-    else fail UnknownThreshold { threshold }
 }
 
 // Returns how many of the original forecasts were above a threshold at any hour of a span, which
@@ -333,17 +323,6 @@ pub fn Archive.mean_alert_probability_in_span(
   @probabilities[@mean_alert_count_in_span(place, first_hour, last_hour, alert)]
 }
 
-inline fn Archive.find_mean_alert(self, alert: MeanAlert) -> Size {
-  claim succeeds == @mean_alerts().has(alert)
-  claim if succeeds {
-    result < @contents.means.alerts.size
-      and @contents.means.alerts[result] == alert
-      and alert.suits(@shape().hours)
-  }
-
-  @mean_guesses.find_mean_alert(@contents.means.alerts, alert) else fail UnknownMeanAlert { alert }
-}
-
 // Returns one forecast's value at a place, for each hour.
 pub fn Archive.history(self, place: Size, forecast: Size) -> List<F32> fails Unreadable {
   require place < @shape().places, forecast < @shape().forecasts
@@ -362,9 +341,6 @@ pub fn Archive.forecast(self, forecast: Size) -> List<F32> fails Unreadable {
 
   @contents.forecast_values(forecast)
 }
-
-// An unbroken run of hours above a threshold.
-pub data Episode { first_hour: Size, hours: Size }
 
 // Returns one forecast's episodes at a place, earliest first. They're exactly those of the original
 // forecast, which is why the threshold has to be one of the archive's.
@@ -409,92 +385,16 @@ pub fn Archive.mean_episodes(self, place: Size, forecast: Size, alert: MeanAlert
   find_runs(means.alerts_by_hour(alert, @history(place, forecast)), is_above => is_above)
 }
 
-// Whether these are all the unbroken runs among the first hours, in order.
-spec fn are_runs(episodes: [Episode], is_above: [Bool], hours: Int) -> Bool {
-  hours <= is_above.size
-    and (every nth, episode in episodes {
-      end = episode.first_hour + episode.hours
-      episode.hours > 0
-        and end <= hours
-        and every later in episodes[nth + 1..] { end < later.first_hour }
-    })
-    and every hour in 0..hours {
-      is_above[hour] == any episode in episodes { 0 <= hour - episode.first_hour < episode.hours }
-    }
-}
-
-inline fn find_runs<T>(series: [T], is_above: fn(T) -> Bool) -> List<Episode> {
-  spec above = series.map(is_above)
-
-  claim are_runs(result, above, series.size)
-
-  var episodes = List<Episode>(), run: Size = 0
-  for hour, item in series {
-    invariant run <= hour and are_runs(episodes, above, hour - run)
-    invariant every done in hour - run..hour { above[done] }
-    invariant every episode in episodes { episode.first_hour + episode.hours < hour - run }
-
-    if is_above(item) {
-      run += 1
-    } else if run > 0 {
-      episodes.push(Episode { first_hour: hour - run, hours: run })
-      run = 0
-    }
-  }
-
-  if run > 0 {
-    episodes.push(Episode { first_hour: series.size - run, hours: run })
-  }
-
-  episodes
-}
-
-// One place at one hour. `spread` has its values in rising order, and `order[rank]` is the forecast
-// whose value is `spread[rank]`.
-pub data Ranking { spread: List<F32>, order: List<u8> }
-
-spec fn Ranking.has_each_once(self, forecasts: Int) -> Bool {
-  @spread.size == forecasts
-    and @order.size == forecasts <= 255
-    and every forecast in 0..forecasts { @order.count_of(u8(forecast)) == 1 }
-}
-
-// Corrects a forecast's value, and moves it to the rank that keeps the spread rising.
-fn Ranking.correct(edit self, forecast: u8, correction: Correction, grid: Grid) {
-  proved require @has_each_once(@order.size), forecast < @order.size
-
-  claim never panics
-  claim is_permutation(@order, old @order) and @spread.size == @order.size
-
-  prove @order.count_of(forecast) == 1
-  rank = @order.find(forecast) else never
-  reranking.change_value(edit @spread, edit @order, rank, correction.apply(@spread[rank], grid))
-}
-
 // Returns a place's spread and rank order for each hour.
 pub fn Archive.rankings(self, place: Size) -> List<Ranking> fails Unreadable {
   require place < @shape().places
   claim if succeeds {
-    every ranking in result { ranking.has_each_once(@shape().forecasts) }
+    every ranking in result { has_each_once(ranking, @shape().forecasts) }
   }
 
   claim never panics except [quads.escape_width]
 
-  var rankings = List<Ranking>()
-  @contents.each_ranking(place, (spread, order) => {
-    invariant every ranking in rankings { ranking.has_each_once(@shape().forecasts) }
-
-    rankings.push(Ranking { spread, order })
-  })
-
-  @contents.each_correction(place, none, (forecast, hour, correction) => {
-    invariant every ranking in rankings { ranking.has_each_once(@shape().forecasts) }
-
-    edit ranking = rankings.get(hour) else fail Unreadable.malformed
-    ranking.correct(u8(forecast), correction, @contents.header.grid)
-  })
-
-  rankings
+  rankings.at_place(@contents, place)
 }
 
 // Returns every value, in the order that `encode` was given them.
@@ -512,4 +412,28 @@ pub fn Archive.lighter_copy(self, error_limit: F32) -> List<u8> fails BadCopyLim
   if not error_limit.is_finite() { fail BadCopyLimit.not_finite }
   if error_limit < @error_limit() { fail BadCopyLimit.too_small(@error_limit()) }
   copying.write(@contents, @decode(), error_limit, @max_values)
+}
+
+// The calls above share these two, which return an alert's position in the file.
+
+inline fn Archive.find_threshold(self, threshold: F32) -> Size {
+  claim succeeds == any known in @contents.header.thresholds { known.value == threshold }
+  claim if succeeds {
+    result < @contents.header.thresholds.size
+      and @contents.header.thresholds[result].value == threshold
+  }
+
+  @threshold_guesses.find_threshold(@contents.header.thresholds, threshold)
+    else fail UnknownThreshold { threshold }
+}
+
+inline fn Archive.find_mean_alert(self, alert: MeanAlert) -> Size {
+  claim succeeds == @mean_alerts().has(alert)
+  claim if succeeds {
+    result < @contents.means.alerts.size
+      and @contents.means.alerts[result] == alert
+      and alert.suits(@shape().hours)
+  }
+
+  @mean_guesses.find_mean_alert(@contents.means.alerts, alert) else fail UnknownMeanAlert { alert }
 }

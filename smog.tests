@@ -5,6 +5,7 @@ import random
 import sim
 import tasks
 import ./src/envelope
+import ./src/grid { Grid }
 import ./src/narrow/frequencies
 import ./src/narrow/rows
 import ./src/versions { Features }
