@@ -34,8 +34,7 @@ pub type BadCopyLimit = copying.BadCopyLimit
 // in the values' own unit, and 0 keeps them exactly. The thresholds can be in any order.
 pub fn encode(values: [F32], shape: Shape, error_limit: F32, thresholds: [F32]) -> List<u8>
     fails Refused {
-  header = Header.new(shape, error_limit, thresholds)
-  if shape.value_count() != values.size { fail :wrong_value_count }
+  header = Header.for_values(values, shape, error_limit, thresholds)
   writing.write(header, values, sampling.choose_narrow_model(header, values))
 }
 
@@ -48,8 +47,7 @@ pub fn encode_with_means(
   thresholds: [F32],
   mean_alerts: [MeanAlert],
 ) -> List<u8> fails Refused | BadMeanAlert {
-  header = Header.new(shape, error_limit, thresholds)
-  if shape.value_count() != values.size { fail Refused.wrong_value_count }
+  header = Header.for_values(values, shape, error_limit, thresholds)
   rising = means.in_order(mean_alerts, shape.hours)
   writing.write(header, values, sampling.choose_narrow_model(header, values), rising)
 }

@@ -95,6 +95,16 @@ pub fn Header.new(shape: Shape, error_limit: F32, thresholds: [F32]) -> Header f
   }
 }
 
+// Does the same, and then checks that some values fill the shape.
+pub fn Header.for_values(values: [F32], shape: Shape, error_limit: F32, thresholds: [F32]) -> Header
+    fails Refused {
+  claim if succeeds { result.shape == shape and shape.value_count() == values.size }
+
+  header = Header.new(shape, error_limit, thresholds)
+  if shape.value_count() != values.size { fail :wrong_value_count }
+  header
+}
+
 pub fn Header.with_hours(self, hours: Size) -> Header {
   require hours > 0
 
