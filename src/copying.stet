@@ -5,9 +5,9 @@
 
 import parallel
 import system
-import ./budget { Budget }
+import ./budget { Budget, Load }
 import ./exact { Sum, units }
-import ./header { Header, Shape }
+import ./header { Header }
 import ./reading { Contents }
 import ./sampling
 import ./unreadable { Unreadable }
@@ -35,7 +35,15 @@ pub fn write(source: Contents, values: [F32], error_limit: F32, max_values: Size
   }
 
   spare = spare_limit(error_limit, source.error_limit)
-  if budget_for_means(source, max_values) is some(budget)
+  load = Load {
+    shape: source.header.shape,
+    thresholds: source.header.thresholds.size,
+    mean_alerts: source.means.alerts.size,
+    max_values,
+  }
+
+  if load.fits_in_memory()
+      and load.pay_in_advance() is some(budget)
       and rounded_again(source, values, spare, budget) is some(coarser) {
     coarser.file_with_limit(error_limit)
   } else {
@@ -63,44 +71,6 @@ fn add_up_to_more(first: F32, second: F32, limit: F32) -> Bool {
   excess.add(second, 1, proof_only(1))
   excess.add(limit, -1, proof_only(2))
   excess.sign() > 0
-}
-
-const checks_per_value = 8
-const free_checks = 1_000_000
-
-// A plain file takes about 17 steps for each value.
-const steps_per_value = 270
-const free_steps = 20_000_000
-
-// What it costs to decode and encode a place and hour, and to check and count an alert there. Each
-// forecast adds `forecast_steps` to the first, and half a step to a threshold's.
-const cell_steps = 130
-const forecast_steps = 50
-const alert_steps = 10
-
-// What it costs to write, index and compare an alert's rows at a place, even for one hour.
-const row_steps = 200
-
-// Returns what's left for keeping means on their sides, or none if the rest already costs too much.
-// An alert can take a few bytes of a file, and cost a reader almost nothing. But the encoder checks
-// each threshold at every place and hour, and each mean alert for every forecast there.
-fn budget_for_means(source: Contents, max_values: Size) -> Budget? {
-  Shape { places, hours, forecasts } = source.header.shape
-  (thresholds, mean_alerts) = (source.header.thresholds.size, source.means.alerts.size)
-
-  // A check takes a few bytes of memory.
-  checks_per_cell = thresholds + mean_alerts * forecasts
-  if checks_per_cell > (checks_per_value * max_values + free_checks) / (places * hours) {
-    return none
-  }
-
-  steps_per_cell = cell_steps
-    + forecasts * forecast_steps
-    + (thresholds + mean_alerts) * alert_steps
-    + thresholds * forecasts / 2
-  steps_per_place = i128(hours) * steps_per_cell + (thresholds + mean_alerts) * row_steps
-  left = i128(max_values) * steps_per_value + free_steps - places * steps_per_place
-  if left < 0 { none } else { Budget.new(left) }
 }
 
 // Encodes a file's values with a limit. It returns none if the copy should keep them as they are.

@@ -17,9 +17,6 @@ const least_errors: [F32; 9] = [0.46, 0.42, 0.36, 0.28, 0.16, 0.0, 0.0, 0.0, 0.0
 // The others give a wrong mean all of its original values, as one that's on its threshold may need.
 const exact_rounds = 8
 
-// What it costs, for each hour, to find the values that a goal needs moved.
-const move_steps = 5
-
 // A mean alert, and the sides that one forecast's original means are on.
 pub data Goal { alert: MeanAlert, sides: List<Side> }
 
@@ -69,7 +66,7 @@ pub fn keep_sides(
       if sides == goal.sides { continue }
 
       are_kept = false
-      budget.spend(values.size, move_steps)
+      budget.pay(:moving, values.size)
       if round >= least_errors.size {
         each_hour_to_move(goal, sides, (hour, _) => { values[hour] = originals[hour] })
         continue

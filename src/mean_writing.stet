@@ -9,7 +9,6 @@ part proofs/mean_writing
 
 import cursor
 import leb128
-import parallel
 import ./alert_table
 import ./alerts { Tally, Threshold }
 import ./budget { Budget, OverBudget }
@@ -22,11 +21,6 @@ import ./means { MeanAlert, Side }
 import ./writing { find_not_finite }
 
 const most_stretches = 512
-
-// What it costs to gather and round a forecast's value, and to work out and write a correction.
-// Each alert also adds half a step to the first. Only tiny numbers make the second so slow.
-const series_steps = 10
-const correction_steps = 500
 
 // Places that follow each other. It has each alert's rows for them, and their corrections.
 type Stretch { rows: List<List<u8>>, corrections: List<u8> = [] }
@@ -47,41 +41,17 @@ pub fn write(
     file.put_le32(alert.threshold.bits())
   }
 
-  stretches = all_stretches(header, mean_alerts, values, budget)
+  Shape { places, hours, forecasts } = header.shape
+  parts = values.chunks(places.ceil_div(most_stretches) * hours * forecasts).list()
+  stretches = budget.share_among(
+    parts,
+    (own, edit share) => Stretch.new(header, mean_alerts, own, edit share),
+  )
   for index in 0..mean_alerts.size {
     for stretch in stretches { file.extend(stretch.rows[index]) }
   }
 
   for stretch in stretches { file.extend(stretch.corrections) }
-}
-
-// Each stretch gets an equal share of the budget, so that they can be done on any cores. Those that
-// need more are then done again in turn, with all that's left.
-fn all_stretches(
-  header: Header,
-  mean_alerts: [MeanAlert],
-  values: [F32],
-  budget: Budget,
-) -> List<Stretch> fails OverBudget {
-  proved require every alert in mean_alerts { alert.suits(header.shape.hours) }
-
-  Shape { places, hours, forecasts } = header.shape
-  parts = values.chunks(places.ceil_div(most_stretches) * hours * forecasts).list()
-  tries = parallel.map(parts, own => {
-    var share = Budget.new(budget.left / parts.size)
-    stretch: Stretch? = Stretch.new(header, mean_alerts, own, edit share) catch OverBudget(_) {
-      none
-    }
-
-    (stretch, share.left)
-  })
-
-  var rest = Budget.new(tries.sum(((_, left)) => left)), stretches = List<Stretch>()
-  for nth, (stretch, _) in take tries {
-    stretches.push(stretch else Stretch.new(header, mean_alerts, parts[nth], edit rest))
-  }
-
-  stretches
 }
 
 fn Stretch.new(
@@ -142,12 +112,12 @@ simd fn count_and_correct(
     invariant originals.size == hours
       and are_tallies(tallies, mean_alerts, values, header.shape, forecast)
 
-    budget.spend(hours, series_steps + (mean_alerts.size + header.thresholds.size).ceil_div(2))
+    budget.pay(:rounding, hours, comparisons: mean_alerts.size + header.thresholds.size)
     means.find_series(values, forecasts, forecast, edit originals)
     rounded = as_decoded(header, originals)
     corrected =
       add_forecast(header, mean_alerts, originals, rounded, edit tallies, edit budget) else continue
-    budget.spend(change_count(rounded, corrected), correction_steps)
+    budget.pay(:correcting, change_count(rounded, corrected))
     corrections.write(u8(forecast), originals, rounded, corrected, header.grid, edit out)
   }
 

@@ -129,17 +129,14 @@ internal simd fn MeanAlert.sides_within(self, series: [F32], edit budget: Budget
 
   claim if succeeds { @are_sides(result, series) }
 
-  budget.spend(series.size, rough_steps)
+  budget.pay(:rough_sides, series.size)
   var sides = List<Side>.filled(@means_in(series.size), 0)
   if @find_clear_sides(series, edit sides) { return sides }
 
-  budget.spend(series.size, exact_steps)
+  budget.pay(:exact_sides, series.size)
   @find_exact_sides(series, edit sides)
   sides
 }
-
-const rough_steps = 5
-const exact_steps = 25
 
 // Returns, for each hour of a series, whether it has a mean and that's above the threshold.
 pub fn alerts_by_hour(alert: MeanAlert, series: [F32]) -> List<Bool> {
