@@ -62,7 +62,7 @@ pub fn keep_sides(
         not are_met(goals, rounded)
       }
 
-      sides = goal.alert.sides_within(values, edit budget)
+      sides = paid_sides(goal.alert, values, edit budget)
       if sides == goal.sides { continue }
 
       are_kept = false
@@ -91,6 +91,17 @@ pub fn keep_sides(
   }
 
   copy originals
+}
+
+// Returns the sides of a series' means, and pays for each way of finding them that it needs.
+pub simd fn paid_sides(alert: MeanAlert, series: [F32], edit budget: Budget) -> List<Side>
+    fails OverBudget {
+  require 1 <= alert.hours <= series.size
+
+  claim if succeeds { alert.are_sides(result, series) }
+
+  budget.pay(:rough_sides, series.size)
+  alert.find_sides(series, () => budget.pay(:exact_sides, series.size))
 }
 
 // Calls visit with true for each hour of a mean that's too low, and false for each of one that's

@@ -201,7 +201,7 @@ inline fn add_forecast(
       continue
     }
 
-    sides = alert.sides_within(originals, edit budget)
+    sides = mean_keeping.paid_sides(alert, originals, edit budget)
     add_sides(sides, edit tallies[index])
     goals.push(Goal { alert, sides })
   }

@@ -2,7 +2,6 @@
 
 part proofs/means
 
-import ./budget { Budget, OverBudget }
 import ./exact { Sum, total, units }
 
 // An alert on the mean of this many hours. A forecast's mean at an hour ends with that hour.
@@ -117,24 +116,25 @@ internal simd fn MeanAlert.sides(self, series: [F32]) -> List<Side> {
   claim never panics
   claim @are_sides(result, series)
 
-  var sides = List<Side>.filled(@means_in(series.size), 0)
-  if not @find_clear_sides(series, edit sides) { @find_exact_sides(series, edit sides) }
-  sides
+  @find_sides(series, () => {})
 }
 
-// Does the same, and pays for each way of finding them that it needs.
-internal simd fn MeanAlert.sides_within(self, series: [F32], edit budget: Budget) -> List<Side>
-    fails OverBudget {
+// Does the same. If rough sums aren't enough, it calls `before_exact`, which can fail to stop it.
+internal inline fn MeanAlert.find_sides<E>(
+  self,
+  series: [F32],
+  before_exact: fn() fails E,
+) -> List<Side> fails E {
   require 1 <= @hours <= series.size
 
   claim if succeeds { @are_sides(result, series) }
 
-  budget.pay(:rough_sides, series.size)
   var sides = List<Side>.filled(@means_in(series.size), 0)
-  if @find_clear_sides(series, edit sides) { return sides }
+  if not @find_clear_sides(series, edit sides) {
+    before_exact()
+    @find_exact_sides(series, edit sides)
+  }
 
-  budget.pay(:exact_sides, series.size)
-  @find_exact_sides(series, edit sides)
   sides
 }
 
