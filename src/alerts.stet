@@ -33,9 +33,17 @@ pub spec fn Threshold.counts(self, values: [F32]) -> Counts {
   }
 }
 
-// 0 for a value that's below the threshold, 1 for one that's on it, and 2 for one that's above.
+// The sides of a threshold that a value can be on. They're numbers, and not cases, since a narrow
+// block adds them to its keys.
+pub const below: u8 = 0
+pub const on: u8 = 1
+pub const above: u8 = 2
+
+// Claims share these with the code, so this keeps a slip in one from going unnoticed.
+claim below < on < above
+
 pub spec fn Threshold.side_of(self, value: F32) -> Int {
-  if value > @value { 2 } else if value == @value { 1 } else { 0 }
+  if value > @value { above } else if value == @value { on } else { below }
 }
 
 // The side that these counts give a rank.
@@ -44,7 +52,7 @@ pub spec fn Counts.side_of(self, forecasts: Int, rank: Int) -> Int {
 }
 
 pub spec fn side_of_rank(rank: Int, first_on: Int, first_above: Int) -> Int {
-  if rank < first_on { 0 } else if rank < first_above { 1 } else { 2 }
+  if rank < first_on { below } else if rank < first_above { on } else { above }
 }
 
 // Whether a value is as near its original as it was when it was rounded, or nearer.
@@ -71,13 +79,13 @@ pub simd fn Threshold.tally(self, values: [F32]) -> Tally {
   claim result.on == values.count(value => value == @value)
   claim Int(result.above) + result.on <= values.size
 
-  var above: u32 = 0, on: u32 = 0
+  var above_count: u32 = 0, on_count: u32 = 0
   for value in values {
-    above += u32(value > @value)
-    on += u32(value == @value)
+    above_count += u32(value > @value)
+    on_count += u32(value == @value)
   }
 
-  Tally { above: u8(above), on: u8(on) }
+  Tally { above: u8(above_count), on: u8(on_count) }
 }
 
 // Moves each value of a spread as little as it takes to reach the side that the tally gives its
@@ -129,7 +137,7 @@ pub inline fn Threshold.keep_side(
   if rank < first_on { if_below } else { if_not_below }
 }
 
-// Does the same, given the original value.
+// Does the same, given the original value, which it treats as a spread with just the rank 0.
 pub inline fn Threshold.keep_side_of(self, original: F32, value: F32) -> F32 {
   claim if not original.is_nan() { @moves_to(@side_of(original), value, result) }
 
@@ -184,11 +192,14 @@ pub inline fn bounded(value: F32, floor: F32, ceiling: F32) -> F32 {
 // Whether `after` is the nearest value to `before` that's on a side.
 pub spec fn Threshold.moves_to(self, side: Int, before: F32, after: F32) -> Bool {
   before.is_nan()
-    or after == match side {
-      0 => if before < @just_below { before } else { @just_below }
-      1 => @value
-      else => if before > @just_above { before } else { @just_above }
-    }
+    or after
+      == if side == below {
+        if before < @just_below { before } else { @just_below }
+      } else if side == on {
+        @value
+      } else {
+        if before > @just_above { before } else { @just_above }
+      }
 }
 
 spec fn is_same_side(a: F32, b: F32, threshold: F32) -> Bool {

@@ -10,7 +10,12 @@ import ./unreadable { Unreadable }
 
 pub const small_numbers = 16
 pub const context_count = 256
-pub const symbol_count = 44
+
+// The large numbers' symbols follow the small ones', with one for each width from 5 to 32 bits.
+const least_large_width = 5
+const width_to_symbol = small_numbers - least_large_width
+
+pub const symbol_count = width_to_symbol + 32 + 1
 
 // A context's frequencies add up to this, unless it's never used.
 pub const frequency_bits = 10
@@ -36,7 +41,7 @@ pub inline fn Tokens.add(edit self, context: Context, number: u32) {
   if number < small_numbers {
     @tokens.push(u16(context * row_size + number))
   } else {
-    @tokens.push(u16(context * row_size + number.bit_width() + 11))
+    @tokens.push(u16(context * row_size + number.bit_width() + width_to_symbol))
     @large.push(number)
   }
 }
@@ -57,8 +62,9 @@ pub simd fn Tokens.add_all(edit self, contexts: [u8], numbers: [u32]) {
   }
 }
 
-// Returns how many of a large number's bits are stored beside its symbol.
-pub inline fn extra_bits(symbol: Int) -> Int { symbol - 12 }
+// Returns how many of a large number's bits are stored beside its symbol. Its highest is always 1,
+// so that one isn't.
+pub inline fn extra_bits(symbol: Int) -> Int { symbol - (width_to_symbol + 1) }
 
 // Adds to `counts` how often each token appears.
 pub fn Tokens.count_into(self, edit counts: [Int]) {

@@ -6,7 +6,7 @@ part proofs/keying
 
 import masks
 import ../alert_table
-import ../alerts { Counts, Tally, Threshold }
+import ../alerts { Counts, Tally, Threshold, above, below, on }
 import ../grid { Grid }
 import ../header { Header }
 import ../neighbors { cell_of }
@@ -282,10 +282,6 @@ inline fn find_heights(levels: [i32], forecasts: Size, upcoming: [F32], edit pla
     i8.of(Int(place.lowest[hour]) - place.lowest[hour - 1]) is not none
   }
 }
-
-const below: u8 = 0
-const on: u8 = 1
-const above: u8 = 2
 
 // Returns the side of a threshold that every value is on, if the range of their levels shows that.
 // A higher value never has a lower level, so most thresholds are plainly out of reach.
