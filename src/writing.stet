@@ -14,10 +14,14 @@ import ./versions { Features }
 
 // Blocks that follow each other. They're one job, so that they can share their scratch space.
 type Stretch {
-  kinds_and_chains: List<u8> = [],
+  kinds_and_chains: List<u8> = [],  // empty in a file without narrow blocks
   alert_rows: List<u8> = [],
   drafts: List<Draft> = [],
 }
+
+// The file so far, which each stretch's kinds and chains go straight into. The rest has to wait,
+// since it comes after the general blocks' models, and those need every draft.
+type Output { file: List<u8>, alert_rows: List<u8> = [], drafts: List<Draft> = [] }
 
 // Stretches are encoded in waves. Each wave is added to the file while the next is encoded, so that
 // no core waits for that, and the file is never in memory twice.
@@ -61,7 +65,7 @@ pub fn write_within(
   encoder = narrow_model.map(model => Encoder.new(model))
   blocks = header.block_count()
   stretch_size = blocks.ceil_div(wave_count * stretches_per_wave)
-  var all = Stretch { kinds_and_chains: file }, wave = List<Stretch>()
+  var output = Output { file }, wave = List<Stretch>()
   for first in 0..blocks by stretch_size * stretches_per_wave {
     count = min((blocks - first).ceil_div(stretch_size), stretches_per_wave)
     var finished = wave.take()
@@ -70,15 +74,15 @@ pub fn write_within(
         start = first + nth * stretch_size
         Stretch.new(header, values, start, min(start + stretch_size, blocks), encoder)
       }),
-      () => all.add(finished.take()),
+      () => output.add(finished.take()),
     )
   }
 
-  all.add(wave)
-  general = general_blocks.encode(all.drafts.take())
-  file = take all.kinds_and_chains
+  output.add(wave)
+  general = general_blocks.encode(output.drafts.take())
+  file = take output.file
   file.extend(general.models)
-  file.extend(all.alert_rows)
+  file.extend(output.alert_rows)
   for block in general.blocks { file.extend(block) }
   if features.has_mean_alerts {
     mean_writing.write(header, mean_alerts, values, budget, edit file)
@@ -88,9 +92,9 @@ pub fn write_within(
   file
 }
 
-fn Stretch.add(edit self, take later: List<Stretch>) {
+fn Output.add(edit self, take later: List<Stretch>) {
   for stretch in take later {
-    @kinds_and_chains.extend(stretch.kinds_and_chains)
+    @file.extend(stretch.kinds_and_chains)
     @alert_rows.extend(stretch.alert_rows)
     @drafts.append(take stretch.drafts)
   }
