@@ -83,6 +83,7 @@ pub inline fn NarrowBlocks.each_place(
   visit: fn(Size, chain_reading.Place) fails Unreadable,
 ) {
   require first_place <= last_place < header.shape.places
+  proved require @fit(header, file.size)
 
   first = @chains.partition_point(chain => chain.first_place + chain.places <= first_place)
   nearby = @chains[first..].first_items(last_place - first_place + 1)
