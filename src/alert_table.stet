@@ -497,20 +497,6 @@ pub inline fn AlertTable.steady_count(self, place: Size, threshold: Size) -> u8?
   if above.width == 0 and on.width == 0 and on.least == 0 { above.least } else { none }
 }
 
-pub proof fn AlertTable.steady_count_is_right(
-  self,
-  file: [u8],
-  place: Size,
-  hour: Int,
-  threshold: Size,
-) {
-  require place < @places, threshold < @threshold_count
-
-  claim if @steady_count(place, threshold) is some(above) {
-    @counts(file, place, hour, threshold) == Counts { above, on: 0 }
-  }
-}
-
 // Finds, for each hour at a place, the lowest rank that's on or above a threshold, and the lowest
 // that's above it. Each list needs 8 spare bytes. It fails as `tally` would.
 pub inline fn AlertTable.find_bounds(

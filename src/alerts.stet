@@ -208,13 +208,6 @@ spec fn is_same_side(a: F32, b: F32, threshold: F32) -> Bool {
     or (a > threshold and b > threshold)
 }
 
-pub proof fn Threshold.moves_toward(self, side: Int, before: F32, after: F32, original: F32) {
-  require @moves_to(side, before, after), @side_of(original) == side
-  require not before.is_nan(), not original.is_nan()
-
-  claim @side_of(after) == side and is_no_further(after, before, original)
-}
-
 // If values are in order of their sides, the counts say which side each is on.
 pub proof fn Threshold.counts_give_sides(self, values: [F32], rank: Int) {
   require 0 <= rank < values.size

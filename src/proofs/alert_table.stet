@@ -101,8 +101,6 @@ pub proof fn steady_pair_has_any_hours(bytes: [u8], hours: Int) {
   }
 }
 
-pub proof fn no_pairs(hours: Int) { claim are_pairs([], hours, 0) }
-
 proof fn pairs_ignore_rest(bytes: [u8], rest: [u8], hours: Int, pairs: Int, pair: Int) {
   require are_pairs(bytes, hours, pairs), 0 <= pair <= pairs
   decreases pair
@@ -232,7 +230,8 @@ proof fn row_gives_its_counts(row: Row, file: [u8], bytes: [u8], end: Int, hours
   )
 }
 
-// A table that was read from some rows gives the counts that they have.
+// Result: a table that was read from some rows gives the counts that they have. README.md rests on
+// this, though nothing calls it.
 pub proof fn AlertTable.gives_its_rows(
   self,
   file: [u8],
@@ -256,23 +255,4 @@ pub proof fn AlertTable.gives_its_rows(
   if not is_short(bytes) {
     row_gives_its_counts(pair.on, file, after_row(bytes, hours), end, hours, hour)
   }
-}
-
-pub proof fn AlertTable.one_more_side(
-  self,
-  file: [u8],
-  thresholds: [Threshold],
-  index: Int,
-  forecasts: Int,
-  place: Int,
-  hour: Int,
-  rank: Int,
-  value: F32,
-) {
-  require 0 <= index < thresholds.size
-
-  claim @has_sides(file, thresholds[..index + 1], forecasts, place, hour, rank, value)
-    == (@has_sides(file, thresholds[..index], forecasts, place, hour, rank, value)
-      and thresholds[index].side_of(value)
-        == @counts(file, place, hour, index).side_of(forecasts, rank))
 }

@@ -57,13 +57,16 @@ pub proof fn Grid.even_value_is_finite(self, level: i32) {
   claim @even_value(level).is_finite()
 }
 
-// With a limit of 0, that's every value.
+// Result: a value past the even levels comes back exactly. With a limit of 0, that's every value.
+// README.md and test/every_step.stet rest on this, though nothing calls it.
 pub proof fn far_values_are_exact(grid: Grid, value: F32) {
   require value.is_finite(), value.abs() >= grid.edge
 
   claim grid.value(grid.level(value)) == value
 }
 
+// Result: rounding treats both signs alike, and turns no value negative. test/every_step.stet rests
+// on this, though nothing calls it.
 pub proof fn signs_are_kept(grid: Grid, value: F32) {
   require value.is_finite()
 

@@ -31,7 +31,8 @@ spec fn are_ranks_in(ranks: [u8], order: Row, forecasts: Int) -> Bool {
   }
 }
 
-// What `find_history` and `find_values` come to, in the alert table's terms.
+// Result: what `find_history` and `find_values` find is on the sides that the alert table gives it.
+// README.md rests on this, though nothing calls it.
 pub proof fn Place.value_is_restored(
   self,
   source: Source,

@@ -169,8 +169,9 @@ proof fn one_more_hour(
   }
 }
 
-// What a cell's numbers come to. Each rank has the level and the sides of the forecast that holds
-// it, and a tier starts just where one of those changes.
+// Result: in a cell's numbers, each rank has the level and the sides of the forecast that holds it,
+// and a tier starts just where one of those changes. README.md rests on this, though nothing calls
+// it.
 pub proof fn ranks_have_own_values(
   gaps: [u8],
   skips: [u8],

@@ -179,7 +179,7 @@ proof fn folds_are_passes(
     half = 1 << (doublings - 1)
     folds_are_passes(marked, skips, starts, passes, rank, doublings - 1)
     folds_are_passes(marked, skips, starts, passes, rank - half, doublings - 1)
-  } else if rank >= 0 {}
+  }
 }
 
 pub proof fn moving_keeps_order(order: Row, start: Row, passes: Row, forecasts: Int) {
