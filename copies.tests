@@ -1,4 +1,6 @@
 import random
+import ./helpers/numbers { drifting, finite }
+import ./helpers/plain
 import ./mean_alerts { Run }
 import ./smog {
   Archive, BadCopyLimit, Episode, MeanAlert, NoMean, Shape, UnknownThreshold, Unreadable,
@@ -22,7 +24,7 @@ fn checked_copy(run: Run, archive: Archive, error_limit: F32) -> Archive {
   // Even an F64 can round a difference down to the limit.
   for i, value in lighter.decode() {
     (low, high) = (min(value, run.values[i]), max(value, run.values[i]))
-    expect means.whole(high).sub(means.whole(low)).sub(means.whole(error_limit)).sign() <= 0
+    expect plain.whole(high).sub(plain.whole(low)).sub(plain.whole(error_limit)).sign() <= 0
   }
 
   expect archive.decode() == before
@@ -139,7 +141,7 @@ test "a limit that's smaller than the archive's, or isn't finite, is refused" {
 }
 
 fn drifting_run(shape: Shape, error_limit: F32) -> Run {
-  Run { values: smog.drifting(shape, 1), shape, error_limit, thresholds: [35.4, 50.0], alerts: [] }
+  Run { values: drifting(shape, 1), shape, error_limit, thresholds: [35.4, 50.0], alerts: [] }
 }
 
 // The plain version rounds twice. Rounding with the whole new limit would add the two errors.
@@ -148,9 +150,9 @@ test "a copy's values are rounded with what's left of its limit" {
   archive = smog.open(run.encode_each_way())
   first = checked_copy(run, archive, 2.5)
   expect first.decode()
-    == archive.decode().map(value => smog.plain_round_trip(value, 2.0, run.thresholds))
+    == archive.decode().map(value => plain.round_trip(value, 2.0, run.thresholds))
   expect checked_copy(run, first, 10.5).decode()
-    == first.decode().map(value => smog.plain_round_trip(value, 8.0, run.thresholds))
+    == first.decode().map(value => plain.round_trip(value, 8.0, run.thresholds))
 }
 
 test "a copy keeps its values if what's left wouldn't round them more coarsely" {
@@ -205,7 +207,7 @@ test "the promises hold for a copy of any numbers at all" (
   limits: [F32; 2],
   picks: [u8; 4],
 ) {
-  rising = limits.map(limit => means.finite(limit).abs()).sorted()
+  rising = limits.map(limit => finite(limit).abs()).sorted()
   run = mean_alerts.run_of_any_numbers(cells, rising[0], picks)
   _ = checked_copy(run, smog.open(run.encode_each_way()), rising[1])
 }
@@ -268,7 +270,7 @@ test "a forged file's copy gives its answers, or fails as its values do" {
     body[at] ^= mask
     archive = smog.open(smog.resealed(body), max_values: 1_000) catch _ { continue }
     expect_same_answers_or_failure(archive, archive.error_limit())
-    expect_same_answers_or_failure(archive, means.finite(archive.error_limit() + 2.0))
+    expect_same_answers_or_failure(archive, finite(archive.error_limit() + 2.0))
   }
 }
 
@@ -328,10 +330,8 @@ fn costly_run(series: [List<F32>]) -> Run {
 }
 
 fn costly_file() -> List<u8> {
-  costly_run([
-    costly_series(10_000),
-    smog.drifting(Shape { places: 1, hours: 10_000, forecasts: 1 }, 1),
-  ]).encode()
+  costly_run([costly_series(10_000), drifting(Shape { places: 1, hours: 10_000, forecasts: 1 }, 1)])
+    .encode()
 }
 
 test "it also keeps them if its means turn out to take too long" {

@@ -1,6 +1,8 @@
 import random
 import sim
 import tasks
+import ./helpers/numbers { drifting, finite, on_or_beside }
+import ./helpers/plain
 import ./smog {
   Archive, BadMeanAlert, MeanAlert, NoMean, Shape, UnknownMeanAlert, UnknownThreshold,
 }
@@ -67,9 +69,9 @@ pub fn Run.expect_promises(self, archive: Archive) {
     for threshold in @thresholds {
       own = @values.chunk(place, hours * forecasts)
       expect archive.alert_count_in_span(place, 1, hours - 1, threshold)
-        == smog.plain_span_count(own, forecasts, 1, hours - 1, threshold)
+        == plain.span_count(own, forecasts, 1, hours - 1, threshold)
       expect archive.episodes(place, 0, threshold)
-        == smog.plain_episodes(series_in(@values, @shape, place, 0), threshold)
+        == plain.episodes(series_in(@values, @shape, place, 0), threshold)
     }
   }
 }
@@ -88,7 +90,7 @@ fn Run.expect_usual_values(self, decoded: [F32]) {
 }
 
 fn Run.all_sides(self, series: [F32]) -> List<List<means.Side>> {
-  @alerts.map(alert => means.plain_sides(alert, series))
+  @alerts.map(alert => plain.sides(alert, series))
 }
 
 fn expect_readers_agree(archive: Archive, decoded: [F32]) {
@@ -117,7 +119,7 @@ fn Run.expect_answers(self, archive: Archive, place: Size, alert: MeanAlert) {
   Shape { hours, forecasts, .. } = @shape
   sides = List.filled_by(
     forecasts,
-    forecast => means.plain_sides(alert, series_in(@values, @shape, place, forecast)),
+    forecast => plain.sides(alert, series_in(@values, @shape, place, forecast)),
   )
   for hour in 0..hours {
     if hour + 1 < alert.hours {
@@ -133,7 +135,7 @@ fn Run.expect_answers(self, archive: Archive, place: Size, alert: MeanAlert) {
   // By hour, with 1 where there's an alert.
   marks = sides.map(own => List.filled(alert.hours - 1, F32(0)) + own.map(side => F32(side)))
   for forecast, own in marks {
-    expect archive.mean_episodes(place, forecast, alert) == smog.plain_episodes(own, 0.0)
+    expect archive.mean_episodes(place, forecast, alert) == plain.episodes(own, 0.0)
   }
 
   for last in 0..hours {
@@ -172,15 +174,15 @@ test "means that rounding would take across a threshold keep their sides" {
   expect archive.mean_alert_count_in_span(0, 0, 2, alert) == 1
   expect archive.mean_alert_probability_in_span(0, 0, 2, alert) == 0.5
   expect archive.mean_alert_probability_in_span(0, 0, 0, alert) fails NoMean { hour: 0, .. }
-  expect means.plain_sides(alert, archive.history(0, 0)) == [1, 1, -1]
-  expect means.plain_sides(alert, archive.history(0, 1)) == [-1, -1, 1]
+  expect plain.sides(alert, archive.history(0, 0)) == [1, 1, -1]
+  expect plain.sides(alert, archive.history(0, 1)) == [-1, -1, 1]
 }
 
 test "a corrected forecast keeps its hourly sides, and another comes back as usual" {
   alert = MeanAlert { hours: 2, threshold: 51.2 }
   archive = Run.of([[49.9, 52.9, 49.3], [20.7, 20.7, 20.7]], 1.0, [50.0], [alert]).checked()
   history = archive.history(0, 0)
-  expect means.plain_sides(alert, history) == [1, -1] and history[0] < 50.0 and history[2] < 50.0
+  expect plain.sides(alert, history) == [1, -1] and history[0] < 50.0 and history[2] < 50.0
   expect archive.rankings(0).map(ranking => ranking.spread[1]) == history
   expect archive.history(0, 1) == [20.0, 20.0, 20.0]
 }
@@ -196,8 +198,8 @@ test "a small value between huge ones decides a mean's side" {
   alert = MeanAlert { hours: 3, threshold: 0.0 }
   archive = Run.of([[1e30, 1.0, -1e30], [1e30, -1.0, -1e30]], 5.0, [], [alert]).checked()
   expect archive.mean_alert_count(0, 2, alert) == 1
-  expect means.plain_sides(alert, archive.history(0, 0)) == [1]
-  expect means.plain_sides(alert, archive.history(0, 1)) == [-1]
+  expect plain.sides(alert, archive.history(0, 0)) == [1]
+  expect plain.sides(alert, archive.history(0, 1)) == [-1]
 }
 
 test "an archive lists its mean alerts in order, and knows no others" {
@@ -269,7 +271,7 @@ test "any span that its counts settle has the right count, and only costs its ow
   archive = smog.open(Run.of(series, 0.5, [50.0], [alert]).encode_each_way())
   hourly = series.map(own => own.map(value => value > 50.0))
   of_means = series.map(own => {
-    List.filled(alert.first_hour(), false) + means.plain_sides(alert, own).map(side => side > 0)
+    List.filled(alert.first_hour(), false) + plain.sides(alert, own).map(side => side > 0)
   })
 
   for _ in 0..10 {
@@ -400,7 +402,7 @@ pub fn drifting_run(seed: Int) -> Run {
   }
 
   offset = F32(rng.below(3) * 20)
-  values = smog.drifting(shape, seed).map(value => value - offset)
+  values = drifting(shape, seed).map(value => value - offset)
   var alerts = List<MeanAlert>(), thresholds = List<F32>()
   for _ in 0..1 + rng.below(3) {
     threshold = series_in(values, shape, 0, 0)[rng.below(shape.hours)]
@@ -414,20 +416,12 @@ pub fn drifting_run(seed: Int) -> Run {
 test "the promises hold for drifting forecasts" (seed: u16) { _ = drifting_run(seed).checked() }
 
 pub fn run_of_any_numbers(cells: [[F32; 2]; 5], limit: F32, picks: [u8; 4]) -> Run {
-  values = cells.flat_map(cell => cell.map(means.finite))
-
-  // These are on a value, or as close to it as can be.
-  near = picks.map(pick => {
-    value = values[pick % values.size]
-    means.finite(
-      [value, value.nextafter(F32.infinity()), value.nextafter(-F32.infinity())][pick / 86]
-    )
-  })
-
+  values = cells.flat_map(cell => cell.map(finite))
+  near = picks.map(pick => on_or_beside(values, pick))
   Run {
     values,
     shape: Shape { places: 1, hours: 5, forecasts: 2 },
-    error_limit: means.finite(limit).abs(),
+    error_limit: finite(limit).abs(),
     thresholds: near[..2],
     alerts: [
       MeanAlert { hours: 2, threshold: near[2] },
@@ -456,7 +450,7 @@ test "the promises hold at any scale" (seed: u16, power: u8) {
 
 test "the promises hold across blocks of both kinds, and jobs with several places" {
   shape = Shape { places: 530, hours: 3, forecasts: 2 }
-  var values = smog.drifting(shape, 1).map(value => 30.0 + value.floor_mod(10.0))
+  var values = drifting(shape, 1).map(value => 30.0 + value.floor_mod(10.0))
   for place in [7, 300] { values[shape.index(place, 0, 1)] = -9999.0 }
   alerts: List<MeanAlert> = [
     MeanAlert { hours: 2, threshold: 35.4 },

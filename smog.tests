@@ -4,50 +4,13 @@ import leb128
 import random
 import sim
 import tasks
+import ./helpers/numbers { drifting, finite, on_or_beside }
+import ./helpers/plain
 import ./src/envelope
 import ./src/grid { Grid }
 import ./src/narrow/frequencies
 import ./src/narrow/rows
 import ./src/versions { Features }
-
-// The plain version. It says what one value should come back as, with no sorting, ranks or coding.
-// It only covers a limit that's a power of two, and values within 2^16 steps of zero.
-pub fn plain_round_trip(value: F32, error_limit: F32, thresholds: [F32]) -> F32 {
-  step = 2.0 * error_limit
-  var result = (value / step).round_half_even() * step
-  for threshold in thresholds {
-    if value == threshold { result = threshold }
-    if value > threshold and result <= threshold { result = threshold.nextafter(value) }
-    if value < threshold and result >= threshold { result = threshold.nextafter(value) }
-  }
-
-  result
-}
-
-// The plain version of `episodes`, for one forecast's original values.
-pub fn plain_episodes(series: [F32], threshold: F32) -> List<Episode> {
-  var episodes = List<Episode>(), hour = 0
-  for run in series.chunks_by(value => value > threshold) {
-    if run[0] > threshold { episodes.push(Episode { first_hour: hour, hours: run.size }) }
-    hour += run.size
-  }
-
-  episodes
-}
-
-// Forecasts that drift from hour to hour, in tenths, so that some land on a threshold.
-pub fn drifting(shape: Shape, seed: Int) -> List<F32> {
-  var rng = random.new(seed), values = List<F32>()
-  var tenths = List.filled_by(shape.forecasts, _ => rng.below(700))
-  for _ in 0..shape.places * shape.hours {
-    for edit level in tenths {
-      level = (level + rng.between(-12, 12)).abs()
-      values.push(F32(level) / 10.0)
-    }
-  }
-
-  values
-}
 
 // Makes every block narrow that can be, where `encode` would only do so for a large ensemble.
 fn encode_narrow(values: [F32], shape: Shape, error_limit: F32, thresholds: [F32]) -> List<u8> {
@@ -91,7 +54,7 @@ test "it agrees with the plain version, at the edges of a block and of a vector"
   shape = Shape { places, hours, forecasts }
   values = drifting(shape, places)
   decoded = open(encode_each_way(values, shape, error_limit, thresholds)).decode()
-  expect decoded == values.map(value => plain_round_trip(value, error_limit, thresholds))
+  expect decoded == values.map(value => plain.round_trip(value, error_limit, thresholds))
   expect_promises(values, decoded, error_limit, thresholds)
 }
 
@@ -124,15 +87,16 @@ test "narrow places that cross any number of thresholds agree with the plain ver
   values = drifting(shape, seed)
   thresholds = List.filled_by(rng.below(60), _ => values[rng.below(values.size)])
   expect open(encode_narrow(values, shape, 1.0, thresholds)).decode()
-    == values.map(value => plain_round_trip(value, 1.0, thresholds))
+    == values.map(value => plain.round_trip(value, 1.0, thresholds))
 }
 
 test "chains that are decoded in groups agree with the plain version, up to a short last chain" {
   shape = Shape { places: each(32, 62, 93), hours: 9, forecasts: 14 }
   values = drifting(shape, 1)
   archive = open(encode_narrow(values, shape, 1.0, [35.4, 50.0]))
-  plain = values.map(value => plain_round_trip(value, 1.0, [35.4, 50.0]))
-  expect archive.decode() == plain and archive.forecast(3) == plain.chunks(14).map(cell => cell[3])
+  expected = values.map(value => plain.round_trip(value, 1.0, [35.4, 50.0]))
+  expect archive.decode() == expected
+    and archive.forecast(3) == expected.chunks(14).map(cell => cell[3])
 }
 
 test "a block that can't be narrow is general, among narrow ones" {
@@ -140,8 +104,9 @@ test "a block that can't be narrow is general, among narrow ones" {
   var values = drifting(shape, 1)
   values[shape.index(each(0, 21, 49), 1, 3)] = -9999.0
   archive = open(encode_narrow(values, shape, 1.0, [35.4]))
-  plain = values.map(value => plain_round_trip(value, 1.0, [35.4]))
-  expect archive.decode() == plain and archive.forecast(3) == plain.chunks(5).map(cell => cell[3])
+  expected = values.map(value => plain.round_trip(value, 1.0, [35.4]))
+  expect archive.decode() == expected
+    and archive.forecast(3) == expected.chunks(5).map(cell => cell[3])
 }
 
 // With this many blocks, a job has several and reuses its scratch space, even after a block that it
@@ -151,8 +116,9 @@ test "an ensemble with many blocks of both kinds agrees with the plain version" 
   var values = drifting(shape, 1)
   for place in 7..shape.places by 16 * 5 + 3 { values[shape.index(place, 0, 1)] = -9999.0 }
   archive = open(encode_narrow(values, shape, 1.0, [35.4, 50.0]))
-  plain = values.map(value => plain_round_trip(value, 1.0, [35.4, 50.0]))
-  expect archive.decode() == plain and archive.forecast(1) == plain.chunks(2).map(cell => cell[1])
+  expected = values.map(value => plain.round_trip(value, 1.0, [35.4, 50.0]))
+  expect archive.decode() == expected
+    and archive.forecast(1) == expected.chunks(2).map(cell => cell[1])
   for place in 0..shape.places {
     expect archive.alert_count(place, 0, 35.4)
       == values.chunk(place, 2).count(value => value > 35.4)
@@ -171,10 +137,6 @@ test "a map with 128 rows is at most a quarter larger than it would be in genera
   expect 4 * encode(values, shape, 1.0, []).size <= 5 * general.size
 }
 
-fn finite(value: F32) -> F32 {
-  if value.is_finite() { value } else { F32.max_value() }
-}
-
 test "the promises hold for any numbers at all" (
   first: [F32; 6],
   rest: List<[F32; 6]>,
@@ -183,13 +145,7 @@ test "the promises hold for any numbers at all" (
 ) {
   values = ([first] + rest).flat_map(place => place.map(finite))
   error_limit = finite(limit).abs()
-
-  // These are on a value, or as close to it as can be.
-  thresholds = picks.map(pick => {
-    value = values[pick % values.size]
-    finite([value, value.nextafter(F32.infinity()), value.nextafter(-F32.infinity())][pick / 86])
-  })
-
+  thresholds = picks.map(pick => on_or_beside(values, pick))
   shape = Shape { places: rest.size + 1, hours: 2, forecasts: 3 }
   decoded = open(encode_each_way(values, shape, error_limit, thresholds)).decode()
   expect_promises(values, decoded, error_limit, thresholds)
@@ -323,7 +279,7 @@ test "episodes and counts are the plain ones, whichever way they're found" (
     for threshold in thresholds {
       for forecast in 0..2 {
         expect archive.episodes(place, forecast, threshold)
-          == plain_episodes(own.map(cell => cell[forecast]), threshold)
+          == plain.episodes(own.map(cell => cell[forecast]), threshold)
       }
 
       for hour, cell in own {
@@ -375,16 +331,6 @@ test "a span decodes nothing if only one of its hours has any forecasts" {
   for first in [0, 1] { expect archive.alert_count_in_span(0, first, 2, 50.0) == 3 }
 }
 
-// The plain version of `alert_count_in_span`, for one place's original values.
-pub fn plain_span_count(values: [F32], forecasts: Size, first: Size, last: Size, at: F32) -> Int {
-  var alerted = Set<Int>()
-  for index, value in values {
-    if first <= index / forecasts <= last and value > at { alerted.add(index % forecasts) }
-  }
-
-  alerted.size
-}
-
 test "every span's count is the original one" (seed: u16) {
   shape = Shape { places: 3, hours: 5, forecasts: [1, 2, 9, 70][seed % 4] }
   values = drifting(shape, seed)
@@ -395,7 +341,7 @@ test "every span's count is the original one" (seed: u16) {
       for last in 0..5 {
         for first in 0..=last {
           expect archive.alert_count_in_span(place, first, last, threshold)
-            == plain_span_count(own, shape.forecasts, first, last, threshold)
+            == plain.span_count(own, shape.forecasts, first, last, threshold)
         }
       }
     }
@@ -660,10 +606,10 @@ test "odd shapes agree with the plain version" {
   shape = Shape { places, hours, forecasts: each(1, 3, 4, 5, 61, 64) }
   values = drifting(shape, hours)
   archive = open(encode_narrow(values, shape, 1.0, [35.4, 50.0]))
-  plain = values.map(value => plain_round_trip(value, 1.0, [35.4, 50.0]))
-  expect archive.decode() == plain
+  expected = values.map(value => plain.round_trip(value, 1.0, [35.4, 50.0]))
+  expect archive.decode() == expected
   expect archive.history(places - 1, 0)
-    == plain.chunks(shape.forecasts).map(cell => cell[0]).last_items(hours)
+    == expected.chunks(shape.forecasts).map(cell => cell[0]).last_items(hours)
 }
 
 // A round trip still passes if the writer and the reader change together, but old files wouldn't
@@ -678,7 +624,7 @@ test "the format hasn't changed" {
   file = codec.from_hex(hex.join("")) else panic("the sample is hex")
   values: List<F32> = [48.2, 50.4, 90.0, 51.0, 49.7, 88.1, 50.0, 49.9, 91.0, 52.3, 47.5, 50.2]
   expect encode(values, Shape { places: 2, hours: 2, forecasts: 3 }, 1.0, [50.0]) == file
-  expect open(file).decode() == values.map(value => plain_round_trip(value, 1.0, [50.0]))
+  expect open(file).decode() == values.map(value => plain.round_trip(value, 1.0, [50.0]))
 
   // That file is too small to use most contexts, so this pins a larger one by its checksum.
   shape = Shape { places: 40, hours: 6, forecasts: 50 }
@@ -690,5 +636,5 @@ test "version 2 of the format hasn't changed" {
   values = drifting(shape, 1)
   file = encode(values, shape, 1.0, [35.4, 50.0])
   expect file[4] == 2 and file.last_items(4) == [0x77, 0xa8, 0xd8, 0x89]
-  expect open(file).decode() == values.map(value => plain_round_trip(value, 1.0, [35.4, 50.0]))
+  expect open(file).decode() == values.map(value => plain.round_trip(value, 1.0, [35.4, 50.0]))
 }

@@ -4,8 +4,8 @@
 
 import crc
 import random
+import ./helpers/plain
 import ./smog { Archive, MeanAlert, Shape }
-import ./src/means
 
 const version_1: [u8] = embed "samples/v1.smog"
 const all_narrow: [u8] = embed "samples/v2-narrow.smog"
@@ -40,8 +40,7 @@ fn expect_answers(archive: Archive, values: [F32]) {
   thresholds = archive.thresholds()
   expect thresholds == [-20.0, 0.0, 35.4, 35.5, 50.0, 125.4]
   decoded = archive.decode()
-  expect decoded
-    == values.map(value => smog.plain_round_trip(value, archive.error_limit(), thresholds))
+  expect decoded == values.map(value => plain.round_trip(value, archive.error_limit(), thresholds))
 
   for cell, own in values.chunks(forecasts).list() {
     for threshold in thresholds {
@@ -56,9 +55,9 @@ fn expect_answers(archive: Archive, values: [F32]) {
     own = values.chunk(place, hours * forecasts)
     series = own.chunks(forecasts).map(cell => cell[forecast])
     for threshold in thresholds {
-      expect archive.episodes(place, forecast, threshold) == smog.plain_episodes(series, threshold)
+      expect archive.episodes(place, forecast, threshold) == plain.episodes(series, threshold)
       expect archive.alert_count_in_span(place, 1, hours - 1, threshold)
-        == smog.plain_span_count(own, forecasts, 1, hours - 1, threshold)
+        == plain.span_count(own, forecasts, 1, hours - 1, threshold)
     }
   }
 }
@@ -115,10 +114,9 @@ fn expect_mean_answers(archive: Archive, error_limit: F32) {
   for alert in archive.mean_alerts() {
     for place in 0..50 {
       cells = values.chunk(place, 6 * 7).chunks(7).list()
-      sides =
-        List.filled_by(7, forecast => means.plain_sides(alert, cells.map(cell => cell[forecast])))
+      sides = List.filled_by(7, forecast => plain.sides(alert, cells.map(cell => cell[forecast])))
       for forecast, own in sides {
-        expect means.plain_sides(alert, archive.history(place, forecast)) == own
+        expect plain.sides(alert, archive.history(place, forecast)) == own
       }
 
       for hour in alert.first_hour()..6 {

@@ -1,4 +1,5 @@
-import ./means
+import ../helpers/numbers { finite }
+import ../helpers/plain
 
 test "the spare limit is rounded down" {
   expect spare_limit(2.5, 0.5) == 2.0 and spare_limit(0.1, 0.0) == 0.1
@@ -8,10 +9,10 @@ test "the spare limit is rounded down" {
 }
 
 test "it's the largest F32 that fits, going by big integers" (a: F32, b: F32) {
-  (first, second) = (means.finite(a).abs(), means.finite(b).abs())
+  (first, second) = (finite(a).abs(), finite(b).abs())
   (limit, spent) = (max(first, second), min(first, second))
-  room = means.whole(limit).sub(means.whole(spent))
+  room = plain.whole(limit).sub(plain.whole(spent))
   spare = spare_limit(limit, spent)
-  expect spare >= 0.0 and room.sub(means.whole(spare)).sign() >= 0
-  expect spare == limit or room.sub(means.whole(spare.nextafter(limit))).sign() < 0
+  expect spare >= 0.0 and room.sub(plain.whole(spare)).sign() >= 0
+  expect spare == limit or room.sub(plain.whole(spare.nextafter(limit))).sign() < 0
 }

@@ -1,4 +1,4 @@
-import ./means { finite }
+import ../helpers/numbers { finite }
 
 const twos = Grid.new(1.0)
 const shape = Shape { places: 1, hours: 4, forecasts: 8 }

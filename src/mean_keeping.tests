@@ -1,14 +1,15 @@
 import random
+import ../helpers/plain
 
 const twos = Grid.new(1.0)
 
 // Checks the corrected values, and returns how many were changed.
 fn changed_count(originals: [F32], alerts: [MeanAlert]) -> Int {
   rounded = originals.map(value => twos.value(twos.level(value)))
-  goals = alerts.map(alert => Goal { alert, sides: means.plain_sides(alert, originals) })
+  goals = alerts.map(alert => Goal { alert, sides: plain.sides(alert, originals) })
   var budget = Budget.unlimited()
   values = keep_sides(originals, rounded, goals, twos, edit budget) else rounded
-  for goal in goals { expect means.plain_sides(goal.alert, values) == goal.sides }
+  for goal in goals { expect plain.sides(goal.alert, values) == goal.sides }
 
   var changed = 0
   for hour, value in values {

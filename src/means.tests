@@ -1,24 +1,6 @@
-import big { Integer }
 import random
-
-// The plain version. An F64 holds any F32 times 2^149 exactly, and that's a whole number.
-pub fn plain_sides(alert: MeanAlert, series: [F32]) -> List<Side> {
-  target = whole(alert.threshold).mul_int(alert.hours)
-  wholes = series.map(whole)
-  List.filled_by(series.size - alert.hours + 1, first => {
-    var sum = Integer.from_int(0)
-    for value in wholes[first..first + alert.hours] { sum = sum.add(value) }
-    i8(sum.sub(target).sign())
-  })
-}
-
-pub fn whole(value: F32) -> Integer {
-  Integer.from_float(F64(value).ldexp(149)) else panic("the value is finite")
-}
-
-pub fn finite(value: F32) -> F32 {
-  if value.is_finite() { value } else { F32.max_value() }
-}
+import ../helpers/numbers { finite }
+import ../helpers/plain
 
 test "a mean can be below, on or above its threshold" {
   expect MeanAlert { hours: 2, threshold: 3.0 }.sides([1.0, 4.0, 2.0, 5.0]) == [-1, 0, 1]
@@ -36,7 +18,7 @@ test "a mean has no rounding or overflow" {
 test "any numbers have the plain version's sides" (first: F32, rest: List<F32>, at: F32, pick: u8) {
   series = ([first] + rest).map(finite)
   alert = MeanAlert { hours: 1 + pick % series.size, threshold: finite(at) }
-  expect alert.sides(series) == plain_sides(alert, series)
+  expect alert.sides(series) == plain.sides(alert, series)
 }
 
 // Values of two sizes that are a few last bits apart, so that most means are close to a tie.
@@ -50,6 +32,6 @@ test "so do means that nearly cancel, at any size" (seed: u32) {
     series = List.filled_by(6 + rng.below(30), _ => pool[rng.below(pool.size)])
     threshold = if rng.chance(0.3) { 0.0 } else { pool[rng.below(pool.size)] }
     alert = MeanAlert { hours: 1 + rng.below(6), threshold }
-    expect alert.sides(series) == plain_sides(alert, series)
+    expect alert.sides(series) == plain.sides(alert, series)
   }
 }
