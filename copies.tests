@@ -1,7 +1,8 @@
 import random
 import ./helpers/numbers { drifting, finite }
 import ./helpers/plain
-import ./mean_alerts { Run }
+import ./helpers/promises { checked, expect_promises }
+import ./helpers/runs { Run, drawn_run, run_of_any_numbers }
 import ./smog {
   Archive, BadCopyLimit, Episode, MeanAlert, NoMean, Shape, UnknownThreshold, Unreadable,
 }
@@ -19,7 +20,7 @@ fn checked_copy(run: Run, archive: Archive, error_limit: F32) -> Archive {
   expect lighter.error_limit() == error_limit and lighter.shape() == run.shape
   expect lighter.thresholds() == archive.thresholds()
   expect lighter.mean_alerts() == archive.mean_alerts()
-  Run { ..run, error_limit }.expect_promises(lighter)
+  expect_promises(Run { ..run, error_limit }, lighter)
 
   // Even an F64 can round a difference down to the limit.
   for i, value in lighter.decode() {
@@ -39,7 +40,7 @@ test "a copy of an exact file has its answers, and leaves it alone" {
     [44.5, 50.1, 45.0],
   ]
   run = Run.of(series, 0.0, [50.0], [])
-  archive = run.checked()
+  archive = checked(run)
   lighter = checked_copy(run, archive, 1.0)
   expect lighter.shape() == Shape { places: 1, hours: 3, forecasts: 4 }
   expect lighter.thresholds() == [50.0] and lighter.mean_alerts() == []
@@ -53,7 +54,7 @@ test "a copy of an exact file has its answers, and leaves it alone" {
 test "a copy keeps its mean alerts" {
   alert = MeanAlert { hours: 2, threshold: 35.4 }
   run = Run.of([[34.9, 36.9, 34.9, 34.9], [35.1, 35.1, 35.1, 36.9]], 0.5, [], [alert])
-  lighter = checked_copy(run, run.checked(), 1.5)
+  lighter = checked_copy(run, checked(run), 1.5)
   expect lighter.mean_alerts() == [alert]
   for hour in 1..4 { expect lighter.mean_alert_count(0, hour, alert) == 1 }
   expect lighter.mean_alert_count(0, 0, alert) fails NoMean { hour: 0, .. }
@@ -105,7 +106,7 @@ fn around_fifty() -> Run { Run.of([[49.9, 50.0, 50.1]], 0.5, [50.0], []) }
 
 test "a copy can be copied in turn" {
   run = around_fifty()
-  first = checked_copy(run, run.checked(), 2.5)
+  first = checked_copy(run, checked(run), 2.5)
   for lighter in [first, checked_copy(run, first, 7.5)] {
     expect List.filled_by(3, hour => lighter.alert_count(0, hour, 50.0)) == [0, 0, 1]
     expect lighter.alert_count(0, 0, 35.4) fails UnknownThreshold { .. }
@@ -122,7 +123,7 @@ test "a copy with the archive's own limit has the same values, and the same byte
 }
 
 test "a limit that's smaller than the archive's, or isn't finite, is refused" {
-  archive = around_fifty().checked()
+  archive = checked(around_fifty())
   for limit in [F32(0.4), -1.0, F32(0.5).nextafter(0.0)] {
     expect archive.lighter_copy(limit) fails BadCopyLimit.too_small(_)
   }
@@ -195,7 +196,7 @@ test "no copy is larger than one that keeps its archive's values" (seed: u16) {
 
 test "the promises hold for copies of copies, at any scale" (seed: u16, power: u8) {
   scale = F32(1).ldexp(if seed % 2 == 0 { 0 } else { Int(power) * 260 / 255 - 149 })
-  run = mean_alerts.drifting_run(seed).scaled(scale)
+  run = drawn_run(seed).scaled(scale)
   var rng = random.new(seed), archive = smog.open(run.encode_each_way())
   for _ in 0..2 {
     archive = checked_copy(run, archive, archive.error_limit() * F32(1.0 + 5.0 * rng.float()))
@@ -208,7 +209,7 @@ test "the promises hold for a copy of any numbers at all" (
   picks: [u8; 4],
 ) {
   rising = limits.map(limit => finite(limit).abs()).sorted()
-  run = mean_alerts.run_of_any_numbers(cells, rising[0], picks)
+  run = run_of_any_numbers(cells, rising[0], picks)
   _ = checked_copy(run, smog.open(run.encode_each_way()), rising[1])
 }
 
@@ -390,7 +391,7 @@ test "a place whose means are costly can use what the other places don't need" {
 }
 
 test "a budget that's enough doesn't change a file's bytes" (seed: u16, power: u8) {
-  run = mean_alerts.drifting_run(seed)
+  run = drawn_run(seed)
   file = run.encode_within(1 << (10 + power % 10)) catch OverBudget(_) { return }
   expect file == run.encode()
 }

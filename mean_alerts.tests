@@ -3,164 +3,16 @@ import sim
 import tasks
 import ./helpers/numbers { drifting, finite, on_or_beside }
 import ./helpers/plain
+import ./helpers/promises { bytes_for_counts, checked }
+import ./helpers/runs { Run, drawn_run, run_of_any_numbers }
 import ./smog {
   Archive, BadMeanAlert, MeanAlert, NoMean, Shape, UnknownMeanAlert, UnknownThreshold,
 }
-import ./src/header { Header }
 import ./src/means
-import ./src/narrow/rows
-import ./src/sampling
-import ./src/writing
-
-// What `encode_with_means` is given.
-pub data Run {
-  values: List<F32>,
-  shape: Shape,
-  error_limit: F32,
-  thresholds: List<F32>,
-  alerts: List<MeanAlert>,
-}
-
-// A run at one place, from each forecast's values by hour.
-pub fn Run.of(
-  series: [List<F32>],
-  error_limit: F32,
-  thresholds: [F32],
-  alerts: [MeanAlert],
-) -> Run {
-  shape = Shape { places: 1, hours: series[0].size, forecasts: series.size }
-  values = List.filled_by(shape.hours * series.size, i => series[i % series.size][i / series.size])
-  Run { values, shape, error_limit, thresholds, alerts }
-}
-
-pub fn Run.encode(self) -> List<u8> {
-  smog.encode_with_means(@values, @shape, @error_limit, @thresholds, @alerts)
-}
-
-// Runs a test once with each kind of block.
-pub fn Run.encode_each_way(self) -> List<u8> {
-  if @shape.forecasts > rows.lanes or each(true, false) { return @encode() }
-
-  header = Header.new(@shape, @error_limit, @thresholds)
-  model = sampling.Sample.new(header, @values).learn().model
-  writing.write(header, @values, model, means.in_order(@alerts, @shape.hours))
-}
-
-fn series_in(values: [F32], shape: Shape, place: Size, forecast: Size) -> List<F32> {
-  List.filled_by(shape.hours, hour => values[shape.index(place, hour, forecast)])
-}
-
-// Checks an archive against the original values, in the ticket's own words.
-pub fn Run.expect_promises(self, archive: Archive) {
-  decoded = archive.decode()
-  smog.expect_promises(@values, decoded, @error_limit, @thresholds)
-  for i, value in @values { expect value < 0.0 or decoded[i] >= 0.0 }
-
-  expect_readers_agree(archive, decoded)
-  for place in 0..@shape.places {
-    for forecast in 0..@shape.forecasts {
-      expect @all_sides(series_in(decoded, @shape, place, forecast))
-        == @all_sides(series_in(@values, @shape, place, forecast))
-    }
-
-    for alert in @alerts { @expect_answers(archive, place, alert) }
-
-    Shape { hours, forecasts, .. } = @shape
-    for threshold in @thresholds {
-      own = @values.chunk(place, hours * forecasts)
-      expect archive.alert_count_in_span(place, 1, hours - 1, threshold)
-        == plain.span_count(own, forecasts, 1, hours - 1, threshold)
-      expect archive.episodes(place, 0, threshold)
-        == plain.episodes(series_in(@values, @shape, place, 0), threshold)
-    }
-  }
-}
-
-// A forecast whose means need no correction comes back as it would without mean alerts.
-fn Run.expect_usual_values(self, decoded: [F32]) {
-  usual = smog.open(smog.encode(@values, @shape, @error_limit, @thresholds)).decode()
-  for place in 0..@shape.places {
-    for forecast in 0..@shape.forecasts {
-      usual_series = series_in(usual, @shape, place, forecast)
-      if @all_sides(usual_series) == @all_sides(series_in(@values, @shape, place, forecast)) {
-        expect series_in(decoded, @shape, place, forecast) == usual_series
-      }
-    }
-  }
-}
-
-fn Run.all_sides(self, series: [F32]) -> List<List<means.Side>> {
-  @alerts.map(alert => plain.sides(alert, series))
-}
-
-fn expect_readers_agree(archive: Archive, decoded: [F32]) {
-  shape = archive.shape()
-  for forecast in 0..shape.forecasts {
-    whole = archive.forecast(forecast)
-    expect whole == decoded.chunks(shape.forecasts).map(cell => cell[forecast])
-    for place in 0..shape.places {
-      expect archive.history(place, forecast) == whole.chunk(place, shape.hours)
-    }
-  }
-
-  for place in 0..shape.places {
-    rankings = archive.rankings(place)
-    expect rankings.size == shape.hours
-    for hour, ranking in rankings {
-      expect ranking.order.sorted() == List.filled_by(shape.forecasts, i => u8(i))
-      expect ranking.spread.is_sorted()
-      expect ranking.spread
-        == ranking.order.map(forecast => decoded[shape.index(place, hour, forecast)])
-    }
-  }
-}
-
-fn Run.expect_answers(self, archive: Archive, place: Size, alert: MeanAlert) {
-  Shape { hours, forecasts, .. } = @shape
-  sides = List.filled_by(
-    forecasts,
-    forecast => plain.sides(alert, series_in(@values, @shape, place, forecast)),
-  )
-  for hour in 0..hours {
-    if hour + 1 < alert.hours {
-      expect archive.mean_alert_count(place, hour, alert) fails NoMean { .. }
-      expect archive.mean_alert_probability(place, hour, alert) fails NoMean { .. }
-    } else {
-      count = sides.count(own => own[hour + 1 - alert.hours] > 0)
-      expect archive.mean_alert_count(place, hour, alert) == count
-      expect archive.mean_alert_probability(place, hour, alert) == F64(count) / F64(forecasts)
-    }
-  }
-
-  // By hour, with 1 where there's an alert.
-  marks = sides.map(own => List.filled(alert.hours - 1, F32(0)) + own.map(side => F32(side)))
-  for forecast, own in marks {
-    expect archive.mean_episodes(place, forecast, alert) == plain.episodes(own, 0.0)
-  }
-
-  for last in 0..hours {
-    for first in [0, last / 2, max(last - 1, 0), last] {
-      if last + 1 < alert.hours {
-        expect archive.mean_alert_count_in_span(place, first, last, alert) fails NoMean { .. }
-      } else {
-        expect archive.mean_alert_count_in_span(place, first, last, alert)
-          == marks.count(own => own[first..last + 1].has(1.0))
-      }
-    }
-  }
-}
-
-// Opens a run with each kind of block, and checks every promise.
-pub fn Run.checked(self) -> Archive {
-  archive = smog.open(@encode_each_way())
-  @expect_promises(archive)
-  @expect_usual_values(archive.decode())
-  archive
-}
 
 test "means that rounding would take across a threshold keep their sides" {
   alert = MeanAlert { hours: 2, threshold: 35.4 }
-  archive = Run.of([[34.9, 36.9, 34.9, 34.9], [35.1, 35.1, 35.1, 36.9]], 1.0, [], [alert]).checked()
+  archive = checked(Run.of([[34.9, 36.9, 34.9, 34.9], [35.1, 35.1, 35.1, 36.9]], 1.0, [], [alert]))
   for hour in 1..4 {
     expect archive.mean_alert_count(0, hour, alert) == 1
     expect archive.mean_alert_probability(0, hour, alert) == 0.5
@@ -180,7 +32,7 @@ test "means that rounding would take across a threshold keep their sides" {
 
 test "a corrected forecast keeps its hourly sides, and another comes back as usual" {
   alert = MeanAlert { hours: 2, threshold: 51.2 }
-  archive = Run.of([[49.9, 52.9, 49.3], [20.7, 20.7, 20.7]], 1.0, [50.0], [alert]).checked()
+  archive = checked(Run.of([[49.9, 52.9, 49.3], [20.7, 20.7, 20.7]], 1.0, [50.0], [alert]))
   history = archive.history(0, 0)
   expect plain.sides(alert, history) == [1, -1] and history[0] < 50.0 and history[2] < 50.0
   expect archive.rankings(0).map(ranking => ranking.spread[1]) == history
@@ -189,14 +41,14 @@ test "a corrected forecast keeps its hourly sides, and another comes back as usu
 
 test "a mean that's on its threshold isn't an alert" {
   alert = MeanAlert { hours: 8, threshold: 70.0 }
-  archive = Run.of([[64.0, 67.0, 69.0, 71.0, 72.0, 74.0, 74.0, 69.0]], 5.0, [], [alert]).checked()
+  archive = checked(Run.of([[64.0, 67.0, 69.0, 71.0, 72.0, 74.0, 74.0, 69.0]], 5.0, [], [alert]))
   expect archive.mean_alert_count(0, 7, alert) == 0 and archive.mean_episodes(0, 0, alert) == []
   expect archive.decode().sum(value => F64(value)) == 560.0
 }
 
 test "a small value between huge ones decides a mean's side" {
   alert = MeanAlert { hours: 3, threshold: 0.0 }
-  archive = Run.of([[1e30, 1.0, -1e30], [1e30, -1.0, -1e30]], 5.0, [], [alert]).checked()
+  archive = checked(Run.of([[1e30, 1.0, -1e30], [1e30, -1.0, -1e30]], 5.0, [], [alert]))
   expect archive.mean_alert_count(0, 2, alert) == 1
   expect plain.sides(alert, archive.history(0, 0)) == [1]
   expect plain.sides(alert, archive.history(0, 1)) == [-1]
@@ -205,7 +57,7 @@ test "a small value between huge ones decides a mean's side" {
 test "an archive lists its mean alerts in order, and knows no others" {
   day = MeanAlert { hours: 24, threshold: 35.4 }
   (high, low) = (MeanAlert { hours: 8, threshold: 70.0 }, MeanAlert { hours: 8, threshold: 55.0 })
-  archive = Run.of([List.filled(24, F32(40))], 1.0, [], [day, high, low, day]).checked()
+  archive = checked(Run.of([List.filled(24, F32(40))], 1.0, [], [day, high, low, day]))
   expect archive.mean_alerts() == [low, high, day] and archive.thresholds() == []
   expect archive.mean_alert_count(0, 23, MeanAlert {
     hours: 8,
@@ -294,7 +146,7 @@ test "any span that its counts settle has the right count, and only costs its ow
 fn expect_span(alerts: [List<Bool>], count: Size, allocated: Int) {
   expect count == alerts.count(own => own.has(true))
   counts = List.filled_by(alerts[0].size, nth => alerts.count(own => own[nth]))
-  if are_settling(counts, alerts.size) { expect allocated <= smog.bytes_for_counts(counts.size) }
+  if are_settling(counts, alerts.size) { expect allocated <= bytes_for_counts(counts.size) }
 }
 
 test "a mean alert's span that's empty or past the end panics, as an hour out of range does" {
@@ -362,7 +214,7 @@ test "when several things are wrong, the first is the reason" {
 
 test "a span that can't be counted says why" {
   alert = MeanAlert { hours: 3, threshold: 35.0 }
-  archive = Run.of([[40.0, 40.0, 40.0, 10.0]], 0.5, [], [alert]).checked()
+  archive = checked(Run.of([[40.0, 40.0, 40.0, 10.0]], 0.5, [], [alert]))
   expect archive.mean_alert_count_in_span(0, 0, 3, alert) == 1
   expect archive.mean_alert_count_in_span(0, 3, 3, alert) == 0
   expect (("{archive.mean_alert_count_in_span(0, 0, 1, alert)}") catch e { "{e}" })
@@ -392,60 +244,14 @@ test "a file with no mean alerts has the bytes that `encode` gives, and lists no
   }) fails UnknownMeanAlert { .. }
 }
 
-// The alerts are at or beside the first forecasts' own values, so that their means cross them.
-pub fn drifting_run(seed: Int) -> Run {
-  var rng = random.new(seed)
-  shape = Shape {
-    places: 1 + rng.below(3),
-    hours: 2 + rng.below(11),
-    forecasts: [1, 2, 3, 5, 9, 70][rng.below(6)],
-  }
-
-  offset = F32(rng.below(3) * 20)
-  values = drifting(shape, seed).map(value => value - offset)
-  var alerts = List<MeanAlert>(), thresholds = List<F32>()
-  for _ in 0..1 + rng.below(3) {
-    threshold = series_in(values, shape, 0, 0)[rng.below(shape.hours)]
-    alerts.push(MeanAlert { hours: rng.between(2, shape.hours), threshold })
-    if rng.chance(0.5) { thresholds.push(threshold + F32(rng.between(-3, 3)) / 10.0) }
-  }
-
-  Run { values, shape, error_limit: F32(rng.float() * rng.float() * 9.0), thresholds, alerts }
-}
-
-test "the promises hold for drifting forecasts" (seed: u16) { _ = drifting_run(seed).checked() }
-
-pub fn run_of_any_numbers(cells: [[F32; 2]; 5], limit: F32, picks: [u8; 4]) -> Run {
-  values = cells.flat_map(cell => cell.map(finite))
-  near = picks.map(pick => on_or_beside(values, pick))
-  Run {
-    values,
-    shape: Shape { places: 1, hours: 5, forecasts: 2 },
-    error_limit: finite(limit).abs(),
-    thresholds: near[..2],
-    alerts: [
-      MeanAlert { hours: 2, threshold: near[2] },
-      MeanAlert { hours: 2 + picks[0] % 4, threshold: near[3] / 2.0 },
-    ],
-  }
-}
+test "the promises hold for drifting forecasts" (seed: u16) { _ = checked(drawn_run(seed)) }
 
 test "the promises hold for any numbers at all" (cells: [[F32; 2]; 5], limit: F32, picks: [u8; 4]) {
-  _ = run_of_any_numbers(cells, limit, picks).checked()
-}
-
-pub fn Run.scaled(self, scale: F32) -> Run {
-  Run {
-    ..self,
-    values: @values.map(value => value * scale),
-    error_limit: @error_limit * scale,
-    thresholds: @thresholds.map(threshold => threshold * scale),
-    alerts: @alerts.map(alert => MeanAlert { ..alert, threshold: alert.threshold * scale }),
-  }
+  _ = checked(run_of_any_numbers(cells, limit, picks))
 }
 
 test "the promises hold at any scale" (seed: u16, power: u8) {
-  _ = drifting_run(seed).scaled(F32(1).ldexp(Int(power) * 270 / 255 - 149)).checked()
+  _ = checked(drawn_run(seed).scaled(F32(1).ldexp(Int(power) * 270 / 255 - 149)))
 }
 
 test "the promises hold across blocks of both kinds, and jobs with several places" {
@@ -456,13 +262,13 @@ test "the promises hold across blocks of both kinds, and jobs with several place
     MeanAlert { hours: 2, threshold: 35.4 },
     MeanAlert { hours: 3, threshold: 33.0 },
   ]
-  _ = Run { values, shape, error_limit: 2.0, thresholds: [35.4], alerts }.checked()
+  _ = checked(Run { values, shape, error_limit: 2.0, thresholds: [35.4], alerts })
 }
 
 test "every forecast can be above a mean alert, however many there are" {
   alert = MeanAlert { hours: 2, threshold: 1.0 }
   forecasts = each(63, 64, 255)
-  archive = Run.of(List.filled(forecasts, [F32(0), 1.0, 2.0]), 1.0, [], [alert]).checked()
+  archive = checked(Run.of(List.filled(forecasts, [F32(0), 1.0, 2.0]), 1.0, [], [alert]))
   expect archive.mean_alert_count(0, 2, alert) == forecasts
 }
 

@@ -6,38 +6,12 @@ import sim
 import tasks
 import ./helpers/numbers { drifting, finite, on_or_beside }
 import ./helpers/plain
+import ./helpers/promises { bytes_for_counts, expect_readers_agree, expect_value_promises }
+import ./helpers/runs { encode_each_way, encode_narrow }
 import ./src/envelope
 import ./src/grid { Grid }
 import ./src/narrow/frequencies
-import ./src/narrow/rows
 import ./src/versions { Features }
-
-// Makes every block narrow that can be, where `encode` would only do so for a large ensemble.
-fn encode_narrow(values: [F32], shape: Shape, error_limit: F32, thresholds: [F32]) -> List<u8> {
-  header = Header.new(shape, error_limit, thresholds)
-  writing.write(header, values, sampling.Sample.new(header, values).learn().model)
-}
-
-// Runs a test once with each kind of block.
-fn encode_each_way(values: [F32], shape: Shape, error_limit: F32, thresholds: [F32]) -> List<u8> {
-  if shape.forecasts <= rows.lanes and each(false, true) {
-    encode_narrow(values, shape, error_limit, thresholds)
-  } else {
-    encode(values, shape, error_limit, thresholds)
-  }
-}
-
-// The spec's promises about values, in its own words.
-pub fn expect_promises(values: [F32], decoded: [F32], error_limit: F32, thresholds: [F32]) {
-  expect decoded.size == values.size
-  for i, value in values {
-    expect (F64(decoded[i]) - F64(value)).abs() <= F64(error_limit)
-    for threshold in thresholds {
-      expect (decoded[i] > threshold) == (value > threshold)
-      expect (decoded[i] < threshold) == (value < threshold)
-    }
-  }
-}
 
 test "an archive knows its settings" {
   shape = Shape { places: 2, hours: 3, forecasts: 4 }
@@ -55,7 +29,7 @@ test "it agrees with the plain version, at the edges of a block and of a vector"
   values = drifting(shape, places)
   decoded = open(encode_each_way(values, shape, error_limit, thresholds)).decode()
   expect decoded == values.map(value => plain.round_trip(value, error_limit, thresholds))
-  expect_promises(values, decoded, error_limit, thresholds)
+  expect_value_promises(values, decoded, error_limit, thresholds)
 }
 
 // The general blocks' code is the plain version of the narrow ones'.
@@ -148,7 +122,7 @@ test "the promises hold for any numbers at all" (
   thresholds = picks.map(pick => on_or_beside(values, pick))
   shape = Shape { places: rest.size + 1, hours: 2, forecasts: 3 }
   decoded = open(encode_each_way(values, shape, error_limit, thresholds)).decode()
-  expect_promises(values, decoded, error_limit, thresholds)
+  expect_value_promises(values, decoded, error_limit, thresholds)
 }
 
 test "the promises hold at the ends of F32" {
@@ -167,7 +141,7 @@ test "the promises hold at the ends of F32" {
   shape = Shape { places: 1, hours: each(1, 2, 8), forecasts: 1 }
   file =
     encode_each_way(values, Shape { ..shape, forecasts: 8 / shape.hours }, error_limit, thresholds)
-  expect_promises(values, open(file).decode(), error_limit, thresholds)
+  expect_value_promises(values, open(file).decode(), error_limit, thresholds)
 }
 
 test "values that are barely past a threshold keep their sides if they're written in full" (
@@ -177,7 +151,7 @@ test "values that are barely past a threshold keep their sides if they're writte
   values = [at.nextafter(-F32.infinity()), at, at.nextafter(F32.infinity())].map(finite)
   file = encode(values, Shape { places: 1, hours: 1, forecasts: 3 }, 0.5, [at])
   read_back = open(file).decode().map(value => "{value}".to_f32() else panic("it's a number"))
-  expect_promises(values, read_back, 0.5, [at])
+  expect_value_promises(values, read_back, 0.5, [at])
 }
 
 test "values come back as multiples of a step, and a zero as a positive one" {
@@ -193,9 +167,9 @@ test "values that don't fill the shape, or aren't finite, are refused" {
   expect encode(values[1..], shape, 1.0, []) fails :wrong_value_count
   expect encode(values, Shape { ..shape, hours: 1 << 56 }, 1.0, []) fails :wrong_value_count
   values[70] = F32.nan()
-  expect encode_each_way(values, shape, 1.0, []) fails :not_finite(70)
+  expect encode_each_way(values, shape, 1.0, []) fails Refused.not_finite(70)
   values[33] = -F32.infinity()
-  expect encode_each_way(values, shape, 1.0, []) fails :not_finite(33)
+  expect encode_each_way(values, shape, 1.0, []) fails Refused.not_finite(33)
 }
 
 test "an alert probability is the share of forecasts that were above the threshold" {
@@ -222,24 +196,7 @@ test "every alert count is the original one, however large the error limit" (see
 test "a history, a whole forecast and the rankings all agree with a full decode" (seed: u16) {
   shape = Shape { places: 18, hours: 4, forecasts: 7 }
   archive = open(encode_each_way(drifting(shape, seed), shape, 1.0, [35.4]))
-  decoded = archive.decode()
-  for forecast in 0..shape.forecasts {
-    whole = archive.forecast(forecast)
-    expect whole == decoded.chunks(shape.forecasts).map(cell => cell[forecast])
-    for place in [0, 15, 16, 17] {
-      expect archive.history(place, forecast) == whole.chunk(place, 4)
-    }
-  }
-
-  for place in 0..shape.places {
-    rankings = archive.rankings(place)
-    expect rankings.size == shape.hours
-    for hour, ranking in rankings {
-      expect ranking.order.sorted() == [0, 1, 2, 3, 4, 5, 6] and ranking.spread.is_sorted()
-      expect ranking.spread
-        == ranking.order.map(forecast => decoded[shape.index(place, hour, forecast)])
-    }
-  }
+  expect_readers_agree(archive, archive.decode())
 }
 
 test "episodes are the original ones, even where the error limit is far wider than their margin" {
@@ -314,9 +271,6 @@ test "a span counts each forecast once" {
   expect archive.alert_probability_in_span(0, 1, 1, 50.0) == 0.25
   expect archive.alert_count_in_span(0, 0, 2, 49.0) fails UnknownThreshold { .. }
 }
-
-// Decoding takes scratch space, and a span's own counts take very little.
-pub fn bytes_for_counts(hours: Size) -> Int { 64 + 2 * hours }
 
 test "a span decodes nothing if only one of its hours has any forecasts" {
   values: List<F32> = [40.0, 60.0, 40.0, 40.0, 55.0, 40.0, 40.0, 40.0, 60.0]

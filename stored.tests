@@ -5,6 +5,7 @@
 import crc
 import random
 import ./helpers/plain
+import ./helpers/promises { expect_value_promises }
 import ./smog { Archive, MeanAlert, Shape }
 
 const version_1: [u8] = embed "samples/v1.smog"
@@ -110,7 +111,7 @@ fn expect_mean_answers(archive: Archive, error_limit: F32) {
     == [MeanAlert { hours: 2, threshold: 35.5 }, MeanAlert { hours: 4, threshold: 15.0 }]
 
   values = originals(Shape { places: 50, hours: 6, forecasts: 7 }, true)
-  smog.expect_promises(values, archive.decode(), error_limit, archive.thresholds())
+  expect_value_promises(values, archive.decode(), error_limit, archive.thresholds())
   for alert in archive.mean_alerts() {
     for place in 0..50 {
       cells = values.chunk(place, 6 * 7).chunks(7).list()
@@ -149,6 +150,6 @@ test "every stored file can be copied" {
 
   shape = archive.shape()
   values = originals(shape, has_outliers: archive.decode().last() == 9.97e36)
-  smog.expect_promises(values, smog.open(lighter).decode(), 12.0, archive.thresholds())
+  expect_value_promises(values, smog.open(lighter).decode(), 12.0, archive.thresholds())
   if not archive.mean_alerts().is_empty() { expect_mean_answers(smog.open(lighter), 12.0) }
 }
