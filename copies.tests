@@ -1,4 +1,5 @@
 import random
+import ./helpers/damage { resealed, unsealed }
 import ./helpers/numbers { drifting, finite }
 import ./helpers/plain
 import ./helpers/promises { checked, expect_promises }
@@ -87,19 +88,19 @@ test "max_values counts a copy's values" {
 test "a file with mean alerts is refused unless its blocks are in version 1 or 2" {
   (file, lighter) = file_and_copy()
   (whole, at) = each((file, 13), (lighter, 18))
-  var body = copy whole[..whole.size - 4]
+  var body = unsealed(whole)
   expect body[at] == 1
   body[at] = each(0, 3, 4)
-  expect smog.open(smog.resealed(body)) fails Unreadable.malformed
-  expect smog.open(smog.resealed(body), max_values: 7) fails Unreadable.too_many_values
+  expect smog.open(resealed(body)) fails Unreadable.malformed
+  expect smog.open(resealed(body), max_values: 7) fails Unreadable.too_many_values
 }
 
 test "version 4 inside version 4 is only refused after its values are counted" {
   (_, lighter) = file_and_copy()
-  var body = copy lighter[..lighter.size - 4]
+  var body = unsealed(lighter)
   body[9] = 4
-  expect smog.open(smog.resealed(body)) fails Unreadable.malformed
-  expect smog.open(smog.resealed(body), max_values: 7) fails Unreadable.too_many_values
+  expect smog.open(resealed(body)) fails Unreadable.malformed
+  expect smog.open(resealed(body), max_values: 7) fails Unreadable.too_many_values
 }
 
 fn around_fifty() -> Run { Run.of([[49.9, 50.0, 50.1]], 0.5, [50.0], []) }
@@ -267,9 +268,9 @@ test "a forged file's copy gives its answers, or fails as its values do" {
   expect smog.open(file).lighter_copy(2.0).size < file.size
   mask: u8 = each(0x01, 0x10, 0x80)
   for at in 0..file.size - 4 {
-    var body = copy file[..file.size - 4]
+    var body = unsealed(file)
     body[at] ^= mask
-    archive = smog.open(smog.resealed(body), max_values: 1_000) catch _ { continue }
+    archive = smog.open(resealed(body), max_values: 1_000) catch _ { continue }
     expect_same_answers_or_failure(archive, archive.error_limit())
     expect_same_answers_or_failure(archive, finite(archive.error_limit() + 2.0))
   }
@@ -281,7 +282,7 @@ test "a forged file with an infinite value can be copied" {
   file = run.encode_each_way()
   header = Header.new(run.shape, 0.5, [F32.max_value()])
   start = envelope.start(header, Features { has_narrow_blocks: file[4] == 2 })
-  archive = smog.open(smog.resealed(start + file[start.size..file.size - 4]))
+  archive = smog.open(resealed(start + file[start.size..file.size - 4]))
   expect archive.decode().has(F32.infinity())
   expect smog.open(archive.lighter_copy(2.5)).decode() == archive.decode()
 }

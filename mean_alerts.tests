@@ -1,6 +1,7 @@
 import random
 import sim
 import tasks
+import ./helpers/damage { expect_damage_is_refused, read_everything, resealed, unsealed }
 import ./helpers/numbers { drifting, finite, on_or_beside }
 import ./helpers/plain
 import ./helpers/promises { bytes_for_counts, checked }
@@ -273,7 +274,7 @@ test "every forecast can be above a mean alert, however many there are" {
 }
 
 // At each place, the first forecast needs nudges, and the second needs its exact values.
-fn sample_file() -> List<u8> {
+fn file_with_corrections() -> List<u8> {
   alerts: List<MeanAlert> = [
     MeanAlert { hours: 2, threshold: 51.2 },
     MeanAlert { hours: 3, threshold: 51.3 },
@@ -287,35 +288,30 @@ fn sample_file() -> List<u8> {
 }
 
 test "a file with mean alerts is refused with any byte changed, or cut short anywhere" {
-  file = sample_file()
-  for at in 0..file.size {
-    var changed = copy file
-    changed[at] ^= u8(1) << (at % 8)
-    expect smog.open(changed) fails
-    expect smog.open(file[..at]) fails
-  }
+  file = file_with_corrections()
+  expect_damage_is_refused(file)
 
-  body = file[..file.size - 4]
-  expect smog.open(smog.resealed(body + [0])) fails smog.Unreadable.malformed
-  expect smog.open(smog.resealed(body[..body.size - 1])) fails smog.Unreadable.malformed
+  body = unsealed(file)
+  expect smog.open(resealed(body + [0])) fails smog.Unreadable.malformed
+  expect smog.open(resealed(body[..body.size - 1])) fails smog.Unreadable.malformed
   expect smog.open(file, max_values: 11) fails smog.Unreadable.too_many_values
 }
 
 test "a forged file with mean alerts is read or refused, without a panic" (
   changes: List<(u8, u8)>,
 ) {
-  file = sample_file()
+  file = file_with_corrections()
   for (at, byte) in changes {
     // The part for mean alerts is within the last 100 bytes.
-    var body = copy file[..file.size - 4]
+    var body = unsealed(file)
     body[body.size - 1 - at % min(body.size, 100)] = byte
-    smog.read_everything(smog.resealed(body)) catch _ {}
+    read_everything(resealed(body)) catch _ {}
   }
 }
 
 test "a file whose mean alerts make no sense, or are out of order, is refused" {
-  file = sample_file()
-  var body = copy file[..file.size - 4]
+  file = file_with_corrections()
+  var body = unsealed(file)
   at = body.find_bytes(concat([[u8(2), 2], F32(51.2).bits().le_bytes()]))
     else panic("they're listed")
   (offset, byte) = each((1, u8(0)), (1, 1), (6, 4), (1, 3), (6, 2))
@@ -323,5 +319,5 @@ test "a file whose mean alerts make no sense, or are out of order, is refused" {
 
   // With equal lengths, this puts the thresholds out of order.
   body[at + 10] = 0x41
-  expect smog.open(smog.resealed(body)) fails smog.Unreadable.malformed
+  expect smog.open(resealed(body)) fails smog.Unreadable.malformed
 }

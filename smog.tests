@@ -4,6 +4,7 @@ import leb128
 import random
 import sim
 import tasks
+import ./helpers/damage { expect_damage_is_refused, read_everything, resealed, unsealed }
 import ./helpers/numbers { drifting, finite, on_or_beside }
 import ./helpers/plain
 import ./helpers/promises { bytes_for_counts, expect_readers_agree, expect_value_promises }
@@ -327,25 +328,13 @@ fn sample_file() -> List<u8> {
   encode_each_way(values, shape, 0.25, [values[0], 35.4])
 }
 
-pub fn resealed(body: [u8]) -> List<u8> {
-  var file = copy body
-  envelope.seal(edit file)
-  file
-}
-
 test "a file with any byte changed, or cut short anywhere, is refused" {
-  file = sample_file()
-  for at in 0..file.size {
-    var changed = copy file
-    changed[at] ^= u8(1) << (at % 8)
-    expect open(changed) fails
-    expect open(file[..at]) fails
-  }
+  expect_damage_is_refused(sample_file())
 }
 
 test "a refusal says why" {
   file = sample_file()
-  body = file[..file.size - 4]
+  body = unsealed(file)
   expect open(copy "GRIB".bytes) fails Unreadable.not_an_ensemble
   expect open(concat(["SMOG", [u8(5)], file[5..]])) fails Unreadable.unknown_version(5)
   expect open(file + [0]) fails Unreadable.wrong_checksum
@@ -399,50 +388,12 @@ test "a shape with more values than any list could hold is refused" {
   expect open(resealed(envelope.start(header, Features {}))) fails Unreadable.malformed
 }
 
-// Tries each reader even if another has refused the file. Those that answer have to agree.
-pub fn read_everything(file: List<u8>) fails unreadable.Unreadable {
-  archive = open(file, max_values: 100_000)
-  shape = archive.shape()
-  (place, forecast) = (shape.places - 1, shape.forecasts - 1)
-  read_last_place(archive) catch _ {}
-  for threshold in archive.thresholds() {
-    _ = archive.episodes(place, forecast, threshold) catch _ {}
-    _ = archive.alert_probability_in_span(place, 0, shape.hours - 1, threshold) catch _ {}
-  }
-
-  for alert in archive.mean_alerts() {
-    _ = archive.mean_alert_probability(place, shape.hours - 1, alert) catch _ {}
-    _ = archive.mean_alert_probability_in_span(place, 0, shape.hours - 1, alert) catch _ {}
-    _ = archive.mean_episodes(place, forecast, alert) catch _ {}
-  }
-
-  history = archive.history(place, forecast) catch _ { List<F32>() }
-  whole = archive.forecast(forecast) catch _ { List<F32>() }
-  values = archive.decode()
-  expect values.size == shape.value_count()
-  expect whole == values.chunks(shape.forecasts).map(cell => cell[forecast])
-  expect history == whole.last_items(shape.hours)
-  expect archive.forecast(0).size == shape.places * shape.hours
-}
-
-fn read_last_place(archive: Archive) {
-  shape = archive.shape()
-  for threshold in archive.thresholds() {
-    probability = archive.alert_probability(shape.places - 1, shape.hours - 1, threshold)
-    expect probability <= 1.0
-  }
-
-  for ranking in archive.rankings(shape.places - 1) {
-    expect ranking.order.sorted() == List.filled_by(shape.forecasts, i => u8(i))
-  }
-}
-
 test "a forged file with a good checksum is read or refused, without a panic" (
   changes: List<(u16, u8)>,
 ) {
   file = sample_file()
   for (at, byte) in changes {
-    var body = copy file[..file.size - 4]
+    var body = unsealed(file)
     body[at % body.size] = byte
     read_everything(resealed(body)) catch _ {}
   }
@@ -453,7 +404,7 @@ test "a forged file is also read or refused when its chains are decoded in group
   file = encode_narrow(drifting(shape, 3), shape, 0.5, [35.4])
   var rng = random.new(seed)
   for _ in 0..5 {
-    var body = copy file[..file.size - 4]
+    var body = unsealed(file)
     body[rng.below(body.size)] = u8(rng.below(256))
     read_everything(resealed(body)) catch _ {}
   }
