@@ -1,10 +1,8 @@
 // Checks every value of some large copies against the forecasts that were first encoded.
 
 import smog
-import ./country
+import ../demo/country
 import ./promises
-
-const thresholds: List<F32> = [9.0, 35.4, 55.4, 125.4]
 
 fn main() {
   check_country()
@@ -13,7 +11,7 @@ fn main() {
 
 fn check_country() {
   values = country.make_up(400, 250)
-  file = smog.encode(values, country.shape(400, 250), 0.5, thresholds)
+  file = smog.encode(values, country.shape(400, 250), 0.5, country.thresholds)
   if file.size != 58_487_590 { panic("the country's file has the size that it had") }
 
   archive = smog.open(file, max_values: values.size)
@@ -22,7 +20,8 @@ fn check_country() {
   promises.check(smog.open(lighter), values)
   promises.check(archive, values)
 
-  with_means = smog.encode_with_means(values, archive.shape(), 0.5, thresholds, country.mean_alerts)
+  with_means =
+    smog.encode_with_means(values, archive.shape(), 0.5, country.thresholds, country.mean_alerts)
   if smog.open(with_means, max_values: values.size).lighter_copy(2.5).size != 57_920_229 {
     panic("max_values leaves enough time to round the country's means again")
   }
@@ -32,7 +31,7 @@ fn check_country() {
 // errors would add up to more than a limit if they could.
 fn check_copies_of_copies() {
   (values, shape) = (country.make_up(400, 25), country.shape(400, 25))
-  file = smog.encode_with_means(values, shape, 0.1, thresholds, country.mean_alerts)
+  file = smog.encode_with_means(values, shape, 0.1, country.thresholds, country.mean_alerts)
   var size = file.size, archive = smog.open(file)
   for error_limit in [F32(0.35), 1.0, 2.7] {
     lighter = archive.lighter_copy(error_limit)

@@ -1,7 +1,7 @@
 // Checks every value and mean of some large ensembles with mean alerts.
 
 import smog { Episode, MeanAlert, Shape }
-import ./country
+import ../demo/country
 import ./promises
 
 fn main() {
@@ -13,10 +13,9 @@ fn main() {
 // This is a tenth of the country's run. A poor choice of corrections would only break its size.
 fn check_country() {
   (values, shape) = (country.make_up(400, 25), country.shape(400, 25))
-  thresholds: List<F32> = [9.0, 35.4, 55.4, 125.4]
-  file = smog.encode_with_means(values, shape, 0.5, thresholds, country.mean_alerts)
+  file = smog.encode_with_means(values, shape, 0.5, country.thresholds, country.mean_alerts)
   promises.check(smog.open(file), values)
-  if 4 * file.size > 5 * smog.encode(values, shape, 0.5, thresholds).size {
+  if 4 * file.size > 5 * smog.encode(values, shape, 0.5, country.thresholds).size {
     panic("mean alerts make the country's file at most a quarter larger")
   }
 }

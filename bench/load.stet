@@ -3,11 +3,10 @@
 
 import random
 import smog { Archive, MeanAlert }
-import ./country
+import ../demo/country
 
 const width = 400
 const height = 250
-const thresholds: List<F32> = [9.0, 35.4, 55.4, 125.4]
 
 fn main() {
   mean_alerts: [MeanAlert] = if Env.args().is_empty() { [] } else { country.mean_alerts }
@@ -15,7 +14,13 @@ fn main() {
 
   first_start = Clock.monotonic()
   var start = first_start
-  file = smog.encode_with_means(values, country.shape(width, height), 0.5, thresholds, mean_alerts)
+  file = smog.encode_with_means(
+    values,
+    country.shape(width, height),
+    0.5,
+    country.thresholds,
+    mean_alerts,
+  )
   report("encode", edit start, "{file.size.with_commas()} bytes")
 
   archive = smog.open(file)
@@ -49,7 +54,7 @@ fn report_spans(archive: Archive, places: [Int]) {
   var start = Clock.monotonic()
   report("rankings", edit start, "{places.sum(place => archive.rankings(place).size)} hours")
 
-  hourly = places.sum(place => archive.alert_count_in_span(place, 24, 47, thresholds[0]))
+  hourly = places.sum(place => archive.alert_count_in_span(place, 24, 47, country.thresholds[0]))
   report("spans", edit start, "{hourly} alerts")
   for alert in archive.mean_alerts() {
     count = places.sum(place => archive.mean_alert_count_in_span(place, 24, 47, alert))
@@ -85,7 +90,9 @@ fn sum_of_probabilities(archive: Archive) -> F64 {
   var total = 0.0
   for place in 0..shape.places {
     for hour in 0..shape.hours {
-      for threshold in thresholds { total += archive.alert_probability(place, hour, threshold) }
+      for threshold in country.thresholds {
+        total += archive.alert_probability(place, hour, threshold)
+      }
     }
   }
 
@@ -107,7 +114,7 @@ fn hours_in_episodes(archive: Archive, places: [Int]) -> Int {
   var total = 0
   for place in places {
     for forecast in 0..archive.shape().forecasts {
-      for threshold in thresholds {
+      for threshold in country.thresholds {
         total += archive.episodes(place, forecast, threshold).sum(episode => episode.hours)
       }
     }

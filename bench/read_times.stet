@@ -2,10 +2,8 @@
 
 import random
 import smog { Archive, MeanAlert, Shape, UnknownThreshold }
-import ./country
+import ../demo/country
 import ./timing
-
-const usual_thresholds: List<F32> = [9.0, 35.4, 55.4, 125.4]
 
 fn whole_numbers(count: Size) -> List<F32> { List.filled_by(count, nth => F32(nth)) }
 
@@ -31,7 +29,7 @@ fn seconds_for_counts(archive: Archive) -> F64 {
 
 fn many_thresholds_are_quick(values: [F32]) -> Bool {
   shape = country.shape(400, 250)
-  few = smog.open(smog.encode(values, shape, 0.5, usual_thresholds))
+  few = smog.open(smog.encode(values, shape, 0.5, country.thresholds))
   many = smog.open(smog.encode(values, shape, 0.5, whole_numbers(200)))
   if sum_of_counts(many, shape.places) != 4_125_668_984 { panic("the counts are the true ones") }
   for threshold in [F32(0.5), 200.0, F32.nan()] {
@@ -48,7 +46,7 @@ fn many_thresholds_are_quick(values: [F32]) -> Bool {
 
 // Decoding usually has four cores, so the spans are compared with a quarter of its time.
 fn spans_of_an_hour_are_quick(values: [F32]) -> Bool {
-  archive = smog.open(smog.encode(values, country.shape(400, 250), 0.05, usual_thresholds))
+  archive = smog.open(smog.encode(values, country.shape(400, 250), 0.05, country.thresholds))
   timing.is_within("spans of an hour", 0.1, () => {
     timing.seconds_of(() => {
       var total = 0

@@ -11,6 +11,8 @@ import smog { MeanAlert, Shape }
 pub const hours = 48
 pub const forecasts = 50
 
+pub const thresholds: List<F32> = [9.0, 35.4, 55.4, 125.4]
+
 pub const mean_alerts: List<MeanAlert> = [
   MeanAlert { hours: 24, threshold: 15.0 },
   MeanAlert { hours: 24, threshold: 35.4 },
