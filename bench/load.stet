@@ -8,8 +8,20 @@ import ../demo/country
 const width = 400
 const height = 250
 
-fn main() {
-  mean_alerts: [MeanAlert] = if Env.args().is_empty() { [] } else { country.mean_alerts }
+fn main() -> u8 {
+  match Env.args() {
+    [] => measure([])
+    ["means"] => measure(country.mean_alerts)
+    else => {
+      Log.line("usage: load [means]")
+      return 2
+    }
+  }
+
+  0
+}
+
+fn measure(mean_alerts: [MeanAlert]) {
   values = country.make_up(width, height)
 
   first_start = Clock.monotonic()

@@ -3,7 +3,7 @@
 import random
 import smog { Shape }
 import ../demo/weather
-import ./promises
+import ../checks/support/promises
 
 const thresholds: List<F32> = [35.4, 55.4, 125.4]
 const usage = "usage: bench PLACES HOURS FORECASTS ERROR_LIMIT PERSISTENCE"

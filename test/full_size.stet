@@ -2,7 +2,7 @@
 // error limit. It also checks the sizes, since a poor choice of neighbor would break nothing else.
 
 import smog { Shape }
-import ../bench/promises
+import ../checks/support/promises
 import ../demo/weather
 
 fn main() -> u8 {

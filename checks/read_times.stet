@@ -3,7 +3,7 @@
 import random
 import smog { Archive, MeanAlert, Shape, UnknownThreshold }
 import ../demo/country
-import ./timing
+import ../checks/support/timing
 
 fn whole_numbers(count: Size) -> List<F32> { List.filled_by(count, nth => F32(nth)) }
 

@@ -6,7 +6,7 @@ import random
 import runtime
 import smog { Archive, MeanAlert, Shape }
 import tasks
-import ./drawing { any_size }
+import ../checks/support/drawing { any_size }
 import ../demo/weather
 import ../src/envelope
 import ../src/header { Header, block_places }

@@ -2,7 +2,7 @@
 
 import smog
 import ../demo/country
-import ./promises
+import ../checks/support/promises
 
 fn main() {
   check_country()
