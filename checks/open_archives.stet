@@ -1,18 +1,14 @@
 // Checks that an open archive holds no more memory than README.md says, whatever its file is.
 
-import cursor
-import leb128
 import random
 import runtime
 import smog { Archive, MeanAlert, Shape }
 import tasks
-import ../checks/support/drawing { any_size }
 import ../demo/weather
-import ../src/envelope
-import ../src/header { Header, block_places }
-import ../src/narrow/chain_writing { chain_places }
-import ../src/narrow/frequencies { Count }
-import ../src/versions { Features }
+import ../src/alerts { Tally }
+import ../src/header { Header }
+import ./support/drawing { any_size }
+import ./support/forging { Blocks, Means, Parts }
 
 // Returns whether some archives can all be kept, and read, within a limit on memory.
 fn fit(file: [u8], count: Size, memory: Int) -> Bool {
@@ -81,8 +77,6 @@ fn encoded(edit rng: random.Rng) -> List<u8> {
   smog.encode_with_means(values, shape, F32(any_size(edit rng, 400)) / 8.0, thresholds, mean_alerts)
 }
 
-const short_zeros = 9  // a short pair of alert rows, whose counts are all 0
-
 // Every part has as few bytes as `open` accepts, so that the index is as large as it can be.
 fn forged(edit rng: random.Rng) -> List<u8> {
   (places, is_narrow) = (any_size(edit rng, 50_000), rng.chance(0.5))
@@ -93,35 +87,18 @@ fn forged(edit rng: random.Rng) -> List<u8> {
     List.filled_by(thresholds, nth => F32(nth)),
   )
 
-  var file =
-    envelope.start(header, Features { has_narrow_blocks: is_narrow, has_mean_alerts: true })
-  if is_narrow {
-    counts = List.filled_by(any_size(edit rng, 512), symbol => Count { symbol, count: 1 })
-    frequencies.Model.of_counts(_ => counts).write(edit file)
-    for first_place in 0..places by chain_places {
-      if first_place % block_places == 0 { file.push(1) }
-      cursor.put_length_prefixed(edit file, [])
-    }
-  }
-
-  for _ in 0..2 {
-    contexts = any_size(edit rng, 257) - 1
-    leb128.put(edit file, u64(contexts))
-    for context in 0..contexts { file.extend([u8(context), 1, 0x80, 0x08]) }
-  }
-
-  if is_narrow {
-    file.grow_by(places * thresholds, short_zeros)
-  } else {
-    file.grow_by(2 * (places * thresholds + header.block_count()), 0)
-  }
-
-  leb128.put(edit file, u64(mean_alerts))
-  for nth in 0..mean_alerts { file.extend(concat([[u8(2)], F32(nth).bits().le_bytes()])) }
-  file.grow_by(places * mean_alerts, short_zeros)
-  file.grow_by(places, 0)
-  envelope.seal(edit file)
-  file
+  blocks: Blocks = if is_narrow { :narrow(any_size(edit rng, 512)) } else { :general }
+  general_contexts: [Size; 2] = [any_size(edit rng, 257) - 1, any_size(edit rng, 257) - 1]
+  pair = forging.steady_pair(Tally { above: 0, on: 0 }, is_short: is_narrow)
+  alerts = List.filled_by(mean_alerts, nth => MeanAlert { hours: 2, threshold: F32(nth) })
+  Parts {
+    header,
+    blocks,
+    streams: :empty,
+    general_contexts,
+    alert_rows: pair.repeat(thresholds),
+    means: Means { alerts, count: 0, is_nudged: false },
+  }.file()
 }
 
 fn alert_count(edit rng: random.Rng, places: Size) -> Size {
