@@ -2,14 +2,11 @@ import random
 import sim
 import tasks
 import ./helpers/damage { expect_damage_is_refused, read_everything, resealed, unsealed }
-import ./helpers/numbers { drifting, finite, on_or_beside }
+import ./helpers/numbers { drifting }
 import ./helpers/plain
 import ./helpers/promises { bytes_for_counts, checked }
 import ./helpers/runs { Run, drawn_run, run_of_any_numbers }
-import ./smog {
-  Archive, BadMeanAlert, MeanAlert, NoMean, Shape, UnknownMeanAlert, UnknownThreshold,
-}
-import ./src/means
+import ./smog { BadMeanAlert, MeanAlert, NoMean, Shape, UnknownMeanAlert, UnknownThreshold }
 
 test "means that rounding would take across a threshold keep their sides" {
   alert = MeanAlert { hours: 2, threshold: 35.4 }

@@ -22,11 +22,17 @@ import ./src/unreadable
 import ./src/writing
 
 pub type Shape = header.Shape
+pub type MeanAlert = means.MeanAlert
+
+// An unbroken run of hours above a threshold. It has a `first_hour`, and a length in `hours`.
 pub type Episode = episodes.Episode
+
+// One place at one hour. `spread` has its values in rising order, and `order[rank]` is the forecast
+// whose value is `spread[rank]`.
 pub type Ranking = rankings.Ranking
+
 pub type Refused = header.Refused
 pub type Unreadable = unreadable.Unreadable
-pub type MeanAlert = means.MeanAlert
 pub type BadMeanAlert = means.BadMeanAlert
 pub type BadCopyLimit = copying.BadCopyLimit
 

@@ -15,6 +15,7 @@ import ./header { Shape }
 
 // A copy with no alerts takes about 17 steps for each value, so twenty times that is 340. The
 // budget leaves a fifth of those spare, since the prices are only estimates.
+// checks/copy_times.stet and checks/drawn_copy_times.stet time real copies against the twenty.
 const steps_per_value = 270
 
 // This much is too short a time to matter, however low `max_values` is.

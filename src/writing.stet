@@ -28,8 +28,8 @@ type Output { file: List<u8>, alert_rows: List<u8> = [], drafts: List<Draft> = [
 const wave_count = 8
 const stretches_per_wave = 64
 
-// With a model, every block that can be narrow is. Without one, they're all general. The
-// mean alerts have to be as `means.in_order` returns them.
+// With a model, every block that can be narrow is. Without one, they're all general. The mean
+// alerts have to be as `means.in_order` returns them.
 pub fn write(
   header: Header,
   values: [F32],
