@@ -28,29 +28,47 @@ were first encoded.
 ### Encoding
 - An ensemble with no places, hours or forecasts is refused. A finite marker for a missing value,
   such as -9999, is stored like any other value, and counts as a forecast.
+- A mean alert's length is from 2 to the ensemble's hours, and its threshold is finite. Any other is
+  refused with a reason. An archive lists them by length and then by threshold, without repeats.
 - When several things are wrong, the reason is the first of these: the shape, the error limit, a
   threshold, the number of values, a mean alert, and a value that isn't finite.
 - The same input gives the same bytes on any number of cores. How the places are numbered changes no
   value.
 
 ### Values
-- A value or a mean that equals a threshold is on a third side, and stays on it.
+- A value or a mean that equals a threshold is on a third side, and stays on it. It isn't an alert.
 - A value comes back as the nearest multiple of a step, which is twice the error limit or up to 1%
   less. The step can be smaller still for a limit under 1e-38 or over 6e29, or in a copy.
 - A value that rounding would take onto or across a threshold comes back as the nearest F32 on its
-  own side. A mean alert can move it from there toward its original.
+  own side.
+- Where rounding would change the side of one of a forecast's means at a place, some of its values
+  there are moved toward their originals. All others come back as they would without mean alerts.
+- Another tool gets the means' sides if it adds the values exactly, as F64s do for ordinary
+  concentrations. A sum in F32s can round to another side.
 - A value more than 65,536 steps from zero comes back exactly.
 - A value that wasn't negative never comes back negative. A zero's sign isn't kept.
 - Forecasts that decode to the same value can be in any order in a rank order, whichever was higher.
   That order can differ between narrow and general blocks.
 
 ### Reading
-- A mean alert and an hourly threshold don't imply each other.
+- A mean alert and an hourly threshold don't imply each other. Asking about either fails if the file
+  wasn't given it.
+- An hour before a mean alert's first full length has no mean, and asking for its count or
+  probability fails. A span leaves such hours out, and fails if it has no others.
+- A span counts each forecast once. If its counts settle it, its time only depends on its length.
 - An episode that's under way at the first or last hour only counts the hours that the file has.
-- A file of under about 2.5 KB with narrow blocks makes their table again for each read, which adds
-  about 0.3 ms. `encode` seldom gives narrow blocks to a file so small.
-- `max_values` can refuse a real file with over 10,000 hours and under 32 forecasts, even if an
-  earlier version opened it. It can need a limit of up to 32 times its values.
+
+### Memory and time
+- Reading takes at most about 40 bytes for each of `max_values`, 60 MB for each core, and 40 times
+  the file's size. Making a copy takes at most about twice that.
+- Each place's hours after its first 10,000 count against `max_values` too, as 32 values each. So a
+  real file with more hours and under 32 forecasts can need a limit of up to 32 times its values,
+  even if an earlier version opened it with less.
+- A file with about a byte or more for each of `max_values` can take longer to copy than rule 8's
+  twenty times, just to decode.
+- To keep rule 10, a file of under about 60 KB does without some tables, so reading its general
+  blocks takes about twice as long. One of under about 2.5 KB with narrow blocks makes their table
+  again for each read, which adds about 0.3 ms. `encode` seldom gives those to a file so small.
 
 ### Blocks and versions
 - Blocks can be narrow if an ensemble has at most 64 forecasts and at least 262,144 values, and a
@@ -61,9 +79,12 @@ were first encoded.
   more than about 127 steps in an hour, or any value be more than about 65,000 steps from zero.
 - A file is in version 2 if its blocks can be narrow, and otherwise in version 1. With mean alerts,
   it's in version 3, and has the blocks that it would have without them. A copy whose limit isn't
-  the one that its values were last rounded with is in version 4.
+  the one that its values were last rounded with is in version 4. A release of this package
+  from before a version can't open it.
 
 ### Copies
+- A copy has its archive's shape, thresholds and mean alerts, and gives the new limit as its own.
+  With the archive's own limit, it has the same bytes. If `decode` fails, it fails in the same way.
 - A copy's values are what encoding the archive's values would give, with the new limit less the
   archive's. So the rules above on values, blocks and versions apply to that difference, and what
   they call an original is the archive's value.

@@ -1,4 +1,4 @@
-// Checks that no reader of a costly file takes more memory than README.md says, or far more time
+// Checks that no reader of a costly file takes more memory than NOTES.md says, or far more time
 // than `max_values` values need. The slowest file takes about 1 s.
 
 import smog { Archive, Shape }

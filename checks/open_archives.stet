@@ -1,4 +1,4 @@
-// Checks that an open archive holds no more memory than README.md says, whatever its file is.
+// Checks that an open archive holds no more memory than NOTES.md says, whatever its file is.
 
 import random
 import runtime

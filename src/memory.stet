@@ -1,4 +1,4 @@
-// Keeps a file within the memory that README.md allows it, both while it's open and as it's read.
+// Keeps a file within the memory that NOTES.md allows it, both while it's open and as it's read.
 
 import system
 import ./entropy
