@@ -15,8 +15,8 @@ None.
 6. A damaged file is refused. It doesn't give me wrong numbers, or crash my program.
 7. A file that an earlier version wrote still opens, and gives the same answers.
 8. With `max_values` set, a small file can't use up my memory, or keep my program busy for much
-   longer than that many values would. Making a copy takes at most about twenty times as long as it
-   would with no alerts.
+   longer than that many values would. Making a copy takes at most about twenty times as long as a
+   copy of that many values with no alerts.
 9. A copy gives the same counts, probabilities and episodes as the archive that it was made from,
    and making it changes none of that archive's answers.
 10. An open archive holds at most about 10 KB, plus 40 times its file's size.
