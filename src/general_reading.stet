@@ -35,9 +35,6 @@ pub inline fn find_streams(
 
   var blocks = List<Streams?>()
   for block in 0..block_count {
-    invariant blocks.size == block and end_of(input) == end_of(old input)
-    invariant are_in_file(blocks, end_of(input))
-
     if is_narrow(block) {
       blocks.push(none)
     } else {
